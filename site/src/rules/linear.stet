@@ -1,0 +1,143 @@
+// Solves linear equations exactly, in whole numbers. Each equation says that a sum of terms is
+// zero, so any multiple of a solution is another, and no fractions are needed along the way.
+part proofs/linear
+
+pub const unknown_count = 32
+
+pub type Unknown = Int where 0 <= it < unknown_count
+pub data Term { factor: Int, unknown: Unknown }
+pub type Equation = List<Term>
+
+// A value for each unknown.
+pub type Values = [Int; unknown_count]
+
+pub spec fn total(terms: [Term], values: Values) -> Int {
+  last = terms.last() else return 0
+  total(terms[..terms.size - 1], values) + last.factor * values[last.unknown]
+}
+
+pub spec fn satisfies(values: Values, equations: [Equation]) -> Bool {
+  every equation in equations { total(equation, values) == 0 }
+}
+
+// Returns solutions that stand for all the others: whatever equation is true of these is true of
+// every solution.
+pub fn solve(equations: [Equation]) -> List<Values> {
+  claim every solution in result { satisfies(solution, equations) }
+  claim every other: Values {
+    if satisfies(other, equations) { spans(result, other) }
+  }
+
+  var basis = List.filled_by(unknown_count, unknown => only(unknown))
+  prove every other: Values { spans(basis, other) } by { units_span(basis, other) }
+  for done, equation in equations {
+    invariant every solution in basis { satisfies(solution, equations[..done]) }
+    invariant every other: Values {
+      if satisfies(other, equations) { spans(basis, other) }
+    }
+
+    basis = constrain(basis, equation)
+  }
+
+  basis
+}
+
+// What `spans` means to a caller.
+pub proof fn holds_throughout(basis: [Values], other: Values, equation: Equation) {
+  require spans(basis, other)
+  require every solution in basis { total(equation, solution) == 0 }
+  claim total(equation, other) == 0
+
+  prove every solution in basis { mixed(alone(equation), solution) == 0 }
+  prove mixed(alone(equation), other) == 0
+}
+
+fn only(unknown: Unknown) -> Values {
+  claim every at in 0..unknown_count {
+    result[at] == if at == unknown { 1 } else { 0 }
+  }
+
+  var values = [0; unknown_count]
+  values[unknown] = 1
+  values
+}
+
+// How far the values are from satisfying the equation.
+fn error(equation: [Term], values: Values) -> Int {
+  claim result == total(equation, values)
+
+  var sum = 0
+  for done, term in equation {
+    invariant sum == total(equation[..done], values)
+
+    sum += term.factor * values[term.unknown]
+  }
+
+  sum
+}
+
+// One step of Gaussian elimination. A solution that breaks the new equation is used up in
+// correcting the others.
+fn constrain(basis: [Values], equation: Equation) -> List<Values> {
+  claim every solution in result { total(equation, solution) == 0 }
+  claim every earlier: Equation {
+    if every solution in basis { total(earlier, solution) == 0 } {
+      every solution in result { total(earlier, solution) == 0 }
+    }
+  }
+
+  claim every other: Values {
+    if spans(basis, other) and total(equation, other) == 0 { spans(result, other) }
+  }
+
+  pivot = basis.first_where(solution => error(equation, solution) != 0) else return basis
+  next = basis.map(solution => correct(solution, pivot, equation))
+  proof corrections_are_solutions(basis, next, pivot, equation)
+  prove every other: Values {
+    if spans(basis, other) and total(equation, other) == 0 { spans(next, other) }
+  } by {
+    corrections_span(basis, next, pivot, equation, other)
+  }
+
+  next
+}
+
+// Mixes just enough of the pivot into the values to make them satisfy the equation.
+fn correct(values: Values, pivot: Values, equation: Equation) -> Values {
+  proved require total(equation, pivot) != 0
+  claim is_correction(result, values, pivot, equation)
+
+  removed = error(equation, values)
+  if removed == 0 { return values }
+  kept = error(equation, pivot)
+  wide = List.filled_by(unknown_count, at => i128(kept) * values[at] - i128(removed) * pivot[at])
+
+  // Without this division, the numbers would double in length at each step.
+  divisor = common_divisor(wide)
+  var corrected = [0; unknown_count]
+  for at in 0..unknown_count {
+    invariant every done in 0..at { divisor * corrected[done] == wide[done] }
+
+    corrected[at] = Int(wide[at] / divisor)
+  }
+
+  prove every mix: Mix {
+    divisor * mixed(mix, corrected) == kept * mixed(mix, values) - removed * mixed(mix, pivot)
+  } by {
+    mixed_is_linear(mix, divisor, corrected, kept, values, removed, pivot)
+  }
+
+  corrected
+}
+
+fn common_divisor(numbers: [i128]) -> i128 {
+  claim result > 0 and every number in numbers { number % result == 0 }
+
+  var divisor: i128 = 0
+  for number in numbers { divisor = gcd(divisor, number.abs()) }
+  if divisor > 0 and numbers.all(number => number % divisor == 0) { divisor } else { 1 }
+}
+
+fn gcd(a: i128, b: i128) -> i128 {
+  if b == 0 { a } else { gcd(b, a % b) }
+}
