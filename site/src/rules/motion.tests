@@ -1,0 +1,62 @@
+import ./examples
+
+fn applying(unit: Transmission, names: [Str]) -> Gear {
+  Gear {
+    id: 0,
+    name: "Test",
+    applied: unit.links.filter(it => names.has(it.name)).map(it => it.id),
+  }
+}
+
+fn simpson_with(names: [Str]) -> Verdict {
+  unit = examples.simpson()
+  verdict(unit, applying(unit, names), [])
+}
+
+test "a Simpson gearset has the textbook's ratios, whatever its teeth" (
+  front: transmission.Teeth,
+  rear: transmission.Teeth,
+) {
+  var unit = examples.simpson()
+  unit.gearsets[0].teeth = front
+  unit.gearsets[1].teeth = rear
+  first =
+    Fraction((front.ring + front.sun) * rear.sun + front.sun * rear.ring, front.ring * rear.sun)
+  expect unit.gears.map(gear => verdict(unit, gear, [])) == [
+    :ratio(first),
+    :ratio(Fraction(front.ring + front.sun, front.ring)),
+    :ratio(Fraction(1, 1)),
+    :ratio(first),
+    :ratio(Fraction(-rear.ring, rear.sun)),
+    :output_free,
+  ]
+}
+
+test "too much applied locks the input, and too little frees the output" {
+  expect simpson_with(["Direct clutch", "Kickdown band"]) == :input_locked
+  expect simpson_with(["Forward clutch", "Kickdown band", "Low-reverse band"]) == :input_locked
+  expect simpson_with(["Forward clutch"]) == :output_free
+  expect simpson_with(["Kickdown band", "Low-reverse band"]) == :output_held
+}
+
+test "a failed part holds nothing" {
+  unit = examples.simpson()
+  (first, manual_first, roller) = (unit.gears[0], unit.gears[3], Part.link(4))
+  expect verdict(unit, first, [roller]) == :output_free
+  expect verdict(unit, manual_first, [roller]) == :ratio(Fraction(76, 31))
+  expect verdict(unit, first, [:gearset(1)]) == :output_free
+}
+
+fn speeds_with(names: [Str]) -> List<Text> {
+  unit = examples.simpson()
+  member_speeds(unit, applying(unit, names), [])
+    .map(it => it.share.map(share => "{share}") else "free")
+}
+
+test "each member has its speed, unless nothing settles it" {
+  expect speeds_with(["Forward clutch", "Low roller"])
+    == ["1", "-961/1064", "31/76", "1", "-961/1064", "0", "31/76", "31/76"].map(
+      it => it.replace("-", "−")
+    )
+  expect speeds_with(["Kickdown band"]) == ["1", "0", "free", "free", "0", "free", "free", "free"]
+}

@@ -1,0 +1,120 @@
+// What a rebuilder has drawn, ticked and marked.
+import json { Json }
+
+// These limits let every point and every part have an unknown of its own in the solver. They also
+// keep its numbers, which are minors of the equations, below 2 × 400^5, which fits in an Int.
+pub const max_gearsets = 5
+pub const max_drums = 6
+pub const max_links = 24
+pub const max_gears = 16
+pub const min_teeth = 10
+pub const max_teeth = 200
+
+pub type GearsetId = Int where 0 <= it < max_gearsets
+pub type DrumId = Int where 0 <= it < max_drums
+pub type LinkId = Int where 0 <= it < max_links
+pub type GearId = Int where 0 <= it < max_gears
+
+pub type ToothCount = Int where min_teeth <= it <= max_teeth
+pub data Teeth { sun: ToothCount, ring: ToothCount } where sun < ring
+
+// Double planets mesh in pairs, so the ring turns the same way as the sun when the carrier is held.
+pub type Planets = single | double
+pub type Member = sun | carrier | ring
+pub data Gearset { key id: GearsetId, name: Text, teeth: Teeth, planets: Planets = :single }
+
+// Something that turns but has no teeth, such as the drum between a clutch and a band.
+pub data Drum { key id: DrumId, name: Text }
+
+// Anything that has a speed, and that a link can be joined to.
+pub type Point = case | input | output | member(GearsetId, Member) | drum(DrumId)
+
+pub table Kind | label: Str {
+  shaft        | "Shaft"
+  clutch       | "Clutch"
+  brake        | "Brake"
+  band         | "Band"
+  one_way      | "One-way"
+}
+
+// A link makes its two ends turn together. A shaft always does, and the others do when applied.
+pub data Link { key id: LinkId, name: Text, kind: Kind, from: Point, to: Point }
+
+// Anything that can fail.
+pub type Part = gearset(GearsetId) | link(LinkId)
+
+pub type Mark = untested | works | slips
+pub data Gear { key id: GearId, name: Text, applied: List<LinkId> = [], mark: Mark = :untested }
+
+pub data Transmission {
+  name: Text,
+  gearsets: List<Gearset>,
+  drums: List<Drum> = [],
+  links: List<Link> = [],
+  gears: List<Gear> = [],
+}
+
+pub Transmission is Json
+
+pub fn Transmission.gearset(self, id: GearsetId) -> Gearset? {
+  @gearsets.first_where(it => it.id == id)
+}
+
+pub fn Transmission.drum(self, id: DrumId) -> Drum? { @drums.first_where(it => it.id == id) }
+pub fn Transmission.link(self, id: LinkId) -> Link? { @links.first_where(it => it.id == id) }
+pub fn Transmission.gear(self, id: GearId) -> Gear? { @gears.first_where(it => it.id == id) }
+
+// The links that can be applied, which are the columns of the apply chart.
+pub fn Transmission.elements(self) -> List<Link> { @links.filter(link => link.kind != :shaft) }
+
+pub fn Transmission.parts(self) -> List<Part> {
+  claim every link in @links { result.has(:link(link.id)) }
+  claim every gearset in @gearsets { result.has(:gearset(gearset.id)) }
+
+  @links.map(link => Part.link(link.id)) + @gearsets.map(gearset => Part.gearset(gearset.id))
+}
+
+// Every point but the case, from the front of the transmission to the back.
+pub fn Transmission.turning_points(self) -> List<Point> {
+  var points: List<Point> = [:input]
+  for drum in @drums { points.push(:drum(drum.id)) }
+  for gearset in @gearsets {
+    for member in Member.all { points.push(:member(gearset.id, member)) }
+  }
+
+  points.push(:output)
+  points
+}
+
+pub fn Transmission.has_point(self, point: Point) -> Bool {
+  point == :case or @turning_points().has(point)
+}
+
+pub fn Transmission.point_name(self, point: Point) -> Text {
+  match point {
+    :case => "Case"
+    :input => "Input"
+    :output => "Output"
+    :member(id, member) => "{@gearset(id)?.name else "Missing"} {member.name}"
+    :drum(id) => @drum(id)?.name else "Missing drum"
+  }
+}
+
+pub fn Transmission.part_name(self, part: Part) -> Text {
+  match part {
+    :gearset(id) => "{@gearset(id)?.name else "Missing"} gearset"
+    :link(id) => @link(id)?.name else "Missing part"
+  }
+}
+
+// Shafts and gearsets are hard parts, which fail less often than those that are applied.
+pub fn Transmission.is_hard_part(self, part: Part) -> Bool {
+  match part {
+    :gearset(_) => true
+    :link(id) => @link(id)?.kind == Kind.shaft
+  }
+}
+
+pub fn Link.touches(self, point: Point) -> Bool { @from == point or @to == point }
+
+pub fn Gear.engages(self, link: Link) -> Bool { link.kind == :shaft or @applied.has(link.id) }
