@@ -1,0 +1,59 @@
+import ./examples
+
+fn road_tested(take unit: Transmission, works: [Str], slips: [Str]) -> Transmission {
+  for edit gear in unit.gears {
+    if works.has(gear.name) { gear.mark = :works }
+    if slips.has(gear.name) { gear.mark = :slips }
+  }
+
+  unit
+}
+
+fn ranking(unit: Transmission) -> List<Text> {
+  suspects(unit).map(suspect => {
+    parts = suspect.parts.map(part => unit.part_name(part)).join(" + ")
+    "{parts}: {suspect.explains.map(gear => gear.name).join(" ")}"
+  })
+}
+
+test "no second, fourth or reverse points to the sun shell" {
+  unit = road_tested(examples.four_speed(), ["1st", "3rd"], ["2nd", "4th", "Reverse"])
+  expect ranking(unit) == [
+    "Sun shell: 2nd 4th Reverse",
+    "Rear ring spline: 2nd 4th Reverse",
+    "Rear gearset: 2nd 4th Reverse",
+    "2-4 band: 2nd 4th",
+    "Reverse clutch: Reverse",
+    "Low-reverse brake: Reverse",
+  ]
+}
+
+test "manual first doesn't clear the roller, since the band holds the same drum" {
+  unit = road_tested(examples.simpson(), ["Manual 1st"], ["1st"])
+  expect ranking(unit) == ["Low roller: 1st"]
+}
+
+test "fourth doesn't clear the forward clutch, which is applied there but carries nothing" {
+  unit = road_tested(examples.four_speed(), ["4th", "Manual 1st"], ["1st", "2nd", "3rd"])
+  expect ranking(unit)[..2] == ["Forward clutch: 1st 2nd 3rd", "Forward sprag: 1st 2nd 3rd"]
+}
+
+test "nothing is suspected until a gear that has a ratio slips" {
+  expect suspects(examples.simpson()).is_empty()
+  expect suspects(road_tested(examples.simpson(), ["1st"], ["Neutral"])).is_empty()
+}
+
+test "whichever part is broken, a full road test explains every slip by it" {
+  unit = examples.all()[each(0..4)]
+  for part in unit.parts() {
+    var driven = copy unit
+    for edit gear in driven.gears {
+      gear.mark = if drives(unit, gear, [part]) { :works } else { :slips }
+    }
+
+    // The overrun clutch only doubles the forward clutch and sprag, so no gear slips without it.
+    slipping = marked(driven, :slips)
+    is_found = suspects(driven).any(it => it.parts == [part] and it.explains == slipping)
+    expect if unit.part_name(part) == "Overrun clutch" { slipping.is_empty() } else { is_found }
+  }
+}
