@@ -1,10 +1,15 @@
 // Ranks the parts whose failure would fit a road test. It finds what a part does by solving each
 // gear without it, so a part that's applied but carries nothing is neither blamed nor cleared.
+import ./fraction { Fraction }
 import ./motion
+import ./torque
 import ./transmission { Gear, Mark, Part, Transmission }
 
-// `explains` has the slipping gears that the suspect accounts for.
-pub data Suspect { parts: List<Part>, explains: List<Gear> }
+// A part that has failed holds nothing. One that's worn holds a light load, but not a heavy one.
+pub type Fault = failed | worn
+
+// One part, or two together. `explains` has the slipping gears that their fault accounts for.
+pub data Suspect { parts: List<Part>, fault: Fault, explains: List<Gear> }
 
 pub fn drives(unit: Transmission, gear: Gear, failed: [Part]) -> Bool {
   motion.verdict(unit, gear, failed) is :ratio(_)
@@ -26,46 +31,94 @@ pub fn needing(unit: Transmission, mark: Mark, parts: [Part]) -> List<Gear> {
 }
 
 pub fn suspects(unit: Transmission) -> List<Suspect> {
-  // A part that a working gear needs is never blamed for complete failure.
+  // A part that a working gear needs is never blamed for complete failure, alone or with another.
   claim every suspect in result {
-    every part in suspect.parts {
-      every gear in unit.gears {
-        if gear.mark == :works { not needs(unit, gear, [part]) }
-      }
+    if suspect.fault == :failed {
+      spares_working_gears(unit, suspect.parts)
+        and every part in suspect.parts { spares_working_gears(unit, [part]) }
     }
+  }
+
+  // Nobody is sent after a part for a slip that its failure wouldn't cause.
+  claim every suspect in result {
+    if suspect.fault == :failed { causes_its_slips(unit, suspect) }
   }
 
   // The part that really failed is never left off the list.
   claim every part in unit.parts() {
-    if could_have_failed(unit, part) {
-      any suspect in result { suspect.parts == [part] }
-    }
+    if could_have_failed(unit, part) { is_blamed(part, result) }
   }
 
   claim every at in 1..result.size { result[at - 1].explains.size >= result[at].explains.size }
 
-  var found = single_failures(unit)
-  found.sort_by(
-    suspect => (-suspect.explains.size, suspect.parts.count(part => unit.is_hard_part(part)))
-  )
+  singles = single_failures(unit)
+  slipping = marked(unit, :slips)
+  is_explained = slipping.is_empty() or singles.any(it => it.explains.size == slipping.size)
+  doubles = if is_explained { List<Suspect>() } else { double_failures(unit) }
+  var found = singles + worn_parts(unit, slipping) + doubles
+  found.sort_by(suspect => (-suspect.explains.size, rarity(unit, suspect)))
   found
 }
 
+spec fn spares_working_gears(unit: Transmission, parts: [Part]) -> Bool {
+  every gear in unit.gears {
+    if gear.mark == :works { not needs(unit, gear, parts) }
+  }
+}
+
+spec fn causes_its_slips(unit: Transmission, suspect: Suspect) -> Bool {
+  suspect.explains.size > 0 and every gear in suspect.explains {
+    unit.gears.has(gear) and gear.mark == :slips and needs(unit, gear, suspect.parts)
+  }
+}
+
 spec fn could_have_failed(unit: Transmission, part: Part) -> Bool {
-  (any gear in unit.gears { gear.mark == :slips and needs(unit, gear, [part]) })
-    and every gear in unit.gears {
-      if gear.mark == :works { not needs(unit, gear, [part]) }
-    }
+  spares_working_gears(unit, [part])
+    and any gear in unit.gears { gear.mark == :slips and needs(unit, gear, [part]) }
+}
+
+spec fn is_blamed(part: Part, found: [Suspect]) -> Bool {
+  any suspect in found { suspect.parts == [part] and suspect.fault == :failed }
+}
+
+spec fn is_fair(unit: Transmission, suspect: Suspect) -> Bool {
+  causes_its_slips(unit, suspect)
+    and spares_working_gears(unit, suspect.parts)
+    and every part in suspect.parts { spares_working_gears(unit, [part]) }
+}
+
+// Settles ties. One fault comes before two, a failure before wear, and hard parts last.
+fn rarity(unit: Transmission, suspect: Suspect) -> (Int, Int, Int) {
+  (suspect.parts.size, Int(suspect.fault), suspect.parts.count(part => unit.is_hard_part(part)))
+}
+
+fn is_cleared(unit: Transmission, parts: [Part]) -> Bool {
+  claim result == not spares_working_gears(unit, parts)
+
+  unit.gears.any(gear => gear.mark == :works and needs(unit, gear, parts))
+}
+
+fn failure_of(unit: Transmission, parts: [Part]) -> Suspect? {
+  claim if result is some(suspect) {
+    suspect.parts == parts and causes_its_slips(unit, suspect) and spares_working_gears(unit, parts)
+  }
+
+  if is_cleared(unit, parts) { return none }
+  explains = needing(unit, :slips, parts)
+  if explains.is_empty() { none } else { Suspect { parts, fault: :failed, explains } }
 }
 
 fn single_failures(unit: Transmission) -> List<Suspect> {
+  claim every suspect in result { is_fair(unit, suspect) }
+  claim every part in unit.parts() {
+    if could_have_failed(unit, part) { is_blamed(part, result) }
+  }
+
   parts = unit.parts()
   var found = List<Suspect>()
   for done, part in parts {
     invariant every earlier in parts[..done] {
-      if could_have_failed(unit, earlier) {
-        any suspect in found { suspect.parts == [earlier] }
-      }
+      if could_have_failed(unit, earlier) { is_blamed(earlier, found) }
     }
 
     if failure_of(unit, [part]) is some(suspect) { found.push(suspect) }
@@ -74,8 +127,46 @@ fn single_failures(unit: Transmission) -> List<Suspect> {
   found
 }
 
-fn failure_of(unit: Transmission, parts: [Part]) -> Suspect? {
-  if unit.gears.any(gear => gear.mark == :works and needs(unit, gear, parts)) { return none }
-  explains = needing(unit, :slips, parts)
-  if explains.is_empty() { none } else { Suspect { parts, explains } }
+// The pairs of parts that would explain every slip between them.
+fn double_failures(unit: Transmission) -> List<Suspect> {
+  claim every suspect in result { is_fair(unit, suspect) }
+
+  slip_count = marked(unit, :slips).size
+  open = unit.parts().filter(part => not is_cleared(unit, [part]))
+  var found = List<Suspect>()
+  for first in 0..open.size {
+    for second in first + 1..open.size {
+      suspect = failure_of(unit, [open[first], open[second]]) else continue
+      if suspect.explains.size == slip_count { found.push(suspect) }
+    }
+  }
+
+  found
+}
+
+// The friction parts that still hold in some gear, but carry more in every gear that slips.
+fn worn_parts(unit: Transmission, slipping: [Gear]) -> List<Suspect> {
+  claim every suspect in result { suspect.fault == :worn }
+
+  friction = unit.links.filter(link => link.kind is :clutch | :brake | :band)
+  worn = friction.filter(link => could_be_worn(unit, :link(link.id), slipping))
+  worn.map(link => Suspect { parts: [:link(link.id)], fault: :worn, explains: slipping })
+}
+
+fn could_be_worn(unit: Transmission, part: Part, slipping: [Gear]) -> Bool {
+  if not slipping.all(gear => needs(unit, gear, [part])) { return false }
+  heaviest_held = loads_on(unit, part, :works).last() else return false
+  lightest_slipped = loads_on(unit, part, :slips).first() else return false
+  lightest_slipped.exceeds(heaviest_held)
+}
+
+// The part's share of the input's torque in each gear with this mark that needs it, lightest first.
+pub fn loads_on(unit: Transmission, part: Part, mark: Mark) -> List<Fraction> {
+  var shares = needing(unit, mark, [part]).filter_map(gear => {
+    load = try torque.loads(unit, gear, []).first_where(it => it.part == part)
+    load.share?.abs()
+  })
+
+  shares.sort_with((a, b) => b.exceeds(a))
+  shares
 }

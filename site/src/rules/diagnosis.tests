@@ -12,7 +12,8 @@ fn road_tested(take unit: Transmission, works: [Str], slips: [Str]) -> Transmiss
 fn ranking(unit: Transmission) -> List<Text> {
   suspects(unit).map(suspect => {
     parts = suspect.parts.map(part => unit.part_name(part)).join(" + ")
-    "{parts}: {suspect.explains.map(gear => gear.name).join(" ")}"
+    wear = if suspect.fault == :worn { " (worn)" } else { "" }
+    "{parts}{wear}: {suspect.explains.map(gear => gear.name).join(" ")}"
   })
 }
 
@@ -56,4 +57,32 @@ test "whichever part is broken, a full road test explains every slip by it" {
     is_found = suspects(driven).any(it => it.parts == [part] and it.explains == slipping)
     expect if unit.part_name(part) == "Overrun clutch" { slipping.is_empty() } else { is_found }
   }
+}
+
+test "a clutch that holds third's light load can only be worn" {
+  unit = road_tested(examples.simpson(), ["1st", "2nd", "3rd"], ["Reverse"])
+  expect ranking(unit) == ["Low-reverse band: Reverse", "Direct clutch (worn): Reverse"]
+}
+
+test "a clutch that holds reverse's heavy load isn't even worn" {
+  expect ranking(road_tested(examples.simpson(), ["1st", "2nd", "Reverse"], ["3rd"])).is_empty()
+}
+
+test "wear doesn't explain a slip at the very load that the part holds elsewhere" {
+  expect ranking(road_tested(examples.simpson(), ["1st"], ["2nd"])) == ["Kickdown band: 2nd"]
+}
+
+test "two parts are blamed together when no one part fits" {
+  unit = road_tested(examples.simpson(), ["1st"], ["2nd", "3rd", "Reverse"])
+  expect ranking(unit) == [
+    "Direct clutch + Kickdown band: 2nd 3rd Reverse",
+    "Direct clutch: 3rd Reverse",
+    "Kickdown band: 2nd",
+    "Low-reverse band: Reverse",
+  ]
+}
+
+test "two parts that back each other up can't both have failed while their gear works" {
+  unit = road_tested(examples.simpson(), ["3rd", "Manual 1st"], ["1st", "Reverse"])
+  expect ranking(unit) == ["Low-reverse band: Reverse", "Low roller: 1st"]
 }
