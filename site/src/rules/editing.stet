@@ -1,0 +1,168 @@
+// The changes that a rebuilder can make to a drawing. None of them leaves a loose end.
+import ./transmission {
+  Drum, DrumId, Gear, GearId, Gearset, GearsetId, Kind, Link, LinkId, Mark, Member, Planets, Point,
+  Teeth, Transmission,
+}
+
+// Anything that has a name, and can be removed.
+pub type Item = gearset(GearsetId) | drum(DrumId) | link(LinkId) | gear(GearId)
+
+pub type Change =
+  | set_title(Text)
+  | add_gearset
+  | add_drum
+  | add_gear
+  | add_link(Kind, Point, Point)
+  | rewire(LinkId, Kind, Point, Point)
+  | rename(Item, Text)
+  | remove(Item)
+  | set_teeth(GearsetId, Teeth)
+  | set_planets(GearsetId, Planets)
+  | apply(GearId, LinkId, Bool)
+  | move_gear(GearId, places: Int)
+  | mark(GearId, Mark)
+  | clear_marks
+
+pub data Refusal { reason: Text }
+
+pub fn changed(take unit: Transmission, change: Change) -> Transmission fails Refusal {
+  match change {
+    :set_title(name) => unit.name = checked_name(name)
+    :add_gearset => add_gearset(edit unit)
+    :add_drum => add_drum(edit unit)
+    :add_gear => add_gear(edit unit)
+    :add_link(kind, from, to) => add_link(edit unit, kind, from, to)
+    :rewire(id, kind, from, to) => if unit.links.find_where(it => it.id == id) is some(at) {
+      unit.links[at] = checked_link(unit, Link { ..unit.links[at], kind, from, to })
+    }
+    :rename(item, name) => rename(edit unit, item, checked_name(name))
+    :remove(item) => remove(edit unit, item)
+    :set_teeth(id, teeth) => for edit it in unit.gearsets {
+      if it.id == id { it.teeth = teeth }
+    }
+    :set_planets(id, planets) => for edit it in unit.gearsets {
+      if it.id == id { it.planets = planets }
+    }
+    :apply(id, link, is_applied) => if edit unit.gears.first_where(it => it.id == id)
+        is some(gear) {
+      gear.applied.retain(it => it != link)
+      if is_applied { gear.applied.push(link) }
+    }
+    :move_gear(id, places) => if unit.gears.find_where(it => it.id == id) is some(at) {
+      if -at <= places < unit.gears.size - at {
+        unit.gears.insert(at + places, unit.gears.remove(at))
+      }
+    }
+    :mark(id, mark) => for edit it in unit.gears {
+      if it.id == id { it.mark = mark }
+    }
+    :clear_marks => for edit it in unit.gears { it.mark = :untested }
+  }
+
+  without_loose_ends(unit)
+}
+
+// Whether `changed` could have made this, which a file or a saved value has to show.
+pub fn is_well_formed(unit: Transmission) -> Bool {
+  are_distinct(unit.gearsets.map(it => it.id))
+    and are_distinct(unit.drums.map(it => it.id))
+    and are_distinct(unit.links.map(it => it.id))
+    and are_distinct(unit.gears.map(it => it.id))
+    and unit.links.all(link => (checked_link(unit, link) == link) catch _ { false })
+    and without_loose_ends(unit) == unit
+}
+
+fn are_distinct(ids: [Int]) -> Bool { Set.of(ids).size == ids.size }
+
+// Drops the links to points that have gone, and the ticks for links that can't be applied.
+fn without_loose_ends(take unit: Transmission) -> Transmission {
+  unit.links = unit.links.filter(link => unit.has_point(link.from) and unit.has_point(link.to))
+  elements = unit.elements().map(link => link.id)
+  for edit gear in unit.gears { gear.applied.retain(id => elements.has(id)) }
+  unit
+}
+
+fn add_gearset(edit unit: Transmission) {
+  id = free_id(unit.gearsets.map(it => it.id), transmission.max_gearsets, "gearsets")
+  name = free_name("P", unit.gearsets.map(it => it.name))
+  unit.gearsets.push(Gearset { id, name, teeth: Teeth { sun: 30, ring: 72 } })
+}
+
+fn add_drum(edit unit: Transmission) {
+  id = free_id(unit.drums.map(it => it.id), transmission.max_drums, "drums")
+  unit.drums.push(Drum { id, name: free_name("Drum ", unit.drums.map(it => it.name)) })
+}
+
+fn add_gear(edit unit: Transmission) {
+  id = free_id(unit.gears.map(it => it.id), transmission.max_gears, "gears")
+  unit.gears.push(Gear { id, name: free_name("Gear ", unit.gears.map(it => it.name)) })
+}
+
+fn add_link(edit unit: Transmission, kind: Kind, from: Point, to: Point) {
+  id = free_id(unit.links.map(it => it.id), transmission.max_links, "shafts, clutches and brakes")
+  link = checked_link(unit, Link { id, name: "", kind, from, to })
+  name = free_name("{link.kind.label} ", unit.links.map(it => it.name))
+  unit.links.push(Link { ..link, name })
+}
+
+// Puts the case last, and calls a friction part a brake if it ends there, and a clutch if not.
+fn checked_link(unit: Transmission, take link: Link) -> Link {
+  if link.from == link.to {
+    fail Refusal { reason: "Choose two different things to join." }
+  }
+
+  if link.from == :case { (link.from, link.to) = (link.to, link.from) }
+  if link.kind == :clutch and link.to == :case { link.kind = :brake }
+  if link.kind is :brake | :band and link.to != :case { link.kind = :clutch }
+  shafts = unit.links.filter(other => other.kind == :shaft and other.id != link.id)
+  if link.kind == :shaft and shafts.any(it => it.touches(link.from) and it.touches(link.to)) {
+    fail Refusal { reason: "A shaft already joins those two." }
+  }
+
+  link
+}
+
+fn rename(edit unit: Transmission, item: Item, name: Str) {
+  match item {
+    :gearset(id) => for edit it in unit.gearsets {
+      if it.id == id { it.name = name }
+    }
+    :drum(id) => for edit it in unit.drums {
+      if it.id == id { it.name = name }
+    }
+    :link(id) => for edit it in unit.links {
+      if it.id == id { it.name = name }
+    }
+    :gear(id) => for edit it in unit.gears {
+      if it.id == id { it.name = name }
+    }
+  }
+}
+
+fn remove(edit unit: Transmission, item: Item) {
+  match item {
+    :gearset(id) => unit.gearsets.retain(it => it.id != id)
+    :drum(id) => unit.drums.retain(it => it.id != id)
+    :link(id) => unit.links.retain(it => it.id != id)
+    :gear(id) => unit.gears.retain(it => it.id != id)
+  }
+}
+
+fn checked_name(name: Str) -> Text {
+  if name.is_blank() { fail Refusal { reason: "A name can't be blank." } }
+  name.trim()
+}
+
+fn free_id(taken: [Int], limit: Int, things: Str) -> Int {
+  for id in 0..limit {
+    if not taken.has(id) { return id }
+  }
+
+  fail Refusal { reason: "A drawing has room for {limit} {things}." }
+}
+
+fn free_name(stem: Str, taken: [Text]) -> Text {
+  var number = 1
+  while taken.has("{stem}{number}") { number += 1 }
+  "{stem}{number}"
+}
