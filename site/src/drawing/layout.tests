@@ -1,0 +1,51 @@
+import random
+import ../rules/editing
+import ../rules/drawings { Recipe }
+import ../rules/examples
+
+// Checks the wires themselves, and doesn't take the router's word that they're apart.
+fn expect_faithful(unit: Transmission) {
+  layout = of(unit)
+  wires = layout.nets.flat_map(net => net.wires)
+  for link in unit.links {
+    legs = wires.filter(wire => wire.link == link.id)
+    expect legs.any(leg => leg.cells.first() == layout.placed.pins[link.from].cell)
+    expect link.to == :case or legs.any(leg => leg.cells.last() == layout.placed.pins[link.to].cell)
+  }
+
+  // In any one cell, only one net may run across, and only one may run down.
+  var users = Map<(Cell, Bool), Int>()
+  for number, net in layout.nets {
+    for wire in net.wires {
+      for at in 1..wire.cells.size {
+        (a, b) = (wire.cells[at - 1], wire.cells[at])
+        expect (a.x - b.x).abs() + (a.y - b.y).abs() == 1
+        for cell in [a, b] {
+          expect users.get_or_insert((cell, a.y == b.y), number) == number
+        }
+      }
+    }
+  }
+}
+
+test "each example is drawn as it's wired" { expect_faithful(examples.all()[each(0..4)]) }
+
+test "so is any other drawing" (recipe: Recipe) { expect_faithful(recipe.drawing()) }
+
+test "only shafts join wires into one net" {
+  unit = examples.simpson()
+  nets = of(unit).nets.map(net => net.wires.map(wire => wire.link).sorted())
+  expect nets.sorted() == [[0], [0, 1], [1, 2, 5], [3, 4], [6, 7]]
+}
+
+test "so is a tangle with as many links as there's room for" {
+  var rng = random.new(each(0..40))
+  wires = List.filled_by(30, _ => drawings.Wire {
+    kind: transmission.Kind.all[rng.below(5)],
+    from: u8(rng.below(256)),
+    to: u8(rng.below(256)),
+  })
+
+  changes: List<editing.Change> = [:add_gearset, :add_drum, :add_drum, :add_drum, :add_drum]
+  expect_faithful(Recipe { example: u8(rng.below(4)), changes, wires }.drawing())
+}

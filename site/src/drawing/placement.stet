@@ -1,0 +1,100 @@
+// Decides where everything stands in the diagram, which is the top half of a section through the
+// transmission. The case is along the top, with the clutches and brakes under it, and the gearsets
+// stand on the centerline, from the input on the left to the output on the right.
+import ../rules/transmission { DrumId, GearsetId, Link, LinkId, Member, Point, Transmission }
+import ./router { Cell, Pin }
+
+// The row in which wires meet the clutches and brakes.
+pub const leg_row = 3
+
+// How many rows there are from a ring to its carrier, and from that to its sun.
+pub const member_gap = 3
+
+const min_width = 46
+const margin = 4
+
+type Column = gearset(GearsetId) | drum(DrumId) | link(LinkId)
+
+pub data Placement {
+  width: Int,
+  axis_row: Int,
+  pins: Map<Point, Pin> = Map(),
+  link_columns: Map<LinkId, Int> = Map(),
+}
+
+// `slack` is how many more tracks to leave for wires, around everything.
+pub fn place(unit: Transmission, slack: Int) -> Placement {
+  order = columns(unit)
+  needed = 2 * margin + order.sum(column => width_of(column) + slack)
+  padding = max(min_width - needed, 0) / (order.size + 1)
+  ring_row = leg_row + 4 + slack
+  axis_row = ring_row + 2 * member_gap + 3 + slack
+  var placed = Placement { width: max(needed, min_width), axis_row }
+  placed.pins[:input] = Pin { cell: Cell { x: 2, y: axis_row }, reach: 1 }
+  placed.pins[:output] = Pin { cell: Cell { x: placed.width - 2, y: axis_row }, reach: 1 }
+
+  var left = margin + padding, drum_count = 0
+  for column in order {
+    x = left + (width_of(column) + slack) / 2
+    left += width_of(column) + slack + padding
+    match column {
+      :link(id) => placed.link_columns[id] = x
+      :gearset(id) => for level, member in [Member.ring, :carrier, :sun] {
+        placed.pins[:member(id, member)] = Pin {
+          cell: Cell { x, y: ring_row + level * member_gap },
+          reach: 1,
+        }
+      }
+      :drum(id) => {
+        // Drums are wider than their columns, so neighbors go on different rows.
+        placed.pins[:drum(id)] = Pin {
+          cell: Cell { x, y: ring_row + 1 + drum_count % 3 * 2 },
+          reach: 2,
+        }
+
+        drum_count += 1
+      }
+    }
+  }
+
+  placed
+}
+
+table width_of(column: Column) -> Int {
+  :gearset(_) => 7
+  :link(_)    => 4
+  :drum(_)    => 2
+}
+
+// A shaft is only a wire, unless it has to reach up to the case.
+fn columns(unit: Transmission) -> List<Column> {
+  var order = List<Column>()
+  for bay in 0..=unit.gearsets.size {
+    for link in unit.links {
+      if (link.kind == :shaft and link.to != :case) or bay_of(unit, link) != bay { continue }
+      order.push(:link(link.id))
+      for end in [link.from, link.to] {
+        if end is :drum(id) and not order.has(:drum(id)) { order.push(:drum(id)) }
+      }
+    }
+
+    if unit.gearsets.get(bay) is some(gearset) { order.push(:gearset(gearset.id)) }
+  }
+
+  unit.drums.map(drum => Column.drum(drum.id)).filter(drum => not order.has(drum)) + order
+}
+
+// Bay 0 is in front of the first gearset, bay 1 is behind it, and so on.
+fn bay_of(unit: Transmission, link: Link) -> Int {
+  behind = [link.from, link.to].filter_map(end => bay_behind(unit, end)).min() else 0
+  if link.to == :case and link.from is :member(_, :sun | :ring) { behind - 1 } else { behind }
+}
+
+fn bay_behind(unit: Transmission, point: Point) -> Int? {
+  match point {
+    :input => 0
+    :output => unit.gearsets.size
+    :member(id, _) => unit.gearsets.find_where(it => it.id == id).map(at => at + 1)
+    :case | :drum(_) => none
+  }
+}
