@@ -1,0 +1,66 @@
+import ../bench
+import ../drawing/layout { Net }
+import ../drawing/paths { pitch }
+import ../rules/transmission { Transmission }
+import ../wording
+import ./symbols { LinkSymbol, PointSymbol }
+
+const top_margin = 58
+const bottom_margin = 38
+
+// Without its gears, so that a tick or a mark doesn't route the wires again.
+live hardware = Transmission { ..bench.unit, gears: [] }
+live plan = layout.of(@hardware)
+
+pub view Diagram() {
+  live width = @plan.placed.width * pitch
+  live axis = @plan.placed.axis_row * pitch
+
+  <svg
+    class="diagram"
+    viewBox="0 {-top_margin} {@width} {top_margin + @axis + bottom_margin}"
+    role="group"
+    aria-label="Power flow diagram"
+  >
+    <Case width={@width}/>
+    <path class="centerline" d="M0 {@axis}H{@width}"/>
+    for number, net in @plan.nets key number { <Wires net={net}/> }
+    for link in @hardware.links {
+      if @plan.placed.link_columns.get(link.id) is some(x) {
+        <LinkSymbol link={link} x={x * pitch}/>
+      }
+    }
+    for point, pin in @plan.placed.pins key point { <PointSymbol point={point} cell={pin.cell}/> }
+    for gearset in @hardware.gearsets {
+      x = @plan.placed.pins[:member(gearset.id, :sun)].cell.x * pitch
+      <text class="caption" x={x} y={@axis + 22}>{wording.shortened(gearset.name, 14)}</text>
+    }
+  </svg>
+}
+
+view Case(width: Int) {
+  <g class="case">
+    <pattern
+      id="hatching"
+      width="8"
+      height="8"
+      patternUnits="userSpaceOnUse"
+      patternTransform="rotate(45)"
+    >
+      <path d="M4 0V8"/>
+    </pattern>
+    <rect x="12" y="-14" width={width - 24} height="14" fill="url(#hatching)"/>
+    <text class="caption" x="34" y="-28">"Case"</text>
+  </g>
+}
+
+view Wires(net: Net) {
+  <g class="net">
+    // This leaves a gap in the nets that are crossed.
+    <path class="gap" d={net.wires.map(wire => paths.through(wire.cells)).join("")}/>
+    for at, wire in net.wires key at { <path class="wire" d={paths.through(wire.cells)}/> }
+    for cell in net.joints() key cell {
+      <circle class="joint" cx={cell.x * pitch} cy={cell.y * pitch} r="4"/>
+    }
+  </g>
+}

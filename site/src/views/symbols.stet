@@ -1,0 +1,67 @@
+// The symbols that the diagram is made of.
+import ../bench
+import ../drawing/paths
+import ../drawing/router { Cell }
+import ../rules/transmission { Gearset, Kind, Link, Member, Point }
+import ../simulation
+import ../wording
+
+// The case is at y = 0, and each leg ends at y = 60, where its wire begins.
+table outline(kind: Kind, is_grounded: Bool) -> Literal {
+  :shaft   | _     => "M0 0V60"
+  :clutch  | _     => "M-20 60V18H10V40M0 18V40M-10 18V40M20 60V48H-5V26M5 48V26"
+  :brake   | _     => "M-10 0V36M0 0V36M10 0V36M-5 16V44H5V16M0 44V60"
+  :band    | _     => "M0 0V18M-15 39A16 16 0 1 1 15 39M0 60V43a9 9 0 0 1 0-18a9 9 0 0 1 0 18"
+  :one_way | true  => "M0 0V23M-11 23H11M0 23L10 41H-10ZM0 41V60"
+  :one_way | false => "M-20 60V31H-9M-9 21L9 31L-9 41ZM9 20V42M9 31H20V60"
+}
+
+pub view LinkSymbol(link: Link, x: Int) {
+  <g
+    class="element"
+    class.applied={simulation.gear.engages(link)}
+    class.grounded={link.to == :case}
+    transform="translate({x} 0)"
+  >
+    <rect x="-28" y="9" width="56" height="46" rx="8"/>
+    <path d={outline(link.kind, link.to == :case)}/>
+    lines = wording.two_lines(link.name, 12)
+    for at, line in lines key at { <text y={-13 - 14 * (lines.size - at)}>{line}</text> }
+  </g>
+}
+
+pub view PointSymbol(point: Point, cell: Cell) {
+  <g class="point" transform="translate({paths.position(cell)})">
+    match point {
+      :member(id, member) => if bench.unit.gearset(id) is some(gearset) {
+        <MemberShape gearset={gearset} member={member}/>
+      }
+      :drum(_) => <Pill width={96} label={wording.shortened(bench.unit.point_name(point), 13)}/>
+      else => <Pill width={62} label={bench.unit.point_name(point)}/>
+    }
+  </g>
+}
+
+view Pill(width: Int, label: Str) {
+  <rect x={-width / 2} y="-13" width={width} height="26" rx="13"/>
+  <text>{label}</text>
+}
+
+view MemberShape(gearset: Gearset, member: Member) {
+  if member == :carrier {
+    if gearset.planets == :single {
+      <rect class="planet" x="-20" y="-43" width="40" height="86" rx="4"/>
+    } else {
+      <rect class="planet" x="-26" y="-43" width="36" height="42" rx="4"/>
+      <rect class="planet" x="-10" y="1" width="36" height="42" rx="4"/>
+    }
+  }
+  <rect x="-32" y="-14" width="64" height="28" rx="5"/>
+  <text>
+    match member {
+      :ring => "Ring {gearset.teeth.ring}"
+      :carrier => "Carrier"
+      :sun => "Sun {gearset.teeth.sun}"
+    }
+  </text>
+}

@@ -1,0 +1,58 @@
+// Puts the rules' answers into words.
+import ./rules/fraction { Fraction }
+import ./rules/motion { Verdict }
+
+pub fn headline(verdict: Verdict) -> Text {
+  match verdict {
+    :ratio(ratio) => "{ratio.to_fixed(3)} : 1"
+    :input_locked => "Input locked"
+    :output_free => "Output free"
+    :output_held => "Output held"
+  }
+}
+
+pub fn explanation(verdict: Verdict) -> Text {
+  match verdict {
+    :ratio(ratio) => describe_ratio(ratio)
+    :input_locked => "The parts that are holding fight each other, so the input can't turn."
+    :output_free => "Nothing ties the output to the input, so no power gets through."
+    :output_held => "The input can spin, but the output is held still, as it is in park."
+  }
+}
+
+fn describe_ratio(ratio: Fraction) -> Text {
+  if ratio.top == ratio.bottom { return "Direct drive: the output turns with the input." }
+  kind = if ratio.top < 0 {
+    "Reverse"
+  } else if ratio.top > ratio.bottom {
+    "Reduction"
+  } else {
+    "Overdrive"
+  }
+
+  turns = ratio.top.abs().with_noun("turn", "turns")
+  "{kind}: exactly {turns} of the input for {ratio.bottom.with_commas()} of the output."
+}
+
+// Fits a name into a label of two lines.
+pub fn two_lines(name: Str, width: Int) -> List<Text> {
+  var lines = List<Text>()
+  for word in name.words() {
+    if edit lines.last() is some(line)
+        and (lines.size == 2 or line.char_count() + word.char_count() < width) {
+      line.add(" {word}")
+    } else {
+      lines.push(word)
+    }
+  }
+
+  lines.map(line => shortened(line, width))
+}
+
+pub fn shortened(name: Str, width: Int) -> Text {
+  if name.char_count() <= width { name } else { "{name.first_bytes(width - 1)}…" }
+}
+
+expect two_lines("Low-reverse brake", 12) == ["Low-reverse", "brake"]
+expect two_lines("2-4 band", 12) == ["2-4 band"]
+expect two_lines("Intermediate overrun roller clutch", 12) == ["Intermediate", "overrun rol…"]

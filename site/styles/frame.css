@@ -1,0 +1,33 @@
+/* The page's frame, and the dark stage that the diagram stands on. */
+:root {
+  --font-size: 14px;
+  --stage: #111a26;
+  --steel: #1f2c3d;
+  --idle: #66788f;
+  --chalk: #e4ebf3;
+  --power: #ffb02e;
+  --held: #58b7ff;
+  --fault: #ff6b6b;
+}
+
+html, body { background: var(--muted); }
+
+.app { max-width: 1640px; margin-inline: auto; padding: 0 20px 40px; }
+
+.top-bar { display: flex; flex-wrap: wrap; align-items: center; gap: 8px; padding-block: 12px; }
+.top-bar h1 { display: flex; align-items: center; gap: 8px; margin-inline-end: 12px; font-size: 1.25rem; }
+.top-bar h1 svg { color: var(--primary-text); }
+
+.stage { overflow: hidden; border-radius: 14px; background: var(--stage); color: var(--chalk); print-color-adjust: exact; }
+.stage footer { display: flex; flex-wrap: wrap; align-items: center; justify-content: space-between; gap: 8px 24px; padding: 12px 18px; border-top: 1px solid var(--steel); }
+
+.shifter { display: flex; gap: 6px; overflow-x: auto; margin: 0; padding: 12px; border: 0; box-shadow: none; }
+.shifter [role=tab] { display: grid; flex: 1 0 auto; justify-items: center; gap: 0; height: auto; max-width: 180px; margin: 0; padding: 6px 12px; border: 0; border-radius: 8px; background: var(--steel); box-shadow: none; color: var(--chalk); }
+.shifter [role=tab]:hover { background: #2b3c52; }
+.shifter [role=tab][aria-selected=true] { background: var(--power); color: #221500; }
+.shifter small { color: inherit; font-variant-numeric: tabular-nums; opacity: 0.85; }
+.shifter [aria-selected=false] .no-drive { color: var(--fault); opacity: 1; }
+.stage [role=tabpanel] { margin: 0; padding: 0; }
+
+.readout { display: flex; flex-wrap: wrap; align-items: baseline; gap: 0 12px; }
+.readout strong { color: var(--power); font-size: 1.35rem; font-variant-numeric: tabular-nums; }
