@@ -27,7 +27,7 @@ pub fn place(unit: Transmission, slack: Int) -> Placement {
   order = columns(unit)
   needed = 2 * margin + order.sum(column => width_of(column) + slack)
   padding = max(min_width - needed, 0) / (order.size + 1)
-  ring_row = leg_row + 4 + slack
+  ring_row = leg_row + 5 + slack
   axis_row = ring_row + 2 * member_gap + 3 + slack
   var placed = Placement { width: max(needed, min_width), axis_row }
   placed.pins[:input] = Pin { cell: Cell { x: 2, y: axis_row }, reach: 1 }
@@ -86,8 +86,15 @@ fn columns(unit: Transmission) -> List<Column> {
 
 // Bay 0 is in front of the first gearset, bay 1 is behind it, and so on.
 fn bay_of(unit: Transmission, link: Link) -> Int {
-  behind = [link.from, link.to].filter_map(end => bay_behind(unit, end)).min() else 0
+  ends = [link.from, link.to].flat_map(end => anchors(unit, end))
+  behind = ends.filter_map(end => bay_behind(unit, end)).min() else 0
   if link.to == :case and link.from is :member(_, :sun | :ring) { behind - 1 } else { behind }
+}
+
+// A drum has no place of its own, so it goes by the points that it's linked to.
+fn anchors(unit: Transmission, point: Point) -> List<Point> {
+  if point is not :drum(_) { return [point] }
+  unit.links.filter(link => link.touches(point)).flat_map(link => [link.from, link.to])
 }
 
 fn bay_behind(unit: Transmission, point: Point) -> Int? {

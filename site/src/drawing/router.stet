@@ -8,6 +8,7 @@ pub data Pin { cell: Cell, reach: Int = 0 }
 
 const shared_step_cost = 4
 const step_cost = 10
+const crowding_cost = 14
 const bend_cost = 25
 const crossing_cost = 60
 const clash_cost = 100_000
@@ -73,7 +74,12 @@ fn Grid.search(self, net: Int, from: Pin, to: Pin) -> List<Step> {
     for (dx, dy) in [(1, 0), (-1, 0), (0, 1), (0, -1)] {
       cell = Cell { x: step.cell.x + dx, y: step.cell.y + dy }
       axis = if dy == 0 { Axis.across } else { Axis.down }
-      if not (@is_open(cell) or from.covers(cell) or to.covers(cell)) { continue }
+      if not [step.cell, cell].all(
+        it => @is_open(it) or from.admits(it, axis) or to.admits(it, axis)
+      ) {
+        continue
+      }
+
       if reached[@state(cell, axis)] is not none { continue }
       cost = step.cost + @cost(net, step, cell, axis)
       open.push(Step { cell, axis, cost, previous: state }, is_cheaper)
@@ -83,7 +89,15 @@ fn Grid.search(self, net: Int, from: Pin, to: Pin) -> List<Step> {
 
 fn is_cheaper(a: Step, b: Step) -> Bool { a.cost < b.cost }
 
-fn Pin.covers(self, cell: Cell) -> Bool { cell.y == @cell.y and (cell.x - @cell.x).abs() <= @reach }
+// A wire comes straight to the middle of a pin, from its side or from above or below.
+fn Pin.admits(self, cell: Cell, axis: Axis) -> Bool {
+  cell.y == @cell.y and (cell.x - @cell.x).abs() <= (if axis == :across { @reach } else { 0 })
+}
+
+// Whether there's an obstacle right below the cell, or right above it.
+fn Grid.is_crowded(self, cell: Cell) -> Bool {
+  [-1, 1].any(dy => @squares.get(@index(cell) + dy * @width)?.is_blocked == true)
+}
 
 fn Grid.is_open(self, cell: Cell) -> Bool {
   0 <= cell.x < @width and 0 <= cell.y < @height and not @squares[@index(cell)].is_blocked
@@ -101,6 +115,7 @@ fn Grid.cost(self, net: Int, step: Step, next: Cell, axis: Axis) -> Int {
   if edge == net { return shared_step_cost }
   var cost = step_cost
   if is_bend { cost += bend_cost }
+  if axis == :across and @is_crowded(next) { cost += crowding_cost }
   if is_foreign(@squares[there].net, net) { cost += crossing_cost }
   cost
 }
