@@ -1,5 +1,5 @@
 import icons { Icon }
-import ./views/diagram { Diagram }
+import ./views/diagram { Diagram, Legend }
 import ./views/shifter { Readout, Shifter }
 
 view Page() {
@@ -9,7 +9,7 @@ view Page() {
       <section class="stage dark" aria-label="Power flow">
         <Shifter>
           <Diagram/>
-          <footer><Readout/></footer>
+          <footer><Readout/><Legend/></footer>
         </Shifter>
       </section>
     </main>

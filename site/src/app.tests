@@ -11,3 +11,12 @@ test "each gear shows its ratio, and what it applies" {
     == ["39/56", "Overdrive: exactly 39 turns of the input for 56 of the output."]
   expect tab.texts(css(".element.applied text")) == ["Forward", "clutch", "3-4 clutch", "2-4 band"]
 }
+
+test "the diagram colors what drives, what holds, and what's applied for nothing" {
+  tab = open_tab("/")
+  tab.click(css(".shifter strong", text: "4th"))
+  expect tab.texts(css(".element.driving text")) == ["3-4 clutch"]
+  expect tab.texts(css(".element.holding text")) == ["2-4 band"]
+  expect tab.texts(css(".element.applied.idle text")) == ["Forward", "clutch"]
+  expect tab.texts(css(".point.holding text")) == ["Reverse drum", "Sun 34"]
+}

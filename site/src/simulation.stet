@@ -1,6 +1,8 @@
 // The gear that's being shown, and what the transmission does in it.
 import ./bench
+import ./drawing/flow { Flow }
 import ./rules/motion
+import ./rules/torque
 import ./rules/transmission { Gear, GearId }
 
 var chosen: GearId? = none
@@ -13,6 +15,10 @@ pub live gear = bench.unit.gears.first_where(it => it.id == @chosen)
   else nothing_applied
 
 pub live verdict = motion.verdict(bench.unit, @gear, [])
-pub live speeds = motion.member_speeds(bench.unit, @gear, [])
+
+pub live power = Flow {
+  speeds: motion.member_speeds(bench.unit, @gear, []),
+  loads: torque.loads(bench.unit, @gear, []),
+}
 
 pub fn shift_to(id: GearId) { @chosen = id }

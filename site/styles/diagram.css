@@ -10,11 +10,15 @@
 
 .net .gap { stroke: var(--stage); stroke-width: 10; }
 .net .wire { stroke: var(--idle); stroke-width: 2.5; }
+.net .loaded { stroke: var(--tone); stroke-width: 5; stroke-linecap: round; }
+.net .current { stroke: #5c3500; stroke-width: 2.5; stroke-dasharray: 5 15; }
 .net .joint { fill: var(--chalk); }
 
-.element, .point { --tone: var(--idle); }
-.element.applied { --tone: var(--power); }
-.element.applied.grounded { --tone: var(--held); }
+.idle { --tone: var(--idle); }
+.driving { --tone: var(--power); }
+.holding { --tone: var(--held); }
+.applied.idle { --tone: var(--chalk); }
+
 .element path { stroke: var(--tone); stroke-width: 2.5; }
 .element rect { fill: transparent; }
 .element.applied rect { fill: color-mix(in srgb, var(--tone) 18%, transparent); }
@@ -23,3 +27,14 @@
 
 .point rect { fill: color-mix(in srgb, var(--tone) 20%, var(--stage)); stroke: var(--tone); stroke-width: 2; }
 .point .planet { fill: var(--steel); stroke: var(--idle); stroke-width: 1.5; }
+
+.legend { display: flex; gap: 14px; margin: 0; padding: 0; list-style: none; color: #a9b8cb; font-size: 0.8rem; }
+.legend li { margin: 0; }
+.legend li::before { content: ""; display: inline-block; width: 16px; height: 4px; margin-inline-end: 6px; border-radius: 2px; background: var(--tone); vertical-align: middle; }
+
+/* A dash and its gap are as long as one cell, so the dashes run on from each cell to the next. */
+@keyframes flow { to { stroke-dashoffset: -20; } }
+
+@media (prefers-reduced-motion: no-preference) {
+  .net .current { animation: flow 0.7s linear infinite; }
+}

@@ -1,7 +1,9 @@
 import ../bench
+import ../drawing/flow { Duty }
 import ../drawing/layout { Net }
 import ../drawing/paths { pitch }
 import ../rules/transmission { Transmission }
+import ../simulation
 import ../wording
 import ./symbols { LinkSymbol, PointSymbol }
 
@@ -55,12 +57,29 @@ view Case(width: Int) {
 }
 
 view Wires(net: Net) {
+  live stretches = simulation.power.along(net)
+
+  fn path_for(duty: Duty) -> Text {
+    @stretches.filter(it => it.duty == duty).map(it => paths.through([it.from, it.to])).join("")
+  }
+
   <g class="net">
     // This leaves a gap in the nets that are crossed.
     <path class="gap" d={net.wires.map(wire => paths.through(wire.cells)).join("")}/>
     for at, wire in net.wires key at { <path class="wire" d={paths.through(wire.cells)}/> }
+    <path class="loaded holding" d={path_for(:holding)}/>
+    <path class="loaded driving" d={path_for(:driving)}/>
+    <path class="current" d={path_for(:driving)}/>
     for cell in net.joints() key cell {
       <circle class="joint" cx={cell.x * pitch} cy={cell.y * pitch} r="4"/>
     }
   </g>
+}
+
+pub view Legend() {
+  <ul class="legend" aria-label="Colors">
+    <li class="driving">"Carries power"</li>
+    <li class="holding">"Holds still"</li>
+    <li class="idle">"No load"</li>
+  </ul>
 }

@@ -1,5 +1,6 @@
 // The symbols that the diagram is made of.
 import ../bench
+import ../drawing/flow { Duty }
 import ../drawing/paths
 import ../drawing/router { Cell }
 import ../rules/transmission { Gearset, Kind, Link, Member, Point }
@@ -18,9 +19,8 @@ table outline(kind: Kind, is_grounded: Bool) -> Literal {
 
 pub view LinkSymbol(link: Link, x: Int) {
   <g
-    class="element"
+    class="element {simulation.power.duty(:link(link.id), link.from).name}"
     class.applied={simulation.gear.engages(link)}
-    class.grounded={link.to == :case}
     transform="translate({x} 0)"
   >
     <rect x="-28" y="9" width="56" height="46" rx="8"/>
@@ -30,8 +30,14 @@ pub view LinkSymbol(link: Link, x: Int) {
   </g>
 }
 
+fn duty_of(point: Point) -> Duty {
+  links = bench.unit.links.filter(link => link.touches(point))
+  duties = links.map(link => simulation.power.duty(:link(link.id), point))
+  duties.first_where(duty => duty != :idle) else :idle
+}
+
 pub view PointSymbol(point: Point, cell: Cell) {
-  <g class="point" transform="translate({paths.position(cell)})">
+  <g class="point {duty_of(point).name}" transform="translate({paths.position(cell)})">
     match point {
       :member(id, member) => if bench.unit.gearset(id) is some(gearset) {
         <MemberShape gearset={gearset} member={member}/>

@@ -1,0 +1,49 @@
+// Traces torque along the diagram's wires.
+import ../rules/fraction { Fraction }
+import ../rules/motion { Speed }
+import ../rules/torque { Load }
+import ../rules/transmission { Part, Point }
+import ./layout { Net }
+import ./router { Cell }
+
+// Anything smaller is what's left when two torques have canceled.
+const least_torque = 1.0e-9
+
+pub type Duty = idle | driving | holding
+
+// What a transmission is doing in one gear.
+pub data Flow { speeds: List<Speed>, loads: List<Load> }
+
+// One step along a wire. If it's driving, the power goes from `from` to `to`.
+pub data Stretch { from: Cell, to: Cell, duty: Duty }
+
+pub fn Flow.speed(self, point: Point) -> Fraction? {
+  @speeds.first_where(it => it.point == point)?.share
+}
+
+pub fn Flow.load(self, part: Part) -> Load? { @loads.first_where(it => it.part == part) }
+
+// What a part does at one of the points that it joins.
+pub fn Flow.duty(self, part: Part, point: Point) -> Duty {
+  if @load(part) is none { return :idle }
+  speed = @speed(point) else return :idle
+  if speed.is_zero() { :holding } else { :driving }
+}
+
+// The loaded steps of a net. Where wires run together, their torques are added up.
+pub fn Flow.along(self, net: Net) -> List<Stretch> {
+  var totals = Map<Stretch, F64>()
+  for wire in net.wires {
+    load = @load(:link(wire.link)) else continue
+    speed = @speed(wire.point) else continue
+    forward = if speed.top < 0 { -load.sample } else { load.sample }
+    duty = @duty(load.part, wire.point)
+    for at in 1..wire.cells.size {
+      (from, to) = (wire.cells[at - 1], wire.cells[at])
+      totals.get_or_insert(Stretch { from, to, duty }, 0.0) += forward
+      totals.get_or_insert(Stretch { from: to, to: from, duty }, 0.0) -= forward
+    }
+  }
+
+  totals.keys().filter(stretch => totals[stretch] > least_torque)
+}
