@@ -1,10 +1,38 @@
-import icons { Icon }
+import widgets/shortcuts { Command }
+import widgets/toasts
+import widgets/tooltips
+import ./bench
 import ./views/diagram { Diagram, Legend }
 import ./views/shifter { Readout, Shifter }
+import ./views/top_bar { TopBar }
+
+type Shortcut = undo | redo
+
+const commands = [
+  Command { id: Shortcut.undo, label: "Undo", keys: "mod+z" },
+  Command { id: Shortcut.redo, label: "Redo", keys: "mod+shift+z" },
+]
+
+fn run(shortcut: Shortcut) {
+  match shortcut {
+    :undo => bench.step_back()
+    :redo => bench.step_forward()
+  }
+}
 
 view Page() {
-  <div class="app">
-    <header class="top-bar"><h1><Icon name={icons.cog}/>"Power Flow"</h1></header>
+  var listener = shortcuts.Listener()
+
+  <div
+    class="app"
+    on.keydown={if @listener.press(event, commands) is some(shortcut) { run(shortcut) }}
+  >
+    <TopBar/>
+    if bench.is_unreadable {
+      <p class="alert warning" role="alert">
+        "What was saved in this browser couldn't be read, so this is an example."
+      </p>
+    }
     <main>
       <section class="stage dark" aria-label="Power flow">
         <Shifter>
@@ -13,5 +41,7 @@ view Page() {
         </Shifter>
       </section>
     </main>
+    <toasts.ToastList/>
+    <tooltips.Tooltips/>
   </div>
 }

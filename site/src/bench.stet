@@ -1,4 +1,70 @@
-// The transmission that's on the bench.
+// The transmission that's on the bench, and the others that are saved in this browser. Every
+// change is saved at once, and can be undone.
+import storage
+import extra/undo
+import widgets/toasts
+import ./rules/editing { Change }
 import ./rules/examples
+import ./rules/jobs { Jobs }
+import ./rules/transmission { Transmission }
 
-pub live unit = examples.four_speed()
+var history = undo.History<Jobs>.new(max_steps: 200)
+
+// An Undo after another tab's change would erase that tab's work.
+live store =
+  storage.slot("jobs", first_visit(), from_text: Jobs.read, on.outside_change: @history.clear())
+
+pub live unit = @store.value.unit()
+pub live names = @store.value.units.map(it => it.name)
+pub live position = @store.value.open
+pub live is_unreadable = @store.is_unreadable
+pub live can_undo = @history.can_undo()
+pub live can_redo = @history.can_redo()
+
+// The page opens on a well-known complaint, to show what it's for.
+fn first_visit() -> Jobs {
+  var example = examples.four_speed()
+  for edit gear in example.gears {
+    if gear.name is "1st" | "3rd" { gear.mark = :works }
+    if gear.name is "2nd" | "4th" | "Reverse" { gear.mark = :slips }
+  }
+
+  Jobs { units: [example], open: 0 }
+}
+
+// Returns false, and tells the person why, if the change is refused.
+pub fn make(change: Change) -> ignorable Bool {
+  var next = copy @store.value
+  next.units[next.open] = editing.changed(@unit, change) catch refusal {
+    toasts.show(refusal.reason, kind: :warning)
+    return false
+  }
+
+  save(next)
+  true
+}
+
+pub fn add(new_unit: Transmission) { save(@store.value.adding(new_unit)) }
+
+pub fn open(at: Size) { save(Jobs { ..@store.value, open: at }) }
+
+pub fn delete() {
+  toasts.show("Deleted {@unit.name}. Undo brings it back.")
+  save(@store.value.without_open())
+}
+
+pub fn step_back() {
+  var earlier = copy @store.value
+  if @history.undo(edit earlier) { @store.set(earlier) }
+}
+
+pub fn step_forward() {
+  var later = copy @store.value
+  if @history.redo(edit later) { @store.set(later) }
+}
+
+fn save(next: Jobs) {
+  if next == @store.value { return }
+  @history.record(@store.value)
+  @store.set(next)
+}

@@ -4,6 +4,8 @@ import ./transmission {
   Teeth, Transmission,
 }
 
+pub const usual_teeth = Teeth { sun: 30, ring: 72 }
+
 // Anything that has a name, and can be removed.
 pub type Item = gearset(GearsetId) | drum(DrumId) | link(LinkId) | gear(GearId)
 
@@ -85,7 +87,7 @@ fn without_loose_ends(take unit: Transmission) -> Transmission {
 fn add_gearset(edit unit: Transmission) {
   id = free_id(unit.gearsets.map(it => it.id), transmission.max_gearsets, "gearsets")
   name = free_name("P", unit.gearsets.map(it => it.name))
-  unit.gearsets.push(Gearset { id, name, teeth: Teeth { sun: 30, ring: 72 } })
+  unit.gearsets.push(Gearset { id, name, teeth: usual_teeth })
 }
 
 fn add_drum(edit unit: Transmission) {

@@ -1,0 +1,59 @@
+import test_tabs { BrowserTab, css, open_tab }
+import ./steps { ratios, simpson, start }
+
+with test_tabs
+
+const first_example = "GM 4-speed (4L60-E type)"
+
+fn title(tab: BrowserTab) -> Text { tab.texts(css(".job-menu")).join("") }
+
+fn delete_open(tab: BrowserTab) {
+  tab.click(css(".job-menu"))
+  tab.click("Delete this transmission")
+}
+
+test "a new transmission is kept beside the old one, and both outlast a reload" {
+  tab = start(simpson)
+  tab.reload()
+  expect title(tab) == simpson and ratios(tab)[0] == "2.452 : 1"
+  tab.click(css(".job-menu"))
+  tab.click(first_example)
+  expect ratios(tab)[0] == "3.059 : 1"
+}
+
+test "a second copy of an example gets a name of its own" {
+  expect title(start(first_example)) == "{first_example} 2"
+}
+
+test "a deletion can be undone and redone, even of the last transmission" {
+  tab = start(simpson)
+  delete_open(tab)
+  expect title(tab) == first_example
+  delete_open(tab)
+  expect title(tab) == "My transmission"
+  tab.click("Undo")
+  tab.press("ctrl+z")
+  expect title(tab) == simpson
+  tab.click("Redo")
+  expect title(tab) == first_example
+}
+
+test "Undo can't erase what another tab has done since" {
+  first = start(simpson)
+  _ = start("Blank drawing")
+  expect title(first) == "My transmission" and first.is_disabled("Undo")
+}
+
+test "saved text that can't be read is reported" {
+  tab = open_tab("/")
+  tab.store(:local, "jobs", `{"units":[],"open":0}`)
+  tab.reload()
+  expect tab.has_text(css(".alert"), "couldn't be read") and title(tab) == first_example
+}
+
+test "the page goes on working when the browser's storage is full" {
+  tab = open_tab("/")
+  tab.set_storage_full(true)
+  delete_open(tab)
+  expect title(tab) == "My transmission"
+}

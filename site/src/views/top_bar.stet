@@ -1,0 +1,63 @@
+import icons { Icon }
+import widgets/menus
+import ../bench
+import ../rules/examples
+import ../rules/jobs
+
+const starting_points = examples.all()
+
+pub view TopBar() {
+  <header class="top-bar">
+    <h1><Icon name={icons.cog}/>"Power Flow"</h1>
+    <JobMenu/>
+    <NewMenu/>
+    <div class="row end">
+      <button
+        class="ghost icon"
+        aria-label="Undo"
+        data-tip="Undo"
+        disabled={not bench.can_undo}
+        on.click={bench.step_back()}
+      >
+        <Icon name={icons.undo_2}/>
+      </button>
+      <button
+        class="ghost icon"
+        aria-label="Redo"
+        data-tip="Redo"
+        disabled={not bench.can_redo}
+        on.click={bench.step_forward()}
+      >
+        <Icon name={icons.redo_2}/>
+      </button>
+    </div>
+  </header>
+}
+
+view JobMenu() {
+  <menus.Menu class="job-menu" popup_label="Your transmissions">
+    view label() {
+      <span>{bench.unit.name}</span><Icon name={icons.chevron_down}/>
+    }
+    for at, name in bench.names key at {
+      <menus.RadioItem checked={at == bench.position} on.click={bench.open(at)}>
+        {name}
+      </menus.RadioItem>
+    }
+    <hr/>
+    <menus.MenuItem class="danger" on.click={bench.delete()}>
+      <Icon name={icons.trash_2}/>"Delete this transmission"
+    </menus.MenuItem>
+  </menus.Menu>
+}
+
+view NewMenu() {
+  <menus.Menu class="ghost">
+    view label() { <Icon name={icons.plus}/>"New" }
+    <menus.MenuItem on.click={bench.add(jobs.blank())}>"Blank drawing"</menus.MenuItem>
+    <hr/>
+    for example in starting_points key example.name {
+      <menus.MenuItem on.click={bench.add(example)}>{example.name}</menus.MenuItem>
+    }
+  </menus.Menu>
+}
