@@ -1,5 +1,6 @@
 @import "stet/look";
 @import "./styles/frame.css";
 @import "./styles/diagram.css";
+@import "./styles/tables.css";
 
 @palette { color: #c2570c; gray: cool; buttons: ink }

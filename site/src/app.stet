@@ -2,6 +2,7 @@ import widgets/shortcuts { Command }
 import widgets/toasts
 import widgets/tooltips
 import ./bench
+import ./views/chart { Chart }
 import ./views/diagram { Diagram, Legend }
 import ./views/shifter { Readout, Shifter }
 import ./views/top_bar { TopBar }
@@ -40,6 +41,7 @@ view Page() {
           <footer><Readout/><Legend/></footer>
         </Shifter>
       </section>
+      <Chart/>
     </main>
     <toasts.ToastList/>
     <tooltips.Tooltips/>

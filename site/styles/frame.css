@@ -14,6 +14,12 @@ html, body { background: var(--muted); }
 
 .app { max-width: 1640px; margin-inline: auto; padding: 0 20px 40px; }
 
+main { display: grid; grid-template-columns: minmax(0, 1fr); gap: 16px; }
+
+.panel { display: grid; grid-template-columns: minmax(0, 1fr); align-content: start; gap: 12px; padding: 16px 18px; border: 1px solid var(--border); border-radius: 14px; background: var(--card); }
+.panel header { display: flex; flex-wrap: wrap; align-items: center; justify-content: space-between; gap: 8px; }
+.panel h2 { font-size: 1.05rem; }
+
 .top-bar { display: flex; flex-wrap: wrap; align-items: center; gap: 8px; padding-block: 12px; }
 .top-bar h1 { display: flex; align-items: center; gap: 8px; margin-inline-end: 12px; font-size: 1.25rem; }
 .top-bar h1 svg { color: var(--primary-text); }

@@ -1,0 +1,129 @@
+// The apply chart, which has a row for each gear and a column for each clutch or brake.
+import fields
+import icons { Icon }
+import extra/data_table { Column }
+import widgets/menus
+import ../bench
+import ../rules/motion
+import ../rules/transmission { Gear, GearId, Link }
+import ../simulation
+import ../wording
+
+data ChartRow { id: GearId, name: Text }
+ChartRow is fields.Fields
+
+fn field_for(link: Link) -> Text { "link{link.id}" }
+
+fn columns_for(elements: [Link]) -> List<Column> {
+  var columns: List<Column> = [data_table.column("name", "Gear", sortable: false)]
+  for link in elements {
+    columns.push(data_table.column(field_for(link), link.name, cell_class: "tick", has_data: false))
+  }
+
+  columns.push(data_table.column("ratio", "Ratio", numeric: true, has_data: false))
+  columns.push(data_table.actions_column("Move or remove"))
+  columns
+}
+
+pub view Chart() {
+  live rows = bench.unit.gears.map(gear => ChartRow { id: gear.id, name: gear.name })
+  live columns = columns_for(bench.unit.elements())
+  live table = data_table.table(@rows, row => "{row.id}", @columns)
+
+  <section class="panel chart">
+    <header>
+      <hgroup>
+        <h2>"Apply chart"</h2>
+        if bench.unit.elements().is_empty() {
+          <p>"Draw a clutch or a brake, and it gets a column here."</p>
+        } else {
+          <p>"Tick what's applied in each gear. Tick a one-way only where it holds."</p>
+        }
+      </hgroup>
+      <button class="small" on.click={bench.make(:add_gear)}>
+        <Icon name={icons.plus}/>"Add gear"
+      </button>
+    </header>
+    <data_table.Table
+      table={@table}
+      label="Apply chart"
+      empty="There are no gears yet."
+      cards={false}
+      class="pin-first"
+    >
+      view cell(row, field) {
+        gear = bench.unit.gear(row.id) else return
+        match field {
+          "name" => <GearName gear={gear}/>
+          "ratio" => <Ratio gear={gear}/>
+          "actions" => <GearMenu gear={gear}/>
+          else => if bench.unit.links.first_where(it => field_for(it) == field) is some(link) {
+            <Tick gear={gear} link={link}/>
+          }
+        }
+      }
+    </data_table.Table>
+  </section>
+}
+
+view GearName(gear: Gear) {
+  <input
+    class="gear-name"
+    class.shown={gear.id == simulation.gear.id}
+    aria-label="Name of {gear.name}"
+    value={gear.name}
+    on.focus={simulation.shift_to(gear.id)}
+    on.change={bench.make(:rename(:gear(gear.id), value))}
+  />
+}
+
+view Tick(gear: Gear, link: Link) {
+  <input
+    type="checkbox"
+    aria-label="{link.name} in {gear.name}"
+    checked={gear.engages(link)}
+    on.change={
+      bench.make(:apply(gear.id, link.id, checked))
+      simulation.shift_to(gear.id)
+    }
+  />
+}
+
+view Ratio(gear: Gear) {
+  verdict = motion.verdict(bench.unit, gear, [])
+
+  if verdict is :ratio(ratio) {
+    <span class="ratio">
+      <strong>"{ratio}"</strong>" "<span class="muted">{ratio.to_fixed(3)}</span>
+    </span>
+  } else {
+    <span
+      class="ratio badge"
+      class.danger={verdict == :input_locked}
+      data-tip={wording.explanation(verdict)}
+    >
+      {wording.headline(verdict)}
+    </span>
+  }
+}
+
+view GearMenu(gear: Gear) {
+  <menus.Menu class="ghost icon small" aria-label="Move or remove {gear.name}">
+    view label() { <Icon name={icons.ellipsis}/> }
+    <menus.MenuItem
+      disabled={bench.unit.gears.first() == gear}
+      on.click={bench.make(:move_gear(gear.id, -1))}
+    >
+      "Move up"
+    </menus.MenuItem>
+    <menus.MenuItem
+      disabled={bench.unit.gears.last() == gear}
+      on.click={bench.make(:move_gear(gear.id, 1))}
+    >
+      "Move down"
+    </menus.MenuItem>
+    <menus.MenuItem class="danger" on.click={bench.make(:remove(:gear(gear.id)))}>
+      "Remove gear"
+    </menus.MenuItem>
+  </menus.Menu>
+}

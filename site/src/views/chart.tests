@@ -1,0 +1,51 @@
+import test_tabs { BrowserTab, css }
+import ../steps { simpson, start }
+
+with test_tabs
+
+fn chart_ratios(tab: BrowserTab) -> List<Text> { tab.texts(css(".chart .ratio")) }
+
+fn choose(tab: BrowserTab, gear: Str, item: Str) {
+  tab.click("Move or remove {gear}")
+  tab.click(item)
+}
+
+test "the chart gives each gear's ratio as a fraction and as a decimal" {
+  expect chart_ratios(start(simpson))
+    == ["76/31 2.452", "45/31 1.452", "1 1.000", "76/31 2.452", "−31/14 −2.214", "Output free"]
+}
+
+test "a combination with no ratio is named, in the chart and on the diagram" {
+  tab = start(simpson)
+  tab.click("Kickdown band in 3rd")
+  expect chart_ratios(tab)[2] == "Input locked"
+    and tab.texts(css(".readout strong")) == ["Input locked"]
+  expect tab.count(css(".diagram .point.driving")) == 0
+  tab.click("Direct clutch in 3rd")
+  expect chart_ratios(tab)[2] == "45/31 1.452" and tab.count(css(".diagram .point.driving")) == 4
+  tab.click("Forward clutch in 3rd")
+  expect chart_ratios(tab)[2] == "Output free"
+  tab.click("Low-reverse band in 3rd")
+  expect chart_ratios(tab)[2] == "Output held"
+  tab.click("Undo")
+  expect not tab.is_checked("Low-reverse band in 3rd") and tab.is_checked("Kickdown band in 3rd")
+}
+
+test "gears can be added, renamed, moved and removed" {
+  tab = start("Blank drawing")
+  tab.click("Add gear")
+  tab.type("Name of Gear 2", "Low")
+  tab.press("enter")
+  choose(tab, "Low", "Move up")
+  expect tab.texts(css(".shifter strong")) == ["Low", "Gear 1"]
+  choose(tab, "Low", "Remove gear")
+  choose(tab, "Gear 1", "Remove gear")
+  expect tab.is_visible("There are no gears yet.")
+}
+
+test "a name that's left blank comes back" {
+  tab = start(simpson)
+  tab.type("Name of 2nd", " ")
+  tab.click("Add gear")
+  expect tab.is_visible("A name can't be blank.") and tab.value("Name of 2nd") == "2nd"
+}
