@@ -4,6 +4,7 @@ import widgets/tooltips
 import ./bench
 import ./views/chart { Chart }
 import ./views/diagram { Diagram, Legend }
+import ./views/road_test { RoadTest }
 import ./views/shifter { Readout, Shifter }
 import ./views/top_bar { TopBar }
 
@@ -41,6 +42,7 @@ view Page() {
           <footer><Readout/><Legend/></footer>
         </Shifter>
       </section>
+      <aside class="panel"><RoadTest/></aside>
       <Chart/>
     </main>
     <toasts.ToastList/>

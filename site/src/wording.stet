@@ -1,6 +1,8 @@
 // Puts the rules' answers into words.
+import ./rules/diagnosis { Suspect }
 import ./rules/fraction { Fraction }
 import ./rules/motion { Verdict }
+import ./rules/transmission { Gear, Part, Transmission }
 
 pub fn headline(verdict: Verdict) -> Text {
   match verdict {
@@ -32,6 +34,35 @@ fn describe_ratio(ratio: Fraction) -> Text {
 
   turns = ratio.top.abs().with_noun("turn", "turns")
   "{kind}: exactly {turns} of the input for {ratio.bottom.with_commas()} of the output."
+}
+
+// Why a suspect is on the list.
+pub fn reason(unit: Transmission, suspect: Suspect, slipping: [Gear]) -> Text {
+  lost = gear_names(suspect.explains)
+  if suspect.fault == :worn { return reason_for_wear(unit, suspect.parts[0], lost) }
+  if suspect.parts.size > 1 { return "If both failed, that would lose {lost}." }
+  others = slipping.filter(gear => not suspect.explains.has(gear))
+  if others.is_empty() { return "Its failure would lose {lost}." }
+  "Its failure would lose {lost}, but wouldn't explain {gear_names(others)}."
+}
+
+fn reason_for_wear(unit: Transmission, part: Part, lost: Str) -> Text {
+  held = diagnosis.loads_on(unit, part, :works).last() else panic("a worn part holds in some gear")
+  asked = diagnosis.loads_on(unit, part, :slips)[0]
+  working = gear_names(diagnosis.needing(unit, :works, [part]))
+  "It still holds up to {held.to_fixed(2)} × the input's torque in {working}, "
+    + "but has to hold {asked.to_fixed(2)} × or more in {lost}."
+}
+
+pub fn part_names(unit: Transmission, parts: [Part]) -> Text {
+  listed(parts.map(part => unit.part_name(part)))
+}
+
+pub fn gear_names(gears: [Gear]) -> Text { listed(gears.map(gear => gear.name)) }
+
+fn listed(names: [Text]) -> Text {
+  if names.size < 2 { return names.join("") }
+  "{names[..names.size - 1].join(", ")} and {names[names.size - 1]}"
 }
 
 // Fits a name into a label of two lines.

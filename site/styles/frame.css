@@ -16,9 +16,15 @@ html, body { background: var(--muted); }
 
 main { display: grid; grid-template-columns: minmax(0, 1fr); gap: 16px; }
 
+@media (width >= 1050px) {
+  main { grid-template: auto auto 1fr / minmax(0, 1fr) 350px; align-items: start; }
+  main > aside { grid-area: 1 / 2 / -1; }
+}
+
 .panel { display: grid; grid-template-columns: minmax(0, 1fr); align-content: start; gap: 12px; padding: 16px 18px; border: 1px solid var(--border); border-radius: 14px; background: var(--card); }
 .panel header { display: flex; flex-wrap: wrap; align-items: center; justify-content: space-between; gap: 8px; }
 .panel h2 { font-size: 1.05rem; }
+.divided { padding-top: 14px; border-top: 1px solid var(--border); }
 
 .top-bar { display: flex; flex-wrap: wrap; align-items: center; gap: 8px; padding-block: 12px; }
 .top-bar h1 { display: flex; align-items: center; gap: 8px; margin-inline-end: 12px; font-size: 1.25rem; }

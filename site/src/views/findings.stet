@@ -1,0 +1,68 @@
+// The suspects in order, and the parts that are cleared.
+import ../bench
+import ../rules/diagnosis { Suspect }
+import ../wording
+
+const short_list_size = 5
+
+live slipping = diagnosis.marked(bench.unit, :slips)
+live suspects = diagnosis.suspects(bench.unit)
+
+pub view Findings() {
+  var shows_all = false
+
+  <h2 class="divided">"Suspects"</h2>
+  if @slipping.is_empty() {
+    <p class="muted">
+      "Mark a gear that slips to get a list. Each gear that works will shorten it."
+    </p>
+  } else if not @suspects.any(suspect => suspect.explains == @slipping) {
+    <p class="alert warning">
+      "No one part, and no two, would explain all of this. Check the marks, and then the valve body, solenoids and seals."
+    </p>
+  }
+  <ol class="suspects">
+    for at, suspect in @suspects key suspect.parts {
+      if @shows_all or at < short_list_size { <SuspectCard suspect={suspect}/> }
+    }
+  </ol>
+  if @suspects.size > short_list_size {
+    <button class="ghost small" on.click={@shows_all = not @shows_all}>
+      if @shows_all { "Show fewer" } else { "Show all {@suspects.size}" }
+    </button>
+  }
+  <Cleared/>
+}
+
+view SuspectCard(suspect: Suspect) {
+  <li class.fits={suspect.explains == @slipping}>
+    <h3>{wording.part_names(bench.unit, suspect.parts)}</h3>
+    if suspect.fault == :worn {
+      <span class="badge warning">"Worn, not failed"</span>
+    } else if suspect.explains == @slipping {
+      <span class="badge danger">"Fits every slip"</span>
+    } else {
+      <span class="badge">"Fits {suspect.explains.size} of {@slipping.size}"</span>
+    }
+    <p>{wording.reason(bench.unit, suspect, @slipping)}</p>
+  </li>
+}
+
+view Cleared() {
+  live alibis =
+    bench.unit.parts().map(part => (part, diagnosis.needing(bench.unit, :works, [part])))
+  live cleared = @alibis.filter(((_, gears)) => not gears.is_empty())
+
+  if @cleared.is_empty() { return }
+  <details class="cleared">
+    <summary>"{@cleared.size.with_noun("part", "parts")} can't have failed completely"</summary>
+    <ul>
+      for (part, gears) in @cleared key part {
+        <li>
+          "{bench.unit.part_name(part)} "
+          <span class="muted">"is needed in {wording.gear_names(gears)}"</span>
+        </li>
+      }
+    </ul>
+  </details>
+}

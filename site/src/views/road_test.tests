@@ -1,0 +1,57 @@
+import test_tabs { BrowserTab, css, open_tab }
+import ../steps { simpson, start }
+
+with test_tabs
+
+fn suspects(tab: BrowserTab) -> List<Text> { tab.texts(css(".suspects h3")) }
+
+fn drive(marks: [Str]) -> BrowserTab {
+  tab = start(simpson)
+  for mark in marks { tab.click(mark) }
+  tab
+}
+
+test "the first visit shows a complaint, and its suspects in order" {
+  tab = open_tab("/")
+  tab.click("Show all 6")
+  expect suspects(tab) == [
+    "Sun shell", "Rear ring spline", "Rear gearset", "2-4 band", "Reverse clutch",
+    "Low-reverse brake",
+  ]
+  expect tab.texts(css(".suspects .badge"))[2..5]
+    == ["Fits every slip", "Fits 2 of 3", "Fits 1 of 3"]
+  expect tab.texts(css(".suspects p"))[3]
+    == "Its failure would lose 2nd and 4th, but wouldn't explain Reverse."
+  tab.click("Clear")
+  expect suspects(tab).is_empty() and tab.is_disabled("Clear")
+}
+
+test "a gear that works clears its parts, until its mark is taken off" {
+  tab = drive(["2nd slips"])
+  expect suspects(tab)[..2] == ["Forward clutch", "Kickdown band"]
+  tab.click("3rd works")
+  expect suspects(tab) == ["Kickdown band", "Forward clutch"]
+  expect tab.texts(css(".suspects .badge")) == ["Fits every slip", "Worn, not failed"]
+  expect tab.texts(css(".suspects p"))[1]
+    == "It still holds up to 0.69 × the input's torque in 3rd, but has to hold 1.00 × or more in 2nd."
+  tab.click("4 parts can't have failed completely")
+  expect tab.texts(css(".cleared li"))[0] == "Forward clutch is needed in 3rd"
+  tab.click("3rd works")
+  expect suspects(tab)[..2] == ["Forward clutch", "Kickdown band"]
+}
+
+test "two parts are named together when it takes both" {
+  tab = drive(["1st works", "2nd slips", "3rd slips", "Reverse slips"])
+  expect suspects(tab)[0] == "Direct clutch and Kickdown band"
+}
+
+test "the page says when nothing that's drawn would fit" {
+  tab = drive(["2nd works", "Reverse works", "3rd slips"])
+  expect suspects(tab).is_empty() and tab.has_text(css(".alert"), "No one part, and no two")
+}
+
+test "a mark on a gear with no ratio counts for nothing" {
+  tab = drive(["Neutral slips"])
+  expect suspects(tab).is_empty() and tab.count(css(".alert")) == 0
+  expect tab.is_visible("No ratio, so it doesn't count")
+}

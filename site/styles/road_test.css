@@ -1,0 +1,20 @@
+/* The road test's marks, and the suspects. */
+.marks, .suspects, .cleared ul { display: grid; gap: 4px; margin: 0; padding: 0; list-style: none; }
+.marks li, .suspects li, .cleared li { margin: 0; overflow-wrap: anywhere; }
+
+.marks li { display: grid; grid-template-columns: 1fr 4.6rem 4.6rem; align-items: center; gap: 4px; font-weight: 600; }
+.marks small { display: block; font-weight: 400; }
+.marks button { text-transform: capitalize; }
+.marks [aria-pressed=true] { color: var(--background); }
+.marks .works[aria-pressed=true] { border-color: var(--success); background: var(--success); }
+.marks .slips[aria-pressed=true] { border-color: var(--destructive); background: var(--destructive); }
+
+.suspects { gap: 8px; counter-reset: rank; }
+.suspects:not(:has(li)) { display: none; }
+.suspects li { display: grid; grid-template-columns: 1fr auto; align-items: start; gap: 4px 8px; padding: 10px 12px; border: 1px solid var(--border); border-radius: 10px; counter-increment: rank; }
+.suspects li.fits { border-inline-start: 3px solid var(--destructive); }
+.suspects h3 { font-size: 0.95rem; }
+.suspects h3::before { content: counter(rank) ". "; color: var(--muted-foreground); }
+.suspects p { grid-column: 1 / -1; color: var(--muted-foreground); font-size: 0.84rem; }
+
+.cleared summary { color: var(--success); }
