@@ -54,6 +54,13 @@ fn reason_for_wear(unit: Transmission, part: Part, lost: Str) -> Text {
     + "but has to hold {asked.to_fixed(2)} × or more in {lost}."
 }
 
+// Names the first few suspects, and counts the rest.
+pub fn alternatives(unit: Transmission, suspects: [Suspect]) -> Text {
+  var names = suspects.map(it => it.parts.map(part => unit.part_name(part)).join(" with "))
+  if names.size > 3 { names = names[..2] + ["{names.size - 2} others"] }
+  names.join(" or ")
+}
+
 pub fn part_names(unit: Transmission, parts: [Part]) -> Text {
   listed(parts.map(part => unit.part_name(part)))
 }

@@ -14,6 +14,8 @@ html, body { background: var(--muted); }
 
 .app { max-width: 1640px; margin-inline: auto; padding: 0 20px 40px; }
 
+:where(.app) :where(h1, h2, h3, p, hgroup) { margin: 0; }
+
 main { display: grid; grid-template-columns: minmax(0, 1fr); gap: 16px; }
 
 @media (width >= 1050px) {

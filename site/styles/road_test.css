@@ -18,3 +18,6 @@
 .suspects p { grid-column: 1 / -1; color: var(--muted-foreground); font-size: 0.84rem; }
 
 .cleared summary { color: var(--success); }
+
+.advice { display: grid; gap: 2px; padding: 10px 12px; border-radius: 10px; background: var(--warning-soft); font-size: 0.84rem; overflow-wrap: anywhere; }
+.advice h3 { font-size: 0.95rem; }

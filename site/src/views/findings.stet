@@ -1,6 +1,7 @@
 // The suspects in order, and the parts that are cleared.
 import ../bench
 import ../rules/diagnosis { Suspect }
+import ../rules/next_test
 import ../wording
 
 const short_list_size = 5
@@ -21,6 +22,7 @@ pub view Findings() {
       "No one part, and no two, would explain all of this. Check the marks, and then the valve body, solenoids and seals."
     </p>
   }
+  <Advice/>
   <ol class="suspects">
     for at, suspect in @suspects key suspect.parts {
       if @shows_all or at < short_list_size { <SuspectCard suspect={suspect}/> }
@@ -32,6 +34,18 @@ pub view Findings() {
     </button>
   }
   <Cleared/>
+}
+
+view Advice() {
+  live advice = next_test.choose(bench.unit, @suspects)
+
+  next = @advice else return
+
+  <div class="advice">
+    <h3>"Try {next.gear.name} next"</h3>
+    <p>"If it slips, suspect {wording.alternatives(bench.unit, next.if_slips)}."</p>
+    <p>"If it works, suspect {wording.alternatives(bench.unit, next.if_works)}."</p>
+  </div>
 }
 
 view SuspectCard(suspect: Suspect) {

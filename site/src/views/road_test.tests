@@ -55,3 +55,16 @@ test "a mark on a gear with no ratio counts for nothing" {
   expect suspects(tab).is_empty() and tab.count(css(".alert")) == 0
   expect tab.is_visible("No ratio, so it doesn't count")
 }
+
+test "the page names the gear that would settle it, and the result is as it said" {
+  tab = drive(["Reverse slips", "2nd works", "1st works"])
+  expect tab.texts(css(".advice > *")) == [
+    "Try 3rd next",
+    "If it slips, suspect Direct clutch.",
+    "If it works, suspect Low-reverse band.",
+  ]
+  tab.click("3rd slips")
+  expect suspects(tab)[0] == "Direct clutch" and tab.count(css(".advice")) == 0
+  tab.click("3rd works")
+  expect suspects(tab)[0] == "Low-reverse band"
+}
