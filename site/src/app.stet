@@ -4,8 +4,10 @@ import widgets/tooltips
 import ./bench
 import ./views/chart { Chart }
 import ./views/diagram { Diagram, Legend }
+import ./views/gearsets { Gearsets }
 import ./views/road_test { RoadTest }
 import ./views/shifter { Readout, Shifter }
+import ./views/speeds { Speeds }
 import ./views/top_bar { TopBar }
 
 type Shortcut = undo | redo
@@ -44,6 +46,7 @@ view Page() {
       </section>
       <aside class="panel"><RoadTest/></aside>
       <Chart/>
+      <div class="pair"><Gearsets/><Speeds/></div>
     </main>
     <toasts.ToastList/>
     <tooltips.Tooltips/>

@@ -23,6 +23,10 @@ main { display: grid; grid-template-columns: minmax(0, 1fr); gap: 16px; }
   main > aside { grid-area: 1 / 2 / -1; }
 }
 
+.pair { display: flex; flex-wrap: wrap; gap: 16px; }
+.pair > * { flex: 1 1 360px; min-width: 0; }
+.pair > .speeds { flex-basis: 490px; }
+
 .panel { display: grid; grid-template-columns: minmax(0, 1fr); align-content: start; gap: 12px; padding: 16px 18px; border: 1px solid var(--border); border-radius: 14px; background: var(--card); }
 .panel header { display: flex; flex-wrap: wrap; align-items: center; justify-content: space-between; gap: 8px; }
 .panel h2 { font-size: 1.05rem; }

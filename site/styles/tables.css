@@ -12,3 +12,14 @@
 
 .ratio { white-space: nowrap; }
 .ratio .muted { display: inline-block; min-width: 3.6em; }
+
+.speeds td { height: 30px; }
+.speeds label { display: flex; align-items: center; gap: 8px; margin: 0; }
+.speeds input { width: 6rem; }
+.speeds .held { color: light-dark(#0b66b3, var(--held)); font-weight: 600; }
+.speeds th:last-child { text-align: center; }
+
+.speed-bar { background: linear-gradient(var(--input) 0 0) center / 1px 100% no-repeat; padding-block: 4px; }
+.speed-bar div { height: 8px; margin-left: 50%; border-radius: 0 4px 4px 0; background: var(--power); transition: width 0.25s; }
+.speed-bar.backward { scale: -1 1; }
+.speed-bar.backward div { background: #9a7bea; }

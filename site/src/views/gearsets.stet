@@ -1,0 +1,84 @@
+// A card for each gearset, where its teeth are entered.
+import ../bench
+import ../rules/transmission { Gearset, Teeth, ToothCount, max_teeth, min_teeth }
+
+pub view Gearsets() {
+  <section class="panel">
+    <hgroup>
+      <h2>"Gearsets"</h2>
+      <p>"Enter the tooth counts of the unit in front of you."</p>
+    </hgroup>
+    if bench.unit.gearsets.is_empty() {
+      <p class="muted">"There are none yet. Add one under Draw."</p>
+    }
+    <div class="gearsets" key={bench.position}>
+      for gearset in bench.unit.gearsets {
+        <div class="gearset">
+          <h3>{gearset.name}</h3>
+          <TeethFields gearset={gearset}/>
+          <select
+            aria-label="{gearset.name} planets"
+            value={gearset.planets}
+            on.change={bench.make(:set_planets(gearset.id, value))}
+          >
+            <option value="single">"Single planets"</option>
+            <option value="double">"Double planets"</option>
+          </select>
+        </div>
+      }
+    </div>
+  </section>
+}
+
+fn teeth_from(sun: Int?, ring: Int?) -> Teeth? {
+  (inner, outer) = (try ToothCount.of(try sun), try ToothCount.of(try ring))
+  if inner < outer { Teeth { sun: inner, ring: outer } } else { none }
+}
+
+// The fields keep what's typed until the two counts make sense together, so that either one can be
+// changed first.
+view TeethFields(gearset: Gearset) {
+  var sun: Int? = gearset.teeth.sun
+  var ring: Int? = gearset.teeth.ring
+  var is_refused = false
+  live saved = gearset.teeth
+
+  task follow_undo {
+    restart on @saved
+
+    (@sun, @ring, @is_refused) = (@saved.sun, @saved.ring, false)
+  }
+
+  fn commit() {
+    typed = teeth_from(@sun, @ring)
+    @is_refused = typed is none
+    if typed is some(teeth) { bench.make(:set_teeth(gearset.id, teeth)) }
+  }
+
+  <div class="teeth">
+    <label>
+      "Sun"
+      <input
+        type="number"
+        aria-label="{gearset.name} sun teeth"
+        value={edit @sun}
+        on.change={commit()}
+      />
+    </label>
+    <label>
+      "Ring"
+      <input
+        type="number"
+        aria-label="{gearset.name} ring teeth"
+        value={edit @ring}
+        on.change={commit()}
+      />
+    </label>
+  </div>
+  if @is_refused {
+    <small class="danger" role="alert">
+      "Each needs {min_teeth} to {max_teeth} teeth, and the ring needs more than the sun. "
+      "Still using {@saved.sun} and {@saved.ring}."
+    </small>
+  }
+}

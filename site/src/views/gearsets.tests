@@ -1,0 +1,37 @@
+import test_tabs { BrowserTab, css, open_tab }
+import ../steps { ratios, shift, simpson, start }
+
+with test_tabs
+
+fn enter(tab: BrowserTab, field: Str, text: Str) {
+  tab.type(field, text)
+  tab.press("enter")
+}
+
+test "new tooth counts give new ratios, and Undo puts both back" {
+  tab = open_tab("/")
+  enter(tab, "Front sun teeth", "35")
+  expect ratios(tab)[0] == "3.000 : 1" and tab.is_visible(css(".diagram text", text: "Sun 35"))
+  tab.click("Undo")
+  expect ratios(tab)[0] == "3.059 : 1" and tab.value("Front sun teeth") == "34"
+}
+
+test "a count that can't be right isn't used" {
+  tab = open_tab("/")
+  enter(tab, "Front sun teeth", each("", "0", "9", "-34", "34.5", "70", "201"))
+  expect tab.has_text(css(".gearset .danger"), "Still using 34 and 70.")
+  expect ratios(tab)[0] == "3.059 : 1"
+}
+
+test "a sun that's too large for its ring waits for the ring to be entered" {
+  tab = open_tab("/")
+  enter(tab, "Front sun teeth", "80")
+  enter(tab, "Front ring teeth", "120")
+  expect ratios(tab)[0] == "2.500 : 1" and tab.count(css(".gearset .danger")) == 0
+}
+
+test "double planets turn a reduction into a reverse" {
+  tab = open_tab("/")
+  tab.type("Front planets", "Double planets")
+  expect tab.texts(css(".readout strong")) == ["−18/17"]
+}
