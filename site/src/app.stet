@@ -2,6 +2,7 @@ import widgets/shortcuts { Command }
 import widgets/toasts
 import widgets/tooltips
 import ./bench
+import ./simulation
 import ./views/chart { Chart }
 import ./views/diagram { Diagram, Legend }
 import ./views/gearsets { Gearsets }
@@ -37,7 +38,7 @@ view Page() {
         "What was saved in this browser couldn't be read, so this is an example."
       </p>
     }
-    <main>
+    <main class.paused={simulation.is_paused}>
       <section class="stage dark" aria-label="Power flow">
         <Shifter>
           <Diagram/>

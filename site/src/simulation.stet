@@ -6,6 +6,7 @@ import ./rules/torque
 import ./rules/transmission { Gear, GearId }
 
 var chosen: GearId? = none
+pub var is_paused = false
 
 // This stands in while the chart has no gears.
 const nothing_applied = Gear { id: 0, name: "Nothing applied" }
@@ -22,3 +23,5 @@ pub live power = Flow {
 }
 
 pub fn shift_to(id: GearId) { @chosen = id }
+
+pub fn toggle_pause() { @is_paused = not @is_paused }

@@ -1,6 +1,7 @@
 // A card for each gearset, where its teeth are entered.
 import ../bench
 import ../rules/transmission { Gearset, Teeth, ToothCount, max_teeth, min_teeth }
+import ./turning_gears { TurningGears }
 
 pub view Gearsets() {
   <section class="panel">
@@ -15,6 +16,7 @@ pub view Gearsets() {
       for gearset in bench.unit.gearsets {
         <div class="gearset">
           <h3>{gearset.name}</h3>
+          <div class="porthole"><TurningGears gearset={gearset}/></div>
           <TeethFields gearset={gearset}/>
           <select
             aria-label="{gearset.name} planets"

@@ -35,3 +35,18 @@ test "double planets turn a reduction into a reverse" {
   tab.type("Front planets", "Double planets")
   expect tab.texts(css(".readout strong")) == ["−18/17"]
 }
+
+test "the picture of a gearset turns at the solved speeds" {
+  tab = open_tab("/")
+  enter(tab, "Rear sun teeth", "39")
+  shift(tab, "Reverse")
+  rear = ".gearset:nth-child(2)"
+  for (member, time) in [
+    ("sun:not(.backward)", "10s"), ("ring.backward", "20s"), ("carrier", " 0s"),
+  ] {
+    expect tab.attribute(css("{rear} .{member}"), "style")?.contains(time) == true
+  }
+
+  expect tab.count(css("{rear} .carrier .holding")) == 1
+  expect tab.count(css("{rear} .planet.backward")) == 4
+}

@@ -3,6 +3,7 @@ import widgets/menus
 import ../bench
 import ../rules/examples
 import ../rules/jobs
+import ../simulation
 
 const starting_points = examples.all()
 
@@ -12,6 +13,15 @@ pub view TopBar() {
     <JobMenu/>
     <NewMenu/>
     <div class="row end">
+      <button
+        class="ghost icon"
+        aria-label="Pause the animation"
+        data-tip="Pause the animation"
+        aria-pressed={simulation.is_paused}
+        on.click={simulation.toggle_pause()}
+      >
+        <Icon name={icons.pause}/>
+      </button>
       <button
         class="ghost icon"
         aria-label="Undo"
