@@ -1,27 +1,32 @@
 import widgets/shortcuts { Command }
+import widgets/tabs
 import widgets/toasts
 import widgets/tooltips
 import ./bench
 import ./simulation
+import ./sketch { Mode }
 import ./views/chart { Chart }
 import ./views/diagram { Diagram, Legend }
 import ./views/gearsets { Gearsets }
 import ./views/road_test { RoadTest }
 import ./views/shifter { Readout, Shifter }
 import ./views/speeds { Speeds }
+import ./views/toolbox { Toolbox }
 import ./views/top_bar { TopBar }
 
-type Shortcut = undo | redo
+type Shortcut = undo | redo | cancel
 
 const commands = [
   Command { id: Shortcut.undo, label: "Undo", keys: "mod+z" },
   Command { id: Shortcut.redo, label: "Redo", keys: "mod+shift+z" },
+  Command { id: Shortcut.cancel, label: "Cancel", keys: "escape" },
 ]
 
 fn run(shortcut: Shortcut) {
   match shortcut {
     :undo => bench.step_back()
     :redo => bench.step_forward()
+    :cancel => sketch.cancel()
   }
 }
 
@@ -41,15 +46,33 @@ view Page() {
     <main class.paused={simulation.is_paused}>
       <section class="stage dark" aria-label="Power flow">
         <Shifter>
+          if sketch.is_drawing { <Toolbox/> }
           <Diagram/>
           <footer><Readout/><Legend/></footer>
         </Shifter>
       </section>
-      <aside class="panel"><RoadTest/></aside>
+      <SidePanel/>
       <Chart/>
       <div class="pair"><Gearsets/><Speeds/></div>
     </main>
     <toasts.ToastList/>
     <tooltips.Tooltips/>
   </div>
+}
+
+view SidePanel() {
+  <aside class="panel">
+    <tabs.Tabs
+      id="modes"
+      aria-label="What to do"
+      items={Mode.all}
+      selected={sketch.mode}
+      on.select={sketch.switch_to(value)}
+    >
+      view label(mode) { {mode.label} }
+    </tabs.Tabs>
+    <tabs.Panel id="modes">
+      if not sketch.is_drawing { <RoadTest/> }
+    </tabs.Panel>
+  </aside>
 }

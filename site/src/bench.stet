@@ -15,6 +15,10 @@ live store =
   storage.slot("jobs", first_visit(), from_text: Jobs.read, on.outside_change: @history.clear())
 
 pub live unit = @store.value.unit()
+
+// This leaves out the gears, so that a tick or a mark doesn't count as a change to the drawing.
+pub live hardware = Transmission { ..@unit, gears: [] }
+
 pub live names = @store.value.units.map(it => it.name)
 pub live position = @store.value.open
 pub live is_unreadable = @store.is_unreadable

@@ -13,3 +13,12 @@ pub fn start(name: Str) -> BrowserTab {
 pub fn shift(tab: BrowserTab, gear: Str) { tab.click(css(".shifter strong", text: gear)) }
 
 pub fn ratios(tab: BrowserTab) -> List<Text> { tab.texts(css(".shifter small")) }
+
+// A point's handle in the diagram.
+pub fn point(name: Str) -> Text { css(".handle[aria-label='{name}']") }
+
+pub fn draw(tab: BrowserTab, tool: Str, from: Str, to: Str) {
+  tab.click(css(".tools button", text: tool))
+  tab.click(point(from))
+  tab.click(point(to))
+}

@@ -8,6 +8,7 @@
   --power: #ffb02e;
   --held: #58b7ff;
   --fault: #ff6b6b;
+  --pick: #5fe0b7;
 }
 
 html, body { background: var(--muted); }
@@ -29,6 +30,9 @@ main { display: grid; grid-template-columns: minmax(0, 1fr); gap: 16px; }
 
 .panel { display: grid; grid-template-columns: minmax(0, 1fr); align-content: start; gap: 12px; padding: 16px 18px; border: 1px solid var(--border); border-radius: 14px; background: var(--card); }
 .panel header { display: flex; flex-wrap: wrap; align-items: center; justify-content: space-between; gap: 8px; }
+aside [role=tablist] { margin: -6px 0 0; }
+aside [role=tab] { flex: 1; justify-content: center; font-weight: 600; }
+aside [role=tabpanel] { display: grid; grid-template-columns: minmax(0, 1fr); gap: 12px; margin: 0; padding: 0; }
 .panel h2 { font-size: 1.05rem; }
 .divided { padding-top: 14px; border-top: 1px solid var(--border); }
 

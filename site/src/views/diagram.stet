@@ -2,41 +2,56 @@ import ../bench
 import ../drawing/flow { Duty }
 import ../drawing/layout { Net }
 import ../drawing/paths { pitch }
-import ../rules/transmission { Transmission }
 import ../simulation
+import ../sketch
 import ../wording
+import ./handles { Handle, RubberBand }
 import ./symbols { LinkSymbol, PointSymbol }
 
 const top_margin = 58
 const bottom_margin = 38
 
-// Without its gears, so that a tick or a mark doesn't route the wires again.
-live hardware = Transmission { ..bench.unit, gears: [] }
-live plan = layout.of(@hardware)
+live plan = layout.of(bench.hardware)
 
 pub view Diagram() {
+  var pointer: (F64, F64)? = none
   live width = @plan.placed.width * pitch
   live axis = @plan.placed.axis_row * pitch
+
+  fn follow(event: PointerEvent) {
+    scale = F64(@width) / max(event.width, 1.0)
+    @pointer = (event.x * scale, event.y * scale - F64(top_margin))
+  }
 
   <svg
     class="diagram"
     viewBox="0 {-top_margin} {@width} {top_margin + @axis + bottom_margin}"
     role="group"
     aria-label="Power flow diagram"
+    on.pointermove={follow(event)}
+    on.pointerup={sketch.release(none)}
+    on.pointerleave={
+      @pointer = none
+      sketch.release(none)
+    }
   >
-    <Case width={@width}/>
+    <Handle point={:case}><Case width={@width}/></Handle>
+    <text class="caption" x="34" y="-28">"Case"</text>
     <path class="centerline" d="M0 {@axis}H{@width}"/>
     for number, net in @plan.nets key number { <Wires net={net}/> }
-    for link in @hardware.links {
+    for link in bench.hardware.links {
       if @plan.placed.link_columns.get(link.id) is some(x) {
         <LinkSymbol link={link} x={x * pitch}/>
       }
     }
-    for point, pin in @plan.placed.pins key point { <PointSymbol point={point} cell={pin.cell}/> }
-    for gearset in @hardware.gearsets {
+    for point, pin in @plan.placed.pins key point {
+      <Handle point={point}><PointSymbol point={point} cell={pin.cell}/></Handle>
+    }
+    for gearset in bench.hardware.gearsets {
       x = @plan.placed.pins[:member(gearset.id, :sun)].cell.x * pitch
       <text class="caption" x={x} y={@axis + 22}>{wording.shortened(gearset.name, 14)}</text>
     }
+    if @pointer is some((x, y)) { <RubberBand placed={@plan.placed} x={x} y={y}/> }
   </svg>
 }
 
@@ -52,7 +67,6 @@ view Case(width: Int) {
       <path d="M4 0V8"/>
     </pattern>
     <rect x="12" y="-14" width={width - 24} height="14" fill="url(#hatching)"/>
-    <text class="caption" x="34" y="-28">"Case"</text>
   </g>
 }
 

@@ -8,7 +8,7 @@ import ../simulation
 import ../wording
 
 // The case is at y = 0, and each leg ends at y = 60, where its wire begins.
-table outline(kind: Kind, is_grounded: Bool) -> Literal {
+pub table outline(kind: Kind, is_grounded: Bool) -> Literal {
   :shaft   | _     => "M0 0V60"
   :clutch  | _     => "M-20 60V18H10V40M0 18V40M-10 18V40M20 60V48H-5V26M5 48V26"
   :brake   | _     => "M-10 0V36M0 0V36M10 0V36M-5 16V44H5V16M0 44V60"

@@ -4,6 +4,7 @@ import ../bench
 import ../rules/examples
 import ../rules/jobs
 import ../simulation
+import ../sketch
 
 const starting_points = examples.all()
 
@@ -61,10 +62,15 @@ view JobMenu() {
   </menus.Menu>
 }
 
+fn start_drawing() {
+  bench.add(jobs.blank())
+  sketch.switch_to(:draw)
+}
+
 view NewMenu() {
   <menus.Menu class="ghost">
     view label() { <Icon name={icons.plus}/>"New" }
-    <menus.MenuItem on.click={bench.add(jobs.blank())}>"Blank drawing"</menus.MenuItem>
+    <menus.MenuItem on.click={start_drawing()}>"Blank drawing"</menus.MenuItem>
     <hr/>
     for example in starting_points key example.name {
       <menus.MenuItem on.click={bench.add(example)}>{example.name}</menus.MenuItem>

@@ -1,0 +1,62 @@
+import test_tabs { BrowserTab, css, role }
+import ./steps { draw, point, ratios, start }
+
+with test_tabs
+
+fn wire_count(tab: BrowserTab) -> Int { tab.count(css(".diagram .wire")) }
+
+test "a two-speed transmission can be drawn, ticked and diagnosed from nothing" {
+  tab = start("Blank drawing")
+  draw(tab, "Shaft", "Input", "P1 sun")
+  tab.drag(point("P1 carrier"), point("Output"))
+  draw(tab, "Clutch", "Input", "P1 ring")
+  tab.click("Band")
+  tab.press_in(point("P1 ring"), "enter")
+  tab.click("Add gear")
+  tab.click("Band 1 in Gear 1")
+  tab.click("Clutch 1 in Gear 2")
+  expect ratios(tab) == ["3.400 : 1", "1.000 : 1"]
+  tab.click("Road test")
+  tab.click("Gear 1 works")
+  tab.click("Gear 2 slips")
+  expect tab.texts(css(".suspects h3")) == ["Clutch 1"]
+  expect tab.count(css(".handle")) == 0
+}
+
+test "a link that's interrupted is forgotten" {
+  tab = start("Blank drawing")
+  tab.click("Drum")
+  tab.click(point("Drum 1"))
+  expect tab.is_visible("Now click what Drum 1 joins. Escape cancels.")
+  match each(0..5) {
+    0 => tab.press("escape")
+    1 => tab.press_in(point("Drum 1"), "enter")
+    2 => tab.click("Undo")
+    3 => tab.click("Clutch")
+    else => for name in ["Road test", "Draw"] { tab.click(name) }
+  }
+
+  tab.click(point("Input"))
+  expect wire_count(tab) == 0 and tab.is_visible("Now click what Input joins. Escape cancels.")
+}
+
+test "a drag that ends on nothing draws nothing, then or later" {
+  tab = start("Blank drawing")
+  tab.drag(point("Input"), css("h1"))
+  tab.drag(css("h1"), point("Output"))
+  expect wire_count(tab) == 0
+}
+
+test "a double click draws one brake" {
+  tab = start("Blank drawing")
+  tab.click("Brake")
+  tab.double_click(point("Input"))
+  expect wire_count(tab) == 1
+}
+
+test "the same shaft can't be drawn twice" {
+  tab = start("Blank drawing")
+  draw(tab, "Shaft", "Case", "P1 sun")
+  draw(tab, "Shaft", "P1 sun", "Case")
+  expect wire_count(tab) == 1 and tab.is_visible("A shaft already joins those two.")
+}
