@@ -8,6 +8,7 @@ import ./sketch { Mode }
 import ./views/chart { Chart }
 import ./views/diagram { Diagram, Legend }
 import ./views/gearsets { Gearsets }
+import ./views/parts { Parts }
 import ./views/road_test { RoadTest }
 import ./views/shifter { Readout, Shifter }
 import ./views/speeds { Speeds }
@@ -72,7 +73,7 @@ view SidePanel() {
       view label(mode) { {mode.label} }
     </tabs.Tabs>
     <tabs.Panel id="modes">
-      if not sketch.is_drawing { <RoadTest/> }
+      if sketch.is_drawing { <Parts/> } else { <RoadTest/> }
     </tabs.Panel>
   </aside>
 }

@@ -2,7 +2,7 @@
 import widgets/toasts
 import ./bench
 import ./rules/editing { Item }
-import ./rules/transmission { Kind, Point }
+import ./rules/transmission { Kind, Part, Point }
 
 pub table Mode | label: Str {
   draw         | "Draw"
@@ -38,6 +38,13 @@ pub fn take_tool(kind: Kind) {
 }
 
 pub fn select(item: Item?) { @selected = item }
+
+pub fn is_selected(part: Part) -> Bool {
+  match part {
+    :gearset(id) => @selected == Item.gearset(id)
+    :link(id) => @selected == Item.link(id)
+  }
+}
 
 pub fn cancel() { (@picked, @pressed) = (none, none) }
 

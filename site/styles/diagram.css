@@ -8,6 +8,7 @@
 .case { --tone: var(--idle); }
 .case path, .case rect { stroke: var(--tone); stroke-width: 1.5; }
 
+.net > :not(.halo) { pointer-events: none; }
 .net .gap { stroke: var(--stage); stroke-width: 10; }
 .net .wire { stroke: var(--idle); stroke-width: 2.5; }
 .net .loaded { stroke: var(--tone); stroke-width: 5; stroke-linecap: round; }

@@ -16,3 +16,22 @@
 .handle .planet { pointer-events: none; }
 
 .rubber-band { stroke: var(--pick); stroke-width: 2.5; stroke-dasharray: 6 5; pointer-events: none; }
+
+/* This is wider than its wire, to be easy to click, and glows when its part is marked. */
+.net .halo { stroke: transparent; stroke-width: 14; stroke-linecap: round; cursor: pointer; }
+.net .halo.marked { stroke: color-mix(in srgb, var(--pick) 45%, transparent); }
+.element { cursor: pointer; }
+.element:hover rect { stroke: var(--idle); }
+.diagram .marked rect { stroke: var(--pick); stroke-width: 3; }
+
+.first-steps { display: grid; gap: 4px; margin: 0; padding: 12px 12px 12px 30px; border-radius: 10px; background: var(--warning-soft); }
+
+.parts { display: grid; grid-template-columns: minmax(0, 1fr); margin: 0 -8px; padding: 0; outline: none; list-style: none; }
+.parts li { margin: 0; border-radius: 8px; }
+.parts li:hover, .parts li:has([aria-expanded=true]) { background: var(--muted); }
+.parts .plain { display: flex; flex-wrap: wrap; align-items: baseline; justify-content: space-between; gap: 0 8px; width: 100%; padding: 7px 8px; text-align: start; overflow-wrap: anywhere; }
+
+.part-fields { display: grid; grid-template-columns: 1fr 1fr; gap: 8px; padding: 2px 8px 8px; }
+.part-fields label { min-width: 0; margin: 0; }
+.part-fields :is(input, select) { width: 100%; min-width: 0; }
+.part-fields button { grid-column: 1 / -1; justify-self: end; }

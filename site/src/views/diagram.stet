@@ -80,6 +80,16 @@ view Wires(net: Net) {
   <g class="net">
     // This leaves a gap in the nets that are crossed.
     <path class="gap" d={net.wires.map(wire => paths.through(wire.cells)).join("")}/>
+    for at, wire in net.wires key at {
+      <path
+        class="halo"
+        class.marked={symbols.is_marked(:link(wire.link))}
+        d={paths.through(wire.cells)}
+        on.click={symbols.click_link(wire.link)}
+      >
+        <title>{bench.unit.part_name(:link(wire.link))}</title>
+      </path>
+    }
     for at, wire in net.wires key at { <path class="wire" d={paths.through(wire.cells)}/> }
     <path class="loaded holding" d={path_for(:holding)}/>
     <path class="loaded driving" d={path_for(:driving)}/>

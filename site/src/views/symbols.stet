@@ -3,8 +3,9 @@ import ../bench
 import ../drawing/flow { Duty }
 import ../drawing/paths
 import ../drawing/router { Cell }
-import ../rules/transmission { Gearset, Kind, Link, Member, Point }
+import ../rules/transmission { Gearset, Kind, Link, LinkId, Member, Part, Point }
 import ../simulation
+import ../sketch
 import ../wording
 
 // The case is at y = 0, and each leg ends at y = 60, where its wire begins.
@@ -17,11 +18,19 @@ pub table outline(kind: Kind, is_grounded: Bool) -> Literal {
   :one_way | false => "M-20 60V31H-9M-9 21L9 31L-9 41ZM9 20V42M9 31H20V60"
 }
 
+pub fn is_marked(part: Part) -> Bool { sketch.is_selected(part) }
+
+pub fn click_link(id: LinkId) {
+  if sketch.is_drawing { sketch.select(:link(id)) }
+}
+
 pub view LinkSymbol(link: Link, x: Int) {
   <g
     class="element {simulation.power.duty(:link(link.id), link.from).name}"
     class.applied={simulation.gear.engages(link)}
+    class.marked={is_marked(:link(link.id))}
     transform="translate({x} 0)"
+    on.click={click_link(link.id)}
   >
     <rect x="-28" y="9" width="56" height="46" rx="8"/>
     <path d={outline(link.kind, link.to == :case)}/>
@@ -37,7 +46,11 @@ fn duty_of(point: Point) -> Duty {
 }
 
 pub view PointSymbol(point: Point, cell: Cell) {
-  <g class="point {duty_of(point).name}" transform="translate({paths.position(cell)})">
+  <g
+    class="point {duty_of(point).name}"
+    class.marked={point is :member(id, _) and is_marked(:gearset(id))}
+    transform="translate({paths.position(cell)})"
+  >
     match point {
       :member(id, member) => if bench.unit.gearset(id) is some(gearset) {
         <MemberShape gearset={gearset} member={member}/>

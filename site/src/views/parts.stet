@@ -1,0 +1,117 @@
+// The list of what's been drawn. The selected row opens, to be renamed, rewired or removed.
+import icons { Icon }
+import ../bench
+import ../rules/editing { Item }
+import ../rules/transmission { Kind, Link, Point }
+import ../sketch
+
+pub view Parts() {
+  live unit = bench.unit
+
+  <label>
+    "Transmission"
+    <input key={bench.position} value={@unit.name} on.change={bench.make(:set_title(value))}/>
+  </label>
+  if @unit.elements().is_empty() { <FirstSteps/> }
+  <h2>"Parts"</h2>
+  <ul class="parts" tabindex="-1">
+    for gearset in @unit.gearsets {
+      <PartRow
+        item={:gearset(gearset.id)}
+        name={gearset.name}
+        detail="Gearset, {gearset.teeth.sun} and {gearset.teeth.ring} teeth"
+      />
+    }
+    for drum in @unit.drums {
+      <PartRow item={:drum(drum.id)} name={drum.name} detail="Drum"/>
+    }
+    for link in @unit.links {
+      <PartRow
+        item={:link(link.id)}
+        name={link.name}
+        detail="{@unit.point_name(link.from)} to {@unit.point_name(link.to)}"
+      >
+        <Wiring link={link}/>
+      </PartRow>
+    }
+  </ul>
+}
+
+view FirstSteps() {
+  <ol class="first-steps">
+    <li>
+      "Draw a shaft from the input to a member of a gearset, and from another member to the output."
+    </li>
+    <li>"Add the clutches and brakes."</li>
+    <li>"Tick what's applied in each gear, in the chart."</li>
+  </ol>
+}
+
+view PartRow(item: Item, name: Str, detail: Str, children: view()) {
+  live is_open = sketch.selected == item
+
+  <li>
+    <button
+      class="plain"
+      aria-label="Edit {name}"
+      aria-expanded={@is_open}
+      on.click={sketch.select(if @is_open { none } else { item })}
+    >
+      <strong>{name}</strong><small class="muted">{detail}</small>
+    </button>
+    if @is_open {
+      <div class="part-fields">
+        <label>"Name"<input value={name} on.change={bench.make(:rename(item, value))}/></label>
+        children()
+        <button class="ghost small danger" on.click={remove(item)}>
+          <Icon name={icons.trash_2}/>"Remove"
+        </button>
+      </div>
+    }
+  </li>
+}
+
+fn remove(item: Item) {
+  bench.make(:remove(item))
+  sketch.select(none)
+}
+
+view Wiring(link: Link) {
+  // A clutch joins two things that turn, while a brake or a band ends at the case.
+  live kinds = Kind.all.filter(kind => if link.to == :case {
+    kind != :clutch
+  } else {
+    kind is not :brake | :band
+  })
+
+  <label>
+    "Kind"
+    <select value={link.kind} on.change={bench.make(:rewire(link.id, value, link.from, link.to))}>
+      for kind in @kinds { <option value={kind.name}>{kind.label}</option> }
+    </select>
+  </label>
+  <PointField
+    label="From"
+    point={link.from}
+    on.choose={bench.make(:rewire(link.id, link.kind, value, link.to))}
+  />
+  <PointField
+    label="To"
+    point={link.to}
+    on.choose={bench.make(:rewire(link.id, link.kind, link.from, value))}
+  />
+}
+
+view PointField(label: Str, point: Point, on.choose: Point) {
+  live points = bench.unit.turning_points() + [:case]
+  live chosen: Int = @points.find(point) else panic("a link has no loose end")
+
+  <label>
+    {label}
+    <select value={@chosen} on.change={on.choose(@points[value])}>
+      for at, option in @points key at {
+        <option value="{at}">{bench.unit.point_name(option)}</option>
+      }
+    </select>
+  </label>
+}

@@ -1,0 +1,50 @@
+import test_tabs { BrowserTab, css }
+import ../steps { ratios, simpson, start }
+
+with test_tabs
+
+fn open_part(name: Str) -> BrowserTab {
+  tab = start(simpson)
+  tab.click("Draw")
+  tab.click("Edit {name}")
+  tab
+}
+
+test "a part that's rewired keeps its ticks, and gives new ratios" {
+  tab = open_part("Kickdown band")
+  tab.type("From", "Rear carrier")
+  expect ratios(tab)[1] == "2.452 : 1" and tab.is_checked("Kickdown band in 2nd")
+  tab.type("To", "Input")
+  expect ratios(tab)[1] == "1.000 : 1" and tab.value("Kind") == "clutch"
+}
+
+test "a part can't be joined to itself, and its field goes back" {
+  tab = open_part("Forward clutch")
+  before = tab.value("To")
+  tab.type("To", "Input")
+  expect tab.is_visible("Choose two different things to join.") and tab.value("To") == before
+}
+
+test "a name that's still being typed goes to its own part when another is clicked" {
+  tab = open_part("Direct clutch")
+  tab.type("Name", "Front clutch")
+  tab.click(css(".element text", text: "Low roller"))
+  expect tab.value("Name") == "Low roller" and tab.is_checked("Front clutch in Reverse")
+  expect tab.texts(css(".element.marked text")) == ["Low roller"]
+}
+
+test "removing a gearset removes what was joined to it, until Undo" {
+  tab = open_part("Rear")
+  tab.click("Remove")
+  expect ratios(tab)[..2] == ["Output free", "1.452 : 1"] and not tab.is_visible("Edit Low roller")
+  tab.click("Undo")
+  expect ratios(tab)[0] == "2.452 : 1" and tab.is_visible("Edit Low roller")
+}
+
+test "a part can be open while its drum is undone from under it" {
+  tab = open_part("Forward clutch")
+  tab.click(css(".toolbox button", text: "Drum"))
+  tab.type("To", "Drum 1")
+  for _ in 0..2 { tab.click("Undo") }
+  expect tab.is_visible("Input to Front ring")
+}
