@@ -14,6 +14,7 @@ import ./views/shifter { Readout, Shifter }
 import ./views/speeds { Speeds }
 import ./views/toolbox { Toolbox }
 import ./views/top_bar { TopBar }
+import ./views/what_if { WhatIf }
 
 type Shortcut = undo | redo | cancel
 
@@ -45,9 +46,9 @@ view Page() {
       </p>
     }
     <main class.paused={simulation.is_paused}>
-      <section class="stage dark" aria-label="Power flow">
+      <section id="stage" class="stage dark" aria-label="Power flow">
         <Shifter>
-          if sketch.is_drawing { <Toolbox/> }
+          if sketch.is_drawing { <Toolbox/> } else { <WhatIf/> }
           <Diagram/>
           <footer><Readout/><Legend/></footer>
         </Shifter>

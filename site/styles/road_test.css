@@ -15,9 +15,18 @@
 .suspects li.fits { border-inline-start: 3px solid var(--destructive); }
 .suspects h3 { font-size: 0.95rem; }
 .suspects h3::before { content: counter(rank) ". "; color: var(--muted-foreground); }
-.suspects p { grid-column: 1 / -1; color: var(--muted-foreground); font-size: 0.84rem; }
+.suspects .link { place-self: end; font-size: 0.84rem; }
+.suspects p:last-child { grid-column: 1 / -1; }
+.suspects p { color: var(--muted-foreground); font-size: 0.84rem; }
 
 .cleared summary { color: var(--success); }
 
 .advice { display: grid; gap: 2px; padding: 10px 12px; border-radius: 10px; background: var(--warning-soft); font-size: 0.84rem; overflow-wrap: anywhere; }
 .advice h3 { font-size: 0.95rem; }
+
+.what-if { display: flex; align-items: center; justify-content: space-between; gap: 12px; min-height: 36px; margin-inline: 12px; padding: 3px 4px 3px 10px; border-radius: 8px; color: #93a4ba; }
+.what-if.active { background: color-mix(in srgb, var(--fault) 22%, var(--stage)); color: var(--chalk); }
+
+.diagram .failed:is(.element, .point) { --tone: var(--fault); }
+.element.failed text { fill: var(--fault); text-decoration: line-through; }
+.net .wire.failed { stroke: var(--fault); stroke-width: 5; stroke-dasharray: 9 6; }

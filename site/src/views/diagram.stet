@@ -90,7 +90,13 @@ view Wires(net: Net) {
         <title>{bench.unit.part_name(:link(wire.link))}</title>
       </path>
     }
-    for at, wire in net.wires key at { <path class="wire" d={paths.through(wire.cells)}/> }
+    for at, wire in net.wires key at {
+      <path
+        class="wire"
+        class.failed={simulation.failed.has(:link(wire.link))}
+        d={paths.through(wire.cells)}
+      />
+    }
     <path class="loaded holding" d={path_for(:holding)}/>
     <path class="loaded driving" d={path_for(:driving)}/>
     <path class="current" d={path_for(:driving)}/>

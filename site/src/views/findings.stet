@@ -2,6 +2,7 @@
 import ../bench
 import ../rules/diagnosis { Suspect }
 import ../rules/next_test
+import ../simulation
 import ../wording
 
 const short_list_size = 5
@@ -49,8 +50,20 @@ view Advice() {
 }
 
 view SuspectCard(suspect: Suspect) {
-  <li class.fits={suspect.explains == @slipping}>
-    <h3>{wording.part_names(bench.unit, suspect.parts)}</h3>
+  live name = wording.part_names(bench.unit, suspect.parts)
+
+  fn demonstrate() {
+    simulation.suppose_failed(suspect.parts)
+    simulation.shift_to(suspect.explains[0].id)
+    Window.scroll_into_view("stage")
+  }
+
+  <li
+    class.fits={suspect.explains == @slipping}
+    on.pointerenter={simulation.spotlight(suspect.parts)}
+    on.pointerleave={simulation.spotlight([])}
+  >
+    <h3>{@name}</h3>
     if suspect.fault == :worn {
       <span class="badge warning">"Worn, not failed"</span>
     } else if suspect.explains == @slipping {
@@ -59,6 +72,11 @@ view SuspectCard(suspect: Suspect) {
       <span class="badge">"Fits {suspect.explains.size} of {@slipping.size}"</span>
     }
     <p>{wording.reason(bench.unit, suspect, @slipping)}</p>
+    if suspect.fault == :failed {
+      <button class="link" aria-label="Show {@name} failed" on.click={demonstrate()}>
+        "Show it failed"
+      </button>
+    }
   </li>
 }
 

@@ -15,7 +15,7 @@ pub view Shifter(children: view()) {
     on.select={simulation.shift_to(value.id)}
   >
     view label(gear) {
-      verdict = motion.verdict(bench.unit, gear, [])
+      verdict = motion.verdict(bench.unit, gear, simulation.failed)
       <strong>{gear.name}</strong>
       <small class.no-drive={verdict is not :ratio(_)}>{wording.headline(verdict)}</small>
     }

@@ -4,6 +4,7 @@ import extra/data_table
 import ../bench
 import ../rules/fraction { Fraction }
 import ../simulation
+import ../wording
 
 type Rpm = Int where 0 <= it <= 99_999, "Enter a speed from 0 to 99,999."
 
@@ -30,7 +31,12 @@ pub view Speeds() {
 
   <section class="panel speeds">
     <header>
-      <h2>"Speeds in {simulation.gear.name}"</h2>
+      <h2>
+        "Speeds in {simulation.gear.name}"
+        if not simulation.failed.is_empty() {
+          ", with {wording.part_names(bench.unit, simulation.failed)} failed"
+        }
+      </h2>
       <label>"Input rpm"<input type="number" min="0" step="any" value={edit @input_rpm}/></label>
     </header>
     <data_table.Table table={@table} label="Speeds" cards={false}>

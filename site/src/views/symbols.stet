@@ -18,10 +18,10 @@ pub table outline(kind: Kind, is_grounded: Bool) -> Literal {
   :one_way | false => "M-20 60V31H-9M-9 21L9 31L-9 41ZM9 20V42M9 31H20V60"
 }
 
-pub fn is_marked(part: Part) -> Bool { sketch.is_selected(part) }
+pub fn is_marked(part: Part) -> Bool { sketch.is_selected(part) or simulation.spotlit.has(part) }
 
 pub fn click_link(id: LinkId) {
-  if sketch.is_drawing { sketch.select(:link(id)) }
+  if sketch.is_drawing { sketch.select(:link(id)) } else { simulation.toggle_failure(:link(id)) }
 }
 
 pub view LinkSymbol(link: Link, x: Int) {
@@ -29,6 +29,7 @@ pub view LinkSymbol(link: Link, x: Int) {
     class="element {simulation.power.duty(:link(link.id), link.from).name}"
     class.applied={simulation.gear.engages(link)}
     class.marked={is_marked(:link(link.id))}
+    class.failed={simulation.failed.has(:link(link.id))}
     transform="translate({x} 0)"
     on.click={click_link(link.id)}
   >
@@ -49,6 +50,7 @@ pub view PointSymbol(point: Point, cell: Cell) {
   <g
     class="point {duty_of(point).name}"
     class.marked={point is :member(id, _) and is_marked(:gearset(id))}
+    class.failed={point is :member(id, _) and simulation.failed.has(:gearset(id))}
     transform="translate({paths.position(cell)})"
   >
     match point {

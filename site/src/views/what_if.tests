@@ -1,0 +1,35 @@
+import test_tabs { css, open_tab }
+import ../steps { ratios, simpson }
+
+with test_tabs
+
+test "a suspect can be shown failed, and loses just the gears that slipped" {
+  tab = open_tab("/")
+  tab.click("Show Sun shell failed")
+  free = "Output free"
+  expect ratios(tab) == ["3.059 : 1", free, "1.000 : 1", free, "3.059 : 1", free]
+  expect tab.is_visible("What if Sun shell failed? That would lose 2nd, 4th and Reverse.")
+  expect tab.is_visible("Speeds in 2nd, with Sun shell failed")
+  expect tab.count(css(".wire.failed")) == 1
+  expect tab.texts(css(".chart .ratio"))[1] == "13/8 1.625"
+  tab.click("Repair")
+  expect ratios(tab)[1] == "1.625 : 1" and tab.count(css(".failed")) == 0
+}
+
+test "any part can be failed by a click, and mended by another" {
+  tab = open_tab("/")
+  overrun = css(".element text", text: "Overrun")
+  tab.click(overrun)
+  expect tab.is_visible("What if Overrun clutch failed? No gear would be lost.")
+  tab.click(css(".element text", text: "Low roller"))
+  tab.click(overrun)
+  expect tab.is_visible("What if Low roller failed? That would lose 1st.")
+}
+
+test "a supposed failure doesn't follow the rebuilder to other work" {
+  tab = open_tab("/")
+  tab.click("Show Rear gearset failed")
+  expect tab.count(css(".failed")) == 3
+  for name in each(["Draw"][..], ["New", simpson][..]) { tab.click(name) }
+  expect tab.count(css(".failed")) == 0
+}
