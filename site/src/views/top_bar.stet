@@ -1,6 +1,8 @@
 import icons { Icon }
+import uploads
 import widgets/menus
 import ../bench
+import ../job_files
 import ../rules/examples
 import ../rules/jobs
 import ../simulation
@@ -14,6 +16,23 @@ pub view TopBar() {
     <JobMenu/>
     <NewMenu/>
     <div class="row end">
+      <uploads.FileButton
+        class="ghost icon"
+        aria-label="Open a file"
+        data-tip="Open a file"
+        accept=".json"
+        on.files={for file in value { job_files.open(file) }}
+      >
+        <Icon name={icons.folder_open}/>
+      </uploads.FileButton>
+      <button
+        class="ghost icon"
+        aria-label="Save to a file"
+        data-tip="Save to a file"
+        on.click={job_files.download()}
+      >
+        <Icon name={icons.download}/>
+      </button>
       <button
         class="ghost icon"
         aria-label="Pause the animation"
