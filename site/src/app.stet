@@ -51,11 +51,12 @@ view Page() {
           if sketch.is_drawing { <Toolbox/> } else { <WhatIf/> }
           <Diagram/>
           <footer><Readout/><Legend/></footer>
+          <Gearsets/>
         </Shifter>
       </section>
       <SidePanel/>
       <Chart/>
-      <div class="pair"><Gearsets/><Speeds/></div>
+      <Speeds/>
     </main>
     <toasts.ToastList/>
     <tooltips.Tooltips/>

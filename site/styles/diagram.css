@@ -2,7 +2,7 @@
 .diagram { display: block; width: 100%; user-select: none; }
 .diagram path { fill: none; stroke-linejoin: round; }
 .diagram text { fill: var(--chalk); font-size: 12.5px; text-anchor: middle; dominant-baseline: central; }
-.diagram .caption { fill: #93a4ba; font-size: 11.5px; font-weight: 600; letter-spacing: 0.08em; text-transform: uppercase; }
+.diagram .caption { fill: var(--faint); font-size: 11.5px; font-weight: 600; letter-spacing: 0.08em; text-transform: uppercase; }
 
 .centerline { stroke: #33445b; stroke-dasharray: 18 5 3 5; }
 .case { --tone: var(--idle); }
@@ -23,13 +23,13 @@
 .element path { stroke: var(--tone); stroke-width: 2.5; }
 .element rect { fill: transparent; }
 .element.applied rect { fill: color-mix(in srgb, var(--tone) 18%, transparent); }
-.element text { fill: #93a4ba; font-size: 12px; }
+.element text { fill: var(--faint); font-size: 12px; }
 .element.applied text { fill: var(--tone); }
 
 .point rect { fill: color-mix(in srgb, var(--tone) 20%, var(--stage)); stroke: var(--tone); stroke-width: 2; }
 .point .planet { fill: var(--steel); stroke: var(--idle); stroke-width: 1.5; }
 
-.legend { display: flex; gap: 14px; margin: 0; padding: 0; list-style: none; color: #a9b8cb; font-size: 0.8rem; }
+.legend { display: flex; gap: 14px; margin: 0; padding: 0; list-style: none; color: var(--faint); font-size: 0.8rem; }
 .legend li { margin: 0; }
 .legend li::before { content: ""; display: inline-block; width: 16px; height: 4px; margin-inline-end: 6px; border-radius: 2px; background: var(--tone); vertical-align: middle; }
 

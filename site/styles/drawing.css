@@ -1,7 +1,7 @@
 /* The tools, and the diagram while it's being drawn on. */
 .toolbox { display: flex; flex-wrap: wrap; align-items: center; gap: 6px; padding: 8px 12px; border-block: 1px solid var(--steel); }
 .toolbox button { padding-inline: 10px; border-color: transparent; background: var(--steel); color: var(--chalk); }
-.toolbox button:hover { background: #2b3c52; }
+.toolbox button:hover { background: var(--steel-lit); }
 .toolbox button[aria-pressed=true] { background: var(--chalk); color: var(--stage); }
 
 /* The hint has a line to itself, so the diagram doesn't move when it changes. */

@@ -3,7 +3,9 @@
   --font-size: 14px;
   --stage: #111a26;
   --steel: #1f2c3d;
+  --steel-lit: #2b3c52;
   --idle: #66788f;
+  --faint: #9cadc2;
   --chalk: #e4ebf3;
   --power: #ffb02e;
   --held: #58b7ff;
@@ -24,10 +26,6 @@ main { display: grid; grid-template-columns: minmax(0, 1fr); gap: 16px; }
   main > aside { grid-area: 1 / 2 / -1; }
 }
 
-.pair { display: flex; flex-wrap: wrap; gap: 16px; }
-.pair > * { flex: 1 1 360px; min-width: 0; }
-.pair > .speeds { flex-basis: 490px; }
-
 .panel { display: grid; grid-template-columns: minmax(0, 1fr); align-content: start; gap: 12px; padding: 16px 18px; border: 1px solid var(--border); border-radius: 14px; background: var(--card); }
 .panel header { display: flex; flex-wrap: wrap; align-items: center; justify-content: space-between; gap: 8px; }
 aside [role=tablist] { margin: -6px 0 0; }
@@ -45,7 +43,7 @@ aside [role=tabpanel] { display: grid; grid-template-columns: minmax(0, 1fr); ga
 
 .shifter { display: flex; gap: 6px; overflow-x: auto; margin: 0; padding: 12px; border: 0; box-shadow: none; }
 .shifter [role=tab] { display: grid; flex: 1 0 auto; justify-items: center; gap: 0; height: auto; max-width: 180px; margin: 0; padding: 6px 12px; border: 0; border-radius: 8px; background: var(--steel); box-shadow: none; color: var(--chalk); }
-.shifter [role=tab]:hover { background: #2b3c52; }
+.shifter [role=tab]:hover { background: var(--steel-lit); }
 .shifter [role=tab][aria-selected=true] { background: var(--power); color: #221500; }
 .shifter small { color: inherit; font-variant-numeric: tabular-nums; opacity: 0.85; }
 .shifter [aria-selected=false] .no-drive { color: var(--fault); opacity: 1; }

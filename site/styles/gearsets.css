@@ -1,13 +1,13 @@
 /* The gearsets' cards. */
-.gearsets { display: grid; grid-template-columns: repeat(auto-fill, minmax(140px, 1fr)); align-items: start; gap: 16px; }
-.gearset { display: grid; grid-template-columns: minmax(0, 1fr); gap: 8px; }
-.gearset h3 { font-size: 0.95rem; overflow-wrap: anywhere; }
-.teeth { display: grid; grid-template-columns: 1fr 1fr; gap: 8px; }
-.teeth label { margin: 0; }
-.teeth input, .gearset select { width: 100%; min-width: 0; }
+.gearsets { display: flex; flex-wrap: wrap; gap: 1px; padding-top: 1px; background: var(--steel); }
+.gearset { display: flex; flex: 1 1 170px; flex-wrap: wrap; align-items: center; align-content: start; justify-content: center; gap: 10px 16px; padding: 14px 10px; background: var(--stage); }
+.gearset > div { display: grid; grid-template-columns: 150px; gap: 6px; }
+.gearset h2 { font-size: 0.95rem; overflow-wrap: anywhere; }
+.gearset :is(input, select) { width: 100%; min-width: 0; background-color: var(--steel); }
+.teeth { display: grid; grid-template-columns: 1fr 1fr; gap: 6px; }
+.teeth label { gap: 2px; margin: 0; color: var(--faint); }
 
-.porthole { padding: 10px; border-radius: 12px; background: var(--stage); print-color-adjust: exact; }
-.turning-gears { display: block; width: 100%; }
+.turning-gears { width: 148px; }
 .turning-gears.unsettled { opacity: 0.45; }
 .turning-gears :is(.idle, .driving, .holding) { fill: var(--tone); }
 .turning-gears .hole { fill: var(--stage); }

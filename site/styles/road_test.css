@@ -24,7 +24,7 @@
 .advice { display: grid; gap: 2px; padding: 10px 12px; border-radius: 10px; background: var(--warning-soft); font-size: 0.84rem; overflow-wrap: anywhere; }
 .advice h3 { font-size: 0.95rem; }
 
-.what-if { display: flex; align-items: center; justify-content: space-between; gap: 12px; min-height: 36px; margin-inline: 12px; padding: 3px 4px 3px 10px; border-radius: 8px; color: #93a4ba; }
+.what-if { display: flex; align-items: center; justify-content: space-between; gap: 12px; min-height: 36px; margin-inline: 12px; padding: 3px 4px 3px 10px; border-radius: 8px; color: var(--faint); }
 .what-if.active { background: color-mix(in srgb, var(--fault) 22%, var(--stage)); color: var(--chalk); }
 
 .diagram .failed:is(.element, .point) { --tone: var(--fault); }

@@ -17,7 +17,7 @@
 .speeds label { display: flex; align-items: center; gap: 8px; margin: 0; }
 .speeds input { width: 6rem; }
 .speeds .held { color: light-dark(#0b66b3, var(--held)); font-weight: 600; }
-.speeds th:last-child { text-align: center; }
+.speeds th:last-child { width: 40%; text-align: center; }
 
 .speed-bar { background: linear-gradient(var(--input) 0 0) center / 1px 100% no-repeat; padding-block: 4px; }
 .speed-bar div { height: 8px; margin-left: 50%; border-radius: 0 4px 4px 0; background: var(--power); transition: width 0.25s; }

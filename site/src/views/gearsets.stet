@@ -4,19 +4,12 @@ import ../rules/transmission { Gearset, Teeth, ToothCount, max_teeth, min_teeth 
 import ./turning_gears { TurningGears }
 
 pub view Gearsets() {
-  <section class="panel">
-    <hgroup>
-      <h2>"Gearsets"</h2>
-      <p>"Enter the tooth counts of the unit in front of you."</p>
-    </hgroup>
-    if bench.unit.gearsets.is_empty() {
-      <p class="muted">"There are none yet. Add one under Draw."</p>
-    }
-    <div class="gearsets" key={bench.position}>
-      for gearset in bench.unit.gearsets {
-        <div class="gearset">
-          <h3>{gearset.name}</h3>
-          <div class="porthole"><TurningGears gearset={gearset}/></div>
+  <div class="gearsets" key={bench.position}>
+    for gearset in bench.unit.gearsets {
+      <div class="gearset">
+        <TurningGears gearset={gearset}/>
+        <div>
+          <h2>"{gearset.name} teeth"</h2>
           <TeethFields gearset={gearset}/>
           <select
             aria-label="{gearset.name} planets"
@@ -27,9 +20,9 @@ pub view Gearsets() {
             <option value="double">"Double planets"</option>
           </select>
         </div>
-      }
-    </div>
-  </section>
+      </div>
+    }
+  </div>
 }
 
 fn teeth_from(sun: Int?, ring: Int?) -> Teeth? {

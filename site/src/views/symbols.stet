@@ -33,7 +33,7 @@ pub view LinkSymbol(link: Link, x: Int) {
     transform="translate({x} 0)"
     on.click={click_link(link.id)}
   >
-    <rect x="-28" y="9" width="56" height="46" rx="8"/>
+    if link.kind != :shaft { <rect x="-28" y="9" width="56" height="46" rx="8"/> }
     <path d={outline(link.kind, link.to == :case)}/>
     lines = wording.two_lines(link.name, 12)
     for at, line in lines key at { <text y={-13 - 14 * (lines.size - at)}>{line}</text> }
