@@ -1,3 +1,4 @@
+import extra/zoomable { Zoomable }
 import widgets/shortcuts { Command }
 import widgets/tabs
 import widgets/toasts
@@ -49,7 +50,9 @@ view Page() {
       <section id="stage" class="stage dark" aria-label="Power flow">
         <Shifter>
           if sketch.is_drawing { <Toolbox/> } else { <WhatIf/> }
-          <Diagram/>
+          <Zoomable label="Diagram" most={4.0} key={bench.position}>
+            <div class="diagram-margin"><Diagram/></div>
+          </Zoomable>
           <footer><Readout/><Legend/></footer>
           <Gearsets/>
         </Shifter>

@@ -1,4 +1,4 @@
-import test_tabs { BrowserTab, css, role }
+import test_tabs { BrowserTab, css, wait }
 import ./steps { draw, point, ratios, start }
 
 with test_tabs
@@ -51,7 +51,7 @@ test "a double click draws one brake" {
   tab = start("Blank drawing")
   tab.click("Brake")
   tab.double_click(point("Input"))
-  expect wire_count(tab) == 1
+  expect wire_count(tab) == 1 and tab.is_disabled("Zoom out")
 }
 
 test "the same shaft can't be drawn twice" {
@@ -59,4 +59,17 @@ test "the same shaft can't be drawn twice" {
   draw(tab, "Shaft", "Case", "P1 sun")
   draw(tab, "Shaft", "P1 sun", "Case")
   expect wire_count(tab) == 1 and tab.is_visible("A shaft already joins those two.")
+}
+
+test "on a phone, the page fits, and taps draw in the zoomed diagram" {
+  tab = test_tabs.open_blank_tab()
+  tab.add_touch_screen()
+  tab.resize(390, 800)
+  tab.visit("/")
+  expect not tab.overflows_horizontally(css("html"))
+  for name in ["New", "Blank drawing", "Zoom in"] { tab.tap(name) }
+  wait(1s)
+  tab.tap(point("P1 sun"))
+  tab.tap(point("P1 ring"))
+  expect tab.is_visible("P1 sun to P1 ring")
 }

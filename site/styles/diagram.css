@@ -4,6 +4,10 @@
 .diagram text { fill: var(--chalk); font-size: 12.5px; text-anchor: middle; dominant-baseline: central; }
 .diagram .caption { fill: var(--faint); font-size: 11.5px; font-weight: 600; letter-spacing: 0.08em; text-transform: uppercase; }
 
+/* This keeps the zoom buttons off the output, and gives a phone's frame some height to zoom into. */
+.diagram-margin { width: 100%; padding-bottom: 26px; }
+@media (width < 700px) { .diagram-margin { padding-block: 40px 64px; } }
+
 .centerline { stroke: #33445b; stroke-dasharray: 18 5 3 5; }
 .case { --tone: var(--idle); }
 .case path, .case rect { stroke: var(--tone); stroke-width: 1.5; }

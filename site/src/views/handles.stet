@@ -17,7 +17,11 @@ pub view Handle(point: Point, children: view()) {
     tabindex="0"
     aria-label={bench.unit.point_name(point)}
     aria-pressed={sketch.loose_end == point}
-    on.pointerdown={if event.button == 0 { sketch.press(point) }}
+    on.pointerdown={
+      // The zoomable frame would take this for the start of a pan.
+      event.stop_propagation()
+      if event.button == 0 { sketch.press(point) }
+    }
     on.pointerup={sketch.release(point)}
     on.click={if event.click_count < 2 { sketch.pick(point) }}
     on.keydown.enter={sketch.pick(point)}
