@@ -9,12 +9,13 @@
 .marks .works[aria-pressed=true] { border-color: var(--success); background: var(--success); }
 .marks .slips[aria-pressed=true] { border-color: var(--destructive); background: var(--destructive); }
 
-.suspects { gap: 8px; counter-reset: rank; }
+.suspects { gap: 8px; }
 .suspects:not(:has(li)) { display: none; }
-.suspects li { display: grid; grid-template-columns: 1fr auto; align-items: start; gap: 4px 8px; padding: 10px 12px; border: 1px solid var(--border); border-radius: 10px; counter-increment: rank; }
+.suspects li { display: grid; grid-template-columns: 1fr auto; align-items: start; gap: 4px 8px; padding: 10px 12px; border: 1px solid var(--border); border-radius: 10px; }
 .suspects li.fits { border-inline-start: 3px solid var(--destructive); }
 .suspects h3 { font-size: 0.95rem; }
-.suspects h3::before { content: counter(rank) ". "; color: var(--muted-foreground); }
+.suspects h3::before { content: attr(data-place) ". "; color: var(--muted-foreground); }
+.suspects .badge { justify-self: end; }
 .suspects .link { place-self: end; font-size: 0.84rem; }
 .suspects p:last-child { grid-column: 1 / -1; }
 .suspects p { color: var(--muted-foreground); font-size: 0.84rem; }

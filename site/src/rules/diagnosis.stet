@@ -87,6 +87,12 @@ spec fn is_fair(unit: Transmission, suspect: Suspect) -> Bool {
     and every part in suspect.parts { spares_working_gears(unit, [part]) }
 }
 
+// A suspect's place on the list, from 1. Those that nothing tells apart share a place.
+pub fn place(unit: Transmission, ranked: [Suspect], suspect: Suspect) -> Int {
+  own = (-suspect.explains.size, rarity(unit, suspect))
+  1 + ranked.count(other => (-other.explains.size, rarity(unit, other)) < own)
+}
+
 // Settles ties. One fault comes before two, a failure before wear, and hard parts last.
 fn rarity(unit: Transmission, suspect: Suspect) -> (Int, Int, Int) {
   (suspect.parts.size, Int(suspect.fault), suspect.parts.count(part => unit.is_hard_part(part)))

@@ -63,7 +63,7 @@ view SuspectCard(suspect: Suspect) {
     on.pointerenter={simulation.spotlight(suspect.parts)}
     on.pointerleave={simulation.spotlight([])}
   >
-    <h3>{@name}</h3>
+    <h3 data-place={diagnosis.place(bench.unit, @suspects, suspect)}>{@name}</h3>
     if suspect.fault == :worn {
       <span class="badge warning">"Worn, not failed"</span>
     } else if suspect.explains == @slipping {

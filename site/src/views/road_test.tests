@@ -68,3 +68,9 @@ test "the page names the gear that would settle it, and the result is as it said
   tab.click("3rd works")
   expect suspects(tab)[0] == "Low-reverse band"
 }
+
+test "suspects that the road test can't tell apart share a place" {
+  tab = open_tab("/")
+  places = suspects(tab).filter_map(name => tab.attribute(css("h3", text: name), "data-place"))
+  expect places == ["1", "1", "1", "4", "5"]
+}
