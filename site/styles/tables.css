@@ -23,3 +23,5 @@
 .speed-bar div { height: 8px; margin-left: 50%; border-radius: 0 4px 4px 0; background: var(--power); transition: width 0.25s; }
 .speed-bar.backward { scale: -1 1; }
 .speed-bar.backward div { background: #9a7bea; }
+
+@media (width < 700px) { .speeds tr > :last-child { display: none; } }

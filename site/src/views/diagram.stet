@@ -19,6 +19,8 @@ pub view Diagram() {
   live axis = @plan.placed.axis_row * pitch
 
   fn follow(event: PointerEvent) {
+    @pointer = none
+    if sketch.loose_end is none { return }
     scale = F64(@width) / max(event.width, 1.0)
     @pointer = (event.x * scale, event.y * scale - F64(top_margin))
   }

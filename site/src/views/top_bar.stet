@@ -15,6 +15,7 @@ pub view TopBar() {
     <h1><Icon name={icons.cog}/>"Power Flow"</h1>
     <JobMenu/>
     <NewMenu/>
+    <p class="tagline muted">"Find a suspect before you open the transmission."</p>
     <div class="row end">
       <uploads.FileButton
         class="ghost icon"
