@@ -20,3 +20,10 @@ test "the diagram colors what drives, what holds, and what's applied for nothing
   expect tab.texts(css(".element.applied.idle text")) == ["Forward", "clutch"]
   expect tab.texts(css(".point.holding text")) == ["Reverse drum", "Sun 34"]
 }
+
+test "random use never breaks the page" {
+  set_time_limit(5m)
+  tab = open_tab("/")
+  tab.click(each("Draw", "Road test"))
+  tab.run_random_steps(80)
+}
