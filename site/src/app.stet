@@ -50,7 +50,7 @@ view Page() {
       <section id="stage" class="stage dark" aria-label="Power flow">
         <Shifter>
           if sketch.is_drawing { <Toolbox/> } else { <WhatIf/> }
-          <Zoomable label="Diagram" most={4.0} key={bench.position}>
+          <Zoomable label="Diagram" key={bench.position}>
             <div class="diagram-margin"><Diagram/></div>
           </Zoomable>
           <footer><Readout/><Legend/></footer>

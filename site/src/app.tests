@@ -27,3 +27,10 @@ test "random use never breaks the page" {
   tab.click(each("Draw", "Road test"))
   tab.run_random_steps(80)
 }
+
+test "the diagram is as wide as its stage" {
+  tab = open_tab("/")
+  tab.resize(each(390, 1440), 900)
+  expect (tab.bounding_box(css(".diagram")).width - tab.bounding_box(css(".stage")).width).abs()
+    < 1.0
+}

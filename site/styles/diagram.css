@@ -5,7 +5,7 @@
 .diagram .caption { fill: var(--faint); font-size: 11.5px; font-weight: 600; letter-spacing: 0.08em; text-transform: uppercase; }
 
 /* This keeps the zoom buttons off the output, and gives a phone's frame some height to zoom into. */
-.diagram-margin { width: 100%; padding-bottom: 26px; }
+.diagram-margin { width: 100vw; max-width: 100%; padding-bottom: 26px; }
 @media (width < 700px) { .diagram-margin { padding-block: 40px 64px; } }
 
 .centerline { stroke: #33445b; stroke-dasharray: 18 5 3 5; }
