@@ -54,7 +54,7 @@ pub fn suspects(unit: Transmission) -> List<Suspect> {
   singles = single_failures(unit)
   slipping = marked(unit, :slips)
   is_explained = slipping.is_empty() or singles.any(it => it.explains.size == slipping.size)
-  doubles = if is_explained { List<Suspect>() } else { double_failures(unit) }
+  doubles = if is_explained { List<Suspect>() } else { double_failures(unit, slipping) }
   var found = singles + worn_parts(unit, slipping) + doubles
   found.sort_by(suspect => (-suspect.explains.size, rarity(unit, suspect)))
   found
@@ -134,16 +134,16 @@ fn single_failures(unit: Transmission) -> List<Suspect> {
 }
 
 // The pairs of parts that would explain every slip between them.
-fn double_failures(unit: Transmission) -> List<Suspect> {
+fn double_failures(unit: Transmission, slipping: [Gear]) -> List<Suspect> {
   claim every suspect in result { is_fair(unit, suspect) }
 
-  slip_count = marked(unit, :slips).size
   open = unit.parts().filter(part => not is_cleared(unit, [part]))
   var found = List<Suspect>()
   for first in 0..open.size {
     for second in first + 1..open.size {
-      suspect = failure_of(unit, [open[first], open[second]]) else continue
-      if suspect.explains.size == slip_count { found.push(suspect) }
+      pair = [open[first], open[second]]
+      if slipping.any(gear => drives(unit, gear, pair)) { continue }
+      if failure_of(unit, pair) is some(suspect) { found.push(suspect) }
     }
   }
 
