@@ -21,6 +21,7 @@
 .net .halo { stroke: transparent; stroke-width: 14; stroke-linecap: round; cursor: pointer; }
 .net .halo.marked { stroke: color-mix(in srgb, var(--pick) 45%, transparent); }
 .element { cursor: pointer; }
+.element:not(:focus-visible) { outline: none; }
 .element:hover rect { stroke: var(--idle); }
 .diagram .marked rect { stroke: var(--pick); stroke-width: 3; }
 

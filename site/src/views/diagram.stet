@@ -85,6 +85,7 @@ view Wires(net: Net) {
     for at, wire in net.wires key at {
       <path
         class="halo"
+        role="presentation"
         class.marked={symbols.is_marked(:link(wire.link))}
         d={paths.through(wire.cells)}
         on.click={symbols.click_link(wire.link)}

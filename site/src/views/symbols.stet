@@ -31,7 +31,12 @@ pub view LinkSymbol(link: Link, x: Int) {
     class.marked={is_marked(:link(link.id))}
     class.failed={simulation.failed.has(:link(link.id))}
     transform="translate({x} 0)"
+    role="button"
+    tabindex="0"
+    aria-label={link.name}
     on.click={click_link(link.id)}
+    on.keydown.enter={click_link(link.id)}
+    on.keydown.space.prevent={click_link(link.id)}
   >
     if link.kind != :shaft { <rect x="-28" y="9" width="56" height="46" rx="8"/> }
     <path d={outline(link.kind, link.to == :case)}/>

@@ -16,12 +16,12 @@ test "a suspect can be shown failed, and loses just the gears that slipped" {
   expect ratios(tab)[1] == "1.625 : 1" and tab.count(css(".failed")) == 0
 }
 
-test "any part can be failed by a click, and mended by another" {
+test "any part can be failed by a click or a key, and mended by another" {
   tab = open_tab("/")
   overrun = css(".element text", text: "Overrun")
   tab.click(overrun)
   expect tab.is_visible("What if Overrun clutch failed? No gear would be lost.")
-  tab.click(css(".element text", text: "Low roller"))
+  tab.press_in(css(".element[aria-label='Low roller']"), "enter")
   tab.click(overrun)
   expect tab.is_visible("What if Low roller failed? That would lose 1st.")
 }
@@ -32,4 +32,17 @@ test "a supposed failure doesn't follow the rebuilder to other work" {
   expect tab.count(css(".failed")) == 3
   for name in each(["Draw"][..], ["New", simpson][..]) { tab.click(name) }
   expect tab.count(css(".failed")) == 0
+}
+
+test "a click on a shaft gets through the zoomable frame" {
+  tab = open_tab("/")
+  tab.resize(1440, 900)
+
+  // The sun shell leaves the reverse drum straight down.
+  drum = tab.bounding_box(css(".point text", text: "Reverse drum"))
+  stage = tab.bounding_box(css(".stage"))
+  tab.point_at(css(".stage"), drum.x + drum.width / 2.0 - stage.x, drum.y + 40.0 - stage.y)
+  tab.pointer_down()
+  tab.pointer_up()
+  expect tab.has_text(css(".what-if"), "What if Sun shell failed?")
 }
