@@ -44,7 +44,7 @@ pub fn suspects(unit: Transmission) -> List<Suspect> {
     if suspect.fault == :failed { causes_its_slips(unit, suspect) }
   }
 
-  // The part that really failed is never left off the list.
+  // A part that a slipping gear needs, and no working gear does, is never left off the list.
   claim every part in unit.parts() {
     if could_have_failed(unit, part) { is_blamed(part, result) }
   }
@@ -60,21 +60,26 @@ pub fn suspects(unit: Transmission) -> List<Suspect> {
   found
 }
 
+// The claims use this and not `needs`, so that a slip there can't change what they say.
+spec fn is_lost_without(unit: Transmission, gear: Gear, parts: [Part]) -> Bool {
+  motion.verdict(unit, gear, parts) is not :ratio(_) and motion.verdict(unit, gear, []) is :ratio(_)
+}
+
 spec fn spares_working_gears(unit: Transmission, parts: [Part]) -> Bool {
   every gear in unit.gears {
-    if gear.mark == :works { not needs(unit, gear, parts) }
+    if gear.mark == :works { not is_lost_without(unit, gear, parts) }
   }
 }
 
 spec fn causes_its_slips(unit: Transmission, suspect: Suspect) -> Bool {
   suspect.explains.size > 0 and every gear in suspect.explains {
-    unit.gears.has(gear) and gear.mark == :slips and needs(unit, gear, suspect.parts)
+    unit.gears.has(gear) and gear.mark == :slips and is_lost_without(unit, gear, suspect.parts)
   }
 }
 
 spec fn could_have_failed(unit: Transmission, part: Part) -> Bool {
   spares_working_gears(unit, [part])
-    and any gear in unit.gears { gear.mark == :slips and needs(unit, gear, [part]) }
+    and any gear in unit.gears { gear.mark == :slips and is_lost_without(unit, gear, [part]) }
 }
 
 spec fn is_blamed(part: Part, found: [Suspect]) -> Bool {

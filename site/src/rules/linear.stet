@@ -135,6 +135,8 @@ fn common_divisor(numbers: [i128]) -> i128 {
 
   var divisor: i128 = 0
   for number in numbers { divisor = gcd(divisor, number.abs()) }
+
+  // Testing the divisor spares a proof about `gcd`, since 1 would be just as correct.
   if divisor > 0 and numbers.all(number => number % divisor == 0) { divisor } else { 1 }
 }
 
