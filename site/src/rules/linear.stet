@@ -31,6 +31,7 @@ pub fn solve(equations: [Equation]) -> List<Values> {
   var basis = List.filled_by(unknown_count, unknown => only(unknown))
   prove every other: Values { spans(basis, other) } by { units_span(basis, other) }
   for done, equation in equations {
+    // The basis satisfies the equations so far, and no solution of them all has been lost.
     invariant every solution in basis { satisfies(solution, equations[..done]) }
     invariant every other: Values {
       if satisfies(other, equations) { spans(basis, other) }
@@ -49,7 +50,6 @@ pub proof fn holds_throughout(basis: [Values], other: Values, equation: Equation
   claim total(equation, other) == 0
 
   prove every solution in basis { mixed(alone(equation), solution) == 0 }
-  prove mixed(alone(equation), other) == 0
 }
 
 fn only(unknown: Unknown) -> Values {
@@ -67,11 +67,7 @@ fn error(equation: [Term], values: Values) -> Int {
   claim result == total(equation, values)
 
   var sum = 0
-  for done, term in equation {
-    invariant sum == total(equation[..done], values)
-
-    sum += term.factor * values[term.unknown]
-  }
+  for term in equation { sum += term.factor * values[term.unknown] }
 
   sum
 }
@@ -115,11 +111,7 @@ fn correct(values: Values, pivot: Values, equation: Equation) -> Values {
   // Without this division, the numbers would double in length at each step.
   divisor = common_divisor(wide)
   var corrected = [0; unknown_count]
-  for at in 0..unknown_count {
-    invariant every done in 0..at { divisor * corrected[done] == wide[done] }
-
-    corrected[at] = Int(wide[at] / divisor)
-  }
+  for at in 0..unknown_count { corrected[at] = Int(wide[at] / divisor) }
 
   prove every mix: Mix {
     divisor * mixed(mix, corrected) == kept * mixed(mix, values) - removed * mixed(mix, pivot)

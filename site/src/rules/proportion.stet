@@ -72,7 +72,6 @@ proof fn stays_in_proportion(
   claim a * other[x] == b * other[y]
 
   equation = [Term { factor: a, unknown: x }, Term { factor: -b, unknown: y }]
-  prove every values: Values { total(equation, values) == a * values[x] - b * values[y] }
   linear.holds_throughout(basis, other, equation)
 }
 

@@ -43,15 +43,7 @@ proof fn total_is_linear(terms: [Term], c: Int, z: Values, a: Int, x: Values, b:
   require every at in 0..unknown_count { c * z[at] == a * x[at] - b * y[at] }
   claim c * total(terms, z) == a * total(terms, x) - b * total(terms, y)
 
-  if terms.last() is some(last) {
-    total_is_linear(terms[..terms.size - 1], c, z, a, x, b, y)
-    scale_difference(last.factor, c, z[last.unknown], a, x[last.unknown], b, y[last.unknown])
-  }
-}
-
-proof fn scale_difference(k: Int, c: Int, z: Int, a: Int, x: Int, b: Int, y: Int) {
-  require c * z == a * x - b * y
-  claim c * (k * z) == a * (k * x) - b * (k * y)
+  if terms.last() is some(last) { total_is_linear(terms[..terms.size - 1], c, z, a, x, b, y) }
 }
 
 proof fn parts_are_linear(
@@ -69,15 +61,6 @@ proof fn parts_are_linear(
   if parts.last() is some(last) {
     parts_are_linear(parts[..parts.size - 1], c, z, a, x, b, y)
     total_is_linear(last.equation, c, z, a, x, b, y)
-    scale_difference(
-      last.weight,
-      c,
-      total(last.equation, z),
-      a,
-      total(last.equation, x),
-      b,
-      total(last.equation, y),
-    )
   }
 }
 
@@ -170,9 +153,7 @@ proof fn corrections_span(
     if every solution in next { mixed(mix, solution) == 0 } { mixed(mix, other) == 0 }
   } by {
     earlier = adjusted(mix, total(equation, pivot), equation, mixed(mix, pivot))
-    prove every at in 0..basis.size { mixed(earlier, basis[at]) == 0 } by {
-      prove mixed(mix, next[at]) == 0
-    }
+    prove every at in 0..basis.size { mixed(earlier, basis[at]) == 0 }
 
     prove mixed(earlier, other) == 0
   }
