@@ -21,6 +21,14 @@ test "the diagram colors what drives, what holds, and what's applied for nothing
   expect tab.texts(css(".point.holding text")) == ["Reverse drum", "Sun 34"]
 }
 
+test "wires are drawn as held only in a gear that holds something" {
+  tab = open_tab("/")
+  (held, driven) = (css(".loaded.holding[d^=M]"), css(".loaded.driving[d^=M]"))
+  expect (tab.count(held), tab.count(driven)) == (1, 4)
+  tab.click(css(".shifter strong", text: "3rd"))
+  expect (tab.count(held), tab.count(driven)) == (0, 5)
+}
+
 test "random use never breaks the page" {
   set_time_limit(5m)
   tab = open_tab("/")

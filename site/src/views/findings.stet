@@ -16,7 +16,7 @@ pub view Findings() {
   <h2 class="divided">"Suspects"</h2>
   if @slipping.is_empty() {
     <p class="muted">
-      "Mark a gear that slips to get a list. Each gear that works will shorten it."
+      "Mark a gear that slips to get a list. Each gear that works can shorten it."
     </p>
   } else if not @suspects.any(suspect => suspect.explains == @slipping) {
     <p class="alert warning">
