@@ -86,3 +86,7 @@ test "two parts that back each other up can't both have failed while their gear 
   unit = road_tested(examples.simpson(), ["3rd", "Manual 1st"], ["1st", "Reverse"])
   expect ranking(unit) == ["Low-reverse band: Reverse", "Low roller: 1st"]
 }
+
+test "wear is judged by the heaviest load that the part holds" {
+  expect ranking(road_tested(examples.simpson(), ["1st", "3rd"], ["2nd"])) == ["Kickdown band: 2nd"]
+}

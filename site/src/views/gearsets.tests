@@ -49,4 +49,8 @@ test "the picture of a gearset turns at the solved speeds" {
 
   expect tab.count(css("{rear} .carrier .holding")) == 1
   expect tab.count(css("{rear} .planet.backward")) == 4
+
+  // In direct drive a gearset turns as one piece, so its planets stand still on their pins.
+  shift(tab, "3rd")
+  expect tab.count(css(".planet[style*=' 0s']")) == 8
 }

@@ -74,3 +74,8 @@ test "suspects that the road test can't tell apart share a place" {
   places = suspects(tab).filter_map(name => tab.attribute(css("h3", text: name), "data-place"))
   expect places == ["1", "1", "1", "4", "5"]
 }
+
+test "the gear to try is the one that divides the suspects most evenly" {
+  // First divides these five suspects three to two, and third only one to four.
+  expect drive(["Reverse slips"]).texts(css(".advice h3")) == ["Try 1st next"]
+}
