@@ -26,7 +26,7 @@ main { display: grid; grid-template-columns: minmax(0, 1fr); gap: 16px; }
   main > aside { grid-area: 1 / 2 / -1; }
 }
 
-.panel { --background: var(--card); display: grid; grid-template-columns: minmax(0, 1fr); align-content: start; gap: 12px; padding: 16px 18px; border: 1px solid var(--border); border-radius: 14px; background: var(--card); }
+.panel { display: grid; grid-template-columns: minmax(0, 1fr); align-content: start; gap: 12px; padding: 16px 18px; border: 1px solid var(--border); border-radius: 14px; background: var(--card); }
 .panel header { display: flex; flex-wrap: wrap; align-items: center; justify-content: space-between; gap: 8px; }
 aside [role=tablist] { margin: -6px 0 0; }
 aside [role=tab] { flex: 1; justify-content: center; font-weight: 600; }

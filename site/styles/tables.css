@@ -1,4 +1,6 @@
 /* The apply chart and the table of speeds. */
+.panel tr { --row-background: var(--card); }
+.panel thead th { background: var(--card); }
 .panel th, .panel td { height: 36px; padding: 2px 8px; }
 
 .chart th { padding-block: 6px; line-height: 1.2; vertical-align: bottom; }

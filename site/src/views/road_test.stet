@@ -21,7 +21,7 @@ pub view RoadTest() {
         <span>
           {gear.name}
           if not diagnosis.drives(bench.unit, gear, []) {
-            <small class="muted">"No ratio, so it doesn't count"</small>
+            <small class="muted">"No ratio, so ignored"</small>
           }
         </span>
         <MarkButton gear={gear} mark={:works}/>

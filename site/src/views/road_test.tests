@@ -53,7 +53,7 @@ test "the page says when nothing that's drawn would fit" {
 test "a mark on a gear with no ratio counts for nothing" {
   tab = drive(["Neutral slips"])
   expect suspects(tab).is_empty() and tab.count(css(".alert")) == 0
-  expect tab.is_visible("No ratio, so it doesn't count")
+  expect tab.is_visible("No ratio, so ignored")
 }
 
 test "the page names the gear that would settle it, and the result is as it said" {
