@@ -1,8 +1,21 @@
 /* The stick diagram. Each symbol takes its colors from --tone. */
 .diagram { display: block; width: 100%; user-select: none; }
 .diagram path { fill: none; stroke-linejoin: round; }
-.diagram text { fill: var(--chalk); font-size: 12.5px; text-anchor: middle; dominant-baseline: central; }
-.diagram .caption { fill: var(--faint); font-size: 11.5px; font-weight: 600; letter-spacing: 0.08em; text-transform: uppercase; }
+
+.diagram text {
+  fill: var(--chalk);
+  font-size: 12.5px;
+  text-anchor: middle;
+  dominant-baseline: central;
+}
+
+.diagram .caption {
+  fill: var(--faint);
+  font-size: 11.5px;
+  font-weight: 600;
+  letter-spacing: 0.08em;
+  text-transform: uppercase;
+}
 
 /* This keeps the zoom buttons off the output, and gives a phone's frame some height to zoom into. */
 .diagram-margin { width: 100vw; max-width: 100%; padding-bottom: 26px; }
@@ -30,12 +43,36 @@
 .element text { fill: var(--faint); font-size: 12px; }
 .element.applied text { fill: var(--tone); }
 
-.point rect { fill: color-mix(in srgb, var(--tone) 20%, var(--stage)); stroke: var(--tone); stroke-width: 2; }
+.point rect {
+  fill: color-mix(in srgb, var(--tone) 20%, var(--stage));
+  stroke: var(--tone);
+  stroke-width: 2;
+}
+
 .point .planet { fill: var(--steel); stroke: var(--idle); stroke-width: 1.5; }
 
-.legend { display: flex; gap: 14px; margin: 0; padding: 0; list-style: none; color: var(--faint); font-size: 0.8rem; }
+.legend {
+  display: flex;
+  gap: 14px;
+  margin: 0;
+  padding: 0;
+  list-style: none;
+  color: var(--faint);
+  font-size: 0.8rem;
+}
+
 .legend li { margin: 0; }
-.legend li::before { content: ""; display: inline-block; width: 16px; height: 4px; margin-inline-end: 6px; border-radius: 2px; background: var(--tone); vertical-align: middle; }
+
+.legend li::before {
+  content: "";
+  display: inline-block;
+  width: 16px;
+  height: 4px;
+  margin-inline-end: 6px;
+  border-radius: 2px;
+  background: var(--tone);
+  vertical-align: middle;
+}
 
 /* A dash and its gap are as long as one cell, so the dashes run on from each cell to the next. */
 @keyframes flow { to { stroke-dashoffset: -20; } }

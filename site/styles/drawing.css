@@ -1,6 +1,20 @@
 /* The tools, and the diagram while it's being drawn on. */
-.toolbox { display: flex; flex-wrap: wrap; align-items: center; gap: 6px; padding: 8px 12px; border-block: 1px solid var(--steel); }
-.toolbox button { padding-inline: 10px; border-color: transparent; background: var(--steel); color: var(--chalk); }
+.toolbox {
+  display: flex;
+  flex-wrap: wrap;
+  align-items: center;
+  gap: 6px;
+  padding: 8px 12px;
+  border-block: 1px solid var(--steel);
+}
+
+.toolbox button {
+  padding-inline: 10px;
+  border-color: transparent;
+  background: var(--steel);
+  color: var(--chalk);
+}
+
 .toolbox button:hover { background: var(--steel-lit); }
 .toolbox button[aria-pressed=true] { background: var(--chalk); color: var(--stage); }
 
@@ -12,10 +26,20 @@
 
 .handle { cursor: crosshair; outline: none; }
 .handle rect:not(.planet) { stroke: var(--pick); }
-.handle:is(:hover, :focus-visible, [aria-pressed=true]) rect:not(.planet) { fill: #17594a; stroke-width: 4; }
+
+.handle:is(:hover, :focus-visible, [aria-pressed=true]) rect:not(.planet) {
+  fill: #17594a;
+  stroke-width: 4;
+}
+
 .handle .planet { pointer-events: none; }
 
-.rubber-band { stroke: var(--pick); stroke-width: 2.5; stroke-dasharray: 6 5; pointer-events: none; }
+.rubber-band {
+  stroke: var(--pick);
+  stroke-width: 2.5;
+  stroke-dasharray: 6 5;
+  pointer-events: none;
+}
 
 /* This is wider than its wire, to be easy to click, and glows when its part is marked. */
 .net .halo { stroke: transparent; stroke-width: 14; stroke-linecap: round; cursor: pointer; }
@@ -25,12 +49,38 @@
 .element:hover rect { stroke: var(--idle); }
 .diagram .marked rect { stroke: var(--pick); stroke-width: 3; }
 
-.first-steps { display: grid; gap: 4px; margin: 0; padding: 12px 12px 12px 30px; border-radius: 10px; background: var(--warning-soft); }
+.first-steps {
+  display: grid;
+  gap: 4px;
+  margin: 0;
+  padding: 12px 12px 12px 30px;
+  border-radius: 10px;
+  background: var(--warning-soft);
+}
 
-.parts { display: grid; grid-template-columns: minmax(0, 1fr); margin: 0 -8px; padding: 0; outline: none; list-style: none; }
+.parts {
+  display: grid;
+  grid-template-columns: minmax(0, 1fr);
+  margin: 0 -8px;
+  padding: 0;
+  outline: none;
+  list-style: none;
+}
+
 .parts li { margin: 0; border-radius: 8px; }
 .parts li:hover, .parts li:has([aria-expanded=true]) { background: var(--muted); }
-.parts .plain { display: flex; flex-wrap: wrap; align-items: baseline; justify-content: space-between; gap: 0 8px; width: 100%; padding: 7px 8px; text-align: start; overflow-wrap: anywhere; }
+
+.parts .plain {
+  display: flex;
+  flex-wrap: wrap;
+  align-items: baseline;
+  justify-content: space-between;
+  gap: 0 8px;
+  width: 100%;
+  padding: 7px 8px;
+  text-align: start;
+  overflow-wrap: anywhere;
+}
 
 .part-fields { display: grid; grid-template-columns: 1fr 1fr; gap: 8px; padding: 2px 8px 8px; }
 .part-fields label { min-width: 0; margin: 0; }

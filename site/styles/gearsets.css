@@ -1,6 +1,18 @@
 /* The gearsets' cards. */
 .gearsets { display: flex; flex-wrap: wrap; gap: 1px; padding-top: 1px; background: var(--steel); }
-.gearset { display: flex; flex: 1 1 170px; flex-wrap: wrap; align-items: center; align-content: start; justify-content: center; gap: 10px 16px; padding: 14px 10px; background: var(--stage); }
+
+.gearset {
+  display: flex;
+  flex: 1 1 170px;
+  flex-wrap: wrap;
+  align-items: center;
+  align-content: start;
+  justify-content: center;
+  gap: 10px 16px;
+  padding: 14px 10px;
+  background: var(--stage);
+}
+
 .gearset > div { display: grid; grid-template-columns: 150px; gap: 6px; }
 .gearset h2 { font-size: 0.95rem; overflow-wrap: anywhere; }
 .gearset :is(input, select) { width: 100%; min-width: 0; background-color: var(--steel); }

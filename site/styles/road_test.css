@@ -2,16 +2,37 @@
 .marks, .suspects, .cleared ul { display: grid; gap: 4px; margin: 0; padding: 0; list-style: none; }
 .marks li, .suspects li, .cleared li { margin: 0; overflow-wrap: anywhere; }
 
-.marks li { display: grid; grid-template-columns: 1fr 4.6rem 4.6rem; align-items: center; gap: 4px; font-weight: 600; }
+.marks li {
+  display: grid;
+  grid-template-columns: 1fr 4.6rem 4.6rem;
+  align-items: center;
+  gap: 4px;
+  font-weight: 600;
+}
+
 .marks small { display: block; font-weight: 400; }
 .marks button { text-transform: capitalize; }
 .marks [aria-pressed=true] { color: var(--background); }
 .marks .works[aria-pressed=true] { border-color: var(--success); background: var(--success); }
-.marks .slips[aria-pressed=true] { border-color: var(--destructive); background: var(--destructive); }
+
+.marks .slips[aria-pressed=true] {
+  border-color: var(--destructive);
+  background: var(--destructive);
+}
 
 .suspects { gap: 8px; }
 .suspects:not(:has(li)) { display: none; }
-.suspects li { display: grid; grid-template-columns: 1fr auto; align-items: start; gap: 4px 8px; padding: 10px 12px; border: 1px solid var(--border); border-radius: 10px; }
+
+.suspects li {
+  display: grid;
+  grid-template-columns: 1fr auto;
+  align-items: start;
+  gap: 4px 8px;
+  padding: 10px 12px;
+  border: 1px solid var(--border);
+  border-radius: 10px;
+}
+
 .suspects li.fits { border-inline-start: 3px solid var(--destructive); }
 .suspects h3 { font-size: 0.95rem; }
 .suspects h3::before { content: attr(data-place) ". "; color: var(--muted-foreground); }
@@ -22,11 +43,34 @@
 
 .cleared summary { color: var(--success); }
 
-.advice { display: grid; gap: 2px; padding: 10px 12px; border-radius: 10px; background: var(--warning-soft); font-size: 0.84rem; overflow-wrap: anywhere; }
+.advice {
+  display: grid;
+  gap: 2px;
+  padding: 10px 12px;
+  border-radius: 10px;
+  background: var(--warning-soft);
+  font-size: 0.84rem;
+  overflow-wrap: anywhere;
+}
+
 .advice h3 { font-size: 0.95rem; }
 
-.what-if { display: flex; align-items: center; justify-content: space-between; gap: 12px; min-height: 36px; margin-inline: 12px; padding: 3px 4px 3px 10px; border-radius: 8px; color: var(--faint); }
-.what-if.active { background: color-mix(in srgb, var(--fault) 22%, var(--stage)); color: var(--chalk); }
+.what-if {
+  display: flex;
+  align-items: center;
+  justify-content: space-between;
+  gap: 12px;
+  min-height: 36px;
+  margin-inline: 12px;
+  padding: 3px 4px 3px 10px;
+  border-radius: 8px;
+  color: var(--faint);
+}
+
+.what-if.active {
+  background: color-mix(in srgb, var(--fault) 22%, var(--stage));
+  color: var(--chalk);
+}
 
 .diagram .failed:is(.element, .point) { --tone: var(--fault); }
 .element.failed text { fill: var(--fault); text-decoration: line-through; }
