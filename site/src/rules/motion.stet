@@ -44,11 +44,26 @@ pub spec fn is_possible(unit: Transmission, gear: Gear, failed: [Part], speeds: 
     }
 }
 
-pub fn verdict(unit: Transmission, gear: Gear, failed: [Part]) -> Verdict {
-  // The input is called locked exactly when it can't turn.
-  claim (result == :input_locked) == every speeds: Values {
+spec fn is_locked(unit: Transmission, gear: Gear, failed: [Part]) -> Bool {
+  every speeds: Values {
     if is_possible(unit, gear, failed, speeds) { speed(speeds, :input) == 0 }
   }
+}
+
+// Whether the point has two ways to turn that no one share of the input's speed would fit.
+spec fn is_free(unit: Transmission, gear: Gear, failed: [Part], point: Point) -> Bool {
+  any a: Values {
+    any b: Values {
+      is_possible(unit, gear, failed, a)
+        and is_possible(unit, gear, failed, b)
+        and speed(a, point) * speed(b, :input) != speed(b, point) * speed(a, :input)
+    }
+  }
+}
+
+pub fn verdict(unit: Transmission, gear: Gear, failed: [Part]) -> Verdict {
+  // The input is called locked exactly when it can't turn.
+  claim (result == :input_locked) == is_locked(unit, gear, failed)
 
   // A ratio is exact, however the rest of the transmission turns.
   claim if result is :ratio(ratio) {
@@ -65,16 +80,8 @@ pub fn verdict(unit: Transmission, gear: Gear, failed: [Part]) -> Verdict {
     }
   }
 
-  // The output is called free only if there are two ways to turn that no one ratio would fit.
-  claim if result == :output_free {
-    any a: Values {
-      any b: Values {
-        is_possible(unit, gear, failed, a)
-          and is_possible(unit, gear, failed, b)
-          and speed(a, :output) * speed(b, :input) != speed(b, :output) * speed(a, :input)
-      }
-    }
-  }
+  // The output is called free exactly when no one ratio would fit it.
+  claim (result == :output_free) == is_free(unit, gear, failed, :output)
 
   basis = motions(unit, gear, failed)
   if proportion.is_always_zero(basis, unknown_for(:input)) { return :input_locked }
@@ -86,6 +93,16 @@ pub fn verdict(unit: Transmission, gear: Gear, failed: [Part]) -> Verdict {
 pub data Speed { point: Point, share: Fraction? }
 
 pub fn member_speeds(unit: Transmission, gear: Gear, failed: [Part]) -> List<Speed> {
+  // Every member and drum is listed, with the input and the output.
+  claim result.map(found => found.point) == unit.turning_points()
+
+  // A member goes without a speed exactly when the input can't turn, or doesn't settle it.
+  claim every found in result {
+    (found.share is none)
+      == (is_locked(unit, gear, failed) or is_free(unit, gear, failed, found.point))
+  }
+
+  // A speed that's given is exact.
   claim every found in result {
     if found.share is some(share) {
       every speeds: Values {
@@ -97,6 +114,7 @@ pub fn member_speeds(unit: Transmission, gear: Gear, failed: [Part]) -> List<Spe
   }
 
   basis = motions(unit, gear, failed)
+  prove proportion.is_always_zero(basis, unknown_for(:input)) == is_locked(unit, gear, failed)
   unit.turning_points().map(point => Speed {
     point,
     share: proportion.of(basis, unknown_for(point), unknown_for(:input)),

@@ -60,3 +60,17 @@ test "each member has its speed, unless nothing settles it" {
     )
   expect speeds_with(["Kickdown band"]) == ["1", "0", "free", "free", "0", "free", "free", "free"]
 }
+
+test "no member has a speed while the input is locked" {
+  unit = examples.simpson()
+  found = member_speeds(unit, applying(unit, ["Direct clutch", "Kickdown band"]), [])
+  expect found.size == 8 and found.all(it => it.share is none)
+}
+
+test "a drum has a speed too, which a broken shaft no longer passes on" {
+  unit = examples.four_speed()
+  (second, sun_shell) = (unit.gears[1], Part.link(8))
+  settled = member_speeds(unit, second, [sun_shell])
+    .filter_map(it => "{unit.point_name(it.point)} {try it.share}")
+  expect settled == ["Input 1", "Sprag race 1", "Reverse drum 0", "Front sun 1"]
+}

@@ -74,16 +74,21 @@ pub fn Transmission.parts(self) -> List<Part> {
   @links.map(link => Part.link(link.id)) + @gearsets.map(gearset => Part.gearset(gearset.id))
 }
 
+pub spec fn Transmission.is_drawn(self, point: Point) -> Bool {
+  match point {
+    :case | :input | :output => true
+    :member(id, _) => any gearset in @gearsets { gearset.id == id }
+    :drum(id) => any drum in @drums { drum.id == id }
+  }
+}
+
 // Every point but the case, from the front of the transmission to the back.
 pub fn Transmission.turning_points(self) -> List<Point> {
-  var points: List<Point> = [:input]
-  for drum in @drums { points.push(:drum(drum.id)) }
-  for gearset in @gearsets {
-    for member in Member.all { points.push(:member(gearset.id, member)) }
-  }
+  claim every point: Point { result.has(point) == (point != :case and @is_drawn(point)) }
 
-  points.push(:output)
-  points
+  drums = @drums.map(drum => Point.drum(drum.id))
+  members = @gearsets.flat_map(it => Member.all.map(member => Point.member(it.id, member)))
+  [Point.input] + drums + members + [Point.output]
 }
 
 pub fn Transmission.has_point(self, point: Point) -> Bool {
