@@ -27,6 +27,8 @@ pub fn marked(unit: Transmission, mark: Mark) -> List<Gear> {
 
 // The gears with this mark that need these parts.
 pub fn needing(unit: Transmission, mark: Mark, parts: [Part]) -> List<Gear> {
+  claim result == gears_lost(unit, mark, parts)
+
   unit.gears.filter(gear => gear.mark == mark and needs(unit, gear, parts))
 }
 
@@ -40,16 +42,20 @@ pub fn suspects(unit: Transmission) -> List<Suspect> {
   }
 
   // Nobody is sent after a part for a slip that its failure wouldn't cause.
-  claim every suspect in result {
-    if suspect.fault == :failed { causes_its_slips(unit, suspect) }
-  }
+  claim every suspect in result { causes_its_slips(unit, suspect) }
+
+  // A suspect is listed with all the slips that it would cause, each once, in the chart's order.
+  claim every suspect in result { suspect.explains == gears_lost(unit, :slips, suspect.parts) }
 
   // A part that a slipping gear needs, and no working gear does, is never left off the list.
   claim every part in unit.parts() {
     if could_have_failed(unit, part) { is_blamed(part, result) }
   }
 
-  claim every at in 1..result.size { result[at - 1].explains.size >= result[at].explains.size }
+  // No suspect is listed below one that it outranks.
+  claim every later in 0..result.size {
+    every earlier in 0..later { not outranks(unit, result[later], result[earlier]) }
+  }
 
   singles = single_failures(unit)
   slipping = marked(unit, :slips)
@@ -63,6 +69,17 @@ pub fn suspects(unit: Transmission) -> List<Suspect> {
 // The claims use this and not `needs`, so that a slip there can't change what they say.
 spec fn is_lost_without(unit: Transmission, gear: Gear, parts: [Part]) -> Bool {
   motion.verdict(unit, gear, parts) is not :ratio(_) and motion.verdict(unit, gear, []) is :ratio(_)
+}
+
+spec fn gears_lost(unit: Transmission, mark: Mark, parts: [Part]) -> [Gear] {
+  unit.gears.filter(gear => gear.mark == mark and is_lost_without(unit, gear, parts))
+}
+
+spec fn outranks(unit: Transmission, a: Suspect, b: Suspect) -> Bool {
+  if a.explains.size != b.explains.size { return a.explains.size > b.explains.size }
+  if a.parts.size != b.parts.size { return a.parts.size < b.parts.size }
+  if a.fault != b.fault { return a.fault == :failed }
+  a.parts.count(part => unit.is_hard_part(part)) < b.parts.count(part => unit.is_hard_part(part))
 }
 
 spec fn spares_working_gears(unit: Transmission, parts: [Part]) -> Bool {
@@ -88,12 +105,15 @@ spec fn is_blamed(part: Part, found: [Suspect]) -> Bool {
 
 spec fn is_fair(unit: Transmission, suspect: Suspect) -> Bool {
   causes_its_slips(unit, suspect)
+    and suspect.explains == gears_lost(unit, :slips, suspect.parts)
     and spares_working_gears(unit, suspect.parts)
     and every part in suspect.parts { spares_working_gears(unit, [part]) }
 }
 
 // A suspect's place on the list, from 1. Those that nothing tells apart share a place.
 pub fn place(unit: Transmission, ranked: [Suspect], suspect: Suspect) -> Int {
+  claim result == 1 + ranked.count(other => outranks(unit, other, suspect))
+
   own = (-suspect.explains.size, rarity(unit, suspect))
   1 + ranked.count(other => (-other.explains.size, rarity(unit, other)) < own)
 }
@@ -111,7 +131,10 @@ fn is_cleared(unit: Transmission, parts: [Part]) -> Bool {
 
 fn failure_of(unit: Transmission, parts: [Part]) -> Suspect? {
   claim if result is some(suspect) {
-    suspect.parts == parts and causes_its_slips(unit, suspect) and spares_working_gears(unit, parts)
+    suspect.parts == parts
+      and causes_its_slips(unit, suspect)
+      and spares_working_gears(unit, parts)
+      and suspect.explains == gears_lost(unit, :slips, parts)
   }
 
   if is_cleared(unit, parts) { return none }
@@ -145,7 +168,11 @@ fn double_failures(unit: Transmission, slipping: [Gear]) -> List<Suspect> {
   open = unit.parts().filter(part => not is_cleared(unit, [part]))
   var found = List<Suspect>()
   for first in 0..open.size {
+    invariant every suspect in found { is_fair(unit, suspect) }
+
     for second in first + 1..open.size {
+      invariant every suspect in found { is_fair(unit, suspect) }
+
       pair = [open[first], open[second]]
       if slipping.any(gear => drives(unit, gear, pair)) { continue }
       if failure_of(unit, pair) is some(suspect) { found.push(suspect) }
@@ -157,14 +184,26 @@ fn double_failures(unit: Transmission, slipping: [Gear]) -> List<Suspect> {
 
 // The friction parts that still hold in some gear, but carry more in every gear that slips.
 fn worn_parts(unit: Transmission, slipping: [Gear]) -> List<Suspect> {
-  claim every suspect in result { suspect.fault == :worn }
+  claim every suspect in result {
+    suspect.fault == :worn
+      and causes_its_slips(unit, suspect)
+      and suspect.explains == gears_lost(unit, :slips, suspect.parts)
+  }
 
-  friction = unit.links.filter(link => link.kind is :clutch | :brake | :band)
-  worn = friction.filter(link => could_be_worn(unit, :link(link.id), slipping))
-  worn.map(link => Suspect { parts: [:link(link.id)], fault: :worn, explains: slipping })
+  var found = List<Suspect>()
+  for link in unit.links {
+    part = Part.link(link.id)
+    if link.kind is :clutch | :brake | :band and could_be_worn(unit, part, slipping) {
+      found.push(Suspect { parts: [part], fault: :worn, explains: needing(unit, :slips, [part]) })
+    }
+  }
+
+  found
 }
 
 fn could_be_worn(unit: Transmission, part: Part, slipping: [Gear]) -> Bool {
+  claim if result { gears_lost(unit, :slips, [part]).size > 0 }
+
   if not slipping.all(gear => needs(unit, gear, [part])) { return false }
   heaviest_held = loads_on(unit, part, :works).last() else return false
   lightest_slipped = loads_on(unit, part, :slips).first() else return false

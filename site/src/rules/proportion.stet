@@ -32,7 +32,10 @@ pub fn is_always_zero(basis: [Values], unknown: Unknown) -> Bool {
 
 // What `part` is as a fraction of `whole`, if that's the same in every solution.
 pub fn of(basis: [Values], part: Unknown, whole: Unknown) -> Fraction? {
-  claim if result is not none { any solution in basis { solution[whole] != 0 } }
+  claim if result is not none {
+    any solution in basis { solution[whole] != 0 }
+  }
+
   claim if result is some(share) {
     every other: Values {
       if spans(basis, other) { is_in_proportion(other, part, whole, share) }
