@@ -1,9 +1,11 @@
 // Ranks the parts whose failure would fit a road test. It finds what a part does by solving each
 // gear without it, so a part that's applied but carries nothing is neither blamed nor cleared.
 import ./fraction { Fraction }
-import ./motion
+import ./motion { has_ratio }
 import ./torque
 import ./transmission { Gear, Mark, Part, Transmission }
+
+part proofs/diagnosis
 
 // A part that has failed holds nothing. One that's worn holds a light load, but not a heavy one.
 pub type Fault = failed | worn
@@ -12,6 +14,8 @@ pub type Fault = failed | worn
 pub data Suspect { parts: List<Part>, fault: Fault, explains: List<Gear> }
 
 pub fn drives(unit: Transmission, gear: Gear, failed: [Part]) -> Bool {
+  claim result == has_ratio(unit, gear, failed)
+
   motion.verdict(unit, gear, failed) is :ratio(_)
 }
 
@@ -22,6 +26,8 @@ pub fn needs(unit: Transmission, gear: Gear, parts: [Part]) -> Bool {
 
 // The gears that have this mark and count as evidence. One with no ratio can't show anything.
 pub fn marked(unit: Transmission, mark: Mark) -> List<Gear> {
+  claim result == unit.gears.filter(gear => gear.mark == mark and has_ratio(unit, gear, []))
+
   unit.gears.filter(gear => gear.mark == mark and drives(unit, gear, []))
 }
 
@@ -49,8 +55,16 @@ pub fn suspects(unit: Transmission) -> List<Suspect> {
 
   // A part that a slipping gear needs, and no working gear does, is never left off the list.
   claim every part in unit.parts() {
-    if could_have_failed(unit, part) { is_blamed(part, result) }
+    if could_have_failed(unit, part) { is_blamed([part], result) }
   }
+
+  // A suspect is one of the drawing's parts or, only if no one failure fits, a pair that does.
+  claim every suspect in result {
+    is_one_part(unit, suspect) or (takes_more_than_one(unit) and is_fitting_pair(unit, suspect))
+  }
+
+  // Every pair that fits is then listed, one way around or the other.
+  claim if takes_more_than_one(unit) { has_every_fitting_pair(unit, result) }
 
   // No suspect is listed below one that it outranks.
   claim every later in 0..result.size {
@@ -60,15 +74,28 @@ pub fn suspects(unit: Transmission) -> List<Suspect> {
   singles = single_failures(unit)
   slipping = marked(unit, :slips)
   is_explained = slipping.is_empty() or singles.any(it => it.explains.size == slipping.size)
+  proof counting_finds_a_fit(unit, singles, slipping)
+  prove is_explained == not takes_more_than_one(unit)
   doubles = if is_explained { List<Suspect>() } else { double_failures(unit, slipping) }
-  var found = singles + worn_parts(unit, slipping) + doubles
-  found.sort_by(suspect => (-suspect.explains.size, rarity(unit, suspect)))
+  spec fitting_pairs = doubles
+  found = in_order(unit, singles + worn_parts(unit, slipping) + doubles)
+  proof blame_is_kept(unit, fitting_pairs, found)
   found
+}
+
+fn in_order(unit: Transmission, found: [Suspect]) -> List<Suspect> {
+  claim is_permutation(result, found)
+  claim every suspect in found { result.has(suspect) }
+  claim every later in 0..result.size {
+    every earlier in 0..later { not outranks(unit, result[later], result[earlier]) }
+  }
+
+  found.sorted_by(suspect => (-suspect.explains.size, rarity(unit, suspect)))
 }
 
 // The claims use this and not `needs`, so that a slip there can't change what they say.
 spec fn is_lost_without(unit: Transmission, gear: Gear, parts: [Part]) -> Bool {
-  motion.verdict(unit, gear, parts) is not :ratio(_) and motion.verdict(unit, gear, []) is :ratio(_)
+  not has_ratio(unit, gear, parts) and has_ratio(unit, gear, [])
 }
 
 spec fn gears_lost(unit: Transmission, mark: Mark, parts: [Part]) -> [Gear] {
@@ -99,8 +126,45 @@ spec fn could_have_failed(unit: Transmission, part: Part) -> Bool {
     and any gear in unit.gears { gear.mark == :slips and is_lost_without(unit, gear, [part]) }
 }
 
-spec fn is_blamed(part: Part, found: [Suspect]) -> Bool {
-  any suspect in found { suspect.parts == [part] and suspect.fault == :failed }
+spec fn is_blamed(parts: [Part], found: [Suspect]) -> Bool {
+  any suspect in found { suspect.parts == parts and suspect.fault == :failed }
+}
+
+spec fn is_slip(unit: Transmission, gear: Gear) -> Bool {
+  gear.mark == :slips and has_ratio(unit, gear, [])
+}
+
+spec fn slips(unit: Transmission) -> [Gear] { unit.gears.filter(gear => is_slip(unit, gear)) }
+
+// Whether the failure of all these parts would lose every gear that slips, and none that works.
+spec fn fits(unit: Transmission, parts: [Part]) -> Bool {
+  spares_working_gears(unit, parts) and every gear in unit.gears {
+    if is_slip(unit, gear) { is_lost_without(unit, gear, parts) }
+  }
+}
+
+spec fn takes_more_than_one(unit: Transmission) -> Bool {
+  (any gear in unit.gears { is_slip(unit, gear) })
+    and every part in unit.parts() { not fits(unit, [part]) }
+}
+
+spec fn is_one_part(unit: Transmission, suspect: Suspect) -> Bool {
+  suspect.parts.size == 1 and unit.parts().has(suspect.parts[0])
+}
+
+spec fn is_fitting_pair(unit: Transmission, suspect: Suspect) -> Bool {
+  suspect.parts.size == 2
+    and suspect.fault == :failed
+    and fits(unit, suspect.parts)
+    and every part in suspect.parts { unit.parts().has(part) }
+}
+
+spec fn has_every_fitting_pair(unit: Transmission, found: [Suspect]) -> Bool {
+  every a in unit.parts() {
+    every b in unit.parts() {
+      if fits(unit, [a, b]) { is_blamed([a, b], found) or is_blamed([b, a], found) }
+    }
+  }
 }
 
 spec fn is_fair(unit: Transmission, suspect: Suspect) -> Bool {
@@ -137,6 +201,11 @@ fn failure_of(unit: Transmission, parts: [Part]) -> Suspect? {
       and suspect.explains == gears_lost(unit, :slips, parts)
   }
 
+  claim if result is some(suspect) { suspect.fault == :failed }
+  claim if spares_working_gears(unit, parts) and gears_lost(unit, :slips, parts).size > 0 {
+    result is not none
+  }
+
   if is_cleared(unit, parts) { return none }
   explains = needing(unit, :slips, parts)
   if explains.is_empty() { none } else { Suspect { parts, fault: :failed, explains } }
@@ -144,15 +213,16 @@ fn failure_of(unit: Transmission, parts: [Part]) -> Suspect? {
 
 fn single_failures(unit: Transmission) -> List<Suspect> {
   claim every suspect in result { is_fair(unit, suspect) }
+  claim every suspect in result { is_one_part(unit, suspect) and suspect.fault == :failed }
   claim every part in unit.parts() {
-    if could_have_failed(unit, part) { is_blamed(part, result) }
+    if could_have_failed(unit, part) { is_blamed([part], result) }
   }
 
   parts = unit.parts()
   var found = List<Suspect>()
   for done, part in parts {
     invariant every earlier in parts[..done] {
-      if could_have_failed(unit, earlier) { is_blamed(earlier, found) }
+      if could_have_failed(unit, earlier) { is_blamed([earlier], found) }
     }
 
     if failure_of(unit, [part]) is some(suspect) { found.push(suspect) }
@@ -163,27 +233,63 @@ fn single_failures(unit: Transmission) -> List<Suspect> {
 
 // The pairs of parts that would explain every slip between them.
 fn double_failures(unit: Transmission, slipping: [Gear]) -> List<Suspect> {
-  claim every suspect in result { is_fair(unit, suspect) }
+  proved require slipping == slips(unit) and takes_more_than_one(unit)
+  claim every suspect in result { is_fair(unit, suspect) and is_fitting_pair(unit, suspect) }
+  claim has_every_fitting_pair(unit, result)
 
   open = unit.parts().filter(part => not is_cleared(unit, [part]))
+  prove every part in open {
+    unit.parts().has(part) and spares_working_gears(unit, [part])
+  }
+
+  candidates = pairs(open)
   var found = List<Suspect>()
-  for first in 0..open.size {
-    invariant every suspect in found { is_fair(unit, suspect) }
-
-    for second in first + 1..open.size {
-      invariant every suspect in found { is_fair(unit, suspect) }
-
-      pair = [open[first], open[second]]
-      if slipping.any(gear => drives(unit, gear, pair)) { continue }
-      if failure_of(unit, pair) is some(suspect) { found.push(suspect) }
+  for done, (a, b) in candidates {
+    invariant every suspect in found { is_fair(unit, suspect) and is_fitting_pair(unit, suspect) }
+    invariant every pair in candidates[..done] {
+      if fits(unit, [pair.0, pair.1]) { is_blamed([pair.0, pair.1], found) }
     }
+
+    prove open.has(a) and open.has(b)
+    if fitting_failure(unit, [a, b], slipping) is some(suspect) { found.push(suspect) }
+  }
+
+  prove every a in unit.parts() {
+    every b in unit.parts() {
+      if fits(unit, [a, b]) { is_blamed([a, b], found) or is_blamed([b, a], found) }
+    }
+  } by {
+    about_a_fitting_pair(unit, a, b)
+    prove open.has(a) and open.has(b) and a != b
+    prove candidates.has((a, b)) or candidates.has((b, a))
   }
 
   found
 }
 
+fn pairs(parts: [Part]) -> List<(Part, Part)> {
+  claim every pair in result { parts.has(pair.0) and parts.has(pair.1) }
+  claim every a in parts {
+    every b in parts { a == b or result.has((a, b)) or result.has((b, a)) }
+  }
+
+  first = parts.first() else return []
+  parts[1..].map(second => (first, second)) + pairs(parts[1..])
+}
+
+// Most pairs don't fit, so this gives up at the first slip that isn't explained.
+fn fitting_failure(unit: Transmission, parts: [Part], slipping: [Gear]) -> Suspect? {
+  proved require slipping == slips(unit) and slipping.size > 0
+  claim (result is not none) == fits(unit, parts)
+  claim if result is not none { result == failure_of(unit, parts) }
+
+  if slipping.any(gear => drives(unit, gear, parts)) { return none }
+  failure_of(unit, parts)
+}
+
 // The friction parts that still hold in some gear, but carry more in every gear that slips.
 fn worn_parts(unit: Transmission, slipping: [Gear]) -> List<Suspect> {
+  claim every suspect in result { is_one_part(unit, suspect) }
   claim every suspect in result {
     suspect.fault == :worn
       and causes_its_slips(unit, suspect)

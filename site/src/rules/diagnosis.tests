@@ -90,3 +90,22 @@ test "two parts that back each other up can't both have failed while their gear 
 test "wear is judged by the heaviest load that the part holds" {
   expect ranking(road_tested(examples.simpson(), ["1st", "3rd"], ["2nd"])) == ["Kickdown band: 2nd"]
 }
+
+test "two parts that back each other up are blamed together, though neither loses a gear alone" {
+  unit = road_tested(examples.four_speed(), ["4th", "Reverse"], ["Manual 1st"])
+  expect ranking(unit) == ["Front carrier spline: Manual 1st", "Front gearset: Manual 1st"]
+
+  // A gear that needs the front gearset, but none of its sun's clutches, clears those two.
+  var cleared = copy unit
+  cleared.links.push(transmission.Link {
+    id: 12,
+    name: "Spare",
+    kind: :clutch,
+    from: :input,
+    to: :member(0, :sun),
+  })
+
+  cleared.gears.push(Gear { id: 6, name: "Spare 1st", applied: [12, 7], mark: :works })
+  expect ranking(cleared)
+    == ["Forward clutch + Overrun clutch: Manual 1st", "Forward sprag + Overrun clutch: Manual 1st"]
+}

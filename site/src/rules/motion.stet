@@ -61,9 +61,21 @@ spec fn is_free(unit: Transmission, gear: Gear, failed: [Part], point: Point) ->
   }
 }
 
+// Whether the output turns with the input, at one ratio.
+pub spec fn has_ratio(unit: Transmission, gear: Gear, failed: [Part]) -> Bool {
+  opaque
+  not is_free(unit, gear, failed, :output) and any speeds: Values {
+    is_possible(unit, gear, failed, speeds)
+      and speed(speeds, :input) != 0
+      and speed(speeds, :output) != 0
+  }
+}
+
 pub fn verdict(unit: Transmission, gear: Gear, failed: [Part]) -> Verdict {
   // The input is called locked exactly when it can't turn.
   claim (result == :input_locked) == is_locked(unit, gear, failed)
+
+  claim (result is :ratio(_)) == has_ratio(unit, gear, failed)
 
   // A ratio is exact, however the rest of the transmission turns.
   claim if result is :ratio(ratio) {
@@ -87,6 +99,23 @@ pub fn verdict(unit: Transmission, gear: Gear, failed: [Part]) -> Verdict {
   if proportion.is_always_zero(basis, unknown_for(:input)) { return :input_locked }
   output = proportion.of(basis, unknown_for(:output), unknown_for(:input)) else return :output_free
   if output.is_zero() { :output_held } else { :ratio(Fraction(output.bottom, output.top)) }
+}
+
+// A gear that keeps a ratio when many parts fail also keeps one when just a few of those do.
+pub proof fn survives_fewer_failures(unit: Transmission, gear: Gear, few: [Part], many: [Part]) {
+  require every part in few { many.has(part) }
+  claim if has_ratio(unit, gear, []) and has_ratio(unit, gear, many) { has_ratio(unit, gear, few) }
+
+  // Each failure only adds to the ways that the hardware can turn.
+  prove every speeds: Values {
+    if is_possible(unit, gear, [], speeds) { is_possible(unit, gear, few, speeds) }
+  }
+
+  prove every speeds: Values {
+    if is_possible(unit, gear, few, speeds) { is_possible(unit, gear, many, speeds) }
+  }
+
+  prove if is_free(unit, gear, few, :output) { is_free(unit, gear, many, :output) }
 }
 
 // `share` is a fraction of the input's speed. It's none if the input doesn't settle it.
