@@ -2,10 +2,10 @@
 // the points that it joins in the proportions of its equation of motion, and the torques on each
 // point have to balance.
 import ./fraction { Fraction }
-import ./linear { Equation, Term, Unknown }
+import ./linear { Equation, Term, Unknown, Values, satisfies, spans, total }
 import ./motion
 import ./proportion
-import ./transmission { Gear, Part, Point, Transmission, max_gearsets }
+import ./transmission { Gear, Gearset, Link, Part, Point, Transmission, max_gearsets }
 
 const input_torque = 0
 const output_torque = 1
@@ -15,13 +15,82 @@ const output_torque = 1
 // `sample` is then from one of those ways.
 pub data Load { part: Part, share: Fraction?, sample: F64 }
 
+// What a link takes from a point. It takes its torque from one end, and gives it to the other.
+spec fn taken_by_link(link: Link, point: Point, torques: Values) -> Int {
+  passed = torques[unknown_for(:link(link.id))]
+  (if point == link.from { passed } else { 0 }) - (if point == link.to { passed } else { 0 })
+}
+
+// The same force is on the teeth of the sun and of the ring, and the carrier bears both torques.
+spec fn taken_by_gearset(gearset: Gearset, point: Point, torques: Values) -> Int {
+  force = torques[unknown_for(:gearset(gearset.id))]
+  sun = force * gearset.teeth.sun
+  ring = if gearset.planets == :single {
+    force * gearset.teeth.ring
+  } else {
+    -force * gearset.teeth.ring
+  }
+
+  if point == :member(gearset.id, :sun) { return sun }
+  if point == :member(gearset.id, :ring) { return ring }
+  if point == :member(gearset.id, :carrier) { -(sun + ring) } else { 0 }
+}
+
+spec fn imbalance(links: [Link], gearsets: [Gearset], point: Point, torques: Values) -> Int {
+  (if point == :output { torques[output_torque] } else { 0 })
+    - (if point == :input { torques[input_torque] } else { 0 })
+    + links.sum(link => taken_by_link(link, point, torques))
+    + gearsets.sum(gearset => taken_by_gearset(gearset, point, torques))
+}
+
+// Whether these torques cancel on everything that turns. The case takes what's left.
+spec fn is_balanced(unit: Transmission, gear: Gear, failed: [Part], torques: Values) -> Bool {
+  opaque
+  links = unit.links.filter(
+    it => (it.kind == :shaft or gear.applied.has(it.id)) and not failed.has(:link(it.id))
+  )
+  gearsets = unit.gearsets.filter(it => not failed.has(:gearset(it.id)))
+  every point in unit.turning_points() { imbalance(links, gearsets, point, torques) == 0 }
+}
+
+// Whether the input can bear a torque, and the part always has this share of it.
+spec fn carries(
+  unit: Transmission,
+  gear: Gear,
+  failed: [Part],
+  part: Part,
+  share: Fraction,
+) -> Bool {
+  (any torques: Values {
+    is_balanced(unit, gear, failed, torques) and torques[input_torque] != 0
+  })
+    and every torques: Values {
+      if is_balanced(unit, gear, failed, torques) {
+        proportion.is_in_proportion(torques, unknown_for(part), input_torque, share)
+      }
+    }
+}
+
 // The parts that carry any torque. There are none unless the gear has a ratio.
 pub fn loads(unit: Transmission, gear: Gear, failed: [Part]) -> List<Load> {
+  // A share that's given is exact, in every way that the torques could balance.
+  claim every load in result {
+    if load.share is some(share) { carries(unit, gear, failed, load.part, share) }
+  }
+
   if motion.verdict(unit, gear, failed) is not :ratio(_) { return [] }
-  holding = holding_parts(unit, gear).filter(((part, _)) => not failed.has(part))
-  basis = linear.solve(unit.turning_points().map(point => balance(holding, point)))
+  links = unit.links.filter(it => gear.engages(it) and not failed.has(:link(it.id)))
+  gearsets = unit.gearsets.filter(it => not failed.has(:gearset(it.id)))
+  equations = balances(links, gearsets, unit.turning_points())
+  prove every torques: Values {
+    satisfies(torques, equations) == is_balanced(unit, gear, failed, torques)
+  }
+
+  basis = linear.solve(equations)
   sample = basis.first_where(it => it[input_torque] != 0) else panic("a ratio can carry torque")
-  all = holding.map(((part, _)) => Load {
+  prove is_balanced(unit, gear, failed, sample)
+  holding = links.map(it => Part.link(it.id)) + gearsets.map(it => Part.gearset(it.id))
+  all = holding.map(part => Load {
     part,
     share: proportion.of(basis, unknown_for(part), input_torque),
     sample: F64(sample[unknown_for(part)]) / F64(sample[input_torque]),
@@ -37,23 +106,72 @@ fn unknown_for(part: Part) -> Unknown {
   }
 }
 
-fn holding_parts(unit: Transmission, gear: Gear) -> List<(Part, Equation)> {
-  engaged = unit.links.filter(link => gear.engages(link))
-  engaged.map(link => (Part.link(link.id), motion.link_equation(link)))
-    + unit.gearsets.map(gearset => (Part.gearset(gearset.id), motion.gearset_equation(gearset)))
+claim every a: Part {
+  unknown_for(a) > output_torque
+    and every b: Part { (unknown_for(a) == unknown_for(b)) == (a == b) }
 }
 
-fn balance(holding: [(Part, Equation)], point: Point) -> Equation {
+fn balances(links: [Link], gearsets: [Gearset], points: [Point]) -> List<Equation> {
+  claim every torques: Values {
+    satisfies(torques, result)
+      == every point in points { imbalance(links, gearsets, point, torques) == 0 }
+  }
+
+  points.map(point => balance(links, gearsets, point))
+}
+
+fn balance(links: [Link], gearsets: [Gearset], point: Point) -> Equation {
+  claim every torques: Values {
+    total(result, torques) == imbalance(links, gearsets, point, torques)
+  }
+
   var terms = List<Term>()
   if point == :input { terms.push(Term { factor: -1, unknown: input_torque }) }
   if point == :output { terms.push(Term { factor: 1, unknown: output_torque }) }
-  for (part, equation) in holding {
-    for term in equation {
-      if term.unknown == motion.unknown_for(point) {
-        terms.push(Term { factor: term.factor, unknown: unknown_for(part) })
-      }
+  for done, link in links {
+    invariant every torques: Values {
+      total(terms, torques) == imbalance(links[..done], [], point, torques)
     }
+
+    add_term(edit terms, link_leverage(link, point), :link(link.id))
+  }
+
+  for done, gearset in gearsets {
+    invariant every torques: Values {
+      total(terms, torques) == imbalance(links, gearsets[..done], point, torques)
+    }
+
+    add_term(edit terms, gearset_leverage(gearset, point), :gearset(gearset.id))
   }
 
   terms
+}
+
+fn link_leverage(link: Link, point: Point) -> Int {
+  claim every torques: Values {
+    result * torques[unknown_for(:link(link.id))] == taken_by_link(link, point, torques)
+  }
+
+  leverage(motion.link_equation(link), point)
+}
+
+fn gearset_leverage(gearset: Gearset, point: Point) -> Int {
+  claim every torques: Values {
+    result * torques[unknown_for(:gearset(gearset.id))] == taken_by_gearset(gearset, point, torques)
+  }
+
+  leverage(motion.gearset_equation(gearset), point)
+}
+
+// The point's factor in a part's equation of motion.
+fn leverage(equation: Equation, point: Point) -> Int {
+  equation.sum(term => if term.unknown == motion.unknown_for(point) { term.factor } else { 0 })
+}
+
+fn add_term(edit terms: Equation, factor: Int, part: Part) {
+  claim every torques: Values {
+    total(terms, torques) == total(old terms, torques) + factor * torques[unknown_for(part)]
+  }
+
+  if factor != 0 { terms.push(Term { factor, unknown: unknown_for(part) }) }
 }
