@@ -2,6 +2,7 @@
 import ./rules/diagnosis { Suspect }
 import ./rules/fraction { Fraction }
 import ./rules/motion { Verdict }
+import ./rules/torque
 import ./rules/transmission { Gear, Part, Transmission }
 
 pub fn headline(verdict: Verdict) -> Text {
@@ -39,19 +40,24 @@ fn describe_ratio(ratio: Fraction) -> Text {
 // Why a suspect is on the list.
 pub fn reason(unit: Transmission, suspect: Suspect, slipping: [Gear]) -> Text {
   lost = gear_names(suspect.explains)
-  if suspect.fault == :worn { return reason_for_wear(unit, suspect.parts[0], lost) }
+  if suspect.fault == :worn {
+    return reason_for_wear(unit, suspect.parts[0], suspect.explains)
+  }
+
   if suspect.parts.size > 1 { return "If both failed, that would lose {lost}." }
   others = slipping.filter(gear => not suspect.explains.has(gear))
   if others.is_empty() { return "Its failure would lose {lost}." }
   "Its failure would lose {lost}, but wouldn't explain {gear_names(others)}."
 }
 
-fn reason_for_wear(unit: Transmission, part: Part, lost: Str) -> Text {
-  held = diagnosis.loads_on(unit, part, :works).last() else panic("a worn part holds in some gear")
-  asked = diagnosis.loads_on(unit, part, :slips)[0]
-  working = gear_names(diagnosis.needing(unit, :works, [part]))
-  "It still holds up to {held.to_fixed(2)} × the input's torque in {working}, "
-    + "but has to hold {asked.to_fixed(2)} × or more in {lost}."
+fn reason_for_wear(unit: Transmission, part: Part, slipping: [Gear]) -> Text {
+  working = diagnosis.needing(unit, :works, [part])
+  held = torque.loads_on(unit, working, part).max_by(it => it.to_float())
+    else panic("a worn part holds in some gear")
+  asked = torque.loads_on(unit, slipping, part).min_by(it => it.to_float())
+    else panic("a worn part slips in some gear")
+  "It still holds up to {held.to_fixed(2)} × the input's torque in {gear_names(working)}, "
+    + "but has to hold {asked.to_fixed(2)} × or more in {gear_names(slipping)}."
 }
 
 // Names the first few suspects, and counts the rest.

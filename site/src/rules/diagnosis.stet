@@ -1,9 +1,8 @@
 // Ranks the parts whose failure would fit a road test. It finds what a part does by solving each
 // gear without it, so a part that's applied but carries nothing is neither blamed nor cleared.
-import ./fraction { Fraction }
 import ./motion { has_ratio }
 import ./torque
-import ./transmission { Gear, Mark, Part, Transmission }
+import ./transmission { Gear, Link, Mark, Part, Transmission }
 
 part proofs/diagnosis
 
@@ -65,6 +64,15 @@ pub fn suspects(unit: Transmission) -> List<Suspect> {
 
   // Every pair that fits is then listed, one way around or the other.
   claim if takes_more_than_one(unit) { has_every_fitting_pair(unit, result) }
+
+  // Just those parts are called worn that the rule for wear picks out.
+  claim every suspect in result {
+    if suspect.fault == :worn { is_fairly_called_worn(unit, suspect) }
+  }
+
+  claim every link in unit.links {
+    if shows_wear(unit, link) { is_called_worn(link, result) }
+  }
 
   // No suspect is listed below one that it outranks.
   claim every later in 0..result.size {
@@ -164,6 +172,33 @@ spec fn has_every_fitting_pair(unit: Transmission, found: [Suspect]) -> Bool {
     every b in unit.parts() {
       if fits(unit, [a, b]) { is_blamed([a, b], found) or is_blamed([b, a], found) }
     }
+  }
+}
+
+// A cleared clutch, brake or band that every slipping gear needs, and loads more than any working
+// gear that needs it.
+spec fn shows_wear(unit: Transmission, link: Link) -> Bool {
+  opaque
+  part = Part.link(link.id)
+  holding = gears_lost(unit, :works, [part])
+  link.kind is :clutch | :brake | :band
+    and holding.size > 0
+    and slips(unit).size > 0
+    and every slip in slips(unit) {
+      is_lost_without(unit, slip, [part])
+        and every held in holding { torque.loads_more(unit, part, slip, held) }
+    }
+}
+
+spec fn is_fairly_called_worn(unit: Transmission, suspect: Suspect) -> Bool {
+  any link in unit.links {
+    suspect.parts == [Part.link(link.id)] and shows_wear(unit, link)
+  }
+}
+
+spec fn is_called_worn(link: Link, found: [Suspect]) -> Bool {
+  any suspect in found {
+    suspect.parts == [Part.link(link.id)] and suspect.fault == :worn
   }
 }
 
@@ -289,40 +324,44 @@ fn fitting_failure(unit: Transmission, parts: [Part], slipping: [Gear]) -> Suspe
 
 // The friction parts that still hold in some gear, but carry more in every gear that slips.
 fn worn_parts(unit: Transmission, slipping: [Gear]) -> List<Suspect> {
-  claim every suspect in result { is_one_part(unit, suspect) }
+  proved require slipping == slips(unit)
+  claim every suspect in result {
+    is_one_part(unit, suspect) and is_fairly_called_worn(unit, suspect)
+  }
+
   claim every suspect in result {
     suspect.fault == :worn
       and causes_its_slips(unit, suspect)
       and suspect.explains == gears_lost(unit, :slips, suspect.parts)
   }
 
+  claim every link in unit.links {
+    if shows_wear(unit, link) { is_called_worn(link, result) }
+  }
+
   var found = List<Suspect>()
-  for link in unit.links {
-    part = Part.link(link.id)
-    if link.kind is :clutch | :brake | :band and could_be_worn(unit, part, slipping) {
-      found.push(Suspect { parts: [part], fault: :worn, explains: needing(unit, :slips, [part]) })
+  for done, link in unit.links {
+    invariant every earlier in unit.links[..done] {
+      if shows_wear(unit, earlier) { is_called_worn(earlier, found) }
+    }
+
+    if could_be_worn(unit, link, slipping) {
+      parts = [Part.link(link.id)]
+      found.push(Suspect { parts, fault: :worn, explains: needing(unit, :slips, parts) })
     }
   }
 
   found
 }
 
-fn could_be_worn(unit: Transmission, part: Part, slipping: [Gear]) -> Bool {
-  claim if result { gears_lost(unit, :slips, [part]).size > 0 }
+fn could_be_worn(unit: Transmission, link: Link, slipping: [Gear]) -> Bool {
+  proved require slipping == slips(unit)
+  claim result == shows_wear(unit, link)
+  claim if result { gears_lost(unit, :slips, [:link(link.id)]).size > 0 }
 
+  part = Part.link(link.id)
+  if link.kind is not :clutch | :brake | :band or slipping.is_empty() { return false }
   if not slipping.all(gear => needs(unit, gear, [part])) { return false }
-  heaviest_held = loads_on(unit, part, :works).last() else return false
-  lightest_slipped = loads_on(unit, part, :slips).first() else return false
-  lightest_slipped.exceeds(heaviest_held)
-}
-
-// The part's share of the input's torque in each gear with this mark that needs it, lightest first.
-pub fn loads_on(unit: Transmission, part: Part, mark: Mark) -> List<Fraction> {
-  var shares = needing(unit, mark, [part]).filter_map(gear => {
-    load = try torque.loads(unit, gear, []).first_where(it => it.part == part)
-    load.share?.abs()
-  })
-
-  shares.sort_with((a, b) => b.exceeds(a))
-  shares
+  holding = needing(unit, :works, [part])
+  not holding.is_empty() and torque.is_always_heavier(unit, part, slipping, holding)
 }

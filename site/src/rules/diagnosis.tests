@@ -109,3 +109,10 @@ test "two parts that back each other up are blamed together, though neither lose
   expect ranking(cleared)
     == ["Forward clutch + Overrun clutch: Manual 1st", "Forward sprag + Overrun clutch: Manual 1st"]
 }
+
+test "a brake or a band can be worn, but a one-way in its place can't" {
+  // Brake D holds 2.65 times the input's torque in first, and 4.92 times the other way in reverse.
+  var unit = road_tested(examples.lepelletier(), ["1st", "2nd", "5th"], ["Reverse"])
+  unit.links[3].kind = each(transmission.Kind.brake, :band, :one_way)
+  expect ranking(unit).has("Brake D (worn): Reverse") == (unit.links[3].kind != :one_way)
+}

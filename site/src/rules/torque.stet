@@ -7,6 +7,8 @@ import ./motion
 import ./proportion
 import ./transmission { Gear, Gearset, Link, Part, Point, Transmission, max_gearsets }
 
+part proofs/torque
+
 const input_torque = 0
 const output_torque = 1
 
@@ -97,6 +99,79 @@ pub fn loads(unit: Transmission, gear: Gear, failed: [Part]) -> List<Load> {
   })
 
   all.filter(load => load.share != Fraction(0, 1))
+}
+
+// Whether the part has this share of the input's torque, one way or the other.
+spec fn is_load(unit: Transmission, gear: Gear, part: Part, load: Fraction) -> Bool {
+  opaque
+  (any torques: Values {
+    is_balanced(unit, gear, [], torques) and torques[input_torque] != 0
+  })
+    and every torques: Values {
+      if is_balanced(unit, gear, [], torques) {
+        torques[unknown_for(part)].abs() * load.bottom == torques[input_torque].abs() * load.top
+      }
+    }
+}
+
+// Whether the part has more of the input's torque in one gear than in another.
+pub spec fn loads_more(unit: Transmission, part: Part, heavy: Gear, light: Gear) -> Bool {
+  opaque
+  every a: Values {
+    every b: Values {
+      if is_balanced(unit, heavy, [], a)
+          and a[input_torque] != 0
+          and is_balanced(unit, light, [], b)
+          and b[input_torque] != 0 {
+        a[unknown_for(part)].abs() * b[input_torque].abs()
+          > b[unknown_for(part)].abs() * a[input_torque].abs()
+      }
+    }
+  }
+}
+
+// The load on a part that the gear needs. No other part does its job, so that's always settled.
+fn load_on(unit: Transmission, gear: Gear, part: Part) -> Fraction {
+  claim is_load(unit, gear, part, result)
+
+  share = loads(unit, gear, []).first_where(it => it.part == part)?.share
+    else panic("a part that's needed has a definite load")
+  prove carries(unit, gear, [], part, share)
+  load = share.abs()
+  prove every torques: Values {
+    if is_balanced(unit, gear, [], torques) {
+      torques[unknown_for(part)].abs() * load.bottom == torques[input_torque].abs() * load.top
+    }
+  } by {
+    sizes_are_in_proportion(torques[unknown_for(part)], torques[input_torque], share)
+  }
+
+  load
+}
+
+// Whether each of the heavy gears loads the part more than each of the light ones. All need it.
+pub fn is_always_heavier(unit: Transmission, part: Part, heavy: [Gear], light: [Gear]) -> Bool {
+  claim result == every a in heavy {
+    every b in light { loads_more(unit, part, a, b) }
+  }
+
+  (asked, held) = (loads_on(unit, heavy, part), loads_on(unit, light, part))
+  prove every a in 0..heavy.size {
+    every b in 0..light.size {
+      loads_more(unit, part, heavy[a], light[b]) == asked[a].exceeds(held[b])
+    }
+  } by {
+    loads_compare(unit, part, heavy[a], asked[a], light[b], held[b])
+  }
+
+  asked.all(a => held.all(b => a.exceeds(b)))
+}
+
+pub fn loads_on(unit: Transmission, gears: [Gear], part: Part) -> List<Fraction> {
+  claim result.size == gears.size
+    and every at in 0..gears.size { is_load(unit, gears[at], part, result[at]) }
+
+  gears.map(gear => load_on(unit, gear, part))
 }
 
 fn unknown_for(part: Part) -> Unknown {

@@ -79,3 +79,17 @@ test "the gear to try is the one that divides the suspects most evenly" {
   // First divides these five suspects three to two, and third only one to four.
   expect drive(["Reverse slips"]).texts(css(".advice h3")) == ["Try 1st next"]
 }
+
+test "wear is explained by the heaviest load that's held, and the lightest that slips" {
+  // Clutch A has 1.52 times the input's torque in first and second, 0.99 in third and 0.42 in
+  // fourth.
+  tab = start("Lepelletier 6-speed (6HP type)")
+  for mark in ["1st slips", "2nd slips", "3rd works", "4th works"] { tab.click(mark) }
+  expect tab.is_visible(
+    "It still holds up to 0.99 × the input's torque in 3rd and 4th, but has to hold 1.52 × or more in 1st and 2nd."
+  )
+  tab.click("3rd slips")
+  expect tab.is_visible(
+    "It still holds up to 0.42 × the input's torque in 4th, but has to hold 0.99 × or more in 1st, 2nd and 3rd."
+  )
+}
