@@ -1,5 +1,10 @@
 // Ranks the parts whose failure would fit a road test. It finds what a part does by solving each
 // gear without it, so a part that's applied but carries nothing is neither blamed nor cleared.
+import ./evidence {
+  causes_its_slips, could_have_failed, fits, gears_lost, has_every_fitting_pair, is_blamed,
+  is_called_worn, is_fairly_called_worn, is_fitting_pair, is_lost_without, is_one_part, is_slip,
+  outranks, shows_wear, slips, spares_working_gears, takes_more_than_one,
+}
 import ./motion { has_ratio }
 import ./torque
 import ./transmission { Gear, Link, Mark, Part, Transmission }
@@ -101,114 +106,6 @@ fn in_order(unit: Transmission, found: [Suspect]) -> List<Suspect> {
   found.sorted_by(suspect => (-suspect.explains.size, rarity(unit, suspect)))
 }
 
-// The claims use this and not `needs`, so that a slip there can't change what they say.
-spec fn is_lost_without(unit: Transmission, gear: Gear, parts: [Part]) -> Bool {
-  not has_ratio(unit, gear, parts) and has_ratio(unit, gear, [])
-}
-
-spec fn gears_lost(unit: Transmission, mark: Mark, parts: [Part]) -> [Gear] {
-  unit.gears.filter(gear => gear.mark == mark and is_lost_without(unit, gear, parts))
-}
-
-spec fn outranks(unit: Transmission, a: Suspect, b: Suspect) -> Bool {
-  if a.explains.size != b.explains.size { return a.explains.size > b.explains.size }
-  if a.parts.size != b.parts.size { return a.parts.size < b.parts.size }
-  if a.fault != b.fault { return a.fault == :failed }
-  a.parts.count(part => unit.is_hard_part(part)) < b.parts.count(part => unit.is_hard_part(part))
-}
-
-spec fn spares_working_gears(unit: Transmission, parts: [Part]) -> Bool {
-  every gear in unit.gears {
-    if gear.mark == :works { not is_lost_without(unit, gear, parts) }
-  }
-}
-
-spec fn causes_its_slips(unit: Transmission, suspect: Suspect) -> Bool {
-  suspect.explains.size > 0 and every gear in suspect.explains {
-    unit.gears.has(gear) and gear.mark == :slips and is_lost_without(unit, gear, suspect.parts)
-  }
-}
-
-spec fn could_have_failed(unit: Transmission, part: Part) -> Bool {
-  spares_working_gears(unit, [part])
-    and any gear in unit.gears { gear.mark == :slips and is_lost_without(unit, gear, [part]) }
-}
-
-spec fn is_blamed(parts: [Part], found: [Suspect]) -> Bool {
-  any suspect in found { suspect.parts == parts and suspect.fault == :failed }
-}
-
-spec fn is_slip(unit: Transmission, gear: Gear) -> Bool {
-  gear.mark == :slips and has_ratio(unit, gear, [])
-}
-
-spec fn slips(unit: Transmission) -> [Gear] { unit.gears.filter(gear => is_slip(unit, gear)) }
-
-// Whether the failure of all these parts would lose every gear that slips, and none that works.
-spec fn fits(unit: Transmission, parts: [Part]) -> Bool {
-  spares_working_gears(unit, parts) and every gear in unit.gears {
-    if is_slip(unit, gear) { is_lost_without(unit, gear, parts) }
-  }
-}
-
-spec fn takes_more_than_one(unit: Transmission) -> Bool {
-  (any gear in unit.gears { is_slip(unit, gear) })
-    and every part in unit.parts() { not fits(unit, [part]) }
-}
-
-spec fn is_one_part(unit: Transmission, suspect: Suspect) -> Bool {
-  suspect.parts.size == 1 and unit.parts().has(suspect.parts[0])
-}
-
-spec fn is_fitting_pair(unit: Transmission, suspect: Suspect) -> Bool {
-  suspect.parts.size == 2
-    and suspect.fault == :failed
-    and fits(unit, suspect.parts)
-    and every part in suspect.parts { unit.parts().has(part) }
-}
-
-spec fn has_every_fitting_pair(unit: Transmission, found: [Suspect]) -> Bool {
-  every a in unit.parts() {
-    every b in unit.parts() {
-      if fits(unit, [a, b]) { is_blamed([a, b], found) or is_blamed([b, a], found) }
-    }
-  }
-}
-
-// A cleared clutch, brake or band that every slipping gear needs, and loads more than any working
-// gear that needs it.
-spec fn shows_wear(unit: Transmission, link: Link) -> Bool {
-  opaque
-  part = Part.link(link.id)
-  holding = gears_lost(unit, :works, [part])
-  link.kind is :clutch | :brake | :band
-    and holding.size > 0
-    and slips(unit).size > 0
-    and every slip in slips(unit) {
-      is_lost_without(unit, slip, [part])
-        and every held in holding { torque.loads_more(unit, part, slip, held) }
-    }
-}
-
-spec fn is_fairly_called_worn(unit: Transmission, suspect: Suspect) -> Bool {
-  any link in unit.links {
-    suspect.parts == [Part.link(link.id)] and shows_wear(unit, link)
-  }
-}
-
-spec fn is_called_worn(link: Link, found: [Suspect]) -> Bool {
-  any suspect in found {
-    suspect.parts == [Part.link(link.id)] and suspect.fault == :worn
-  }
-}
-
-spec fn is_fair(unit: Transmission, suspect: Suspect) -> Bool {
-  causes_its_slips(unit, suspect)
-    and suspect.explains == gears_lost(unit, :slips, suspect.parts)
-    and spares_working_gears(unit, suspect.parts)
-    and every part in suspect.parts { spares_working_gears(unit, [part]) }
-}
-
 // A suspect's place on the list, from 1. Those that nothing tells apart share a place.
 pub fn place(unit: Transmission, ranked: [Suspect], suspect: Suspect) -> Int {
   claim result == 1 + ranked.count(other => outranks(unit, other, suspect))
@@ -228,15 +125,20 @@ fn is_cleared(unit: Transmission, parts: [Part]) -> Bool {
   unit.gears.any(gear => gear.mark == :works and needs(unit, gear, parts))
 }
 
-fn failure_of(unit: Transmission, parts: [Part]) -> Suspect? {
-  claim if result is some(suspect) {
-    suspect.parts == parts
-      and causes_its_slips(unit, suspect)
-      and spares_working_gears(unit, parts)
-      and suspect.explains == gears_lost(unit, :slips, parts)
-  }
+spec fn is_sound_failure(unit: Transmission, suspect: Suspect) -> Bool {
+  suspect.fault == :failed
+    and causes_its_slips(unit, suspect)
+    and suspect.explains == gears_lost(unit, :slips, suspect.parts)
+    and spares_working_gears(unit, suspect.parts)
+}
 
-  claim if result is some(suspect) { suspect.fault == :failed }
+spec fn is_fair(unit: Transmission, suspect: Suspect) -> Bool {
+  is_sound_failure(unit, suspect)
+    and every part in suspect.parts { spares_working_gears(unit, [part]) }
+}
+
+fn failure_of(unit: Transmission, parts: [Part]) -> Suspect? {
+  claim if result is some(suspect) { suspect.parts == parts and is_sound_failure(unit, suspect) }
   claim if spares_working_gears(unit, parts) and gears_lost(unit, :slips, parts).size > 0 {
     result is not none
   }
@@ -247,8 +149,7 @@ fn failure_of(unit: Transmission, parts: [Part]) -> Suspect? {
 }
 
 fn single_failures(unit: Transmission) -> List<Suspect> {
-  claim every suspect in result { is_fair(unit, suspect) }
-  claim every suspect in result { is_one_part(unit, suspect) and suspect.fault == :failed }
+  claim every suspect in result { is_fair(unit, suspect) and is_one_part(unit, suspect) }
   claim every part in unit.parts() {
     if could_have_failed(unit, part) { is_blamed([part], result) }
   }
@@ -316,7 +217,7 @@ fn pairs(parts: [Part]) -> List<(Part, Part)> {
 fn fitting_failure(unit: Transmission, parts: [Part], slipping: [Gear]) -> Suspect? {
   proved require slipping == slips(unit) and slipping.size > 0
   claim (result is not none) == fits(unit, parts)
-  claim if result is not none { result == failure_of(unit, parts) }
+  claim if result is some(suspect) { suspect.parts == parts and is_sound_failure(unit, suspect) }
 
   if slipping.any(gear => drives(unit, gear, parts)) { return none }
   failure_of(unit, parts)

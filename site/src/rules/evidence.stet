@@ -1,0 +1,106 @@
+// What a road test shows, in the terms that the diagnosis's claims use. None of this runs or calls
+// the diagnosis, so a slip there can't change what its claims say.
+import ./diagnosis { Suspect }
+import ./motion { has_ratio }
+import ./torque
+import ./transmission { Gear, Link, Mark, Part, Transmission }
+
+pub spec fn is_lost_without(unit: Transmission, gear: Gear, parts: [Part]) -> Bool {
+  not has_ratio(unit, gear, parts) and has_ratio(unit, gear, [])
+}
+
+pub spec fn gears_lost(unit: Transmission, mark: Mark, parts: [Part]) -> [Gear] {
+  unit.gears.filter(gear => gear.mark == mark and is_lost_without(unit, gear, parts))
+}
+
+pub spec fn is_slip(unit: Transmission, gear: Gear) -> Bool {
+  gear.mark == :slips and has_ratio(unit, gear, [])
+}
+
+pub spec fn slips(unit: Transmission) -> [Gear] { unit.gears.filter(gear => is_slip(unit, gear)) }
+
+pub spec fn spares_working_gears(unit: Transmission, parts: [Part]) -> Bool {
+  every gear in unit.gears {
+    if gear.mark == :works { not is_lost_without(unit, gear, parts) }
+  }
+}
+
+pub spec fn could_have_failed(unit: Transmission, part: Part) -> Bool {
+  spares_working_gears(unit, [part])
+    and any gear in unit.gears { gear.mark == :slips and is_lost_without(unit, gear, [part]) }
+}
+
+// Whether the failure of all these parts would lose every gear that slips, and none that works.
+pub spec fn fits(unit: Transmission, parts: [Part]) -> Bool {
+  spares_working_gears(unit, parts) and every gear in unit.gears {
+    if is_slip(unit, gear) { is_lost_without(unit, gear, parts) }
+  }
+}
+
+pub spec fn takes_more_than_one(unit: Transmission) -> Bool {
+  (any gear in unit.gears { is_slip(unit, gear) })
+    and every part in unit.parts() { not fits(unit, [part]) }
+}
+
+// A cleared clutch, brake or band that every slipping gear needs, and loads more than any working
+// gear that needs it.
+pub spec fn shows_wear(unit: Transmission, link: Link) -> Bool {
+  opaque
+  part = Part.link(link.id)
+  holding = gears_lost(unit, :works, [part])
+  link.kind is :clutch | :brake | :band
+    and holding.size > 0
+    and slips(unit).size > 0
+    and every slip in slips(unit) {
+      is_lost_without(unit, slip, [part])
+        and every held in holding { torque.loads_more(unit, part, slip, held) }
+    }
+}
+
+pub spec fn causes_its_slips(unit: Transmission, suspect: Suspect) -> Bool {
+  suspect.explains.size > 0 and every gear in suspect.explains {
+    unit.gears.has(gear) and gear.mark == :slips and is_lost_without(unit, gear, suspect.parts)
+  }
+}
+
+pub spec fn is_one_part(unit: Transmission, suspect: Suspect) -> Bool {
+  suspect.parts.size == 1 and unit.parts().has(suspect.parts[0])
+}
+
+pub spec fn is_fitting_pair(unit: Transmission, suspect: Suspect) -> Bool {
+  suspect.parts.size == 2
+    and suspect.fault == :failed
+    and fits(unit, suspect.parts)
+    and every part in suspect.parts { unit.parts().has(part) }
+}
+
+pub spec fn is_fairly_called_worn(unit: Transmission, suspect: Suspect) -> Bool {
+  any link in unit.links {
+    suspect.parts == [Part.link(link.id)] and shows_wear(unit, link)
+  }
+}
+
+pub spec fn is_blamed(parts: [Part], found: [Suspect]) -> Bool {
+  any suspect in found { suspect.parts == parts and suspect.fault == :failed }
+}
+
+pub spec fn is_called_worn(link: Link, found: [Suspect]) -> Bool {
+  any suspect in found {
+    suspect.parts == [Part.link(link.id)] and suspect.fault == :worn
+  }
+}
+
+pub spec fn has_every_fitting_pair(unit: Transmission, found: [Suspect]) -> Bool {
+  every a in unit.parts() {
+    every b in unit.parts() {
+      if fits(unit, [a, b]) { is_blamed([a, b], found) or is_blamed([b, a], found) }
+    }
+  }
+}
+
+pub spec fn outranks(unit: Transmission, a: Suspect, b: Suspect) -> Bool {
+  if a.explains.size != b.explains.size { return a.explains.size > b.explains.size }
+  if a.parts.size != b.parts.size { return a.parts.size < b.parts.size }
+  if a.fault != b.fault { return a.fault == :failed }
+  a.parts.count(part => unit.is_hard_part(part)) < b.parts.count(part => unit.is_hard_part(part))
+}
