@@ -46,6 +46,9 @@ pub spec fn takes_more_than_one(unit: Transmission) -> Bool {
 // gear that needs it.
 pub spec fn shows_wear(unit: Transmission, link: Link) -> Bool {
   opaque
+
+  claim if result { not spares_working_gears(unit, [:link(link.id)]) }
+
   part = Part.link(link.id)
   holding = gears_lost(unit, :works, [part])
   link.kind is :clutch | :brake | :band

@@ -2,13 +2,15 @@
 import ../bench
 import ../rules/diagnosis { Suspect }
 import ../rules/next_test
+import ../rules/report
 import ../simulation
 import ../wording
 
 const short_list_size = 5
 
 live slipping = diagnosis.marked(bench.unit, :slips)
-live suspects = diagnosis.suspects(bench.unit)
+live found = report.of(bench.unit)
+live suspects = @found.suspects
 
 pub view Findings() {
   var shows_all = false
@@ -81,18 +83,16 @@ view SuspectCard(suspect: Suspect) {
 }
 
 view Cleared() {
-  live alibis =
-    bench.unit.parts().map(part => (part, diagnosis.needing(bench.unit, :works, [part])))
-  live cleared = @alibis.filter(((_, gears)) => not gears.is_empty())
+  live cleared = @found.cleared
 
   if @cleared.is_empty() { return }
   <details class="cleared">
     <summary>"{@cleared.size.with_noun("part", "parts")} can't have failed completely"</summary>
     <ul>
-      for (part, gears) in @cleared key part {
+      for alibi in @cleared {
         <li>
-          "{bench.unit.part_name(part)} "
-          <span class="muted">"is needed in {wording.gear_names(gears)}"</span>
+          "{bench.unit.part_name(alibi.part)} "
+          <span class="muted">"is needed in {wording.gear_names(alibi.gears)}"</span>
         </li>
       }
     </ul>

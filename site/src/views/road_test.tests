@@ -93,3 +93,17 @@ test "wear is explained by the heaviest load that's held, and the lightest that 
     "It still holds up to 0.42 × the input's torque in 4th, but has to hold 0.99 × or more in 1st, 2nd and 3rd."
   )
 }
+
+test "the cleared list has every part that a working gear needs, with those gears" {
+  tab = drive(["2nd works", "3rd works", "Neutral works", "Reverse slips"])
+  tab.click("5 parts can't have failed completely")
+  expect tab.texts(css(".cleared li")) == [
+    "Forward clutch is needed in 2nd and 3rd",
+    "Direct clutch is needed in 3rd",
+    "Kickdown band is needed in 2nd",
+    "Front carrier spline is needed in 2nd and 3rd",
+    "Front gearset is needed in 2nd and 3rd",
+  ]
+  tab.click("Clear")
+  expect tab.count(css(".cleared")) == 0
+}
