@@ -60,6 +60,15 @@ pub spec fn shows_wear(unit: Transmission, link: Link) -> Bool {
     }
 }
 
+// Whether a gear slips, and neither one failure, nor two, nor one part's wear would fit the marks.
+pub spec fn nothing_fits(unit: Transmission) -> Bool {
+  takes_more_than_one(unit)
+    and (every a in unit.parts() {
+      every b in unit.parts() { not fits(unit, [a, b]) }
+    })
+    and every link in unit.links { not shows_wear(unit, link) }
+}
+
 pub spec fn causes_its_slips(unit: Transmission, suspect: Suspect) -> Bool {
   suspect.explains.size > 0 and every gear in suspect.explains {
     unit.gears.has(gear) and gear.mark == :slips and is_lost_without(unit, gear, suspect.parts)

@@ -1,15 +1,17 @@
 // All that the page concludes from a road test, together, so that its parts can't disagree.
 import ./diagnosis { Suspect }
 import ./evidence {
-  fits, gears_lost, is_blamed, is_lost_without, shows_wear, slips, spares_working_gears,
-  takes_more_than_one,
+  could_have_failed, fits, gears_lost, is_blamed, is_lost_without, is_slip, nothing_fits,
+  shows_wear, slips, spares_working_gears, takes_more_than_one,
 }
 import ./transmission { Gear, Part, Transmission }
+
+part proofs/report
 
 // A part that can't have failed completely, and the working gears that show it.
 pub data Alibi { key part: Part, gears: List<Gear> }
 
-pub data Report { suspects: List<Suspect>, cleared: List<Alibi> }
+pub data Report { suspects: List<Suspect>, cleared: List<Alibi>, is_unexplained: Bool }
 
 pub fn of(unit: Transmission) -> Report {
   claim result.suspects == diagnosis.suspects(unit)
@@ -27,12 +29,15 @@ pub fn of(unit: Transmission) -> Report {
     }
   }
 
-  (suspects, cleared) = (diagnosis.suspects(unit), alibis(unit))
-  prove every part in unit.parts() {
-    has_alibi(part, cleared) != spares_working_gears(unit, [part])
-  }
+  // It says that no one part, and no two, would explain the road test exactly when that's so.
+  claim result.is_unexplained == nothing_fits(unit)
 
-  Report { suspects, cleared }
+  (suspects, cleared) = (diagnosis.suspects(unit), alibis(unit))
+  proof lists_agree(unit, suspects, cleared)
+  slipping = diagnosis.marked(unit, :slips)
+  proof a_fit_would_be_listed(unit, suspects)
+  is_explained = slipping.is_empty() or suspects.any(it => it.explains == slipping)
+  Report { suspects, cleared, is_unexplained: not is_explained }
 }
 
 spec fn has_alibi(part: Part, cleared: [Alibi]) -> Bool {
@@ -43,6 +48,10 @@ fn alibis(unit: Transmission) -> List<Alibi> {
   // The cleared parts are just those that a working gear needs, and each has all such gears.
   claim result.map(it => it.part)
     == unit.parts().filter(part => not spares_working_gears(unit, [part]))
+  claim every part: Part {
+    has_alibi(part, result) == (unit.parts().has(part) and not spares_working_gears(unit, [part]))
+  }
+
   claim every alibi in result { alibi.gears == gears_lost(unit, :works, [alibi.part]) }
 
   parts = unit.parts()

@@ -20,7 +20,7 @@ pub view Findings() {
     <p class="muted">
       "Mark a gear that slips to get a list. Each gear that works can shorten it."
     </p>
-  } else if not @suspects.any(suspect => suspect.explains == @slipping) {
+  } else if @found.is_unexplained {
     <p class="alert warning">
       "No one part, and no two, would explain all of this. Check the marks, and then the valve body, solenoids and seals."
     </p>

@@ -107,3 +107,14 @@ test "the cleared list has every part that a working gear needs, with those gear
   tab.click("Clear")
   expect tab.count(css(".cleared")) == 0
 }
+
+test "the warning stays while suspects fit only some slips, and goes if wear or a pair fits all" {
+  (marks, warnings) = each(
+    (["2nd works", "Reverse works", "3rd slips", "1st slips"], 1),
+    (["3rd works", "Manual 1st works", "1st slips", "Reverse slips"], 1),
+    (["1st works", "2nd slips", "3rd slips", "Reverse slips"], 0),
+    (["3rd works", "Reverse works", "2nd slips", "Manual 1st slips"], 0),
+  )
+  tab = drive(marks)
+  expect not suspects(tab).is_empty() and tab.count(css(".alert")) == warnings
+}
