@@ -116,3 +116,46 @@ test "a brake or a band can be worn, but a one-way in its place can't" {
   unit.links[3].kind = each(transmission.Kind.brake, :band, :one_way)
   expect ranking(unit).has("Brake D (worn): Reverse") == (unit.links[3].kind != :one_way)
 }
+
+// The Simpson's power flow, traced by hand, so that it owes nothing to the solver.
+fn simpson_loses(gear: Str, failed: [Text]) -> Bool {
+  front: List<Str> = ["Forward clutch", "Front gearset", "Front carrier spline"]
+  rear: List<Str> = ["Sun shaft", "Rear gearset", "Rear ring spline"]
+  needed: List<Str> = match gear {
+    "1st" => front + rear + ["Low roller"]
+    "2nd" => front + ["Kickdown band"]
+    "3rd" => front + ["Direct clutch"]
+    "Manual 1st" if failed.has("Low roller") => front + rear + ["Low-reverse band"]
+    "Manual 1st" => front + rear
+    "Reverse" => rear + ["Direct clutch", "Low-reverse band"]
+    else => []
+  }
+
+  failed.any(name => needed.has(name))
+}
+
+test "each of a Simpson's 243 road tests lists the failures that were traced by hand, once each" {
+  var unit = examples.simpson()
+  unit.gears.retain(gear => gear.name != "Neutral")
+  for edit gear in unit.gears { gear.mark = Mark.all[each(0..3)] }
+  tried = unit.gears.filter(gear => gear.mark != :untested)
+  names = unit.parts().map(part => unit.part_name(part))
+
+  var singles = List<List<Text>>(), doubles = List<List<Text>>()
+  var is_settled = tried.all(gear => gear.mark == :works)
+  for at, name in names {
+    lost = tried.filter(gear => simpson_loses(gear.name, [name]))
+    if lost.size > 0 and lost.all(gear => gear.mark == :slips) { singles.push([name]) }
+    if lost == tried.filter(gear => gear.mark == :slips) { is_settled = true }
+    for other in names[at + 1..] {
+      if tried.all(gear => simpson_loses(gear.name, [name, other]) == (gear.mark == :slips)) {
+        doubles.push([name, other])
+      }
+    }
+  }
+
+  failures = suspects(unit).filter(it => it.fault == :failed)
+  expected = if is_settled { singles } else { singles + doubles }
+  expect failures.map(it => it.parts.map(part => unit.part_name(part))).sorted()
+    == expected.sorted()
+}
