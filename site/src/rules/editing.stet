@@ -64,18 +64,6 @@ pub fn changed(take unit: Transmission, change: Change) -> Transmission fails Re
   without_loose_ends(unit)
 }
 
-// Whether `changed` could have made this, which a file or a saved value has to show.
-pub fn is_well_formed(unit: Transmission) -> Bool {
-  are_distinct(unit.gearsets.map(it => it.id))
-    and are_distinct(unit.drums.map(it => it.id))
-    and are_distinct(unit.links.map(it => it.id))
-    and are_distinct(unit.gears.map(it => it.id))
-    and unit.links.all(link => (checked_link(unit, link) == link) catch _ { false })
-    and without_loose_ends(unit) == unit
-}
-
-fn are_distinct(ids: [Int]) -> Bool { Set.of(ids).size == ids.size }
-
 // Drops the links to points that have gone, and the ticks for links that can't be applied.
 fn without_loose_ends(take unit: Transmission) -> Transmission {
   unit.links = unit.links.filter(link => unit.has_point(link.from) and unit.has_point(link.to))

@@ -1,6 +1,7 @@
 import json
 import ./drawings { Recipe }
 import ./examples
+import ./well_formed { is_well_formed }
 
 const front_sun = Point.member(0, :sun)
 

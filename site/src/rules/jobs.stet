@@ -1,14 +1,42 @@
 // The transmissions that a rebuilder keeps, one of which is open.
 import json { Json }
 import ./editing
-import ./transmission { Transmission }
+import ./transmission { LinkId, Transmission }
+import ./well_formed { is_well_formed }
 
 pub data Jobs { units: List<Transmission>, open: Size } where open < units.size
 pub Jobs is Json
 
 pub fn Jobs.read(text: Str) -> Jobs? {
-  jobs = try json.try_decode<Jobs>(text)
-  if jobs.units.all(editing.is_well_formed) { jobs } else { none }
+  var jobs = try json.try_decode<Jobs>(text)
+  for edit unit in jobs.units { tidy(edit unit) }
+  if jobs.units.all(is_well_formed) { jobs } else { none }
+}
+
+// The page used to open files with blank or padded names and repeated ticks, and then save them.
+// Refusing one of those now would hide every other job too.
+fn tidy(edit unit: Transmission) {
+  unit.name = tidy_name(unit.name)
+  for edit gearset in unit.gearsets { gearset.name = tidy_name(gearset.name) }
+  for edit drum in unit.drums { drum.name = tidy_name(drum.name) }
+  for edit link in unit.links { link.name = tidy_name(link.name) }
+  for edit gear in unit.gears {
+    gear.name = tidy_name(gear.name)
+    gear.applied = without_repeats(gear.applied)
+  }
+}
+
+fn tidy_name(name: Str) -> Text {
+  if name.is_blank() { "Unnamed" } else { name.trim() }
+}
+
+fn without_repeats(ticks: [LinkId]) -> List<LinkId> {
+  var kept = List<LinkId>()
+  for tick in ticks {
+    if not kept.has(tick) { kept.push(tick) }
+  }
+
+  kept
 }
 
 pub fn Jobs.unit(self) -> Transmission { @units[@open] }

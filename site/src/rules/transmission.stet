@@ -74,25 +74,21 @@ pub fn Transmission.parts(self) -> List<Part> {
   @links.map(link => Part.link(link.id)) + @gearsets.map(gearset => Part.gearset(gearset.id))
 }
 
-pub spec fn Transmission.is_drawn(self, point: Point) -> Bool {
+pub fn Transmission.has_point(self, point: Point) -> Bool {
   match point {
     :case | :input | :output => true
-    :member(id, _) => any gearset in @gearsets { gearset.id == id }
-    :drum(id) => any drum in @drums { drum.id == id }
+    :member(id, _) => @gearsets.any(gearset => gearset.id == id)
+    :drum(id) => @drums.any(drum => drum.id == id)
   }
 }
 
 // Every point but the case, from the front of the transmission to the back.
 pub fn Transmission.turning_points(self) -> List<Point> {
-  claim every point: Point { result.has(point) == (point != :case and @is_drawn(point)) }
+  claim every point: Point { result.has(point) == (point != :case and @has_point(point)) }
 
   drums = @drums.map(drum => Point.drum(drum.id))
   members = @gearsets.flat_map(it => Member.all.map(member => Point.member(it.id, member)))
   [Point.input] + drums + members + [Point.output]
-}
-
-pub fn Transmission.has_point(self, point: Point) -> Bool {
-  point == :case or @turning_points().has(point)
 }
 
 pub fn Transmission.point_name(self, point: Point) -> Text {
