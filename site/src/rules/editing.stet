@@ -3,6 +3,11 @@ import ./transmission {
   Drum, DrumId, Gear, GearId, Gearset, GearsetId, Kind, Link, LinkId, Mark, Member, Planets, Point,
   Teeth, Transmission,
 }
+import ./well_formed {
+  are_valid_drums, are_valid_gears, are_valid_gearsets, are_valid_links, can_apply,
+  has_no_loose_ends, has_no_repeats, has_valid_items, is_name, is_same_shaft, is_well_formed,
+  is_wired_right,
+}
 
 pub const usual_teeth = Teeth { sun: 30, ring: 72 }
 
@@ -28,6 +33,8 @@ pub type Change =
 pub data Refusal { reason: Text }
 
 pub fn changed(take unit: Transmission, change: Change) -> Transmission fails Refusal {
+  claim if succeeds and is_well_formed(old unit) { is_well_formed(result) }
+
   match change {
     :set_title(name) => unit.name = checked_name(name)
     :add_gearset => add_gearset(edit unit)
@@ -66,6 +73,9 @@ pub fn changed(take unit: Transmission, change: Change) -> Transmission fails Re
 
 // Drops the links to points that have gone, and the ticks for links that can't be applied.
 fn without_loose_ends(take unit: Transmission) -> Transmission {
+  claim has_no_loose_ends(result)
+  claim if has_valid_items(old unit) { has_valid_items(result) }
+
   unit.links = unit.links.filter(link => unit.has_point(link.from) and unit.has_point(link.to))
   elements = unit.elements().map(link => link.id)
   for edit gear in unit.gears { gear.applied.retain(id => elements.has(id)) }
@@ -73,22 +83,30 @@ fn without_loose_ends(take unit: Transmission) -> Transmission {
 }
 
 fn add_gearset(edit unit: Transmission) {
+  claim if has_valid_items(old unit) { has_valid_items(unit) }
+
   id = free_id(unit.gearsets.map(it => it.id), transmission.max_gearsets, "gearsets")
   name = free_name("P", unit.gearsets.map(it => it.name))
   unit.gearsets.push(Gearset { id, name, teeth: usual_teeth })
 }
 
 fn add_drum(edit unit: Transmission) {
+  claim if has_valid_items(old unit) { has_valid_items(unit) }
+
   id = free_id(unit.drums.map(it => it.id), transmission.max_drums, "drums")
   unit.drums.push(Drum { id, name: free_name("Drum ", unit.drums.map(it => it.name)) })
 }
 
 fn add_gear(edit unit: Transmission) {
+  claim if has_valid_items(old unit) { has_valid_items(unit) }
+
   id = free_id(unit.gears.map(it => it.id), transmission.max_gears, "gears")
   unit.gears.push(Gear { id, name: free_name("Gear ", unit.gears.map(it => it.name)) })
 }
 
 fn add_link(edit unit: Transmission, kind: Kind, from: Point, to: Point) {
+  claim if has_valid_items(old unit) { has_valid_items(unit) }
+
   id = free_id(unit.links.map(it => it.id), transmission.max_links, "shafts, clutches and brakes")
   link = checked_link(unit, Link { id, name: "", kind, from, to })
   name = free_name("{link.kind.label} ", unit.links.map(it => it.name))
@@ -97,6 +115,13 @@ fn add_link(edit unit: Transmission, kind: Kind, from: Point, to: Point) {
 
 // Puts the case last, and calls a friction part a brake if it ends there, and a clutch if not.
 fn checked_link(unit: Transmission, take link: Link) -> Link {
+  claim if succeeds {
+    result.id == old link.id
+      and result.name == old link.name
+      and is_wired_right(result)
+      and every other in unit.links { other.id == result.id or not is_same_shaft(other, result) }
+  }
+
   if link.from == link.to {
     fail Refusal { reason: "Choose two different things to join." }
   }
@@ -113,6 +138,9 @@ fn checked_link(unit: Transmission, take link: Link) -> Link {
 }
 
 fn rename(edit unit: Transmission, item: Item, name: Str) {
+  proved require is_name(name)
+  claim if has_valid_items(old unit) { has_valid_items(unit) }
+
   match item {
     :gearset(id) => for edit it in unit.gearsets {
       if it.id == id { it.name = name }
@@ -130,6 +158,8 @@ fn rename(edit unit: Transmission, item: Item, name: Str) {
 }
 
 fn remove(edit unit: Transmission, item: Item) {
+  claim if has_valid_items(old unit) { has_valid_items(unit) }
+
   match item {
     :gearset(id) => unit.gearsets.retain(it => it.id != id)
     :drum(id) => unit.drums.retain(it => it.id != id)
@@ -139,11 +169,16 @@ fn remove(edit unit: Transmission, item: Item) {
 }
 
 fn checked_name(name: Str) -> Text {
+  claim if succeeds { is_name(result) }
+
   if name.is_blank() { fail Refusal { reason: "A name can't be blank." } }
+  proof well_formed.trimming_makes_a_name(name)
   name.trim()
 }
 
 fn free_id(taken: [Int], limit: Int, things: Str) -> Int {
+  claim if succeeds { 0 <= result < limit and not taken.has(result) }
+
   for id in 0..limit {
     if not taken.has(id) { return id }
   }
@@ -152,6 +187,9 @@ fn free_id(taken: [Int], limit: Int, things: Str) -> Int {
 }
 
 fn free_name(stem: Str, taken: [Text]) -> Text {
+  proved require stem.size > 0 and stem[0] is 'A'..='Z'
+  claim is_name(result)
+
   var number = 1
   while taken.has("{stem}{number}") { number += 1 }
   "{stem}{number}"
