@@ -4,7 +4,6 @@ import ./transmission {
   Teeth, Transmission,
 }
 import ./well_formed {
-  are_valid_drums, are_valid_gears, are_valid_gearsets, are_valid_links, can_apply,
   has_no_loose_ends, has_no_repeats, has_valid_items, is_name, is_same_shaft, is_well_formed,
   is_wired_right,
 }
@@ -34,6 +33,13 @@ pub data Refusal { reason: Text }
 
 pub fn changed(take unit: Transmission, change: Change) -> Transmission fails Refusal {
   claim if succeeds and is_well_formed(old unit) { is_well_formed(result) }
+
+  // A name is refused only if it's blank, and nothing else is unless it adds or rewires a part.
+  claim match change {
+    :set_title(name) | :rename(_, name) => fails == name.is_blank()
+    :add_gearset | :add_drum | :add_gear | :add_link(_, _, _) | :rewire(_, _, _, _) => true
+    else => succeeds
+  }
 
   match change {
     :set_title(name) => unit.name = checked_name(name)
@@ -76,10 +82,22 @@ fn without_loose_ends(take unit: Transmission) -> Transmission {
   claim has_no_loose_ends(result)
   claim if has_valid_items(old unit) { has_valid_items(result) }
 
+  // It runs after every change, so it mustn't cost the rebuilder a link or a tick that's sound.
+  claim if has_no_loose_ends(old unit) { result == old unit }
+
   unit.links = unit.links.filter(link => unit.has_point(link.from) and unit.has_point(link.to))
   elements = unit.elements().map(link => link.id)
-  for edit gear in unit.gears { gear.applied.retain(id => elements.has(id)) }
+  unit.gears = unit.gears.map(gear => applying_only(gear, elements))
   unit
+}
+
+fn applying_only(gear: Gear, elements: [LinkId]) -> Gear {
+  claim result.id == gear.id and result.name == gear.name
+  claim every id in result.applied { elements.has(id) }
+  claim if has_no_repeats(gear.applied) { has_no_repeats(result.applied) }
+  claim if every id in gear.applied { elements.has(id) } { result == gear }
+
+  Gear { ..gear, applied: gear.applied.filter(id => elements.has(id)) }
 }
 
 fn add_gearset(edit unit: Transmission) {

@@ -48,3 +48,60 @@ test "a drawing with a loose end or a repeated id isn't well formed" {
   expect not is_well_formed(Transmission { ..unit, gearsets: unit.gearsets[..1] })
   expect not is_well_formed(Transmission { ..unit, gears: unit.gears + unit.gears })
 }
+
+test "a change does what it says, and touches nothing else" {
+  var before = examples.four_speed()
+  before.gears[4].mark = :works
+  var after = copy before
+  teeth = Teeth { sun: 10, ring: 200 }
+  change = each(
+    Change.set_title(" Job 7 "),
+    :rename(:gearset(1), "New"),
+    :rename(:drum(1), "New"),
+    :rename(:link(1), "New"),
+    :rename(:gear(1), "New"),
+    :set_teeth(1, teeth),
+    :set_planets(1, :double),
+    :apply(1, 2, true),
+    :apply(1, 1, false),
+    :mark(1, :slips),
+    :clear_marks,
+    :move_gear(4, 1),
+    :remove(:gear(1)),
+    :rewire(2, :shaft, :case, :output),
+  )
+  match change {
+    :set_title(_) => after.name = "Job 7"
+    :rename(:gearset(_), _) => after.gearsets[1].name = "New"
+    :rename(:drum(_), _) => after.drums[1].name = "New"
+    :rename(:link(_), _) => after.links[1].name = "New"
+    :rename(:gear(_), _) => after.gears[1].name = "New"
+    :set_teeth(_, _) => after.gearsets[1].teeth = teeth
+    :set_planets(_, _) => after.gearsets[1].planets = :double
+    :apply(_, _, true) => after.gears[1].applied = [0, 1, 5, 2]
+    :apply(_, _, false) => after.gears[1].applied = [0, 5]
+    :mark(_, _) => after.gears[1].mark = :slips
+    :clear_marks => after.gears[4].mark = :untested
+    :move_gear(_, _) => after.gears.swap(4, 5)
+    :remove(_) => after.gears.remove(1)
+    else => {
+      after.links[2] = Link { ..before.links[2], kind: :shaft, from: :output, to: :case }
+      after.gears[4].applied = [0, 1, 6, 7]
+    }
+  }
+
+  expect changed(before, change) == after
+}
+
+test "there's room for just as many of each thing as the limits say" {
+  (change, room) = each(
+    (Change.add_gearset, 5),
+    (:add_drum, 6),
+    (:add_gear, 16),
+    (:add_link(:clutch, :input, :output), 24),
+  )
+  var unit = Transmission { name: "Empty", gearsets: [] }
+  for _ in 0..room { unit = changed(unit, change) }
+  expect unit.parts().size + unit.drums.size + unit.gears.size == room
+  expect changed(unit, change) fails Refusal { .. }
+}

@@ -20,25 +20,25 @@ pub fn has_no_loose_ends(unit: Transmission) -> Bool {
     and unit.gears.all(gear => gear.applied.all(id => can_apply(unit.links, id)))
 }
 
-pub fn can_apply(links: [Link], id: LinkId) -> Bool {
+fn can_apply(links: [Link], id: LinkId) -> Bool {
   links.any(link => link.id == id and link.kind != :shaft)
 }
 
 pub fn is_name(text: Str) -> Bool { not text.is_blank() and text.trim() == text }
 
-pub fn are_valid_gearsets(gearsets: [Gearset]) -> Bool {
+fn are_valid_gearsets(gearsets: [Gearset]) -> Bool {
   every at, gearset in gearsets {
     is_name(gearset.name) and every earlier in 0..at { gearsets[earlier].id != gearset.id }
   }
 }
 
-pub fn are_valid_drums(drums: [Drum]) -> Bool {
+fn are_valid_drums(drums: [Drum]) -> Bool {
   every at, drum in drums {
     is_name(drum.name) and every earlier in 0..at { drums[earlier].id != drum.id }
   }
 }
 
-pub fn are_valid_links(links: [Link]) -> Bool {
+fn are_valid_links(links: [Link]) -> Bool {
   every at, link in links {
     is_name(link.name) and is_wired_right(link) and every earlier in 0..at {
       links[earlier].id != link.id and not is_same_shaft(links[earlier], link)
@@ -46,7 +46,7 @@ pub fn are_valid_links(links: [Link]) -> Bool {
   }
 }
 
-pub fn are_valid_gears(gears: [Gear]) -> Bool {
+fn are_valid_gears(gears: [Gear]) -> Bool {
   every at, gear in gears {
     is_name(gear.name)
       and has_no_repeats(gear.applied)
