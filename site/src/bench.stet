@@ -38,8 +38,7 @@ fn first_visit() -> Jobs {
 
 // Returns false, and tells the person why, if the change is refused.
 pub fn make(change: Change) -> ignorable Bool {
-  var next = copy @store.value
-  next.units[next.open] = editing.changed(@unit, change) catch refusal {
+  next = @store.value.changed(change) catch refusal {
     toasts.show(refusal.reason, kind: :warning)
     return false
   }
@@ -68,6 +67,9 @@ pub fn step_forward() {
 }
 
 fn save(next: Jobs) {
+  // It's better to lose one change now than every job at the next visit.
+  require next.is_readable()
+
   if next == @store.value { return }
   @history.record(@store.value)
   @store.set(next)

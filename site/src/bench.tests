@@ -57,3 +57,17 @@ test "the page goes on working when the browser's storage is full" {
   delete_open(tab)
   expect title(tab) == "My transmission"
 }
+
+test "jobs that an earlier version saved still open, though one has a blank title" {
+  tab = open_tab("/")
+  tab.store(
+    :local,
+    "jobs",
+    `{"units":[{"name":"Van","gearsets":[]},{"name":"","gearsets":[]}],"open":1}`,
+  )
+  tab.reload()
+  expect tab.count(css(".alert")) == 0 and title(tab) == "Unnamed"
+  delete_open(tab)
+  tab.reload()
+  expect title(tab) == "Van"
+}

@@ -1,16 +1,29 @@
 // The transmissions that a rebuilder keeps, one of which is open.
 import json { Json }
-import ./editing
+import ./editing { Change, Refusal }
 import ./transmission { LinkId, Transmission }
-import ./well_formed { is_well_formed }
+import ./well_formed { is_name, is_well_formed }
 
 pub data Jobs { units: List<Transmission>, open: Size } where open < units.size
 pub Jobs is Json
 
+// One drawing that isn't well formed would hide them all, so whatever makes a Jobs has to keep
+// this. It isn't a claim on the type, since `stet accept` won't let a saved type be narrowed.
+pub fn Jobs.is_readable(self) -> Bool { @units.all(unit => is_well_formed(unit)) }
+
 pub fn Jobs.read(text: Str) -> Jobs? {
-  var jobs = try json.try_decode<Jobs>(text)
-  for edit unit in jobs.units { tidy(edit unit) }
-  if jobs.units.all(is_well_formed) { jobs } else { none }
+  claim if result is some(jobs) { jobs.is_readable() }
+
+  checked(try json.try_decode<Jobs>(text))
+}
+
+fn checked(take found: Jobs) -> Jobs? {
+  // Whatever the page could have saved is accepted, just as it is.
+  claim if (old found).is_readable() { result == old found }
+
+  if found.is_readable() { return found }
+  for edit unit in found.units { tidy(edit unit) }
+  if found.is_readable() { found } else { none }
 }
 
 // The page used to open files with blank or padded names and repeated ticks, and then save them.
@@ -41,28 +54,55 @@ fn without_repeats(ticks: [LinkId]) -> List<LinkId> {
 
 pub fn Jobs.unit(self) -> Transmission { @units[@open] }
 
-// Opens the new one, under a name that no other has.
-pub fn Jobs.adding(self, take unit: Transmission) -> Jobs {
-  claim result.units[..result.open] == @units
+pub fn Jobs.changed(self, change: Change) -> Jobs fails Refusal {
+  claim if succeeds and @is_readable() { result.is_readable() }
 
-  stem = copy unit.name
-  var number = 1
-  while @units.any(other => other.name == unit.name) {
-    number += 1
-    unit.name = "{stem} {number}"
+  // A change touches no job but the open one.
+  claim if succeeds {
+    result.open == @open and result.units == @units.with_item_at(@open, result.units[@open])
   }
 
+  var units = copy @units
+  units[@open] = editing.changed(@unit(), change)
+  Jobs { units, open: @open }
+}
+
+// Opens the new one, under a name that no other has.
+pub fn Jobs.adding(self, take unit: Transmission) -> Jobs {
+  claim if @is_readable() and is_well_formed(old unit) { result.is_readable() }
+  claim result.units[..result.open] == @units
+
+  unit.name = @free_title(unit.name)
   Jobs { units: @units + [unit], open: @units.size }
+}
+
+fn Jobs.free_title(self, stem: Str) -> Text {
+  claim if is_name(stem) { is_name(result) }
+  claim every other in @units { other.name != result }
+
+  var title: Text = stem, number = 1
+  while @units.any(other => other.name == title) {
+    invariant if is_name(stem) { is_name(title) }
+
+    number += 1
+    title = "{stem} {number}"
+  }
+
+  title
 }
 
 // If that was the only one, a blank drawing takes its place.
 pub fn Jobs.without_open(self) -> Jobs {
+  claim if @is_readable() { result.is_readable() }
+
   units = @units[..@open] + @units[@open + 1..]
   if units.is_empty() { return Jobs { units: [blank()], open: 0 } }
   Jobs { units, open: min(@open, units.size - 1) }
 }
 
 pub fn blank() -> Transmission {
+  claim is_well_formed(result)
+
   Transmission {
     name: "My transmission",
     gearsets: [transmission.Gearset { id: 0, name: "P1", teeth: editing.usual_teeth }],
