@@ -156,11 +156,7 @@ fn single_failures(unit: Transmission) -> List<Suspect> {
 
   parts = unit.parts()
   var found = List<Suspect>()
-  for done, part in parts {
-    invariant every earlier in parts[..done] {
-      if could_have_failed(unit, earlier) { is_blamed([earlier], found) }
-    }
-
+  for part in parts {
     if failure_of(unit, [part]) is some(suspect) { found.push(suspect) }
   }
 
@@ -181,12 +177,10 @@ fn double_failures(unit: Transmission, slipping: [Gear]) -> List<Suspect> {
   candidates = pairs(open)
   var found = List<Suspect>()
   for done, (a, b) in candidates {
-    invariant every suspect in found { is_fair(unit, suspect) and is_fitting_pair(unit, suspect) }
     invariant every pair in candidates[..done] {
       if fits(unit, [pair.0, pair.1]) { is_blamed([pair.0, pair.1], found) }
     }
 
-    prove open.has(a) and open.has(b)
     if fitting_failure(unit, [a, b], slipping) is some(suspect) { found.push(suspect) }
   }
 
@@ -196,7 +190,6 @@ fn double_failures(unit: Transmission, slipping: [Gear]) -> List<Suspect> {
     }
   } by {
     about_a_fitting_pair(unit, a, b)
-    prove open.has(a) and open.has(b) and a != b
     prove candidates.has((a, b)) or candidates.has((b, a))
   }
 
@@ -241,11 +234,7 @@ fn worn_parts(unit: Transmission, slipping: [Gear]) -> List<Suspect> {
   }
 
   var found = List<Suspect>()
-  for done, link in unit.links {
-    invariant every earlier in unit.links[..done] {
-      if shows_wear(unit, earlier) { is_called_worn(earlier, found) }
-    }
-
+  for link in unit.links {
     if could_be_worn(unit, link, slipping) {
       parts = [Part.link(link.id)]
       found.push(Suspect { parts, fault: :worn, explains: needing(unit, :slips, parts) })

@@ -74,6 +74,8 @@ pub fn changed(take unit: Transmission, change: Change) -> Transmission fails Re
     :clear_marks => for edit it in unit.gears { it.mark = :untested }
   }
 
+  // The only harm that a change can have done by now is to leave a loose end.
+  prove if is_well_formed(old unit) { has_valid_items(unit) }
   without_loose_ends(unit)
 }
 
@@ -190,7 +192,6 @@ fn checked_name(name: Str) -> Text {
   claim if succeeds { is_name(result) }
 
   if name.is_blank() { fail Refusal { reason: "A name can't be blank." } }
-  proof well_formed.trimming_makes_a_name(name)
   name.trim()
 }
 

@@ -82,8 +82,6 @@ fn Jobs.free_title(self, stem: Str) -> Text {
 
   var title: Text = stem, number = 1
   while @units.any(other => other.name == title) {
-    invariant if is_name(stem) { is_name(title) }
-
     number += 1
     title = "{stem} {number}"
   }

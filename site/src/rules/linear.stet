@@ -31,8 +31,10 @@ pub fn solve(equations: [Equation]) -> List<Values> {
   var basis = List.filled_by(unknown_count, unknown => only(unknown))
   prove every other: Values { spans(basis, other) } by { units_span(basis, other) }
   for done, equation in equations {
-    // The basis satisfies the equations so far, and no solution of them all has been lost.
+    // The basis satisfies the equations so far.
     invariant every solution in basis { satisfies(solution, equations[..done]) }
+
+    // No solution of them all has been lost.
     invariant every other: Values {
       if satisfies(other, equations) { spans(basis, other) }
     }

@@ -114,8 +114,6 @@ pub proof fn survives_fewer_failures(unit: Transmission, gear: Gear, few: [Part]
   prove every speeds: Values {
     if is_possible(unit, gear, few, speeds) { is_possible(unit, gear, many, speeds) }
   }
-
-  prove if is_free(unit, gear, few, :output) { is_free(unit, gear, many, :output) }
 }
 
 // `share` is a fraction of the input's speed. It's none if the input doesn't settle it.

@@ -33,7 +33,6 @@ pub fn of(unit: Transmission) -> Report {
   claim result.is_unexplained == nothing_fits(unit)
 
   (suspects, cleared) = (diagnosis.suspects(unit), alibis(unit))
-  proof lists_agree(unit, suspects, cleared)
   slipping = diagnosis.marked(unit, :slips)
   proof a_fit_would_be_listed(unit, suspects)
   is_explained = slipping.is_empty() or suspects.any(it => it.explains == slipping)
@@ -56,10 +55,7 @@ fn alibis(unit: Transmission) -> List<Alibi> {
 
   parts = unit.parts()
   var found = List<Alibi>()
-  for done, part in parts {
-    invariant found.map(it => it.part)
-      == parts[..done].filter(it => not spares_working_gears(unit, [it]))
-
+  for part in parts {
     gears = diagnosis.needing(unit, :works, [part])
     prove gears.is_empty() == spares_working_gears(unit, [part])
     if not gears.is_empty() { found.push(Alibi { part, gears }) }

@@ -136,17 +136,7 @@ fn load_on(unit: Transmission, gear: Gear, part: Part) -> Fraction {
 
   share = loads(unit, gear, []).first_where(it => it.part == part)?.share
     else panic("a part that's needed has a definite load")
-  prove carries(unit, gear, [], part, share)
-  load = share.abs()
-  prove every torques: Values {
-    if is_balanced(unit, gear, [], torques) {
-      torques[unknown_for(part)].abs() * load.bottom == torques[input_torque].abs() * load.top
-    }
-  } by {
-    sizes_are_in_proportion(torques[unknown_for(part)], torques[input_torque], share)
-  }
-
-  load
+  share.abs()
 }
 
 // Whether each of the heavy gears loads the part more than each of the light ones. All need it.

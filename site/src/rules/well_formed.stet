@@ -75,10 +75,3 @@ pub fn has_no_repeats(ticks: [LinkId]) -> Bool {
     every earlier in 0..at { ticks[earlier] != tick }
   }
 }
-
-pub proof fn trimming_makes_a_name(text: Str) {
-  require not text.is_blank()
-  claim is_name(text.trim())
-
-  utf8_chars_trimmed(text, char => not is_blank_char(char))
-}

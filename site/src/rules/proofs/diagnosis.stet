@@ -17,10 +17,9 @@ proof fn about_a_fitting_pair(unit: Transmission, a: Part, b: Part) {
   claim fits(unit, [b, a])
   claim if a == b { fits(unit, [a]) }
 
+  // A working gear that needed either part would be lost with the pair.
   more_failures_lose_more(unit, [a], [a, b])
   more_failures_lose_more(unit, [b], [a, b])
-  more_failures_lose_more(unit, [a, b], [b, a])
-  more_failures_lose_more(unit, [b, a], [a, b])
   if a == b { more_failures_lose_more(unit, [a, b], [a]) }
 }
 
@@ -46,16 +45,10 @@ proof fn counting_finds_a_fit(unit: Transmission, singles: [Suspect], slipping: 
   claim takes_more_than_one(unit)
     == (slipping.size > 0 and every suspect in singles { suspect.explains.size != slipping.size })
 
-  prove (slipping.size > 0) == any gear in unit.gears { is_slip(unit, gear) }
   prove every suspect in singles {
     (suspect.explains.size == slipping.size) == fits(unit, [suspect.parts[0]])
   } by {
-    prove suspect.parts == [suspect.parts[0]]
     as_many_is_all(unit, unit.gears, suspect.parts)
-  }
-
-  prove every part in unit.parts() {
-    if slipping.size > 0 and fits(unit, [part]) { could_have_failed(unit, part) }
   }
 }
 

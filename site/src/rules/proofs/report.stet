@@ -25,28 +25,6 @@ spec fn is_diagnosis(unit: Transmission, suspects: [Suspect]) -> Bool {
     and (not takes_more_than_one(unit) or evidence.has_every_fitting_pair(unit, suspects))
 }
 
-proof fn lists_agree(unit: Transmission, suspects: [Suspect], cleared: [Alibi]) {
-  require is_diagnosis(unit, suspects)
-  require every part: Part {
-    has_alibi(part, cleared) == (unit.parts().has(part) and not spares_working_gears(unit, [part]))
-  }
-
-  claim every suspect in suspects {
-    every part in suspect.parts { has_alibi(part, cleared) == (suspect.fault == :worn) }
-  } by {
-    prove unit.parts().has(part)
-    prove spares_working_gears(unit, [part]) == (suspect.fault == :failed)
-  }
-
-  claim every part in unit.parts() {
-    if any gear in slips(unit) { is_lost_without(unit, gear, [part]) } {
-      has_alibi(part, cleared) or is_blamed([part], suspects)
-    }
-  } by {
-    prove has_alibi(part, cleared) or could_have_failed(unit, part)
-  }
-}
-
 proof fn loses_every_slip(unit: Transmission, parts: [Part]) {
   claim (gears_lost(unit, :slips, parts) == slips(unit)) == every gear in unit.gears {
     if is_slip(unit, gear) { is_lost_without(unit, gear, parts) }
@@ -59,19 +37,14 @@ proof fn a_fit_would_be_listed(unit: Transmission, suspects: [Suspect]) {
   spec is_listed = any it in suspects { it.explains == slips(unit) }
   claim nothing_fits(unit) == (slips(unit).size > 0 and not is_listed)
 
-  prove (slips(unit).size > 0) == any gear in unit.gears { is_slip(unit, gear) }
   prove every it in suspects {
     if it.explains == slips(unit) { not nothing_fits(unit) }
   } by {
-    loses_every_slip(unit, it.parts)
     prove it.parts == [it.parts[0]] or it.parts == [it.parts[0], it.parts[1]]
   }
 
   prove every part in unit.parts() {
     if slips(unit).size > 0 and fits(unit, [part]) { is_listed }
-  } by {
-    loses_every_slip(unit, [part])
-    prove could_have_failed(unit, part)
   }
 
   prove every a in unit.parts() {
