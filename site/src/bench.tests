@@ -71,3 +71,12 @@ test "jobs that an earlier version saved still open, though one has a blank titl
   tab.reload()
   expect title(tab) == "Van"
 }
+
+test "deleting a transmission keeps those that were added after it" {
+  tab = start(simpson)
+  tab.click(css(".job-menu"))
+  tab.click(first_example)
+  delete_open(tab)
+  tab.reload()
+  expect title(tab) == simpson
+}

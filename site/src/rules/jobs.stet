@@ -92,6 +92,7 @@ fn Jobs.free_title(self, stem: Str) -> Text {
 // If that was the only one, a blank drawing takes its place.
 pub fn Jobs.without_open(self) -> Jobs {
   claim if @is_readable() { result.is_readable() }
+  claim if @units.size > 1 { result.units == @units.without(@open) }
 
   units = @units[..@open] + @units[@open + 1..]
   if units.is_empty() { return Jobs { units: [blank()], open: 0 } }
