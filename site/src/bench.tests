@@ -1,3 +1,4 @@
+import json
 import test_tabs { BrowserTab, css, open_tab }
 import ./steps { ratios, simpson, start }
 
@@ -79,4 +80,16 @@ test "deleting a transmission keeps those that were added after it" {
   delete_open(tab)
   tab.reload()
   expect title(tab) == simpson
+}
+
+test "a tab that missed another's save doesn't erase the job that it added" {
+  tab = start(simpson)
+  newer = json.encode(Jobs { units: examples.all(), open: 3 })
+  tab.hide()
+  tab.store(:local, "jobs", newer, is_heard: false)
+  tab.show()
+  tab.click("2nd works")
+  tab.reload()
+  tab.click(css(".job-menu"))
+  expect tab.texts(css("[role=menuitemradio]")) == examples.all().map(it => it.name)
 }
