@@ -8,6 +8,8 @@ const first_example = "GM 4-speed (4L60-E type)"
 
 fn title(tab: BrowserTab) -> Text { tab.texts(css(".job-menu")).join("") }
 
+fn saved(tab: BrowserTab) -> Jobs { json.decode<Jobs>(tab.stored(:local, "jobs") else "") }
+
 fn delete_open(tab: BrowserTab) {
   tab.click(css(".job-menu"))
   tab.click("Delete this transmission")
@@ -92,4 +94,45 @@ test "a tab that missed another's save doesn't erase the job that it added" {
   tab.reload()
   tab.click(css(".job-menu"))
   expect tab.texts(css("[role=menuitemradio]")) == examples.all().map(it => it.name)
+}
+
+type Write = mark | add | open | delete | undo | redo
+
+fn try_to(tab: BrowserTab, write: Write) {
+  match write {
+    :mark => tab.click("2nd works")
+    :add => for name in ["New", "Blank drawing"] { tab.click(name) }
+    :open => for target in [css(".job-menu"), first_example] { tab.click(target) }
+    :delete => delete_open(tab)
+    :undo => tab.click("Undo")
+    :redo => tab.click("Redo")
+  }
+}
+
+test "whatever a tab that's behind tries to save, it catches up and says so instead" {
+  tab = start(simpson)
+  for name in ["1st slips", "Undo"] { tab.click(name) }
+  newer = Jobs { units: examples.all(), open: 3 }
+  tab.store(:local, "jobs", json.encode(newer), is_heard: false)
+  try_to(tab, Write.all[each(0..Write.all.size)])
+  expect saved(tab) == newer and title(tab) == newer.unit().name
+  expect tab.is_visible(
+    "Another tab has changed your work, so that wasn't done. This is the latest."
+  )
+  expect not tab.has_text(css("body"), "Deleted")
+  expect tab.is_disabled("Undo") and tab.is_disabled("Redo")
+
+  tab.click("Road test")
+  tab.click("8th slips")
+  expect saved(tab) == newer.changed(:mark(7, :slips))
+}
+
+test "changes that found the storage full are kept, and saved once there's room" {
+  tab = start(simpson)
+  tab.set_storage_full(true)
+  for name in ["1st works", "2nd slips", "3rd slips", "Undo"] { tab.click(name) }
+  tab.set_storage_full(false)
+  tab.click("Reverse works")
+  expect saved(tab).unit().gears.map(it => it.mark)
+    == [:works, :slips, :untested, :untested, :works, :untested]
 }
