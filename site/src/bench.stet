@@ -44,7 +44,6 @@ pub fn make(change: Change) -> ignorable Bool {
   }
 
   save(next)
-  true
 }
 
 pub fn add(new_unit: Transmission) { save(@store.value.adding(new_unit)) }
@@ -52,25 +51,45 @@ pub fn add(new_unit: Transmission) { save(@store.value.adding(new_unit)) }
 pub fn open(at: Size) { save(Jobs { ..@store.value, open: at }) }
 
 pub fn delete() {
-  toasts.show("Deleted {@unit.name}. Undo brings it back.")
-  save(@store.value.without_open())
+  name = copy @unit.name
+  if save(@store.value.without_open()) { toasts.show("Deleted {name}. Undo brings it back.") }
 }
 
 pub fn step_back() {
   var earlier = copy @store.value
-  if @history.undo(edit earlier) { @store.set(earlier) }
+  if @history.undo(edit earlier) { write(earlier) }
 }
 
 pub fn step_forward() {
   var later = copy @store.value
-  if @history.redo(edit later) { @store.set(later) }
+  if @history.redo(edit later) { write(later) }
 }
 
-fn save(next: Jobs) {
+fn save(next: Jobs) -> ignorable Bool {
   // It's better to lose one change now than every job at the next visit.
   require next.is_readable()
 
-  if next == @store.value { return }
+  if next == @store.value { return true }
   @history.record(@store.value)
-  @store.set(next)
+  write(next)
+}
+
+// `next` was made from what this tab shows, so it mustn't replace a save that the tab has missed.
+fn write(next: Jobs) -> ignorable Bool {
+  shown = copy @store.value
+  is_written = @store.change(newest => {
+    if newest != shown { return false }
+    newest = copy next
+    true
+  })
+
+  if not is_written {
+    @history.clear()
+    toasts.show(
+      "Another tab has changed your work, so that wasn't done. This is the latest.",
+      kind: :warning,
+    )
+  }
+
+  is_written
 }

@@ -52,6 +52,11 @@ test "saved text that can't be read is reported" {
   tab.store(:local, "jobs", `{"units":[],"open":0}`)
   tab.reload()
   expect tab.has_text(css(".alert"), "couldn't be read") and title(tab) == first_example
+
+  // Work can go on, and the old text is set aside.
+  tab.click("Manual 1st works")
+  expect saved(tab).unit().gears[4].mark == :works
+  expect tab.stored(:local, "jobs.unread") == `{"units":[],"open":0}`
 }
 
 test "the page goes on working when the browser's storage is full" {
