@@ -46,3 +46,22 @@ test "a click on a shaft gets through the zoomable frame" {
   tab.pointer_up()
   expect tab.has_text(css(".what-if"), "What if Sun shell failed?")
 }
+
+test "a click on a shaft fails that shaft, though a brake's wire runs along it" {
+  tab = open_tab("/")
+  tab.resize(1440, 900)
+
+  // The reaction shaft runs down between the gearsets, from the front ring to the rear carrier.
+  ring = tab.bounding_box(css(".point text", text: "Ring 70"))
+  stage = tab.bounding_box(css(".stage"))
+  tab.point_at(css(".stage"), ring.x + ring.width / 2.0 + 53.0 - stage.x, ring.y + 35.0 - stage.y)
+  tab.pointer_down()
+  tab.pointer_up()
+  expect tab.has_text(css(".what-if"), "What if Reaction shaft failed?")
+}
+
+test "a shaft can be failed from the keyboard" {
+  tab = open_tab("/")
+  tab.press_in("Reaction shaft", "enter")
+  expect tab.is_visible("What if Reaction shaft failed? That would lose 1st, 4th and Manual 1st.")
+}
