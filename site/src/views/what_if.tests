@@ -1,5 +1,9 @@
 import test_tabs { css, open_tab }
-import ../steps { ratios, simpson }
+import ../drawing/layout { Layout, Wire }
+import ../drawing/paths { pitch }
+import ../rules/examples
+import ../rules/transmission { Transmission }
+import ../steps { ratios, simpson, start }
 
 with test_tabs
 
@@ -64,4 +68,49 @@ test "a shaft can be failed from the keyboard" {
   tab = open_tab("/")
   tab.press_in("Reaction shaft", "enter")
   expect tab.is_visible("What if Reaction shaft failed? That would lose 1st, 4th and Manual 1st.")
+}
+
+test "every clutch, brake and shaft can be failed by one key, and mended by another" {
+  unit = examples.all()[each(0..4)]
+  tab = start(unit.name)
+  for link in unit.links {
+    target = css(".diagram [role=button][aria-label='{link.name}']")
+    tab.press_in(target, "enter")
+    expect tab.has_text(css(".what-if"), "What if {link.name} failed?")
+    tab.press_in(target, "space")
+  }
+
+  expect tab.count(css(".failed")) == 0
+}
+
+// The middle of one of the shaft's steps, in the diagram's pixels. It's clear of the symbols at
+// each end and of other shafts, and has as many other wires on it as any such step has.
+fn busiest_spot(unit: Transmission, plan: Layout, shaft: Wire) -> (F64, F64) {
+  wires = plan.nets.flat_map(net => net.wires)
+  steps = List.filled_by(shaft.cells.size - 5, at => (shaft.cells[at + 2], shaft.cells[at + 3]))
+  crowds = steps.map(((a, b)) => (a, b, wires.filter(it => it.cells.has(a) and it.cells.has(b))))
+  own = crowds.filter(it => it.2.count(wire => unit.is_hard_part(:link(wire.link))) == 1)
+  (a, b, _) = own.max_by(it => it.2.size) else panic("a shaft has a step of its own")
+  (F64((a.x + b.x) * pitch) / 2.0, F64((a.y + b.y) * pitch) / 2.0)
+}
+
+test "a click on any shaft of any example fails that shaft" {
+  unit = examples.all()[each(0..4)]
+  plan = layout.of(unit)
+  tab = start(unit.name)
+  tab.resize(1440, 900)
+  for wire in plan.nets.flat_map(net => net.wires) {
+    if not unit.is_hard_part(:link(wire.link)) { continue }
+
+    // The centerline starts at the diagram's left edge, and runs along its whole width.
+    (frame, axis) = (tab.bounding_box(css(".stage")), tab.bounding_box(css(".centerline")))
+    scale = axis.width / F64(plan.placed.width * pitch)
+    (x, y) = busiest_spot(unit, plan, wire)
+    above = (F64(plan.placed.axis_row * pitch) - y) * scale
+    tab.point_at(css(".stage"), axis.x + x * scale - frame.x, axis.y - above - frame.y)
+    tab.pointer_down()
+    tab.pointer_up()
+    expect tab.has_text(css(".what-if"), "What if {unit.part_name(:link(wire.link))} failed?")
+    tab.click("Repair")
+  }
 }
