@@ -7,7 +7,8 @@ import ./router { Cell, Grid, Pin }
 // direction from its link's first end to its second.
 pub data Wire { link: LinkId, point: Point, cells: List<Cell> }
 
-// Wires that turn as one, since shafts join their points.
+// Wires that turn as one, since shafts join their points. They're listed from the bottom up, with
+// the shafts on top, since a shaft has no symbol to click if its wire is covered.
 pub data Net { wires: List<Wire> }
 
 // `has_clash` is true if there was no way to keep every net apart from the others.
@@ -50,7 +51,7 @@ fn with_slack(unit: Transmission, slack: Int) -> Layout {
   for leg in legs {
     net = net_of[leg.point]
     wire = Wire { link: leg.link, point: leg.point, cells: grid.route(net, leg.from, leg.to) }
-    nets.get_or_insert(net, Net { wires: [] }).wires.push(wire)
+    nets.get_or_insert(net, Net { wires: [] }).wires.insert(0, wire)
   }
 
   Layout { placed, nets: nets.values(), has_clash: grid.has_clash }

@@ -1,6 +1,6 @@
 import ../bench
 import ../drawing/flow { Duty }
-import ../drawing/layout { Net }
+import ../drawing/layout { Net, Wire }
 import ../drawing/paths { pitch }
 import ../simulation
 import ../sketch
@@ -82,17 +82,7 @@ view Wires(net: Net) {
   <g class="net">
     // This leaves a gap in the nets that are crossed.
     <path class="gap" d={net.wires.map(wire => paths.through(wire.cells)).join("")}/>
-    for at, wire in net.wires key at {
-      <path
-        class="halo"
-        role="presentation"
-        class.marked={symbols.is_marked(:link(wire.link))}
-        d={paths.through(wire.cells)}
-        on.click={symbols.click_link(wire.link)}
-      >
-        <title>{bench.unit.part_name(:link(wire.link))}</title>
-      </path>
-    }
+    for at, wire in net.wires key at { <Halo wire={wire}/> }
     for at, wire in net.wires key at {
       <path
         class="wire"
@@ -107,6 +97,26 @@ view Wires(net: Net) {
       <circle class="joint" cx={cell.x * pitch} cy={cell.y * pitch} r="4"/>
     }
   </g>
+}
+
+// What a wire is clicked by. If its link has no symbol, the keyboard stops here instead.
+view Halo(wire: Wire) {
+  live name = bench.unit.part_name(:link(wire.link))
+  live has_symbol = @plan.placed.link_columns.has(wire.link)
+
+  <path
+    class="halo"
+    class.marked={symbols.is_marked(:link(wire.link))}
+    d={paths.through(wire.cells)}
+    role={if @has_symbol { "presentation" } else { "button" }}
+    tabindex={if @has_symbol { none } else { 0 }}
+    aria-label={if @has_symbol { none } else { @name }}
+    on.click={symbols.click_link(wire.link)}
+    on.keydown.enter={symbols.click_link(wire.link)}
+    on.keydown.space.prevent={symbols.click_link(wire.link)}
+  >
+    <title>{@name}</title>
+  </path>
 }
 
 pub view Legend() {

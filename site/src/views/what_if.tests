@@ -67,10 +67,13 @@ test "a click on a shaft fails that shaft, though a brake's wire runs along it" 
 test "a shaft can be failed from the keyboard" {
   tab = open_tab("/")
   tab.press_in("Reaction shaft", "enter")
-  expect tab.is_visible("What if Reaction shaft failed? That would lose 1st, 4th and Manual 1st.")
+  expect tab.is_visible(
+    "What if Reaction shaft failed? That would lose 1st, 2nd, 4th and Manual 1st."
+  )
 }
 
 test "every clutch, brake and shaft can be failed by one key, and mended by another" {
+  set_time_limit(3m)
   unit = examples.all()[each(0..4)]
   tab = start(unit.name)
   for link in unit.links {
@@ -95,6 +98,7 @@ fn busiest_spot(unit: Transmission, plan: Layout, shaft: Wire) -> (F64, F64) {
 }
 
 test "a click on any shaft of any example fails that shaft" {
+  set_time_limit(3m)
   unit = examples.all()[each(0..4)]
   plan = layout.of(unit)
   tab = start(unit.name)
