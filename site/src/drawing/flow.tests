@@ -1,15 +1,14 @@
 import ../rules/examples
+import ../rules/transmission { Gear, LinkId, Transmission }
+import ./layout { Layout }
+import ./placement
 
 test "in every gear, power leaves the input and arrives at the output" {
   unit = examples.all()[each(0..4)]
   plan = layout.of(unit)
   (input, output) = (plan.placed.pins[:input].cell, plan.placed.pins[:output].cell)
   for gear in unit.gears {
-    flow = Flow {
-      speeds: motion.member_speeds(unit, gear, []),
-      loads: torque.loads(unit, gear, []),
-    }
-
+    flow = flow_in(unit, gear)
     driving = plan.nets.flat_map(net => flow.along(net)).filter(it => it.duty == :driving)
     if gear.name == "Neutral" {
       expect driving.is_empty()
@@ -18,4 +17,32 @@ test "in every gear, power leaves the input and arrives at the output" {
       expect not driving.any(it => it.to == input or it.from == output)
     }
   }
+}
+
+fn flow_in(unit: Transmission, gear: Gear) -> Flow {
+  Flow { speeds: motion.member_speeds(unit, gear, []), loads: torque.loads(unit, gear, []) }
+}
+
+// How each of a clutch's or a brake's wires is drawn where it meets the symbol.
+fn leg_duties(flow: Flow, plan: Layout, link: LinkId) -> List<Duty> {
+  plan.nets.flat_map(net => net.wires.filter(wire => wire.link == link).map(wire => {
+    top = wire.cells.first_where(cell => cell.y == placement.leg_row)
+    flow.along(net).first_where(it => it.from == top or it.to == top)?.duty else Duty.idle
+  }))
+}
+
+test "in manual first, parts that share a load each have loaded wires" {
+  unit = examples.four_speed()
+  (flow, plan) = (flow_in(unit, unit.gears[4]), layout.of(unit))
+  (sprag, overrun, roller, brake) = (1, 2, 6, 7)
+  expect [sprag, overrun].flat_map(id => leg_duties(flow, plan, id)) == List.filled(4, Duty.driving)
+  expect [roller, brake].flat_map(id => leg_duties(flow, plan, id)) == [:holding, :holding]
+}
+
+test "two clutches that turn only an idle member carry no power" {
+  // With the reverse clutch rewired to drive the output, nothing reacts on the front sun.
+  var unit = examples.four_speed()
+  unit.links[4].to = :output
+  flow = flow_in(unit, Gear { id: 0, name: "Direct", applied: [0, 1, 2, 4] })
+  expect [0, 1, 2, 4].map(id => flow.duty(:link(id), :input)) == [:idle, :idle, :idle, :driving]
 }
