@@ -1,3 +1,4 @@
+import ../rules/drawings
 import ../rules/examples
 import ../rules/transmission { Gear, LinkId, Transmission }
 import ./layout { Layout }
@@ -45,4 +46,15 @@ test "two clutches that turn only an idle member carry no power" {
   unit.links[4].to = :output
   flow = flow_in(unit, Gear { id: 0, name: "Direct", applied: [0, 1, 2, 4] })
   expect [0, 1, 2, 4].map(id => flow.duty(:link(id), :input)) == [:idle, :idle, :idle, :driving]
+}
+
+test "a clutch or a brake has the same color as its own wires" {
+  unit = drawings.overapplied(u64(each(0..30)))
+  plan = layout.of(unit)
+  for gear in unit.gears {
+    flow = flow_in(unit, gear)
+    for link in unit.elements() {
+      expect leg_duties(flow, plan, link.id).all(it => it == flow.duty(:link(link.id), link.from))
+    }
+  }
 }

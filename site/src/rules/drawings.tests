@@ -1,7 +1,9 @@
 // Makes drawings for other tests, from generated changes.
+import random
+import ./diagnosis
 import ./editing { Change }
 import ./examples
-import ./transmission { Kind, Transmission }
+import ./transmission { Gear, Kind, Mark, Teeth, Transmission }
 
 pub data Wire { kind: Kind, from: u8, to: u8 }
 
@@ -18,6 +20,44 @@ pub fn Recipe.drawing(self) -> Transmission {
   for wire in @wires {
     (from, to) = (points[wire.from % points.size], points[wire.to % points.size])
     unit = editing.changed(unit, :add_link(wire.kind, from, to)) catch _ { continue }
+  }
+
+  unit
+}
+
+// An example with large teeth, a few more links, a few changed ticks and a random road test.
+pub fn scrambled(seed: u64) -> Transmission {
+  var rng = random.new(seed)
+  var unit = editing.changed(examples.all()[rng.below(4)], :add_gearset)
+  for edit gearset in unit.gearsets {
+    gearset.teeth = Teeth { sun: 150 + rng.below(30), ring: 181 + rng.below(20) }
+  }
+
+  points = unit.turning_points() + [:case]
+  for _ in 0..rng.below(8) {
+    (from, to) = (points[rng.below(points.size)], points[rng.below(points.size)])
+    unit = editing.changed(unit, :add_link(Kind.all[rng.below(5)], from, to)) catch _ { continue }
+  }
+
+  for gear in copy unit.gears {
+    link = unit.links[rng.below(unit.links.size)].id
+    unit = editing.changed(unit, :apply(gear.id, link, true))
+    unit = editing.changed(unit, :mark(gear.id, Mark.all[rng.below(3)]))
+  }
+
+  unit
+}
+
+// One of those with a spare clutch that's drawn twice, and with all ticked that can be without
+// losing a ratio. So its applied parts form loops, both on the power's path and off it.
+pub fn overapplied(seed: u64) -> Transmission {
+  var unit = scrambled(seed)
+  for _ in 0..2 { unit = editing.changed(unit, :add_link(:clutch, :input, :member(0, :sun))) }
+  for at in 0..unit.gears.size {
+    for link in unit.elements() {
+      ticked = editing.changed(unit, :apply(unit.gears[at].id, link.id, true))
+      if diagnosis.drives(ticked, ticked.gears[at], []) { unit = ticked }
+    }
   }
 
   unit
