@@ -1,13 +1,10 @@
 // Traces torque along the diagram's wires.
 import ../rules/fraction { Fraction }
 import ../rules/motion { Speed }
-import ../rules/torque { Load }
+import ../rules/torque { Load, least_torque }
 import ../rules/transmission { Part, Point }
 import ./layout { Net }
 import ./router { Cell }
-
-// Anything smaller is what's left when two torques have canceled.
-const least_torque = 1.0e-9
 
 pub type Duty = idle | driving | holding
 

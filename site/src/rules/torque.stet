@@ -2,6 +2,7 @@
 // the points that it joins in the proportions of its equation of motion, and the torques on each
 // point have to balance.
 import ./fraction { Fraction }
+import ./least_squares
 import ./linear { Equation, Term, Unknown, Values, satisfies, spans, total }
 import ./motion
 import ./proportion
@@ -12,9 +13,12 @@ part proofs/torque
 const input_torque = 0
 const output_torque = 1
 
+// Any smaller share of the input's torque is what's left when two torques have canceled.
+pub const least_torque = 1.0e-9
+
 // `share` is a fraction of the input's torque, which a link passes from its first end to its
 // second. It's none if other parts do the same job, since they could divide that in any way.
-// `sample` is then from one of those ways.
+// `sample` is then from the way that spreads it most evenly.
 pub data Load { part: Part, share: Fraction?, sample: F64 }
 
 // What a link takes from a point. It takes its torque from one end, and gives it to the other.
@@ -89,16 +93,21 @@ pub fn loads(unit: Transmission, gear: Gear, failed: [Part]) -> List<Load> {
   }
 
   basis = linear.solve(equations)
-  sample = basis.first_where(it => it[input_torque] != 0) else panic("a ratio can carry torque")
-  prove is_balanced(unit, gear, failed, sample)
+  driven = basis.first_where(it => it[input_torque] != 0) else panic("a ratio can carry torque")
+  prove is_balanced(unit, gear, failed, driven)
+  spread = least_squares.smallest(basis, input_torque)
   holding = links.map(it => Part.link(it.id)) + gearsets.map(it => Part.gearset(it.id))
-  all = holding.map(part => Load {
-    part,
-    share: proportion.of(basis, unknown_for(part), input_torque),
-    sample: F64(sample[unknown_for(part)]) / F64(sample[input_torque]),
+  all = holding.map(part => {
+    share = proportion.of(basis, unknown_for(part), input_torque)
+    Load { part, share, sample: share?.to_float() else spread[unknown_for(part)] }
   })
 
-  all.filter(load => load.share != Fraction(0, 1))
+  // Parts in a loop could strain against each other even where no power reaches them.
+  all.filter(it => if it.share is some(share) {
+    not share.is_zero()
+  } else {
+    it.sample.abs() > least_torque
+  })
 }
 
 // Whether the part has this share of the input's torque, one way or the other.

@@ -1,0 +1,57 @@
+// Picks one solution to show, where the equations allow many. It works in floats, so nothing exact
+// may depend on it.
+import ./linear { Term, Unknown, Values, unknown_count }
+
+type Vector = [F64; unknown_count]
+
+// Of the solutions in which `whole` is 1, the one with the least sum of squares. It's the
+// projection of that unknown's axis onto the solutions. There has to be such a solution.
+pub fn smallest(basis: [Values], whole: Unknown) -> Vector {
+  var projection = [0.0; unknown_count]
+  for axis in perpendicular(basis) { add(edit projection, axis, axis[whole] / dot(axis, axis)) }
+
+  var scaled = [0.0; unknown_count]
+  add(edit scaled, projection, 1.0 / projection[whole])
+  scaled
+}
+
+// Gram and Schmidt's method, for a basis whose vectors are at right angles.
+fn perpendicular(basis: [Values]) -> List<Vector> {
+  var axes = List<Vector>()
+  for solution in basis {
+    var next = [0.0; unknown_count]
+    for at, value in solution { next[at] = F64(value) }
+    for axis in axes {
+      overlap = dot(next, axis) / dot(axis, axis)
+      add(edit next, axis, -overlap)
+    }
+
+    if dot(next, next) > 0.0 { axes.push(next) }
+  }
+
+  axes
+}
+
+fn add(edit sum: Vector, vector: Vector, factor: F64) {
+  for at, value in vector { sum[at] += factor * value }
+}
+
+fn dot(a: Vector, b: Vector) -> F64 {
+  var sum = 0.0
+  for at, value in a { sum += value * b[at] }
+
+  sum
+}
+
+test "a whole is spread over the unknowns that add up to it, and no others" {
+  basis = linear.solve([
+    [
+      Term { factor: -1, unknown: 0 },
+      Term { factor: 1, unknown: 1 },
+      Term { factor: 2, unknown: 2 },
+    ],
+    [Term { factor: 1, unknown: 3 }, Term { factor: 1, unknown: 4 }],
+  ])
+  expect smallest(basis, 0)[..5].map(it => it.to_fixed(6))
+    == ["1.000000", "0.200000", "0.400000", "0.000000", "0.000000"]
+}
