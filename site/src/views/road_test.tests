@@ -118,3 +118,15 @@ test "the warning stays while suspects fit only some slips, and goes if wear or 
   tab = drive(marks)
   expect not suspects(tab).is_empty() and tab.count(css(".alert")) == warnings
 }
+
+test "the warning doesn't rule out a worn part along with a failed one" {
+  // The page's own rules put the slip in reverse down to wear, and the one in first to the roller.
+  tab = drive(["3rd works", "Manual 1st works", "Reverse slips"])
+  expect tab.has_text(css(".suspects li", showing: "Direct clutch"), "Worn, not failed")
+  tab.click("1st slips")
+  expect suspects(tab).has("Low roller")
+  expect tab.texts(css(".alert")) == [
+    "No one part, and no two complete failures, would explain all of this. Check the marks. "
+      + "Then look for wear along with a second fault, and at the valve body, solenoids and seals.",
+  ]
+}
