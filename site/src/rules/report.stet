@@ -29,7 +29,7 @@ pub fn of(unit: Transmission) -> Report {
     }
   }
 
-  // It says that no one part, and no two, would explain the road test exactly when that's so.
+  // It says that no one part, and no two failures, would explain it all exactly when that's so.
   claim result.is_unexplained == nothing_fits(unit)
 
   (suspects, cleared) = (diagnosis.suspects(unit), alibis(unit))

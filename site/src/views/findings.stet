@@ -22,7 +22,8 @@ pub view Findings() {
     </p>
   } else if @found.is_unexplained {
     <p class="alert warning">
-      "No one part, and no two, would explain all of this. Check the marks, and then the valve body, solenoids and seals."
+      "No one part, and no two complete failures, would explain all of this. Check the marks. "
+      "Then look for wear along with a second fault, and at the valve body, solenoids and seals."
     </p>
   }
   <Advice/>
