@@ -100,3 +100,6 @@ pub fn shortened(name: Str, width: Int) -> Text {
 expect two_lines("Low-reverse brake", 12) == ["Low-reverse", "brake"]
 expect two_lines("2-4 band", 12) == ["2-4 band"]
 expect two_lines("Intermediate overrun roller clutch", 12) == ["Intermediate", "overrun rol…"]
+expect two_lines("Муфта свободного хода", 12) == ["Муфта", "свободного …"]
+expect shortened("Überholkupplung", 12) == "Überholkupp…"
+expect shortened("フォワードクラッチ", 12) == "フォワード…"
