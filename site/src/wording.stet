@@ -1,4 +1,5 @@
 // Puts the rules' answers into words.
+import unicode
 import ./rules/diagnosis { Suspect }
 import ./rules/fraction { Fraction }
 import ./rules/motion { Verdict }
@@ -83,23 +84,19 @@ pub fn two_lines(name: Str, width: Int) -> List<Text> {
   var lines = List<Text>()
   for word in name.words() {
     if edit lines.last() is some(line)
-        and (lines.size == 2 or line.char_count() + word.char_count() < width) {
+        and (lines.size == 2 or unicode.display_width("{line} {word}") <= width) {
       line.add(" {word}")
     } else {
       lines.push(word)
     }
   }
 
-  lines.map(line => shortened(line, width))
-}
-
-pub fn shortened(name: Str, width: Int) -> Text {
-  if name.char_count() <= width { name } else { "{name.first_bytes(width - 1)}…" }
+  lines.map(line => unicode.truncate(line, width))
 }
 
 expect two_lines("Low-reverse brake", 12) == ["Low-reverse", "brake"]
 expect two_lines("2-4 band", 12) == ["2-4 band"]
 expect two_lines("Intermediate overrun roller clutch", 12) == ["Intermediate", "overrun rol…"]
 expect two_lines("Муфта свободного хода", 12) == ["Муфта", "свободного …"]
-expect shortened("Überholkupplung", 12) == "Überholkupp…"
-expect shortened("フォワードクラッチ", 12) == "フォワード…"
+expect two_lines("Überholkupplung", 12) == ["Überholkupp…"]
+expect two_lines("フォワードクラッチ", 12) == ["フォワード…"]

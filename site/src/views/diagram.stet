@@ -1,10 +1,10 @@
+import unicode
 import ../bench
 import ../drawing/flow { Duty }
 import ../drawing/layout { Net, Wire }
 import ../drawing/paths { pitch }
 import ../simulation
 import ../sketch
-import ../wording
 import ./handles { Handle, RubberBand }
 import ./symbols { LinkSymbol, PointSymbol }
 
@@ -51,7 +51,7 @@ pub view Diagram() {
     }
     for gearset in bench.hardware.gearsets {
       x = @plan.placed.pins[:member(gearset.id, :sun)].cell.x * pitch
-      <text class="caption" x={x} y={@axis + 22}>{wording.shortened(gearset.name, 14)}</text>
+      <text class="caption" x={x} y={@axis + 22}>{unicode.truncate(gearset.name, 14)}</text>
     }
     if @pointer is some((x, y)) { <RubberBand placed={@plan.placed} x={x} y={y}/> }
   </svg>

@@ -1,4 +1,5 @@
 // The symbols that the diagram is made of.
+import unicode
 import ../bench
 import ../drawing/flow { Duty }
 import ../drawing/paths
@@ -62,7 +63,7 @@ pub view PointSymbol(point: Point, cell: Cell) {
       :member(id, member) => if bench.unit.gearset(id) is some(gearset) {
         <MemberShape gearset={gearset} member={member}/>
       }
-      :drum(_) => <Pill width={96} label={wording.shortened(bench.unit.point_name(point), 13)}/>
+      :drum(_) => <Pill width={96} label={unicode.truncate(bench.unit.point_name(point), 13)}/>
       else => <Pill width={62} label={bench.unit.point_name(point)}/>
     }
   </g>
