@@ -52,7 +52,10 @@ pub fn scrambled(seed: u64) -> Transmission {
 // losing a ratio. So its applied parts form loops, both on the power's path and off it.
 pub fn overapplied(seed: u64) -> Transmission {
   var unit = scrambled(seed)
-  for _ in 0..2 { unit = editing.changed(unit, :add_link(:clutch, :input, :member(0, :sun))) }
+  for _ in 0..2 {
+    unit = editing.changed(unit, :add_link(:clutch, :input, :member(0, :sun)))
+  }
+
   for at in 0..unit.gears.size {
     for link in unit.elements() {
       ticked = editing.changed(unit, :apply(unit.gears[at].id, link.id, true))
