@@ -1,19 +1,17 @@
 import json
 import test_tabs { BrowserTab, css, open_tab }
-import ./steps { ratios, simpson, start }
+import ./steps { job_names, open_job, ratios, saved, simpson, start, start_with, title, truck, van }
 
 with test_tabs
 
 const first_example = "GM 4-speed (4L60-E type)"
 
-fn title(tab: BrowserTab) -> Text { tab.texts(css(".job-menu")).join("") }
-
-fn saved(tab: BrowserTab) -> Jobs { json.decode<Jobs>(tab.stored(:local, "jobs") else "") }
-
-fn delete_open(tab: BrowserTab) {
+fn choose_delete(tab: BrowserTab) {
   tab.click(css(".job-menu"))
   tab.click("Delete this transmission")
 }
+
+fn delete_open(tab: BrowserTab) { choose_delete(tab) }
 
 test "a new transmission is kept beside the old one, and both outlast a reload" {
   tab = start(simpson)
@@ -140,4 +138,34 @@ test "changes that found the storage full are kept, and saved once there's room"
   tab.click("Reverse works")
   expect saved(tab).unit().gears.map(it => it.mark)
     == [:works, :slips, :untested, :untested, :works, :untested]
+}
+
+fn van_and_truck() -> BrowserTab {
+  start_with(json.encode(Jobs { units: [van, truck], open: 0 }))
+}
+
+test "a job is deleted only once he agrees, and Undo brings it back" {
+  tab = van_and_truck()
+  tab.click("2nd slips")
+  choose_delete(tab)
+  expect tab.has_text(css("dialog"), "Delete Van?") and tab.is_focused("Cancel")
+  expect tab.has_text(css("dialog"), "Undo can't bring it back after a reload.")
+  tab.press("escape")
+  tab.reload()
+  expect job_names(tab) == ["Van", "Truck"] and title(tab) == "Van"
+
+  delete_open(tab)
+  expect job_names(tab) == ["Truck"]
+  tab.click("Undo")
+  expect job_names(tab) == ["Van", "Truck"] and title(tab) == "Van"
+  expect tab.attribute("2nd slips", "aria-pressed") == "true"
+}
+
+test "agreeing to delete Van doesn't delete the Truck that another tab has opened" {
+  tab = van_and_truck()
+  choose_delete(tab)
+  open_job(open_tab("/"), "Truck")
+  tab.click(each("Delete", "Cancel"))
+  tab.reload()
+  expect job_names(tab) == ["Van", "Truck"]
 }

@@ -1,5 +1,9 @@
 // Steps that the page's tests share.
-import test_tabs { BrowserTab, css, open_tab }
+import json
+import test_tabs { BrowserTab, css, open_blank_tab, open_tab }
+import ./rules/examples
+import ./rules/jobs { Jobs }
+import ./rules/transmission { Transmission }
 
 pub const simpson = "Simpson 3-speed (727 type)"
 
@@ -8,6 +12,33 @@ pub fn start(name: Str) -> BrowserTab {
   tab.click("New")
   tab.click(css("[role=menuitem]", text: name))
   tab
+}
+
+pub const van = Transmission { ..examples.simpson(), name: "Van" }
+pub const truck = Transmission { ..examples.four_speed(), name: "Truck" }
+
+// Opens the page in a browser that has this text saved as its jobs.
+pub fn start_with(saved: Str) -> BrowserTab {
+  tab = open_blank_tab()
+  tab.store(:local, "jobs", saved)
+  tab.visit("/")
+  tab
+}
+
+pub fn saved(tab: BrowserTab) -> Jobs { json.decode<Jobs>(tab.stored(:local, "jobs") else "") }
+
+pub fn title(tab: BrowserTab) -> Text { tab.texts(css(".job-menu")).join("") }
+
+pub fn job_names(tab: BrowserTab) -> List<Text> {
+  tab.click(css(".job-menu"))
+  names = tab.texts(css("[role=menuitemradio]"))
+  tab.press("escape")
+  names
+}
+
+pub fn open_job(tab: BrowserTab, name: Str) {
+  tab.click(css(".job-menu"))
+  tab.click(css("[role=menuitemradio]", text: name))
 }
 
 pub fn shift(tab: BrowserTab, gear: Str) { tab.click(css(".shifter strong", text: gear)) }
