@@ -1,9 +1,11 @@
 import extra/zoomable { Zoomable }
+import widgets/dialog
 import widgets/shortcuts { Command }
 import widgets/tabs
 import widgets/toasts
 import widgets/tooltips
 import ./bench
+import ./rules/jobs { Jobs }
 import ./simulation
 import ./sketch { Mode }
 import ./views/chart { Chart }
@@ -17,9 +19,13 @@ import ./views/toolbox { Toolbox }
 import ./views/top_bar { TopBar }
 import ./views/what_if { WhatIf }
 
+// No control, including one that's added later, deletes a job unless he has just agreed to it.
+claim before Jobs.without_open(_) { dialog.confirm returned true }
+
 type Shortcut = undo | redo | cancel
 
-const commands = [
+// It isn't a const, since the proof of that claim gets stuck on a constant's `keys`.
+live commands = [
   Command { id: Shortcut.undo, label: "Undo", keys: "mod+z" },
   Command { id: Shortcut.redo, label: "Redo", keys: "mod+shift+z" },
   Command { id: Shortcut.cancel, label: "Cancel", keys: "escape" },
@@ -38,7 +44,7 @@ view Page() {
 
   <div
     class="app"
-    on.keydown={if @listener.press(event, commands) is some(shortcut) { run(shortcut) }}
+    on.keydown={if @listener.press(event, @commands) is some(shortcut) { run(shortcut) }}
   >
     <TopBar/>
     if bench.is_unreadable {

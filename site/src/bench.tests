@@ -169,3 +169,19 @@ test "agreeing to delete Van doesn't delete the Truck that another tab has opene
   tab.reload()
   expect job_names(tab) == ["Van", "Truck"]
 }
+
+test "whatever is saved while the question shows, no job goes but the one that it named" {
+  tab = van_and_truck()
+  choose_delete(tab)
+  namesake = Transmission { ..truck, name: "Van" }
+  units: List<Transmission> = each([van, truck], [truck, van], [truck], [namesake, van, truck])
+  newer = Jobs { units, open: each(0..units.size) }
+  tab.store(:local, "jobs", json.encode(newer), is_heard: each(true, false))
+  answer = each("Delete", "Cancel")
+  tab.click(answer)
+
+  is_as_asked = newer == Jobs { units: [van, truck], open: 0 }
+  expect saved(tab)
+    == if is_as_asked and answer == "Delete" { Jobs { units: [truck], open: 0 } } else { newer }
+  expect tab.has_text(css("body"), "that wasn't done") == (answer == "Delete" and not is_as_asked)
+}
