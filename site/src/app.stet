@@ -67,6 +67,7 @@ view Page() {
       <Chart/>
       <Speeds/>
     </main>
+    <dialog.ConfirmDialog/>
     <toasts.ToastList/>
     <tooltips.Tooltips/>
   </div>

@@ -2,6 +2,7 @@
 // change is saved at once, and can be undone.
 import storage
 import extra/undo
+import widgets/dialog
 import widgets/toasts
 import ./rules/editing { Change }
 import ./rules/examples
@@ -50,9 +51,22 @@ pub fn add(new_unit: Transmission) { save(@store.value.adding(new_unit)) }
 
 pub fn open(at: Size) { save(Jobs { ..@store.value, open: at }) }
 
-pub fn delete() {
+pub action delete() {
+  skip if running
+
+  asked_about = copy @store.value
   name = copy @unit.name
-  if save(@store.value.without_open()) { toasts.show("Deleted {name}. Undo brings it back.") }
+  is_agreed = await dialog.confirm(
+    "Delete {name}?",
+    detail: "Undo can't bring it back after a reload.",
+    accept: "Delete",
+    is_destructive: true,
+  )
+  if not is_agreed { return }
+
+  // A job has no id, so after any other save there's no telling which one he meant.
+  if @store.value != asked_about { return say_too_late() }
+  if save(asked_about.without_open()) { toasts.show("Deleted {name}. Undo brings it back.") }
 }
 
 pub fn step_back() {
@@ -85,11 +99,15 @@ fn write(next: Jobs) -> ignorable Bool {
 
   if not is_written {
     @history.clear()
-    toasts.show(
-      "Another tab has changed your work, so that wasn't done. This is the latest.",
-      kind: :warning,
-    )
+    say_too_late()
   }
 
   is_written
+}
+
+fn say_too_late() {
+  toasts.show(
+    "Another tab has changed your work, so that wasn't done. This is the latest.",
+    kind: :warning,
+  )
 }

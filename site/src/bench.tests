@@ -11,7 +11,10 @@ fn choose_delete(tab: BrowserTab) {
   tab.click("Delete this transmission")
 }
 
-fn delete_open(tab: BrowserTab) { choose_delete(tab) }
+fn delete_open(tab: BrowserTab) {
+  choose_delete(tab)
+  tab.click("Delete")
+}
 
 test "a new transmission is kept beside the old one, and both outlast a reload" {
   tab = start(simpson)
@@ -184,4 +187,14 @@ test "whatever is saved while the question shows, no job goes but the one that i
   expect saved(tab)
     == if is_as_asked and answer == "Delete" { Jobs { units: [truck], open: 0 } } else { newer }
   expect tab.has_text(css("body"), "that wasn't done") == (answer == "Delete" and not is_as_asked)
+}
+
+test "Cancel and Escape change nothing, and nor does Undo's key behind the question" {
+  tab = van_and_truck()
+  tab.click("2nd slips")
+  before = saved(tab)
+  choose_delete(tab)
+  tab.press("ctrl+z")
+  tab.press(each("enter", "escape"))
+  expect tab.count(css("dialog")) == 0 and saved(tab) == before and tab.is_enabled("Undo")
 }
