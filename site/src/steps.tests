@@ -41,6 +41,11 @@ pub fn open_job(tab: BrowserTab, name: Str) {
   tab.click(css("[role=menuitemradio]", text: name))
 }
 
+// The toasts that are showing.
+pub fn messages(tab: BrowserTab) -> List<Text> {
+  tab.texts(css("[data-kind]")).map(it => it.trim_suffix(" ×"))
+}
+
 pub fn shift(tab: BrowserTab, gear: Str) { tab.click(css(".shifter strong", text: gear)) }
 
 pub fn ratios(tab: BrowserTab) -> List<Text> { tab.texts(css(".shifter small")) }
