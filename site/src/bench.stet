@@ -7,9 +7,16 @@ import widgets/toasts
 import ./rules/editing { Change }
 import ./rules/examples
 import ./rules/jobs { Jobs }
+import ./rules/losses
 import ./rules/transmission { Transmission }
+import ./wording
 
-var history = undo.History<Jobs>.new(max_steps: 200)
+// A version of the jobs, and what else was removed by the change that made it, for Redo to repeat.
+data Version { jobs: Jobs, warning: Text? }
+
+var history = undo.History<Version>.new(max_steps: 200)
+var warning: Text? = none
+live version = Version { jobs: @store.value, warning: @warning }
 
 // An Undo after another tab's change would erase that tab's work.
 live store =
@@ -44,7 +51,7 @@ pub fn make(change: Change) -> ignorable Bool {
     return false
   }
 
-  save(next)
+  save(next, warning: wording.also_lost(losses.of(@unit, change, next.unit())))
 }
 
 pub fn add(new_unit: Transmission) { save(@store.value.adding(new_unit)) }
@@ -70,34 +77,42 @@ pub action delete() {
 }
 
 pub fn step_back() {
-  var earlier = copy @store.value
+  var earlier = copy @version
   if @history.undo(edit earlier) { write(earlier) }
 }
 
 pub fn step_forward() {
-  var later = copy @store.value
-  if @history.redo(edit later) { write(later) }
+  var later = copy @version
+  if @history.redo(edit later) { advance_to(later) }
 }
 
-fn save(next: Jobs) -> ignorable Bool {
+fn save(next: Jobs, warning: Text? = none) -> ignorable Bool {
   // It's better to lose one change now than every job at the next visit.
   require next.is_readable()
 
   if next == @store.value { return true }
-  @history.record(@store.value)
-  write(next)
+  @history.record(@version)
+  advance_to(Version { jobs: next, warning })
+}
+
+fn advance_to(next: Version) -> ignorable Bool {
+  if not write(next) { return false }
+  if next.warning is some(text) { toasts.show(text, kind: :warning, duration: 20s) }
+  true
 }
 
 // `next` was made from what this tab shows, so it mustn't replace a save that the tab has missed.
-fn write(next: Jobs) -> ignorable Bool {
+fn write(next: Version) -> ignorable Bool {
   shown = copy @store.value
   is_written = @store.change(newest => {
     if newest != shown { return false }
-    newest = copy next
+    newest = copy next.jobs
     true
   })
 
-  if not is_written {
+  if is_written {
+    @warning = copy next.warning
+  } else {
     @history.clear()
     say_too_late()
   }

@@ -2,6 +2,7 @@
 import unicode
 import ./rules/diagnosis { Suspect }
 import ./rules/fraction { Fraction }
+import ./rules/losses { Losses }
 import ./rules/motion { Verdict }
 import ./rules/torque
 import ./rules/transmission { Gear, Part, Transmission }
@@ -66,6 +67,22 @@ pub fn alternatives(unit: Transmission, suspects: [Suspect]) -> Text {
   var names = suspects.map(it => it.parts.map(part => unit.part_name(part)).join(" with "))
   if names.size > 3 { names = names[..2] + ["{names.size - 2} others"] }
   names.join(" or ")
+}
+
+// What else a change removed, if anything.
+pub fn also_lost(lost: Losses) -> Text? {
+  gears = gear_names(lost.gears)
+  is_one = lost.removed.size + lost.gears.size == 1
+  remedy = "Undo brings {if is_one { "it" } else { "them" }} back."
+  if not lost.removed.is_empty() {
+    parts = listed(lost.removed.map(link => link.name))
+    ticks = if lost.gears.is_empty() { "" } else { ", and so cleared ticks in {gears}" }
+    return "That also removed {parts}{ticks}. {remedy}"
+  }
+
+  shaft = try lost.unticked.first()
+  ticks = if is_one { "tick" } else { "ticks" }
+  "{shaft.name} is now a shaft, so it lost its {ticks} in {gears}. {remedy}"
 }
 
 pub fn part_names(unit: Transmission, parts: [Part]) -> Text {

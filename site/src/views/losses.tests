@@ -43,9 +43,10 @@ fn names_said(tab: BrowserTab, unit: Transmission) -> List<Text> {
   names_in(unit).filter(name => messages(tab).any(it => it.contains(name)))
 }
 
-test "an edit, or its Redo, names just what else it removed" (seed: u8, pick: u8) {
+test "an edit, or its Redo, names just what else it removed" {
   set_time_limit(3m)
-  before = labeled(scrambled(seed))
+  seed = each(0..6)
+  before = labeled(scrambled(u64(seed)))
   tab = start_with(json.encode(Jobs { units: [before], open: 0 }))
   tab.click("Draw")
   kind = Edit.all[each(0..Edit.all.size)]
@@ -56,7 +57,7 @@ test "an edit, or its Redo, names just what else it removed" (seed: u8, pick: u8
   }
 
   if names.is_empty() { return }
-  name = names[pick % names.size]
+  name = names[seed % names.size]
   tab.click("Edit {name}")
   match kind {
     :make_shaft => tab.type("Kind", "Shaft")

@@ -87,3 +87,10 @@ test "removing a gearset names the parts that went with it, and a bare drum says
   tab.click("Remove")
   expect not tab.is_visible("Edit Drum 1") and messages(tab) == said
 }
+
+test "a band that's made a shaft loses its one tick, and says so" {
+  tab = open_part("Kickdown band")
+  tab.type("Kind", "Shaft")
+  expect messages(tab)
+    == ["Kickdown band is now a shaft, so it lost its tick in 2nd. Undo brings it back."]
+}
