@@ -1,10 +1,8 @@
 import json
 import test_tabs { BrowserTab, css, open_tab }
-import ./steps { job_names, open_job, ratios, saved, simpson, start, start_with, title, truck, van }
+import ./steps { first_example, job_names, open_job, ratios, saved, simpson, start, start_with, title, truck, van }
 
 with test_tabs
-
-const first_example = "GM 4-speed (4L60-E type)"
 
 fn choose_delete(tab: BrowserTab) {
   tab.click(css(".job-menu"))

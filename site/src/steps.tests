@@ -6,6 +6,7 @@ import ./rules/jobs { Jobs }
 import ./rules/transmission { Transmission }
 
 pub const simpson = "Simpson 3-speed (727 type)"
+pub const first_example = "GM 4-speed (4L60-E type)"
 
 pub fn start(name: Str) -> BrowserTab {
   tab = open_tab("/")
@@ -16,6 +17,15 @@ pub fn start(name: Str) -> BrowserTab {
 
 pub const van = Transmission { ..examples.simpson(), name: "Van" }
 pub const truck = Transmission { ..examples.four_speed(), name: "Truck" }
+
+// Its Front ring has 5 teeth.
+pub const damaged_taxi =
+  json.encode(Transmission { ..van, name: "Taxi" }).replace_first(`"ring":62`, `"ring":5`)
+
+// What the page saves for jobs that have these texts.
+pub fn jobs_text(jobs: [Text], open: Int) -> Text {
+  "\{\"units\":[{jobs.join(",")}],\"open\":{open}}"
+}
 
 // Opens the page in a browser that has this text saved as its jobs.
 pub fn start_with(saved: Str) -> BrowserTab {
