@@ -1,5 +1,7 @@
 import json
 import test_tabs { BrowserTab, css }
+import ./rules/jobs
+import ./rules/transmission { Transmission }
 import ./steps { damaged_taxi, first_example, job_names, jobs_text, start_with, title, truck, van }
 
 with test_tabs
@@ -43,4 +45,44 @@ test "text that's cut off in its first job is kept exactly, and the example show
   tab.click("Manual 1st works")
   tab.reload()
   expect notice(tab) == no_job and file_text(tab) == cut_off
+}
+
+type Harm = no_harm | too_few_teeth | loose_tick | not_json
+
+fn harmed(unit: Transmission, harm: Harm) -> Text {
+  text = json.encode(unit)
+  match harm {
+    :no_harm => text
+    :too_few_teeth => text.replace(`"ring":72`, `"ring":5`)
+    :loose_tick => text.replace(`"applied":[]`, `"applied":[3]`)
+    :not_json => text.replace(`"gears":[`, `"gears":["{`)
+  }
+}
+
+test "whichever jobs are harmed, the rest open, and no harmed text goes at later damage" {
+  set_time_limit(3m)
+  units = ["Van", "Taxi", "Truck"].map(name => Transmission { ..jobs.blank(), name })
+  harms = units.map(_ => Harm.all[each(0..Harm.all.size)])
+  texts = [0, 1, 2].map(at => harmed(units[at], harms[at]))
+  open = each(1, 2)
+  tab = start_with(jobs_text(texts, open))
+
+  sound = [0, 1, 2].filter(at => harms[at] == :no_harm).map(at => units[at].name)
+  names = if sound.is_empty() { [first_example] } else { sound }
+  expect job_names(tab) == names
+  expect title(tab) == if harms[open] == :no_harm { units[open].name } else { names[0] }
+  if sound.size == 3 {
+    expect notice(tab) == ""
+  } else if sound.is_empty() and harms.has(:not_json) {
+    expect notice(tab).starts_with(no_job)
+  } else {
+    expect notice(tab).starts_with("{(3 - sound.size).with_noun("job", "jobs")} couldn't be read.")
+  }
+
+  // Nothing has been clicked, and now all that's saved is replaced.
+  tab.store(:local, "jobs", "gibberish", is_heard: false)
+  tab.reload()
+  kept = file_text(tab)
+  expect kept.ends_with("gibberish")
+  for at, text in texts { expect harms[at] == :no_harm or kept.count(text) == 1 }
 }
