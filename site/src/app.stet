@@ -9,6 +9,7 @@ import ./rules/jobs { Jobs }
 import ./simulation
 import ./sketch { Mode }
 import ./views/chart { Chart }
+import ./views/damage_notice { DamageNotice }
 import ./views/diagram { Diagram, Legend }
 import ./views/gearsets { Gearsets }
 import ./views/parts { Parts }
@@ -47,11 +48,7 @@ view Page() {
     on.keydown={if @listener.press(event, @commands) is some(shortcut) { run(shortcut) }}
   >
     <TopBar/>
-    if bench.is_unreadable {
-      <p class="alert warning" role="alert">
-        "What was saved in this browser couldn't be read, so this is an example."
-      </p>
-    }
+    <DamageNotice/>
     <main class.paused={simulation.is_paused}>
       <section id="stage" class="stage dark" aria-label="Power flow">
         <Shifter>

@@ -6,8 +6,9 @@ import widgets/dialog
 import widgets/toasts
 import ./rules/editing { Change }
 import ./rules/examples
-import ./rules/jobs { Jobs }
+import ./rules/jobs { Damage, Jobs }
 import ./rules/losses
+import ./rules/salvage
 import ./rules/transmission { Transmission }
 import ./wording
 
@@ -19,8 +20,12 @@ var warning: Text? = none
 live version = Version { jobs: @store.value, warning: @warning }
 
 // An Undo after another tab's change would erase that tab's work.
-live store =
-  storage.slot("jobs", first_visit(), from_text: Jobs.read, on.outside_change: @history.clear())
+live store = storage.slot(
+  "jobs",
+  Jobs { units: [opening_example()], open: 0 },
+  from_text: read_jobs,
+  on.outside_change: @history.clear(),
+)
 
 pub live unit = @store.value.unit()
 
@@ -29,20 +34,23 @@ pub live hardware = Transmission { ..@unit, gears: [] }
 
 pub live names = @store.value.units.map(it => it.name)
 pub live position = @store.value.open
-pub live is_unreadable = @store.is_unreadable
+pub live unread = @store.value.unread
+pub live is_example = @store.value.units == [opening_example()]
 pub live can_undo = @history.can_undo()
 pub live can_redo = @history.can_redo()
 
 // The page opens on a well-known complaint, to show what it's for.
-fn first_visit() -> Jobs {
+fn opening_example() -> Transmission {
   var example = examples.four_speed()
   for edit gear in example.gears {
     if gear.name is "1st" | "3rd" { gear.mark = :works }
     if gear.name is "2nd" | "4th" | "Reverse" { gear.mark = :slips }
   }
 
-  Jobs { units: [example], open: 0 }
+  example
 }
+
+fn read_jobs(text: Str) -> Jobs? { salvage.of(text).jobs(opening_example()) }
 
 // Returns false, and tells the person why, if the change is refused.
 pub fn make(change: Change) -> ignorable Bool {
@@ -76,6 +84,11 @@ pub action delete() {
   if save(asked_about.without_open()) { toasts.show("Deleted {name}. Undo brings it back.") }
 }
 
+// This isn't a step that can be undone.
+pub fn drop_unread(dropped: [Damage]) {
+  @store.change(newest => newest.unread.retain(damage => not dropped.has(damage)))
+}
+
 pub fn step_back() {
   var earlier = copy @version
   if @history.undo(edit earlier) { write(earlier) }
@@ -87,7 +100,7 @@ pub fn step_forward() {
 }
 
 fn save(next: Jobs, warning: Text? = none) -> ignorable Bool {
-  // It's better to lose one change now than every job at the next visit.
+  // It's better to lose one change now than the whole job at the next visit.
   require next.is_readable()
 
   if next == @store.value { return true }
@@ -106,7 +119,7 @@ fn write(next: Version) -> ignorable Bool {
   shown = copy @store.value
   is_written = @store.change(newest => {
     if newest != shown { return false }
-    newest = copy next.jobs
+    newest = Jobs { ..next.jobs, unread: newest.unread }
     true
   })
 

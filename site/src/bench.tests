@@ -1,6 +1,8 @@
 import json
 import test_tabs { BrowserTab, css, open_tab }
-import ./steps { first_example, job_names, open_job, ratios, saved, simpson, start, start_with, title, truck, van }
+import ./steps {
+  first_example, job_names, open_job, ratios, saved, simpson, start, start_with, title, truck, van,
+}
 
 with test_tabs
 
@@ -55,7 +57,8 @@ test "saved text that can't be read is reported" {
   // Work can go on, and the old text is set aside.
   tab.click("Manual 1st works")
   expect saved(tab).unit().gears[4].mark == :works
-  expect tab.stored(:local, "jobs.unread") == `{"units":[],"open":0}`
+  tab.click("Save the unreadable text")
+  expect tab.downloads()[0].text() == `{"units":[],"open":0}`
 }
 
 test "the page goes on working when the browser's storage is full" {

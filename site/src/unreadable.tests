@@ -1,5 +1,5 @@
 import json
-import test_tabs { BrowserTab, css }
+import test_tabs { BrowserTab, css, open_blank_tab, open_tab }
 import ./rules/jobs
 import ./rules/transmission { Transmission }
 import ./steps { damaged_taxi, first_example, job_names, jobs_text, start_with, title, truck, van }
@@ -85,4 +85,82 @@ test "whichever jobs are harmed, the rest open, and no harmed text goes at later
   kept = file_text(tab)
   expect kept.ends_with("gibberish")
   for at, text in texts { expect harms[at] == :no_harm or kept.count(text) == 1 }
+}
+
+test "later damage adds to the count and the text, once, however many tabs find it" {
+  tab = start_with(three_jobs(0))
+  other = open_tab("/")
+  bus = damaged_taxi.replace("Taxi", "Bus")
+  tab.store(:local, "jobs", jobs_text([bus, json.encode(truck)], 0))
+  other.reload()
+  for each_tab in [tab, other] {
+    expect notice(each_tab) == "2 jobs couldn't be read." and title(each_tab) == "Truck"
+    expect file_text(each_tab) == "{damaged_taxi}\n{bus}"
+  }
+
+  other.click("Discard it")
+  expect notice(tab) == ""
+}
+
+test "a tab that hasn't heard of the damage doesn't save over it" {
+  tab = start_with(jobs_text([json.encode(van), json.encode(truck)], 1))
+  tab.store(:local, "jobs", three_jobs(each(0, 2)), is_heard: false)
+  tab.click("1st works")
+  tab.reload()
+  expect job_names(tab) == ["Van", "Truck"] and file_text(tab) == damaged_taxi
+}
+
+test "Discard leaves the text that this tab hasn't shown" {
+  tab = start_with(three_jobs(0))
+  newer = [damaged_taxi, "newer"].map(text => Damage { text, extent: :one_job })
+  tab.store(:local, "damaged", json.encode(newer), is_heard: false)
+  tab.click("Discard it")
+  expect file_text(tab) == "newer"
+}
+
+test "Undo and Redo neither take the notice away nor bring it back" {
+  tab = start_with(three_jobs(0))
+  expect tab.is_disabled("Undo")
+  for name in ["1st works", "Undo"] { tab.click(name) }
+  expect notice(tab) == one_job
+  for name in ["Discard it", "Redo", "Undo"] { tab.click(name) }
+  tab.reload()
+  expect notice(tab) == ""
+}
+
+test "work goes on in a full storage, and the text is kept once there's room" {
+  tab = open_blank_tab()
+  tab.store(:local, "jobs", three_jobs(0))
+  tab.set_storage_full(true)
+  tab.visit("/")
+  tab.click("1st works")
+  expect notice(tab) == one_job and tab.stored(:local, "jobs") == three_jobs(0)
+  tab.set_storage_full(false)
+  tab.click("2nd works")
+  expect tab.stored(:local, "damaged") is not none
+  tab.reload()
+  expect notice(tab) == one_job and file_text(tab) == damaged_taxi
+  expect tab.attribute("1st works", "aria-pressed") == "true"
+
+  tab.click("Discard it")
+  expect tab.stored_keys(:local).all(key => tab.stored(:local, key)?.contains("Taxi") == false)
+}
+
+test "the kept text is still offered if it's damaged in its turn" {
+  tab = start_with(three_jobs(0))
+  broken = (tab.stored(:local, "damaged") else "").first_bytes(200)
+  tab.store(:local, "damaged", broken)
+  tab.reload()
+  expect broken.contains("Taxi") and file_text(tab) == broken
+}
+
+test "Undo can't erase a save that this tab caught up with by discarding" {
+  tab = start_with(three_jobs(0))
+  tab.click("1st works")
+  newer = jobs_text([van, truck, jobs.blank()].map(unit => json.encode(unit)), 0)
+  tab.store(:local, "jobs", newer, is_heard: false)
+  tab.click("Discard it")
+  tab.press("ctrl+z")
+  tab.reload()
+  expect job_names(tab) == ["Van", "Truck", "My transmission"]
 }

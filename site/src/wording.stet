@@ -2,6 +2,7 @@
 import unicode
 import ./rules/diagnosis { Suspect }
 import ./rules/fraction { Fraction }
+import ./rules/jobs { Damage }
 import ./rules/losses { Losses }
 import ./rules/motion { Verdict }
 import ./rules/torque
@@ -83,6 +84,26 @@ pub fn also_lost(lost: Losses) -> Text? {
   shaft = try lost.unticked.first()
   ticks = if is_one { "tick" } else { "ticks" }
   "{shaft.name} is now a shaft, so it lost its {ticks} in {gears}. {remedy}"
+}
+
+pub fn damage(unread: [Damage]) -> Text {
+  count = unread.sum(it => match it.extent {
+    :one_job => 1
+    :at_least(jobs) => Int(jobs)
+    :all => 0
+  })
+
+  var sentences = List<Text>()
+  if count > 0 { sentences.push("{count.with_noun("job", "jobs")} couldn't be read.") }
+  if unread.any(it => it.extent is :at_least(_)) {
+    sentences.push("The saved text was broken, so other jobs may be missing.")
+  }
+
+  if unread.any(it => it.extent == :all) {
+    sentences.push("What was saved couldn't be read, so none of its jobs could be opened.")
+  }
+
+  sentences.join(" ")
 }
 
 pub fn part_names(unit: Transmission, parts: [Part]) -> Text {

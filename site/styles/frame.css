@@ -89,6 +89,9 @@ aside [role=tabpanel] {
   .top-bar .row { order: -1; }
 }
 
+.unreadable { display: flex; flex-wrap: wrap; align-items: center; gap: 8px; margin-block: 0 12px; }
+.unreadable p { flex: 1 1 18rem; }
+
 .stage {
   overflow: hidden;
   border-radius: 14px;

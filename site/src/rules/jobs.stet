@@ -4,10 +4,20 @@ import ./editing { Change, Refusal }
 import ./transmission { LinkId, Transmission }
 import ./well_formed { is_name, is_well_formed }
 
-pub data Jobs { units: List<Transmission>, open: Size } where open < units.size
+// How many jobs were in some text. That can't be known for sure if the text isn't JSON, and `all`
+// means that no job in it could be read.
+pub type Extent = one_job | at_least(Size) | all
+
+// Saved text that couldn't be read, just as it was found.
+pub data Damage { text: Text, extent: Extent }
+pub Damage is Json
+
+// `unread` is what was found among the jobs, and hasn't yet been saved anywhere else.
+pub data Jobs { units: List<Transmission>, open: Size, unread: List<Damage> = [] }
+  where open < units.size
 pub Jobs is Json
 
-// One drawing that isn't well formed would hide them all, so whatever makes a Jobs has to keep
+// One drawing that isn't well formed would be set aside, so whatever makes a Jobs has to keep
 // this. It isn't a claim on the type, since `stet accept` won't let a saved type be narrowed.
 pub fn Jobs.is_readable(self) -> Bool { @units.all(unit => is_well_formed(unit)) }
 
@@ -15,6 +25,12 @@ pub fn Jobs.read(text: Str) -> Jobs? {
   claim if result is some(jobs) { jobs.is_readable() }
 
   checked(try json.try_decode<Jobs>(text))
+}
+
+pub fn read_job(text: Str) -> Transmission? {
+  claim if result is some(unit) { is_well_formed(unit) }
+
+  checked(Jobs { units: [try json.try_decode<Transmission>(text)], open: 0 })?.unit()
 }
 
 fn checked(take found: Jobs) -> Jobs? {
@@ -27,7 +43,7 @@ fn checked(take found: Jobs) -> Jobs? {
 }
 
 // The page used to open files with blank or padded names and repeated ticks, and then save them.
-// Refusing one of those now would hide every other job too.
+// Refusing one of those now would hide a job that used to open.
 fn tidy(edit unit: Transmission) {
   unit.name = tidy_name(unit.name)
   for edit gearset in unit.gearsets { gearset.name = tidy_name(gearset.name) }
@@ -64,7 +80,7 @@ pub fn Jobs.changed(self, change: Change) -> Jobs fails Refusal {
 
   var units = copy @units
   units[@open] = editing.changed(@unit(), change)
-  Jobs { units, open: @open }
+  Jobs { ..self, units }
 }
 
 // Opens the new one, under a name that no other has.
@@ -73,7 +89,7 @@ pub fn Jobs.adding(self, take unit: Transmission) -> Jobs {
   claim result.units[..result.open] == @units
 
   unit.name = @free_title(unit.name)
-  Jobs { units: @units + [unit], open: @units.size }
+  Jobs { ..self, units: @units + [unit], open: @units.size }
 }
 
 fn Jobs.free_title(self, stem: Str) -> Text {
@@ -95,8 +111,8 @@ pub fn Jobs.without_open(self) -> Jobs {
   claim if @units.size > 1 { result.units == @units.without(@open) }
 
   units = @units[..@open] + @units[@open + 1..]
-  if units.is_empty() { return Jobs { units: [blank()], open: 0 } }
-  Jobs { units, open: min(@open, units.size - 1) }
+  if units.is_empty() { return Jobs { ..self, units: [blank()], open: 0 } }
+  Jobs { ..self, units, open: min(@open, units.size - 1) }
 }
 
 pub fn blank() -> Transmission {

@@ -1,0 +1,17 @@
+// Says what couldn't be read, for as long as its text is kept.
+import ../bench
+import ../unreadable
+import ../wording
+
+pub view DamageNotice() {
+  if unreadable.all.is_empty() { return }
+
+  <div class="alert warning unreadable" role="alert">
+    <p>
+      {wording.damage(unreadable.all)}
+      if bench.is_example { " This is an example." }
+    </p>
+    <button class="small" on.click={unreadable.download()}>"Save the unreadable text"</button>
+    <button class="small ghost danger" on.click={unreadable.discard()}>"Discard it"</button>
+  </div>
+}
