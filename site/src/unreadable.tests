@@ -2,7 +2,9 @@ import json
 import test_tabs { BrowserTab, css, open_blank_tab, open_tab }
 import ./rules/jobs
 import ./rules/transmission { Transmission }
-import ./steps { damaged_taxi, first_example, job_names, jobs_text, start_with, title, truck, van }
+import ./steps {
+  damaged_taxi, first_example, job_names, jobs_text, messages, start_with, title, truck, van,
+}
 
 with test_tabs
 
@@ -163,4 +165,29 @@ test "Undo can't erase a save that this tab caught up with by discarding" {
   tab.press("ctrl+z")
   tab.reload()
   expect job_names(tab) == ["Van", "Truck", "My transmission"]
+}
+
+test "the jobs that an earlier version hid with a damaged one come back, once" {
+  tab = open_blank_tab()
+  bus = Transmission { ..van, name: "Bus" }
+  tab.store(:local, "jobs", jobs_text([json.encode(truck), json.encode(bus)], 1))
+  tab.store(:local, "jobs.unread", three_jobs(0))
+  tab.visit("/")
+  expect messages(tab) == ["Brought back 1 job that earlier damage had hidden."]
+  expect job_names(tab) == ["Truck", "Bus", "Van"] and title(tab) == "Bus"
+  expect notice(tab) == one_job and file_text(tab) == damaged_taxi
+
+  tab.click("Discard it")
+  tab.reload()
+  expect job_names(tab) == ["Truck", "Bus", "Van"] and notice(tab) == "" and messages(tab) == []
+}
+
+test "a full storage doesn't cost the jobs that an earlier version hid" {
+  tab = open_blank_tab()
+  tab.store(:local, "jobs.unread", three_jobs(0))
+  tab.set_storage_full(true)
+  tab.visit("/")
+  tab.set_storage_full(false)
+  tab.reload()
+  expect job_names(tab) == [first_example, "Van", "Truck"] and file_text(tab) == damaged_taxi
 }
