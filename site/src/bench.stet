@@ -52,6 +52,22 @@ fn opening_example() -> Transmission {
 
 fn read_jobs(text: Str) -> Jobs? { salvage.of(text).jobs(opening_example()) }
 
+// An earlier version set all the jobs aside under this key if any one was damaged.
+task bring_back_hidden_jobs {
+  found = salvage.of(Storage.get(:local, "jobs.unread") else return)
+  count = @store.change(newest => {
+    hidden = found.units.filter(it => not newest.units.has(it))
+    newest.units += hidden
+    newest.unread += found.unread.filter(it => not newest.unread.has(it))
+    hidden.size
+  })
+
+  if not @store.has_failed { _ = Storage.set(:local, "jobs.unread", none) }
+  if count > 0 {
+    toasts.show("Brought back {count.with_noun("job", "jobs")} that earlier damage had hidden.")
+  }
+}
+
 // Returns false, and tells the person why, if the change is refused.
 pub fn make(change: Change) -> ignorable Bool {
   next = @store.value.changed(change) catch refusal {
