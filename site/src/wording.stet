@@ -94,7 +94,10 @@ pub fn damage(unread: [Damage]) -> Text {
   })
 
   var sentences = List<Text>()
-  if count > 0 { sentences.push("{count.with_noun("job", "jobs")} couldn't be read.") }
+  if count > 0 {
+    sentences.push("{count.with_noun("job", "jobs")} couldn't be read.")
+  }
+
   if unread.any(it => it.extent is :at_least(_)) {
     sentences.push("The saved text was broken, so other jobs may be missing.")
   }

@@ -15,6 +15,7 @@ pub Damage is Json
 // `unread` is what was found among the jobs, and hasn't yet been saved anywhere else.
 pub data Jobs { units: List<Transmission>, open: Size, unread: List<Damage> = [] }
   where open < units.size
+
 pub Jobs is Json
 
 // One drawing that isn't well formed would be set aside, so whatever makes a Jobs has to keep
@@ -29,6 +30,9 @@ pub fn Jobs.read(text: Str) -> Jobs? {
 
 pub fn read_job(text: Str) -> Transmission? {
   claim if result is some(unit) { is_well_formed(unit) }
+  claim if json.try_decode<Transmission>(text) is some(unit) and is_well_formed(unit) {
+    result == unit
+  }
 
   checked(Jobs { units: [try json.try_decode<Transmission>(text)], open: 0 })?.unit()
 }
