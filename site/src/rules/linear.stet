@@ -11,12 +11,17 @@ pub type Equation = List<Term>
 // A value for each unknown.
 pub type Values = [Int; unknown_count]
 
-pub spec fn total(terms: [Term], values: Values) -> Int {
+// Values with no limit on their size, so that any two can be added up.
+pub spec data Wide { values: [Int] } where values.size == unknown_count
+
+pub spec fn value(values: [Int], unknown: Unknown) -> Int { values.get(unknown) else 0 }
+
+pub spec fn total(terms: [Term], values: [Int]) -> Int {
   last = terms.last() else return 0
-  total(terms[..terms.size - 1], values) + last.factor * values[last.unknown]
+  total(terms[..terms.size - 1], values) + last.factor * value(values, last.unknown)
 }
 
-pub spec fn satisfies(values: Values, equations: [Equation]) -> Bool {
+pub spec fn satisfies(values: [Int], equations: [Equation]) -> Bool {
   every equation in equations { total(equation, values) == 0 }
 }
 
@@ -24,19 +29,19 @@ pub spec fn satisfies(values: Values, equations: [Equation]) -> Bool {
 // every solution.
 pub fn solve(equations: [Equation]) -> List<Values> {
   claim every solution in result { satisfies(solution, equations) }
-  claim every other: Values {
-    if satisfies(other, equations) { spans(result, other) }
+  claim every other: Wide {
+    if satisfies(other.values, equations) { spans(result, other.values) }
   }
 
   var basis = List.filled_by(unknown_count, unknown => only(unknown))
-  prove every other: Values { spans(basis, other) } by { units_span(basis, other) }
+  prove every other: Wide { spans(basis, other.values) } by { units_span(basis, other.values) }
   for done, equation in equations {
     // The basis satisfies the equations so far.
     invariant every solution in basis { satisfies(solution, equations[..done]) }
 
     // No solution of them all has been lost.
-    invariant every other: Values {
-      if satisfies(other, equations) { spans(basis, other) }
+    invariant every other: Wide {
+      if satisfies(other.values, equations) { spans(basis, other.values) }
     }
 
     basis = constrain(basis, equation)
@@ -46,7 +51,7 @@ pub fn solve(equations: [Equation]) -> List<Values> {
 }
 
 // What `spans` means to a caller.
-pub proof fn holds_throughout(basis: [Values], other: Values, equation: Equation) {
+pub proof fn holds_throughout(basis: [Values], other: [Int], equation: Equation) {
   require spans(basis, other)
   require every solution in basis { total(equation, solution) == 0 }
   claim total(equation, other) == 0
@@ -65,7 +70,7 @@ fn only(unknown: Unknown) -> Values {
 }
 
 // How far the values are from satisfying the equation.
-fn error(equation: [Term], values: Values) -> Int {
+pub fn error(equation: [Term], values: Values) -> Int {
   claim result == total(equation, values)
 
   var sum = 0
@@ -76,23 +81,27 @@ fn error(equation: [Term], values: Values) -> Int {
 
 // One step of Gaussian elimination. A solution that breaks the new equation is used up in
 // correcting the others.
-fn constrain(basis: [Values], equation: Equation) -> List<Values> {
-  claim every solution in result { total(equation, solution) == 0 }
+pub fn constrain(basis: [Values], equation: Equation) -> List<Values> {
+  claim every solution in result { total(equation, solution) == 0 and spans(basis, solution) }
   claim every earlier: Equation {
     if every solution in basis { total(earlier, solution) == 0 } {
       every solution in result { total(earlier, solution) == 0 }
     }
   }
 
-  claim every other: Values {
-    if spans(basis, other) and total(equation, other) == 0 { spans(result, other) }
+  claim every other: Wide {
+    if spans(basis, other.values) and total(equation, other.values) == 0 {
+      spans(result, other.values)
+    }
   }
 
   pivot = basis.first_where(solution => error(equation, solution) != 0) else return basis
   next = basis.map(solution => correct(solution, pivot, equation))
   proof corrections_are_solutions(basis, next, pivot, equation)
-  prove every other: Values {
-    if spans(basis, other) and total(equation, other) == 0 { spans(next, other) }
+  prove every other: Wide {
+    if spans(basis, other.values) and total(equation, other.values) == 0 {
+      spans(next, other.values)
+    }
   } by {
     corrections_span(basis, next, pivot, equation, other)
   }

@@ -42,6 +42,10 @@ pub fn of(basis: [Values], part: Unknown, whole: Unknown) -> Fraction? {
     }
   }
 
+  claim if result is some(share) {
+    every solution in basis { is_in_proportion(solution, part, whole, share) }
+  }
+
   claim if result is none and any solution in basis { solution[whole] != 0 } {
     any a in basis {
       any b in basis { a[part] * b[whole] != b[part] * a[whole] }
