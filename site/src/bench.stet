@@ -75,7 +75,7 @@ pub fn make(change: Change) -> ignorable Bool {
     return false
   }
 
-  save(next, warning: wording.also_lost(losses.of(@unit, change, next.unit())))
+  save(next, warning: wording.also_lost(losses.of(@unit, change, next.unit()), change))
 }
 
 pub fn add(new_unit: Transmission) { save(@store.value.adding(new_unit)) }

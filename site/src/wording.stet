@@ -1,6 +1,7 @@
 // Puts the rules' answers into words.
 import unicode
 import ./rules/diagnosis { Suspect }
+import ./rules/editing { Change }
 import ./rules/fraction { Fraction }
 import ./rules/jobs { Damage }
 import ./rules/losses { Losses }
@@ -71,7 +72,7 @@ pub fn alternatives(unit: Transmission, suspects: [Suspect]) -> Text {
 }
 
 // What else a change removed, if anything.
-pub fn also_lost(lost: Losses) -> Text? {
+pub fn also_lost(lost: Losses, change: Change) -> Text? {
   gears = gear_names(lost.gears)
   is_one = lost.removed.size + lost.gears.size == 1
   remedy = "Undo brings {if is_one { "it" } else { "them" }} back."
@@ -81,9 +82,10 @@ pub fn also_lost(lost: Losses) -> Text? {
     return "That also removed {parts}{ticks}. {remedy}"
   }
 
-  shaft = try lost.unticked.first()
+  link = try lost.unticked.first()
+  cause = if change is :set_direction(_, _) { "now has a direction" } else { "is now a shaft" }
   ticks = if is_one { "tick" } else { "ticks" }
-  "{shaft.name} is now a shaft, so it lost its {ticks} in {gears}. {remedy}"
+  "{link.name} {cause}, so it lost its {ticks} in {gears}. {remedy}"
 }
 
 pub fn damage(unread: [Damage]) -> Text {

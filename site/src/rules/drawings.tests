@@ -3,9 +3,9 @@ import random
 import ./diagnosis
 import ./editing { Change }
 import ./examples
-import ./transmission { Gear, Kind, Mark, Teeth, Transmission }
+import ./transmission { End, Gear, Kind, Mark, Teeth, Transmission }
 
-pub data Wire { kind: Kind, from: u8, to: u8 }
+pub data Wire { kind: Kind, from: u8, to: u8, ahead: End? = none }
 
 // Generated changes seldom name two points that exist, so `wires` picks from those that do.
 pub data Recipe { example: u8, changes: List<Change>, wires: List<Wire> }
@@ -20,6 +20,25 @@ pub fn Recipe.drawing(self) -> Transmission {
   for wire in @wires {
     (from, to) = (points[wire.from % points.size], points[wire.to % points.size])
     unit = editing.changed(unit, :add_link(wire.kind, from, to)) catch _ { continue }
+    id = unit.links[unit.links.size - 1].id
+    unit = editing.changed(unit, :set_direction(id, wire.ahead)) catch _ { continue }
+  }
+
+  unit
+}
+
+// An example as it was before one-ways had directions, and were ticked where they held.
+pub fn undirected(take unit: Transmission) -> Transmission {
+  for edit link in unit.links { link.ahead = none }
+  for edit gear in unit.gears {
+    held: List<Str> = match gear.name {
+      "1st" | "Manual 1st" => ["Low roller", "Forward sprag"]
+      "2nd" | "3rd" => ["Forward sprag"]
+      else => []
+    }
+
+    gear.applied =
+      unit.links.filter(it => gear.applied.has(it.id) or held.has(it.name)).map(it => it.id)
   }
 
   unit

@@ -1,7 +1,7 @@
 // The changes that a rebuilder can make to a drawing. None of them leaves a loose end.
 import ./transmission {
-  Drum, DrumId, Gear, GearId, Gearset, GearsetId, Kind, Link, LinkId, Mark, Member, Planets, Point,
-  Teeth, Transmission,
+  Drum, DrumId, End, Gear, GearId, Gearset, GearsetId, Kind, Link, LinkId, Mark, Member, Planets,
+  Point, Teeth, Transmission, max_directions,
 }
 import ./well_formed {
   has_no_loose_ends, has_no_repeats, has_valid_items, is_name, is_same_shaft, is_well_formed,
@@ -20,6 +20,7 @@ pub type Change =
   | add_gear
   | add_link(Kind, Point, Point)
   | rewire(LinkId, Kind, Point, Point)
+  | set_direction(LinkId, ahead: End?)
   | rename(Item, Text)
   | remove(Item)
   | set_teeth(GearsetId, Teeth)
@@ -34,9 +35,16 @@ pub data Refusal { reason: Text }
 pub fn changed(take unit: Transmission, change: Change) -> Transmission fails Refusal {
   claim if succeeds and is_well_formed(old unit) { is_well_formed(result) }
 
-  // A name is refused only if it's blank, and nothing else is unless it adds or rewires a part.
+  // A name is refused only if it's blank, and a direction only if it would be a fifth. Nothing else
+  // is unless it adds or rewires a part.
   claim match change {
     :set_title(name) | :rename(_, name) => fails == name.is_blank()
+    :set_direction(id, ahead) => fails
+      == (ahead is not none
+        and (old unit).link(id) is some(link)
+        and link.kind == :one_way
+        and link.ahead is none
+        and (old unit).links.count(it => it.ahead is not none) >= max_directions)
     :add_gearset | :add_drum | :add_gear | :add_link(_, _, _) | :rewire(_, _, _, _) => true
     else => succeeds
   }
@@ -50,6 +58,7 @@ pub fn changed(take unit: Transmission, change: Change) -> Transmission fails Re
     :rewire(id, kind, from, to) => if unit.links.find_where(it => it.id == id) is some(at) {
       unit.links[at] = checked_link(unit, Link { ..unit.links[at], kind, from, to })
     }
+    :set_direction(id, ahead) => set_direction(edit unit, id, ahead)
     :rename(item, name) => rename(edit unit, item, checked_name(name))
     :remove(item) => remove(edit unit, item)
     :set_teeth(id, teeth) => for edit it in unit.gearsets {
@@ -88,7 +97,7 @@ fn without_loose_ends(take unit: Transmission) -> Transmission {
   claim if has_no_loose_ends(old unit) { result == old unit }
 
   unit.links = unit.links.filter(link => unit.has_point(link.from) and unit.has_point(link.to))
-  elements = unit.elements().map(link => link.id)
+  elements = unit.links.filter(link => link.takes_ticks()).map(link => link.id)
   unit.gears = unit.gears.map(gear => applying_only(gear, elements))
   unit
 }
@@ -133,11 +142,25 @@ fn add_link(edit unit: Transmission, kind: Kind, from: Point, to: Point) {
   unit.links.push(Link { ..link, name })
 }
 
+fn set_direction(edit unit: Transmission, id: LinkId, ahead: End?) {
+  claim if has_valid_items(old unit) { has_valid_items(unit) }
+
+  at = unit.links.find_where(it => it.id == id) else return
+  if unit.links[at].kind != :one_way { return }
+  is_full = unit.links.count(it => it.ahead is not none) >= max_directions
+  if is_full and ahead is not none and unit.links[at].ahead is none {
+    fail Refusal { reason: "Only {max_directions} one-ways in a drawing can have a direction." }
+  }
+
+  unit.links[at].ahead = ahead
+}
+
 // Puts the case last, and calls a friction part a brake if it ends there, and a clutch if not.
 fn checked_link(unit: Transmission, take link: Link) -> Link {
   claim if succeeds {
     result.id == old link.id
       and result.name == old link.name
+      and (result.ahead is not none) == (old link.ahead is not none and result.kind == :one_way)
       and is_wired_right(result)
       and every other in unit.links { other.id == result.id or not is_same_shaft(other, result) }
   }
@@ -146,7 +169,12 @@ fn checked_link(unit: Transmission, take link: Link) -> Link {
     fail Refusal { reason: "Choose two different things to join." }
   }
 
-  if link.from == :case { (link.from, link.to) = (link.to, link.from) }
+  if link.from == :case {
+    (link.from, link.to) = (link.to, link.from)
+    link.ahead = link.ahead.map(end => if end == :from { End.to } else { End.from })
+  }
+
+  if link.kind != :one_way { link.ahead = none }
   if link.kind == :clutch and link.to == :case { link.kind = :brake }
   if link.kind is :brake | :band and link.to != :case { link.kind = :clutch }
   shafts = unit.links.filter(other => other.kind == :shaft and other.id != link.id)

@@ -1,5 +1,5 @@
 import json
-import ./drawings { Recipe }
+import ./drawings { Recipe, undirected }
 import ./examples
 import ./well_formed { is_well_formed }
 
@@ -104,4 +104,49 @@ test "there's room for just as many of each thing as the limits say" {
   for _ in 0..room { unit = changed(unit, change) }
   expect unit.parts().size + unit.drums.size + unit.gears.size == room
   expect changed(unit, change) fails Refusal { .. }
+}
+
+const low_roller = 4
+
+fn roller_with(ahead: End) -> Transmission {
+  changed(undirected(examples.simpson()), :set_direction(low_roller, ahead))
+}
+
+test "a direction takes a one-way's ticks, and it can't be given more" {
+  var expected = undirected(examples.simpson())
+  expected.links[low_roller].ahead = :from
+  (expected.gears[0].applied, expected.gears[3].applied) = ([0], [0, 3])
+  expect roller_with(:from) == expected
+  expect changed(expected, :apply(4, low_roller, true)) == expected
+}
+
+test "only a one-way takes a direction" {
+  expect changed(examples.simpson(), :set_direction(each(0, 2, 5, 20), :to)) == examples.simpson()
+}
+
+test "making a one-way another kind forgets its direction" {
+  carrier = Point.member(1, :carrier)
+  other = changed(roller_with(:from), :rewire(low_roller, each(Kind.band, :shaft), carrier, :case))
+  expect changed(other, :rewire(low_roller, :one_way, carrier, :case)).links[low_roller].ahead
+    is none
+}
+
+test "a direction stays with its end when a one-way is rewired, though the case goes last" {
+  moved = changed(roller_with(:to), :rewire(low_roller, :one_way, :input, front_sun))
+  expect moved.links[low_roller].ahead == End.to
+  grounded = changed(moved, :rewire(low_roller, :one_way, :case, front_sun)).links[low_roller]
+  expect grounded.from == front_sun and grounded.ahead == End.from
+}
+
+test "a fifth direction is refused, but one of four can be turned around or moved" {
+  var unit = Transmission { name: "Rollers", gearsets: [] }
+  for _ in 0..5 { unit = changed(unit, :add_link(:one_way, :input, :output)) }
+  for id in 0..4 { unit = changed(unit, :set_direction(id, :to)) }
+  expect changed(unit, :set_direction(4, :to)) fails Refusal {
+    reason: "Only 4 one-ways in a drawing can have a direction.",
+  }
+
+  expect changed(unit, :set_direction(3, :from)).links[3].ahead == End.from
+  moved = changed(changed(unit, :set_direction(0, none)), :set_direction(4, :from))
+  expect moved.links.map(it => it.ahead) == [none, :to, :to, :to, :from]
 }

@@ -13,7 +13,10 @@ test "unticking, or removing a gear or a link, loses only what was asked" {
 }
 
 // Losses has no place for anything else, and its wording knows no other cause.
-test "only links and ticks are lost, to a removal or a new shaft" (recipe: Recipe, change: Change) {
+test "only links and ticks are lost, to a removal, a new shaft or a direction" (
+  recipe: Recipe,
+  change: Change,
+) {
   before = recipe.drawing()
   after = editing.changed(before, change) catch _ { return }
   for it in before.gearsets {
@@ -29,6 +32,11 @@ test "only links and ticks are lost, to a removal or a new shaft" (recipe: Recip
   }
 
   lost = of(before, change, after)
+  if change is :set_direction(id, some(_)) {
+    expect lost.removed.is_empty() and lost.unticked.all(it => it.id == id)
+    return
+  }
+
   expect lost.unticked.all(it => lost.removed.has(it) or after.link(it.id)?.kind == some(:shaft))
   expect lost == nothing or change is :remove(:gearset(_) | :drum(_)) | :rewire(_, _, _, _)
 }

@@ -10,6 +10,9 @@ pub const max_gears = 16
 pub const min_teeth = 10
 pub const max_teeth = 200
 
+// Each one-way that has a direction can double the solver's work.
+pub const max_directions = 4
+
 pub type GearsetId = Int where 0 <= it < max_gearsets
 pub type DrumId = Int where 0 <= it < max_drums
 pub type LinkId = Int where 0 <= it < max_links
@@ -37,8 +40,12 @@ pub table Kind | label: Str {
   one_way      | "One-way"
 }
 
+pub type End = from | to
+
 // A link makes its two ends turn together. A shaft always does, and the others do when applied.
-pub data Link { key id: LinkId, name: Text, kind: Kind, from: Point, to: Point }
+// But a one-way that has a direction isn't applied: its `ahead` end can run ahead of the other in
+// any gear, and can never fall behind.
+pub data Link { key id: LinkId, name: Text, kind: Kind, from: Point, to: Point, ahead: End? = none }
 
 // Anything that can fail.
 pub type Part = gearset(GearsetId) | link(LinkId)
@@ -64,7 +71,7 @@ pub fn Transmission.drum(self, id: DrumId) -> Drum? { @drums.first_where(it => i
 pub fn Transmission.link(self, id: LinkId) -> Link? { @links.first_where(it => it.id == id) }
 pub fn Transmission.gear(self, id: GearId) -> Gear? { @gears.first_where(it => it.id == id) }
 
-// The links that can be applied, which are the columns of the apply chart.
+// The links that have a column in the apply chart.
 pub fn Transmission.elements(self) -> List<Link> { @links.filter(link => link.kind != :shaft) }
 
 pub fn Transmission.parts(self) -> List<Part> {
@@ -117,5 +124,7 @@ pub fn Transmission.is_hard_part(self, part: Part) -> Bool {
 }
 
 pub fn Link.touches(self, point: Point) -> Bool { @from == point or @to == point }
+
+pub fn Link.takes_ticks(self) -> Bool { @kind != :shaft and @ahead is none }
 
 pub fn Gear.engages(self, link: Link) -> Bool { link.kind == :shaft or @applied.has(link.id) }

@@ -1,6 +1,6 @@
 // What the rest of the page takes for granted about a drawing. Editing keeps it true, and a file or
 // a saved job has to show it.
-import ./transmission { Drum, Gear, Gearset, Link, LinkId, Transmission }
+import ./transmission { Drum, Gear, Gearset, Link, LinkId, Transmission, max_directions }
 
 pub fn is_well_formed(unit: Transmission) -> Bool {
   has_valid_items(unit) and has_no_loose_ends(unit)
@@ -11,6 +11,7 @@ pub fn has_valid_items(unit: Transmission) -> Bool {
     and are_valid_gearsets(unit.gearsets)
     and are_valid_drums(unit.drums)
     and are_valid_links(unit.links)
+    and unit.links.count(link => link.ahead is not none) <= max_directions
     and are_valid_gears(unit.gears)
 }
 
@@ -21,7 +22,7 @@ pub fn has_no_loose_ends(unit: Transmission) -> Bool {
 }
 
 fn can_apply(links: [Link], id: LinkId) -> Bool {
-  links.any(link => link.id == id and link.kind != :shaft)
+  links.any(link => link.id == id and link.kind != :shaft and link.ahead is none)
 }
 
 pub fn is_name(text: Str) -> Bool { not text.is_blank() and text.trim() == text }
@@ -55,13 +56,16 @@ fn are_valid_gears(gears: [Gear]) -> Bool {
 }
 
 // A link joins two different things, with the case last. A brake or a band ends there, and a clutch
-// doesn't.
+// doesn't. Only a one-way has a direction.
 pub fn is_wired_right(link: Link) -> Bool {
-  link.from != link.to and link.from != :case and match link.kind {
-    :brake | :band => link.to == :case
-    :clutch => link.to != :case
-    :shaft | :one_way => true
-  }
+  link.from != link.to
+    and link.from != :case
+    and (link.ahead is none or link.kind == :one_way)
+    and match link.kind {
+      :brake | :band => link.to == :case
+      :clutch => link.to != :case
+      :shaft | :one_way => true
+    }
 }
 
 pub fn is_same_shaft(a: Link, b: Link) -> Bool {

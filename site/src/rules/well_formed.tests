@@ -57,3 +57,20 @@ test "a tick can't be for a shaft, or for a link that isn't there" {
   unit.gears[0].applied.push(each(8, 12))
   expect not is_well_formed(unit)
 }
+
+test "a direction can't be on a clutch, on a one-way that's ticked, or on a fifth one-way" {
+  var unit = Transmission { name: "Rollers", gearsets: [], gears: [Gear { id: 0, name: "Low" }] }
+  for id in 0..5 {
+    unit.links.push(Link { id, name: "Roller", kind: :one_way, from: :input, to: :output })
+    if id < 4 { unit.links[id].ahead = :to }
+  }
+
+  expect is_well_formed(unit)
+  match each(0..3) {
+    0 => unit.links[0].kind = :clutch
+    1 => unit.gears[0].applied.push(0)
+    else => unit.links[4].ahead = :from
+  }
+
+  expect not is_well_formed(unit)
+}
