@@ -21,7 +21,7 @@ pub fn headline(verdict: Verdict) -> Text {
 pub fn explanation(verdict: Verdict) -> Text {
   match verdict {
     :ratio(ratio) => describe_ratio(ratio)
-    :input_locked => "The parts that are holding fight each other, so the input can't turn."
+    :input_locked => "The parts that are holding fight each other, so the input can't turn forward."
     :output_free => "Nothing ties the output to the input, so no power gets through."
     :output_held => "The input can spin, but the output is held still, as it is in park."
   }

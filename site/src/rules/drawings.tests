@@ -44,6 +44,12 @@ pub fn undirected(take unit: Transmission) -> Transmission {
   unit
 }
 
+// Gives the named one-way a direction.
+pub fn directed(unit: Transmission, name: Str, ahead: End) -> Transmission {
+  link = unit.links.first_where(it => it.name == name) else panic("no such link")
+  editing.changed(unit, :set_direction(link.id, ahead))
+}
+
 // An example with large teeth, a few more links, a few changed ticks and a random road test.
 pub fn scrambled(seed: u64) -> Transmission {
   var rng = random.new(seed)
@@ -67,8 +73,29 @@ pub fn scrambled(seed: u64) -> Transmission {
   unit
 }
 
-// One of those with a spare clutch that's drawn twice, and with all ticked that can be without
-// losing a ratio. So its applied parts form loops, both on the power's path and off it.
+// One of those with up to four directions. Most are on new one-ways beside links that are there,
+// where they come to carry or to share a load.
+pub fn with_one_ways(seed: u64) -> Transmission {
+  var rng = random.new(seed + 1_000_000)
+  var unit = scrambled(seed)
+  for _ in 0..1 + rng.below(3) {
+    (a, b) = (unit.links[rng.below(unit.links.size)], unit.links[rng.below(unit.links.size)])
+    (from, to) = (a.from, if rng.below(3) == 0 { b.to } else { a.to })
+    unit = editing.changed(unit, :add_link(:one_way, from, to)) catch _ { continue }
+  }
+
+  for link in copy unit.links {
+    if link.ahead is not none { continue }
+    unit = editing.changed(unit, :set_direction(link.id, End.all[rng.below(2)])) catch _ {
+      continue
+    }
+  }
+
+  unit
+}
+
+// A scrambled example with a spare clutch that's drawn twice, and with all ticked that can be
+// without losing a ratio. So its applied parts form loops, both on the power's path and off it.
 pub fn overapplied(seed: u64) -> Transmission {
   var unit = scrambled(seed)
   for _ in 0..2 {

@@ -1,8 +1,8 @@
 // Works out how a transmission turns in one gear.
+import ./cone { Cone, System }
 import ./fraction { Fraction }
-import ./linear { Equation, Term, Unknown, Values, satisfies, spans, total }
-import ./proportion
-import ./transmission { Gear, Gearset, Link, Part, Point, Transmission, max_gearsets }
+import ./linear { Equation, Term, Unknown, Wide, total }
+import ./transmission { End, Gear, Gearset, Link, Part, Point, Transmission, max_gearsets }
 
 // A ratio is turns of the input for one turn of the output.
 pub type Verdict = ratio(Fraction) | input_locked | output_free | output_held
@@ -21,18 +21,32 @@ claim every a: Point {
   every b: Point { (unknown_for(a) == unknown_for(b)) == (a == b) }
 }
 
-pub spec fn speed(speeds: Values, point: Point) -> Int { speeds[unknown_for(point)] }
+pub spec fn speed(speeds: Wide, point: Point) -> Int { speeds.values[unknown_for(point)] }
 
 // Willis's equation: seen from the carrier, the sun and the ring pass the same number of teeth.
-pub spec fn meshes(gearset: Gearset, speeds: Values) -> Bool {
+pub spec fn meshes(gearset: Gearset, speeds: Wide) -> Bool {
   carrier = speed(speeds, :member(gearset.id, :carrier))
   sun = (speed(speeds, :member(gearset.id, :sun)) - carrier) * gearset.teeth.sun
   ring = (speed(speeds, :member(gearset.id, :ring)) - carrier) * gearset.teeth.ring
   if gearset.planets == :single { sun == -ring } else { sun == ring }
 }
 
+// Whether the end of a one-way that may run ahead hasn't fallen behind the other.
+pub spec fn keeps_direction(link: Link, speeds: Wide) -> Bool {
+  match link.ahead {
+    none => true
+    some(:from) => speed(speeds, link.from) >= speed(speeds, link.to)
+    some(:to) => speed(speeds, link.to) >= speed(speeds, link.from)
+  }
+}
+
 // Whether the hardware could turn at these speeds. A part that has failed holds nothing.
-pub spec fn is_possible(unit: Transmission, gear: Gear, failed: [Part], speeds: Values) -> Bool {
+pub spec fn is_possible(unit: Transmission, gear: Gear, failed: [Part], speeds: Wide) -> Bool {
+  is_geared(unit, gear, failed, speeds)
+    and every link in unit.links { failed.has(:link(link.id)) or keeps_direction(link, speeds) }
+}
+
+spec fn is_geared(unit: Transmission, gear: Gear, failed: [Part], speeds: Wide) -> Bool {
   speed(speeds, :case) == 0
     and every gearset in unit.gearsets {
       failed.has(:gearset(gearset.id)) or meshes(gearset, speeds)
@@ -44,61 +58,92 @@ pub spec fn is_possible(unit: Transmission, gear: Gear, failed: [Part], speeds: 
     }
 }
 
+// Whether it could turn so, with the input going forward.
+pub spec fn is_driven(unit: Transmission, gear: Gear, failed: [Part], speeds: Wide) -> Bool {
+  is_possible(unit, gear, failed, speeds) and speed(speeds, :input) > 0
+}
+
 spec fn is_locked(unit: Transmission, gear: Gear, failed: [Part]) -> Bool {
-  every speeds: Values {
-    if is_possible(unit, gear, failed, speeds) { speed(speeds, :input) == 0 }
+  every speeds: Wide { not is_driven(unit, gear, failed, speeds) }
+}
+
+spec fn can_stand_still(unit: Transmission, gear: Gear, failed: [Part]) -> Bool {
+  any speeds: Wide {
+    is_driven(unit, gear, failed, speeds) and speed(speeds, :output) == 0
   }
 }
 
-// Whether the point has two ways to turn that no one share of the input's speed would fit.
+spec fn can_turn(unit: Transmission, gear: Gear, failed: [Part]) -> Bool {
+  any speeds: Wide {
+    is_driven(unit, gear, failed, speeds) and speed(speeds, :output) != 0
+  }
+}
+
+// Whether the input can turn forward, and can't do so without turning the output.
+pub spec fn has_ratio(unit: Transmission, gear: Gear, failed: [Part]) -> Bool {
+  opaque
+  not is_locked(unit, gear, failed) and not can_stand_still(unit, gear, failed)
+}
+
+// Whether the output can turn at just this ratio, and can only go faster in the same direction.
+pub spec fn is_ratio(unit: Transmission, gear: Gear, failed: [Part], ratio: Fraction) -> Bool {
+  opaque
+  ratio.top != 0
+    and (any speeds: Wide {
+      is_driven(unit, gear, failed, speeds)
+        and speed(speeds, :output) * ratio.top == speed(speeds, :input) * ratio.bottom
+    })
+    and every speeds: Wide {
+      if is_driven(unit, gear, failed, speeds) {
+        speed(speeds, :output) * ratio.top >= speed(speeds, :input) * ratio.bottom
+      }
+    }
+}
+
+// Whether the output makes fewer turns in `a` than in `b`, for each turn of the input.
+pub spec fn is_slower(a: Wide, b: Wide) -> Bool {
+  speed(a, :output).abs() * speed(b, :input) < speed(b, :output).abs() * speed(a, :input)
+}
+
+// Under power, an output that has to turn does so as slowly as the parts allow.
+pub spec fn is_running(unit: Transmission, gear: Gear, failed: [Part], speeds: Wide) -> Bool {
+  opaque
+  is_driven(unit, gear, failed, speeds)
+    and (not has_ratio(unit, gear, failed) or every other: Wide {
+      if is_driven(unit, gear, failed, other) { not is_slower(other, speeds) }
+    })
+}
+
+// Whether the point has two ways to turn under power that no one share of the input's speed fits.
 spec fn is_free(unit: Transmission, gear: Gear, failed: [Part], point: Point) -> Bool {
-  any a: Values {
-    any b: Values {
-      is_possible(unit, gear, failed, a)
-        and is_possible(unit, gear, failed, b)
+  any a: Wide {
+    any b: Wide {
+      is_running(unit, gear, failed, a)
+        and is_running(unit, gear, failed, b)
         and speed(a, point) * speed(b, :input) != speed(b, point) * speed(a, :input)
     }
   }
 }
 
-// Whether the output turns with the input, at one ratio.
-pub spec fn has_ratio(unit: Transmission, gear: Gear, failed: [Part]) -> Bool {
-  opaque
-  not is_free(unit, gear, failed, :output) and any speeds: Values {
-    is_possible(unit, gear, failed, speeds)
-      and speed(speeds, :input) != 0
-      and speed(speeds, :output) != 0
-  }
-}
-
 pub fn verdict(unit: Transmission, gear: Gear, failed: [Part]) -> Verdict {
-  // The input is called locked exactly when it can't turn.
+  // The input is called locked exactly when it can't turn forward.
   claim (result == :input_locked) == is_locked(unit, gear, failed)
 
   claim (result is :ratio(_)) == has_ratio(unit, gear, failed)
 
-  // A ratio is exact, however the rest of the transmission turns.
-  claim if result is :ratio(ratio) {
-    ratio.top != 0 and every speeds: Values {
-      if is_possible(unit, gear, failed, speeds) {
-        speed(speeds, :input) * ratio.bottom == speed(speeds, :output) * ratio.top
-      }
-    }
-  }
+  // A ratio is exactly that of the slowest output, however the rest of the transmission turns.
+  claim if result is :ratio(ratio) { is_ratio(unit, gear, failed, ratio) }
 
-  claim if result == :output_held {
-    every speeds: Values {
-      if is_possible(unit, gear, failed, speeds) { speed(speeds, :output) == 0 }
-    }
-  }
+  claim if result == :output_held { not can_turn(unit, gear, failed) }
 
-  // The output is called free exactly when no one ratio would fit it.
-  claim (result == :output_free) == is_free(unit, gear, failed, :output)
+  // The output is called free exactly when it could either stand still or turn.
+  claim (result == :output_free)
+    == (can_stand_still(unit, gear, failed) and can_turn(unit, gear, failed))
 
-  basis = motions(unit, gear, failed)
-  if proportion.is_always_zero(basis, unknown_for(:input)) { return :input_locked }
-  output = proportion.of(basis, unknown_for(:output), unknown_for(:input)) else return :output_free
-  if output.is_zero() { :output_held } else { :ratio(Fraction(output.bottom, output.top)) }
+  all = motions(unit, gear, failed)
+  slowest = all.least(unknown_for(:output)) else return :input_locked
+  if not slowest.is_zero() { return :ratio(Fraction(slowest.bottom, slowest.top)) }
+  if all.share(unknown_for(:output)) is none { :output_free } else { :output_held }
 }
 
 // A gear that keeps a ratio when many parts fail also keeps one when just a few of those do.
@@ -107,11 +152,11 @@ pub proof fn survives_fewer_failures(unit: Transmission, gear: Gear, few: [Part]
   claim if has_ratio(unit, gear, []) and has_ratio(unit, gear, many) { has_ratio(unit, gear, few) }
 
   // Each failure only adds to the ways that the hardware can turn.
-  prove every speeds: Values {
+  prove every speeds: Wide {
     if is_possible(unit, gear, [], speeds) { is_possible(unit, gear, few, speeds) }
   }
 
-  prove every speeds: Values {
+  prove every speeds: Wide {
     if is_possible(unit, gear, few, speeds) { is_possible(unit, gear, many, speeds) }
   }
 }
@@ -132,34 +177,66 @@ pub fn member_speeds(unit: Transmission, gear: Gear, failed: [Part]) -> List<Spe
   // A speed that's given is exact.
   claim every found in result {
     if found.share is some(share) {
-      every speeds: Values {
-        if is_possible(unit, gear, failed, speeds) {
+      every speeds: Wide {
+        if is_running(unit, gear, failed, speeds) {
           speed(speeds, found.point) * share.bottom == speed(speeds, :input) * share.top
         }
       }
     }
   }
 
-  basis = motions(unit, gear, failed)
-  prove proportion.is_always_zero(basis, unknown_for(:input)) == is_locked(unit, gear, failed)
-  unit.turning_points().map(point => Speed {
-    point,
-    share: proportion.of(basis, unknown_for(point), unknown_for(:input)),
+  // No one-way is shown turning the wrong way, unless it's supposed to have failed.
+  claim every link in unit.links {
+    if link.ahead is not none and not failed.has(:link(link.id)) { is_shown_right(link, result) }
+  }
+
+  running = under_power(unit, gear, failed)
+  unit.turning_points().map(point => Speed { point, share: running.share(unknown_for(point)) })
+}
+
+spec fn is_shown_right(link: Link, shown: [Speed]) -> Bool {
+  all = shown + [Speed { point: :case, share: Fraction(0, 1) }]
+  (ahead, behind) = if link.ahead == End.from { (link.from, link.to) } else { (link.to, link.from) }
+  every a in all {
+    every b in all {
+      if a.point == ahead and b.point == behind and (a.share, b.share) is (some(x), some(y)) {
+        x.top * y.bottom >= y.top * x.bottom
+      }
+    }
+  }
+}
+
+fn under_power(unit: Transmission, gear: Gear, failed: [Part]) -> Cone {
+  claim result.system.drive == unknown_for(:input)
+  claim every speeds: Wide {
+    result.system.drives(speeds.values) == is_running(unit, gear, failed, speeds)
+  }
+
+  claim is_locked(unit, gear, failed)
+    == every speeds: Wide { not is_running(unit, gear, failed, speeds) }
+
+  all = motions(unit, gear, failed)
+  slowest = all.least(unknown_for(:output)) else return all
+  if slowest.is_zero() { all } else { all.at_floor(unknown_for(:output), slowest) }
+}
+
+fn motions(unit: Transmission, gear: Gear, failed: [Part]) -> Cone {
+  claim result.system.drive == unknown_for(:input)
+  claim every speeds: Wide {
+    result.system.allows(speeds.values)
+      == (is_possible(unit, gear, failed, speeds) and speed(speeds, :input) >= 0)
+  }
+
+  Cone(System {
+    equations: equations(unit, gear, failed),
+    limits: limits(unit, failed),
+    drive: unknown_for(:input),
   })
 }
 
-fn motions(unit: Transmission, gear: Gear, failed: [Part]) -> List<Values> {
-  claim every speeds in result { is_possible(unit, gear, failed, speeds) }
-  claim every speeds: Values {
-    if is_possible(unit, gear, failed, speeds) { spans(result, speeds) }
-  }
-
-  linear.solve(equations(unit, gear, failed))
-}
-
 fn equations(unit: Transmission, gear: Gear, failed: [Part]) -> List<Equation> {
-  claim every speeds: Values {
-    satisfies(speeds, result) == is_possible(unit, gear, failed, speeds)
+  claim every speeds: Wide {
+    linear.satisfies(speeds.values, result) == is_geared(unit, gear, failed, speeds)
   }
 
   var found: List<Equation> = [[term(1, :case)]]
@@ -174,16 +251,36 @@ fn equations(unit: Transmission, gear: Gear, failed: [Part]) -> List<Equation> {
   found
 }
 
+// How far each one-way runs ahead.
+fn limits(unit: Transmission, failed: [Part]) -> List<Equation> {
+  claim every speeds: Wide {
+    cone.respects(speeds.values, result)
+      == every link in unit.links { failed.has(:link(link.id)) or keeps_direction(link, speeds) }
+  }
+
+  var found = List<Equation>()
+  for link in unit.links {
+    if link.ahead is some(end) and not failed.has(:link(link.id)) {
+      lead = if end == :from { 1 } else { -1 }
+      found.push([term(lead, link.from), term(-lead, link.to)])
+    }
+  }
+
+  found
+}
+
 pub fn link_equation(link: Link) -> Equation {
-  claim every speeds: Values {
-    total(result, speeds) == speed(speeds, link.from) - speed(speeds, link.to)
+  claim every speeds: Wide {
+    total(result, speeds.values) == speed(speeds, link.from) - speed(speeds, link.to)
   }
 
   [term(1, link.from), term(-1, link.to)]
 }
 
 pub fn gearset_equation(gearset: Gearset) -> Equation {
-  claim every speeds: Values { (total(result, speeds) == 0) == meshes(gearset, speeds) }
+  claim every speeds: Wide {
+    (total(result, speeds.values) == 0) == meshes(gearset, speeds)
+  }
 
   sun: Int = gearset.teeth.sun
   ring: Int = if gearset.planets == :single { gearset.teeth.ring } else { -gearset.teeth.ring }

@@ -1,3 +1,4 @@
+import ./drawings { directed }
 import ./examples
 
 fn applying(unit: Transmission, names: [Str]) -> Gear {
@@ -73,4 +74,40 @@ test "a drum has a speed too, which a broken shaft no longer passes on" {
   settled = member_speeds(unit, second, [sun_shell])
     .filter_map(it => "{unit.point_name(it.point)} {try it.share}")
   expect settled == ["Input 1", "Sprag race 1", "Reverse drum 0", "Front sun 1"]
+}
+
+fn verdicts(unit: Transmission, failed: [Part]) -> List<Text> {
+  unit.gears.map(gear => match verdict(unit, gear, failed) {
+    :ratio(ratio) => "{ratio}"
+    :input_locked => "locked"
+    :output_free => "free"
+    :output_held => "held"
+  })
+}
+
+test "a roller that lets its carrier run ahead holds in first, and overruns above it" {
+  unit = directed(examples.simpson(), "Low roller", :from)
+  expect verdicts(unit, []) == ["76/31", "45/31", "1", "76/31", "−31/14", "free"]
+
+  // Without the kickdown band, second falls back on the roller.
+  expect verdicts(unit, [:link(2)]) == ["76/31", "76/31", "1", "76/31", "−31/14", "free"]
+}
+
+test "a roller that's in backward frees first, and locks second and third" {
+  unit = directed(examples.simpson(), "Low roller", :to)
+  expect verdicts(unit, []) == ["free", "locked", "locked", "76/31", "−31/14", "free"]
+
+  // It now holds what the band does in reverse.
+  expect verdicts(unit, [:link(3)])[3..5] == ["free", "−31/14"]
+}
+
+test "the speeds are those of the slowest output, and a sprag overruns in fourth" {
+  unit = directed(directed(examples.four_speed(), "Low roller", :from), "Forward sprag", :to)
+  shares = unit.gears.map(gear => member_speeds(unit, gear, []).map(it => it.share))
+  (race, front_sun, rear_carrier) = (1, 3, 7)
+  expect shares[0][front_sun] == Fraction(1, 1) and shares[0][rear_carrier] == Fraction(0, 1)
+  expect shares[3][front_sun] == Fraction(7, 3) and shares[3][race] == Fraction(1, 1)
+
+  // In reverse, the race only has to stay behind the sun.
+  expect shares[5][race] is none and shares[5][front_sun] == Fraction(-104, 78)
 }

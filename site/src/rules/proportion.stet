@@ -11,25 +11,6 @@ pub spec fn is_in_proportion(
   values[part] * share.bottom == values[whole] * share.top
 }
 
-// Whether the unknown is zero in every solution.
-pub fn is_always_zero(basis: [Values], unknown: Unknown) -> Bool {
-  claim result == every solution in basis { solution[unknown] == 0 }
-  claim if result {
-    every other: Values {
-      if spans(basis, other) { other[unknown] == 0 }
-    }
-  }
-
-  if basis.any(solution => solution[unknown] != 0) { return false }
-  prove every other: Values {
-    if spans(basis, other) { other[unknown] == 0 }
-  } by {
-    stays_in_proportion(basis, other, unknown, 1, unknown, 0)
-  }
-
-  true
-}
-
 // What `part` is as a fraction of `whole`, if that's the same in every solution.
 pub fn of(basis: [Values], part: Unknown, whole: Unknown) -> Fraction? {
   claim if result is not none {
@@ -92,5 +73,4 @@ test "a proportion is found only where the equations settle it" {
   expect of(basis, 2, 0) is none
   expect of(basis, 3, 0) == Fraction(0, 1)
   expect of(basis, 0, 3) is none
-  expect is_always_zero(basis, 3) and not is_always_zero(basis, 2)
 }
