@@ -243,7 +243,7 @@ fn both_ways(basis: [Values]) -> List<Values> {
   basis + opposites
 }
 
-fn opposite(values: Values) -> Values {
+pub fn opposite(values: Values) -> Values {
   claim every mix: Mix { mixed(mix, result) == -mixed(mix, values) }
 
   var flipped = [0; unknown_count]

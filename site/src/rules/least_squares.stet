@@ -2,7 +2,7 @@
 // may depend on it.
 import ./linear { Term, Unknown, Values, unknown_count }
 
-type Vector = [F64; unknown_count]
+pub type Vector = [F64; unknown_count]
 
 // Of the solutions in which `whole` is 1, the one with the least sum of squares. It's the
 // projection of that unknown's axis onto the solutions. There has to be such a solution.
@@ -13,6 +13,28 @@ pub fn smallest(basis: [Values], whole: Unknown) -> Vector {
   var scaled = [0.0; unknown_count]
   add(edit scaled, projection, 1.0 / projection[whole])
   scaled
+}
+
+// The average of some solutions, each scaled so that `whole` is 1.
+pub fn average(solutions: [Values], whole: Unknown) -> Vector {
+  var sum = [0.0; unknown_count]
+  for solution in solutions {
+    for at, value in solution {
+      sum[at] += F64(value) / F64(solution[whole]) / F64(solutions.size)
+    }
+  }
+
+  sum
+}
+
+// Goes part of the way from one solution to another. The step isn't a simple fraction, so that two
+// values of opposite signs don't cancel.
+pub fn toward(start: Vector, goal: Vector) -> Vector {
+  step = 0.5.sqrt()
+  var blend = [0.0; unknown_count]
+  add(edit blend, start, 1.0 - step)
+  add(edit blend, goal, step)
+  blend
 }
 
 // Gram and Schmidt's method, for a basis whose vectors are at right angles.

@@ -206,6 +206,29 @@ spec fn is_shown_right(link: Link, shown: [Speed]) -> Bool {
   }
 }
 
+// Whether the link can pass on a torque. A one-way that has a direction can't while it overruns.
+pub spec fn holds(unit: Transmission, gear: Gear, failed: [Part], link: Link) -> Bool {
+  opaque
+  not failed.has(:link(link.id))
+    and (link.kind == :shaft
+      or gear.applied.has(link.id)
+      or (link.ahead is not none and every speeds: Wide {
+        if is_running(unit, gear, failed, speeds) {
+          speed(speeds, link.from) == speed(speeds, link.to)
+        }
+      }))
+}
+
+pub fn holding_links(unit: Transmission, gear: Gear, failed: [Part]) -> List<Link> {
+  claim result == unit.links.filter(link => holds(unit, gear, failed, link))
+
+  running = under_power(unit, gear, failed)
+  unit.links.filter(
+    link => not failed.has(:link(link.id))
+      and (gear.engages(link) or (link.ahead is not none and running.keeps(link_equation(link))))
+  )
+}
+
 fn under_power(unit: Transmission, gear: Gear, failed: [Part]) -> Cone {
   claim result.system.drive == unknown_for(:input)
   claim every speeds: Wide {

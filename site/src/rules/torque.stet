@@ -1,12 +1,13 @@
 // Works out what each part carries in a gear, with no friction and no inertia. A part pushes on
 // the points that it joins in the proportions of its equation of motion, and the torques on each
 // point have to balance.
+import ./cone { Cone, System }
 import ./fraction { Fraction }
-import ./least_squares
-import ./linear { Equation, Term, Unknown, Values, satisfies, spans, total }
+import ./least_squares { Vector }
+import ./linear { Equation, Term, Unknown, Values, Wide, satisfies, total }
+import ./load_path
 import ./motion
-import ./proportion
-import ./transmission { Gear, Gearset, Link, Part, Point, Transmission, max_gearsets }
+import ./transmission { End, Gear, Gearset, Link, Part, Point, Transmission, max_gearsets }
 
 part proofs/torque
 
@@ -18,18 +19,18 @@ pub const least_torque = 1.0e-9
 
 // `share` is a fraction of the input's torque, which a link passes from its first end to its
 // second. It's none if other parts do the same job, since they could divide that in any way.
-// `sample` is then from the way that spreads it most evenly.
+// `sample` is then from a way that spreads it over them all.
 pub data Load { part: Part, share: Fraction?, sample: F64 }
 
 // What a link takes from a point. It takes its torque from one end, and gives it to the other.
-spec fn taken_by_link(link: Link, point: Point, torques: Values) -> Int {
-  passed = torques[unknown_for(:link(link.id))]
+spec fn taken_by_link(link: Link, point: Point, torques: Wide) -> Int {
+  passed = torques.values[unknown_for(:link(link.id))]
   (if point == link.from { passed } else { 0 }) - (if point == link.to { passed } else { 0 })
 }
 
 // The same force is on the teeth of the sun and of the ring, and the carrier bears both torques.
-spec fn taken_by_gearset(gearset: Gearset, point: Point, torques: Values) -> Int {
-  force = torques[unknown_for(:gearset(gearset.id))]
+spec fn taken_by_gearset(gearset: Gearset, point: Point, torques: Wide) -> Int {
+  force = torques.values[unknown_for(:gearset(gearset.id))]
   sun = force * gearset.teeth.sun
   ring = if gearset.planets == :single {
     force * gearset.teeth.ring
@@ -42,63 +43,110 @@ spec fn taken_by_gearset(gearset: Gearset, point: Point, torques: Values) -> Int
   if point == :member(gearset.id, :carrier) { -(sun + ring) } else { 0 }
 }
 
-spec fn imbalance(links: [Link], gearsets: [Gearset], point: Point, torques: Values) -> Int {
-  (if point == :output { torques[output_torque] } else { 0 })
-    - (if point == :input { torques[input_torque] } else { 0 })
+spec fn imbalance(links: [Link], gearsets: [Gearset], point: Point, torques: Wide) -> Int {
+  (if point == :output { torques.values[output_torque] } else { 0 })
+    - (if point == :input { torques.values[input_torque] } else { 0 })
     + links.sum(link => taken_by_link(link, point, torques))
     + gearsets.sum(gearset => taken_by_gearset(gearset, point, torques))
 }
 
-// Whether these torques cancel on everything that turns. The case takes what's left.
-spec fn is_balanced(unit: Transmission, gear: Gear, failed: [Part], torques: Values) -> Bool {
-  opaque
-  links = unit.links.filter(
-    it => (it.kind == :shaft or gear.applied.has(it.id)) and not failed.has(:link(it.id))
-  )
-  gearsets = unit.gearsets.filter(it => not failed.has(:gearset(it.id)))
-  every point in unit.turning_points() { imbalance(links, gearsets, point, torques) == 0 }
+// A one-way can only push forward the end that may run ahead.
+spec fn is_right_way(link: Link, passed: Int) -> Bool {
+  match link.ahead {
+    none => true
+    some(:from) => passed <= 0
+    some(:to) => passed >= 0
+  }
 }
 
-// Whether the input can bear a torque, and the part always has this share of it.
+// Whether the input is driven forward, these torques cancel on everything that turns, and no
+// one-way is loaded the wrong way. The case takes what's left.
+spec fn is_balanced(unit: Transmission, gear: Gear, failed: [Part], torques: Wide) -> Bool {
+  opaque
+  links = unit.links.filter(link => motion.holds(unit, gear, failed, link))
+  gearsets = unit.gearsets.filter(it => not failed.has(:gearset(it.id)))
+  torques.values[input_torque] > 0
+    and (every point in unit.turning_points() { imbalance(links, gearsets, point, torques) == 0 })
+    and every link in links {
+      is_right_way(link, torques.values[unknown_for(:link(link.id))])
+    }
+}
+
+// Whether these parts can bear the input's torque with no help from any other one-way, and the one
+// part then always has this share of it.
 spec fn carries(
   unit: Transmission,
   gear: Gear,
   failed: [Part],
+  loaded: [Load],
   part: Part,
   share: Fraction,
 ) -> Bool {
-  (any torques: Values {
-    is_balanced(unit, gear, failed, torques) and torques[input_torque] != 0
-  })
-    and every torques: Values {
-      if is_balanced(unit, gear, failed, torques) {
-        proportion.is_in_proportion(torques, unknown_for(part), input_torque, share)
-      }
+  (any torques: Wide { is_balanced(unit, gear, failed, torques) }) and every torques: Wide {
+    if is_balanced(unit, gear, failed, torques) and every link in unit.links {
+      link.ahead is none
+        or loaded.any(it => it.part == :link(link.id))
+        or torques.values[unknown_for(:link(link.id))] == 0
+    } {
+      cone.is_share(torques.values[unknown_for(part)], torques.values[input_torque], share)
     }
+  }
 }
 
-// The parts that carry any torque. There are none unless the gear has a ratio.
+spec fn is_loaded_right_way(link: Link, load: Load) -> Bool {
+  if load.share is some(share) { return is_right_way(link, share.top) }
+  link.ahead is none or if link.ahead == End.from { load.sample < 0.0 } else { load.sample > 0.0 }
+}
+
+// The parts that carry any torque, or could share it. There are none unless the gear has a ratio.
 pub fn loads(unit: Transmission, gear: Gear, failed: [Part]) -> List<Load> {
   // A share that's given is exact, in every way that the torques could balance.
   claim every load in result {
-    if load.share is some(share) { carries(unit, gear, failed, load.part, share) }
+    if load.share is some(share) { carries(unit, gear, failed, result, load.part, share) }
+  }
+
+  // A one-way is never loaded while it overruns, or the wrong way.
+  claim every load in result {
+    if load.part is :link(id) {
+      any link in unit.links { link.id == id and motion.holds(unit, gear, failed, link) }
+    }
+  }
+
+  claim every load in result {
+    every link in unit.links {
+      if load.part == :link(link.id) and motion.holds(unit, gear, failed, link) {
+        is_loaded_right_way(link, load)
+      }
+    }
   }
 
   if motion.verdict(unit, gear, failed) is not :ratio(_) { return [] }
-  links = unit.links.filter(it => gear.engages(it) and not failed.has(:link(it.id)))
-  gearsets = unit.gearsets.filter(it => not failed.has(:gearset(it.id)))
-  equations = balances(links, gearsets, unit.turning_points())
-  prove every torques: Values {
-    satisfies(torques, equations) == is_balanced(unit, gear, failed, torques)
+  links = motion.holding_links(unit, gear, failed)
+  var system = balancing(unit, gear, failed, links)
+
+  // A one-way can be locked and yet be on no path, as a low roller is in reverse.
+  var paths = List<Values>(), idle = List<Part>()
+  for link in links {
+    if link.ahead is none { continue }
+    part = Part.link(link.id)
+    if load_path.through(system, unknown_for(part)) is some(path) {
+      paths.push(path)
+    } else {
+      idle.push(part)
+    }
   }
 
-  basis = linear.solve(equations)
-  driven = basis.first_where(it => it[input_torque] != 0) else panic("a ratio can carry torque")
-  prove is_balanced(unit, gear, failed, driven)
-  spread = least_squares.smallest(basis, input_torque)
+  system.equations += idle.map(part => cone.only(unknown_for(part)))
+  spread = spread_over(
+    linear.solve(system.equations),
+    paths,
+    links.filter(it => not idle.has(:link(it.id))),
+  )
+  torques = Cone(system)
+  gearsets = unit.gearsets.filter(it => not failed.has(:gearset(it.id)))
   holding = links.map(it => Part.link(it.id)) + gearsets.map(it => Part.gearset(it.id))
-  all = holding.map(part => {
-    share = proportion.of(basis, unknown_for(part), input_torque)
+  all = holding.filter(part => not idle.has(part)).map(part => {
+    share = torques.share(unknown_for(part))
     Load { part, share, sample: share?.to_float() else spread[unknown_for(part)] }
   })
 
@@ -110,42 +158,73 @@ pub fn loads(unit: Transmission, gear: Gear, failed: [Part]) -> List<Load> {
   })
 }
 
-// Whether the part has this share of the input's torque, one way or the other.
+// The most even spread may load a one-way the wrong way, or not at all. If so, it's moved toward
+// the paths, which between them load every one-way the right way.
+fn spread_over(basis: [Values], paths: [Values], links: [Link]) -> Vector {
+  claim every link in links {
+    is_loaded_right_way(link, Load {
+      part: :link(link.id),
+      share: none,
+      sample: result[unknown_for(:link(link.id))],
+    })
+  }
+
+  var spread = least_squares.smallest(basis, input_torque)
+  if links.all(link => is_pushing(link, spread, least_torque)) { return spread }
+  average = least_squares.average(paths, input_torque)
+  loop {
+    spread = least_squares.toward(spread, average)
+    if links.all(link => is_pushing(link, spread, 0.0)) { return spread }
+  }
+}
+
+fn is_pushing(link: Link, torques: Vector, least: F64) -> Bool {
+  passed = torques[unknown_for(:link(link.id))]
+  match link.ahead {
+    none => true
+    some(:from) => passed < -least
+    some(:to) => passed > least
+  }
+}
+
+// Whether this is the least share of the input's torque that the part can have, one way or the
+// other.
 spec fn is_load(unit: Transmission, gear: Gear, part: Part, load: Fraction) -> Bool {
   opaque
-  (any torques: Values {
-    is_balanced(unit, gear, [], torques) and torques[input_torque] != 0
+  (any torques: Wide {
+    is_balanced(unit, gear, [], torques)
+      and torques.values[unknown_for(part)].abs() * load.bottom
+        == torques.values[input_torque] * load.top
   })
-    and every torques: Values {
+    and every torques: Wide {
       if is_balanced(unit, gear, [], torques) {
-        torques[unknown_for(part)].abs() * load.bottom == torques[input_torque].abs() * load.top
+        torques.values[unknown_for(part)].abs() * load.bottom
+          >= torques.values[input_torque] * load.top
       }
     }
 }
 
-// Whether the part has more of the input's torque in one gear than in another.
+// Whether the part must have more of the input's torque in one gear than it has to in another.
 pub spec fn loads_more(unit: Transmission, part: Part, heavy: Gear, light: Gear) -> Bool {
   opaque
-  every a: Values {
-    every b: Values {
-      if is_balanced(unit, heavy, [], a)
-          and a[input_torque] != 0
-          and is_balanced(unit, light, [], b)
-          and b[input_torque] != 0 {
-        a[unknown_for(part)].abs() * b[input_torque].abs()
-          > b[unknown_for(part)].abs() * a[input_torque].abs()
+  any b: Wide {
+    is_balanced(unit, light, [], b) and every a: Wide {
+      if is_balanced(unit, heavy, [], a) {
+        a.values[unknown_for(part)].abs() * b.values[input_torque]
+          > b.values[unknown_for(part)].abs() * a.values[input_torque]
       }
     }
   }
 }
 
-// The load on a part that the gear needs. No other part does its job, so that's always settled.
+// The load that a part has to hold in a gear that needs it. That's settled, unless a one-way could
+// take some of it.
 fn load_on(unit: Transmission, gear: Gear, part: Part) -> Fraction {
   claim is_load(unit, gear, part, result)
 
-  share = loads(unit, gear, []).first_where(it => it.part == part)?.share
-    else panic("a part that's needed has a definite load")
-  share.abs()
+  torques = Cone(balancing(unit, gear, [], motion.holding_links(unit, gear, [])))
+  least = torques.least(unknown_for(part)) else panic("a ratio can carry torque")
+  least.abs()
 }
 
 // Whether each of the heavy gears loads the part more than each of the light ones. All need it.
@@ -185,9 +264,42 @@ claim every a: Part {
     and every b: Part { (unknown_for(a) == unknown_for(b)) == (a == b) }
 }
 
+fn balancing(unit: Transmission, gear: Gear, failed: [Part], links: [Link]) -> System {
+  proved require links == unit.links.filter(link => motion.holds(unit, gear, failed, link))
+  claim result.drive == input_torque
+  claim every torques: Wide {
+    result.drives(torques.values) == is_balanced(unit, gear, failed, torques)
+  }
+
+  gearsets = unit.gearsets.filter(it => not failed.has(:gearset(it.id)))
+  System {
+    equations: balances(links, gearsets, unit.turning_points()),
+    limits: limits(links),
+    drive: input_torque,
+  }
+}
+
+fn limits(links: [Link]) -> List<Equation> {
+  claim every torques: Wide {
+    cone.respects(torques.values, result) == every link in links {
+      is_right_way(link, torques.values[unknown_for(:link(link.id))])
+    }
+  }
+
+  var found = List<Equation>()
+  for link in links {
+    end = link.ahead else continue
+    found.push([
+      Term { factor: if end == :to { 1 } else { -1 }, unknown: unknown_for(:link(link.id)) },
+    ])
+  }
+
+  found
+}
+
 fn balances(links: [Link], gearsets: [Gearset], points: [Point]) -> List<Equation> {
-  claim every torques: Values {
-    satisfies(torques, result)
+  claim every torques: Wide {
+    satisfies(torques.values, result)
       == every point in points { imbalance(links, gearsets, point, torques) == 0 }
   }
 
@@ -195,24 +307,24 @@ fn balances(links: [Link], gearsets: [Gearset], points: [Point]) -> List<Equatio
 }
 
 fn balance(links: [Link], gearsets: [Gearset], point: Point) -> Equation {
-  claim every torques: Values {
-    total(result, torques) == imbalance(links, gearsets, point, torques)
+  claim every torques: Wide {
+    total(result, torques.values) == imbalance(links, gearsets, point, torques)
   }
 
   var terms = List<Term>()
   if point == :input { terms.push(Term { factor: -1, unknown: input_torque }) }
   if point == :output { terms.push(Term { factor: 1, unknown: output_torque }) }
   for done, link in links {
-    invariant every torques: Values {
-      total(terms, torques) == imbalance(links[..done], [], point, torques)
+    invariant every torques: Wide {
+      total(terms, torques.values) == imbalance(links[..done], [], point, torques)
     }
 
     add_term(edit terms, link_leverage(link, point), :link(link.id))
   }
 
   for done, gearset in gearsets {
-    invariant every torques: Values {
-      total(terms, torques) == imbalance(links, gearsets[..done], point, torques)
+    invariant every torques: Wide {
+      total(terms, torques.values) == imbalance(links, gearsets[..done], point, torques)
     }
 
     add_term(edit terms, gearset_leverage(gearset, point), :gearset(gearset.id))
@@ -222,16 +334,17 @@ fn balance(links: [Link], gearsets: [Gearset], point: Point) -> Equation {
 }
 
 fn link_leverage(link: Link, point: Point) -> Int {
-  claim every torques: Values {
-    result * torques[unknown_for(:link(link.id))] == taken_by_link(link, point, torques)
+  claim every torques: Wide {
+    result * torques.values[unknown_for(:link(link.id))] == taken_by_link(link, point, torques)
   }
 
   leverage(motion.link_equation(link), point)
 }
 
 fn gearset_leverage(gearset: Gearset, point: Point) -> Int {
-  claim every torques: Values {
-    result * torques[unknown_for(:gearset(gearset.id))] == taken_by_gearset(gearset, point, torques)
+  claim every torques: Wide {
+    result * torques.values[unknown_for(:gearset(gearset.id))]
+      == taken_by_gearset(gearset, point, torques)
   }
 
   leverage(motion.gearset_equation(gearset), point)
@@ -243,8 +356,9 @@ fn leverage(equation: Equation, point: Point) -> Int {
 }
 
 fn add_term(edit terms: Equation, factor: Int, part: Part) {
-  claim every torques: Values {
-    total(terms, torques) == total(old terms, torques) + factor * torques[unknown_for(part)]
+  claim every torques: Wide {
+    total(terms, torques.values)
+      == total(old terms, torques.values) + factor * torques.values[unknown_for(part)]
   }
 
   if factor != 0 { terms.push(Term { factor, unknown: unknown_for(part) }) }

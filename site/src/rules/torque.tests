@@ -1,7 +1,12 @@
+import ./drawings { directed }
 import ./examples
+import ./editing
 
 fn link_loads(gear: Int, failed: [Part]) -> List<Text> {
-  unit = examples.simpson()
+  loads_in(directed(examples.simpson(), "Low roller", :from), gear, failed)
+}
+
+fn loads_in(unit: Transmission, gear: Int, failed: [Part]) -> List<Text> {
   loads(unit, unit.gears[gear], failed).filter(load => load.part is :link(_)).map(load => {
     "{unit.part_name(load.part)} {load.share.map(it => "{it}") else "shared"}"
   })
@@ -28,3 +33,31 @@ test "a band and a roller on one drum share the load, until one fails" {
 }
 
 test "nothing is loaded in neutral" { expect link_loads(5, []).is_empty() }
+
+test "in reverse the roller stands still, but the load is the way that it can't hold" {
+  expect link_loads(4, [])[..3] == ["Direct clutch 1", "Low-reverse band 45/14", "Sun shaft 1"]
+}
+
+test "when the band fails in second, the roller takes up the load" {
+  expect not link_loads(1, []).any(it => it.starts_with("Low roller"))
+  expect link_loads(1, [:link(2)]) == link_loads(0, [])
+}
+
+// In third, this one-way joins the two members that the clutches drive.
+fn bridged(ahead: End) -> Transmission {
+  unit =
+    editing.changed(examples.simpson(), :add_link(:one_way, :member(0, :ring), :member(0, :sun)))
+  directed(unit, "One-way 1", ahead)
+}
+
+test "a one-way between two driven members could share the load, whichever way it faces" {
+  ahead = each(End.from, :to)
+  unit = bridged(ahead)
+  bridge = loads(unit, unit.gears[2], []).first_where(it => it.part == :link(8))
+  expect bridge is some(load) and load.share is none and (load.sample > 0.0) == (ahead == :to)
+}
+
+test "a needed clutch that a one-way could load further is judged by the least that it has to hold" {
+  unit = bridged(:to)
+  expect loads_on(unit, [unit.gears[2]], :link(0)) == [Fraction(31, 45)]
+}
