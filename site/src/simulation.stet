@@ -1,7 +1,6 @@
 // The gear that's being shown, and what the transmission does in it.
 import ./bench
 import ./drawing/flow { Flow }
-import ./rules/diagnosis
 import ./rules/motion
 import ./rules/torque
 import ./rules/transmission { Gear, GearId, Part }
@@ -30,8 +29,6 @@ pub live power = Flow {
   speeds: motion.member_speeds(bench.unit, @gear, @failed),
   loads: torque.loads(bench.unit, @gear, @failed),
 }
-
-pub live lost = bench.unit.gears.filter(it => diagnosis.needs(bench.unit, it, @failed))
 
 task forget_parts {
   restart on bench.hardware, sketch.mode

@@ -2,6 +2,7 @@
 import unicode
 import ./rules/diagnosis { Suspect }
 import ./rules/editing { Change }
+import ./rules/effect
 import ./rules/fraction { Fraction }
 import ./rules/jobs { Damage }
 import ./rules/losses { Losses }
@@ -39,6 +40,27 @@ fn describe_ratio(ratio: Fraction) -> Text {
 
   turns = ratio.top.abs().with_noun("turn", "turns")
   "{kind}: exactly {turns} of the input for {ratio.bottom.with_commas()} of the output."
+}
+
+// What the failure of these parts would do to each gear.
+pub fn consequences(unit: Transmission, failed: [Part]) -> Text {
+  var lost = List<Gear>(), sentences = List<Text>()
+  for gear in unit.gears {
+    match effect.of(unit, gear, failed) {
+      :no_ratio => lost.push(gear)
+      :drops(ratio) => sentences.push("{gear.name} would drop to {named_ratio(unit, ratio)}.")
+      :unchanged => {}
+    }
+  }
+
+  if not lost.is_empty() { sentences.insert(0, "That would lose {gear_names(lost)}.") }
+  if sentences.is_empty() { "No gear would be lost." } else { sentences.join(" ") }
+}
+
+fn named_ratio(unit: Transmission, ratio: Fraction) -> Text {
+  same = unit.gears.first_where(gear => motion.verdict(unit, gear, []) == :ratio(ratio))
+    else return "{ratio}"
+  "{ratio}, which is {same.name}"
 }
 
 // Why a suspect is on the list.

@@ -1,9 +1,10 @@
 // Compares answers that are worked out in different ways, on drawings that nobody chose.
+import ../drawing/flow { Flow }
 import ./diagnosis
-import ./drawings { overapplied, scrambled }
+import ./drawings { overapplied, scrambled, with_one_ways }
 import ./motion
 import ./torque
-import ./transmission { Gear, Part, Transmission }
+import ./transmission { End, Gear, Part, Transmission }
 
 // The diagram's colors come from torques, and the diagnosis from speeds.
 test "a part has a definite load exactly when its gear needs it" {
@@ -17,10 +18,10 @@ test "a part has a definite load exactly when its gear needs it" {
 // The parts that the gear needs, or would come to need as others failed. It may skip the paths
 // that don't use all of `kept`, which its caller has tried.
 fn ever_needed(unit: Transmission, gear: Gear, failed: [Part], kept: [Part]) -> List<Part> {
-  if not diagnosis.drives(unit, gear, failed) { return [] }
+  if not diagnosis.drives(unit, gear, []) or diagnosis.needs(unit, gear, failed) { return [] }
   var spare: List<Part> = failed, path = List<Part>()
   for part in unit.parts() {
-    if diagnosis.drives(unit, gear, spare + [part]) { spare.push(part) } else { path.push(part) }
+    if diagnosis.needs(unit, gear, spare + [part]) { path.push(part) } else { spare.push(part) }
   }
 
   // Any other path for the power avoids some part of this one.
@@ -45,10 +46,44 @@ test "a part is loaded exactly when it's on some path by which its gear could dr
 }
 
 test "a working gear keeps its very ratio without the parts that are blamed" {
-  unit = scrambled(u64(each(0..150)))
+  seed = u64(each(0..150))
+  unit = each(scrambled(seed), with_one_ways(seed))
   for suspect in diagnosis.suspects(unit).filter(it => it.fault == :failed) {
     for gear in diagnosis.marked(unit, :works) {
       expect motion.verdict(unit, gear, suspect.parts) == motion.verdict(unit, gear, [])
+    }
+  }
+}
+
+test "with one-ways too, a part is loaded exactly when it's on some path" {
+  set_time_limit(2m)
+  unit = with_one_ways(u64(each(0..150)))
+  for gear in unit.gears {
+    on_a_path = ever_needed(unit, gear, [], [])
+    expect torque.loads(unit, gear, []).map(it => it.part)
+      == unit.parts().filter(part => on_a_path.has(part))
+  }
+}
+
+test "no one-way is shown turning or loaded the wrong way, whatever else has failed" {
+  set_time_limit(2m)
+  seed = each(0..150)
+  unit = with_one_ways(u64(seed))
+  failed = each([], [unit.parts()[seed % unit.parts().size]][..])
+  for gear in unit.gears {
+    flow = Flow {
+      speeds: motion.member_speeds(unit, gear, failed),
+      loads: torque.loads(unit, gear, failed),
+    }
+
+    for link in unit.links {
+      if link.ahead is none or failed.has(:link(link.id)) { continue }
+      sign = if link.ahead == End.to { 1.0 } else { -1.0 }
+      load = flow.load(:link(link.id))
+      if load is some(it) { expect it.sample * sign > 0.0 }
+      to = if link.to == :case { 0.0 } else { flow.speed(link.to)?.to_float() else continue }
+      lead = (to - (flow.speed(link.from)?.to_float() else continue)) * sign
+      expect if load is none { lead >= 0.0 } else { lead == 0.0 }
     }
   }
 }

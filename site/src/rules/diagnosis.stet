@@ -1,5 +1,6 @@
 // Ranks the parts whose failure would fit a road test. It finds what a part does by solving each
 // gear without it, so a part that's applied but carries nothing is neither blamed nor cleared.
+import ./effect
 import ./evidence {
   causes_its_slips, could_have_failed, fits, gears_lost, has_every_fitting_pair, is_blamed,
   is_called_worn, is_fairly_called_worn, is_fitting_pair, is_lost_without, is_one_part, is_slip,
@@ -23,9 +24,11 @@ pub fn drives(unit: Transmission, gear: Gear, failed: [Part]) -> Bool {
   motion.verdict(unit, gear, failed) is :ratio(_)
 }
 
-// Whether the gear has a ratio, and would lose it if all of these parts failed.
+// Whether the gear has a ratio, and would drop or have none if all of these parts failed.
 pub fn needs(unit: Transmission, gear: Gear, parts: [Part]) -> Bool {
-  not drives(unit, gear, parts) and drives(unit, gear, [])
+  claim result == is_lost_without(unit, gear, parts)
+
+  effect.of(unit, gear, parts) != :unchanged
 }
 
 // The gears that have this mark and count as evidence. One with no ratio can't show anything.
@@ -212,7 +215,7 @@ fn fitting_failure(unit: Transmission, parts: [Part], slipping: [Gear]) -> Suspe
   claim (result is not none) == fits(unit, parts)
   claim if result is some(suspect) { suspect.parts == parts and is_sound_failure(unit, suspect) }
 
-  if slipping.any(gear => drives(unit, gear, parts)) { return none }
+  if slipping.any(gear => not needs(unit, gear, parts)) { return none }
   failure_of(unit, parts)
 }
 

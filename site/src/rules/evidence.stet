@@ -1,12 +1,19 @@
 // What a road test shows, in the terms that the diagnosis's claims use. None of this runs or calls
 // the diagnosis, so a slip there can't change what its claims say.
 import ./diagnosis { Suspect }
-import ./motion { has_ratio }
+import ./motion { has_ratio, is_slowed }
 import ./torque
 import ./transmission { Gear, Link, Mark, Part, Transmission }
 
+// Whether the gear would still pull, but with a slower output.
+pub spec fn drops_without(unit: Transmission, gear: Gear, parts: [Part]) -> Bool {
+  has_ratio(unit, gear, []) and has_ratio(unit, gear, parts) and is_slowed(unit, gear, parts)
+}
+
+// Whether the gear needs these parts: without them, it would drop or have no ratio.
 pub spec fn is_lost_without(unit: Transmission, gear: Gear, parts: [Part]) -> Bool {
-  not has_ratio(unit, gear, parts) and has_ratio(unit, gear, [])
+  drops_without(unit, gear, parts)
+    or (has_ratio(unit, gear, []) and not has_ratio(unit, gear, parts))
 }
 
 pub spec fn gears_lost(unit: Transmission, mark: Mark, parts: [Part]) -> [Gear] {

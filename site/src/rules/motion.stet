@@ -146,10 +146,33 @@ pub fn verdict(unit: Transmission, gear: Gear, failed: [Part]) -> Verdict {
   if all.share(unknown_for(:output)) is none { :output_free } else { :output_held }
 }
 
-// A gear that keeps a ratio when many parts fail also keeps one when just a few of those do.
+// Whether the failure lets the output turn more slowly than it otherwise could.
+pub spec fn is_slowed(unit: Transmission, gear: Gear, failed: [Part]) -> Bool {
+  opaque
+  any slow: Wide {
+    is_driven(unit, gear, failed, slow) and every sound: Wide {
+      if is_driven(unit, gear, [], sound) { is_slower(slow, sound) }
+    }
+  }
+}
+
+pub proof fn ratios_compare(
+  unit: Transmission,
+  gear: Gear,
+  failed: [Part],
+  sound: Fraction,
+  ratio: Fraction,
+) {
+  require is_ratio(unit, gear, [], sound) and is_ratio(unit, gear, failed, ratio)
+  claim is_slowed(unit, gear, failed)
+    == (ratio.top.abs() * sound.bottom > sound.top.abs() * ratio.bottom)
+}
+
+// Whatever a gear loses when a few parts fail, it also loses when more do.
 pub proof fn survives_fewer_failures(unit: Transmission, gear: Gear, few: [Part], many: [Part]) {
   require every part in few { many.has(part) }
   claim if has_ratio(unit, gear, []) and has_ratio(unit, gear, many) { has_ratio(unit, gear, few) }
+  claim if is_slowed(unit, gear, few) { is_slowed(unit, gear, many) }
 
   // Each failure only adds to the ways that the hardware can turn.
   prove every speeds: Wide {

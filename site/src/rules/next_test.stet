@@ -1,6 +1,6 @@
 // Picks the untested gear that would tell the rebuilder most.
 import ./diagnosis { Suspect }
-import ./evidence { slips }
+import ./evidence { is_lost_without, slips }
 import ./motion { has_ratio }
 import ./transmission { Gear, Transmission }
 
@@ -33,8 +33,8 @@ spec fn best_of(unit: Transmission, suspects: [Suspect]) -> [Suspect] {
 }
 
 spec fn is_divided(unit: Transmission, best: [Suspect], next: NextTest) -> Bool {
-  next.if_slips == best.filter(it => not has_ratio(unit, next.gear, it.parts))
-    and next.if_works == best.filter(it => has_ratio(unit, next.gear, it.parts))
+  next.if_slips == best.filter(it => is_lost_without(unit, next.gear, it.parts))
+    and next.if_works == best.filter(it => not is_lost_without(unit, next.gear, it.parts))
 }
 
 fn divided(unit: Transmission, best: [Suspect], gear: Gear) -> NextTest {
@@ -42,7 +42,7 @@ fn divided(unit: Transmission, best: [Suspect], gear: Gear) -> NextTest {
 
   NextTest {
     gear,
-    if_slips: best.filter(it => not diagnosis.drives(unit, gear, it.parts)),
-    if_works: best.filter(it => diagnosis.drives(unit, gear, it.parts)),
+    if_slips: best.filter(it => diagnosis.needs(unit, gear, it.parts)),
+    if_works: best.filter(it => not diagnosis.needs(unit, gear, it.parts)),
   }
 }

@@ -10,7 +10,8 @@ pub view WhatIf() {
       if simulation.failed.is_empty() {
         "Click a clutch, a brake or a shaft to see which gears its failure would lose."
       } else {
-        "What if {wording.part_names(bench.unit, simulation.failed)} failed? {consequence()}"
+        "What if {wording.part_names(bench.unit, simulation.failed)} failed? "
+        {wording.consequences(bench.unit, simulation.failed)}
       }
     </p>
     if not simulation.failed.is_empty() {
@@ -19,9 +20,4 @@ pub view WhatIf() {
       </button>
     }
   </div>
-}
-
-fn consequence() -> Text {
-  if simulation.lost.is_empty() { return "No gear would be lost." }
-  "That would lose {wording.gear_names(simulation.lost)}."
 }
