@@ -11,6 +11,7 @@ import ./sketch { Mode }
 import ./views/chart { Chart }
 import ./views/damage_notice { DamageNotice }
 import ./views/diagram { Diagram, Legend }
+import ./views/direction_notice { DirectionNotice }
 import ./views/gearsets { Gearsets }
 import ./views/parts { Parts }
 import ./views/road_test { RoadTest }
@@ -82,6 +83,7 @@ view SidePanel() {
       view label(mode) { {mode.label} }
     </tabs.Tabs>
     <tabs.Panel id="modes">
+      <DirectionNotice/>
       if sketch.is_drawing { <Parts/> } else { <RoadTest/> }
     </tabs.Panel>
   </aside>

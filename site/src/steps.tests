@@ -68,3 +68,14 @@ pub fn draw(tab: BrowserTab, tool: Str, from: Str, to: Str) {
   tab.click(point(from))
   tab.click(point(to))
 }
+
+// Opens a one-way in the list of parts, and chooses its direction.
+pub fn direct(tab: BrowserTab, name: Str, direction: Str) {
+  tab.click("Draw")
+  if tab.attribute("Edit {name}", "aria-expanded") != "true" { tab.click("Edit {name}") }
+  tab.type("Direction", direction)
+}
+
+pub fn exact_ratios(tab: BrowserTab) -> List<Text> { tab.texts(css(".ratio strong, .ratio.badge")) }
+
+pub fn suspects(tab: BrowserTab) -> List<Text> { tab.texts(css(".suspects h3")) }

@@ -8,7 +8,7 @@ import ./rules/jobs { Damage }
 import ./rules/losses { Losses }
 import ./rules/motion { Verdict }
 import ./rules/torque
-import ./rules/transmission { Gear, Part, Transmission }
+import ./rules/transmission { End, Gear, Link, Part, Transmission }
 
 pub fn headline(verdict: Verdict) -> Text {
   match verdict {
@@ -91,6 +91,16 @@ pub fn alternatives(unit: Transmission, suspects: [Suspect]) -> Text {
   var names = suspects.map(it => it.parts.map(part => unit.part_name(part)).join(" with "))
   if names.size > 3 { names = names[..2] + ["{names.size - 2} others"] }
   names.join(" or ")
+}
+
+pub fn direction(unit: Transmission, link: Link, ahead: End) -> Text {
+  (from, to) = (unit.point_name(link.from), unit.point_name(link.to))
+  if ahead == :from { "{from} may run ahead of {to}" } else { "{to} may run ahead of {from}" }
+}
+
+pub fn no_direction(links: [Link]) -> Text {
+  (has, each_one) = if links.size == 1 { ("has", "it") } else { ("have", "each") }
+  "{listed(links.map(link => link.name))} {has} no direction, so {each_one} holds both ways wherever it's ticked."
 }
 
 // What else a change removed, if anything.

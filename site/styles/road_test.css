@@ -43,7 +43,7 @@
 
 .cleared summary { color: var(--success); }
 
-.advice {
+.advice, .undirected {
   display: grid;
   gap: 2px;
   padding: 10px 12px;
@@ -54,6 +54,7 @@
 }
 
 .advice h3 { font-size: 0.95rem; }
+.undirected .link { justify-self: start; font-size: inherit; white-space: normal; text-align: start; }
 
 .what-if {
   display: flex;

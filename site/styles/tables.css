@@ -15,6 +15,13 @@
   cursor: pointer;
 }
 
+.chart .dot {
+  display: inline-block;
+  border: 6px solid var(--primary);
+  border-radius: 50%;
+  vertical-align: middle;
+}
+
 .chart tr:has(.shown) { --row-background: var(--selected); }
 
 .gear-name {

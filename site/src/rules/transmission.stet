@@ -74,6 +74,10 @@ pub fn Transmission.gear(self, id: GearId) -> Gear? { @gears.first_where(it => i
 // The links that have a column in the apply chart.
 pub fn Transmission.elements(self) -> List<Link> { @links.filter(link => link.kind != :shaft) }
 
+pub fn Transmission.undirected_one_ways(self) -> List<Link> {
+  @links.filter(link => link.kind == :one_way and link.ahead is none)
+}
+
 pub fn Transmission.parts(self) -> List<Part> {
   claim every link in @links { result.has(:link(link.id)) }
   claim every gearset in @gearsets { result.has(:gearset(gearset.id)) }

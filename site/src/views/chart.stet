@@ -5,12 +5,17 @@ import extra/data_table { Column }
 import widgets/menus
 import ../bench
 import ../rules/motion
+import ../rules/torque
 import ../rules/transmission { Gear, GearId, Link }
 import ../simulation
 import ../wording
 
 data ChartRow { id: GearId, name: Text }
 ChartRow is fields.Fields
+
+// This leaves out the names and the marks, so that changing one doesn't solve every gear again.
+live ticked = bench.unit.gears.map(gear => Gear { id: gear.id, name: "", applied: gear.applied })
+live loads = Map.of(@ticked, gear => (gear.id, torque.loads(bench.hardware, gear, [])))
 
 fn field_for(link: Link) -> Text { "link{link.id}" }
 
@@ -37,7 +42,15 @@ pub view Chart() {
         if bench.unit.elements().is_empty() {
           <p>"Draw a clutch or a brake, and it gets a column here."</p>
         } else {
-          <p>"Tick what's applied in each gear. Tick a one-way only where it holds."</p>
+          <p>
+            "Tick what's applied in each gear."
+            if bench.unit.links.any(link => link.ahead is not none) {
+              " A dot shows where a one-way carries the load, or could share it."
+            }
+            if not bench.unit.undirected_one_ways().is_empty() {
+              " Tick a one-way that has no direction only where it holds."
+            }
+          </p>
         }
       </hgroup>
       <button class="small" on.click={bench.make(:add_gear)}>
@@ -58,7 +71,11 @@ pub view Chart() {
           "ratio" => <Ratio gear={gear}/>
           "actions" => <GearMenu gear={gear}/>
           else => if bench.unit.links.first_where(it => field_for(it) == field) is some(link) {
-            <Tick gear={gear} link={link}/>
+            if link.takes_ticks() {
+              <Tick gear={gear} link={link}/>
+            } else {
+              <Dot gear={gear} link={link}/>
+            }
           }
         }
       }
@@ -87,6 +104,12 @@ view Tick(gear: Gear, link: Link) {
       simulation.shift_to(gear.id)
     }
   />
+}
+
+view Dot(gear: Gear, link: Link) {
+  if @loads.get(gear.id)?.any(load => load.part == :link(link.id)) == true {
+    <span class="dot" role="img" aria-label="{link.name} is loaded in {gear.name}"></span>
+  }
 }
 
 view Ratio(gear: Gear) {

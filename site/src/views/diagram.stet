@@ -125,4 +125,7 @@ pub view Legend() {
     <li class="holding">"Holds still"</li>
     <li class="idle">"No load"</li>
   </ul>
+  if bench.hardware.links.any(link => link.ahead is not none) {
+    <p class="legend">"A one-way points to the end that may run ahead."</p>
+  }
 }

@@ -2,8 +2,9 @@
 import icons { Icon }
 import ../bench
 import ../rules/editing { Item }
-import ../rules/transmission { Kind, Link, Point }
+import ../rules/transmission { End, Kind, Link, Point }
 import ../sketch
+import ../wording
 
 pub view Parts() {
   live unit = bench.unit
@@ -42,7 +43,7 @@ view FirstSteps() {
     <li>
       "Draw a shaft from the input to a member of a gearset, and from another member to the output."
     </li>
-    <li>"Add the clutches and brakes."</li>
+    <li>"Add the clutches and brakes, and give each one-way its direction."</li>
     <li>"Tick what's applied in each gear, in the chart."</li>
   </ol>
 }
@@ -100,6 +101,21 @@ view Wiring(link: Link) {
     point={link.to}
     on.choose={bench.make(:rewire(link.id, link.kind, link.from, value))}
   />
+  if link.kind == :one_way { <DirectionField link={link}/> }
+}
+
+view DirectionField(link: Link) {
+  live chosen: Text = link.ahead?.name else "none"
+
+  <label class="direction">
+    "Direction"
+    <select value={@chosen} on.change={bench.make(:set_direction(link.id, End.from_name(value)))}>
+      <option value="none">"No direction"</option>
+      for end in End.all {
+        <option value={end.name}>{wording.direction(bench.unit, link, end)}</option>
+      }
+    </select>
+  </label>
 }
 
 view PointField(label: Str, point: Point, on.choose: Point) {

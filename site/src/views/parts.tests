@@ -1,5 +1,5 @@
 import test_tabs { BrowserTab, css }
-import ../steps { messages, ratios, simpson, start }
+import ../steps { exact_ratios, messages, ratios, simpson, start }
 
 with test_tabs
 
@@ -48,8 +48,6 @@ test "a part can be open while its drum is undone from under it" {
   for _ in 0..2 { tab.click("Undo") }
   expect tab.is_visible("Input to Front ring")
 }
-
-fn exact_ratios(tab: BrowserTab) -> List<Text> { tab.texts(css(".ratio strong, .ratio.badge")) }
 
 const forward_ticks_went =
   "Forward clutch is now a shaft, so it lost its ticks in 1st, 2nd, 3rd and Manual 1st. "

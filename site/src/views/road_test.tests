@@ -1,9 +1,7 @@
 import test_tabs { BrowserTab, css, open_tab }
-import ../steps { simpson, start }
+import ../steps { simpson, start, suspects }
 
 with test_tabs
-
-fn suspects(tab: BrowserTab) -> List<Text> { tab.texts(css(".suspects h3")) }
 
 fn drive(marks: [Str]) -> BrowserTab {
   tab = start(simpson)

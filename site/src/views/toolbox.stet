@@ -11,7 +11,7 @@ pub view Toolbox() {
       for kind in Kind.all {
         <button aria-pressed={sketch.tool == kind} on.click={sketch.take_tool(kind)}>
           <svg viewBox="-26 4 52 56" aria-hidden="true">
-            <path d={symbols.outline(kind, true)}/>
+            <path d={symbols.outline(kind, true, :to)}/>
           </svg>
           {kind.label}
         </button>
