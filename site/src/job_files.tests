@@ -29,7 +29,7 @@ test "a file that's damaged changes nothing" {
 }
 
 test "a file with a blank title, a blank gear name or the same tick twice is refused" {
-  (good, bad) = each((simpson, " "), ("Manual 1st", ""), ("[0,4]", "[0,4,0]"))
+  (good, bad) = each((simpson, " "), ("Manual 1st", ""), ("[0,2]", "[0,2,0]"))
   tab = open_text(json.encode(examples.simpson()).replace(good, bad))
   expect tab.is_visible("That file isn't a transmission that was saved from this page.")
   expect tab.is_disabled("Undo")

@@ -1,10 +1,9 @@
-import ./rules/drawings { directed }
 import ./rules/examples
 
 const kickdown_band = Part.link(2)
 
 test "a drop is named for the first gear in the chart that has its ratio, if any has" {
-  var unit = directed(examples.simpson(), "Low roller", :from)
+  var unit = examples.simpson()
   expect consequences(unit, [kickdown_band]) == "2nd would drop to 76/31, which is 1st."
   unit.gears.remove(0)
   expect consequences(unit, [kickdown_band]) == "2nd would drop to 76/31, which is Manual 1st."

@@ -49,7 +49,7 @@ test "whichever part is broken, a full road test explains every slip by it" {
   for part in unit.parts() {
     var driven = copy unit
     for edit gear in driven.gears {
-      gear.mark = if drives(unit, gear, [part]) { :works } else { :slips }
+      gear.mark = if needs(unit, gear, [part]) { :slips } else { :works }
     }
 
     // The overrun clutch only doubles the forward clutch and sprag, so no gear slips without it.

@@ -44,16 +44,15 @@ pub fn undirected(take unit: Transmission) -> Transmission {
   unit
 }
 
-// Gives the named one-way a direction.
-pub fn directed(unit: Transmission, name: Str, ahead: End) -> Transmission {
-  link = unit.links.first_where(it => it.name == name) else panic("no such link")
-  editing.changed(unit, :set_direction(link.id, ahead))
+// An example with large teeth, a few more links, a few changed ticks and a random road test.
+// None of its one-ways has a direction.
+pub fn scrambled(seed: u64) -> Transmission {
+  scramble(examples.all().map(example => undirected(example)), seed)
 }
 
-// An example with large teeth, a few more links, a few changed ticks and a random road test.
-pub fn scrambled(seed: u64) -> Transmission {
+fn scramble(starts: [Transmission], seed: u64) -> Transmission {
   var rng = random.new(seed)
-  var unit = editing.changed(examples.all()[rng.below(4)], :add_gearset)
+  var unit = editing.changed(starts[rng.below(starts.size)], :add_gearset)
   for edit gearset in unit.gearsets {
     gearset.teeth = Teeth { sun: 150 + rng.below(30), ring: 181 + rng.below(20) }
   }
@@ -77,7 +76,7 @@ pub fn scrambled(seed: u64) -> Transmission {
 // where they come to carry or to share a load.
 pub fn with_one_ways(seed: u64) -> Transmission {
   var rng = random.new(seed + 1_000_000)
-  var unit = scrambled(seed)
+  var unit = scramble(examples.all(), seed)
   for _ in 0..1 + rng.below(3) {
     (a, b) = (unit.links[rng.below(unit.links.size)], unit.links[rng.below(unit.links.size)])
     (from, to) = (a.from, if rng.below(3) == 0 { b.to } else { a.to })

@@ -12,7 +12,7 @@ test "any changes leave a drawing that can be saved and opened again" (recipe: R
 }
 
 test "removing a gearset takes its links and their ticks with it" {
-  unit = changed(examples.simpson(), :remove(:gearset(1)))
+  unit = changed(undirected(examples.simpson()), :remove(:gearset(1)))
   expect unit.links.map(it => it.name)
     == ["Forward clutch", "Direct clutch", "Kickdown band", "Front carrier spline"]
   expect unit.gears.map(it => it.applied.size) == [1, 2, 2, 1, 1, 0]
@@ -50,7 +50,7 @@ test "a drawing with a loose end or a repeated id isn't well formed" {
 }
 
 test "a change does what it says, and touches nothing else" {
-  var before = examples.four_speed()
+  var before = undirected(examples.four_speed())
   before.gears[4].mark = :works
   var after = copy before
   teeth = Teeth { sun: 10, ring: 200 }

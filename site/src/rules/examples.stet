@@ -1,6 +1,6 @@
 // Well-known layouts to start from. Their tooth counts give the published ratios.
 import ./transmission {
-  Drum, Gear, Gearset, Kind, Link, Planets, Point, Teeth, ToothCount, Transmission, GearsetId,
+  Drum, End, Gear, Gearset, Kind, Link, Planets, Point, Teeth, ToothCount, Transmission, GearsetId,
 }
 
 pub fn all() -> List<Transmission> { [simpson(), four_speed(), lepelletier(), eight_speed()] }
@@ -13,14 +13,14 @@ pub fn simpson() -> Transmission {
   link(edit unit, "Direct clutch", :clutch, :input, front.sun)
   link(edit unit, "Kickdown band", :band, front.sun, :case)
   link(edit unit, "Low-reverse band", :band, rear.carrier, :case)
-  link(edit unit, "Low roller", :one_way, rear.carrier, :case)
+  link(edit unit, "Low roller", :one_way, rear.carrier, :case, ahead: :from)
   link(edit unit, "Sun shaft", :shaft, front.sun, rear.sun)
   link(edit unit, "Front carrier spline", :shaft, front.carrier, :output)
   link(edit unit, "Rear ring spline", :shaft, rear.ring, :output)
-  gear(edit unit, "1st", ["Forward clutch", "Low roller"])
+  gear(edit unit, "1st", ["Forward clutch"])
   gear(edit unit, "2nd", ["Forward clutch", "Kickdown band"])
   gear(edit unit, "3rd", ["Forward clutch", "Direct clutch"])
-  gear(edit unit, "Manual 1st", ["Forward clutch", "Low roller", "Low-reverse band"])
+  gear(edit unit, "Manual 1st", ["Forward clutch", "Low-reverse band"])
   gear(edit unit, "Reverse", ["Direct clutch", "Low-reverse band"])
   gear(edit unit, "Neutral", [])
   unit
@@ -33,23 +33,22 @@ pub fn four_speed() -> Transmission {
   race = drum(edit unit, "Sprag race")
   reverse_drum = drum(edit unit, "Reverse drum")
   link(edit unit, "Forward clutch", :clutch, :input, race)
-  link(edit unit, "Forward sprag", :one_way, race, front.sun)
+  link(edit unit, "Forward sprag", :one_way, race, front.sun, ahead: :to)
   link(edit unit, "Overrun clutch", :clutch, :input, front.sun)
   link(edit unit, "3-4 clutch", :clutch, :input, front.ring)
   link(edit unit, "Reverse clutch", :clutch, :input, reverse_drum)
   link(edit unit, "2-4 band", :band, reverse_drum, :case)
-  link(edit unit, "Low roller", :one_way, rear.carrier, :case)
+  link(edit unit, "Low roller", :one_way, rear.carrier, :case, ahead: :from)
   link(edit unit, "Low-reverse brake", :brake, rear.carrier, :case)
   link(edit unit, "Sun shell", :shaft, reverse_drum, rear.sun)
   link(edit unit, "Reaction shaft", :shaft, front.ring, rear.carrier)
   link(edit unit, "Front carrier spline", :shaft, front.carrier, :output)
   link(edit unit, "Rear ring spline", :shaft, rear.ring, :output)
-  forward: List<Str> = ["Forward clutch", "Forward sprag"]
-  gear(edit unit, "1st", forward + ["Low roller"])
-  gear(edit unit, "2nd", forward + ["2-4 band"])
-  gear(edit unit, "3rd", forward + ["3-4 clutch"])
+  gear(edit unit, "1st", ["Forward clutch"])
+  gear(edit unit, "2nd", ["Forward clutch", "2-4 band"])
+  gear(edit unit, "3rd", ["Forward clutch", "3-4 clutch"])
   gear(edit unit, "4th", ["Forward clutch", "3-4 clutch", "2-4 band"])
-  gear(edit unit, "Manual 1st", forward + ["Overrun clutch", "Low roller", "Low-reverse brake"])
+  gear(edit unit, "Manual 1st", ["Forward clutch", "Overrun clutch", "Low-reverse brake"])
   gear(edit unit, "Reverse", ["Reverse clutch", "Low-reverse brake"])
   unit
 }
@@ -128,8 +127,15 @@ fn drum(edit unit: Transmission, name: Str) -> Point {
   :drum(unit.drums.size - 1)
 }
 
-fn link(edit unit: Transmission, name: Str, kind: Kind, from: Point, to: Point) {
-  unit.links.push(Link { id: unit.links.size, name, kind, from, to })
+fn link(
+  edit unit: Transmission,
+  name: Str,
+  kind: Kind,
+  from: Point,
+  to: Point,
+  ahead: End? = none,
+) {
+  unit.links.push(Link { id: unit.links.size, name, kind, from, to, ahead })
 }
 
 fn gear(edit unit: Transmission, name: Str, elements: [Str]) {

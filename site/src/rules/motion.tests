@@ -1,4 +1,4 @@
-import ./drawings { directed }
+import ./drawings { undirected }
 import ./examples
 
 fn applying(unit: Transmission, names: [Str]) -> Gear {
@@ -36,7 +36,7 @@ test "a Simpson gearset has the textbook's ratios, whatever its teeth" (
 test "too much applied locks the input, and too little frees the output" {
   expect simpson_with(["Direct clutch", "Kickdown band"]) == :input_locked
   expect simpson_with(["Forward clutch", "Kickdown band", "Low-reverse band"]) == :input_locked
-  expect simpson_with(["Forward clutch"]) == :output_free
+  expect simpson_with(["Direct clutch"]) == :output_free
   expect simpson_with(["Kickdown band", "Low-reverse band"]) == :output_held
 }
 
@@ -55,7 +55,7 @@ fn speeds_with(names: [Str]) -> List<Text> {
 }
 
 test "each member has its speed, unless nothing settles it" {
-  expect speeds_with(["Forward clutch", "Low roller"])
+  expect speeds_with(["Forward clutch"])
     == ["1", "-961/1064", "31/76", "1", "-961/1064", "0", "31/76", "31/76"].map(
       it => it.replace("-", "−")
     )
@@ -69,7 +69,7 @@ test "no member has a speed while the input is locked" {
 }
 
 test "a drum has a speed too, which a broken shaft no longer passes on" {
-  unit = examples.four_speed()
+  unit = undirected(examples.four_speed())
   (second, sun_shell) = (unit.gears[1], Part.link(8))
   settled = member_speeds(unit, second, [sun_shell])
     .filter_map(it => "{unit.point_name(it.point)} {try it.share}")
@@ -86,7 +86,7 @@ fn verdicts(unit: Transmission, failed: [Part]) -> List<Text> {
 }
 
 test "a roller that lets its carrier run ahead holds in first, and overruns above it" {
-  unit = directed(examples.simpson(), "Low roller", :from)
+  unit = examples.simpson()
   expect verdicts(unit, []) == ["76/31", "45/31", "1", "76/31", "−31/14", "free"]
 
   // Without the kickdown band, second falls back on the roller.
@@ -94,7 +94,8 @@ test "a roller that lets its carrier run ahead holds in first, and overruns abov
 }
 
 test "a roller that's in backward frees first, and locks second and third" {
-  unit = directed(examples.simpson(), "Low roller", :to)
+  var unit = examples.simpson()
+  unit.links[4].ahead = :to
   expect verdicts(unit, []) == ["free", "locked", "locked", "76/31", "−31/14", "free"]
 
   // It now holds what the band does in reverse.
@@ -102,7 +103,7 @@ test "a roller that's in backward frees first, and locks second and third" {
 }
 
 test "the speeds are those of the slowest output, and a sprag overruns in fourth" {
-  unit = directed(directed(examples.four_speed(), "Low roller", :from), "Forward sprag", :to)
+  unit = examples.four_speed()
   shares = unit.gears.map(gear => member_speeds(unit, gear, []).map(it => it.share))
   (race, front_sun, rear_carrier) = (1, 3, 7)
   expect shares[0][front_sun] == Fraction(1, 1) and shares[0][rear_carrier] == Fraction(0, 1)

@@ -1,12 +1,8 @@
-import ./drawings { directed }
 import ./examples
 import ./editing
 
 fn link_loads(gear: Int, failed: [Part]) -> List<Text> {
-  loads_in(directed(examples.simpson(), "Low roller", :from), gear, failed)
-}
-
-fn loads_in(unit: Transmission, gear: Int, failed: [Part]) -> List<Text> {
+  unit = examples.simpson()
   loads(unit, unit.gears[gear], failed).filter(load => load.part is :link(_)).map(load => {
     "{unit.part_name(load.part)} {load.share.map(it => "{it}") else "shared"}"
   })
@@ -47,7 +43,7 @@ test "when the band fails in second, the roller takes up the load" {
 fn bridged(ahead: End) -> Transmission {
   unit =
     editing.changed(examples.simpson(), :add_link(:one_way, :member(0, :ring), :member(0, :sun)))
-  directed(unit, "One-way 1", ahead)
+  editing.changed(unit, :set_direction(8, ahead))
 }
 
 test "a one-way between two driven members could share the load, whichever way it faces" {

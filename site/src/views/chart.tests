@@ -1,5 +1,5 @@
-import test_tabs { BrowserTab, css }
-import ../steps { simpson, start }
+import test_tabs { BrowserTab, css, role }
+import ../steps { direct, exact_ratios, first_example, shift, simpson, start }
 
 with test_tabs
 
@@ -48,4 +48,39 @@ test "a name that's left blank comes back" {
   tab.type("Name of 2nd", " ")
   tab.click("Add gear")
   expect tab.is_visible("A name can't be blank.") and tab.value("Name of 2nd") == "2nd"
+}
+
+// The gears that have a dot in a one-way's column.
+fn dots(tab: BrowserTab, one_way: Str) -> List<Text> {
+  tab.texts(css(".shifter strong"))
+    .filter(gear => tab.is_visible(role(:img, "{one_way} is loaded in {gear}")))
+}
+
+test "the low roller's column has the gears that load it, and reverse isn't one" {
+  tab = start(simpson)
+  expect exact_ratios(tab) == ["76/31", "45/31", "1", "76/31", "−31/14", "Output free"]
+  expect dots(tab, "Low roller") == ["1st", "Manual 1st"]
+    and not tab.is_visible("Low roller in 1st")
+  roller = css(".element.holding[aria-label='Low roller']")
+  expect tab.count(roller) == 1
+  shift(tab, "Reverse")
+  expect tab.count(roller) == 0 and tab.count(css(".element.idle[aria-label='Low roller']")) == 1
+  expect tab.has_text(css(".speeds tr", showing: "Rear carrier"), "held")
+}
+
+test "the forward sprag drives in every forward gear but fourth, where its sun overruns" {
+  tab = start(first_example)
+  expect dots(tab, "Forward sprag") == ["1st", "2nd", "3rd", "Manual 1st"]
+  shift(tab, "4th")
+  expect tab.has_text(css(".speeds tr", showing: "Front sun"), "7/3")
+  tab.click("2-4 band in 4th")
+  expect dots(tab, "Forward sprag") == ["1st", "2nd", "3rd", "4th", "Manual 1st"]
+}
+
+test "a roller that's put in backward frees first, and locks second and third" {
+  tab = start(simpson)
+  direct(tab, "Low roller", "Case may run ahead of Rear carrier")
+  expect exact_ratios(tab)[..5]
+    == ["Output free", "Input locked", "Input locked", "76/31", "−31/14"]
+  expect dots(tab, "Low roller") == ["Reverse"]
 }

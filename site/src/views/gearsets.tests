@@ -33,6 +33,10 @@ test "a sun that's too large for its ring waits for the ring to be entered" {
 test "double planets turn a reduction into a reverse" {
   tab = open_tab("/")
   tab.type("Front planets", "Double planets")
+
+  // First's one-ways can't hold the reversed load, but manual first's clutch and brake can.
+  expect tab.texts(css(".readout strong")) == ["Output free"]
+  steps.shift(tab, "Manual 1st")
   expect tab.texts(css(".readout strong")) == ["−18/17"]
 }
 

@@ -76,7 +76,7 @@ test "removing a gearset names the parts that went with it, and a bare drum says
   tab.click("Remove")
   said: List<Text> = [
     "That also removed Low-reverse band, Low roller, Sun shaft and Rear ring spline, and so cleared "
-      + "ticks in 1st, Manual 1st and Reverse. Undo brings them back.",
+      + "ticks in Manual 1st and Reverse. Undo brings them back.",
   ]
   expect messages(tab) == said and exact_ratios(tab)[1] == "45/31"
 

@@ -22,8 +22,8 @@ test "the table has every member's speed, exactly and in rpm" {
 
 test "a member that nothing settles is given no speed" {
   tab = start(simpson)
-  tab.click("Forward clutch in Neutral")
-  expect column(tab, 2) == "1; free; free; 1; free; free; free; free"
+  tab.click("Direct clutch in Neutral")
+  expect column(tab, 2) == "1; 1; free; free; 1; free; free; free"
   tab.click("Kickdown band in 3rd")
   expect tab.count(css(".speeds .muted", text: "not driven")) == 8
 }

@@ -9,19 +9,19 @@ import ../simulation
 import ../sketch
 import ../wording
 
-// The case is at y = 0, and each leg ends at y = 60, where its wire begins. A one-way's arrow points
-// to the end that may run ahead, or both ways if it has no direction.
+// The case is at y = 0, and each leg ends at y = 60, where its wire begins. A one-way's arrow
+// points to the end that may run ahead, or both ways if it has no direction.
 pub table outline(kind: Kind, is_grounded: Bool, ahead: End?) -> Literal {
-  :shaft   | _     | _     => "M0 0V60"
-  :clutch  | _     | _     => "M-20 60V18H10V40M0 18V40M-10 18V40M20 60V48H-5V26M5 48V26"
-  :brake   | _     | _     => "M-10 0V36M0 0V36M10 0V36M-5 16V44H5V16M0 44V60"
-  :band    | _     | _     => "M0 0V18M-15 39A16 16 0 1 1 15 39M0 60V43a9 9 0 0 1 0-18a9 9 0 0 1 0 18"
+  :shaft   | _     | _           => "M0 0V60"
+  :clutch  | _     | _           => "M-20 60V18H10V40M0 18V40M-10 18V40M20 60V48H-5V26M5 48V26"
+  :brake   | _     | _           => "M-10 0V36M0 0V36M10 0V36M-5 16V44H5V16M0 44V60"
+  :band    | _     | _           => "M0 0V18M-15 39A16 16 0 1 1 15 39M0 60V43a9 9 0 0 1 0-18a9 9 0 0 1 0 18"
   :one_way | true  | some(:to)   => "M0 0V23M-11 23H11M0 23L10 41H-10ZM0 41V60"
   :one_way | true  | some(:from) => "M0 0V23M-11 41H11M0 41L10 23H-10ZM0 41V60"
-  :one_way | true  | none  => "M0 0V18L10 32L0 46L-10 32L0 18M-10 32H10M0 46V60"
+  :one_way | true  | none        => "M0 0V18L10 32L0 46L-10 32L0 18M-10 32H10M0 46V60"
   :one_way | false | some(:to)   => "M-20 60V31H-9M-9 21L9 31L-9 41ZM9 20V42M9 31H20V60"
   :one_way | false | some(:from) => "M-20 60V31H-9M9 21L-9 31L9 41ZM-9 20V42M9 31H20V60"
-  :one_way | false | none  => "M-20 60V31H-14L0 21L14 31L0 41L-14 31M0 21V41M14 31H20V60"
+  :one_way | false | none        => "M-20 60V31H-14L0 21L14 31L0 41L-14 31M0 21V41M14 31H20V60"
 }
 
 pub fn is_marked(part: Part) -> Bool { sketch.is_selected(part) or simulation.spotlit.has(part) }
@@ -33,7 +33,9 @@ pub fn click_link(id: LinkId) {
 pub view LinkSymbol(link: Link, x: Int) {
   <g
     class="element {simulation.power.duty(:link(link.id), link.from).name}"
-    class.applied={simulation.gear.engages(link) or simulation.power.load(:link(link.id)) is not none}
+    class.applied={
+      simulation.gear.engages(link) or simulation.power.load(:link(link.id)) is not none
+    }
     class.marked={is_marked(:link(link.id))}
     class.failed={simulation.failed.has(:link(link.id))}
     transform="translate({x} 0)"
@@ -45,7 +47,9 @@ pub view LinkSymbol(link: Link, x: Int) {
     on.keydown.space.prevent={click_link(link.id)}
   >
     if link.kind == :one_way {
-      <title>{link.ahead.map(end => wording.direction(bench.unit, link, end)) else "No direction"}</title>
+      <title>
+        {link.ahead.map(end => wording.direction(bench.unit, link, end)) else "No direction"}
+      </title>
     }
     if link.kind != :shaft { <rect x="-28" y="9" width="56" height="46" rx="8"/> }
     <path d={outline(link.kind, link.to == :case, link.ahead)}/>

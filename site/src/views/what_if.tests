@@ -10,9 +10,12 @@ with test_tabs
 test "a suspect can be shown failed, and loses just the gears that slipped" {
   tab = open_tab("/")
   tab.click("Show Sun shell failed")
-  free = "Output free"
-  expect ratios(tab) == ["3.059 : 1", free, "1.000 : 1", free, "3.059 : 1", free]
-  expect tab.is_visible("What if Sun shell failed? That would lose 2nd, 4th and Reverse.")
+  (first, third) = ("3.059 : 1", "1.000 : 1")
+  expect ratios(tab) == [first, first, third, third, first, "Output free"]
+  expect tab.is_visible(
+    "What if Sun shell failed? That would lose Reverse. 2nd would drop to 52/17, which is 1st. "
+      + "4th would drop to 1, which is 3rd."
+  )
   expect tab.is_visible("Speeds in 2nd, with Sun shell failed")
   expect tab.count(css(".wire.failed")) == 1
   expect tab.texts(css(".chart .ratio"))[1] == "13/8 1.625"
@@ -68,7 +71,8 @@ test "a shaft can be failed from the keyboard" {
   tab = open_tab("/")
   tab.press_in("Reaction shaft", "enter")
   expect tab.is_visible(
-    "What if Reaction shaft failed? That would lose 1st, 2nd, 4th and Manual 1st."
+    "What if Reaction shaft failed? That would lose 1st, 2nd and Manual 1st. "
+      + "4th would drop to 1, which is 3rd."
   )
 }
 

@@ -1,0 +1,31 @@
+// A drawing with no directions gets the answers that it did before one-ways had them.
+import codec
+import sha256
+import ./diagnosis
+import ./drawings { overapplied, scrambled }
+import ./motion
+import ./torque
+import ./transmission { Transmission }
+
+fn answers(unit: Transmission) -> Text {
+  var text = ""
+  for gear in unit.gears {
+    text.add("{motion.verdict(unit, gear, [])} {motion.member_speeds(unit, gear, [])}")
+    for load in torque.loads(unit, gear, []) { text.add("{load.part} {load.sample.to_fixed(6)}") }
+  }
+
+  for suspect in diagnosis.suspects(unit) {
+    text.add("{suspect.parts} {suspect.fault} {suspect.explains.map(it => it.name)}")
+  }
+
+  text
+}
+
+// The digests were taken from the last version that had no directions.
+test "the ratios, speeds, loads and suspects of 340 random drawings haven't changed" {
+  set_time_limit(2m)
+  plain = List.filled_by(300, seed => answers(scrambled(u64(seed))))
+  looped = List.filled_by(40, seed => answers(overapplied(u64(seed))))
+  expect [plain, looped].map(it => codec.hex(sha256.sha256(it.join("\n"))[..8]))
+    == ["6a43bfb6a769a45a", "07ebdd019f73b70d"]
+}
