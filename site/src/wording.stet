@@ -1,5 +1,6 @@
 // Puts the rules' answers into words.
 import unicode
+import ./rules/braking
 import ./rules/diagnosis { Suspect }
 import ./rules/editing { Change }
 import ./rules/effect
@@ -45,16 +46,28 @@ fn describe_ratio(ratio: Fraction) -> Text {
 // What the failure of these parts would do to each gear.
 pub fn consequences(unit: Transmission, failed: [Part]) -> Text {
   var lost = List<Gear>(), sentences = List<Text>()
+  coasting = unit.gears.filter(gear => braking.is_lost(unit, gear, failed))
   for gear in unit.gears {
     match effect.of(unit, gear, failed) {
       :no_ratio => lost.push(gear)
-      :drops(ratio) => sentences.push("{gear.name} would drop to {named_ratio(unit, ratio)}.")
-      :unchanged => {}
+      :drops(ratio) => {
+        also = if coasting.has(gear) { ", and lose its engine braking" } else { "" }
+        sentences.push("{gear.name} would drop to {named_ratio(unit, ratio)}{also}.")
+      }
+      :unchanged => if coasting.has(gear) {
+        sentences.push("{gear.name} would keep its ratio, but lose its engine braking.")
+      }
     }
   }
 
-  if not lost.is_empty() { sentences.insert(0, "That would lose {gear_names(lost)}.") }
-  if sentences.is_empty() { "No gear would be lost." } else { sentences.join(" ") }
+  if lost.is_empty() {
+    return if sentences.is_empty() { "No gear would be lost." } else { sentences.join(" ") }
+  }
+
+  braked = lost.filter(gear => coasting.has(gear))
+  also = if braked.is_empty() { "" } else { ", and the engine braking in {gear_names(braked)}" }
+  sentences.insert(0, "That would lose {gear_names(lost)}{also}.")
+  sentences.join(" ")
 }
 
 fn named_ratio(unit: Transmission, ratio: Fraction) -> Text {
@@ -100,7 +113,8 @@ pub fn direction(unit: Transmission, link: Link, ahead: End) -> Text {
 
 pub fn no_direction(links: [Link]) -> Text {
   (has, each_one) = if links.size == 1 { ("has", "it") } else { ("have", "each") }
-  "{listed(links.map(link => link.name))} {has} no direction, so {each_one} holds both ways wherever it's ticked."
+  "{listed(links.map(link => link.name))} {has} no direction, so {each_one} holds both ways wherever it's ticked. "
+    + "Until every one-way has a direction, engine braking isn't shown."
 }
 
 // What else a change removed, if anything.

@@ -1,7 +1,7 @@
 // What a road test shows, in the terms that the diagnosis's claims use. None of this runs or calls
 // the diagnosis, so a slip there can't change what its claims say.
 import ./diagnosis { Suspect }
-import ./motion { has_ratio, is_slowed }
+import ./motion { can_coast, drives_forward, has_ratio, is_slowed }
 import ./torque
 import ./transmission { Gear, Link, Mark, Part, Transmission }
 
@@ -14,6 +14,14 @@ pub spec fn drops_without(unit: Transmission, gear: Gear, parts: [Part]) -> Bool
 pub spec fn is_lost_without(unit: Transmission, gear: Gear, parts: [Part]) -> Bool {
   drops_without(unit, gear, parts)
     or (has_ratio(unit, gear, []) and not has_ratio(unit, gear, parts))
+}
+
+pub spec fn has_every_direction(unit: Transmission) -> Bool {
+  every link in unit.links { link.kind != :one_way or link.ahead is not none }
+}
+
+pub spec fn has_engine_braking(unit: Transmission, gear: Gear) -> Bool {
+  has_every_direction(unit) and drives_forward(unit, gear) and not can_coast(unit, gear, [])
 }
 
 pub spec fn gears_lost(unit: Transmission, mark: Mark, parts: [Part]) -> [Gear] {

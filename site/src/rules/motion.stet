@@ -146,6 +146,31 @@ pub fn verdict(unit: Transmission, gear: Gear, failed: [Part]) -> Verdict {
   if all.share(unknown_for(:output)) is none { :output_free } else { :output_held }
 }
 
+pub spec fn drives_forward(unit: Transmission, gear: Gear) -> Bool {
+  opaque
+  has_ratio(unit, gear, []) and any speeds: Wide { is_driven(unit, gear, [], speeds) and speed(speeds, :output) > 0 }
+}
+
+pub fn is_forward(unit: Transmission, gear: Gear) -> Bool {
+  claim result == drives_forward(unit, gear)
+
+  verdict(unit, gear, []) is :ratio(ratio) and ratio.top > 0
+}
+
+// Whether the output can turn forward while the input stands still.
+pub spec fn can_coast(unit: Transmission, gear: Gear, failed: [Part]) -> Bool {
+  opaque
+  any speeds: Wide {
+    is_possible(unit, gear, failed, speeds) and speed(speeds, :input) == 0 and speed(speeds, :output) > 0
+  }
+}
+
+pub fn coasts(unit: Transmission, gear: Gear, failed: [Part]) -> Bool {
+  claim result == can_coast(unit, gear, failed)
+
+  motions(unit, gear, failed).rises_undriven(unknown_for(:output))
+}
+
 // Whether the failure lets the output turn more slowly than it otherwise could.
 pub spec fn is_slowed(unit: Transmission, gear: Gear, failed: [Part]) -> Bool {
   opaque
@@ -173,6 +198,7 @@ pub proof fn survives_fewer_failures(unit: Transmission, gear: Gear, few: [Part]
   require every part in few { many.has(part) }
   claim if has_ratio(unit, gear, []) and has_ratio(unit, gear, many) { has_ratio(unit, gear, few) }
   claim if is_slowed(unit, gear, few) { is_slowed(unit, gear, many) }
+  claim if can_coast(unit, gear, few) { can_coast(unit, gear, many) }
 
   // Each failure only adds to the ways that the hardware can turn.
   prove every speeds: Wide {

@@ -4,6 +4,7 @@ import icons { Icon }
 import extra/data_table { Column }
 import widgets/menus
 import ../bench
+import ../rules/braking
 import ../rules/motion
 import ../rules/torque
 import ../rules/transmission { Gear, GearId, Link }
@@ -19,10 +20,16 @@ live loads = Map.of(@ticked, gear => (gear.id, torque.loads(bench.hardware, gear
 
 fn field_for(link: Link) -> Text { "link{link.id}" }
 
-fn columns_for(elements: [Link]) -> List<Column> {
+fn columns_for(elements: [Link], shows_braking: Bool) -> List<Column> {
   var columns: List<Column> = [data_table.column("name", "Gear", sortable: false)]
   for link in elements {
     columns.push(data_table.column(field_for(link), link.name, cell_class: "tick", has_data: false))
+  }
+
+  if shows_braking {
+    columns.push(
+      data_table.column("braking", "Engine braking", cell_class: "tick", has_data: false)
+    )
   }
 
   columns.push(data_table.column("ratio", "Ratio", numeric: true, has_data: false))
@@ -32,7 +39,7 @@ fn columns_for(elements: [Link]) -> List<Column> {
 
 pub view Chart() {
   live rows = bench.unit.gears.map(gear => ChartRow { id: gear.id, name: gear.name })
-  live columns = columns_for(bench.unit.elements())
+  live columns = columns_for(bench.unit.elements(), braking.is_known(bench.unit))
   live table = data_table.table(@rows, row => "{row.id}", @columns)
 
   <section class="panel chart">
@@ -68,6 +75,7 @@ pub view Chart() {
         gear = bench.unit.gear(row.id) else return
         match field {
           "name" => <GearName gear={gear}/>
+          "braking" => <Braking gear={gear}/>
           "ratio" => <Ratio gear={gear}/>
           "actions" => <GearMenu gear={gear}/>
           else => if bench.unit.links.first_where(it => field_for(it) == field) is some(link) {
@@ -109,6 +117,14 @@ view Tick(gear: Gear, link: Link) {
 view Dot(gear: Gear, link: Link) {
   if @loads.get(gear.id)?.any(load => load.part == :link(link.id)) == true {
     <span class="dot" role="img" aria-label="{link.name} is loaded in {gear.name}"></span>
+  }
+}
+
+view Braking(gear: Gear) {
+  if braking.is_present(bench.unit, gear) {
+    <strong class="braking">"Yes"</strong>
+  } else if motion.is_forward(bench.unit, gear) {
+    <span class="braking muted">"No"</span>
   }
 }
 

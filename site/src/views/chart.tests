@@ -84,3 +84,11 @@ test "a roller that's put in backward frees first, and locks second and third" {
     == ["Output free", "Input locked", "Input locked", "76/31", "−31/14"]
   expect dots(tab, "Low roller") == ["Reverse"]
 }
+
+test "the chart says which forward gears have engine braking" {
+  expect start(simpson).texts(css(".chart .braking")) == ["No", "Yes", "Yes", "Yes"]
+  tab = start(first_example)
+  expect tab.texts(css(".chart .braking")) == ["No", "No", "No", "Yes", "Yes"]
+  direct(tab, "Low roller", "No direction")
+  expect tab.count(css(".chart .braking")) == 0 and not tab.is_visible("Engine braking")
+}

@@ -33,6 +33,7 @@ test "an old job opens as it did, until its roller is given a direction" {
   expect exact_ratios(tab) == ["76/31", "45/31", "1", "76/31", "−31/14", "Output free"]
   expect suspects(tab) == ["Direct clutch"] and tab.is_visible("Worn, not failed")
   expect notice(tab).starts_with("Low roller has no direction")
+  expect not tab.is_visible("Engine braking")
   before = saved(tab)
 
   tab.click("Give Low roller a direction")

@@ -3,7 +3,7 @@ import ../drawing/layout { Layout, Wire }
 import ../drawing/paths { pitch }
 import ../rules/examples
 import ../rules/transmission { Transmission }
-import ../steps { ratios, simpson, start }
+import ../steps { first_example, ratios, simpson, start }
 
 with test_tabs
 
@@ -14,7 +14,7 @@ test "a suspect can be shown failed, and loses just the gears that slipped" {
   expect ratios(tab) == [first, first, third, third, first, "Output free"]
   expect tab.is_visible(
     "What if Sun shell failed? That would lose Reverse. 2nd would drop to 52/17, which is 1st. "
-      + "4th would drop to 1, which is 3rd."
+      + "4th would drop to 1, which is 3rd, and lose its engine braking."
   )
   expect tab.is_visible("Speeds in 2nd, with Sun shell failed")
   expect tab.count(css(".wire.failed")) == 1
@@ -27,10 +27,30 @@ test "any part can be failed by a click or a key, and mended by another" {
   tab = open_tab("/")
   overrun = css(".element text", text: "Overrun")
   tab.click(overrun)
-  expect tab.is_visible("What if Overrun clutch failed? No gear would be lost.")
+  expect tab.is_visible(
+    "What if Overrun clutch failed? Manual 1st would keep its ratio, but lose its engine braking."
+  )
   tab.press_in(css(".element[aria-label='Low roller']"), "enter")
   tab.click(overrun)
   expect tab.is_visible("What if Low roller failed? That would lose 1st.")
+}
+
+test "without its 2-4 band, the four-speed stays in first, and in third" {
+  tab = start(first_example)
+  tab.click(css(".element text", text: "2-4 band"))
+  expect tab.texts(css(".what-if p")) == [
+    "What if 2-4 band failed? 2nd would drop to 52/17, which is 1st. "
+      + "4th would drop to 1, which is 3rd, and lose its engine braking.",
+  ]
+  expect ratios(tab)
+    == ["3.059 : 1", "3.059 : 1", "1.000 : 1", "1.000 : 1", "3.059 : 1", "−2.294 : 1"]
+}
+
+test "a failure that costs nothing says so" {
+  tab = start(first_example)
+  tab.click("Overrun clutch in Manual 1st")
+  tab.click(css(".element text", text: "Overrun"))
+  expect tab.is_visible("What if Overrun clutch failed? No gear would be lost.")
 }
 
 test "a supposed failure doesn't follow the rebuilder to other work" {
@@ -71,8 +91,9 @@ test "a shaft can be failed from the keyboard" {
   tab = open_tab("/")
   tab.press_in("Reaction shaft", "enter")
   expect tab.is_visible(
-    "What if Reaction shaft failed? That would lose 1st, 2nd and Manual 1st. "
-      + "4th would drop to 1, which is 3rd."
+    "What if Reaction shaft failed? That would lose 1st, 2nd and Manual 1st, and the engine braking "
+      + "in Manual 1st. "
+      + "4th would drop to 1, which is 3rd, and lose its engine braking."
   )
 }
 
