@@ -18,7 +18,7 @@ test "a part has a definite load exactly when its gear needs it" {
 // The parts that the gear needs, or would come to need as others failed. It may skip the paths
 // that don't use all of `kept`, which its caller has tried.
 fn ever_needed(unit: Transmission, gear: Gear, failed: [Part], kept: [Part]) -> List<Part> {
-  if not diagnosis.drives(unit, gear, []) or diagnosis.needs(unit, gear, failed) { return [] }
+  if not motion.drives(unit, gear, []) or diagnosis.needs(unit, gear, failed) { return [] }
   var spare: List<Part> = failed, path = List<Part>()
   for part in unit.parts() {
     if diagnosis.needs(unit, gear, spare + [part]) { path.push(part) } else { spare.push(part) }

@@ -18,12 +18,6 @@ pub type Fault = failed | worn
 // One part, or two together. `explains` has the slipping gears that their fault accounts for.
 pub data Suspect { parts: List<Part>, fault: Fault, explains: List<Gear> }
 
-pub fn drives(unit: Transmission, gear: Gear, failed: [Part]) -> Bool {
-  claim result == has_ratio(unit, gear, failed)
-
-  motion.verdict(unit, gear, failed) is :ratio(_)
-}
-
 // Whether the gear has a ratio, and would drop or have none if all of these parts failed.
 pub fn needs(unit: Transmission, gear: Gear, parts: [Part]) -> Bool {
   claim result == is_lost_without(unit, gear, parts)
@@ -35,7 +29,7 @@ pub fn needs(unit: Transmission, gear: Gear, parts: [Part]) -> Bool {
 pub fn marked(unit: Transmission, mark: Mark) -> List<Gear> {
   claim result == unit.gears.filter(gear => gear.mark == mark and has_ratio(unit, gear, []))
 
-  unit.gears.filter(gear => gear.mark == mark and drives(unit, gear, []))
+  unit.gears.filter(gear => gear.mark == mark and motion.drives(unit, gear, []))
 }
 
 // The gears with this mark that need these parts.

@@ -1,6 +1,6 @@
 // Makes drawings for other tests, from generated changes.
 import random
-import ./diagnosis
+import ./motion
 import ./editing { Change }
 import ./examples
 import ./transmission { End, Gear, Kind, Mark, Teeth, Transmission }
@@ -104,7 +104,7 @@ pub fn overapplied(seed: u64) -> Transmission {
   for at in 0..unit.gears.size {
     for link in unit.elements() {
       ticked = editing.changed(unit, :apply(unit.gears[at].id, link.id, true))
-      if diagnosis.drives(ticked, ticked.gears[at], []) { unit = ticked }
+      if motion.drives(ticked, ticked.gears[at], []) { unit = ticked }
     }
   }
 

@@ -1,7 +1,7 @@
 // The changes that a rebuilder can make to a drawing. None of them leaves a loose end.
 import ./transmission {
-  Drum, DrumId, End, Gear, GearId, Gearset, GearsetId, Kind, Link, LinkId, Mark, Member, Planets,
-  Point, Teeth, Transmission, max_directions,
+  BrakingMark, Drum, DrumId, End, Gear, GearId, Gearset, GearsetId, Kind, Link, LinkId, Mark,
+  Member, Planets, Point, Teeth, Transmission, max_directions,
 }
 import ./well_formed {
   has_no_loose_ends, has_no_repeats, has_valid_items, is_name, is_same_shaft, is_well_formed,
@@ -28,6 +28,7 @@ pub type Change =
   | apply(GearId, LinkId, Bool)
   | move_gear(GearId, places: Int)
   | mark(GearId, Mark)
+  | mark_braking(GearId, BrakingMark)
   | clear_marks
 
 pub data Refusal { reason: Text }
@@ -80,7 +81,10 @@ pub fn changed(take unit: Transmission, change: Change) -> Transmission fails Re
     :mark(id, mark) => for edit it in unit.gears {
       if it.id == id { it.mark = mark }
     }
-    :clear_marks => for edit it in unit.gears { it.mark = :untested }
+    :mark_braking(id, mark) => for edit it in unit.gears {
+      if it.id == id { it.braking = mark }
+    }
+    :clear_marks => for edit it in unit.gears { (it.mark, it.braking) = (:untested, :untested) }
   }
 
   // The only harm that a change can have done by now is to leave a loose end.

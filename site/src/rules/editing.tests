@@ -51,7 +51,7 @@ test "a drawing with a loose end or a repeated id isn't well formed" {
 
 test "a change does what it says, and touches nothing else" {
   var before = undirected(examples.four_speed())
-  before.gears[4].mark = :works
+  (before.gears[4].mark, before.gears[4].braking) = (:works, :brakes)
   var after = copy before
   teeth = Teeth { sun: 10, ring: 200 }
   change = each(
@@ -65,6 +65,7 @@ test "a change does what it says, and touches nothing else" {
     :apply(1, 2, true),
     :apply(1, 1, false),
     :mark(1, :slips),
+    :mark_braking(4, :freewheels),
     :clear_marks,
     :move_gear(4, 1),
     :remove(:gear(1)),
@@ -81,7 +82,8 @@ test "a change does what it says, and touches nothing else" {
     :apply(_, _, true) => after.gears[1].applied = [0, 1, 5, 2]
     :apply(_, _, false) => after.gears[1].applied = [0, 5]
     :mark(_, _) => after.gears[1].mark = :slips
-    :clear_marks => after.gears[4].mark = :untested
+    :mark_braking(_, _) => after.gears[4].braking = :freewheels
+    :clear_marks => (after.gears[4].mark, after.gears[4].braking) = (:untested, :untested)
     :move_gear(_, _) => after.gears.swap(4, 5)
     :remove(_) => after.gears.remove(1)
     else => {

@@ -1,5 +1,6 @@
 // What a road test shows, in the terms that the diagnosis's claims use. None of this runs or calls
 // the diagnosis, so a slip there can't change what its claims say.
+import ./clues { Clue, Sign }
 import ./diagnosis { Suspect }
 import ./motion { can_coast, drives_forward, has_ratio, is_slowed }
 import ./torque
@@ -22,6 +23,52 @@ pub spec fn has_every_direction(unit: Transmission) -> Bool {
 
 pub spec fn has_engine_braking(unit: Transmission, gear: Gear) -> Bool {
   has_every_direction(unit) and drives_forward(unit, gear) and not can_coast(unit, gear, [])
+}
+
+// Whether a Lower gear on this gear counts as one.
+pub spec fn could_drop(unit: Transmission, gear: Gear) -> Bool {
+  has_every_direction(unit) and any part in unit.parts() { drops_without(unit, gear, [part]) }
+}
+
+pub spec fn is_seen(unit: Transmission, clue: Clue) -> Bool {
+  opaque
+  gear = clue.gear
+  is_lower = gear.mark == :lower_gear and could_drop(unit, gear)
+  match clue.sign {
+    :works => gear.mark == :works and has_ratio(unit, gear, [])
+    :slips => gear.mark is :slips | :lower_gear and not is_lower and has_ratio(unit, gear, [])
+    :lower_gear => is_lower
+    :brakes => gear.braking == :brakes and has_engine_braking(unit, gear)
+    :freewheels => gear.braking == :freewheels and has_engine_braking(unit, gear)
+  }
+}
+
+// Every clue, in the chart's order.
+pub spec fn seen(unit: Transmission) -> [Clue] {
+  opaque
+  unit.gears
+    .flat_map(gear => Sign.all.map(sign => Clue { gear, sign }))
+    .filter(clue => is_seen(unit, clue))
+}
+
+pub spec fn explains(unit: Transmission, clue: Clue, parts: [Part]) -> Bool {
+  opaque
+  match clue.sign {
+    :slips => is_lost_without(unit, clue.gear, parts)
+    :lower_gear => drops_without(unit, clue.gear, parts)
+    :freewheels => can_coast(unit, clue.gear, parts)
+    :works | :brakes => false
+  }
+}
+
+pub spec fn rules_out(unit: Transmission, clue: Clue, parts: [Part]) -> Bool {
+  opaque
+  match clue.sign {
+    :works => is_lost_without(unit, clue.gear, parts)
+    :lower_gear => not has_ratio(unit, clue.gear, parts)
+    :brakes => can_coast(unit, clue.gear, parts)
+    :slips | :freewheels => false
+  }
 }
 
 pub spec fn gears_lost(unit: Transmission, mark: Mark, parts: [Part]) -> [Gear] {

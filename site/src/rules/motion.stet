@@ -146,9 +146,17 @@ pub fn verdict(unit: Transmission, gear: Gear, failed: [Part]) -> Verdict {
   if all.share(unknown_for(:output)) is none { :output_free } else { :output_held }
 }
 
+pub fn drives(unit: Transmission, gear: Gear, failed: [Part]) -> Bool {
+  claim result == has_ratio(unit, gear, failed)
+
+  verdict(unit, gear, failed) is :ratio(_)
+}
+
 pub spec fn drives_forward(unit: Transmission, gear: Gear) -> Bool {
   opaque
-  has_ratio(unit, gear, []) and any speeds: Wide { is_driven(unit, gear, [], speeds) and speed(speeds, :output) > 0 }
+  has_ratio(unit, gear, []) and any speeds: Wide {
+    is_driven(unit, gear, [], speeds) and speed(speeds, :output) > 0
+  }
 }
 
 pub fn is_forward(unit: Transmission, gear: Gear) -> Bool {
@@ -161,7 +169,9 @@ pub fn is_forward(unit: Transmission, gear: Gear) -> Bool {
 pub spec fn can_coast(unit: Transmission, gear: Gear, failed: [Part]) -> Bool {
   opaque
   any speeds: Wide {
-    is_possible(unit, gear, failed, speeds) and speed(speeds, :input) == 0 and speed(speeds, :output) > 0
+    is_possible(unit, gear, failed, speeds)
+      and speed(speeds, :input) == 0
+      and speed(speeds, :output) > 0
   }
 }
 

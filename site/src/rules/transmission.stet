@@ -50,8 +50,16 @@ pub data Link { key id: LinkId, name: Text, kind: Kind, from: Point, to: Point, 
 // Anything that can fail.
 pub type Part = gearset(GearsetId) | link(LinkId)
 
-pub type Mark = untested | works | slips
-pub data Gear { key id: GearId, name: Text, applied: List<LinkId> = [], mark: Mark = :untested }
+pub type Mark = untested | works | slips | lower_gear
+pub type BrakingMark = untested | brakes | freewheels
+
+pub data Gear {
+  key id: GearId,
+  name: Text,
+  applied: List<LinkId> = [],
+  mark: Mark = :untested,
+  braking: BrakingMark = :untested,
+}
 
 pub data Transmission {
   name: Text,

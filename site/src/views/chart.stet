@@ -15,7 +15,9 @@ data ChartRow { id: GearId, name: Text }
 ChartRow is fields.Fields
 
 // This leaves out the names and the marks, so that changing one doesn't solve every gear again.
-live ticked = bench.unit.gears.map(gear => Gear { id: gear.id, name: "", applied: gear.applied })
+live ticked =
+  bench.unit.gears.map(gear => Gear { ..gear, name: "", mark: :untested, braking: :untested })
+
 live loads = Map.of(@ticked, gear => (gear.id, torque.loads(bench.hardware, gear, [])))
 
 fn field_for(link: Link) -> Text { "link{link.id}" }

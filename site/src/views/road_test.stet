@@ -1,6 +1,6 @@
 // The marks from a road test, and what they point to.
 import ../bench
-import ../rules/diagnosis
+import ../rules/motion
 import ../rules/transmission { Gear, Mark }
 import ./findings { Findings }
 
@@ -20,7 +20,7 @@ pub view RoadTest() {
       <li>
         <span>
           {gear.name}
-          if not diagnosis.drives(bench.unit, gear, []) {
+          if not motion.drives(bench.unit, gear, []) {
             <small class="muted">"No ratio, so ignored"</small>
           }
         </span>
