@@ -1,6 +1,7 @@
 // Puts the rules' answers into words.
 import unicode
 import ./rules/braking
+import ./rules/clues { Clue, Sign }
 import ./rules/diagnosis { Suspect }
 import ./rules/editing { Change }
 import ./rules/effect
@@ -77,24 +78,58 @@ fn named_ratio(unit: Transmission, ratio: Fraction) -> Text {
 }
 
 // Why a suspect is on the list.
-pub fn reason(unit: Transmission, suspect: Suspect, slipping: [Gear]) -> Text {
-  lost = gear_names(suspect.explains)
+pub fn reason(unit: Transmission, suspect: Suspect, complaints: [Clue]) -> Text {
   if suspect.fault == :worn {
-    return reason_for_wear(unit, suspect.parts[0], suspect.explains)
+    return reason_for_wear(unit, suspect.parts[0], suspect.explains.map(clue => clue.gear))
   }
 
-  if suspect.parts.size > 1 { return "If both failed, that would lose {lost}." }
-  others = slipping.filter(gear => not suspect.explains.has(gear))
-  if others.is_empty() { return "Its failure would lose {lost}." }
-  "Its failure would lose {lost}, but wouldn't explain {gear_names(others)}."
+  harm = phrases(suspect.explains, (sign, gears) => match sign {
+    :lower_gear => "drop {gears} to a lower gear"
+    :freewheels => "take away engine braking in {gears}"
+    else => "lose {gears}"
+  })
+
+  if suspect.parts.size > 1 { return "If both failed, that would {harm}." }
+  others = complaints.filter(clue => not suspect.explains.has(clue))
+  if others.is_empty() { return "Its failure would {harm}." }
+  rest = phrases(others, (sign, gears) => match sign {
+    :lower_gear => "the lower gear in {gears}"
+    :freewheels => "the freewheeling in {gears}"
+    else => gears
+  })
+
+  "Its failure would {harm}, but wouldn't explain {rest}."
+}
+
+// What shows that a part hasn't failed.
+pub fn alibi(clearing: [Clue]) -> Text {
+  needed = phrases(clearing, (sign, gears) => match sign {
+    :lower_gear => "for the pull in {gears}"
+    :brakes => "for engine braking in {gears}"
+    else => "in {gears}"
+  })
+
+  "is needed {needed}"
+}
+
+// Has a phrase for each sign among the clues, which names all the gears that show it.
+fn phrases(found: [Clue], phrase: fn(Sign, Str) -> Text) -> Text {
+  var said = List<Text>()
+  for sign in Sign.all {
+    gears = found.filter(clue => clue.sign == sign).map(clue => clue.gear)
+    if not gears.is_empty() { said.push(phrase(sign, gear_names(gears))) }
+  }
+
+  said.join(", and ")
 }
 
 fn reason_for_wear(unit: Transmission, part: Part, slipping: [Gear]) -> Text {
-  working = diagnosis.needing(unit, :works, [part])
-  held = torque.loads_on(unit, working, part).max_by(it => it.to_float())
-    else panic("a worn part holds in some gear")
   asked = torque.loads_on(unit, slipping, part).min_by(it => it.to_float())
     else panic("a worn part slips in some gear")
+  working = diagnosis.needing(unit, [part])
+  held = torque.loads_on(unit, working, part).max_by(it => it.to_float())
+    else return "It still holds the light load of engine braking, "
+      + "but has to hold {asked.to_fixed(2)} × the input's torque or more in {gear_names(slipping)}."
   "It still holds up to {held.to_fixed(2)} × the input's torque in {gear_names(working)}, "
     + "but has to hold {asked.to_fixed(2)} × or more in {gear_names(slipping)}."
 }
@@ -114,7 +149,7 @@ pub fn direction(unit: Transmission, link: Link, ahead: End) -> Text {
 pub fn no_direction(links: [Link]) -> Text {
   (has, each_one) = if links.size == 1 { ("has", "it") } else { ("have", "each") }
   "{listed(links.map(link => link.name))} {has} no direction, so {each_one} holds both ways wherever it's ticked. "
-    + "Until every one-way has a direction, engine braking isn't shown."
+    + "Until every one-way has a direction, engine braking is left out, and Lower gear counts as Slips."
 }
 
 // What else a change removed, if anything.

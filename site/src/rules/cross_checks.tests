@@ -49,7 +49,7 @@ test "a working gear keeps its very ratio without the parts that are blamed" {
   seed = u64(each(0..150))
   unit = each(scrambled(seed), with_one_ways(seed))
   for suspect in diagnosis.suspects(unit).filter(it => it.fault == :failed) {
-    for gear in diagnosis.marked(unit, :works) {
+    for gear in unit.gears.filter(it => it.mark == :works and motion.drives(unit, it, [])) {
       expect motion.verdict(unit, gear, suspect.parts) == motion.verdict(unit, gear, [])
     }
   }

@@ -1,22 +1,23 @@
 // Ranks the parts whose failure would fit a road test. It finds what a part does by solving each
 // gear without it, so a part that's applied but carries nothing is neither blamed nor cleared.
+import ./clues { Clue }
 import ./effect
 import ./evidence {
-  causes_its_slips, could_have_failed, fits, gears_lost, has_every_fitting_pair, is_blamed,
-  is_called_worn, is_fairly_called_worn, is_fitting_pair, is_lost_without, is_one_part, is_slip,
-  outranks, shows_wear, slips, spares_working_gears, takes_more_than_one,
+  causes_its_complaints, complaints, could_have_failed, explained, explains, fits,
+  has_every_fitting_pair, is_blamed, is_called_worn, is_fairly_called_worn, is_fitting_pair,
+  is_lost_without, is_one_part, is_uncleared, outranks, rules_out, seen, shows_wear,
+  spares_what_was_seen, takes_more_than_one, working_gears_lost,
 }
-import ./motion { has_ratio }
 import ./torque
-import ./transmission { Gear, Link, Mark, Part, Transmission }
+import ./transmission { Gear, Link, Part, Transmission }
 
 part proofs/diagnosis
 
 // A part that has failed holds nothing. One that's worn holds a light load, but not a heavy one.
 pub type Fault = failed | worn
 
-// One part, or two together. `explains` has the slipping gears that their fault accounts for.
-pub data Suspect { parts: List<Part>, fault: Fault, explains: List<Gear> }
+// One part, or two together. `explains` has the complaints that their fault accounts for.
+pub data Suspect { parts: List<Part>, fault: Fault, explains: List<Clue> }
 
 // Whether the gear has a ratio, and would drop or have none if all of these parts failed.
 pub fn needs(unit: Transmission, gear: Gear, parts: [Part]) -> Bool {
@@ -25,36 +26,38 @@ pub fn needs(unit: Transmission, gear: Gear, parts: [Part]) -> Bool {
   effect.of(unit, gear, parts) != :unchanged
 }
 
-// The gears that have this mark and count as evidence. One with no ratio can't show anything.
-pub fn marked(unit: Transmission, mark: Mark) -> List<Gear> {
-  claim result == unit.gears.filter(gear => gear.mark == mark and has_ratio(unit, gear, []))
+// The working gears that need these parts.
+pub fn needing(unit: Transmission, parts: [Part]) -> List<Gear> {
+  claim result == working_gears_lost(unit, parts)
 
-  unit.gears.filter(gear => gear.mark == mark and motion.drives(unit, gear, []))
-}
-
-// The gears with this mark that need these parts.
-pub fn needing(unit: Transmission, mark: Mark, parts: [Part]) -> List<Gear> {
-  claim result == gears_lost(unit, mark, parts)
-
-  unit.gears.filter(gear => gear.mark == mark and needs(unit, gear, parts))
+  unit.gears.filter(gear => gear.mark == :works and needs(unit, gear, parts))
 }
 
 pub fn suspects(unit: Transmission) -> List<Suspect> {
-  // A part that a working gear needs is never blamed for complete failure, alone or with another.
+  // No part or pair is blamed for a complete failure that would take away a working gear's ratio,
+  // the pull in a Lower gear, or engine braking that he felt.
   claim every suspect in result {
     if suspect.fault == :failed {
-      spares_working_gears(unit, suspect.parts)
-        and every part in suspect.parts { spares_working_gears(unit, [part]) }
+      spares_what_was_seen(unit, suspect.parts)
+        and every part in suspect.parts { spares_what_was_seen(unit, [part]) }
     }
   }
 
-  // Nobody is sent after a part for a slip that its failure wouldn't cause.
-  claim every suspect in result { causes_its_slips(unit, suspect) }
+  claim every suspect in result {
+    if suspect.fault == :failed {
+      is_uncleared(unit, suspect.parts)
+        and every part in suspect.parts { is_uncleared(unit, [part]) }
+    }
+  }
 
-  // A suspect is listed with all the slips that it would cause, each once, in the chart's order.
-  claim every suspect in result { suspect.explains == gears_lost(unit, :slips, suspect.parts) }
+  // Nobody is sent after a part for a complaint that its failure wouldn't cause.
+  claim every suspect in result { causes_its_complaints(unit, suspect) }
 
-  // A part that a slipping gear needs, and no working gear does, is never left off the list.
+  // A suspect is listed with all the complaints that it would cause, each once, in the chart's
+  // order.
+  claim every suspect in result { suspect.explains == explained(unit, suspect.parts) }
+
+  // A part whose failure explains a complaint, and that nothing clears, is never left off the list.
   claim every part in unit.parts() {
     if could_have_failed(unit, part) { is_blamed([part], result) }
   }
@@ -81,17 +84,21 @@ pub fn suspects(unit: Transmission) -> List<Suspect> {
     every earlier in 0..later { not outranks(unit, result[later], result[earlier]) }
   }
 
-  singles = single_failures(unit)
-  slipping = marked(unit, :slips)
-  is_explained = slipping.is_empty() or singles.any(it => it.explains.size == slipping.size)
-  proof counting_finds_a_fit(unit, singles, slipping)
+  all = clues.of(unit)
+  singles = single_failures(unit, all)
+  wrong = complaints_in(all)
+  is_explained = wrong.is_empty() or singles.any(it => it.explains.size == wrong.size)
+  proof counting_finds_a_fit(unit, singles)
   prove is_explained == not takes_more_than_one(unit)
-  doubles = if is_explained { List<Suspect>() } else { double_failures(unit, slipping) }
+  doubles = if is_explained { List<Suspect>() } else { double_failures(unit, all) }
   spec fitting_pairs = doubles
-  found = in_order(unit, singles + worn_parts(unit, slipping) + doubles)
+  found = in_order(unit, singles + worn_parts(unit, all) + doubles)
   proof blame_is_kept(unit, fitting_pairs, found)
+  proof clues_cover_the_marks(unit, found)
   found
 }
+
+pub fn complaints_in(all: [Clue]) -> List<Clue> { all.filter(clue => clue.is_complaint()) }
 
 fn in_order(unit: Transmission, found: [Suspect]) -> List<Suspect> {
   claim is_permutation(result, found)
@@ -116,36 +123,43 @@ fn rarity(unit: Transmission, suspect: Suspect) -> (Int, Int, Int) {
   (suspect.parts.size, Int(suspect.fault), suspect.parts.count(part => unit.is_hard_part(part)))
 }
 
-fn is_cleared(unit: Transmission, parts: [Part]) -> Bool {
-  claim result == not spares_working_gears(unit, parts)
+fn is_cleared(unit: Transmission, all: [Clue], parts: [Part]) -> Bool {
+  proved require all == seen(unit)
+  claim result == not is_uncleared(unit, parts)
 
-  unit.gears.any(gear => gear.mark == :works and needs(unit, gear, parts))
+  all.any(clue => clue.clears(unit, parts))
 }
 
 spec fn is_sound_failure(unit: Transmission, suspect: Suspect) -> Bool {
   suspect.fault == :failed
-    and causes_its_slips(unit, suspect)
-    and suspect.explains == gears_lost(unit, :slips, suspect.parts)
-    and spares_working_gears(unit, suspect.parts)
+    and causes_its_complaints(unit, suspect)
+    and suspect.explains == explained(unit, suspect.parts)
+    and is_uncleared(unit, suspect.parts)
 }
 
 spec fn is_fair(unit: Transmission, suspect: Suspect) -> Bool {
-  is_sound_failure(unit, suspect)
-    and every part in suspect.parts { spares_working_gears(unit, [part]) }
+  is_sound_failure(unit, suspect) and every part in suspect.parts { is_uncleared(unit, [part]) }
 }
 
-fn failure_of(unit: Transmission, parts: [Part]) -> Suspect? {
+fn caused_by(unit: Transmission, all: [Clue], parts: [Part]) -> List<Clue> {
+  proved require all == seen(unit)
+  claim result == explained(unit, parts)
+
+  complaints_in(all).filter(clue => clue.is_caused_by(unit, parts))
+}
+
+fn failure_of(unit: Transmission, all: [Clue], parts: [Part]) -> Suspect? {
+  proved require all == seen(unit)
   claim if result is some(suspect) { suspect.parts == parts and is_sound_failure(unit, suspect) }
-  claim if spares_working_gears(unit, parts) and gears_lost(unit, :slips, parts).size > 0 {
-    result is not none
-  }
+  claim if is_uncleared(unit, parts) and explained(unit, parts).size > 0 { result is not none }
 
-  if is_cleared(unit, parts) { return none }
-  explains = needing(unit, :slips, parts)
-  if explains.is_empty() { none } else { Suspect { parts, fault: :failed, explains } }
+  if is_cleared(unit, all, parts) { return none }
+  caused = caused_by(unit, all, parts)
+  if caused.is_empty() { none } else { Suspect { parts, fault: :failed, explains: caused } }
 }
 
-fn single_failures(unit: Transmission) -> List<Suspect> {
+fn single_failures(unit: Transmission, all: [Clue]) -> List<Suspect> {
+  proved require all == seen(unit)
   claim every suspect in result { is_fair(unit, suspect) and is_one_part(unit, suspect) }
   claim every part in unit.parts() {
     if could_have_failed(unit, part) { is_blamed([part], result) }
@@ -154,22 +168,20 @@ fn single_failures(unit: Transmission) -> List<Suspect> {
   parts = unit.parts()
   var found = List<Suspect>()
   for part in parts {
-    if failure_of(unit, [part]) is some(suspect) { found.push(suspect) }
+    if failure_of(unit, all, [part]) is some(suspect) { found.push(suspect) }
   }
 
   found
 }
 
-// The pairs of parts that would explain every slip between them.
-fn double_failures(unit: Transmission, slipping: [Gear]) -> List<Suspect> {
-  proved require slipping == slips(unit) and takes_more_than_one(unit)
+// The pairs of parts that would explain every complaint between them.
+fn double_failures(unit: Transmission, all: [Clue]) -> List<Suspect> {
+  proved require all == seen(unit) and takes_more_than_one(unit)
   claim every suspect in result { is_fair(unit, suspect) and is_fitting_pair(unit, suspect) }
   claim has_every_fitting_pair(unit, result)
 
-  open = unit.parts().filter(part => not is_cleared(unit, [part]))
-  prove every part in open {
-    unit.parts().has(part) and spares_working_gears(unit, [part])
-  }
+  open = unit.parts().filter(part => not is_cleared(unit, all, [part]))
+  prove every part in open { unit.parts().has(part) and is_uncleared(unit, [part]) }
 
   candidates = pairs(open)
   var found = List<Suspect>()
@@ -178,7 +190,7 @@ fn double_failures(unit: Transmission, slipping: [Gear]) -> List<Suspect> {
       if fits(unit, [pair.0, pair.1]) { is_blamed([pair.0, pair.1], found) }
     }
 
-    if fitting_failure(unit, [a, b], slipping) is some(suspect) { found.push(suspect) }
+    if fitting_failure(unit, all, [a, b]) is some(suspect) { found.push(suspect) }
   }
 
   prove every a in unit.parts() {
@@ -203,27 +215,27 @@ fn pairs(parts: [Part]) -> List<(Part, Part)> {
   parts[1..].map(second => (first, second)) + pairs(parts[1..])
 }
 
-// Most pairs don't fit, so this gives up at the first slip that isn't explained.
-fn fitting_failure(unit: Transmission, parts: [Part], slipping: [Gear]) -> Suspect? {
-  proved require slipping == slips(unit) and slipping.size > 0
+// Most pairs don't fit, so this gives up at the first complaint that isn't explained.
+fn fitting_failure(unit: Transmission, all: [Clue], parts: [Part]) -> Suspect? {
+  proved require all == seen(unit) and complaints(unit).size > 0
   claim (result is not none) == fits(unit, parts)
   claim if result is some(suspect) { suspect.parts == parts and is_sound_failure(unit, suspect) }
 
-  if slipping.any(gear => not needs(unit, gear, parts)) { return none }
-  failure_of(unit, parts)
+  if all.any(clue => clue.is_complaint() and not clue.is_caused_by(unit, parts)) { return none }
+  failure_of(unit, all, parts)
 }
 
-// The friction parts that still hold in some gear, but carry more in every gear that slips.
-fn worn_parts(unit: Transmission, slipping: [Gear]) -> List<Suspect> {
-  proved require slipping == slips(unit)
+// The friction parts that still hold somewhere, but carry more in every gear that slips.
+fn worn_parts(unit: Transmission, all: [Clue]) -> List<Suspect> {
+  proved require all == seen(unit)
   claim every suspect in result {
     is_one_part(unit, suspect) and is_fairly_called_worn(unit, suspect)
   }
 
   claim every suspect in result {
     suspect.fault == :worn
-      and causes_its_slips(unit, suspect)
-      and suspect.explains == gears_lost(unit, :slips, suspect.parts)
+      and causes_its_complaints(unit, suspect)
+      and suspect.explains == explained(unit, suspect.parts)
   }
 
   claim every link in unit.links {
@@ -232,23 +244,26 @@ fn worn_parts(unit: Transmission, slipping: [Gear]) -> List<Suspect> {
 
   var found = List<Suspect>()
   for link in unit.links {
-    if could_be_worn(unit, link, slipping) {
+    if could_be_worn(unit, all, link) {
       parts = [Part.link(link.id)]
-      found.push(Suspect { parts, fault: :worn, explains: needing(unit, :slips, parts) })
+      found.push(Suspect { parts, fault: :worn, explains: caused_by(unit, all, parts) })
     }
   }
 
   found
 }
 
-fn could_be_worn(unit: Transmission, link: Link, slipping: [Gear]) -> Bool {
-  proved require slipping == slips(unit)
+fn could_be_worn(unit: Transmission, all: [Clue], link: Link) -> Bool {
+  proved require all == seen(unit)
   claim result == shows_wear(unit, link)
-  claim if result { gears_lost(unit, :slips, [:link(link.id)]).size > 0 }
+  claim if result { explained(unit, [:link(link.id)]).size > 0 }
 
   part = Part.link(link.id)
-  if link.kind is not :clutch | :brake | :band or slipping.is_empty() { return false }
-  if not slipping.all(gear => needs(unit, gear, [part])) { return false }
-  holding = needing(unit, :works, [part])
-  not holding.is_empty() and torque.is_always_heavier(unit, part, slipping, holding)
+  wrong = complaints_in(all)
+  if link.kind is not :clutch | :brake | :band or wrong.is_empty() { return false }
+  if not wrong.all(clue => clue.sign == :slips and clue.is_caused_by(unit, [part])) { return false }
+
+  // Braking is a light load, so only the gears that work are compared.
+  is_cleared(unit, all, [part])
+    and torque.is_always_heavier(unit, part, wrong.map(clue => clue.gear), needing(unit, [part]))
 }

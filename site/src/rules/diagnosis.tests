@@ -13,7 +13,7 @@ fn ranking(unit: Transmission) -> List<Text> {
   suspects(unit).map(suspect => {
     parts = suspect.parts.map(part => unit.part_name(part)).join(" + ")
     wear = if suspect.fault == :worn { " (worn)" } else { "" }
-    "{parts}{wear}: {suspect.explains.map(gear => gear.name).join(" ")}"
+    "{parts}{wear}: {suspect.explains.map(it => it.gear.name).join(" ")}"
   })
 }
 
@@ -53,7 +53,7 @@ test "whichever part is broken, a full road test explains every slip by it" {
     }
 
     // The overrun clutch only doubles the forward clutch and sprag, so no gear slips without it.
-    slipping = marked(driven, :slips)
+    slipping = complaints_in(clues.of(driven))
     is_found = suspects(driven).any(it => it.parts == [part] and it.explains == slipping)
     expect if unit.part_name(part) == "Overrun clutch" { slipping.is_empty() } else { is_found }
   }
@@ -137,7 +137,7 @@ fn simpson_loses(gear: Str, failed: [Text]) -> Bool {
 test "each of a Simpson's 243 road tests lists the failures that were traced by hand, once each" {
   var unit = examples.simpson()
   unit.gears.retain(gear => gear.name != "Neutral")
-  for edit gear in unit.gears { gear.mark = Mark.all[each(0..3)] }
+  for edit gear in unit.gears { gear.mark = transmission.Mark.all[each(0..3)] }
   tried = unit.gears.filter(gear => gear.mark != :untested)
   names = unit.parts().map(part => unit.part_name(part))
 

@@ -4,7 +4,7 @@ import ./clues { Clue, Sign }
 import ./diagnosis { Suspect }
 import ./motion { can_coast, drives_forward, has_ratio, is_slowed }
 import ./torque
-import ./transmission { Gear, Link, Mark, Part, Transmission }
+import ./transmission { Gear, Link, Part, Transmission }
 
 // Whether the gear would still pull, but with a slower output.
 pub spec fn drops_without(unit: Transmission, gear: Gear, parts: [Part]) -> Bool {
@@ -71,58 +71,69 @@ pub spec fn rules_out(unit: Transmission, clue: Clue, parts: [Part]) -> Bool {
   }
 }
 
-pub spec fn gears_lost(unit: Transmission, mark: Mark, parts: [Part]) -> [Gear] {
-  unit.gears.filter(gear => gear.mark == mark and is_lost_without(unit, gear, parts))
+pub spec fn complaints(unit: Transmission) -> [Clue] {
+  seen(unit).filter(clue => clue.is_complaint())
 }
 
-pub spec fn is_slip(unit: Transmission, gear: Gear) -> Bool {
-  gear.mark == :slips and has_ratio(unit, gear, [])
+pub spec fn explained(unit: Transmission, parts: [Part]) -> [Clue] {
+  complaints(unit).filter(clue => explains(unit, clue, parts))
 }
 
-pub spec fn slips(unit: Transmission) -> [Gear] { unit.gears.filter(gear => is_slip(unit, gear)) }
+pub spec fn working_gears_lost(unit: Transmission, parts: [Part]) -> [Gear] {
+  unit.gears.filter(gear => gear.mark == :works and is_lost_without(unit, gear, parts))
+}
 
-pub spec fn spares_working_gears(unit: Transmission, parts: [Part]) -> Bool {
+pub spec fn is_uncleared(unit: Transmission, parts: [Part]) -> Bool {
+  every clue in seen(unit) { not rules_out(unit, clue, parts) }
+}
+
+// Whether he would still have seen all that he did, had these parts failed. This goes by the marks
+// themselves, and not by the clues that are made from them.
+pub spec fn spares_what_was_seen(unit: Transmission, parts: [Part]) -> Bool {
+  opaque
   every gear in unit.gears {
-    if gear.mark == :works { not is_lost_without(unit, gear, parts) }
+    (gear.mark != :works or not is_lost_without(unit, gear, parts))
+      and (gear.mark != :lower_gear or not could_drop(unit, gear) or has_ratio(unit, gear, parts))
+      and (gear.braking != :brakes
+        or not has_engine_braking(unit, gear)
+        or not can_coast(unit, gear, parts))
   }
 }
 
 pub spec fn could_have_failed(unit: Transmission, part: Part) -> Bool {
-  spares_working_gears(unit, [part])
-    and any gear in unit.gears { gear.mark == :slips and is_lost_without(unit, gear, [part]) }
+  is_uncleared(unit, [part]) and any clue in complaints(unit) { explains(unit, clue, [part]) }
 }
 
-// Whether the failure of all these parts would lose every gear that slips, and none that works.
+// Whether the failure of all these parts would cause every complaint, and nothing rules it out.
 pub spec fn fits(unit: Transmission, parts: [Part]) -> Bool {
-  spares_working_gears(unit, parts) and every gear in unit.gears {
-    if is_slip(unit, gear) { is_lost_without(unit, gear, parts) }
-  }
+  is_uncleared(unit, parts) and every clue in complaints(unit) { explains(unit, clue, parts) }
 }
 
 pub spec fn takes_more_than_one(unit: Transmission) -> Bool {
-  (any gear in unit.gears { is_slip(unit, gear) })
-    and every part in unit.parts() { not fits(unit, [part]) }
+  complaints(unit).size > 0 and every part in unit.parts() { not fits(unit, [part]) }
 }
 
-// A cleared clutch, brake or band that every slipping gear needs, and loads more than any working
-// gear that needs it.
+// A cleared clutch, brake or band, where every complaint is a slip in a gear that needs it, and
+// that loads it more than any working gear that needs it.
 pub spec fn shows_wear(unit: Transmission, link: Link) -> Bool {
   opaque
 
-  claim if result { not spares_working_gears(unit, [:link(link.id)]) }
+  claim if result { not is_uncleared(unit, [:link(link.id)]) }
 
   part = Part.link(link.id)
-  holding = gears_lost(unit, :works, [part])
   link.kind is :clutch | :brake | :band
-    and holding.size > 0
-    and slips(unit).size > 0
-    and every slip in slips(unit) {
-      is_lost_without(unit, slip, [part])
-        and every held in holding { torque.loads_more(unit, part, slip, held) }
+    and not is_uncleared(unit, [part])
+    and complaints(unit).size > 0
+    and every slip in complaints(unit) {
+      slip.sign == :slips
+        and explains(unit, slip, [part])
+        and every held in working_gears_lost(unit, [part]) {
+          torque.loads_more(unit, part, slip.gear, held)
+        }
     }
 }
 
-// Whether a gear slips, and neither one failure, nor two, nor one part's wear would fit the marks.
+// Whether there's a complaint, and neither one failure, nor two, nor one part's wear would fit.
 pub spec fn nothing_fits(unit: Transmission) -> Bool {
   takes_more_than_one(unit)
     and (every a in unit.parts() {
@@ -131,9 +142,9 @@ pub spec fn nothing_fits(unit: Transmission) -> Bool {
     and every link in unit.links { not shows_wear(unit, link) }
 }
 
-pub spec fn causes_its_slips(unit: Transmission, suspect: Suspect) -> Bool {
-  suspect.explains.size > 0 and every gear in suspect.explains {
-    unit.gears.has(gear) and gear.mark == :slips and is_lost_without(unit, gear, suspect.parts)
+pub spec fn causes_its_complaints(unit: Transmission, suspect: Suspect) -> Bool {
+  suspect.explains.size > 0 and every clue in suspect.explains {
+    complaints(unit).has(clue) and explains(unit, clue, suspect.parts)
   }
 }
 

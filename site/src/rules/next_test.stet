@@ -1,6 +1,7 @@
 // Picks the untested gear that would tell the rebuilder most.
+import ./clues
 import ./diagnosis { Suspect }
-import ./evidence { is_lost_without, slips }
+import ./evidence { complaints, is_lost_without }
 import ./motion { has_ratio }
 import ./transmission { Gear, Transmission }
 
@@ -21,15 +22,17 @@ pub fn choose(unit: Transmission, suspects: [Suspect]) -> NextTest? {
   // Each result points to just those of the best suspects whose failure would give it.
   claim if result is some(next) { is_divided(unit, best_of(unit, suspects), next) }
 
-  slipping = diagnosis.marked(unit, :slips)
-  best = suspects.filter(it => it.fault == :failed and it.explains == slipping)
-  options = diagnosis.marked(unit, :untested).map(gear => divided(unit, best, gear))
+  wrong = diagnosis.complaints_in(clues.of(unit))
+  best = suspects.filter(it => it.fault == :failed and it.explains == wrong)
+  options = unit.gears
+    .filter(gear => gear.mark == :untested and motion.drives(unit, gear, []))
+    .map(gear => divided(unit, best, gear))
   useful = options.filter(it => not it.if_slips.is_empty() and not it.if_works.is_empty())
   useful.min_by(it => max(it.if_slips.size, it.if_works.size))
 }
 
 spec fn best_of(unit: Transmission, suspects: [Suspect]) -> [Suspect] {
-  suspects.filter(it => it.fault == :failed and it.explains == slips(unit))
+  suspects.filter(it => it.fault == :failed and it.explains == complaints(unit))
 }
 
 spec fn is_divided(unit: Transmission, best: [Suspect], next: NextTest) -> Bool {

@@ -15,7 +15,7 @@ fn answers(unit: Transmission) -> Text {
   }
 
   for suspect in diagnosis.suspects(unit) {
-    text.add("{suspect.parts} {suspect.fault} {suspect.explains.map(it => it.name)}")
+    text.add("{suspect.parts} {suspect.fault} {suspect.explains.map(it => it.gear.name)}")
   }
 
   text

@@ -8,17 +8,17 @@ import ../wording
 
 const short_list_size = 5
 
-live slipping = diagnosis.marked(bench.unit, :slips)
 live found = report.of(bench.unit)
+live complaints = @found.complaints
 live suspects = @found.suspects
 
 pub view Findings() {
   var shows_all = false
 
   <h2 class="divided">"Suspects"</h2>
-  if @slipping.is_empty() {
+  if @complaints.is_empty() {
     <p class="muted">
-      "Mark a gear that slips to get a list. Each gear that works can shorten it."
+      "Mark what went wrong to get a list. Each gear that works or brakes can shorten it."
     </p>
   } else if @found.is_unexplained {
     <p class="alert warning">
@@ -57,24 +57,30 @@ view SuspectCard(suspect: Suspect) {
 
   fn demonstrate() {
     simulation.suppose_failed(suspect.parts)
-    simulation.shift_to(suspect.explains[0].id)
+    simulation.shift_to(suspect.explains[0].gear.id)
     Window.scroll_into_view("stage")
   }
 
   <li
-    class.fits={suspect.explains == @slipping}
+    class.fits={suspect.explains == @complaints}
     on.pointerenter={simulation.spotlight(suspect.parts)}
     on.pointerleave={simulation.spotlight([])}
   >
     <h3 data-place={diagnosis.place(bench.unit, @suspects, suspect)}>{@name}</h3>
     if suspect.fault == :worn {
       <span class="badge warning">"Worn, not failed"</span>
-    } else if suspect.explains == @slipping {
-      <span class="badge danger">"Fits every slip"</span>
+    } else if suspect.explains == @complaints {
+      <span class="badge danger">
+        if @complaints.all(it => it.sign == :slips) {
+          "Fits every slip"
+        } else {
+          "Fits every complaint"
+        }
+      </span>
     } else {
-      <span class="badge">"Fits {suspect.explains.size} of {@slipping.size}"</span>
+      <span class="badge">"Fits {suspect.explains.size} of {@complaints.size}"</span>
     }
-    <p>{wording.reason(bench.unit, suspect, @slipping)}</p>
+    <p>{wording.reason(bench.unit, suspect, @complaints)}</p>
     if suspect.fault == :failed {
       <button class="link" aria-label="Show {@name} failed" on.click={demonstrate()}>
         "Show it failed"
@@ -93,7 +99,7 @@ view Cleared() {
       for alibi in @cleared {
         <li>
           "{bench.unit.part_name(alibi.part)} "
-          <span class="muted">"is needed in {wording.gear_names(alibi.gears)}"</span>
+          <span class="muted">{wording.alibi(alibi.clues)}</span>
         </li>
       }
     </ul>

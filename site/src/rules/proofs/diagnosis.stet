@@ -1,54 +1,93 @@
 // Why the diagnosis's shortcuts lose no suspect.
 part of diagnosis
 
+import ../motion
+
 proof fn more_failures_lose_more(unit: Transmission, few: [Part], many: [Part]) {
   require every part in few { many.has(part) }
-  claim every gear in unit.gears {
-    if is_lost_without(unit, gear, few) { is_lost_without(unit, gear, many) }
+  claim every clue in seen(unit) {
+    if rules_out(unit, clue, few) { rules_out(unit, clue, many) }
   } by {
-    motion.survives_fewer_failures(unit, gear, few, many)
+    prove evidence.is_seen(unit, clue)
+    motion.survives_fewer_failures(unit, clue.gear, few, many)
+  }
+}
+
+proof fn same_failures_fit(unit: Transmission, one: [Part], other: [Part]) {
+  require (every part in one { other.has(part) }) and every part in other { one.has(part) }
+  claim if fits(unit, one) { fits(unit, other) }
+
+  more_failures_lose_more(unit, other, one)
+  prove every clue in complaints(unit) {
+    if explains(unit, clue, one) { explains(unit, clue, other) }
+  } by {
+    motion.survives_fewer_failures(unit, clue.gear, one, other)
+    motion.survives_fewer_failures(unit, clue.gear, other, one)
   }
 }
 
 // So it's enough to try two different parts, neither of them cleared, and one way around.
 proof fn about_a_fitting_pair(unit: Transmission, a: Part, b: Part) {
   require fits(unit, [a, b])
-  claim spares_working_gears(unit, [a]) and spares_working_gears(unit, [b])
+  claim is_uncleared(unit, [a]) and is_uncleared(unit, [b])
   claim fits(unit, [b, a])
   claim if a == b { fits(unit, [a]) }
 
-  // A working gear that needed either part would be lost with the pair.
+  // A clue that cleared either part would clear the pair.
   more_failures_lose_more(unit, [a], [a, b])
   more_failures_lose_more(unit, [b], [a, b])
-  if a == b { more_failures_lose_more(unit, [a, b], [a]) }
+  same_failures_fit(unit, [a, b], [b, a])
+  if a == b { same_failures_fit(unit, [a, b], [a]) }
 }
 
-// A failure that loses as many gears as slip loses all of them.
-proof fn as_many_is_all(unit: Transmission, gears: [Gear], parts: [Part]) {
-  spec lost = gears.count(gear => gear.mark == :slips and is_lost_without(unit, gear, parts))
-  spec slipping = gears.count(gear => is_slip(unit, gear))
-  claim lost <= slipping
-  claim (lost == slipping) == every gear in gears {
-    if is_slip(unit, gear) { is_lost_without(unit, gear, parts) }
-  }
-
-  if gears.size > 0 { as_many_is_all(unit, gears[..gears.size - 1], parts) }
-}
-
-proof fn counting_finds_a_fit(unit: Transmission, singles: [Suspect], slipping: [Gear]) {
-  require slipping == slips(unit)
+proof fn counting_finds_a_fit(unit: Transmission, singles: [Suspect]) {
   require every suspect in singles { is_fair(unit, suspect) and is_one_part(unit, suspect) }
   require every part in unit.parts() {
     if could_have_failed(unit, part) { is_blamed([part], singles) }
   }
 
+  spec count = complaints(unit).size
   claim takes_more_than_one(unit)
-    == (slipping.size > 0 and every suspect in singles { suspect.explains.size != slipping.size })
+    == (count > 0 and every suspect in singles { suspect.explains.size != count })
 
   prove every suspect in singles {
-    (suspect.explains.size == slipping.size) == fits(unit, [suspect.parts[0]])
+    (suspect.explains.size == count) == fits(unit, [suspect.parts[0]])
   } by {
-    as_many_is_all(unit, unit.gears, suspect.parts)
+    prove suspect.parts == [suspect.parts[0]]
+  }
+}
+
+proof fn every_mark_is_a_clue(unit: Transmission, parts: [Part]) {
+  require is_uncleared(unit, parts)
+  claim spares_what_was_seen(unit, parts)
+
+  prove every gear in unit.gears {
+    every sign: clues.Sign {
+      if evidence.is_seen(unit, Clue { gear, sign }) { seen(unit).has(Clue { gear, sign }) }
+    }
+  }
+
+  prove every gear in unit.gears {
+    (not evidence.is_seen(unit, Clue { gear, sign: :works })
+        or not rules_out(unit, Clue { gear, sign: :works }, parts))
+      and (not evidence.is_seen(unit, Clue { gear, sign: :lower_gear })
+        or not rules_out(unit, Clue { gear, sign: :lower_gear }, parts))
+      and (not evidence.is_seen(unit, Clue { gear, sign: :brakes })
+        or not rules_out(unit, Clue { gear, sign: :brakes }, parts))
+  }
+}
+
+proof fn clues_cover_the_marks(unit: Transmission, found: [Suspect]) {
+  claim every suspect in found {
+    if is_uncleared(unit, suspect.parts) { spares_what_was_seen(unit, suspect.parts) }
+  } by {
+    every_mark_is_a_clue(unit, suspect.parts)
+  }
+
+  claim every part: Part {
+    if is_uncleared(unit, [part]) { spares_what_was_seen(unit, [part]) }
+  } by {
+    every_mark_is_a_clue(unit, [part])
   }
 }
 

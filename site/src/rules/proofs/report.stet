@@ -3,7 +3,7 @@ part of report
 
 // What's used here of `diagnosis.suspects`'s claims.
 spec fn is_diagnosis(unit: Transmission, suspects: [Suspect]) -> Bool {
-  (every it in suspects { it.explains == gears_lost(unit, :slips, it.parts) })
+  (every it in suspects { it.explains == explained(unit, it.parts) })
     and (every it in suspects {
       evidence.is_one_part(unit, it) or evidence.is_fitting_pair(unit, it)
     })
@@ -12,8 +12,7 @@ spec fn is_diagnosis(unit: Transmission, suspects: [Suspect]) -> Bool {
     })
     and (every it in suspects {
       if it.fault == :failed {
-        spares_working_gears(unit, it.parts)
-          and every part in it.parts { spares_working_gears(unit, [part]) }
+        is_uncleared(unit, it.parts) and every part in it.parts { is_uncleared(unit, [part]) }
       }
     })
     and (every part in unit.parts() {
@@ -25,26 +24,25 @@ spec fn is_diagnosis(unit: Transmission, suspects: [Suspect]) -> Bool {
     and (not takes_more_than_one(unit) or evidence.has_every_fitting_pair(unit, suspects))
 }
 
-proof fn loses_every_slip(unit: Transmission, parts: [Part]) {
-  claim (gears_lost(unit, :slips, parts) == slips(unit)) == every gear in unit.gears {
-    if is_slip(unit, gear) { is_lost_without(unit, gear, parts) }
-  }
+proof fn explains_them_all(unit: Transmission, parts: [Part]) {
+  claim (explained(unit, parts) == complaints(unit))
+    == every clue in complaints(unit) { explains(unit, clue, parts) }
 }
 
 proof fn a_fit_would_be_listed(unit: Transmission, suspects: [Suspect]) {
   require is_diagnosis(unit, suspects)
 
-  spec is_listed = any it in suspects { it.explains == slips(unit) }
-  claim nothing_fits(unit) == (slips(unit).size > 0 and not is_listed)
+  spec is_listed = any it in suspects { it.explains == complaints(unit) }
+  claim nothing_fits(unit) == (complaints(unit).size > 0 and not is_listed)
 
   prove every it in suspects {
-    if it.explains == slips(unit) { not nothing_fits(unit) }
+    if it.explains == complaints(unit) { not nothing_fits(unit) }
   } by {
     prove it.parts == [it.parts[0]] or it.parts == [it.parts[0], it.parts[1]]
   }
 
   prove every part in unit.parts() {
-    if slips(unit).size > 0 and fits(unit, [part]) { is_listed }
+    if complaints(unit).size > 0 and fits(unit, [part]) { is_listed }
   }
 
   prove every a in unit.parts() {
@@ -52,13 +50,13 @@ proof fn a_fit_would_be_listed(unit: Transmission, suspects: [Suspect]) {
       if takes_more_than_one(unit) and fits(unit, [a, b]) { is_listed }
     }
   } by {
-    loses_every_slip(unit, [a, b])
-    loses_every_slip(unit, [b, a])
+    explains_them_all(unit, [a, b])
+    explains_them_all(unit, [b, a])
   }
 
   prove every link in unit.links {
     if shows_wear(unit, link) { is_listed }
   } by {
-    loses_every_slip(unit, [:link(link.id)])
+    explains_them_all(unit, [:link(link.id)])
   }
 }
