@@ -2,20 +2,28 @@
 .marks, .suspects, .cleared ul { display: grid; gap: 4px; margin: 0; padding: 0; list-style: none; }
 .marks li, .suspects li, .cleared li { margin: 0; overflow-wrap: anywhere; }
 
-.marks li {
+.marks li, .braking-marks {
   display: grid;
-  grid-template-columns: 1fr 4.6rem 4.6rem;
+  grid-template-columns: 1fr 4rem 5.8rem 4rem;
   align-items: center;
   gap: 4px;
-  font-weight: 600;
 }
 
-.marks small { display: block; font-weight: 400; }
-.marks button { text-transform: capitalize; }
+.marks li { font-weight: 600; }
+.marks li + li { padding-top: 4px; border-top: 1px solid var(--border); }
+.marks small, .braking-marks { grid-column: 1 / -1; font-weight: 400; }
+.braking-marks { grid-template-columns: 1fr 4.9rem 5.8rem; }
+.braking-marks > span { font-size: 0.84rem; text-align: end; padding-inline-end: 4px; }
+.marks button { padding-inline: 0; }
+.marks button span::first-letter { text-transform: uppercase; }
 .marks [aria-pressed=true] { color: var(--background); }
-.marks .works[aria-pressed=true] { border-color: var(--success); background: var(--success); }
 
-.marks .slips[aria-pressed=true] {
+.marks :is(.works, .brakes)[aria-pressed=true] {
+  border-color: var(--success);
+  background: var(--success);
+}
+
+.marks :is(.slips, .lower_gear, .freewheels)[aria-pressed=true] {
   border-color: var(--destructive);
   background: var(--destructive);
 }
@@ -37,9 +45,8 @@
 .suspects h3 { font-size: 0.95rem; }
 .suspects h3::before { content: attr(data-place) ". "; color: var(--muted-foreground); }
 .suspects .badge { justify-self: end; }
-.suspects .link { place-self: end; font-size: 0.84rem; }
-.suspects p:last-child { grid-column: 1 / -1; }
-.suspects p { color: var(--muted-foreground); font-size: 0.84rem; }
+.suspects .link { grid-column: 1 / -1; place-self: end; font-size: 0.84rem; }
+.suspects p { grid-column: 1 / -1; color: var(--muted-foreground); font-size: 0.84rem; }
 
 .cleared summary { color: var(--success); }
 

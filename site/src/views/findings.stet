@@ -9,7 +9,7 @@ import ../wording
 const short_list_size = 5
 
 live found = report.of(bench.unit)
-live complaints = @found.complaints
+pub live complaints = @found.complaints
 live suspects = @found.suspects
 
 pub view Findings() {

@@ -1,7 +1,8 @@
 // The marks from a road test, and what they point to.
 import ../bench
+import ../rules/braking
 import ../rules/motion
-import ../rules/transmission { Gear, Mark }
+import ../rules/transmission { BrakingMark, Gear, Mark }
 import ./findings { Findings }
 
 pub view RoadTest() {
@@ -9,7 +10,7 @@ pub view RoadTest() {
     <h2>"How did each gear drive?"</h2>
     <button
       class="ghost small"
-      disabled={bench.unit.gears.all(gear => gear.mark == :untested)}
+      disabled={bench.unit.gears.all(gear => gear.mark == :untested and gear.braking == :untested)}
       on.click={bench.make(:clear_marks)}
     >
       "Clear"
@@ -17,29 +18,66 @@ pub view RoadTest() {
   </header>
   <ul class="marks">
     for gear in bench.unit.gears {
-      <li>
-        <span>
-          {gear.name}
-          if not motion.drives(bench.unit, gear, []) {
-            <small class="muted">"No ratio, so ignored"</small>
-          }
-        </span>
-        <MarkButton gear={gear} mark={:works}/>
-        <MarkButton gear={gear} mark={:slips}/>
-      </li>
+      <li><DriveMarks gear={gear}/><BrakingMarks gear={gear}/></li>
     }
   </ul>
   <Findings/>
 }
 
+view DriveMarks(gear: Gear) {
+  <span>{gear.name}</span>
+  <MarkButton gear={gear} mark={:works} label="works"/>
+  <MarkButton gear={gear} mark={:lower_gear} label="lower gear"/>
+  <MarkButton gear={gear} mark={:slips} label="slips"/>
+  if not motion.drives(bench.unit, gear, []) {
+    <small class="muted">"No ratio, so ignored"</small>
+  } else if gear.mark == :lower_gear
+      and findings.complaints.any(it => it.gear == gear and it.sign == :slips) {
+    <small class="muted">
+      if bench.unit.undirected_one_ways().is_empty() {
+        "No single failure could drop {gear.name}, so this counts as Slips."
+      } else {
+        "This counts as Slips while a one-way has no direction."
+      }
+    </small>
+  }
+}
+
+view BrakingMarks(gear: Gear) {
+  if braking.is_present(bench.unit, gear) {
+    <div class="braking-marks">
+      <span class="muted">"Engine braking"</span>
+      <BrakingButton gear={gear} mark={:brakes}/>
+      <BrakingButton gear={gear} mark={:freewheels}/>
+    </div>
+  } else if gear.braking != :untested and braking.is_known(bench.unit) {
+    <small class="muted">
+      "{gear.name} has no engine braking now, so its braking mark is ignored."
+    </small>
+  }
+}
+
 // A second press takes the mark off again.
-view MarkButton(gear: Gear, mark: Mark) {
+view MarkButton(gear: Gear, mark: Mark, label: Str) {
   <button
     class="small {mark.name}"
-    aria-label="{gear.name} {mark.name}"
+    aria-label="{gear.name} {label}"
     aria-pressed={gear.mark == mark}
     on.click={bench.make(:mark(gear.id, if gear.mark == mark { :untested } else { mark }))}
   >
-    {mark.name}
+    <span>{label}</span>
+  </button>
+}
+
+view BrakingButton(gear: Gear, mark: BrakingMark) {
+  <button
+    class="small {mark.name}"
+    aria-label="{gear.name} {mark.name}"
+    aria-pressed={gear.braking == mark}
+    on.click={bench.make(
+      :mark_braking(gear.id, if gear.braking == mark { :untested } else { mark })
+    )}
+  >
+    <span>{mark.name}</span>
   </button>
 }

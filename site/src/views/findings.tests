@@ -1,0 +1,134 @@
+// Road tests that have lower gears and engine braking in them.
+import test_tabs { BrowserTab, css, open_tab }
+import ../steps { direct, first_example, saved, simpson, start, suspects }
+
+with test_tabs
+
+const forward_gears_work: List<Str> = [
+  "1st works", "2nd works", "3rd works", "4th works", "Manual 1st works",
+]
+
+fn drive(example: Str, marks: [Str]) -> BrowserTab {
+  tab = start(example)
+  for mark in marks { tab.click(mark) }
+  tab
+}
+
+fn ranking(tab: BrowserTab) -> List<Text> {
+  suspects(tab)
+    .map(name => "{tab.attribute(css(".suspects h3", text: name), "data-place") else ""}. {name}")
+}
+
+fn reasons(tab: BrowserTab) -> List<Text> { tab.texts(css(".suspects p")) }
+
+fn cleared(tab: BrowserTab) -> List<Text> {
+  tab.click(css(".cleared summary"))
+  tab.texts(css(".cleared li"))
+}
+
+test "a missing upshift points to the band, where a slip fits four parts" {
+  tab = drive(simpson, ["2nd slips"])
+  expect ranking(tab)
+    == ["1. Forward clutch", "1. Kickdown band", "3. Front carrier spline", "3. Front gearset"]
+
+  tab.click("2nd lower gear")
+  expect ranking(tab) == ["1. Kickdown band"]
+    and reasons(tab) == ["Its failure would drop 2nd to a lower gear."]
+  expect cleared(tab) == [
+    "Forward clutch is needed for the pull in 2nd",
+    "Front carrier spline is needed for the pull in 2nd",
+    "Front gearset is needed for the pull in 2nd",
+  ]
+  expect tab.count(css(".marks small")) == 1
+
+  tab.click("3rd slips")
+  expect ranking(tab)
+    == ["1. Direct clutch and Kickdown band", "2. Direct clutch", "2. Kickdown band"]
+  expect tab.texts(css(".suspects .badge"))
+    == ["Fits every complaint", "Fits 1 of 2", "Fits 1 of 2"]
+  expect reasons(tab)[..2] == [
+    "If both failed, that would lose 3rd, and drop 2nd to a lower gear.",
+    "Its failure would lose 3rd, but wouldn't explain the lower gear in 2nd.",
+  ]
+}
+
+test "braking in manual first tells the reverse clutch from the low-reverse brake" {
+  set_time_limit(2m)
+  tab = drive(first_example, forward_gears_work + ["Reverse slips"])
+  expect ranking(tab) == ["1. Reverse clutch", "1. Low-reverse brake"]
+
+  tab.click("Manual 1st freewheels")
+  expect ranking(tab) == ["1. Low-reverse brake", "2. Overrun clutch", "2. Reverse clutch"]
+  expect reasons(tab) == [
+    "Its failure would lose Reverse, and take away engine braking in Manual 1st.",
+    "Its failure would take away engine braking in Manual 1st, but wouldn't explain Reverse.",
+    "Its failure would lose Reverse, but wouldn't explain the freewheeling in Manual 1st.",
+  ]
+
+  // The brake holds the output's 39/17 of the input's torque, and the input's own as well.
+  tab.click("Manual 1st brakes")
+  expect ranking(tab) == ["1. Reverse clutch", "2. Low-reverse brake"]
+  expect tab.texts(css(".suspects .badge")) == ["Fits every slip", "Worn, not failed"]
+  expect reasons(tab)[1]
+    == "It still holds the light load of engine braking, "
+      + "but has to hold 3.29 × the input's torque or more in Reverse."
+  expect cleared(tab).has("Low-reverse brake is needed for engine braking in Manual 1st")
+}
+
+test "freewheeling alone points to the overrun clutch, after a reload and from a file too" {
+  set_time_limit(2m)
+  tab = drive(first_example, forward_gears_work + ["Reverse works", "Manual 1st freewheels"])
+  expect suspects(tab) == ["Overrun clutch"]
+  tab.reload()
+  expect suspects(tab) == ["Overrun clutch"]
+
+  tab.click("Save to a file")
+  other = open_tab("/", browser: "another shop")
+  other.add_file("job.json", "application/json", tab.downloads()[0].text().bytes)
+  other.type(css("input[type=file]"), "job.json")
+  expect suspects(other) == ["Overrun clutch"]
+}
+
+test "Lower gear counts as Slips in a gear that nothing could drop" {
+  tab = drive("Lepelletier 6-speed (6HP type)", ["4th lower gear"])
+  expect tab.is_visible("No single failure could drop 4th, so this counts as Slips.")
+  expect ranking(tab)[..3] == ["1. Clutch A", "1. Clutch E", "3. Input shaft"]
+  expect tab.count(css(".cleared")) == 0
+}
+
+test "only gears that have engine braking can be marked for it" {
+  tab = start(simpson)
+  expect tab.texts(css(".marks li:has(.brakes) > span")) == ["2nd", "3rd", "Manual 1st"]
+}
+
+test "a braking mark is kept and ignored while its gear has no engine braking" {
+  tab = drive(first_example, ["Manual 1st freewheels", "Overrun clutch in Manual 1st"])
+  expect tab.is_visible("Manual 1st has no engine braking now, so its braking mark is ignored.")
+  expect suspects(tab).is_empty() and tab.is_enabled("Clear")
+  tab.click("Overrun clutch in Manual 1st")
+  expect tab.attribute("Manual 1st freewheels", "aria-pressed") == "true"
+    and suspects(tab).has("Overrun clutch")
+}
+
+test "while a one-way has no direction, Lower gear is a slip and braking is left out" {
+  tab = drive(simpson, ["2nd lower gear", "3rd brakes"])
+  direct(tab, "Low roller", "No direction")
+  tab.click("Road test")
+  expect tab.is_visible("This counts as Slips while a one-way has no direction.")
+  expect tab.count(css(".braking-marks")) == 0 and tab.count(css(".cleared")) == 0
+  expect suspects(tab)[..2] == ["Forward clutch", "Kickdown band"]
+  tab.click("Undo")
+  expect suspects(tab) == ["Kickdown band"]
+    and tab.attribute("3rd brakes", "aria-pressed") == "true"
+}
+
+test "Clear removes every mark, and Undo brings them back" {
+  tab = start(simpson)
+  unmarked = saved(tab)
+  for mark in ["2nd lower gear", "2nd brakes", "3rd freewheels"] { tab.click(mark) }
+  marked = saved(tab)
+  tab.click("Clear")
+  expect saved(tab) == unmarked and tab.is_disabled("Clear")
+  tab.click("Undo")
+  expect saved(tab) == marked and marked != unmarked
+}
