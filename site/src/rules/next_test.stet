@@ -1,22 +1,20 @@
-// Picks the untested gear that would tell the rebuilder most.
-import ./clues
+// Picks the test that would tell the rebuilder most.
+import ./braking
+import ./clues { Clue }
 import ./diagnosis { Suspect }
-import ./evidence { complaints, is_lost_without }
+import ./evidence { complaints, explains, has_engine_braking }
 import ./motion { has_ratio }
-import ./transmission { Gear, Transmission }
+import ./transmission { Transmission }
 
-// The best suspects, divided by which result would leave them on the list.
-pub data NextTest { gear: Gear, if_slips: List<Suspect>, if_works: List<Suspect> }
+// The complaint to look for, and the best suspects, divided by whether they would cause it.
+pub data NextTest { sought: Clue, if_found: List<Suspect>, if_not: List<Suspect> }
 
-// It's the gear that divides the failures that fit every slip most evenly, if any divides them.
+// It's the test that divides the failures that fit every complaint most evenly, if any divides
+// them.
 pub fn choose(unit: Transmission, suspects: [Suspect]) -> NextTest? {
-  // Nobody is sent to drive a gear that he's tried, or one whose result might rule nothing out.
+  // Nobody is sent to repeat a test, or to make one whose result might rule nothing out.
   claim if result is some(next) {
-    unit.gears.has(next.gear)
-      and next.gear.mark == :untested
-      and has_ratio(unit, next.gear, [])
-      and next.if_slips.size > 0
-      and next.if_works.size > 0
+    is_untried(unit, next.sought) and next.if_found.size > 0 and next.if_not.size > 0
   }
 
   // Each result points to just those of the best suspects whose failure would give it.
@@ -24,11 +22,28 @@ pub fn choose(unit: Transmission, suspects: [Suspect]) -> NextTest? {
 
   wrong = diagnosis.complaints_in(clues.of(unit))
   best = suspects.filter(it => it.fault == :failed and it.explains == wrong)
-  options = unit.gears
-    .filter(gear => gear.mark == :untested and motion.drives(unit, gear, []))
-    .map(gear => divided(unit, best, gear))
-  useful = options.filter(it => not it.if_slips.is_empty() and not it.if_works.is_empty())
-  useful.min_by(it => max(it.if_slips.size, it.if_works.size))
+  options = untried(unit).map(sought => divided(unit, best, sought))
+  useful = options.filter(it => not it.if_found.is_empty() and not it.if_not.is_empty())
+  useful.min_by(it => max(it.if_found.size, it.if_not.size))
+}
+
+spec fn is_untried(unit: Transmission, sought: Clue) -> Bool {
+  gear = sought.gear
+  unit.gears.has(gear) and match sought.sign {
+    :slips => gear.mark == :untested and has_ratio(unit, gear, [])
+    :freewheels => gear.braking == :untested and has_engine_braking(unit, gear)
+    else => false
+  }
+}
+
+// The gears to drive come first, so that they win a tie.
+fn untried(unit: Transmission) -> List<Clue> {
+  claim every sought in result { is_untried(unit, sought) }
+
+  to_drive = unit.gears.filter(gear => gear.mark == :untested and motion.drives(unit, gear, []))
+  to_coast = unit.gears.filter(gear => gear.braking == :untested and braking.is_present(unit, gear))
+  to_drive.map(gear => Clue { gear, sign: :slips })
+    + to_coast.map(gear => Clue { gear, sign: :freewheels })
 }
 
 spec fn best_of(unit: Transmission, suspects: [Suspect]) -> [Suspect] {
@@ -36,16 +51,21 @@ spec fn best_of(unit: Transmission, suspects: [Suspect]) -> [Suspect] {
 }
 
 spec fn is_divided(unit: Transmission, best: [Suspect], next: NextTest) -> Bool {
-  next.if_slips == best.filter(it => is_lost_without(unit, next.gear, it.parts))
-    and next.if_works == best.filter(it => not is_lost_without(unit, next.gear, it.parts))
+  next.if_found == best.filter(it => explains(unit, next.sought, it.parts))
+    and next.if_not == best.filter(it => not explains(unit, next.sought, it.parts))
 }
 
-fn divided(unit: Transmission, best: [Suspect], gear: Gear) -> NextTest {
-  claim result.gear == gear and is_divided(unit, best, result)
+fn divided(unit: Transmission, best: [Suspect], sought: Clue) -> NextTest {
+  claim result.sought == sought and is_divided(unit, best, result)
 
-  NextTest {
-    gear,
-    if_slips: best.filter(it => diagnosis.needs(unit, gear, it.parts)),
-    if_works: best.filter(it => not diagnosis.needs(unit, gear, it.parts)),
+  var if_found = List<Suspect>(), if_not = List<Suspect>()
+  for suspect in best {
+    if sought.is_caused_by(unit, suspect.parts) {
+      if_found.push(suspect)
+    } else {
+      if_not.push(suspect)
+    }
   }
+
+  NextTest { sought, if_found, if_not }
 }

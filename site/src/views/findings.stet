@@ -45,10 +45,16 @@ view Advice() {
 
   next = @advice else return
 
+  (trial, bad, good) = if next.sought.sign == :freewheels {
+    ("engine braking in {next.sought.gear.name}", "freewheels", "brakes")
+  } else {
+    (Text(next.sought.gear.name), "slips", "works")
+  }
+
   <div class="advice">
-    <h3>"Try {next.gear.name} next"</h3>
-    <p>"If it slips, suspect {wording.alternatives(bench.unit, next.if_slips)}."</p>
-    <p>"If it works, suspect {wording.alternatives(bench.unit, next.if_works)}."</p>
+    <h3>"Try {trial} next"</h3>
+    <p>"If it {bad}, suspect {wording.alternatives(bench.unit, next.if_found)}."</p>
+    <p>"If it {good}, suspect {wording.alternatives(bench.unit, next.if_not)}."</p>
   </div>
 }
 

@@ -56,6 +56,11 @@ test "braking in manual first tells the reverse clutch from the low-reverse brak
   set_time_limit(2m)
   tab = drive(first_example, forward_gears_work + ["Reverse slips"])
   expect ranking(tab) == ["1. Reverse clutch", "1. Low-reverse brake"]
+  expect tab.texts(css(".advice > *")) == [
+    "Try engine braking in Manual 1st next",
+    "If it freewheels, suspect Low-reverse brake.",
+    "If it brakes, suspect Reverse clutch.",
+  ]
 
   tab.click("Manual 1st freewheels")
   expect ranking(tab) == ["1. Low-reverse brake", "2. Overrun clutch", "2. Reverse clutch"]
