@@ -220,7 +220,7 @@ fn edges_within(basis: [Values], limits: [Equation]) -> List<Values> {
   rest = limits[..limits.size - 1]
   unlimited = edges_within(basis, rest)
   if unlimited.all(edge => linear.error(limit, edge) >= 0) { return unlimited }
-  on_limit = linear.constrain(basis, limit)
+  on_limit = linear.constrain(copy basis, limit)
   cut = edges_within(on_limit, rest)
   prove every edge in cut { total(limit, edge) == 0 } by {
     linear.holds_throughout(on_limit, edge, limit)

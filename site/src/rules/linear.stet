@@ -81,32 +81,43 @@ pub fn error(equation: [Term], values: Values) -> Int {
 
 // One step of Gaussian elimination. A solution that breaks the new equation is used up in
 // correcting the others.
-pub fn constrain(basis: [Values], equation: Equation) -> List<Values> {
-  claim every solution in result { total(equation, solution) == 0 and spans(basis, solution) }
+pub fn constrain(take basis: List<Values>, equation: Equation) -> List<Values> {
+  spec before = old basis
+  claim every solution in result { total(equation, solution) == 0 and spans(before, solution) }
   claim every earlier: Equation {
-    if every solution in basis { total(earlier, solution) == 0 } {
+    if every solution in before { total(earlier, solution) == 0 } {
       every solution in result { total(earlier, solution) == 0 }
     }
   }
 
   claim every other: Wide {
-    if spans(basis, other.values) and total(equation, other.values) == 0 {
+    if spans(before, other.values) and total(equation, other.values) == 0 {
       spans(result, other.values)
     }
   }
 
-  pivot = basis.first_where(solution => error(equation, solution) != 0) else return basis
-  next = basis.map(solution => correct(solution, pivot, equation))
-  proof corrections_are_solutions(basis, next, pivot, equation)
-  prove every other: Wide {
-    if spans(basis, other.values) and total(equation, other.values) == 0 {
-      spans(next, other.values)
-    }
-  } by {
-    corrections_span(basis, next, pivot, equation, other)
+  used = basis.find_where(solution => error(equation, solution) != 0) else return basis
+  pivot = basis.remove(used)
+  spec rest = basis
+  for at in 0..basis.size {
+    invariant basis.size == rest.size and basis[at..] == rest[at..]
+    invariant every done in 0..at { is_correction(basis[done], rest[done], pivot, equation) }
+
+    if error(equation, basis[at]) != 0 { basis[at] = correct(basis[at], pivot, equation) }
   }
 
-  next
+  prove every solution in before { solution == pivot or rest.has(solution) }
+  prove every solution in rest { before.has(solution) }
+  proof corrections_are_solutions(before, rest, basis, pivot, equation)
+  prove every other: Wide {
+    if spans(before, other.values) and total(equation, other.values) == 0 {
+      spans(basis, other.values)
+    }
+  } by {
+    corrections_span(before, rest, basis, pivot, equation, other)
+  }
+
+  basis
 }
 
 // Mixes just enough of the pivot into the values to make them satisfy the equation.
@@ -115,7 +126,6 @@ fn correct(values: Values, pivot: Values, equation: Equation) -> Values {
   claim is_correction(result, values, pivot, equation)
 
   removed = error(equation, values)
-  if removed == 0 { return values }
   kept = error(equation, pivot)
   wide = List.filled_by(unknown_count, at => i128(kept) * values[at] - i128(removed) * pivot[at])
 
@@ -137,7 +147,10 @@ fn common_divisor(numbers: [i128]) -> i128 {
   claim result > 0 and every number in numbers { number % result == 0 }
 
   var divisor: i128 = 0
-  for number in numbers { divisor = gcd(divisor, number.abs()) }
+  for number in numbers {
+    if number != 0 { divisor = gcd(divisor, number.abs()) }
+    if divisor == 1 { return 1 }
+  }
 
   // Testing the divisor spares a proof about `gcd`, since 1 would be just as correct.
   if divisor > 0 and numbers.all(number => number % divisor == 0) { divisor } else { 1 }

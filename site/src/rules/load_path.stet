@@ -24,7 +24,8 @@ fn search(basis: [Values], system: System, part: Unknown, kept: [Unknown]) -> Va
   // Any other path avoids some part of each of those.
   choices = try using.map(it => others_in(it, kept)).min_by(it => it.size)
   for at, avoided in choices {
-    found = search(linear.constrain(basis, cone.only(avoided)), system, part, kept + choices[..at])
+    found =
+      search(linear.constrain(copy basis, cone.only(avoided)), system, part, kept + choices[..at])
     if found is not none { return found }
   }
 

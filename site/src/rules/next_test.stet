@@ -2,8 +2,9 @@
 import ./braking
 import ./clues { Clue }
 import ./diagnosis { Suspect }
-import ./evidence { complaints, explains, has_engine_braking }
+import ./evidence { explains, has_engine_braking }
 import ./motion { has_ratio }
+import ./report { Report }
 import ./transmission { Transmission }
 
 // The complaint to look for, and the best suspects, divided by whether they would cause it.
@@ -11,17 +12,16 @@ pub data NextTest { sought: Clue, if_found: List<Suspect>, if_not: List<Suspect>
 
 // It's the test that divides the failures that fit every complaint most evenly, if any divides
 // them.
-pub fn choose(unit: Transmission, suspects: [Suspect]) -> NextTest? {
+pub fn choose(unit: Transmission, found: Report) -> NextTest? {
   // Nobody is sent to repeat a test, or to make one whose result might rule nothing out.
   claim if result is some(next) {
     is_untried(unit, next.sought) and next.if_found.size > 0 and next.if_not.size > 0
   }
 
   // Each result points to just those of the best suspects whose failure would give it.
-  claim if result is some(next) { is_divided(unit, best_of(unit, suspects), next) }
+  claim if result is some(next) { is_divided(unit, best_of(found), next) }
 
-  wrong = diagnosis.complaints_in(clues.of(unit))
-  best = suspects.filter(it => it.fault == :failed and it.explains == wrong)
+  best = found.suspects.filter(it => it.fault == :failed and it.explains == found.complaints)
   options = untried(unit).map(sought => divided(unit, best, sought))
   useful = options.filter(it => not it.if_found.is_empty() and not it.if_not.is_empty())
   useful.min_by(it => max(it.if_found.size, it.if_not.size))
@@ -46,8 +46,8 @@ fn untried(unit: Transmission) -> List<Clue> {
     + to_coast.map(gear => Clue { gear, sign: :freewheels })
 }
 
-spec fn best_of(unit: Transmission, suspects: [Suspect]) -> [Suspect] {
-  suspects.filter(it => it.fault == :failed and it.explains == complaints(unit))
+spec fn best_of(found: Report) -> [Suspect] {
+  found.suspects.filter(it => it.fault == :failed and it.explains == found.complaints)
 }
 
 spec fn is_divided(unit: Transmission, best: [Suspect], next: NextTest) -> Bool {

@@ -1,9 +1,8 @@
 import ./examples
-import ./report
 import ./transmission { Mark, Part }
 
 fn advice(unit: Transmission) -> Text? {
-  choose(unit, diagnosis.suspects(unit)).map(it => "{it.sought.gear.name} {it.sought.sign.name}")
+  choose(unit, report.of(unit)).map(it => "{it.sought.gear.name} {it.sought.sign.name}")
 }
 
 test "driving a gear wins a tie with a braking check, even one that's higher in the chart" {
@@ -37,7 +36,7 @@ test "the test that's named leaves the fewest suspects, and is a drive if any le
     unit.gears.filter_map(gear => most_left(best, parts => braking.is_lost(unit, gear, parts)))
 
   fewest = (by_driving + by_braking).min()
-  next = choose(unit, found.suspects)
+  next = choose(unit, found)
   expect next.map(it => max(it.if_found.size, it.if_not.size)) == fewest
   if next is some(it) {
     expect (it.sought.sign == :slips) == (by_driving.min() == fewest)

@@ -41,7 +41,7 @@ pub view Findings() {
 }
 
 view Advice() {
-  live advice = next_test.choose(bench.unit, @suspects)
+  live advice = next_test.choose(bench.unit, @found)
 
   next = @advice else return
 

@@ -101,12 +101,15 @@ proof fn built_from_units(basis: [Values], mix: Mix, other: [Int], count: Int) {
 
 proof fn corrections_are_solutions(
   basis: [Values],
+  rest: [Values],
   next: [Values],
   pivot: Values,
   equation: Equation,
 ) {
-  require next.size == basis.size and basis.has(pivot)
-  require every at in 0..basis.size { is_correction(next[at], basis[at], pivot, equation) }
+  require next.size == rest.size
+    and basis.has(pivot)
+    and every solution in rest { basis.has(solution) }
+  require every at in 0..rest.size { is_correction(next[at], rest[at], pivot, equation) }
   claim every solution in next { total(equation, solution) == 0 and spans(basis, solution) }
   claim every earlier: Equation {
     if every solution in basis { total(earlier, solution) == 0 } {
@@ -122,7 +125,7 @@ proof fn corrections_are_solutions(
   } by {
     prove mixed(mix, pivot) == 0
     prove every at in 0..next.size { mixed(mix, next[at]) == 0 } by {
-      prove mixed(mix, basis[at]) == 0
+      prove mixed(mix, rest[at]) == 0
     }
   }
 
@@ -137,13 +140,15 @@ proof fn corrections_are_solutions(
 
 proof fn corrections_span(
   basis: [Values],
+  rest: [Values],
   next: [Values],
   pivot: Values,
   equation: Equation,
   other: Wide,
 ) {
-  require next.size == basis.size and total(equation, pivot) != 0
-  require every at in 0..basis.size { is_correction(next[at], basis[at], pivot, equation) }
+  require next.size == rest.size and total(equation, pivot) != 0
+  require every solution in basis { solution == pivot or rest.has(solution) }
+  require every at in 0..rest.size { is_correction(next[at], rest[at], pivot, equation) }
   require spans(basis, other.values) and total(equation, other.values) == 0
   claim spans(next, other.values)
 
@@ -152,7 +157,7 @@ proof fn corrections_span(
     if every solution in next { mixed(mix, solution) == 0 } { mixed(mix, other.values) == 0 }
   } by {
     earlier = adjusted(mix, total(equation, pivot), equation, mixed(mix, pivot))
-    prove every at in 0..basis.size { mixed(earlier, basis[at]) == 0 }
+    prove every at in 0..rest.size { mixed(earlier, rest[at]) == 0 }
 
     prove mixed(earlier, other.values) == 0
   }
