@@ -180,8 +180,7 @@ fn double_failures(unit: Transmission, all: [Clue]) -> List<Suspect> {
   claim every suspect in result { is_fair(unit, suspect) and is_fitting_pair(unit, suspect) }
   claim has_every_fitting_pair(unit, result)
 
-  open = unit.parts().filter(part => not is_cleared(unit, all, [part]))
-  prove every part in open { unit.parts().has(part) and is_uncleared(unit, [part]) }
+  open = uncleared_parts(unit, all)
 
   candidates = pairs(open)
   var found = List<Suspect>()
@@ -199,10 +198,22 @@ fn double_failures(unit: Transmission, all: [Clue]) -> List<Suspect> {
     }
   } by {
     about_a_fitting_pair(unit, a, b)
+    prove a != b
+    prove open.has(a)
+    prove open.has(b)
     prove candidates.has((a, b)) or candidates.has((b, a))
   }
 
   found
+}
+
+fn uncleared_parts(unit: Transmission, all: [Clue]) -> List<Part> {
+  proved require all == seen(unit)
+  claim every part: Part {
+    result.has(part) == (unit.parts().has(part) and is_uncleared(unit, [part]))
+  }
+
+  unit.parts().filter(part => not is_cleared(unit, all, [part]))
 }
 
 fn pairs(parts: [Part]) -> List<(Part, Part)> {

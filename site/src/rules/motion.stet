@@ -4,6 +4,8 @@ import ./fraction { Fraction }
 import ./linear { Equation, Term, Unknown, Wide, total }
 import ./transmission { End, Gear, Gearset, Link, Part, Point, Transmission, max_gearsets }
 
+part proofs/motion
+
 // A ratio is turns of the input for one turn of the output.
 pub type Verdict = ratio(Fraction) | input_locked | output_free | output_held
 
@@ -90,8 +92,7 @@ pub spec fn is_ratio(unit: Transmission, gear: Gear, failed: [Part], ratio: Frac
   opaque
   ratio.top != 0
     and (any speeds: Wide {
-      is_driven(unit, gear, failed, speeds)
-        and speed(speeds, :output) * ratio.top == speed(speeds, :input) * ratio.bottom
+      is_driven(unit, gear, failed, speeds) and is_at(speeds, ratio)
     })
     and every speeds: Wide {
       if is_driven(unit, gear, failed, speeds) {
@@ -201,6 +202,42 @@ pub proof fn ratios_compare(
   require is_ratio(unit, gear, [], sound) and is_ratio(unit, gear, failed, ratio)
   claim is_slowed(unit, gear, failed)
     == (ratio.top.abs() * sound.bottom > sound.top.abs() * ratio.bottom)
+
+  is_slowest(unit, gear, [], sound)
+  is_slowest(unit, gear, failed, ratio)
+  prove every slow: Wide {
+    every other: Wide {
+      if is_driven(unit, gear, failed, slow) and is_driven(unit, gear, [], other) {
+        compares(slow, ratio, other, sound)
+      }
+    }
+  } by {
+    speeds_compare(slow, ratio, other, sound)
+  }
+}
+
+// In a drawing with no directions, as all once were, a ratio holds however the hardware turns.
+pub proof fn is_rigid_without_directions(
+  unit: Transmission,
+  gear: Gear,
+  failed: [Part],
+  ratio: Fraction,
+) {
+  require every link in unit.links { link.ahead is none }
+  require is_ratio(unit, gear, failed, ratio)
+  claim every speeds: Wide {
+    if is_possible(unit, gear, failed, speeds) { is_at(speeds, ratio) }
+  } by {
+    prove every slowest: Wide {
+      if is_driven(unit, gear, failed, slowest) and is_at(slowest, ratio) { is_at(speeds, ratio) }
+    } by {
+      nudged_either_way(unit, gear, failed, ratio, slowest, speeds)
+    }
+  }
+}
+
+spec fn is_at(speeds: Wide, ratio: Fraction) -> Bool {
+  speed(speeds, :output) * ratio.top == speed(speeds, :input) * ratio.bottom
 }
 
 // Whatever a gear loses when a few parts fail, it also loses when more do.
@@ -250,16 +287,28 @@ pub fn member_speeds(unit: Transmission, gear: Gear, failed: [Part]) -> List<Spe
   }
 
   running = under_power(unit, gear, failed)
-  unit.turning_points().map(point => Speed { point, share: running.share(unknown_for(point)) })
+  shown =
+    unit.turning_points().map(point => Speed { point, share: running.share(unknown_for(point)) })
+  prove every found in shown { is_exact(unit, gear, failed, found) }
+  prove every link in unit.links {
+    if link.ahead is not none and not failed.has(:link(link.id)) { is_shown_right(link, shown) }
+  } by {
+    exact_speeds_are_right(unit, gear, failed, link, shown)
+  }
+
+  shown
+}
+
+spec fn is_shown(shown: [Speed], point: Point, share: Fraction) -> Bool {
+  if point == :case { share.top == 0 } else { shown.has(Speed { point, share }) }
 }
 
 spec fn is_shown_right(link: Link, shown: [Speed]) -> Bool {
-  all = shown + [Speed { point: :case, share: Fraction(0, 1) }]
-  (ahead, behind) = if link.ahead == End.from { (link.from, link.to) } else { (link.to, link.from) }
-  every a in all {
-    every b in all {
-      if a.point == ahead and b.point == behind and (a.share, b.share) is (some(x), some(y)) {
-        x.top * y.bottom >= y.top * x.bottom
+  every from: Fraction {
+    every to: Fraction {
+      if is_shown(shown, link.from, from) and is_shown(shown, link.to, to) {
+        lead = to.top * from.bottom - from.top * to.bottom
+        if link.ahead == End.to { lead >= 0 } else { lead <= 0 }
       }
     }
   }

@@ -120,32 +120,74 @@ pub fn loads(unit: Transmission, gear: Gear, failed: [Part]) -> List<Load> {
     }
   }
 
-  if motion.verdict(unit, gear, failed) is not :ratio(_) { return [] }
+  if not motion.drives(unit, gear, failed) { return [] }
   links = motion.holding_links(unit, gear, failed)
-  var system = balancing(unit, gear, failed, links)
+  system = balancing(unit, gear, failed, links)
 
   // A one-way can be locked and yet be on no path, as a low roller is in reverse.
-  var paths = List<Values>(), idle = List<Part>()
-  for link in links {
-    if link.ahead is none { continue }
-    part = Part.link(link.id)
-    if load_path.through(system, unknown_for(part)) is some(path) {
-      paths.push(path)
-    } else {
-      idle.push(part)
+  one_ways = links.filter(it => it.ahead is not none).map(it => Part.link(it.id))
+  paths = one_ways.filter_map(part => load_path.through(system, unknown_for(part)))
+  idle = one_ways.filter(part => paths.all(path => path[unknown_for(part)] == 0))
+  torques = Cone(unloading(system, idle))
+  busy = links.filter(it => not idle.has(:link(it.id)))
+  spread = spread_over(linear.solve(torques.system.equations), paths, busy)
+
+  gearsets = unit.gearsets.filter(it => not failed.has(:gearset(it.id)))
+  holding = busy.map(it => Part.link(it.id)) + gearsets.map(it => Part.gearset(it.id))
+  found = shared_out(torques, spread, holding)
+  prove every part in idle {
+    any link in unit.links { link.ahead is not none and part == :link(link.id) }
+  }
+
+  prove every load in found { not idle.has(load.part) }
+  prove every load in found {
+    if load.part is :link(id) {
+      any link in busy { link.id == id }
     }
   }
 
-  system.equations += idle.map(part => cone.only(unknown_for(part)))
-  spread = spread_over(
-    linear.solve(system.equations),
-    paths,
-    links.filter(it => not idle.has(:link(it.id))),
-  )
-  torques = Cone(system)
-  gearsets = unit.gearsets.filter(it => not failed.has(:gearset(it.id)))
-  holding = links.map(it => Part.link(it.id)) + gearsets.map(it => Part.gearset(it.id))
-  all = holding.filter(part => not idle.has(part)).map(part => {
+  proof shares_are_exact(unit, gear, failed, idle, torques.system, found)
+  proof one_ways_push(unit, gear, failed, idle, torques.system, found)
+  prove every link in unit.links {
+    if motion.holds(unit, gear, failed, link) and not idle.has(:link(link.id)) { busy.has(link) }
+  }
+
+  found
+}
+
+fn unloading(system: System, parts: [Part]) -> System {
+  claim result.drive == system.drive
+  claim every torques: Wide {
+    result.drives(torques.values)
+      == (system.drives(torques.values)
+        and every part in parts { torques.values[unknown_for(part)] == 0 })
+  }
+
+  var equations = copy system.equations
+  for done, part in parts {
+    invariant every torques: Wide {
+      satisfies(torques.values, equations)
+        == (satisfies(torques.values, system.equations)
+          and every earlier in parts[..done] { torques.values[unknown_for(earlier)] == 0 })
+    }
+
+    equations.push(cone.only(unknown_for(part)))
+  }
+
+  System { ..system, equations }
+}
+
+fn shared_out(torques: Cone, spread: Vector, parts: [Part]) -> List<Load> {
+  claim every load in result { parts.has(load.part) }
+  claim every load in result {
+    if load.share is some(share) {
+      is_settled(torques.system, load.part, share)
+    } else {
+      identical(load.sample, spread[unknown_for(load.part)])
+    }
+  }
+
+  all = parts.map(part => {
     share = torques.share(unknown_for(part))
     Load { part, share, sample: share?.to_float() else spread[unknown_for(part)] }
   })

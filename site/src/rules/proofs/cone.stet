@@ -19,7 +19,7 @@ spec fn is_no_nearer(edge: Values, best: Values, unknown: Unknown, drive: Unknow
     and (best[unknown] >= 0 or edge[unknown] * best[drive] <= best[unknown] * edge[drive])
 }
 
-spec fn sum_of(a: Int, x: [Int], b: Int, y: [Int]) -> Wide {
+pub spec fn sum_of(a: Int, x: [Int], b: Int, y: [Int]) -> Wide {
   claim every at: Unknown {
     value(result.values, at) == a * value(x, at) + b * value(y, at)
   }

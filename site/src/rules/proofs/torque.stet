@@ -12,3 +12,73 @@ proof fn loads_compare(
   require is_load(unit, heavy, part, x) and is_load(unit, light, part, y)
   claim loads_more(unit, part, heavy, light) == x.exceeds(y)
 }
+
+spec fn is_settled(system: System, part: Part, share: Fraction) -> Bool {
+  (any torques: Wide { system.drives(torques.values) }) and every torques: Wide {
+    if system.drives(torques.values) {
+      cone.is_share(torques.values[unknown_for(part)], torques.values[system.drive], share)
+    }
+  }
+}
+
+spec fn is_balance_without(
+  unit: Transmission,
+  gear: Gear,
+  failed: [Part],
+  idle: [Part],
+  system: System,
+) -> Bool {
+  system.drive == input_torque and every torques: Wide {
+    system.drives(torques.values)
+      == (is_balanced(unit, gear, failed, torques)
+        and every part in idle { torques.values[unknown_for(part)] == 0 })
+  }
+}
+
+proof fn shares_are_exact(
+  unit: Transmission,
+  gear: Gear,
+  failed: [Part],
+  idle: [Part],
+  system: System,
+  found: [Load],
+) {
+  require is_balance_without(unit, gear, failed, idle, system)
+  require every part in idle {
+    any link in unit.links { link.ahead is not none and part == :link(link.id) }
+  }
+
+  require every load in found { not idle.has(load.part) }
+  claim every load in found {
+    if load.share is some(share) and is_settled(system, load.part, share) {
+      carries(unit, gear, failed, found, load.part, share)
+    }
+  }
+}
+
+proof fn one_ways_push(
+  unit: Transmission,
+  gear: Gear,
+  failed: [Part],
+  idle: [Part],
+  system: System,
+  found: [Load],
+) {
+  require is_balance_without(unit, gear, failed, idle, system)
+  claim every load in found {
+    every link in unit.links {
+      if load.share is some(share)
+          and is_settled(system, :link(link.id), share)
+          and motion.holds(unit, gear, failed, link) {
+        is_right_way(link, share.top)
+      }
+    }
+  } by {
+    prove every torques: Wide {
+      if system.drives(torques.values) and motion.holds(unit, gear, failed, link) {
+        torques.values[input_torque] > 0
+          and is_right_way(link, torques.values[unknown_for(:link(link.id))])
+      }
+    }
+  }
+}
