@@ -1,7 +1,7 @@
 // Compares answers that are worked out in different ways, on drawings that nobody chose.
 import ../drawing/flow { Flow }
 import ./diagnosis
-import ./drawings { overapplied, scrambled, with_one_ways }
+import ./drawings { overapplied, scrambled, with_loops, with_one_ways }
 import ./motion
 import ./torque
 import ./transmission { End, Gear, Part, Transmission }
@@ -57,7 +57,8 @@ test "a working gear keeps its very ratio without the parts that are blamed" {
 
 test "with one-ways too, a part is loaded exactly when it's on some path" {
   set_time_limit(2m)
-  unit = with_one_ways(u64(each(0..150)))
+  seed = each(0..150)
+  unit = if seed % 5 == 0 { with_loops(with_one_ways(u64(seed))) } else { with_one_ways(u64(seed)) }
   for gear in unit.gears {
     on_a_path = ever_needed(unit, gear, [], [])
     expect torque.loads(unit, gear, []).map(it => it.part)

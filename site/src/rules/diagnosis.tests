@@ -1,4 +1,6 @@
+import random
 import ./examples
+import ./transmission { BrakingMark, Mark }
 
 fn road_tested(take unit: Transmission, works: [Str], slips: [Str]) -> Transmission {
   for edit gear in unit.gears {
@@ -137,7 +139,7 @@ fn simpson_loses(gear: Str, failed: [Text]) -> Bool {
 test "each of a Simpson's 243 road tests lists the failures that were traced by hand, once each" {
   var unit = examples.simpson()
   unit.gears.retain(gear => gear.name != "Neutral")
-  for edit gear in unit.gears { gear.mark = transmission.Mark.all[each(0..3)] }
+  for edit gear in unit.gears { gear.mark = Mark.all[each(0..3)] }
   tried = unit.gears.filter(gear => gear.mark != :untested)
   names = unit.parts().map(part => unit.part_name(part))
 
@@ -158,4 +160,92 @@ test "each of a Simpson's 243 road tests lists the failures that were traced by 
   expected = if is_settled { singles } else { singles + doubles }
   expect failures.map(it => it.parts.map(part => unit.part_name(part))).sorted()
     == expected.sorted()
+}
+
+// Second and third fall back on first, if all that it needs is sound.
+fn simpson_pulls(gear: Str, failed: [Text]) -> Bool {
+  not simpson_loses(gear, failed) or (gear is "2nd" | "3rd" and not simpson_loses("1st", failed))
+}
+
+// The roller can't hold on the overrun, so it may as well have failed.
+fn simpson_brakes(gear: Str, failed: [Text]) -> Bool {
+  gear is "2nd" | "3rd" | "Manual 1st" and not simpson_loses(gear, failed + ["Low roller"])
+}
+
+// How many complaints the failure would explain, or none if it would take away something that was
+// seen.
+fn simpson_explains(gears: [Gear], failed: [Text]) -> Int? {
+  var count = 0
+  for gear in gears {
+    is_lost = simpson_loses(gear.name, failed)
+    is_lower = gear.mark == :lower_gear and gear.name is "2nd" | "3rd"
+    coasts = simpson_brakes(gear.name, []) and not simpson_brakes(gear.name, failed)
+    if gear.mark == :works and is_lost { return none }
+    if is_lower and not simpson_pulls(gear.name, failed) { return none }
+    if gear.braking == :brakes and coasts { return none }
+    if gear.mark is :slips | :lower_gear and is_lost { count += 1 }
+    if gear.braking == :freewheels and coasts { count += 1 }
+  }
+
+  count
+}
+
+test "road tests with lower gears and braking list the failures that were traced by hand" {
+  set_time_limit(2m)
+  var rng = random.new(u64(each(0..600)))
+  var unit = examples.simpson()
+  unit.gears.retain(gear => gear.name != "Neutral")
+  for edit gear in unit.gears {
+    (gear.mark, gear.braking) = (Mark.all[rng.below(6) % 4], BrakingMark.all[rng.below(4) % 3])
+  }
+
+  total = unit.gears.count(gear => gear.mark is :slips | :lower_gear)
+    + unit.gears.count(gear => gear.braking == :freewheels and simpson_brakes(gear.name, []))
+  names = unit.parts().map(part => unit.part_name(part))
+  var singles = List<(List<Text>, Int)>(), doubles = List<(List<Text>, Int)>()
+  for at, name in names {
+    if simpson_explains(unit.gears, [name]) is some(count) and count > 0 {
+      singles.push(([name], count))
+    }
+
+    for other in names[at + 1..] {
+      if simpson_explains(unit.gears, [name, other]) == total {
+        doubles.push(([name, other], total))
+      }
+    }
+  }
+
+  is_settled = total == 0 or singles.any(it => it.1 == total)
+  found = suspects(unit)
+  failures = found.filter(it => it.fault == :failed)
+  expect failures
+      .map(it => (it.parts.map(part => unit.part_name(part)), Int(it.explains.size)))
+      .sorted()
+    == (if is_settled { singles } else { singles + doubles }).sorted()
+}
+
+test "no wear is listed beside a Freewheels, or a Lower gear that counts as one" {
+  var unit = road_tested(examples.simpson(), ["3rd"], ["2nd"])
+  expect ranking(unit).has("Forward clutch (worn): 2nd")
+  if each(true, false) {
+    unit.gears[1].braking = :freewheels
+  } else {
+    unit.gears[1].mark = :lower_gear
+  }
+
+  expect suspects(unit).map(it => it.parts) == [[:link(2)]]
+}
+
+test "a Lower gear that counts as Slips can be put down to wear" {
+  var unit = road_tested(examples.simpson(), ["1st", "3rd"], [])
+  unit.gears[4].mark = :lower_gear
+  expect ranking(unit) == ["Low-reverse band: Reverse", "Direct clutch (worn): Reverse"]
+}
+
+test "a part that only braking clears is worn only if every slipping gear needs it" {
+  var unit = road_tested(examples.simpson(), ["1st"], ["2nd"])
+  unit.gears[1].braking = :brakes
+  expect ranking(unit) == ["Kickdown band (worn): 2nd"]
+  unit.gears[4].mark = :slips
+  expect ranking(unit) == ["Direct clutch: Reverse", "Low-reverse band: Reverse"]
 }

@@ -95,8 +95,9 @@ pub fn with_one_ways(seed: u64) -> Transmission {
 
 // A scrambled example with a spare clutch that's drawn twice, and with all ticked that can be
 // without losing a ratio. So its applied parts form loops, both on the power's path and off it.
-pub fn overapplied(seed: u64) -> Transmission {
-  var unit = scrambled(seed)
+pub fn overapplied(seed: u64) -> Transmission { with_loops(scrambled(seed)) }
+
+pub fn with_loops(take unit: Transmission) -> Transmission {
   for _ in 0..2 {
     unit = editing.changed(unit, :add_link(:clutch, :input, :member(0, :sun)))
   }

@@ -22,4 +22,5 @@ pub view DirectionNotice() {
 fn open(link: Link) {
   sketch.switch_to(:draw)
   sketch.select(:link(link.id))
+  Window.focus("direction")
 }

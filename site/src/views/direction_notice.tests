@@ -37,6 +37,7 @@ test "an old job opens as it did, until its roller is given a direction" {
   before = saved(tab)
 
   tab.click("Give Low roller a direction")
+  expect tab.is_focused("Direction")
   tab.type("Direction", "Rear carrier may run ahead of Case")
   expect messages(tab) == [
     "Low roller now has a direction, so it lost its ticks in 1st, Manual 1st and Reverse. "
