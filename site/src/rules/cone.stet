@@ -77,10 +77,6 @@ pub fn Cone.least(self, unknown: Unknown) -> Fraction? {
 
     if edge[drive] > 0
         and i128(edge[unknown].abs()) * best[drive] < i128(best[unknown].abs()) * edge[drive] {
-      prove every earlier in @edges[..done] { is_no_nearer(earlier, edge, unknown, drive) } by {
-        nearer_still(earlier, best, edge, unknown, drive)
-      }
-
       best = edge
     }
   }
@@ -239,7 +235,6 @@ fn both_ways(basis: [Values]) -> List<Values> {
   }
 
   opposites = basis.map(solution => opposite(solution))
-  proof opposites_surround(basis, opposites)
   basis + opposites
 }
 

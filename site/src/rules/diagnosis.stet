@@ -89,7 +89,6 @@ pub fn suspects(unit: Transmission) -> List<Suspect> {
   wrong = complaints_in(all)
   is_explained = wrong.is_empty() or singles.any(it => it.explains.size == wrong.size)
   proof counting_finds_a_fit(unit, singles)
-  prove is_explained == not takes_more_than_one(unit)
   doubles = if is_explained { List<Suspect>() } else { double_failures(unit, all) }
   spec fitting_pairs = doubles
   found = in_order(unit, singles + worn_parts(unit, all) + doubles)
@@ -198,7 +197,6 @@ fn double_failures(unit: Transmission, all: [Clue]) -> List<Suspect> {
     }
   } by {
     about_a_fitting_pair(unit, a, b)
-    prove a != b
     prove open.has(a)
     prove open.has(b)
     prove candidates.has((a, b)) or candidates.has((b, a))

@@ -56,9 +56,7 @@ pub fn changed(take unit: Transmission, change: Change) -> Transmission fails Re
     :add_drum => add_drum(edit unit)
     :add_gear => add_gear(edit unit)
     :add_link(kind, from, to) => add_link(edit unit, kind, from, to)
-    :rewire(id, kind, from, to) => if unit.links.find_where(it => it.id == id) is some(at) {
-      unit.links[at] = checked_link(unit, Link { ..unit.links[at], kind, from, to })
-    }
+    :rewire(id, kind, from, to) => rewire(edit unit, id, kind, from, to)
     :set_direction(id, ahead) => set_direction(edit unit, id, ahead)
     :rename(item, name) => rename(edit unit, item, checked_name(name))
     :remove(item) => remove(edit unit, item)
@@ -88,7 +86,7 @@ pub fn changed(take unit: Transmission, change: Change) -> Transmission fails Re
   }
 
   // The only harm that a change can have done by now is to leave a loose end.
-  prove if is_well_formed(old unit) { has_valid_items(unit) }
+  prove if is_well_formed(old unit) { has_valid_items(unit) } by { cases change }
   without_loose_ends(unit)
 }
 
@@ -144,6 +142,13 @@ fn add_link(edit unit: Transmission, kind: Kind, from: Point, to: Point) {
   link = checked_link(unit, Link { id, name: "", kind, from, to })
   name = free_name("{link.kind.label} ", unit.links.map(it => it.name))
   unit.links.push(Link { ..link, name })
+}
+
+fn rewire(edit unit: Transmission, id: LinkId, kind: Kind, from: Point, to: Point) {
+  claim if has_valid_items(old unit) { has_valid_items(unit) }
+
+  at = unit.links.find_where(it => it.id == id) else return
+  unit.links[at] = checked_link(unit, Link { ..unit.links[at], kind, from, to })
 }
 
 fn set_direction(edit unit: Transmission, id: LinkId, ahead: End?) {

@@ -19,13 +19,6 @@ pub fn Fraction.exceeds(self, other: Fraction) -> Bool {
   i128(@top) * other.bottom > i128(other.top) * @bottom
 }
 
-// How a/b and c/d compare, given how they stand to p/q and r/s.
-pub proof fn shares_compare(a: Int, b: Int, p: Int, q: Int, c: Int, d: Int, r: Int, s: Int) {
-  require b > 0 and q > 0 and d > 0 and s > 0
-  claim if a * q == b * p and c * s >= d * r and p * s < r * q { a * d < c * b }
-  claim if a * q >= b * p and c * s == d * r and a * d < c * b { p * s < r * q }
-}
-
 pub fn Fraction.to_float(self) -> F64 { F64(@top) / F64(@bottom) }
 
 // Rounds the fraction, or a multiple of it, with halves going away from zero.

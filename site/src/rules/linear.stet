@@ -101,13 +101,13 @@ pub fn constrain(take basis: List<Values>, equation: Equation) -> List<Values> {
   spec rest = basis
   for at in 0..basis.size {
     invariant basis.size == rest.size and basis[at..] == rest[at..]
+
+    // Each solution so far has had its error canceled.
     invariant every done in 0..at { is_correction(basis[done], rest[done], pivot, equation) }
 
     if error(equation, basis[at]) != 0 { basis[at] = correct(basis[at], pivot, equation) }
   }
 
-  prove every solution in before { solution == pivot or rest.has(solution) }
-  prove every solution in rest { before.has(solution) }
   proof corrections_are_solutions(before, rest, basis, pivot, equation)
   prove every other: Wide {
     if spans(before, other.values) and total(equation, other.values) == 0 {

@@ -211,8 +211,6 @@ pub proof fn ratios_compare(
         compares(slow, ratio, other, sound)
       }
     }
-  } by {
-    speeds_compare(slow, ratio, other, sound)
   }
 }
 

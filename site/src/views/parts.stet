@@ -109,7 +109,11 @@ view DirectionField(link: Link) {
 
   <label class="direction">
     "Direction"
-    <select id="direction" value={@chosen} on.change={bench.make(:set_direction(link.id, End.from_name(value)))}>
+    <select
+      id="direction"
+      value={@chosen}
+      on.change={bench.make(:set_direction(link.id, End.from_name(value)))}
+    >
       <option value="none">"No direction"</option>
       for end in End.all {
         <option value={end.name}>{wording.direction(bench.unit, link, end)}</option>

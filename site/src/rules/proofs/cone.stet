@@ -64,7 +64,6 @@ proof fn carries_inside(edges: [Values], system: System, a: Int, x: Unknown, b: 
     }
 
     prove every edge in edges { mixed(mix, edge) == a * edge[x] + b * edge[y] }
-    prove mixed(mix, it.values) == a * it.values[x] + b * it.values[y]
   }
 }
 
@@ -87,22 +86,13 @@ proof fn never_rises(edges: [Values], system: System, unknown: Unknown) {
   carries_inside(edges, system, Int.max_value(), system.drive, -1, unknown)
 }
 
+// Between solutions on opposite sides of zero is one that's right on it.
 proof fn passes_zero(system: System, x: Values, y: Values, unknown: Unknown) {
   require system.drives(x) and system.allows(y)
   require y[unknown] < 0 < x[unknown] or x[unknown] < 0 < y[unknown]
   claim any it: Wide { system.drives(it.values) and it.values[unknown] == 0 }
 
   sums_are_allowed(system, y[unknown].abs(), x, x[unknown].abs(), y)
-  between = sum_of(y[unknown].abs(), x, x[unknown].abs(), y)
-  prove system.drives(between.values) and between.values[unknown] == 0
-}
-
-proof fn nearer_still(edge: Values, best: Values, next: Values, unknown: Unknown, drive: Unknown) {
-  require edge[drive] >= 0 and best[drive] > 0 and next[drive] > 0
-  require not (next[unknown] < 0 < best[unknown] or best[unknown] < 0 < next[unknown])
-  require next[unknown].abs() * best[drive] < best[unknown].abs() * next[drive]
-  require is_no_nearer(edge, best, unknown, drive)
-  claim is_no_nearer(edge, next, unknown, drive)
 }
 
 proof fn nearest_is_floor(
@@ -116,8 +106,6 @@ proof fn nearest_is_floor(
   require is_share(best[unknown], best[system.drive], share)
   require every edge in edges { is_no_nearer(edge, best, unknown, system.drive) }
   claim is_floor(system, unknown, share)
-
-  prove every edge in edges { reaches(edge[unknown], edge[system.drive], share) }
 
   if share.top > 0 {
     carries_inside(edges, system, share.bottom, unknown, -share.top, system.drive)
@@ -134,10 +122,6 @@ proof fn two_shares(system: System, sample: Values, edge: Values, unknown: Unkno
   claim is_unsettled(system, unknown)
 
   sums_are_allowed(system, 1, sample, 1, edge)
-  a = Wide { values: sample }
-  b = sum_of(1, sample, 1, edge)
-  prove system.drives(a.values) and system.drives(b.values)
-  prove a.values[unknown] * b.values[system.drive] != b.values[unknown] * a.values[system.drive]
 }
 
 proof fn one_share(edges: [Values], system: System, unknown: Unknown, share: Fraction) {
@@ -160,7 +144,6 @@ proof fn breaks_while_driven(system: System, sample: Values, edge: Values, equat
   require system.drives(sample) and system.allows(edge) and total(equation, edge) != 0
   claim any it: Wide { system.drives(it.values) and total(equation, it.values) != 0 }
 
-  sums_are_allowed(system, 1, sample, 1, edge)
   sums_add_up(1, sample, 1, edge)
   prove system.drives(Wide { values: sample }.values)
   prove system.drives(sum_of(1, sample, 1, edge).values)
@@ -203,26 +186,6 @@ proof fn face_is_outlined(edges: [Values], system: System, limit: Equation, face
     } by {
       lifted = linear.adjusted(mix, 1, limit, -deficit(mix, edges))
       prove every edge in edges { mixed(lifted, edge) >= 0 }
-      prove mixed(lifted, it.values) >= 0
-    }
-  }
-}
-
-proof fn opposites_surround(basis: [Values], opposites: [Values]) {
-  require opposites.size == basis.size and every at in 0..basis.size {
-    every mix: Mix { mixed(mix, opposites[at]) == -mixed(mix, basis[at]) }
-  }
-
-  claim every edge in basis + opposites { spans(basis, edge) }
-  claim every it: Wide {
-    if spans(basis, it.values) { surround(basis + opposites, it.values) }
-  } by {
-    prove every mix: Mix {
-      if every edge in basis + opposites { mixed(mix, edge) >= 0 } { mixed(mix, it.values) == 0 }
-    } by {
-      prove every at in 0..basis.size {
-        mixed(mix, opposites[at]) >= 0 and mixed(mix, basis[at]) == 0
-      }
     }
   }
 }

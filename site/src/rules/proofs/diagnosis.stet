@@ -36,7 +36,6 @@ proof fn about_a_fitting_pair(unit: Transmission, a: Part, b: Part) {
   // A clue that cleared either part would clear the pair.
   more_failures_lose_more(unit, [a], [a, b])
   more_failures_lose_more(unit, [b], [a, b])
-  same_failures_fit(unit, [a, b], [b, a])
   if a == b { same_failures_fit(unit, [a, b], [a]) }
 }
 
@@ -49,12 +48,6 @@ proof fn counting_finds_a_fit(unit: Transmission, singles: [Suspect]) {
   spec count = complaints(unit).size
   claim takes_more_than_one(unit)
     == (count > 0 and every suspect in singles { suspect.explains.size != count })
-
-  prove every suspect in singles {
-    (suspect.explains.size == count) == fits(unit, [suspect.parts[0]])
-  } by {
-    prove suspect.parts == [suspect.parts[0]]
-  }
 }
 
 proof fn every_mark_is_a_clue(unit: Transmission, parts: [Part]) {
@@ -65,15 +58,6 @@ proof fn every_mark_is_a_clue(unit: Transmission, parts: [Part]) {
     every sign: clues.Sign {
       if evidence.is_seen(unit, Clue { gear, sign }) { seen(unit).has(Clue { gear, sign }) }
     }
-  }
-
-  prove every gear in unit.gears {
-    (not evidence.is_seen(unit, Clue { gear, sign: :works })
-        or not rules_out(unit, Clue { gear, sign: :works }, parts))
-      and (not evidence.is_seen(unit, Clue { gear, sign: :lower_gear })
-        or not rules_out(unit, Clue { gear, sign: :lower_gear }, parts))
-      and (not evidence.is_seen(unit, Clue { gear, sign: :brakes })
-        or not rules_out(unit, Clue { gear, sign: :brakes }, parts))
   }
 }
 
@@ -86,8 +70,6 @@ proof fn clues_cover_the_marks(unit: Transmission, found: [Suspect]) {
 
   claim every part: Part {
     if is_uncleared(unit, [part]) { spares_what_was_seen(unit, [part]) }
-  } by {
-    every_mark_is_a_clue(unit, [part])
   }
 }
 

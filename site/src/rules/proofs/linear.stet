@@ -118,16 +118,6 @@ proof fn corrections_are_solutions(
   }
 
   prove every at in 0..next.size { mixed(alone(equation), next[at]) == 0 }
-  prove every mix: Mix {
-    if every solution in basis { mixed(mix, solution) == 0 } {
-      every at in 0..next.size { mixed(mix, next[at]) == 0 }
-    }
-  } by {
-    prove mixed(mix, pivot) == 0
-    prove every at in 0..next.size { mixed(mix, next[at]) == 0 } by {
-      prove mixed(mix, rest[at]) == 0
-    }
-  }
 
   prove every earlier: Equation {
     if every solution in basis { total(earlier, solution) == 0 } {

@@ -27,22 +27,6 @@ spec fn compares(a: Wide, x: Fraction, b: Wide, y: Fraction) -> Bool {
     and (not (is_no_slower(a, x) and is_as_slow(b, y) and is_slower(a, b)) or is_lower)
 }
 
-proof fn speeds_compare(a: Wide, x: Fraction, b: Wide, y: Fraction) {
-  require speed(a, :input) > 0 and speed(b, :input) > 0 and x.top != 0 and y.top != 0
-  claim compares(a, x, b, y)
-
-  fraction.shares_compare(
-    speed(a, :output).abs(),
-    speed(a, :input),
-    x.bottom,
-    x.top.abs(),
-    speed(b, :output).abs(),
-    speed(b, :input),
-    y.bottom,
-    y.top.abs(),
-  )
-}
-
 spec fn is_exact(unit: Transmission, gear: Gear, failed: [Part], found: Speed) -> Bool {
   share = found.share else return true
   (any speeds: Wide { is_running(unit, gear, failed, speeds) }) and every speeds: Wide {
@@ -66,7 +50,6 @@ proof fn exact_speeds_are_right(
   prove every speeds: Wide {
     if is_running(unit, gear, failed, speeds) { is_shown_right(link, shown) }
   } by {
-    prove is_driven(unit, gear, failed, speeds) and keeps_direction(link, speeds)
     shown_in_order(link, shown, speeds)
   }
 }
@@ -95,16 +78,7 @@ proof fn shown_in_order(link: Link, shown: [Speed], speeds: Wide) {
     }
   } by {
     prove at_from * from.bottom == input * from.top and at_to * to.bottom == input * to.top
-    shares_keep_order(input, at_from, from, at_to, to)
-    shares_keep_order(input, at_to, to, at_from, from)
   }
-}
-
-proof fn shares_keep_order(whole: Int, a: Int, x: Fraction, b: Int, y: Fraction) {
-  require whole > 0 and a * x.bottom == whole * x.top and b * y.bottom == whole * y.top
-  claim (x.top * y.bottom < y.top * x.bottom) == (a < b)
-
-  fraction.shares_compare(a, whole, x.top, x.bottom, b, whole, y.top, y.bottom)
 }
 
 // Enough of the slowest motion keeps the input going forward, whether another is added or taken

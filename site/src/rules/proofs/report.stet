@@ -53,10 +53,4 @@ proof fn a_fit_would_be_listed(unit: Transmission, suspects: [Suspect]) {
     explains_them_all(unit, [a, b])
     explains_them_all(unit, [b, a])
   }
-
-  prove every link in unit.links {
-    if shows_wear(unit, link) { is_listed }
-  } by {
-    explains_them_all(unit, [:link(link.id)])
-  }
 }

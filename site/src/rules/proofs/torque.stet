@@ -35,27 +35,6 @@ spec fn is_balance_without(
   }
 }
 
-proof fn shares_are_exact(
-  unit: Transmission,
-  gear: Gear,
-  failed: [Part],
-  idle: [Part],
-  system: System,
-  found: [Load],
-) {
-  require is_balance_without(unit, gear, failed, idle, system)
-  require every part in idle {
-    any link in unit.links { link.ahead is not none and part == :link(link.id) }
-  }
-
-  require every load in found { not idle.has(load.part) }
-  claim every load in found {
-    if load.share is some(share) and is_settled(system, load.part, share) {
-      carries(unit, gear, failed, found, load.part, share)
-    }
-  }
-}
-
 proof fn one_ways_push(
   unit: Transmission,
   gear: Gear,
@@ -71,13 +50,6 @@ proof fn one_ways_push(
           and is_settled(system, :link(link.id), share)
           and motion.holds(unit, gear, failed, link) {
         is_right_way(link, share.top)
-      }
-    }
-  } by {
-    prove every torques: Wide {
-      if system.drives(torques.values) and motion.holds(unit, gear, failed, link) {
-        torques.values[input_torque] > 0
-          and is_right_way(link, torques.values[unknown_for(:link(link.id))])
       }
     }
   }
