@@ -66,27 +66,19 @@ pub fn changed(take unit: Transmission, change: Change) -> Transmission fails Re
     :set_planets(id, planets) => for edit it in unit.gearsets {
       if it.id == id { it.planets = planets }
     }
-    :apply(id, link, is_applied) => if edit unit.gears.first_where(it => it.id == id)
-        is some(gear) {
-      gear.applied.retain(it => it != link)
-      if is_applied { gear.applied.push(link) }
-    }
-    :move_gear(id, places) => if unit.gears.find_where(it => it.id == id) is some(at) {
-      if -at <= places < unit.gears.size - at {
-        unit.gears.insert(at + places, unit.gears.remove(at))
-      }
-    }
+    :apply(id, link, is_applied) => apply(edit unit, id, link, is_applied)
+    :move_gear(id, places) => move_gear(edit unit, id, places)
     :mark(id, mark) => for edit it in unit.gears {
       if it.id == id { it.mark = mark }
     }
     :mark_braking(id, mark) => for edit it in unit.gears {
       if it.id == id { it.braking = mark }
     }
-    :clear_marks => for edit it in unit.gears { (it.mark, it.braking) = (:untested, :untested) }
+    :clear_marks => clear_marks(edit unit)
   }
 
   // The only harm that a change can have done by now is to leave a loose end.
-  prove if is_well_formed(old unit) { has_valid_items(unit) } by { cases change }
+  prove if is_well_formed(old unit) { has_valid_items(unit) }
   without_loose_ends(unit)
 }
 
@@ -223,6 +215,28 @@ fn remove(edit unit: Transmission, item: Item) {
     :link(id) => unit.links.retain(it => it.id != id)
     :gear(id) => unit.gears.retain(it => it.id != id)
   }
+}
+
+fn apply(edit unit: Transmission, id: GearId, link: LinkId, is_applied: Bool) {
+  claim if has_valid_items(old unit) { has_valid_items(unit) }
+
+  if edit unit.gears.first_where(it => it.id == id) is some(gear) {
+    gear.applied.retain(it => it != link)
+    if is_applied { gear.applied.push(link) }
+  }
+}
+
+fn move_gear(edit unit: Transmission, id: GearId, places: Int) {
+  claim if has_valid_items(old unit) { has_valid_items(unit) }
+
+  at = unit.gears.find_where(it => it.id == id) else return
+  if -at <= places < unit.gears.size - at { unit.gears.insert(at + places, unit.gears.remove(at)) }
+}
+
+fn clear_marks(edit unit: Transmission) {
+  claim if has_valid_items(old unit) { has_valid_items(unit) }
+
+  for edit it in unit.gears { (it.mark, it.braking) = (:untested, :untested) }
 }
 
 fn checked_name(name: Str) -> Text {
