@@ -69,11 +69,21 @@ pub fn draw(tab: BrowserTab, tool: Str, from: Str, to: Str) {
   tab.click(point(to))
 }
 
-// Opens a one-way in the list of parts, and chooses its direction.
-pub fn direct(tab: BrowserTab, name: Str, direction: Str) {
+fn open_row(tab: BrowserTab, name: Str) {
   tab.click("Draw")
   if tab.attribute("Edit {name}", "aria-expanded") != "true" { tab.click("Edit {name}") }
+}
+
+// Opens a one-way in the list of parts, and chooses its direction.
+pub fn direct(tab: BrowserTab, name: Str, direction: Str) {
+  open_row(tab, name)
   tab.type("Direction", direction)
+}
+
+// Opens a part in the list, and puts its flag on or takes it off.
+pub fn toggle_flag(tab: BrowserTab, name: Str) {
+  open_row(tab, name)
+  tab.click("Weak spot")
 }
 
 pub fn exact_ratios(tab: BrowserTab) -> List<Text> { tab.texts(css(".ratio strong, .ratio.badge")) }

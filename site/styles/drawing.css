@@ -84,8 +84,11 @@
   overflow-wrap: anywhere;
 }
 
+.parts .weak-spot { margin-inline-end: auto; }
+
 .part-fields { display: grid; grid-template-columns: 1fr 1fr; gap: 8px; padding: 2px 8px 8px; }
 .part-fields label { min-width: 0; margin: 0; }
-.part-fields :is(input, select) { width: 100%; min-width: 0; }
+.part-fields :is(input:not([type=checkbox]), select) { width: 100%; min-width: 0; }
 .part-fields .direction { grid-column: 1 / -1; }
+.part-fields .flag { grid-column: 1 / -1; justify-self: start; }
 .part-fields button { grid-column: 1 / -1; justify-self: end; }

@@ -1,7 +1,7 @@
 // The changes that a rebuilder can make to a drawing. None of them leaves a loose end.
 import ./transmission {
   BrakingMark, Drum, DrumId, End, Gear, GearId, Gearset, GearsetId, Kind, Link, LinkId, Mark,
-  Member, Planets, Point, Teeth, Transmission, max_directions,
+  Member, Part, Planets, Point, Teeth, Transmission, max_directions,
 }
 import ./well_formed {
   has_no_loose_ends, has_no_repeats, has_valid_items, is_name, is_same_shaft, is_well_formed,
@@ -21,6 +21,7 @@ pub type Change =
   | add_link(Kind, Point, Point)
   | rewire(LinkId, Kind, Point, Point)
   | set_direction(LinkId, ahead: End?)
+  | flag(Part, is_weak: Bool)
   | rename(Item, Text)
   | remove(Item)
   | set_teeth(GearsetId, Teeth)
@@ -58,6 +59,7 @@ pub fn changed(take unit: Transmission, change: Change) -> Transmission fails Re
     :add_link(kind, from, to) => add_link(edit unit, kind, from, to)
     :rewire(id, kind, from, to) => rewire(edit unit, id, kind, from, to)
     :set_direction(id, ahead) => set_direction(edit unit, id, ahead)
+    :flag(part, is_weak) => flag(edit unit, part, is_weak)
     :rename(item, name) => rename(edit unit, item, checked_name(name))
     :remove(item) => remove(edit unit, item)
     :set_teeth(id, teeth) => for edit it in unit.gearsets {
@@ -184,6 +186,19 @@ fn checked_link(unit: Transmission, take link: Link) -> Link {
   }
 
   link
+}
+
+fn flag(edit unit: Transmission, part: Part, is_weak: Bool) {
+  claim if has_valid_items(old unit) { has_valid_items(unit) }
+
+  match part {
+    :gearset(id) => for edit it in unit.gearsets {
+      if it.id == id { it.is_weak = is_weak }
+    }
+    :link(id) => for edit it in unit.links {
+      if it.id == id { it.is_weak = is_weak }
+    }
+  }
 }
 
 fn rename(edit unit: Transmission, item: Item, name: Str) {

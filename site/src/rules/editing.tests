@@ -60,6 +60,8 @@ test "a change does what it says, and touches nothing else" {
     :rename(:drum(1), "New"),
     :rename(:link(1), "New"),
     :rename(:gear(1), "New"),
+    :flag(:gearset(1), true),
+    :flag(:link(1), true),
     :set_teeth(1, teeth),
     :set_planets(1, :double),
     :apply(1, 2, true),
@@ -77,6 +79,8 @@ test "a change does what it says, and touches nothing else" {
     :rename(:drum(_), _) => after.drums[1].name = "New"
     :rename(:link(_), _) => after.links[1].name = "New"
     :rename(:gear(_), _) => after.gears[1].name = "New"
+    :flag(:gearset(_), _) => after.gearsets[1].is_weak = true
+    :flag(:link(_), _) => after.links[1].is_weak = true
     :set_teeth(_, _) => after.gearsets[1].teeth = teeth
     :set_planets(_, _) => after.gearsets[1].planets = :double
     :apply(_, _, true) => after.gears[1].applied = [0, 1, 5, 2]
@@ -151,4 +155,30 @@ test "a fifth direction is refused, but one of four can be turned around or move
   expect changed(unit, :set_direction(3, :from)).links[3].ahead == End.from
   moved = changed(changed(unit, :set_direction(0, none)), :set_direction(4, :from))
   expect moved.links.map(it => it.ahead) == [none, :to, :to, :to, :from]
+}
+
+fn weak_spots(unit: Transmission) -> List<Part> { unit.parts().filter(it => unit.is_weak_spot(it)) }
+
+expect examples.all().all(unit => weak_spots(unit).is_empty())
+
+test "a flag stays through any other change, for as long as its part does" (
+  recipe: Recipe,
+  change: Change,
+) {
+  if change is :flag(_, _) { return }
+  var before = recipe.drawing()
+  for part in before.parts() { before = changed(before, :flag(part, true)) }
+  after = changed(before, change) catch _ { return }
+  expect weak_spots(after) == after.parts().filter(part => before.parts().has(part))
+}
+
+test "new parts don't inherit the flags of a gearset and of the links that went with it" {
+  var unit = examples.simpson()
+  for part in [Part.gearset(1), :link(3)] { unit = changed(unit, :flag(part, true)) }
+  for change in [Change.remove(:gearset(1)), :add_gearset, :add_link(:band, front_sun, :case)] {
+    unit = changed(unit, change)
+  }
+
+  expect unit.parts().has(:gearset(1)) and unit.parts().has(:link(3))
+  expect weak_spots(unit).is_empty()
 }

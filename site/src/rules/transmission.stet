@@ -24,7 +24,14 @@ pub data Teeth { sun: ToothCount, ring: ToothCount } where sun < ring
 // Double planets mesh in pairs, so the ring turns the same way as the sun when the carrier is held.
 pub type Planets = single | double
 pub type Member = sun | carrier | ring
-pub data Gearset { key id: GearsetId, name: Text, teeth: Teeth, planets: Planets = :single }
+
+pub data Gearset {
+  key id: GearsetId,
+  name: Text,
+  teeth: Teeth,
+  planets: Planets = :single,
+  is_weak: Bool = false,
+}
 
 // Something that turns but has no teeth, such as the drum between a clutch and a band.
 pub data Drum { key id: DrumId, name: Text }
@@ -45,7 +52,15 @@ pub type End = from | to
 // A link makes its two ends turn together. A shaft always does, and the others do when applied.
 // But a one-way that has a direction isn't applied: its `ahead` end can run ahead of the other in
 // any gear, and can never fall behind.
-pub data Link { key id: LinkId, name: Text, kind: Kind, from: Point, to: Point, ahead: End? = none }
+pub data Link {
+  key id: LinkId,
+  name: Text,
+  kind: Kind,
+  from: Point,
+  to: Point,
+  ahead: End? = none,
+  is_weak: Bool = false,
+}
 
 // Anything that can fail.
 pub type Part = gearset(GearsetId) | link(LinkId)
@@ -132,6 +147,14 @@ pub fn Transmission.is_hard_part(self, part: Part) -> Bool {
   match part {
     :gearset(_) => true
     :link(id) => @link(id)?.kind == Kind.shaft
+  }
+}
+
+// Whether the rebuilder has flagged the part as one that's known to break.
+pub fn Transmission.is_weak_spot(self, part: Part) -> Bool {
+  match part {
+    :gearset(id) => @gearsets.any(it => it.id == id and it.is_weak)
+    :link(id) => @links.any(it => it.id == id and it.is_weak)
   }
 }
 

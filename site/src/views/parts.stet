@@ -1,8 +1,9 @@
-// The list of what's been drawn. The selected row opens, to be renamed, rewired or removed.
+// The list of what's been drawn. The selected row opens, to be renamed, rewired, flagged or
+// removed.
 import icons { Icon }
 import ../bench
 import ../rules/editing { Item }
-import ../rules/transmission { End, Kind, Link, Point }
+import ../rules/transmission { End, Kind, Link, Part, Point }
 import ../sketch
 import ../wording
 
@@ -19,16 +20,18 @@ pub view Parts() {
     for gearset in @unit.gearsets {
       <PartRow
         item={:gearset(gearset.id)}
+        part={:gearset(gearset.id)}
         name={gearset.name}
         detail="Gearset, {gearset.teeth.sun} and {gearset.teeth.ring} teeth"
       />
     }
     for drum in @unit.drums {
-      <PartRow item={:drum(drum.id)} name={drum.name} detail="Drum"/>
+      <PartRow item={:drum(drum.id)} part={none} name={drum.name} detail="Drum"/>
     }
     for link in @unit.links {
       <PartRow
         item={:link(link.id)}
+        part={:link(link.id)}
         name={link.name}
         detail="{@unit.point_name(link.from)} to {@unit.point_name(link.to)}"
       >
@@ -48,22 +51,33 @@ view FirstSteps() {
   </ol>
 }
 
-view PartRow(item: Item, name: Str, detail: Str, children: view()) {
+// A drum has no `part`, since it can't fail.
+view PartRow(item: Item, part: Part?, name: Str, detail: Str, children: view()) {
   live is_open = sketch.selected == item
+  live is_weak = part is some(it) and bench.unit.is_weak_spot(it)
 
   <li>
     <button
       class="plain"
       aria-label="Edit {name}"
+      aria-description={if @is_weak { "Weak spot" } else { none }}
       aria-expanded={@is_open}
       on.click={sketch.select(if @is_open { none } else { item })}
     >
-      <strong>{name}</strong><small class="muted">{detail}</small>
+      <strong>{name}</strong>
+      if @is_weak { <span class="badge primary weak-spot">"Weak spot"</span> }
+      <small class="muted">{detail}</small>
     </button>
     if @is_open {
       <div class="part-fields">
         <label>"Name"<input value={name} on.change={bench.make(:rename(item, value))}/></label>
         children()
+        if part is some(it) {
+          <label class="flag">
+            <input type="checkbox" checked={@is_weak} on.change={bench.make(:flag(it, checked))}/>
+            "Weak spot"
+          </label>
+        }
         <button class="ghost small danger" on.click={remove(item)}>
           <Icon name={icons.trash_2}/>"Remove"
         </button>

@@ -1,5 +1,7 @@
 import test_tabs { BrowserTab, css }
-import ../steps { exact_ratios, messages, ratios, simpson, start }
+import ../steps {
+  exact_ratios, first_example, messages, point, ratios, simpson, start, toggle_flag,
+}
 
 with test_tabs
 
@@ -91,4 +93,39 @@ test "a band that's made a shaft loses its one tick, and says so" {
   tab.type("Kind", "Shaft")
   expect messages(tab)
     == ["Kickdown band is now a shaft, so it lost its tick in 2nd. Undo brings it back."]
+}
+
+fn flagged(tab: BrowserTab) -> List<Text> { tab.texts(css(".parts li:has(.weak-spot) strong")) }
+
+test "every kind of part can be flagged and unflagged, but a drum can't" {
+  tab = start(first_example)
+  tab.click("Draw")
+  expect flagged(tab).is_empty()
+  names: List<Text> = [
+    "Rear", "3-4 clutch", "2-4 band", "Low roller", "Low-reverse brake", "Sun shell",
+  ]
+  for name in names { toggle_flag(tab, name) }
+  expect flagged(tab) == names and tab.is_checked("Weak spot")
+  toggle_flag(tab, "Rear")
+  expect flagged(tab) == names[1..] and not tab.is_checked("Weak spot")
+  tab.click("Edit Reverse drum")
+  expect tab.count(css(".part-fields [type=checkbox]")) == 0
+}
+
+test "a flag outlasts a new name, a new kind, rewiring and Clear, but not its part" {
+  tab = start(simpson)
+  toggle_flag(tab, "Kickdown band")
+  for name in ["Road test", "1st works", "Draw", "Edit Kickdown band"] { tab.click(name) }
+  tab.type("Name", "Front band")
+  tab.press("enter")
+  tab.type("Kind", "Brake")
+  for name in ["Road test", "Clear", "Draw", "Edit Front band"] { tab.click(name) }
+  expect flagged(tab) == ["Front band"] and tab.value("Kind") == "brake"
+  tab.type("To", "Output")
+  expect flagged(tab) == ["Front band"] and tab.value("Kind") == "clutch"
+
+  tab.click("Remove")
+  tab.click(css(".tools button", text: "Band"))
+  tab.click(point("Front sun"))
+  expect tab.is_visible("Edit Band 1") and flagged(tab).is_empty()
 }
