@@ -45,6 +45,7 @@
 .suspects h3 { font-size: 0.95rem; }
 .suspects h3::before { content: attr(data-place) ". "; color: var(--muted-foreground); }
 .suspects .badge { justify-self: end; }
+.suspects .weak-spot { grid-column: 1 / -1; justify-self: start; }
 .suspects .link { grid-column: 1 / -1; place-self: end; font-size: 0.84rem; }
 .suspects p { grid-column: 1 / -1; color: var(--muted-foreground); font-size: 0.84rem; }
 

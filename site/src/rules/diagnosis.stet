@@ -19,6 +19,11 @@ pub type Fault = failed | worn
 // One part, or two together. `explains` has the complaints that their fault accounts for.
 pub data Suspect { parts: List<Part>, fault: Fault, explains: List<Clue> }
 
+// A pair isn't a weak spot, even if both of its parts are.
+pub fn Suspect.is_weak_spot(self, unit: Transmission) -> Bool {
+  @parts is [part] and unit.is_weak_spot(part)
+}
+
 // Whether the gear has a ratio, and would drop or have none if all of these parts failed.
 pub fn needs(unit: Transmission, gear: Gear, parts: [Part]) -> Bool {
   claim result == is_lost_without(unit, gear, parts)
@@ -91,7 +96,7 @@ pub fn suspects(unit: Transmission) -> List<Suspect> {
   proof counting_finds_a_fit(unit, singles)
   doubles = if is_explained { List<Suspect>() } else { double_failures(unit, all) }
   spec fitting_pairs = doubles
-  found = in_order(unit, singles + worn_parts(unit, all) + doubles)
+  found = in_order(unit, wrong, singles + worn_parts(unit, all) + doubles)
   proof blame_is_kept(unit, fitting_pairs, found)
   proof clues_cover_the_marks(unit, found)
   found
@@ -99,22 +104,35 @@ pub fn suspects(unit: Transmission) -> List<Suspect> {
 
 pub fn complaints_in(all: [Clue]) -> List<Clue> { all.filter(clue => clue.is_complaint()) }
 
-fn in_order(unit: Transmission, found: [Suspect]) -> List<Suspect> {
+fn in_order(unit: Transmission, wrong: [Clue], found: [Suspect]) -> List<Suspect> {
+  proved require wrong == complaints(unit)
   claim is_permutation(result, found)
   claim every suspect in found { result.has(suspect) }
   claim every later in 0..result.size {
     every earlier in 0..later { not outranks(unit, result[later], result[earlier]) }
   }
 
-  found.sorted_by(suspect => (-suspect.explains.size, rarity(unit, suspect)))
+  found.sorted_by(suspect => standing(unit, wrong, suspect))
 }
 
-// A suspect's place on the list, from 1. Those that nothing tells apart share a place.
-pub fn place(unit: Transmission, ranked: [Suspect], suspect: Suspect) -> Int {
-  claim result == 1 + ranked.count(other => outranks(unit, other, suspect))
+// A suspect's place on the list, from 1, where `wrong` has the complaints. Those that nothing tells
+// apart share a place.
+pub fn place(unit: Transmission, wrong: [Clue], ranked: [Suspect], suspect: Suspect) -> Int {
+  claim if wrong == complaints(unit) {
+    result == 1 + ranked.count(other => outranks(unit, other, suspect))
+  }
 
-  own = (-suspect.explains.size, rarity(unit, suspect))
-  1 + ranked.count(other => (-other.explains.size, rarity(unit, other)) < own)
+  own = standing(unit, wrong, suspect)
+  1 + ranked.count(other => standing(unit, wrong, other) < own)
+}
+
+// The lowest comes first. The weak spots whose failure fits all have the very same standing.
+fn standing(unit: Transmission, wrong: [Clue], suspect: Suspect) -> (Int, Int, (Int, Int, Int)) {
+  if suspect.is_weak_spot(unit) and suspect.fault == :failed and suspect.explains == wrong {
+    return (0, 0, (0, 0, 0))
+  }
+
+  (1, -suspect.explains.size, rarity(unit, suspect))
 }
 
 // Settles ties. One fault comes before two, a failure before wear, and hard parts last.

@@ -183,7 +183,20 @@ pub spec fn has_every_fitting_pair(unit: Transmission, found: [Suspect]) -> Bool
   }
 }
 
+// Whether the suspect is the failure of one weak spot, and would explain every complaint.
+pub spec fn goes_first(unit: Transmission, suspect: Suspect) -> Bool {
+  suspect.parts.size == 1
+    and unit.is_weak_spot(suspect.parts[0])
+    and suspect.fault == :failed
+    and suspect.explains == complaints(unit)
+}
+
 pub spec fn outranks(unit: Transmission, a: Suspect, b: Suspect) -> Bool {
+  not goes_first(unit, b) and (goes_first(unit, a) or outranks_on_evidence(unit, a, b))
+}
+
+// The order that takes no notice of flags.
+pub spec fn outranks_on_evidence(unit: Transmission, a: Suspect, b: Suspect) -> Bool {
   if a.explains.size != b.explains.size { return a.explains.size > b.explains.size }
   if a.parts.size != b.parts.size { return a.parts.size < b.parts.size }
   if a.fault != b.fault { return a.fault == :failed }

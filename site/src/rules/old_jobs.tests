@@ -1,8 +1,9 @@
-// A drawing with no directions gets the answers that it did before one-ways had them.
+// A drawing with no directions, or no flags, gets the answers that it did before there were any.
 import codec
 import sha256
+import ./clues
 import ./diagnosis
-import ./drawings { overapplied, scrambled }
+import ./drawings { overapplied, scrambled, with_one_ways }
 import ./motion
 import ./torque
 import ./transmission { Transmission }
@@ -28,4 +29,16 @@ test "the ratios, speeds, loads and suspects of 340 random drawings haven't chan
   looped = List.filled_by(40, seed => answers(overapplied(u64(seed))))
   expect [plain, looped].map(it => codec.hex(sha256.sha256(it.join("\n"))[..8]))
     == ["6a43bfb6a769a45a", "07ebdd019f73b70d"]
+}
+
+fn places(unit: Transmission) -> Text {
+  (wrong, ranked) = (diagnosis.complaints_in(clues.of(unit)), diagnosis.suspects(unit))
+  ranked.map(it => "{diagnosis.place(unit, wrong, ranked, it)} {it.parts} {it.fault}").join(", ")
+}
+
+// The digest was taken from the last version that had no weak spots.
+test "with nothing flagged, 200 random jobs have the same suspects in the same places" {
+  set_time_limit(2m)
+  lists = List.filled_by(200, seed => places(with_one_ways(u64(seed))))
+  expect codec.hex(sha256.sha256(lists.join("\n"))[..8]) == "2880191b6e7a9a25"
 }

@@ -72,7 +72,7 @@ view SuspectCard(suspect: Suspect) {
     on.pointerenter={simulation.spotlight(suspect.parts)}
     on.pointerleave={simulation.spotlight([])}
   >
-    <h3 data-place={diagnosis.place(bench.unit, @suspects, suspect)}>{@name}</h3>
+    <h3 data-place={diagnosis.place(bench.unit, @complaints, @suspects, suspect)}>{@name}</h3>
     if suspect.fault == :worn {
       <span class="badge warning">"Worn, not failed"</span>
     } else if suspect.explains == @complaints {
@@ -86,6 +86,7 @@ view SuspectCard(suspect: Suspect) {
     } else {
       <span class="badge">"Fits {suspect.explains.size} of {@complaints.size}"</span>
     }
+    if suspect.is_weak_spot(bench.unit) { <span class="badge primary weak-spot">"Weak spot"</span> }
     <p>{wording.reason(bench.unit, suspect, @complaints)}</p>
     if suspect.fault == :failed {
       <button class="link" aria-label="Show {@name} failed" on.click={demonstrate()}>
