@@ -29,8 +29,9 @@ live store = storage.slot(
 
 pub live unit = @store.value.unit()
 
-// This leaves out the gears, so that a tick or a mark doesn't count as a change to the drawing.
-pub live hardware = Transmission { ..@unit, gears: [] }
+// This leaves out the gears and the flags, so that a tick, a mark or a flag doesn't count as a
+// change to the drawing.
+pub live hardware = Transmission { ..@unit.without_flags(), gears: [] }
 
 pub live names = @store.value.units.map(it => it.name)
 pub live position = @store.value.open

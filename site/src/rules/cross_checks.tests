@@ -1,8 +1,12 @@
 // Compares answers that are worked out in different ways, on drawings that nobody chose.
+import random
 import ../drawing/flow { Flow }
 import ./diagnosis
 import ./drawings { overapplied, scrambled, with_loops, with_one_ways }
+import ./editing
 import ./motion
+import ./next_test
+import ./report
 import ./torque
 import ./transmission { End, Gear, Part, Transmission }
 
@@ -87,4 +91,45 @@ test "no one-way is shown turning or loaded the wrong way, whatever else has fai
       expect if load is none { lead >= 0.0 } else { lead == 0.0 }
     }
   }
+}
+
+fn with_flags(take unit: Transmission, seed: u64) -> Transmission {
+  var rng = random.new(seed)
+  for part in unit.parts() { unit = editing.changed(unit, :flag(part, rng.below(2) == 0)) }
+  unit
+}
+
+test "flags change no ratio, speed or mark, and nothing in the findings but their order" {
+  set_time_limit(2m)
+  seed = u64(each(0..150))
+  plain = with_one_ways(seed)
+  flagged = with_flags(plain, seed)
+  expect flagged.without_flags() == plain
+  for gear in plain.gears {
+    expect motion.verdict(flagged, gear, []) == motion.verdict(plain, gear, [])
+    expect motion.member_speeds(flagged, gear, []) == motion.member_speeds(plain, gear, [])
+  }
+
+  (before, after) = (report.of(plain), report.of(flagged))
+  expect report.Report { ..after, suspects: before.suspects } == before
+  expect next_test.choose(flagged, after)?.sought == next_test.choose(plain, before)?.sought
+}
+
+test "weak spots that fit move to the front, and the rest keep their order and their ties" {
+  set_time_limit(2m)
+  seed = u64(each(0..300))
+  plain = with_one_ways(seed)
+  flagged = with_flags(plain, seed)
+  (before, after) = (report.of(plain), diagnosis.suspects(flagged))
+  wrong = before.complaints
+  first = flagged.parts().filter(
+    part => flagged.is_weak_spot(part)
+      and wrong.size > 0
+      and wrong.all(clue => clue.is_caused_by(plain, [part]))
+      and before.cleared.all(alibi => alibi.part != part)
+  )
+  rest = before.suspects.filter(it => first.all(part => it.parts != [part]))
+  expect after[..first.size].flat_map(it => it.parts) == first and after[first.size..] == rest
+  expect after.map(it => diagnosis.place(flagged, wrong, after, it))
+    == first.map(_ => 1) + rest.map(it => first.size + diagnosis.place(plain, wrong, rest, it))
 }

@@ -158,6 +158,14 @@ pub fn Transmission.is_weak_spot(self, part: Part) -> Bool {
   }
 }
 
+pub fn Transmission.without_flags(self) -> Transmission {
+  Transmission {
+    ..self,
+    gearsets: @gearsets.map(it => Gearset { ..it, is_weak: false }),
+    links: @links.map(it => Link { ..it, is_weak: false }),
+  }
+}
+
 pub fn Link.touches(self, point: Point) -> Bool { @from == point or @to == point }
 
 pub fn Link.takes_ticks(self) -> Bool { @kind != :shaft and @ahead is none }

@@ -3,7 +3,7 @@ import ../drawing/layout { Layout, Wire }
 import ../drawing/paths { pitch }
 import ../rules/examples
 import ../rules/transmission { Transmission }
-import ../steps { first_example, ratios, simpson, start }
+import ../steps { first_example, ratios, simpson, start, toggle_flag }
 
 with test_tabs
 
@@ -59,6 +59,13 @@ test "a supposed failure doesn't follow the rebuilder to other work" {
   expect tab.count(css(".failed")) == 3
   for name in each(["Draw"][..], ["New", simpson][..]) { tab.click(name) }
   expect tab.count(css(".failed")) == 0
+}
+
+test "undoing a flag leaves a supposed failure, and its ratios, as they were" {
+  tab = open_tab("/")
+  toggle_flag(tab, "Sun shell")
+  for name in ["Road test", "Show Sun shell failed", "Undo"] { tab.click(name) }
+  expect tab.count(css(".weak-spot")) == 0 and ratios(tab)[5] == "Output free"
 }
 
 test "a click on a shaft gets through the zoomable frame" {
