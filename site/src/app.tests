@@ -1,4 +1,5 @@
 import test_tabs { css, open_tab }
+import ./steps { draw, exact_ratios, start }
 
 with test_tabs
 
@@ -27,6 +28,22 @@ test "wires are drawn as held only in a gear that holds something" {
   expect (tab.count(held), tab.count(driven)) == (1, 4)
   tab.click(css(".shifter strong", text: "3rd"))
   expect (tab.count(held), tab.count(driven)) == (0, 5)
+}
+
+test "a clutch that bridges two balanced paths is drawn as carrying power" {
+  set_time_limit(2m)
+  tab = start("Blank drawing")
+  for _ in 0..2 { tab.click(css(".toolbox button", text: "Drum")) }
+  for drum in ["Drum 1", "Drum 2"] { draw(tab, "Clutch", "Input", drum) }
+  for drum in ["Drum 1", "Drum 2"] { draw(tab, "Clutch", drum, "Output") }
+  draw(tab, "Clutch", "Drum 1", "Drum 2")
+  clutches = List.filled_by(5, at => "Clutch {at + 1}")
+  for clutch in clutches { tab.click("{clutch} in Gear 1") }
+  expect exact_ratios(tab) == ["1"] and tab.texts(css(".element.driving text")) == clutches
+
+  // With one drum's two clutches off, the bridge leads nowhere.
+  for clutch in ["Clutch 2", "Clutch 4"] { tab.click("{clutch} in Gear 1") }
+  expect tab.texts(css(".element.applied.idle text")) == ["Clutch 5"]
 }
 
 test "random use never breaks the page" {

@@ -1,6 +1,8 @@
 import ../rules/drawings
+import ../rules/editing { Change }
 import ../rules/examples
-import ../rules/transmission { Gear, LinkId, Transmission }
+import ../rules/jobs
+import ../rules/transmission { Gear, LinkId, Point, Transmission }
 import ./layout { Layout }
 import ./placement
 
@@ -49,7 +51,8 @@ test "two clutches that turn only an idle member carry no power" {
 }
 
 test "a clutch or a brake has the same color as its own wires" {
-  unit = drawings.overapplied(u64(each(0..30)))
+  seed = u64(each(0..30))
+  unit = each(drawings.overapplied(seed), drawings.mirrored(seed))
   plan = layout.of(unit)
   for gear in unit.gears {
     flow = flow_in(unit, gear)
@@ -57,4 +60,32 @@ test "a clutch or a brake has the same color as its own wires" {
       expect leg_duties(flow, plan, link.id).all(it => it == flow.duty(:link(link.id), link.from))
     }
   }
+}
+
+// A blank drawing after these changes, with everything ticked in its gear.
+fn all_ticked(changes: [Change]) -> Transmission {
+  var unit = jobs.blank()
+  for change in changes { unit = editing.changed(unit, change) }
+  unit.gears[0].applied = unit.elements().map(link => link.id)
+  unit
+}
+
+test "a shaft that bridges two balanced paths is colored where its wire runs alone" {
+  (left, right) = (Point.drum(0), Point.drum(1))
+  unit = all_ticked([
+    :add_drum,
+    :add_drum,
+    :add_link(:shaft, left, right),
+    :add_link(:clutch, :input, left),
+    :add_link(:clutch, left, :output),
+    :add_link(:clutch, :input, right),
+    :add_link(:clutch, right, :output),
+  ])
+  net = layout.of(unit).nets.first_where(it => it.wires.any(wire => wire.link == 0))
+    else panic("a shaft has a wire")
+  others = net.wires.filter(wire => wire.link != 0).flat_map(wire => wire.cells)
+  alone = net.wires.flat_map(wire => wire.cells).filter(cell => not others.has(cell))
+  driving = flow_in(unit, unit.gears[0]).along(net).filter(it => it.duty == :driving)
+  expect alone.size > 0
+  expect alone.all(cell => driving.any(it => it.from == cell))
 }

@@ -2,7 +2,7 @@
 import random
 import ../drawing/flow { Flow }
 import ./diagnosis
-import ./drawings { overapplied, scrambled, with_loops, with_one_ways }
+import ./drawings { mirrored, overapplied, scrambled, with_loops, with_one_ways }
 import ./editing
 import ./motion
 import ./next_test
@@ -68,6 +68,14 @@ test "with one-ways too, a part is loaded exactly when it's on some path" {
     expect torque.loads(unit, gear, []).map(it => it.part)
       == unit.parts().filter(part => on_a_path.has(part))
   }
+}
+
+test "where paths are exactly in balance too, a part is loaded exactly when it's on one" {
+  set_time_limit(2m)
+  unit = mirrored(u64(each(0..200)))
+  on_a_path = ever_needed(unit, unit.gears[0], [], [])
+  expect torque.loads(unit, unit.gears[0], []).map(it => it.part)
+    == unit.parts().filter(part => on_a_path.has(part))
 }
 
 test "no one-way is shown turning or loaded the wrong way, whatever else has failed" {

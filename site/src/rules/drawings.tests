@@ -3,7 +3,7 @@ import random
 import ./motion
 import ./editing { Change }
 import ./examples
-import ./transmission { End, Gear, Kind, Mark, Teeth, Transmission }
+import ./transmission { End, Gear, Kind, Mark, Member, Point, Teeth, Transmission }
 
 pub data Wire { kind: Kind, from: u8, to: u8, ahead: End? = none }
 
@@ -110,4 +110,41 @@ pub fn with_loops(take unit: Transmission) -> Transmission {
   }
 
   unit
+}
+
+// Two halves that mirror each other, and so are exactly in balance, with a few links across them.
+// Everything is ticked in its one gear, which has a ratio.
+pub fn mirrored(seed: u64) -> Transmission {
+  var rng = random.new(seed)
+  var unit = Transmission { name: "Twins", gearsets: [] }
+  for change in [Change.add_gear, :add_gearset, :add_gearset] + List.filled(4, Change.add_drum) {
+    unit = editing.changed(unit, change)
+  }
+
+  twins = Member.all.map(it => (Point.member(0, it), Point.member(1, it)))
+    + [(Point.drum(0), Point.drum(1)), (Point.drum(2), Point.drum(3))]
+  ends = twins + [Point.input, :output, :case].map(it => (it, it))
+  loop {
+    var tried = copy unit
+    for _ in 0..3 + rng.below(4) {
+      (from, to) = (twins[rng.below(twins.size)], ends[rng.below(ends.size)])
+      (kind, ahead) = (Kind.all[rng.below(5)], End.all[rng.below(2)])
+      tried = joined(joined(tried, kind, from.0, to.0, ahead), kind, from.1, to.1, ahead)
+    }
+
+    for _ in 0..1 + rng.below(3) {
+      (from, to) = twins[rng.below(twins.size)]
+      tried = joined(tried, Kind.all[rng.below(5)], from, to, End.all[rng.below(2)])
+    }
+
+    if motion.drives(tried, tried.gears[0], []) { return tried }
+  }
+}
+
+// Adds a link unless it's refused, and gives it a direction or else ticks it in the first gear.
+fn joined(unit: Transmission, kind: Kind, from: Point, to: Point, ahead: End) -> Transmission {
+  added = editing.changed(unit, :add_link(kind, from, to)) catch _ { return unit }
+  id = added.links[added.links.size - 1].id
+  ticked = editing.changed(added, :apply(added.gears[0].id, id, true))
+  editing.changed(ticked, :set_direction(id, ahead)) catch _ { ticked }
 }

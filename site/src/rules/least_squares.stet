@@ -1,5 +1,6 @@
 // Picks one solution to show, where the equations allow many. It works in floats, so nothing exact
 // may depend on it.
+import math { pi }
 import ./linear { Term, Unknown, Values, unknown_count }
 
 pub type Vector = [F64; unknown_count]
@@ -34,6 +35,19 @@ pub fn toward(start: Vector, goal: Vector) -> Vector {
   var blend = [0.0; unknown_count]
   add(edit blend, start, 1.0 - step)
   add(edit blend, goal, step)
+  blend
+}
+
+// Mixes in a little of some other solutions, each scaled so that `whole` is 1. No sum of simple
+// multiples of their weights is zero, so a value that's in any of them isn't canceled.
+pub fn tinged(start: Vector, others: [Values], whole: Unknown) -> Vector {
+  var blend = start
+  for at, other in others {
+    weight = 0.01 / (F64(at) + pi)
+    add(edit blend, average([other], whole), weight)
+    add(edit blend, start, -weight)
+  }
+
   blend
 }
 

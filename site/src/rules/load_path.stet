@@ -5,12 +5,18 @@ import ./cone { System }
 import ./linear { Unknown, Values, unknown_count }
 
 pub fn through(system: System, part: Unknown) -> Values? {
-  search(linear.solve(system.equations), system, part, [system.drive, part])
+  among(linear.solve(system.equations), system, part)
+}
+
+// The same, for a caller that has solved the system's equations already.
+pub fn among(basis: [Values], system: System, part: Unknown) -> Values? {
+  search(basis, system, part, [system.drive, part])
 }
 
 // It may skip the paths that don't use all of `kept`, which its caller tries.
 fn search(basis: [Values], system: System, part: Unknown, kept: [Unknown]) -> Values? {
-  if kept.any(unknown => basis.all(it => it[unknown] == 0)) { return none }
+  reached = tied_to(basis, system.drive)
+  if not kept.all(unknown => reached.has(unknown)) { return none }
 
   // The solver's solutions have no part to spare, so each is either a path or a loop.
   using = basis.filter(it => it[part] != 0)
@@ -30,6 +36,17 @@ fn search(basis: [Values], system: System, part: Unknown, kept: [Unknown]) -> Va
   }
 
   none
+}
+
+// The unknowns that a chain of overlapping solutions leads to. But for the one-ways' directions,
+// those are just the ones on some path, so the search needn't try every loop that's off to a side.
+fn tied_to(basis: [Values], drive: Unknown) -> List<Unknown> {
+  var found: List<Unknown> = [drive], rest: List<Values> = basis
+  while rest.find_where(it => found.any(unknown => it[unknown] != 0)) is some(at) {
+    found += others_in(rest.swap_remove(at), found)
+  }
+
+  found
 }
 
 fn others_in(solution: Values, kept: [Unknown]) -> List<Unknown> {

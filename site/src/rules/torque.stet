@@ -130,10 +130,10 @@ pub fn loads(unit: Transmission, gear: Gear, failed: [Part]) -> List<Load> {
   idle = one_ways.filter(part => paths.all(path => path[unknown_for(part)] == 0))
   torques = Cone(unloading(system, idle))
   busy = links.filter(it => not idle.has(:link(it.id)))
-  spread = spread_over(linear.solve(torques.system.equations), paths, busy)
 
   gearsets = unit.gearsets.filter(it => not failed.has(:gearset(it.id)))
   holding = busy.map(it => Part.link(it.id)) + gearsets.map(it => Part.gearset(it.id))
+  spread = spread_over(evenly(torques.system, holding), paths, busy)
   found = shared_out(torques, spread, holding)
   prove every part in idle {
     any link in unit.links { link.ahead is not none and part == :link(link.id) }
@@ -188,9 +188,19 @@ fn shared_out(torques: Cone, spread: Vector, parts: [Part]) -> List<Load> {
   })
 }
 
-// The most even spread may load a one-way the wrong way, or not at all. If so, it's moved toward
-// the paths, which between them load every one-way the right way.
-fn spread_over(basis: [Values], paths: [Values], links: [Link]) -> Vector {
+// The most even spread leaves nothing to a part that bridges two balanced paths, though it could
+// share the load. So a little is sent along a path through each such part.
+fn evenly(system: System, parts: [Part]) -> Vector {
+  basis = linear.solve(system.equations)
+  even = least_squares.smallest(basis, input_torque)
+  left_out = parts.filter(part => even[unknown_for(part)].abs() <= least_torque)
+  bridging = left_out.filter_map(part => load_path.among(basis, system, unknown_for(part)))
+  least_squares.tinged(even, bridging, input_torque)
+}
+
+// An even spread may load a one-way the wrong way. If so, it's moved toward the paths, which
+// between them load every one-way the right way.
+fn spread_over(even: Vector, paths: [Values], links: [Link]) -> Vector {
   claim every link in links {
     is_loaded_right_way(link, Load {
       part: :link(link.id),
@@ -199,7 +209,7 @@ fn spread_over(basis: [Values], paths: [Values], links: [Link]) -> Vector {
     })
   }
 
-  var spread = least_squares.smallest(basis, input_torque)
+  var spread = even
   if links.all(link => is_pushing(link, spread, least_torque)) { return spread }
   average = least_squares.average(paths, input_torque)
   loop {

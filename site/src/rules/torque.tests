@@ -57,3 +57,17 @@ test "a needed clutch that a one-way could load further is judged by the least t
   unit = bridged(:to)
   expect loads_on(unit, [unit.gears[2]], :link(0)) == [Fraction(31, 45)]
 }
+
+test "a mesh of clutches that leads nowhere is idle, and isn't searched loop by loop" {
+  var unit = examples.simpson()
+  unit.links.retain(link => link.id == 0)
+  unit.links[0].to = :output
+  for _ in 0..6 { unit = editing.changed(unit, :add_drum) }
+  points = [Point.input] + unit.drums.map(drum => Point.drum(drum.id))
+  for at, from in points {
+    for to in points[at + 1..] { unit = editing.changed(unit, :add_link(:clutch, from, to)) }
+  }
+
+  gear = Gear { id: 0, name: "All", applied: unit.links.map(link => link.id) }
+  expect unit.links.size == 22 and loads(unit, gear, []).map(it => it.part) == [:link(0)]
+}
