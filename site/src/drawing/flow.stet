@@ -20,11 +20,11 @@ pub fn Flow.speed(self, point: Point) -> Fraction? {
 
 pub fn Flow.load(self, part: Part) -> Load? { @loads.first_where(it => it.part == part) }
 
-// What a part does at one of the points that it joins.
+// What a part does at one of the points that it joins. One whose speed isn't settled isn't held
+// still, and can pass on a load all the same.
 pub fn Flow.duty(self, part: Part, point: Point) -> Duty {
   if @load(part) is none { return :idle }
-  speed = @speed(point) else return :idle
-  if speed.is_zero() { :holding } else { :driving }
+  if @speed(point) is some(speed) and speed.is_zero() { :holding } else { :driving }
 }
 
 // The loaded steps of a net. Where wires run together, their torques are added up.
@@ -32,8 +32,8 @@ pub fn Flow.along(self, net: Net) -> List<Stretch> {
   var totals = Map<Stretch, F64>()
   for wire in net.wires {
     load = @load(:link(wire.link)) else continue
-    speed = @speed(wire.point) else continue
-    forward = if speed.top < 0 { -load.sample } else { load.sample }
+    is_reversed = @speed(wire.point) is some(speed) and speed.top < 0
+    forward = if is_reversed { -load.sample } else { load.sample }
     duty = @duty(load.part, wire.point)
     for at in 1..wire.cells.size {
       (from, to) = (wire.cells[at - 1], wire.cells[at])

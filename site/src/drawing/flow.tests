@@ -89,3 +89,18 @@ test "a shaft that bridges two balanced paths is colored where its wire runs alo
   expect alone.size > 0
   expect alone.all(cell => driving.any(it => it.from == cell))
 }
+
+test "clutches that share a load are drawn loaded, though their speed isn't settled" {
+  // Two like gearsets, back to back, drive directly however fast their suns and rings turn.
+  unit = all_ticked([
+    :add_gearset,
+    :add_link(:clutch, :member(0, :sun), :member(1, :sun)),
+    :add_link(:clutch, :member(0, :sun), :member(1, :sun)),
+    :add_link(:shaft, :member(0, :ring), :member(1, :ring)),
+    :add_link(:shaft, :input, :member(0, :carrier)),
+    :add_link(:shaft, :member(1, :carrier), :output),
+  ])
+  (flow, plan) = (flow_in(unit, unit.gears[0]), layout.of(unit))
+  expect flow.speed(:member(0, :sun)) is none and flow.duty(:link(0), :member(0, :sun)) == :driving
+  expect [0, 1].flat_map(id => leg_duties(flow, plan, id)) == List.filled(4, Duty.driving)
+}
