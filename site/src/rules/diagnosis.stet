@@ -4,9 +4,10 @@ import ./clues { Clue }
 import ./effect
 import ./evidence {
   causes_its_complaints, complaints, could_have_failed, explained, explains, fits,
-  has_every_fitting_pair, is_blamed, is_called_worn, is_fairly_called_worn, is_fitting_pair,
-  is_lost_without, is_one_part, is_uncleared, outranks, rules_out, seen, shows_wear,
-  spares_what_was_seen, takes_more_than_one, working_gears_lost,
+  has_fitting_weak_spots_first, has_every_fitting_pair, is_blamed, is_called_worn,
+  is_fairly_called_worn, is_fitting_pair, is_lost_without, is_one_part, is_uncleared, outranks,
+  outranks_on_evidence, rules_out, seen, shows_wear, spares_what_was_seen, takes_more_than_one,
+  working_gears_lost,
 }
 import ./torque
 import ./transmission { Gear, Link, Part, Transmission }
@@ -89,6 +90,9 @@ pub fn suspects(unit: Transmission) -> List<Suspect> {
     every earlier in 0..later { not outranks(unit, result[later], result[earlier]) }
   }
 
+  // He needn't look past anything else to find a weak spot whose failure fits.
+  claim has_fitting_weak_spots_first(unit, result)
+
   all = clues.of(unit)
   singles = single_failures(unit, all)
   wrong = complaints_in(all)
@@ -99,6 +103,7 @@ pub fn suspects(unit: Transmission) -> List<Suspect> {
   found = in_order(unit, wrong, singles + worn_parts(unit, all) + doubles)
   proof blame_is_kept(unit, fitting_pairs, found)
   proof clues_cover_the_marks(unit, found)
+  proof weak_spots_lead(unit, found)
   found
 }
 
@@ -120,6 +125,11 @@ fn in_order(unit: Transmission, wrong: [Clue], found: [Suspect]) -> List<Suspect
 pub fn place(unit: Transmission, wrong: [Clue], ranked: [Suspect], suspect: Suspect) -> Int {
   claim if wrong == complaints(unit) {
     result == 1 + ranked.count(other => outranks(unit, other, suspect))
+  }
+
+  // With nothing flagged, the places are what they were before there were flags.
+  claim if every part: Part { not unit.is_weak_spot(part) } {
+    result == 1 + ranked.count(other => outranks_on_evidence(unit, other, suspect))
   }
 
   own = standing(unit, wrong, suspect)

@@ -1,7 +1,7 @@
 // The changes that a rebuilder can make to a drawing. None of them leaves a loose end.
 import ./transmission {
   BrakingMark, Drum, DrumId, End, Gear, GearId, Gearset, GearsetId, Kind, Link, LinkId, Mark,
-  Member, Part, Planets, Point, Teeth, Transmission, max_directions,
+  Member, Part, Planets, Point, Teeth, Transmission, differ_only_in_flags, max_directions,
 }
 import ./well_formed {
   has_no_loose_ends, has_no_repeats, has_valid_items, is_name, is_same_shaft, is_well_formed,
@@ -49,6 +49,11 @@ pub fn changed(take unit: Transmission, change: Change) -> Transmission fails Re
         and (old unit).links.count(it => it.ahead is not none) >= max_directions)
     :add_gearset | :add_drum | :add_gear | :add_link(_, _, _) | :rewire(_, _, _, _) => true
     else => succeeds
+  }
+
+  // Flagging a part changes nothing but flags, so it changes no mark.
+  claim if succeeds and change is :flag(_, _) and is_well_formed(old unit) {
+    differ_only_in_flags(old unit, result)
   }
 
   match change {
@@ -190,6 +195,8 @@ fn checked_link(unit: Transmission, take link: Link) -> Link {
 
 fn flag(edit unit: Transmission, part: Part, is_weak: Bool) {
   claim if has_valid_items(old unit) { has_valid_items(unit) }
+  claim differ_only_in_flags(old unit, unit)
+  claim if has_no_loose_ends(old unit) { has_no_loose_ends(unit) }
 
   match part {
     :gearset(id) => for edit it in unit.gearsets {

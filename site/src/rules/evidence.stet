@@ -195,6 +195,17 @@ pub spec fn outranks(unit: Transmission, a: Suspect, b: Suspect) -> Bool {
   not goes_first(unit, b) and (goes_first(unit, a) or outranks_on_evidence(unit, a, b))
 }
 
+pub spec fn has_fitting_weak_spots_first(unit: Transmission, found: [Suspect]) -> Bool {
+  opaque
+  every part in unit.parts() {
+    if unit.is_weak_spot(part) and complaints(unit).size > 0 and fits(unit, [part]) {
+      any at, suspect in found {
+        suspect.parts == [part] and every earlier in 0..=at { goes_first(unit, found[earlier]) }
+      }
+    }
+  }
+}
+
 // The order that takes no notice of flags.
 pub spec fn outranks_on_evidence(unit: Transmission, a: Suspect, b: Suspect) -> Bool {
   if a.explains.size != b.explains.size { return a.explains.size > b.explains.size }

@@ -234,6 +234,23 @@ pub proof fn is_rigid_without_directions(
   }
 }
 
+// A flag changes none of the ways that the hardware can turn, and so no ratio or speed.
+pub proof fn ignores_flags(a: Transmission, b: Transmission, gear: Gear, failed: [Part]) {
+  require transmission.differ_only_in_flags(a, b)
+  claim every speeds: Wide {
+    is_possible(a, gear, failed, speeds) == is_possible(b, gear, failed, speeds)
+  }
+
+  claim has_ratio(a, gear, failed) == has_ratio(b, gear, failed)
+  claim every ratio: Fraction {
+    is_ratio(a, gear, failed, ratio) == is_ratio(b, gear, failed, ratio)
+  }
+
+  claim every speeds: Wide {
+    is_running(a, gear, failed, speeds) == is_running(b, gear, failed, speeds)
+  }
+}
+
 spec fn is_at(speeds: Wide, ratio: Fraction) -> Bool {
   speed(speeds, :output) * ratio.top == speed(speeds, :input) * ratio.bottom
 }

@@ -166,6 +166,13 @@ pub fn Transmission.without_flags(self) -> Transmission {
   }
 }
 
+pub spec fn differ_only_in_flags(a: Transmission, b: Transmission) -> Bool {
+  (a.name == b.name and a.drums == b.drums and a.gears == b.gears)
+    and (a.gearsets.size == b.gearsets.size and a.links.size == b.links.size)
+    and (every at, it in a.gearsets { it == Gearset { ..b.gearsets[at], is_weak: it.is_weak } })
+    and every at, it in a.links { it == Link { ..b.links[at], is_weak: it.is_weak } }
+}
+
 pub fn Link.touches(self, point: Point) -> Bool { @from == point or @to == point }
 
 pub fn Link.takes_ticks(self) -> Bool { @kind != :shaft and @ahead is none }

@@ -77,3 +77,16 @@ proof fn blame_is_kept(unit: Transmission, few: [Suspect], many: [Suspect]) {
   require every suspect in few { many.has(suspect) }
   claim if has_every_fitting_pair(unit, few) { has_every_fitting_pair(unit, many) }
 }
+
+proof fn weak_spots_lead(unit: Transmission, found: [Suspect]) {
+  require every suspect in found { suspect.explains == explained(unit, suspect.parts) }
+  require every part in unit.parts() {
+    if could_have_failed(unit, part) { is_blamed([part], found) }
+  }
+
+  require every later in 0..found.size {
+    every earlier in 0..later { not outranks(unit, found[later], found[earlier]) }
+  }
+
+  claim has_fitting_weak_spots_first(unit, found)
+}
