@@ -1,0 +1,76 @@
+import test_tabs { BrowserTab, css }
+import ../drawing/pictures { Step, member_width }
+import ../rules/transmission { Link }
+import ../steps { saved, shift, simpson, start, first_example }
+
+with test_tabs
+
+const eight_speed = "ZF 8-speed (8HP type)"
+
+type Color = gray | red | power | held
+
+// The color that's painted last on a step of a wire.
+fn color_of(tab: BrowserTab, step: Step) -> Color {
+  (a, b) = (paths.position(step.from), paths.position(step.to))
+  on_step = ":is([d*='{a}L{b}'], [d*='{b}L{a}'])"
+  if tab.count(css(".loaded.driving{on_step}")) > 0 { return :power }
+  if tab.count(css(".loaded.holding{on_step}")) > 0 { return :held }
+  if tab.count(css(".wire.failed{on_step}")) > 0 { return :red }
+  expect tab.count(css(".wire{on_step}")) > 0
+  :gray
+}
+
+fn colors(tab: BrowserTab, steps: [Step]) -> List<Color> {
+  found = steps.map(step => color_of(tab, step))
+  Color.all.filter(color => found.has(color))
+}
+
+fn link_named(tab: BrowserTab, name: Str) -> Link {
+  saved(tab).unit().links.first_where(it => it.name == name) else panic("no link is named {name}")
+}
+
+// The colors that a link's wires have, from end to end.
+fn colors_along(tab: BrowserTab, name: Str) -> List<Color> {
+  colors(tab, pictures.course(layout.of(saved(tab).unit()), link_named(tab, name)))
+}
+
+fn colors_in_place(tab: BrowserTab, name: Str) -> List<Color> {
+  place = pictures.own_place(layout.of(saved(tab).unit()), link_named(tab, name))
+  expect place.length >= member_width / 2
+  colors(tab, place.steps)
+}
+
+fn toggle_failure(tab: BrowserTab, name: Str) {
+  tab.press_in(css(".diagram [role=button][aria-label='{name}']"), "enter")
+}
+
+fn ratio(tab: BrowserTab) -> Text { tab.texts(css(".readout strong")).join("") }
+
+test "the 8-speed's power doesn't pass through its P4 sun shaft in 1st or 3rd, failed or not" {
+  tab = start(eight_speed)
+  (gear, expected) = each(("1st", "108/23"), ("3rd", "162/77"))
+  shift(tab, gear)
+  toggle_failure(tab, "P4 sun shaft")
+  expect ratio(tab) == expected and colors_in_place(tab, "P4 sun shaft") == [:red]
+  expect colors_along(tab, "Clutch C") == [:power]
+  tab.click("Repair")
+  expect colors_in_place(tab, "P4 sun shaft") == [:gray]
+  shift(tab, "4th")
+  expect colors_in_place(tab, "P4 sun shaft") == [:power]
+}
+
+test "the 3-speed's Reverse gets past a failed Front carrier spline" {
+  tab = start(simpson)
+  shift(tab, "Reverse")
+  toggle_failure(tab, "Front carrier spline")
+  expect ratio(tab) == "−31/14" and colors_in_place(tab, "Front carrier spline") == [:red]
+  expect colors_along(tab, "Rear ring spline") == [:power]
+}
+
+test "the 4-speed's Reverse is held without its Reaction shaft" {
+  tab = start(first_example)
+  shift(tab, "Reverse")
+  toggle_failure(tab, "Reaction shaft")
+  expect ratio(tab) == "−39/17" and colors_in_place(tab, "Reaction shaft") == [:red]
+  expect colors_along(tab, "Low-reverse brake") == [:held]
+}
