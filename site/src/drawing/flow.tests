@@ -4,6 +4,7 @@ import ../rules/examples
 import ../rules/jobs
 import ../rules/transmission { Gear, LinkId, Point, Transmission }
 import ./layout { Layout }
+import ./pictures { Step }
 import ./placement
 
 test "in every gear, power leaves the input and arrives at the output" {
@@ -22,8 +23,8 @@ test "in every gear, power leaves the input and arrives at the output" {
   }
 }
 
-fn flow_in(unit: Transmission, gear: Gear) -> Flow {
-  Flow { speeds: motion.member_speeds(unit, gear, []), loads: torque.loads(unit, gear, []) }
+fn flow_in(unit: Transmission, gear: Gear, failed: [Part] = []) -> Flow {
+  Flow { speeds: motion.member_speeds(unit, gear, failed), loads: torque.loads(unit, gear, failed) }
 }
 
 // How each of a clutch's or a brake's wires is drawn where it meets the symbol.
@@ -103,4 +104,41 @@ test "clutches that share a load are drawn loaded, though their speed isn't sett
   (flow, plan) = (flow_in(unit, unit.gears[0]), layout.of(unit))
   expect flow.speed(:member(0, :sun)) is none and flow.duty(:link(0), :member(0, :sun)) == :driving
   expect [0, 1].flat_map(id => leg_duties(flow, plan, id)) == List.filled(4, Duty.driving)
+}
+
+// Whether each of these steps is drawn with this duty, and with no other.
+fn is_drawn_as(duty: Duty, steps: [Step], stretches: [Stretch]) -> Bool {
+  steps.all(step => {
+    found =
+      stretches.filter(it => [step.from, step.to].all(cell => cell == it.from or cell == it.to))
+    found.is_empty() == (duty == :idle) and found.all(it => it.duty == duty)
+  })
+}
+
+// The examples come first, and then drawings of each sort that has shafts with loads beside them.
+fn drawing_with_shafts(number: Int) -> Transmission {
+  if number < 4 { return examples.all()[number] }
+  match number % 4 {
+    0 => drawings.mirrored(u64(number))
+    1 => drawings.with_loops(drawings.with_one_ways(u64(number)))
+    else => drawings.with_detours(u64(number))
+  }
+}
+
+test "a shaft's own place shows what that shaft does, in every gear and whichever shaft has failed" {
+  unit = drawing_with_shafts(each(0..40))
+  (plan, shafts) = (layout.of(unit), pictures.bare_shafts(unit))
+  places = shafts.map(shaft => pictures.own_place(plan, shaft))
+  expect places.all(place => place.length >= pictures.member_width / 2)
+  for gear in unit.gears {
+    for broken in 0..=shafts.size {
+      failed = shafts[broken..min(broken + 1, shafts.size)].map(it => Part.link(it.id))
+      flow = flow_in(unit, gear, failed: failed)
+      stretches = plan.nets.flat_map(net => flow.along(net))
+      for at, shaft in shafts {
+        duty = if at == broken { Duty.idle } else { flow.duty(:link(shaft.id), shaft.from) }
+        expect is_drawn_as(duty, places[at].steps, stretches)
+      }
+    }
+  }
 }

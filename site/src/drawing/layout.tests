@@ -2,6 +2,7 @@ import random
 import ../rules/editing
 import ../rules/drawings { Recipe }
 import ../rules/examples
+import ./pictures
 
 // Checks the wires themselves, and doesn't take the router's word that they're apart.
 fn expect_faithful(unit: Transmission) {
@@ -26,6 +27,32 @@ fn expect_faithful(unit: Transmission) {
       }
     }
   }
+
+  expect_own_places(unit, layout)
+}
+
+// Each shaft has a place of its own, and no wire leads around it.
+fn expect_own_places(unit: Transmission, layout: Layout) {
+  places = pictures.bare_shafts(unit).map(shaft => pictures.own_place(layout, shaft))
+  expect places.all(place => place.length >= pictures.member_width / 2)
+  cut = Set.of(places.flat_map(place => place.steps))
+  for net in layout.nets {
+    steps = net.wires.flat_map(wire => pictures.steps_of(wire.cells)).filter(it => not cut.has(it))
+    pins = layout.placed.pins.values().map(pin => pin.cell)
+    for pin in pins {
+      expect reached_from(pin, steps).count(cell => pins.has(cell)) == 1
+    }
+  }
+}
+
+fn reached_from(start: Cell, steps: [pictures.Step]) -> Set<Cell> {
+  var reached = Set.of([start])
+  while steps.first_where(it => reached.has(it.from) != reached.has(it.to)) is some(step) {
+    reached.add(step.from)
+    reached.add(step.to)
+  }
+
+  reached
 }
 
 test "each example is drawn as it's wired" { expect_faithful(examples.all()[each(0..4)]) }
@@ -48,4 +75,8 @@ test "so is a tangle with as many links as there's room for" {
 
   changes: List<editing.Change> = [:add_gearset, :add_drum, :add_drum, :add_drum, :add_drum]
   expect_faithful(Recipe { example: u8(rng.below(4)), changes, wires }.drawing())
+}
+
+test "so is a tangle that's nearly all shafts" {
+  expect_faithful(drawings.shaft_tangle(u64(each(0..40))))
 }

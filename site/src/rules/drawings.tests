@@ -148,3 +148,40 @@ fn joined(unit: Transmission, kind: Kind, from: Point, to: Point, ahead: End) ->
   ticked = editing.changed(added, :apply(added.gears[0].id, id, true))
   editing.changed(ticked, :set_direction(id, ahead)) catch _ { ticked }
 }
+
+// Any number of gearsets and drums, with as many shafts among them as there's room for.
+pub fn shaft_tangle(seed: u64) -> Transmission {
+  var rng = random.new(seed)
+  var unit = Transmission { name: "Tangle", gearsets: [] }
+  for _ in 0..rng.below(6) { unit = editing.changed(unit, :add_gearset) }
+  for _ in 0..rng.below(7) { unit = editing.changed(unit, :add_drum) }
+  points = unit.turning_points() + [:case]
+  for _ in 0..100 {
+    (from, to) = (points[rng.below(points.size)], points[rng.below(points.size)])
+    unit = editing.changed(unit, :add_link(:shaft, from, to)) catch _ { continue }
+  }
+
+  unit
+}
+
+// An example in which a few links reach one of their ends by way of a new drum and a new shaft. Its
+// ratios are the same.
+pub fn with_detours(seed: u64) -> Transmission {
+  var rng = random.new(seed)
+  var unit = examples.all()[rng.below(4)]
+  for _ in 0..1 + rng.below(3) {
+    link = copy unit.links[rng.below(unit.links.size)]
+    unit = editing.changed(unit, :add_drum)
+    drum = Point.drum(unit.drums[unit.drums.size - 1].id)
+    (from, to, left) = if link.to == :case or rng.below(2) == 0 {
+      (drum, link.to, link.from)
+    } else {
+      (link.from, drum, link.to)
+    }
+
+    unit = editing.changed(unit, :rewire(link.id, link.kind, from, to))
+    unit = editing.changed(unit, :add_link(:shaft, drum, left))
+  }
+
+  unit
+}

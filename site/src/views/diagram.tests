@@ -1,10 +1,12 @@
 import test_tabs { BrowserTab, css }
 import ../drawing/pictures { Step, member_width }
+import ../rules/examples
 import ../rules/transmission { Link }
 import ../steps { saved, shift, simpson, start, first_example }
 
 with test_tabs
 
+const six_speed = "Lepelletier 6-speed (6HP type)"
 const eight_speed = "ZF 8-speed (8HP type)"
 
 type Color = gray | red | power | held
@@ -73,4 +75,35 @@ test "the 4-speed's Reverse is held without its Reaction shaft" {
   toggle_failure(tab, "Reaction shaft")
   expect ratio(tab) == "−39/17" and colors_in_place(tab, "Reaction shaft") == [:red]
   expect colors_along(tab, "Low-reverse brake") == [:held]
+}
+
+test "every shaft of every example is red in its own place when it has failed, in every gear" {
+  set_time_limit(3m)
+  unit = examples.all()[each(0..4)]
+  drawn = layout.of(unit)
+  tab = start(unit.name)
+  for shaft in pictures.bare_shafts(unit) {
+    place = pictures.own_place(drawn, shaft)
+    expect place.length >= member_width / 2
+    toggle_failure(tab, shaft.name)
+    for gear in unit.gears {
+      shift(tab, gear.name)
+      expect colors(tab, place.steps) == [:red]
+    }
+
+    tab.click("Repair")
+  }
+}
+
+test "the place of a shaft to the case is its symbol, which has just a shaft's colors" {
+  tab = start(six_speed)
+  symbol = ".element[aria-label='Stator support']"
+  expect tab.count(css("{symbol}.holding")) == 1
+  toggle_failure(tab, "Stator support")
+  expect tab.count(css("{symbol}.failed")) == 1
+  tab.click("Repair")
+
+  // Whatever is applied and has no load is white, and not gray.
+  shift(tab, "6th")
+  expect tab.count(css("{symbol}.idle:not(.applied)")) == 1
 }
