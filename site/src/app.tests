@@ -24,10 +24,12 @@ test "the diagram colors what drives, what holds, and what's applied for nothing
 
 test "wires are drawn as held only in a gear that holds something" {
   tab = open_tab("/")
+
+  // There's one of these for each point that has a load on its wires.
   (held, driven) = (css(".loaded.holding[d^=M]"), css(".loaded.driving[d^=M]"))
-  expect (tab.count(held), tab.count(driven)) == (1, 4)
+  expect (tab.count(held), tab.count(driven)) == (2, 5)
   tab.click(css(".shifter strong", text: "3rd"))
-  expect (tab.count(held), tab.count(driven)) == (0, 5)
+  expect (tab.count(held), tab.count(driven)) == (0, 6)
 }
 
 test "a clutch that bridges two balanced paths is drawn as carrying power" {

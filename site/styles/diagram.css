@@ -25,8 +25,8 @@
 .case { --tone: var(--idle); }
 .case path, .case rect { stroke: var(--tone); stroke-width: 1.5; }
 
-.net > :not(.halo) { pointer-events: none; }
-.net .gap { stroke: var(--stage); stroke-width: 13; }
+.net { pointer-events: none; }
+.net .gap { stroke: var(--stage); stroke-width: 13; stroke-linecap: square; }
 .net .wire { stroke: var(--idle); stroke-width: 2.5; }
 .net .loaded { stroke: var(--tone); stroke-width: 5; stroke-linecap: round; }
 .net .current { stroke: #5c3500; stroke-width: 2.5; stroke-dasharray: 5 15; }

@@ -42,10 +42,10 @@
 }
 
 /* This is wider than its wire, to be easy to click, and glows when its part is marked. */
-.net .halo { stroke: transparent; stroke-width: 14; stroke-linecap: round; cursor: pointer; }
-.net .halo.marked { stroke: color-mix(in srgb, var(--pick) 45%, transparent); }
-.net .halo:focus { outline: none; }
-.net .halo:focus-visible { stroke: var(--pick); }
+.halo { stroke: transparent; stroke-width: 14; stroke-linecap: round; cursor: pointer; }
+.halo.marked { stroke: color-mix(in srgb, var(--pick) 45%, transparent); }
+.halo:focus { outline: none; }
+.halo:focus-visible { stroke: var(--pick); }
 .element { cursor: pointer; }
 .element:not(:focus-visible) { outline: none; }
 .element:hover rect { stroke: var(--idle); }

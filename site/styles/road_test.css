@@ -83,4 +83,8 @@
 
 .diagram .failed:is(.element, .point) { --tone: var(--fault); }
 .element.failed text { fill: var(--fault); text-decoration: line-through; }
-.net .wire.failed { stroke: var(--fault); stroke-width: 5; stroke-dasharray: 9 6; }
+.net .wire.failed, .element.shaft.failed path {
+  stroke: var(--fault);
+  stroke-width: 5;
+  stroke-dasharray: 9 6;
+}

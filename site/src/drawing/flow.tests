@@ -82,11 +82,12 @@ test "a shaft that bridges two balanced paths is colored where its wire runs alo
     :add_link(:clutch, :input, right),
     :add_link(:clutch, right, :output),
   ])
-  net = layout.of(unit).nets.first_where(it => it.wires.any(wire => wire.link == 0))
-    else panic("a shaft has a wire")
-  others = net.wires.filter(wire => wire.link != 0).flat_map(wire => wire.cells)
-  alone = net.wires.flat_map(wire => wire.cells).filter(cell => not others.has(cell))
-  driving = flow_in(unit, unit.gears[0]).along(net).filter(it => it.duty == :driving)
+  nets = layout.of(unit).nets
+  wires = nets.flat_map(net => net.wires)
+  others = wires.filter(wire => wire.link != 0).flat_map(wire => wire.cells)
+  alone = wires.flat_map(wire => wire.cells).filter(cell => not others.has(cell))
+  flow = flow_in(unit, unit.gears[0])
+  driving = nets.flat_map(net => flow.along(net)).filter(it => it.duty == :driving)
   expect alone.size > 0
   expect alone.all(cell => driving.any(it => it.from == cell))
 }

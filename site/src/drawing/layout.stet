@@ -1,26 +1,35 @@
 // Lays a transmission out as a diagram, so that nobody has to arrange one by hand.
 import ../rules/transmission { Link, LinkId, Point, Transmission }
 import ./placement { Placement, leg_row, member_gap }
-import ./router { Cell, Grid, Pin }
+import ./router { Cell, Grid, Pin, Terminal }
 
-// A shaft, or one leg of a clutch or a brake. It turns with `point`, and its cells run in the
-// direction from its link's first end to its second.
+// One leg of a link. It turns with `point`, and its cells run in the direction from its link's
+// first end to its second. A leg ends at its link's symbol. A shaft has none unless it goes to the
+// case, so its two legs meet, in a place that's the shaft's alone.
 pub data Wire { link: LinkId, point: Point, cells: List<Cell> }
 
-// Wires that turn as one, since shafts join their points. They're listed from the bottom up, with
-// the shafts on top, since a shaft has no symbol to click if its wire is covered.
-pub data Net { wires: List<Wire> }
+// The wires of one point. No others may run together, so the only way from one point to another is
+// through a link's symbol or its place. `crossings` are where they pass over an earlier net.
+pub data Net { wires: List<Wire>, crossings: List<Cell> = [] }
 
-// `has_clash` is true if there was no way to keep every net apart from the others.
-pub data Layout { placed: Placement, nets: List<Net>, has_clash: Bool }
+// `clash` is the first link that couldn't be kept apart from the other nets, if there is one.
+pub data Layout { placed: Placement, nets: List<Net>, clash: LinkId? }
 
 pub fn of(unit: Transmission) -> Layout {
-  for slack in [0, 1, 3] {
-    layout = with_slack(unit, slack)
-    if not layout.has_clash { return layout }
+  var order = unit.links.sorted_by(link => link.kind != :shaft)
+  for slack in [0, 1, 1, 2, 3, 4, 6] {
+    layout = with_slack(unit, order, slack)
+    clash = layout.clash else return layout
+
+    // More room doesn't help a link whose pin the others have walled in, so it also goes first.
+    order.sort_by(link => link.id != clash)
   }
 
-  with_slack(unit, 8)
+  with_slack(unit, order, 8)
+}
+
+pub fn Layout.legs(self, link: LinkId) -> List<Wire> {
+  @nets.flat_map(net => net.wires.filter(wire => wire.link == link))
 }
 
 // The cells where three or four of the net's branches meet.
@@ -36,40 +45,55 @@ pub fn Net.joints(self) -> List<Cell> {
   neighbors.keys().filter(cell => neighbors[cell].size > 2)
 }
 
-fn with_slack(unit: Transmission, slack: Int) -> Layout {
+// `order` has the links in the order in which to lay their wires.
+fn with_slack(unit: Transmission, order: [Link], slack: Int) -> Layout {
   placed = placement.place(unit, slack)
-  net_of = net_numbers(unit)
+  var ends = Map<Point, Terminal>()
+  for net, point in unit.turning_points() {
+    link_count = unit.links.count(link => link.touches(point))
+    ends[point] = Terminal { net, pin: placed.pins[point], link_count }
+  }
+
   var grid = obstacles(placed)
-  legs = unit.links.sorted_by(link => link.kind != :shaft).flat_map(link => legs_of(placed, link))
-  for leg in legs {
+  for leg in order.flat_map(link => legs_of(placed, link)) {
     for pin in [leg.from, leg.to] {
-      for door in doors(pin) { grid.reserve(door, net_of[leg.point]) }
+      for door in doors(pin) { grid.reserve(door, ends[leg.point].net) }
     }
   }
 
-  var nets = Map<Int, Net>()
-  for leg in legs {
-    net = net_of[leg.point]
-    wire = Wire { link: leg.link, point: leg.point, cells: grid.route(net, leg.from, leg.to) }
-    nets.get_or_insert(net, Net { wires: [] }).wires.insert(0, wire)
+  var wires = List<Wire>(), clash: LinkId? = none
+  for link in order {
+    if placed.link_columns.has(link.id) {
+      for leg in legs_of(placed, link) {
+        cells = grid.route(ends[leg.point].net, leg.from, leg.to)
+        wires.push(Wire { link: link.id, point: leg.point, cells })
+      }
+    } else {
+      (first, second) = grid.connect(ends[link.from], ends[link.to])
+      wires.push(Wire { link: link.id, point: link.from, cells: first })
+      wires.push(Wire { link: link.id, point: link.to, cells: second })
+    }
+
+    if grid.has_clash and clash is none { clash = link.id }
   }
 
-  Layout { placed, nets: nets.values(), has_clash: grid.has_clash }
+  Layout { placed, nets: nets_of(wires), clash }
 }
 
-// Gives the same number to the points that shafts join.
-fn net_numbers(unit: Transmission) -> Map<Point, Int> {
-  var numbers = Map<Point, Int>()
-  for number, point in unit.turning_points() { numbers[point] = number }
-  for link in unit.links {
-    if link.kind != :shaft or link.to == :case { continue }
-    (kept, merged) = (numbers[link.from], numbers[link.to])
-    for point in numbers.keys() {
-      if numbers[point] == merged { numbers[point] = kept }
-    }
+fn nets_of(wires: [Wire]) -> List<Net> {
+  var nets = Map<Point, Net>()
+  for wire in wires {
+    nets.get_or_insert(wire.point, Net { wires: [] }).wires.insert(0, wire)
   }
 
-  numbers
+  var taken = Set<Cell>()
+  nets.values().map(net => {
+    // The ends are left out, since a shaft's legs meet there and don't cross.
+    cells = net.wires.flat_map(wire => wire.cells[1..wire.cells.size - 1])
+    crossings = cells.filter(cell => taken.has(cell))
+    for cell in cells { taken.add(cell) }
+    Net { ..net, crossings }
+  })
 }
 
 fn obstacles(placed: Placement) -> Grid {
@@ -96,20 +120,24 @@ fn doors(pin: Pin) -> List<Cell> {
   [Cell { x: x - pin.reach - 1, y }, Cell { x: x + pin.reach + 1, y }]
 }
 
-data Leg { link: LinkId, point: Point, from: Pin, to: Pin }
+data Leg { point: Point, from: Pin, to: Pin }
 
+// Where a shaft's legs will meet isn't known yet, so each of those is given just its own pin.
 fn legs_of(placed: Placement, link: Link) -> List<Leg> {
-  (id, start) = (link.id, placed.pins[link.from])
-  x = placed.link_columns.get(id)
-    else return [Leg { link: id, point: link.from, from: start, to: placed.pins[link.to] }]
+  x = placed.link_columns.get(link.id) else return [link.from, link.to].map(point => Leg {
+    point,
+    from: placed.pins[point],
+    to: placed.pins[point],
+  })
 
+  start = placed.pins[link.from]
   if link.to == :case {
-    return [Leg { link: id, point: link.from, from: start, to: leg_pin(x) }]
+    return [Leg { point: link.from, from: start, to: leg_pin(x) }]
   }
 
   [
-    Leg { link: id, point: link.from, from: start, to: leg_pin(x - 1) },
-    Leg { link: id, point: link.to, from: leg_pin(x + 1), to: placed.pins[link.to] },
+    Leg { point: link.from, from: start, to: leg_pin(x - 1) },
+    Leg { point: link.to, from: leg_pin(x + 1), to: placed.pins[link.to] },
   ]
 }
 

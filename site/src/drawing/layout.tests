@@ -14,7 +14,14 @@ fn expect_faithful(unit: Transmission) {
     expect link.to == :case or legs.any(leg => leg.cells.last() == layout.placed.pins[link.to].cell)
   }
 
-  // In any one cell, only one net may run across, and only one may run down.
+  // A shaft's second leg starts where its first ends.
+  second_legs = pictures.bare_shafts(unit).map(shaft => {
+    steps = pictures.course(layout, shaft)
+    for at in 1..steps.size { expect steps[at].from == steps[at - 1].to }
+    (shaft.id, shaft.to)
+  })
+
+  // In any other cell, only one net may run across, and only one may run down.
   var users = Map<(Cell, Bool), Int>()
   for number, net in layout.nets {
     for wire in net.wires {
@@ -22,6 +29,7 @@ fn expect_faithful(unit: Transmission) {
         (a, b) = (wire.cells[at - 1], wire.cells[at])
         expect (a.x - b.x).abs() + (a.y - b.y).abs() == 1
         for cell in [a, b] {
+          if cell == wire.cells[0] and second_legs.has((wire.link, wire.point)) { continue }
           expect users.get_or_insert((cell, a.y == b.y), number) == number
         }
       }
@@ -59,10 +67,10 @@ test "each example is drawn as it's wired" { expect_faithful(examples.all()[each
 
 test "so is any other drawing" (recipe: Recipe) { expect_faithful(recipe.drawing()) }
 
-test "only shafts join wires into one net" {
+test "only the wires of one point are in one net" {
   unit = examples.simpson()
   nets = of(unit).nets.map(net => net.wires.map(wire => wire.link).sorted())
-  expect nets.sorted() == [[0], [0, 1], [1, 2, 5], [3, 4], [6, 7]]
+  expect nets.sorted() == [[0], [0, 1], [1, 2, 5], [3, 4], [5], [6], [6, 7], [7]]
 }
 
 test "so is a tangle with as many links as there's room for" {

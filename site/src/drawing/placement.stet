@@ -60,8 +60,9 @@ pub fn place(unit: Transmission, slack: Int) -> Placement {
   placed
 }
 
+// Two gearsets leave room between them for a shaft's place, and for a wire that crosses the shaft.
 table width_of(column: Column) -> Int {
-  :gearset(_) => 7
+  :gearset(_) => 8
   :link(_)    => 4
   :drum(_)    => 2
 }

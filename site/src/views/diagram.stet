@@ -1,8 +1,9 @@
 import unicode
 import ../bench
 import ../drawing/flow { Duty }
-import ../drawing/layout { Net, Wire }
+import ../drawing/layout { Net }
 import ../drawing/paths { pitch }
+import ../rules/transmission { Link }
 import ../simulation
 import ../sketch
 import ./handles { Handle, RubberBand }
@@ -40,6 +41,8 @@ pub view Diagram() {
     <Handle point={:case}><Case width={@width}/></Handle>
     <text class="caption" x="34" y="-28">"Case"</text>
     <path class="centerline" d="M0 {@axis}H{@width}"/>
+    // The shafts go on top, since one has no symbol to click if its wire is covered.
+    for link in bench.hardware.links.sorted_by(it => it.kind == :shaft) { <Halo link={link}/> }
     for number, net in @plan.nets key number { <Wires net={net}/> }
     for link in bench.hardware.links {
       if @plan.placed.link_columns.get(link.id) is some(x) {
@@ -81,8 +84,7 @@ view Wires(net: Net) {
 
   <g class="net">
     // This leaves a gap in the nets that are crossed.
-    <path class="gap" d={net.wires.map(wire => paths.through(wire.cells)).join("")}/>
-    for at, wire in net.wires key at { <Halo wire={wire}/> }
+    <path class="gap" d={net.crossings.map(cell => paths.through([cell, cell])).join("")}/>
     for at, wire in net.wires key at {
       <path
         class="wire"
@@ -99,23 +101,22 @@ view Wires(net: Net) {
   </g>
 }
 
-// What a wire is clicked by. If its link has no symbol, the keyboard stops here instead.
-view Halo(wire: Wire) {
-  live name = bench.unit.part_name(:link(wire.link))
-  live has_symbol = @plan.placed.link_columns.has(wire.link)
+// What a link's wires are clicked by. If it has no symbol, the keyboard stops here instead.
+view Halo(link: Link) {
+  live has_symbol = @plan.placed.link_columns.has(link.id)
 
   <path
     class="halo"
-    class.marked={symbols.is_marked(:link(wire.link))}
-    d={paths.through(wire.cells)}
+    class.marked={symbols.is_marked(:link(link.id))}
+    d={@plan.legs(link.id).map(wire => paths.through(wire.cells)).join("")}
     role={if @has_symbol { "presentation" } else { "button" }}
     tabindex={if @has_symbol { none } else { 0 }}
-    aria-label={if @has_symbol { none } else { @name }}
-    on.click={symbols.click_link(wire.link)}
-    on.keydown.enter={symbols.click_link(wire.link)}
-    on.keydown.space.prevent={symbols.click_link(wire.link)}
+    aria-label={if @has_symbol { none } else { link.name }}
+    on.click={symbols.click_link(link.id)}
+    on.keydown.enter={symbols.click_link(link.id)}
+    on.keydown.space.prevent={symbols.click_link(link.id)}
   >
-    <title>{@name}</title>
+    <title>{link.name}</title>
   </path>
 }
 

@@ -34,8 +34,9 @@ pub view LinkSymbol(link: Link, x: Int) {
   <g
     class="element {simulation.power.duty(:link(link.id), link.from).name}"
     class.applied={
-      simulation.gear.engages(link) or simulation.power.load(:link(link.id)) is not none
+      simulation.gear.applied.has(link.id) or simulation.power.load(:link(link.id)) is not none
     }
+    class.shaft={link.kind == :shaft}
     class.marked={is_marked(:link(link.id))}
     class.failed={simulation.failed.has(:link(link.id))}
     transform="translate({x} 0)"

@@ -1,8 +1,9 @@
 import test_tabs { css, open_tab }
-import ../drawing/layout { Layout, Wire }
+import ../drawing/layout { Layout }
 import ../drawing/paths { pitch }
+import ../drawing/pictures
 import ../rules/examples
-import ../rules/transmission { Transmission }
+import ../rules/transmission { Link, Transmission }
 import ../steps { first_example, ratios, simpson, start, toggle_flag }
 
 with test_tabs
@@ -17,7 +18,9 @@ test "a suspect can be shown failed, and loses just the gears that slipped" {
       + "4th would drop to 1, which is 3rd, and lose its engine braking."
   )
   expect tab.is_visible("Speeds in 2nd, with Sun shell failed")
-  expect tab.count(css(".wire.failed")) == 1
+
+  // Those are the shaft's two legs.
+  expect tab.count(css(".wire.failed")) == 2
   expect tab.texts(css(".chart .ratio"))[1] == "13/8 1.625"
   tab.click("Repair")
   expect ratios(tab)[1] == "1.625 : 1" and tab.count(css(".failed")) == 0
@@ -88,7 +91,7 @@ test "a click on a shaft fails that shaft, though a brake's wire runs along it" 
   // The reaction shaft runs down between the gearsets, from the front ring to the rear carrier.
   ring = tab.bounding_box(css(".point text", text: "Ring 70"))
   stage = tab.bounding_box(css(".stage"))
-  tab.point_at(css(".stage"), ring.x + ring.width / 2.0 + 53.0 - stage.x, ring.y + 35.0 - stage.y)
+  tab.point_at(css(".stage"), ring.x + ring.width / 2.0 + 86.0 - stage.x, ring.y + 35.0 - stage.y)
   tab.pointer_down()
   tab.pointer_up()
   expect tab.has_text(css(".what-if"), "What if Reaction shaft failed?")
@@ -120,9 +123,10 @@ test "every clutch, brake and shaft can be failed by one key, and mended by anot
 
 // The middle of one of the shaft's steps, in the diagram's pixels. It's clear of the symbols at
 // each end and of other shafts, and has as many other wires on it as any such step has.
-fn busiest_spot(unit: Transmission, plan: Layout, shaft: Wire) -> (F64, F64) {
+fn busiest_spot(unit: Transmission, plan: Layout, shaft: Link) -> (F64, F64) {
   wires = plan.nets.flat_map(net => net.wires)
-  steps = List.filled_by(shaft.cells.size - 5, at => (shaft.cells[at + 2], shaft.cells[at + 3]))
+  course = pictures.course(plan, shaft)
+  steps = course[2..course.size - 2].map(step => (step.from, step.to))
   crowds = steps.map(((a, b)) => (a, b, wires.filter(it => it.cells.has(a) and it.cells.has(b))))
   own = crowds.filter(it => it.2.count(wire => unit.is_hard_part(:link(wire.link))) == 1)
   (a, b, _) = own.max_by(it => it.2.size) else panic("a shaft has a step of its own")
@@ -135,18 +139,16 @@ test "a click on any shaft of any example fails that shaft" {
   plan = layout.of(unit)
   tab = start(unit.name)
   tab.resize(1440, 900)
-  for wire in plan.nets.flat_map(net => net.wires) {
-    if not unit.is_hard_part(:link(wire.link)) { continue }
-
+  for shaft in unit.links.filter(link => link.kind == :shaft) {
     // The centerline starts at the diagram's left edge, and runs along its whole width.
     (frame, axis) = (tab.bounding_box(css(".stage")), tab.bounding_box(css(".centerline")))
     scale = axis.width / F64(plan.placed.width * pitch)
-    (x, y) = busiest_spot(unit, plan, wire)
+    (x, y) = busiest_spot(unit, plan, shaft)
     above = (F64(plan.placed.axis_row * pitch) - y) * scale
     tab.point_at(css(".stage"), axis.x + x * scale - frame.x, axis.y - above - frame.y)
     tab.pointer_down()
     tab.pointer_up()
-    expect tab.has_text(css(".what-if"), "What if {unit.part_name(:link(wire.link))} failed?")
+    expect tab.has_text(css(".what-if"), "What if {shaft.name} failed?")
     tab.click("Repair")
   }
 }
