@@ -69,7 +69,7 @@ pub fn draw(tab: BrowserTab, tool: Str, from: Str, to: Str) {
   tab.click(point(to))
 }
 
-fn open_row(tab: BrowserTab, name: Str) {
+pub fn open_row(tab: BrowserTab, name: Str) {
   tab.click("Draw")
   if tab.attribute("Edit {name}", "aria-expanded") != "true" { tab.click("Edit {name}") }
 }

@@ -2,7 +2,7 @@ import test_tabs { BrowserTab, css }
 import ../drawing/pictures { Step, member_width }
 import ../rules/examples
 import ../rules/transmission { Link }
-import ../steps { saved, shift, simpson, start, first_example }
+import ../steps { draw, open_row, saved, shift, simpson, start, first_example }
 
 with test_tabs
 
@@ -106,4 +106,38 @@ test "the place of a shaft to the case is its symbol, which has just a shaft's c
   // Whatever is applied and has no load is white, and not gray.
   shift(tab, "6th")
   expect tab.count(css("{symbol}.idle:not(.applied)")) == 1
+}
+
+fn rewire(tab: BrowserTab, name: Str, end: Str, to: Str) {
+  open_row(tab, name)
+  tab.type(end, to)
+}
+
+fn add_drum(tab: BrowserTab) {
+  tab.click("Draw")
+  tab.click(css(".toolbox button", text: "Drum"))
+}
+
+test "the 6-speed's Shared carrier holds from end to end, by way of a drum" {
+  tab = start(six_speed)
+  add_drum(tab)
+  rewire(tab, "Shared carrier", "To", "Drum 1")
+  draw(tab, "Shaft", "Drum 1", "Small carrier")
+  expect ratio(tab) == "9180/2201"
+  for shaft in ["Shared carrier", "Shaft 1"] { expect colors_along(tab, shaft) == [:held] }
+  expect colors_in_place(tab, "Shared ring") == [:gray]
+}
+
+test "the 4-speed's Reaction shaft holds from end to end where it could share the load" {
+  tab = start(first_example)
+  add_drum(tab)
+  rewire(tab, "Reaction shaft", "From", "Drum 1")
+  draw(tab, "Shaft", "Drum 1", "Front ring")
+  rewire(tab, "Low roller", "From", "Drum 1")
+  shift(tab, "Manual 1st")
+  expect ratio(tab) == "52/17"
+  for shaft in ["Reaction shaft", "Shaft 1"] { expect colors_along(tab, shaft) == [:held] }
+  shift(tab, "1st")
+  expect ratio(tab) == "52/17" and colors_along(tab, "Shaft 1") == [:held]
+  expect colors_in_place(tab, "Reaction shaft") == [:gray]
 }
