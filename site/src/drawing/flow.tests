@@ -126,7 +126,7 @@ fn drawing_with_shafts(number: Int) -> Transmission {
   }
 }
 
-test "a shaft's own place shows what that shaft does, in every gear and whichever shaft has failed" {
+test "a shaft's own place shows what it does, and all of a loaded one does, whatever has failed" {
   unit = drawing_with_shafts(each(0..40))
   (plan, shafts) = (layout.of(unit), pictures.bare_shafts(unit))
   places = shafts.map(shaft => pictures.own_place(plan, shaft))
@@ -139,6 +139,11 @@ test "a shaft's own place shows what that shaft does, in every gear and whicheve
       for at, shaft in shafts {
         duty = if at == broken { Duty.idle } else { flow.duty(:link(shaft.id), shaft.from) }
         expect is_drawn_as(duty, places[at].steps, stretches)
+      }
+
+      for shaft in unit.links.filter(link => link.kind == :shaft) {
+        duty = flow.duty(:link(shaft.id), shaft.from)
+        expect duty == :idle or is_drawn_as(duty, pictures.course(plan, shaft), stretches)
       }
     }
   }
