@@ -27,9 +27,10 @@ pub fn Flow.duty(self, part: Part, point: Point) -> Duty {
   if @speed(point) is some(speed) and speed.is_zero() { :holding } else { :driving }
 }
 
-// The loaded steps of a net. Where wires run together, their torques are added up.
+// The loaded steps of a net. Where wires run together, their torques are added up. If those
+// cancel, a loaded shaft among them still shows.
 pub fn Flow.along(self, net: Net) -> List<Stretch> {
-  var totals = Map<Stretch, F64>()
+  var totals = Map<Stretch, F64>(), in_shafts = Set<Stretch>()
   for wire in net.wires {
     load = @load(:link(wire.link)) else continue
     is_reversed = @speed(wire.point) is some(speed) and speed.top < 0
@@ -37,10 +38,12 @@ pub fn Flow.along(self, net: Net) -> List<Stretch> {
     duty = @duty(load.part, wire.point)
     for at in 1..wire.cells.size {
       (from, to) = (wire.cells[at - 1], wire.cells[at])
-      totals.get_or_insert(Stretch { from, to, duty }, 0.0) += forward
-      totals.get_or_insert(Stretch { from: to, to: from, duty }, 0.0) -= forward
+      (onward, back) = (Stretch { from, to, duty }, Stretch { from: to, to: from, duty })
+      totals.get_or_insert(onward, 0.0) += forward
+      totals.get_or_insert(back, 0.0) -= forward
+      if wire.is_shaft { in_shafts.add(if forward > 0.0 { onward } else { back }) }
     }
   }
 
-  totals.keys().filter(stretch => totals[stretch] > least_torque)
+  totals.keys().filter(stretch => if in_shafts.has(stretch) { totals[stretch] >= -least_torque } else { totals[stretch] > least_torque })
 }

@@ -6,7 +6,7 @@ import ./router { Cell, Grid, Pin, Terminal }
 // One leg of a link. It turns with `point`, and its cells run in the direction from its link's
 // first end to its second. A leg ends at its link's symbol. A shaft has none unless it goes to the
 // case, so its two legs meet, in a place that's the shaft's alone.
-pub data Wire { link: LinkId, point: Point, cells: List<Cell> }
+pub data Wire { link: LinkId, is_shaft: Bool, point: Point, cells: List<Cell> }
 
 // The wires of one point. No others may run together, so the only way from one point to another is
 // through a link's symbol or its place. `crossings` are where they pass over an earlier net.
@@ -63,15 +63,16 @@ fn with_slack(unit: Transmission, order: [Link], slack: Int) -> Layout {
 
   var wires = List<Wire>(), clash: LinkId? = none
   for link in order {
+    is_shaft = link.kind == :shaft
     if placed.link_columns.has(link.id) {
       for leg in legs_of(placed, link) {
         cells = grid.route(ends[leg.point].net, leg.from, leg.to)
-        wires.push(Wire { link: link.id, point: leg.point, cells })
+        wires.push(Wire { link: link.id, is_shaft, point: leg.point, cells })
       }
     } else {
       (first, second) = grid.connect(ends[link.from], ends[link.to])
-      wires.push(Wire { link: link.id, point: link.from, cells: first })
-      wires.push(Wire { link: link.id, point: link.to, cells: second })
+      wires.push(Wire { link: link.id, is_shaft, point: link.from, cells: first })
+      wires.push(Wire { link: link.id, is_shaft, point: link.to, cells: second })
     }
 
     if grid.has_clash and clash is none { clash = link.id }
