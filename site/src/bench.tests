@@ -1,20 +1,10 @@
 import json
 import test_tabs { BrowserTab, css, open_tab }
 import ./steps {
-  first_example, job_names, open_job, ratios, saved, simpson, start, start_with, title, truck, van,
+  choose_delete, delete_open, first_example, job_names, open_job, ratios, saved, simpson, start, start_with, title, truck, van,
 }
 
 with test_tabs
-
-fn choose_delete(tab: BrowserTab) {
-  tab.click(css(".job-menu"))
-  tab.click("Delete this transmission")
-}
-
-fn delete_open(tab: BrowserTab) {
-  choose_delete(tab)
-  tab.click("Delete")
-}
 
 test "a new transmission is kept beside the old one, and both outlast a reload" {
   tab = start(simpson)

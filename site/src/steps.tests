@@ -51,6 +51,16 @@ pub fn open_job(tab: BrowserTab, name: Str) {
   tab.click(css("[role=menuitemradio]", text: name))
 }
 
+pub fn choose_delete(tab: BrowserTab) {
+  tab.click(css(".job-menu"))
+  tab.click("Delete this transmission")
+}
+
+pub fn delete_open(tab: BrowserTab) {
+  choose_delete(tab)
+  tab.click("Delete")
+}
+
 // The toasts that are showing.
 pub fn messages(tab: BrowserTab) -> List<Text> {
   tab.texts(css("[data-kind]")).map(it => it.trim_suffix(" ×"))
