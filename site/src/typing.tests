@@ -1,0 +1,97 @@
+// What's typed in one job's fields has to stay out of every other job.
+import json
+import test_tabs { BrowserTab, css }
+import ./rules/jobs { Jobs }
+import ./rules/transmission { Transmission }
+import ./steps { delete_open, exact_ratios, open_job, open_row, saved, start_with, van }
+
+with test_tabs
+
+// Its fields hold just what the van's do, so they can't tell the two apart. Only a mark does.
+const twin = marked(van)
+
+fn marked(take unit: Transmission) -> Transmission {
+  unit.gears[0].mark = :works
+  unit
+}
+
+table Field | label: Str        | typed: Str | own: Str {
+  teeth     | "Front sun teeth" | "70"       | "28"
+  title     | "Transmission"    | "Typed"    | "Van"
+  part_name | "Name"            | "Typed"    | "Sun shaft"
+  gear_name | "Name of 2nd"     | "Typed"    | "2nd"
+}
+
+// How the twin comes to be open.
+type Way = menu | file | deletion | undo | redo | opened_elsewhere | swapped_elsewhere | missed_save
+
+// The van is open, in Draw, with a part's fields showing.
+fn start_before(way: Way) -> BrowserTab {
+  units: List<Transmission> = if way == :undo { [twin, van] } else { [van, twin] }
+  tab = start_with(json.encode(Jobs { units, open: 0 }))
+  if way is :undo | :redo { delete_open(tab) }
+  if way == :redo { tab.click("Undo") }
+  open_row(tab, "Sun shaft")
+  tab
+}
+
+fn open_twin(tab: BrowserTab, way: Way) {
+  swapped = json.encode(Jobs { units: [twin, van], open: 0 })
+  match way {
+    :menu => for target in [css(".job-menu"), css("[role=menuitemradio][aria-checked=false]")] {
+      tab.click(target)
+    }
+    :file => {
+      tab.add_file("job.json", "application/json", json.encode(twin).bytes)
+      tab.type(css("input[type=file]"), "job.json")
+    }
+    :deletion => delete_open(tab)
+
+    // These leave the focus in the field, as a tap does on some phones.
+    :undo => tab.fire_event("Undo", "click")
+    :redo => tab.fire_event("Redo", "click")
+    :opened_elsewhere =>
+      tab.store(:local, "jobs", json.encode(Jobs { units: [van, twin], open: 1 }))
+    :swapped_elsewhere => tab.store(:local, "jobs", swapped)
+    :missed_save => {
+      tab.store(:local, "jobs", swapped, is_heard: false)
+      tab.fire_event("Add gear", "click")
+    }
+  }
+}
+
+test "what's typed in any field stays out of the next job, however that comes to be open" {
+  (field, way) = (Field.all[each(0..Field.all.size)], Way.all[each(0..Way.all.size)])
+  tab = start_before(way)
+  tab.type(field.label, field.typed)
+  if field == :teeth { tab.press("enter") }
+  open_twin(tab, way)
+  opened = saved(tab)
+  expect opened.unit().gears == twin.gears and tab.count(css(".gearset .danger")) == 0
+
+  // A file's job is given a name that no other has.
+  expect tab.value(field.label) == if field == :title { opened.unit().name } else { field.own }
+  tab.press_in(field.label, "enter")
+  expect saved(tab) == opened
+}
+
+test "nor does it get into the blank drawing that takes the last job's place" {
+  tab = start_with(json.encode(Jobs { units: [jobs.blank()], open: 0 }))
+  sun = tab.value("P1 sun teeth")
+  tab.type("P1 sun teeth", "200")
+  delete_open(tab)
+  expect tab.value("P1 sun teeth") == sun and tab.count(css(".gearset .danger")) == 0
+}
+
+test "a sun goes on waiting for its ring through whatever is done in its own job" {
+  tab = start_before(:menu)
+  tab.type("Front sun teeth", "80")
+  tab.press("enter")
+  for name in ["Add gear", "Undo", "Redo"] { tab.click(name) }
+  tab.type("Transmission", "Bus")
+  tab.press("enter")
+  open_job(tab, "Bus")
+  tab.type("Front ring teeth", "120")
+  tab.press("enter")
+  expect exact_ratios(tab)[1] == "5/3"
+}
