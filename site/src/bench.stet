@@ -13,18 +13,22 @@ import ./rules/transmission { Transmission }
 import ./wording
 
 // A version of the jobs, and what else was removed by the change that made it, for Redo to repeat.
-data Version { jobs: Jobs, warning: Text? }
+data Version { jobs: Jobs, opening: Int, warning: Text? }
 
 var history = undo.History<Version>.new(max_steps: 200)
 var warning: Text? = none
-live version = Version { jobs: @store.value, warning: @warning }
 
-// An Undo after another tab's change would erase that tab's work.
+// This changes whenever another job may have come to be open. A job has no id, and can take
+// another's position, so each of its fields has this for a key, and forgets what was typed in it.
+pub var opening = 0
+
+live version = Version { jobs: @store.value, opening: @opening, warning: @warning }
+
 live store = storage.slot(
   "jobs",
   Jobs { units: [opening_example()], open: 0 },
   from_text: read_jobs,
-  on.outside_change: @history.clear(),
+  on.outside_change: catch_up(),
 )
 
 pub live unit = @store.value.unit()
@@ -76,12 +80,16 @@ pub fn make(change: Change) -> ignorable Bool {
     return false
   }
 
-  save(next, warning: wording.also_lost(losses.of(@unit, change, next.unit()), change))
+  if next == @store.value { return true }
+  lost = wording.also_lost(losses.of(@unit, change, next.unit()), change)
+  save(Version { jobs: next, opening: @opening, warning: lost })
 }
 
-pub fn add(new_unit: Transmission) { save(@store.value.adding(new_unit)) }
+pub fn add(new_unit: Transmission) { switch_job(@store.value.adding(new_unit)) }
 
-pub fn open(at: Size) { save(Jobs { ..@store.value, open: at }) }
+pub fn open(at: Size) {
+  if at != @position { switch_job(Jobs { ..@store.value, open: at }) }
+}
 
 pub action delete() {
   skip if running
@@ -98,7 +106,7 @@ pub action delete() {
 
   // A job has no id, so after any other save there's no telling which one he meant.
   if @store.value != asked_about { return say_too_late() }
-  if save(asked_about.without_open()) { toasts.show("Deleted {name}. Undo brings it back.") }
+  if switch_job(asked_about.without_open()) { toasts.show("Deleted {name}. Undo brings it back.") }
 }
 
 // This isn't a step that can be undone.
@@ -116,13 +124,17 @@ pub fn step_forward() {
   if @history.redo(edit later) { advance_to(later) }
 }
 
-fn save(next: Jobs, warning: Text? = none) -> ignorable Bool {
-  // It's better to lose one change now than the whole job at the next visit.
-  require next.is_readable()
+// Saves jobs in which another one is open.
+fn switch_job(next: Jobs) -> ignorable Bool {
+  save(Version { jobs: next, opening: @opening + 1, warning: none })
+}
 
-  if next == @store.value { return true }
+fn save(next: Version) -> Bool {
+  // It's better to lose one change now than the whole job at the next visit.
+  require next.jobs.is_readable()
+
   @history.record(@version)
-  advance_to(Version { jobs: next, warning })
+  advance_to(next)
 }
 
 fn advance_to(next: Version) -> ignorable Bool {
@@ -141,13 +153,20 @@ fn write(next: Version) -> ignorable Bool {
   })
 
   if is_written {
-    @warning = copy next.warning
+    (@opening, @warning) = (next.opening, copy next.warning)
   } else {
-    @history.clear()
+    catch_up()
     say_too_late()
   }
 
   is_written
+}
+
+// After another tab's change, an Undo would erase that tab's work, and there's no telling whether
+// the open job is still the same one.
+fn catch_up() {
+  @history.clear()
+  @opening += 1
 }
 
 fn say_too_late() {

@@ -1,7 +1,7 @@
 // What's typed in one job's fields has to stay out of every other job.
 import json
 import test_tabs { BrowserTab, css }
-import ./rules/jobs { Jobs }
+import ./rules/jobs { Damage, Jobs }
 import ./rules/transmission { Transmission }
 import ./steps { delete_open, exact_ratios, open_job, open_row, saved, start_with, van }
 
@@ -81,6 +81,17 @@ test "nor does it get into the blank drawing that takes the last job's place" {
   tab.type("P1 sun teeth", "200")
   delete_open(tab)
   expect tab.value("P1 sun teeth") == sun and tab.count(css(".gearset .danger")) == 0
+}
+
+test "nor into a job that turns out to be open when some unreadable text is discarded" {
+  unread: List<Damage> = [Damage { text: "?", extent: :one_job }]
+  tab = start_with(json.encode(Jobs { units: [van, twin], open: 0, unread }))
+  tab.type("Front sun teeth", "70")
+  tab.press("enter")
+  tab.store(:local, "jobs", json.encode(Jobs { units: [twin], open: 0, unread }), is_heard: false)
+  tab.click("Discard it")
+  expect tab.attribute("1st works", "aria-pressed") == "true"
+  expect tab.value("Front sun teeth") == "28"
 }
 
 test "a sun goes on waiting for its ring through whatever is done in its own job" {

@@ -95,6 +95,7 @@ pub view Chart() {
 
 view GearName(gear: Gear) {
   <input
+    key={bench.opening}
     class="gear-name"
     class.shown={gear.id == simulation.gear.id}
     aria-label="Name of {gear.name}"

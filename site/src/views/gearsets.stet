@@ -4,7 +4,7 @@ import ../rules/transmission { Gearset, Teeth, ToothCount, max_teeth, min_teeth 
 import ./turning_gears { TurningGears }
 
 pub view Gearsets() {
-  <div class="gearsets" key={bench.position}>
+  <div class="gearsets" key={bench.opening}>
     for gearset in bench.unit.gearsets {
       <div class="gearset">
         <TurningGears gearset={gearset}/>

@@ -12,7 +12,7 @@ pub view Parts() {
 
   <label>
     "Transmission"
-    <input key={bench.position} value={@unit.name} on.change={bench.make(:set_title(value))}/>
+    <input key={bench.opening} value={@unit.name} on.change={bench.make(:set_title(value))}/>
   </label>
   if @unit.elements().is_empty() { <FirstSteps/> }
   <h2>"Parts"</h2>
@@ -69,7 +69,7 @@ view PartRow(item: Item, part: Part?, name: Str, detail: Str, children: view()) 
       <small class="muted">{detail}</small>
     </button>
     if @is_open {
-      <div class="part-fields">
+      <div class="part-fields" key={bench.opening}>
         <label>"Name"<input value={name} on.change={bench.make(:rename(item, value))}/></label>
         children()
         if part is some(it) {
