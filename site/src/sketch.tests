@@ -1,5 +1,5 @@
 import test_tabs { BrowserTab, css, wait }
-import ./steps { draw, point, ratios, start }
+import ./steps { draw, point, ratios, saved, start }
 
 with test_tabs
 
@@ -72,4 +72,51 @@ test "on a phone, the page fits, and taps draw in the zoomed diagram" {
   tab.tap(point("P1 sun"))
   tab.tap(point("P1 ring"))
   expect tab.is_visible("P1 sun to P1 ring")
+}
+
+fn touch_screen(width: Int, height: Int) -> BrowserTab {
+  tab = test_tabs.open_blank_tab()
+  tab.add_touch_screen()
+  tab.resize(width, height)
+  tab.visit("/")
+  for name in ["New", "Blank drawing"] { tab.tap(name) }
+  tab
+}
+
+fn put_finger(tab: BrowserTab, target: Str, finger: Int = 1) {
+  box = tab.bounding_box(target)
+  tab.finger_down(target, box.width / 2.0, box.height / 2.0, finger: finger)
+}
+
+fn slide_finger(tab: BrowserTab, target: Str) {
+  box = tab.bounding_box(target)
+  tab.finger_move(target, box.width / 2.0, box.height / 2.0)
+}
+
+fn drag_finger(tab: BrowserTab, from: Str, to: Str) {
+  put_finger(tab, from)
+  slide_finger(tab, to)
+  tab.finger_up()
+}
+
+// What each link is called, and what it joins.
+fn links(tab: BrowserTab) -> List<Text> {
+  unit = saved(tab).unit()
+  unit.links.map(it => "{it.name}: {unit.point_name(it.from)} to {unit.point_name(it.to)}")
+}
+
+const empty_place = css(".caption", text: "P1")
+
+test "a finger draws by dragging from one end to the other, or by tapping each" {
+  tab = touch_screen(390, 800)
+  tab.tap(css(".tools button", text: "Shaft"))
+  drag_finger(tab, point("Input"), point("Output"))
+  expect links(tab) == ["Shaft 1: Input to Output"] and ratios(tab) == ["1.000 : 1"]
+  drag_finger(tab, point("Input"), empty_place)
+  expect links(tab).size == 1
+  for target in [css(".tools button", text: "Clutch"), point("Input"), point("P1 sun")] {
+    tab.tap(target)
+  }
+
+  expect links(tab) == ["Shaft 1: Input to Output", "Clutch 1: Input to P1 sun"]
 }
