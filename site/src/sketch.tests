@@ -120,3 +120,64 @@ test "a finger draws by dragging from one end to the other, or by tapping each" 
 
   expect links(tab) == ["Shaft 1: Input to Output", "Clutch 1: Input to P1 sun"]
 }
+
+test "a finger draws just what a mouse does, with every tool and in every direction" {
+  set_time_limit(3m)
+  (touched, clicked) = (touch_screen(800, 700), test_tabs.open_tab("/", browser: "desk"))
+  clicked.resize(800, 700)
+  for name in ["New", "Blank drawing"] { clicked.click(name) }
+  button = css(".tools button", text: Kind.all[each(0..Kind.all.size)].label)
+  touched.tap(button)
+  clicked.click(button)
+  for (from, to) in [
+    (point("P1 ring"), point("P1 sun")),
+    (point("Output"), point("P1 carrier")),
+    (point("Input"), empty_place),
+    (empty_place, point("Output")),
+    (point("P1 sun"), css("h1")),
+    (point("P1 ring"), point("Case")),
+    (point("Case"), point("Input")),
+  ] {
+    drag_finger(touched, from, to)
+    clicked.drag(from, to)
+    expect links(touched) == links(clicked)
+    expect touched.texts(css(".hint")) == clicked.texts(css(".hint"))
+  }
+
+  expect links(touched).size >= 2
+}
+
+test "a line follows the finger, even in the zoomed diagram, until it's lifted or interrupted" {
+  tab = touch_screen(390, 800)
+  tab.tap("Zoom in")
+  wait(1s)
+  put_finger(tab, point("P1 ring"))
+  slide_finger(tab, point("P1 sun"))
+  expect tab.count(css(".rubber-band")) == 1
+  is_lifted = each(true, false)
+  if is_lifted { tab.finger_up() } else { tab.cancel_touch() }
+  expect tab.count(css(".rubber-band, .handle[aria-pressed=true]")) == 0
+  expect links(tab).size == if is_lifted { 1 } else { 0 }
+}
+
+test "a second finger doesn't change what the first one draws" {
+  tab = touch_screen(800, 700)
+  put_finger(tab, point("Input"))
+  put_finger(tab, each(point("P1 ring"), empty_place), finger: 2)
+  tab.finger_up(finger: 2)
+  slide_finger(tab, point("Output"))
+  tab.finger_up()
+  expect links(tab) == ["Shaft 1: Input to Output"]
+}
+
+test "a finger that starts on an empty place scrolls the page, or moves the zoomed diagram" {
+  tab = touch_screen(390, 800)
+  if each(false, true) { tab.tap("Zoom in") }
+  wait(1s)
+  (frame, before) = (css(".zoomable-frame"), tab.bounding_box(point("P1 sun")))
+  tab.finger_down(frame, 100.0, 130.0)
+  tab.finger_move(frame, 100.0, 70.0)
+  tab.finger_up()
+  wait(1s)
+  expect tab.bounding_box(point("P1 sun")).y < before.y - 20.0 and links(tab).is_empty()
+}
