@@ -9,16 +9,20 @@ pub table Mode | label: Str {
   road_test    | "Road test"
 }
 
+// Where a drag began, and the id of the mouse or the finger that's making it.
+data Press { point: Point, pointer: Int }
+
 pub var mode = if bench.unit.links.is_empty() { Mode.draw } else { Mode.road_test }
 pub var tool = Kind.shaft
 pub var selected: Item? = none
 
 // A link is drawn either by picking its ends in turn, or by dragging from one to the other.
 pub var picked: Point? = none
-var pressed: Point? = none
+var pressed: Press? = none
 
 pub live is_drawing = @mode == :draw
-pub live loose_end = if @pressed is none { @picked } else { @pressed }
+pub live is_dragging = @pressed is not none
+pub live loose_end = if @pressed is some(held) { held.point } else { @picked }
 
 // After an Undo, or in another transmission, the point that was picked may not be there.
 task forget_loose_end {
@@ -62,11 +66,15 @@ pub fn pick(point: Point) {
   }
 }
 
-pub fn press(point: Point) { @pressed = point }
+// A second finger doesn't take over a drag, or end it.
+pub fn press(point: Point, pointer: Int) {
+  if @pressed is none or @pressed?.pointer == pointer { @pressed = Press { point, pointer } }
+}
 
 // Ends a drag. `point` is what the pointer is over, if anything.
-pub fn release(point: Point?) {
-  first = @pressed.take() else return
+pub fn release(point: Point?, pointer: Int) {
+  if @pressed?.pointer != pointer { return }
+  first = @pressed.take()?.point else return
   if point is some(second) and second != first { join(first, second) }
 }
 

@@ -174,10 +174,20 @@ test "a finger that starts on an empty place scrolls the page, or moves the zoom
   tab = touch_screen(390, 800)
   if each(false, true) { tab.tap("Zoom in") }
   wait(1s)
+  if each(false, true) { tab.tap(point("P1 ring")) }
+  wait(1s)
   (frame, before) = (css(".zoomable-frame"), tab.bounding_box(point("P1 sun")))
   tab.finger_down(frame, 100.0, 130.0)
   tab.finger_move(frame, 100.0, 70.0)
   tab.finger_up()
   wait(1s)
   expect tab.bounding_box(point("P1 sun")).y < before.y - 20.0 and links(tab).is_empty()
+}
+
+test "a tap that wobbles still picks an end" {
+  tab = touch_screen(800, 700)
+  tab.finger_down(point("Input"), 20.0, 10.0)
+  tab.finger_move(point("Input"), 24.0, 12.0)
+  tab.finger_up()
+  expect tab.is_visible("Now click what Input joins. Escape cancels.")
 }

@@ -32,10 +32,14 @@ pub view Diagram() {
     role="group"
     aria-label="Power flow diagram"
     on.pointermove={follow(event)}
-    on.pointerup={sketch.release(none)}
+    on.touchmove={
+      // The browser would scroll instead, and `touch-action` on a handle doesn't stop it.
+      if sketch.is_dragging { event.prevent_default() }
+    }
+    on.pointerup={sketch.release(none, event.id)}
     on.pointerleave={
       @pointer = none
-      sketch.release(none)
+      sketch.release(none, event.id)
     }
   >
     <Handle point={:case}><Case width={@width}/></Handle>

@@ -1,4 +1,5 @@
 // What makes the diagram something to draw on.
+import browser
 import ../bench
 import ../drawing/paths
 import ../drawing/placement { Placement }
@@ -20,15 +21,22 @@ pub view Handle(point: Point, children: view()) {
     on.pointerdown={
       // The zoomable frame would take this for the start of a pan.
       event.stop_propagation()
-      if event.button == 0 { sketch.press(point) }
+      if event.button == 0 { sketch.press(point, event.id) }
+      if event.touch or event.pen { let_pointer_roam(event) }
     }
-    on.pointerup={sketch.release(point)}
+    on.pointerup={sketch.release(point, event.id)}
     on.click={if event.click_count < 2 { sketch.pick(point) }}
     on.keydown.enter={sketch.pick(point)}
     on.keydown.space.prevent={sketch.pick(point)}
   >
     children()
   </g>
+}
+
+// The browser sends all of a finger's events to what it first touched, unless it's told not to.
+fn let_pointer_roam(event: PointerEvent) {
+  touched = browser.event_of(event.handle)?.target?.as<browser.Element>() else return
+  touched.release_pointer_capture(event.id)
 }
 
 // A line from the end that's been chosen to the pointer.
