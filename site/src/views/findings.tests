@@ -226,3 +226,30 @@ test "a weak spot that a working gear clears is labeled as worn, and stays behin
   expect ranking(tab) == ["1. Low-reverse band", "2. Direct clutch"]
   expect badges(tab, "Direct clutch") == ["Worn, not failed", "Weak spot"]
 }
+
+// The parts that are lit in the diagram.
+fn lit(tab: BrowserTab) -> List<Text> {
+  unit = saved(tab).unit()
+  links = unit.links
+    .map(it => it.name)
+    .filter(name => tab.count(css(".diagram .marked[aria-label='{name}']")) > 0)
+  links + List.filled(tab.count(css(".point.marked .planet")), Text("gearset"))
+}
+
+fn card(name: Str) -> Text { css(".suspects h3", text: name) }
+
+test "a part isn't left lit when Undo takes its card from under the pointer" {
+  tab = drive(simpson, ["2nd slips"])
+  tab.hover(card("Forward clutch"))
+  expect lit(tab) == ["Forward clutch"]
+  tab.press("ctrl+z")
+  expect lit(tab).is_empty()
+  tab.hover(css("h1"))
+  tab.click("1st works")
+  expect lit(tab).is_empty()
+  tab.click("2nd slips")
+  tab.hover(card("Kickdown band"))
+  expect lit(tab) == ["Kickdown band"]
+  tab.hover(css("h1"))
+  expect lit(tab).is_empty()
+}
