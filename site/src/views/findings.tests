@@ -1,5 +1,5 @@
 // Road tests that have lower gears, engine braking and weak spots in them.
-import test_tabs { BrowserTab, css, open_tab }
+import test_tabs { BrowserTab, css, open_tab, wait }
 import ../steps { direct, first_example, saved, simpson, start, suspects, toggle_flag }
 
 with test_tabs
@@ -251,5 +251,37 @@ test "a part isn't left lit when Undo takes its card from under the pointer" {
   tab.hover(card("Kickdown band"))
   expect lit(tab) == ["Kickdown band"]
   tab.hover(css("h1"))
+  expect lit(tab).is_empty()
+}
+
+// Each of these removes cards, moves them or puts them in another order.
+const upsets: List<Str> = ["ctrl+z", "ctrl+z", "ctrl+shift+z", "ctrl+z", "ctrl+z", "ctrl+z"]
+
+test "whatever becomes of the card under the pointer, only the parts of the one that's there are lit" {
+  set_time_limit(3m)
+  tab = start(simpson)
+  tab.resize(1440, 1600)
+  for mark in ["2nd slips", "Reverse slips", "3rd slips", "Manual 1st slips"] { tab.click(mark) }
+  (at, earlier) = (each(1..=5), each(0..3))
+  for _ in 0..earlier { tab.press("ctrl+z") }
+  tab.hover(css(".suspects li:nth-child({at})"))
+  expect not lit(tab).is_empty()
+  for key in upsets[earlier..] {
+    tab.press(key)
+    wait(1s)
+    under = tab.texts(css(".suspects li:hover h3")).join("")
+    expect lit(tab).all(name => under.contains(name)) and lit(tab).is_empty() == under.is_empty()
+  }
+
+  tab.hover(css("h1"))
+  expect lit(tab).is_empty()
+}
+
+test "a card that's folded away, or whose panel closes, leaves nothing lit" {
+  tab = drive(first_example, ["1st works", "3rd works", "2nd slips", "4th slips", "Reverse slips"])
+  tab.click("Show all 6")
+  tab.hover(css(".suspects li:last-child"))
+  expect lit(tab).size == 1
+  tab.press_in(each("Show fewer", "Draw"), "enter")
   expect lit(tab).is_empty()
 }
