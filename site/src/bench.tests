@@ -1,7 +1,8 @@
 import json
 import test_tabs { BrowserTab, css, open_tab }
 import ./steps {
-  choose_delete, delete_open, first_example, job_names, open_job, ratios, saved, simpson, start, start_with, title, truck, van,
+  choose_delete, delete_open, first_example, job_names, open_job, ratios, saved, simpson, start,
+  start_with, title, truck, van,
 }
 
 with test_tabs

@@ -41,9 +41,15 @@ pub fn Flow.along(self, net: Net) -> List<Stretch> {
       (onward, back) = (Stretch { from, to, duty }, Stretch { from: to, to: from, duty })
       totals.get_or_insert(onward, 0.0) += forward
       totals.get_or_insert(back, 0.0) -= forward
-      if wire.is_shaft { in_shafts.add(if forward > 0.0 { onward } else { back }) }
+      if wire.is_shaft {
+        in_shafts.add(if forward > 0.0 { onward } else { back })
+      }
     }
   }
 
-  totals.keys().filter(stretch => if in_shafts.has(stretch) { totals[stretch] >= -least_torque } else { totals[stretch] > least_torque })
+  totals.keys().filter(stretch => if in_shafts.has(stretch) {
+    totals[stretch] >= -least_torque
+  } else {
+    totals[stretch] > least_torque
+  })
 }
