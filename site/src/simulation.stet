@@ -33,7 +33,7 @@ pub live power = Flow {
 task forget_parts {
   restart on bench.hardware, sketch.mode
 
-  (@failed, @spotlit) = ([], [])
+  @failed = []
 }
 
 pub fn suppose_failed(parts: [Part]) { @failed = parts }
@@ -43,6 +43,11 @@ pub fn toggle_failure(part: Part) {
 }
 
 pub fn spotlight(parts: [Part]) { @spotlit = parts }
+
+// Another card may have been lit since this one was.
+pub fn dim(parts: [Part]) {
+  if @spotlit == parts { @spotlit = [] }
+}
 
 pub fn shift_to(id: GearId) { @chosen = id }
 

@@ -28,7 +28,8 @@ pub view Findings() {
   }
   <Advice/>
   <ol class="suspects">
-    for at, suspect in @suspects key suspect.parts {
+    // A card that's moved may not hear the pointer leave, so one that changes places is made anew.
+    for at, suspect in @suspects key (at, suspect.parts) {
       if @shows_all or at < short_list_size { <SuspectCard suspect={suspect}/> }
     }
   </ol>
@@ -65,6 +66,12 @@ view SuspectCard(suspect: Suspect) {
     simulation.suppose_failed(suspect.parts)
     simulation.shift_to(suspect.explains[0].gear.id)
     Window.scroll_into_view("stage")
+  }
+
+  // A card that's removed never hears the pointer leave.
+  task dim_when_gone {
+    _guard = on_exit(() => simulation.dim(suspect.parts))
+    await until false
   }
 
   <li

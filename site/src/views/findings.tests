@@ -285,3 +285,15 @@ test "a card that's folded away, or whose panel closes, leaves nothing lit" {
   tab.press_in(each("Show fewer", "Draw"), "enter")
   expect lit(tab).is_empty()
 }
+
+test "nor does one that moves up the list, and leaves no other card under the pointer" {
+  tab = start(first_example)
+  tab.resize(1440, 1800)
+  for mark in ["Manual 1st slips", "3rd slips", "Manual 1st slips"] { tab.click(mark) }
+  tab.hover(css(".suspects li:nth-child(5)"))
+  expect lit(tab) == ["gearset"]
+  tab.press("ctrl+z")
+  wait(1s)
+  expect suspects(tab)[1] == "Front gearset" and tab.count(css(".suspects li:hover")) == 0
+  expect lit(tab).is_empty()
+}
