@@ -103,6 +103,11 @@ fn obstacles(placed: Placement) -> Grid {
     for x in 0..=placed.width { grid.block(Pin { cell: Cell { x, y } }) }
   }
 
+  // Half of a wire along either side would be out of the picture.
+  for y in 0..=placed.axis_row {
+    for x in [0, placed.width] { grid.block(Pin { cell: Cell { x, y } }) }
+  }
+
   for point, pin in placed.pins {
     // The planets fill the rows above and below their carrier.
     rows = if point is :member(_, :carrier) { member_gap - 1 } else { 0 }

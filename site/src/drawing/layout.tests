@@ -27,6 +27,7 @@ fn expect_faithful(unit: Transmission) {
     for wire in net.wires {
       for at in 1..wire.cells.size {
         (a, b) = (wire.cells[at - 1], wire.cells[at])
+        expect 0 < b.x < layout.placed.width
         expect (a.x - b.x).abs() + (a.y - b.y).abs() == 1
         for cell in [a, b] {
           if cell == wire.cells[0] and second_legs.has((wire.link, wire.point)) { continue }

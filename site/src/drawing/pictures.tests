@@ -30,7 +30,7 @@ pub fn course(plan: Layout, link: Link) -> List<Step> {
   wires.sorted_by(wire => wire.point != link.from).flat_map(wire => steps_of(wire.cells))
 }
 
-// The longest piece of a shaft that no other wire touches, and that no symbol covers.
+// The longest piece of a shaft that no other wire touches, and that no symbol or edge cuts off.
 pub fn own_place(plan: Layout, shaft: Link) -> Place {
   others = plan.nets.flat_map(net => net.wires).filter(wire => wire.link != shaft.id)
   touched = Set.of(others.flat_map(wire => wire.cells))
@@ -42,6 +42,7 @@ pub fn own_place(plan: Layout, shaft: Link) -> Place {
       y = step.from.y * pitch + (step.to.y - step.from.y) * along
       if (starts_touched and along < clearance)
           or (ends_touched and pitch - along < clearance)
+          or not (clearance <= x <= plan.placed.width * pitch - clearance)
           or plan.placed.pins.any((point, pin) => covers(point, pin.cell, x, y)) {
         piece = Place {}
         continue
