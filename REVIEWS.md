@@ -1,5 +1,7 @@
 # Reviews
 
+The four bugs below have been mended, and a finger now draws by dragging. The owner left the other points as they are.
+
 ## 2027-01-08, at b284270
 
 I drove the built page in Chromium, and compared it with an exact solver written from README.md's rules. They agreed on the ratios, engine braking, failed suspects and their order in 1,142 random jobs with flags, on the speeds in 280 more, and on which clutches, brakes and one-ways are loaded in about 2,800 gears. Wear was tried only by hand, and the test to try next was only read. Each of 401 jobs with 24 links, 4 directions and 16 complaints opened within 2 seconds, and no wires overlapped in 1,045 tangles.
