@@ -1,5 +1,5 @@
 import test_tabs { css, open_tab }
-import ./steps { draw, exact_ratios, start }
+import ./steps { add_drum, draw, exact_ratios, start }
 
 with test_tabs
 
@@ -35,7 +35,7 @@ test "wires are drawn as held only in a gear that holds something" {
 test "a clutch that bridges two balanced paths is drawn as carrying power" {
   set_time_limit(2m)
   tab = start("Blank drawing")
-  for _ in 0..2 { tab.click(css(".toolbox button", text: "Drum")) }
+  for _ in 0..2 { add_drum(tab) }
   for drum in ["Drum 1", "Drum 2"] { draw(tab, "Clutch", "Input", drum) }
   for drum in ["Drum 1", "Drum 2"] { draw(tab, "Clutch", drum, "Output") }
   draw(tab, "Clutch", "Drum 1", "Drum 2")

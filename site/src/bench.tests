@@ -1,8 +1,8 @@
 import json
 import test_tabs { BrowserTab, css, open_tab }
 import ./steps {
-  choose_delete, delete_open, first_example, job_names, open_job, ratios, saved, simpson, start,
-  start_with, title, truck, van,
+  add_job, choose_delete, delete_open, first_example, job_names, open_job, ratios, saved, simpson,
+  start, start_with, title, truck, van,
 }
 
 with test_tabs
@@ -11,8 +11,7 @@ test "a new transmission is kept beside the old one, and both outlast a reload" 
   tab = start(simpson)
   tab.reload()
   expect title(tab) == simpson and ratios(tab)[0] == "2.452 : 1"
-  tab.click(css(".job-menu"))
-  tab.click(first_example)
+  open_job(tab, first_example)
   expect ratios(tab)[0] == "3.059 : 1"
 }
 
@@ -75,8 +74,7 @@ test "jobs that an earlier version saved still open, though one has a blank titl
 
 test "deleting a transmission keeps those that were added after it" {
   tab = start(simpson)
-  tab.click(css(".job-menu"))
-  tab.click(first_example)
+  open_job(tab, first_example)
   delete_open(tab)
   tab.reload()
   expect title(tab) == simpson
@@ -90,8 +88,7 @@ test "a tab that missed another's save doesn't erase the job that it added" {
   tab.show()
   tab.click("2nd works")
   tab.reload()
-  tab.click(css(".job-menu"))
-  expect tab.texts(css("[role=menuitemradio]")) == examples.all().map(it => it.name)
+  expect job_names(tab) == examples.all().map(it => it.name)
 }
 
 type Write = mark | add | open | delete | undo | redo
@@ -99,8 +96,8 @@ type Write = mark | add | open | delete | undo | redo
 fn try_to(tab: BrowserTab, write: Write) {
   match write {
     :mark => tab.click("2nd works")
-    :add => for name in ["New", "Blank drawing"] { tab.click(name) }
-    :open => for target in [css(".job-menu"), first_example] { tab.click(target) }
+    :add => add_job(tab, "Blank drawing")
+    :open => open_job(tab, first_example)
     :delete => delete_open(tab)
     :undo => tab.click("Undo")
     :redo => tab.click("Redo")

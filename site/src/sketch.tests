@@ -1,5 +1,5 @@
 import test_tabs { BrowserTab, css, wait }
-import ./steps { draw, point, ratios, saved, start }
+import ./steps { add_drum, add_job, draw, point, ratios, saved, start }
 
 with test_tabs
 
@@ -25,7 +25,7 @@ test "a two-speed transmission can be drawn, ticked and diagnosed from nothing" 
 
 test "a link that's interrupted is forgotten" {
   tab = start("Blank drawing")
-  tab.click("Drum")
+  add_drum(tab)
   tab.click(point("Drum 1"))
   expect tab.is_visible("Now click what Drum 1 joins. Escape cancels.")
   match each(0..5) {
@@ -125,7 +125,7 @@ test "a finger draws just what a mouse does, with every tool and in every direct
   set_time_limit(3m)
   (touched, clicked) = (touch_screen(800, 700), test_tabs.open_tab("/", browser: "desk"))
   clicked.resize(800, 700)
-  for name in ["New", "Blank drawing"] { clicked.click(name) }
+  add_job(clicked, "Blank drawing")
   button = css(".tools button", text: Kind.all[each(0..Kind.all.size)].label)
   touched.tap(button)
   clicked.click(button)

@@ -7,11 +7,25 @@ import ./rules/transmission { Transmission }
 
 pub const simpson = "Simpson 3-speed (727 type)"
 pub const first_example = "GM 4-speed (4L60-E type)"
+pub const six_speed = "Lepelletier 6-speed (6HP type)"
+pub const eight_speed = "ZF 8-speed (8HP type)"
+
+// Adds a job from the New menu.
+pub fn add_job(tab: BrowserTab, name: Str) {
+  tab.click("New")
+  tab.click(css("[role=menuitem]", text: name))
+}
 
 pub fn start(name: Str) -> BrowserTab {
   tab = open_tab("/")
-  tab.click("New")
-  tab.click(css("[role=menuitem]", text: name))
+  add_job(tab, name)
+  tab
+}
+
+// Starts a fresh example, and presses these marks.
+pub fn drive(example: Str, marks: [Str]) -> BrowserTab {
+  tab = start(example)
+  for mark in marks { tab.click(mark) }
   tab
 }
 
@@ -36,6 +50,19 @@ pub fn start_with(saved: Str) -> BrowserTab {
 }
 
 pub fn saved(tab: BrowserTab) -> Jobs { json.decode<Jobs>(tab.stored(:local, "jobs") else "") }
+
+pub fn open_file(tab: BrowserTab, text: Str) {
+  tab.add_file("job.json", "application/json", text.bytes)
+  tab.type(css("input[type=file]"), "job.json")
+}
+
+// Saves the open job to a file, and opens that in another browser.
+pub fn carry_elsewhere(tab: BrowserTab) -> BrowserTab {
+  tab.click("Save to a file")
+  other = open_tab("/", browser: "another shop")
+  open_file(other, tab.downloads()[0].text())
+  other
+}
 
 pub fn title(tab: BrowserTab) -> Text { tab.texts(css(".job-menu")).join("") }
 
@@ -66,6 +93,11 @@ pub fn messages(tab: BrowserTab) -> List<Text> {
   tab.texts(css("[data-kind]")).map(it => it.trim_suffix(" ×"))
 }
 
+pub fn enter(tab: BrowserTab, field: Str, text: Str) {
+  tab.type(field, text)
+  tab.press("enter")
+}
+
 pub fn shift(tab: BrowserTab, gear: Str) { tab.click(css(".shifter strong", text: gear)) }
 
 pub fn ratios(tab: BrowserTab) -> List<Text> { tab.texts(css(".shifter small")) }
@@ -77,6 +109,11 @@ pub fn draw(tab: BrowserTab, tool: Str, from: Str, to: Str) {
   tab.click(css(".tools button", text: tool))
   tab.click(point(from))
   tab.click(point(to))
+}
+
+pub fn add_drum(tab: BrowserTab) {
+  tab.click("Draw")
+  tab.click(css(".toolbox button", text: "Drum"))
 }
 
 pub fn open_row(tab: BrowserTab, name: Str) {

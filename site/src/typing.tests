@@ -3,7 +3,9 @@ import json
 import test_tabs { BrowserTab, css }
 import ./rules/jobs { Damage, Jobs }
 import ./rules/transmission { Transmission }
-import ./steps { delete_open, exact_ratios, open_job, open_row, saved, start_with, van }
+import ./steps {
+  delete_open, enter, exact_ratios, open_file, open_job, open_row, saved, start_with, van,
+}
 
 with test_tabs
 
@@ -41,10 +43,7 @@ fn open_twin(tab: BrowserTab, way: Way) {
     :menu => for target in [css(".job-menu"), css("[role=menuitemradio][aria-checked=false]")] {
       tab.click(target)
     }
-    :file => {
-      tab.add_file("job.json", "application/json", json.encode(twin).bytes)
-      tab.type(css("input[type=file]"), "job.json")
-    }
+    :file => open_file(tab, json.encode(twin))
     :deletion => delete_open(tab)
 
     // These leave the focus in the field, as a tap does on some phones.
@@ -86,8 +85,7 @@ test "nor does it get into the blank drawing that takes the last job's place" {
 test "nor into a job that turns out to be open when some unreadable text is discarded" {
   unread: List<Damage> = [Damage { text: "?", extent: :one_job }]
   tab = start_with(json.encode(Jobs { units: [van, twin], open: 0, unread }))
-  tab.type("Front sun teeth", "70")
-  tab.press("enter")
+  enter(tab, "Front sun teeth", "70")
   tab.store(:local, "jobs", json.encode(Jobs { units: [twin], open: 0, unread }), is_heard: false)
   tab.click("Discard it")
   expect tab.attribute("1st works", "aria-pressed") == "true"
@@ -96,13 +94,10 @@ test "nor into a job that turns out to be open when some unreadable text is disc
 
 test "a sun goes on waiting for its ring through whatever is done in its own job" {
   tab = start_before(:menu)
-  tab.type("Front sun teeth", "80")
-  tab.press("enter")
+  enter(tab, "Front sun teeth", "80")
   for name in ["Add gear", "Undo", "Redo"] { tab.click(name) }
-  tab.type("Transmission", "Bus")
-  tab.press("enter")
+  enter(tab, "Transmission", "Bus")
   open_job(tab, "Bus")
-  tab.type("Front ring teeth", "120")
-  tab.press("enter")
+  enter(tab, "Front ring teeth", "120")
   expect exact_ratios(tab)[1] == "5/3"
 }

@@ -1,5 +1,5 @@
 import test_tabs { BrowserTab, css, role }
-import ../steps { direct, exact_ratios, first_example, shift, simpson, start }
+import ../steps { direct, enter, exact_ratios, first_example, shift, simpson, start }
 
 with test_tabs
 
@@ -34,8 +34,7 @@ test "a combination with no ratio is named, in the chart and on the diagram" {
 test "gears can be added, renamed, moved and removed" {
   tab = start("Blank drawing")
   tab.click("Add gear")
-  tab.type("Name of Gear 2", "Low")
-  tab.press("enter")
+  enter(tab, "Name of Gear 2", "Low")
   choose(tab, "Low", "Move up")
   expect tab.texts(css(".shifter strong")) == ["Low", "Gear 1"]
   choose(tab, "Low", "Remove gear")

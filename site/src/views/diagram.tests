@@ -2,12 +2,11 @@ import test_tabs { BrowserTab, css }
 import ../drawing/pictures { Step, member_width }
 import ../rules/examples
 import ../rules/transmission { Link }
-import ../steps { draw, open_row, saved, shift, simpson, start, first_example }
+import ../steps {
+  add_drum, draw, eight_speed, first_example, open_row, saved, shift, simpson, six_speed, start,
+}
 
 with test_tabs
-
-const six_speed = "Lepelletier 6-speed (6HP type)"
-const eight_speed = "ZF 8-speed (8HP type)"
 
 type Color = gray | red | power | held
 
@@ -111,11 +110,6 @@ test "the place of a shaft to the case is its symbol, which has just a shaft's c
 fn rewire(tab: BrowserTab, name: Str, end: Str, to: Str) {
   open_row(tab, name)
   tab.type(end, to)
-}
-
-fn add_drum(tab: BrowserTab) {
-  tab.click("Draw")
-  tab.click(css(".toolbox button", text: "Drum"))
 }
 
 test "the 6-speed's Shared carrier holds from end to end, by way of a drum" {

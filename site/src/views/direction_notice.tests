@@ -1,6 +1,6 @@
 import test_tabs { BrowserTab, css }
 import ../steps {
-  direct, draw, exact_ratios, jobs_text, messages, saved, start, start_with, suspects,
+  direct, draw, exact_ratios, jobs_text, messages, open_file, saved, start, start_with, suspects,
 }
 
 with test_tabs
@@ -54,8 +54,7 @@ test "an old job opens as it did, until its roller is given a direction" {
 
 test "an old file opens as it did" {
   tab = start("Blank drawing")
-  tab.add_file("job.json", "application/json", old_job.bytes)
-  tab.type(css("input[type=file]"), "job.json")
+  open_file(tab, old_job)
   tab.click("Road test")
   expect suspects(tab) == ["Direct clutch"] and tab.is_checked("Low roller in Reverse")
 }

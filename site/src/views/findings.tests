@@ -1,18 +1,15 @@
 // Road tests that have lower gears, engine braking and weak spots in them.
-import test_tabs { BrowserTab, css, open_tab, wait }
-import ../steps { direct, first_example, saved, simpson, start, suspects, toggle_flag }
+import test_tabs { BrowserTab, css, wait }
+import ../steps {
+  carry_elsewhere, direct, drive, first_example, saved, simpson, six_speed, start, suspects,
+  toggle_flag,
+}
 
 with test_tabs
 
 const forward_gears_work: List<Str> = [
   "1st works", "2nd works", "3rd works", "4th works", "Manual 1st works",
 ]
-
-fn drive(example: Str, marks: [Str]) -> BrowserTab {
-  tab = start(example)
-  for mark in marks { tab.click(mark) }
-  tab
-}
 
 fn ranking(tab: BrowserTab) -> List<Text> {
   suspects(tab)
@@ -87,15 +84,12 @@ test "freewheeling alone points to the overrun clutch, after a reload and from a
   tab.reload()
   expect suspects(tab) == ["Overrun clutch"]
 
-  tab.click("Save to a file")
-  other = open_tab("/", browser: "another shop")
-  other.add_file("job.json", "application/json", tab.downloads()[0].text().bytes)
-  other.type(css("input[type=file]"), "job.json")
+  other = carry_elsewhere(tab)
   expect suspects(other) == ["Overrun clutch"]
 }
 
 test "Lower gear counts as Slips in a gear that nothing could drop" {
-  tab = drive("Lepelletier 6-speed (6HP type)", ["4th lower gear"])
+  tab = drive(six_speed, ["4th lower gear"])
   expect tab.is_visible("No single failure could drop 4th, so this counts as Slips.")
   expect ranking(tab)[..3] == ["1. Clutch A", "1. Clutch E", "3. Input shaft"]
   expect tab.count(css(".cleared")) == 0
@@ -176,10 +170,7 @@ test "a weak spot that fits is alone in first place, and that's undone, saved an
   tab.reload()
   expect whole_ranking(tab) == flagged + partial_fits and labeled(tab) == ["Sun shell"]
 
-  tab.click("Save to a file")
-  other = open_tab("/", browser: "another shop")
-  other.add_file("job.json", "application/json", tab.downloads()[0].text().bytes)
-  other.type(css("input[type=file]"), "job.json")
+  other = carry_elsewhere(tab)
   expect whole_ranking(other) == flagged + partial_fits and labeled(other) == ["Sun shell"]
 }
 

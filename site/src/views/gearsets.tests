@@ -1,12 +1,9 @@
 import test_tabs { BrowserTab, css, open_tab }
-import ../steps { delete_open, exact_ratios, open_job, ratios, shift, simpson, start, title }
+import ../steps {
+  add_job, delete_open, enter, exact_ratios, open_job, ratios, shift, simpson, start, title,
+}
 
 with test_tabs
-
-fn enter(tab: BrowserTab, field: Str, text: Str) {
-  tab.type(field, text)
-  tab.press("enter")
-}
 
 test "new tooth counts give new ratios, and Undo puts both back" {
   tab = open_tab("/")
@@ -36,7 +33,7 @@ test "double planets turn a reduction into a reverse" {
 
   // First's one-ways can't hold the reversed load, but manual first's clutch and brake can.
   expect tab.texts(css(".readout strong")) == ["Output free"]
-  steps.shift(tab, "Manual 1st")
+  shift(tab, "Manual 1st")
   expect tab.texts(css(".readout strong")) == ["−18/17"]
 }
 
@@ -71,7 +68,7 @@ fn front_fields(tab: BrowserTab) -> (Text, Text, Bool) {
 // Adds two 3-speeds, has 70 refused for the first one's sun, and deletes that job.
 fn delete_after_refusal() -> BrowserTab {
   tab = start(simpson)
-  for target in ["New", css("[role=menuitem]", text: simpson)] { tab.click(target) }
+  add_job(tab, simpson)
   open_job(tab, simpson)
   enter(tab, "Front sun teeth", "70")
   expect front_fields(tab) == ("70", "62", true)

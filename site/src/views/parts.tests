@@ -1,19 +1,14 @@
 import test_tabs { BrowserTab, css }
 import ../steps {
-  exact_ratios, first_example, messages, point, ratios, simpson, start, toggle_flag,
+  add_drum, enter, exact_ratios, first_example, messages, open_row, point, ratios, simpson, start,
+  toggle_flag,
 }
 
 with test_tabs
 
-fn open_part(name: Str) -> BrowserTab {
-  tab = start(simpson)
-  tab.click("Draw")
-  tab.click("Edit {name}")
-  tab
-}
-
 test "a part that's rewired keeps its ticks, and gives new ratios" {
-  tab = open_part("Kickdown band")
+  tab = start(simpson)
+  open_row(tab, "Kickdown band")
   tab.type("From", "Rear carrier")
   expect ratios(tab)[1] == "2.452 : 1" and tab.is_checked("Kickdown band in 2nd")
   tab.type("To", "Input")
@@ -21,14 +16,16 @@ test "a part that's rewired keeps its ticks, and gives new ratios" {
 }
 
 test "a part can't be joined to itself, and its field goes back" {
-  tab = open_part("Forward clutch")
+  tab = start(simpson)
+  open_row(tab, "Forward clutch")
   before = tab.value("To")
   tab.type("To", "Input")
   expect tab.is_visible("Choose two different things to join.") and tab.value("To") == before
 }
 
 test "a name that's still being typed goes to its own part when another is clicked" {
-  tab = open_part("Direct clutch")
+  tab = start(simpson)
+  open_row(tab, "Direct clutch")
   tab.type("Name", "Front clutch")
   tab.click(css(".element text", text: "Low roller"))
   expect tab.value("Name") == "Low roller" and tab.is_checked("Front clutch in Reverse")
@@ -36,7 +33,8 @@ test "a name that's still being typed goes to its own part when another is click
 }
 
 test "removing a gearset removes what was joined to it, until Undo" {
-  tab = open_part("Rear")
+  tab = start(simpson)
+  open_row(tab, "Rear")
   tab.click("Remove")
   expect ratios(tab)[..2] == ["Output free", "1.452 : 1"] and not tab.is_visible("Edit Low roller")
   tab.click("Undo")
@@ -44,8 +42,9 @@ test "removing a gearset removes what was joined to it, until Undo" {
 }
 
 test "a part can be open while its drum is undone from under it" {
-  tab = open_part("Forward clutch")
-  tab.click(css(".toolbox button", text: "Drum"))
+  tab = start(simpson)
+  open_row(tab, "Forward clutch")
+  add_drum(tab)
   tab.type("To", "Drum 1")
   for _ in 0..2 { tab.click("Undo") }
   expect tab.is_visible("Input to Front ring")
@@ -56,7 +55,8 @@ const forward_ticks_went =
     + "Undo brings them back."
 
 test "making a clutch a shaft names the gears that lost a tick" {
-  tab = open_part("Forward clutch")
+  tab = start(simpson)
+  open_row(tab, "Forward clutch")
   tab.type("Kind", "Shaft")
   expect messages(tab) == [forward_ticks_went] and exact_ratios(tab)[4] == "Input locked"
 
@@ -74,7 +74,8 @@ test "making a clutch a shaft names the gears that lost a tick" {
 }
 
 test "removing a gearset names the parts that went with it, and a bare drum says nothing" {
-  tab = open_part("Rear")
+  tab = start(simpson)
+  open_row(tab, "Rear")
   tab.click("Remove")
   said: List<Text> = [
     "That also removed Low-reverse band, Low roller, Sun shaft and Rear ring spline, and so cleared "
@@ -82,14 +83,15 @@ test "removing a gearset names the parts that went with it, and a bare drum says
   ]
   expect messages(tab) == said and exact_ratios(tab)[1] == "45/31"
 
-  tab.click(css(".toolbox button", text: "Drum"))
+  add_drum(tab)
   tab.click("Edit Drum 1")
   tab.click("Remove")
   expect not tab.is_visible("Edit Drum 1") and messages(tab) == said
 }
 
 test "a band that's made a shaft loses its one tick, and says so" {
-  tab = open_part("Kickdown band")
+  tab = start(simpson)
+  open_row(tab, "Kickdown band")
   tab.type("Kind", "Shaft")
   expect messages(tab)
     == ["Kickdown band is now a shaft, so it lost its tick in 2nd. Undo brings it back."]
@@ -116,8 +118,7 @@ test "a flag outlasts a new name, a new kind, rewiring and Clear, but not its pa
   tab = start(simpson)
   toggle_flag(tab, "Kickdown band")
   for name in ["Road test", "1st works", "Draw", "Edit Kickdown band"] { tab.click(name) }
-  tab.type("Name", "Front band")
-  tab.press("enter")
+  enter(tab, "Name", "Front band")
   tab.type("Kind", "Brake")
   for name in ["Road test", "Clear", "Draw", "Edit Front band"] { tab.click(name) }
   expect flagged(tab) == ["Front band"] and tab.value("Kind") == "brake"

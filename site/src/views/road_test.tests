@@ -1,13 +1,7 @@
-import test_tabs { BrowserTab, css, open_tab }
-import ../steps { simpson, start, suspects }
+import test_tabs { css, open_tab }
+import ../steps { drive, simpson, six_speed, suspects }
 
 with test_tabs
-
-fn drive(marks: [Str]) -> BrowserTab {
-  tab = start(simpson)
-  for mark in marks { tab.click(mark) }
-  tab
-}
 
 test "the first visit shows a complaint, and its suspects in order" {
   tab = open_tab("/")
@@ -25,7 +19,7 @@ test "the first visit shows a complaint, and its suspects in order" {
 }
 
 test "a gear that works clears its parts, until its mark is taken off" {
-  tab = drive(["2nd slips"])
+  tab = drive(simpson, ["2nd slips"])
   expect suspects(tab)[..2] == ["Forward clutch", "Kickdown band"]
   tab.click("3rd works")
   expect suspects(tab) == ["Kickdown band", "Forward clutch"]
@@ -39,23 +33,23 @@ test "a gear that works clears its parts, until its mark is taken off" {
 }
 
 test "two parts are named together when it takes both" {
-  tab = drive(["1st works", "2nd slips", "3rd slips", "Reverse slips"])
+  tab = drive(simpson, ["1st works", "2nd slips", "3rd slips", "Reverse slips"])
   expect suspects(tab)[0] == "Direct clutch and Kickdown band"
 }
 
 test "the page says when nothing that's drawn would fit" {
-  tab = drive(["2nd works", "Reverse works", "3rd slips"])
+  tab = drive(simpson, ["2nd works", "Reverse works", "3rd slips"])
   expect suspects(tab).is_empty() and tab.has_text(css(".alert"), "No one part, and no two")
 }
 
 test "a mark on a gear with no ratio counts for nothing" {
-  tab = drive(["Neutral slips"])
+  tab = drive(simpson, ["Neutral slips"])
   expect suspects(tab).is_empty() and tab.count(css(".alert")) == 0
   expect tab.is_visible("No ratio, so ignored")
 }
 
 test "the page names the gear that would settle it, and the result is as it said" {
-  tab = drive(["Reverse slips", "2nd works", "1st works"])
+  tab = drive(simpson, ["Reverse slips", "2nd works", "1st works"])
   expect tab.texts(css(".advice > *")) == [
     "Try 3rd next",
     "If it slips, suspect Direct clutch.",
@@ -75,14 +69,13 @@ test "suspects that the road test can't tell apart share a place" {
 
 test "the gear to try is the one that divides the suspects most evenly" {
   // First divides these five suspects three to two, and third only one to four.
-  expect drive(["Reverse slips"]).texts(css(".advice h3")) == ["Try 1st next"]
+  expect drive(simpson, ["Reverse slips"]).texts(css(".advice h3")) == ["Try 1st next"]
 }
 
 test "wear is explained by the heaviest load that's held, and the lightest that slips" {
   // Clutch A has 1.52 times the input's torque in first and second, 0.99 in third and 0.42 in
   // fourth.
-  tab = start("Lepelletier 6-speed (6HP type)")
-  for mark in ["1st slips", "2nd slips", "3rd works", "4th works"] { tab.click(mark) }
+  tab = drive(six_speed, ["1st slips", "2nd slips", "3rd works", "4th works"])
   expect tab.is_visible(
     "It still holds up to 0.99 × the input's torque in 3rd and 4th, but has to hold 1.52 × or more in 1st and 2nd."
   )
@@ -93,7 +86,7 @@ test "wear is explained by the heaviest load that's held, and the lightest that 
 }
 
 test "the cleared list has every part that a working gear needs, with those gears" {
-  tab = drive(["2nd works", "3rd works", "Neutral works", "Reverse slips"])
+  tab = drive(simpson, ["2nd works", "3rd works", "Neutral works", "Reverse slips"])
   tab.click("5 parts can't have failed completely")
   expect tab.texts(css(".cleared li")) == [
     "Forward clutch is needed in 2nd and 3rd",
@@ -113,13 +106,13 @@ test "the warning stays while suspects fit only some slips, and goes if wear or 
     (["1st works", "2nd slips", "3rd slips", "Reverse slips"], 0),
     (["3rd works", "Reverse works", "2nd slips", "Manual 1st slips"], 0),
   )
-  tab = drive(marks)
+  tab = drive(simpson, marks)
   expect not suspects(tab).is_empty() and tab.count(css(".alert")) == warnings
 }
 
 test "the warning doesn't rule out a worn part along with a failed one" {
   // The page's own rules put the slip in reverse down to wear, and the one in first to the roller.
-  tab = drive(["3rd works", "Manual 1st works", "Reverse slips"])
+  tab = drive(simpson, ["3rd works", "Manual 1st works", "Reverse slips"])
   expect tab.has_text(css(".suspects li", showing: "Direct clutch"), "Worn, not failed")
   tab.click("1st slips")
   expect suspects(tab).has("Low roller")
