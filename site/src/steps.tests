@@ -136,3 +136,9 @@ pub fn toggle_flag(tab: BrowserTab, name: Str) {
 pub fn exact_ratios(tab: BrowserTab) -> List<Text> { tab.texts(css(".ratio strong, .ratio.badge")) }
 
 pub fn suspects(tab: BrowserTab) -> List<Text> { tab.texts(css(".suspects h3")) }
+
+// Each suspect that shows, after its place.
+pub fn ranking(tab: BrowserTab) -> List<Text> {
+  suspects(tab)
+    .map(name => "{tab.attribute(css(".suspects h3", text: name), "data-place") else ""}. {name}")
+}

@@ -4,7 +4,8 @@ import test_tabs { BrowserTab, css }
 import ./rules/jobs { Damage, Jobs }
 import ./rules/transmission { Transmission }
 import ./steps {
-  delete_open, enter, exact_ratios, open_file, open_job, open_row, saved, start_with, van,
+  add_job, delete_open, enter, exact_ratios, open_file, open_job, open_row, saved, simpson, start,
+  start_with, title, van,
 }
 
 with test_tabs
@@ -74,7 +75,7 @@ test "what's typed in any field stays out of the next job, however that comes to
   expect saved(tab) == opened
 }
 
-test "nor does it get into the blank drawing that takes the last job's place" {
+test "what's typed stays out of the blank drawing that replaces the last job" {
   tab = start_with(json.encode(Jobs { units: [jobs.blank()], open: 0 }))
   sun = tab.value("P1 sun teeth")
   tab.type("P1 sun teeth", "200")
@@ -82,7 +83,7 @@ test "nor does it get into the blank drawing that takes the last job's place" {
   expect tab.value("P1 sun teeth") == sun and tab.count(css(".gearset .danger")) == 0
 }
 
-test "nor into a job that turns out to be open when some unreadable text is discarded" {
+test "what's typed stays out of a job that turns out to be open when unreadable text is discarded" {
   unread: List<Damage> = [Damage { text: "?", extent: :one_job }]
   tab = start_with(json.encode(Jobs { units: [van, twin], open: 0, unread }))
   enter(tab, "Front sun teeth", "70")
@@ -100,4 +101,42 @@ test "a sun goes on waiting for its ring through whatever is done in its own job
   open_job(tab, "Bus")
   enter(tab, "Front ring teeth", "120")
   expect exact_ratios(tab)[1] == "5/3"
+}
+
+// What the Front gearset's fields show, and whether that's refused.
+fn front_fields(tab: BrowserTab) -> (Text, Text, Bool) {
+  (
+    tab.value("Front sun teeth"),
+    tab.value("Front ring teeth"),
+    tab.count(css(".gearset .danger")) > 0,
+  )
+}
+
+// Adds two 3-speeds, has 70 refused for the first one's sun, and deletes that job.
+fn delete_after_refusal() -> BrowserTab {
+  tab = start(simpson)
+  add_job(tab, simpson)
+  open_job(tab, simpson)
+  enter(tab, "Front sun teeth", "70")
+  expect front_fields(tab) == ("70", "62", true)
+  delete_open(tab)
+  tab
+}
+
+test "a deleted job's refused count doesn't get into the next job" {
+  tab = delete_after_refusal()
+  expect title(tab) == "{simpson} 2" and front_fields(tab) == ("28", "62", false)
+  enter(tab, "Front ring teeth", "80")
+  expect exact_ratios(tab)[0] == "17/8"
+  tab.reload()
+  expect exact_ratios(tab)[0] == "17/8" and front_fields(tab) == ("28", "80", false)
+}
+
+test "a refused count doesn't get into the deleted job that Undo brings back" {
+  tab = delete_after_refusal()
+  enter(tab, "Front sun teeth", "75")
+  tab.click("Undo")
+  expect title(tab) == simpson and front_fields(tab) == ("28", "62", false)
+  open_job(tab, "{simpson} 2")
+  expect front_fields(tab) == ("28", "62", false)
 }

@@ -66,7 +66,7 @@ fn reached_from(start: Cell, steps: [pictures.Step]) -> Set<Cell> {
 
 test "each example is drawn as it's wired" { expect_faithful(examples.all()[each(0..4)]) }
 
-test "so is any other drawing" (recipe: Recipe) { expect_faithful(recipe.drawing()) }
+test "any drawing is drawn as it's wired" (recipe: Recipe) { expect_faithful(recipe.drawing()) }
 
 test "only the wires of one point are in one net" {
   unit = examples.simpson()
@@ -74,7 +74,7 @@ test "only the wires of one point are in one net" {
   expect nets.sorted() == [[0], [0, 1], [1, 2, 5], [3, 4], [5], [6], [6, 7], [7]]
 }
 
-test "so is a tangle with as many links as there's room for" {
+test "a tangle with as many links as there's room for is drawn as it's wired" {
   var rng = random.new(each(0..40))
   wires = List.filled_by(30, _ => drawings.Wire {
     kind: transmission.Kind.all[rng.below(5)],
@@ -86,6 +86,6 @@ test "so is a tangle with as many links as there's room for" {
   expect_faithful(Recipe { example: u8(rng.below(4)), changes, wires }.drawing())
 }
 
-test "so is a tangle that's nearly all shafts" {
+test "a tangle that's nearly all shafts is drawn as it's wired" {
   expect_faithful(drawings.shaft_tangle(u64(each(0..40))))
 }

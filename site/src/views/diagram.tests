@@ -1,9 +1,10 @@
-import test_tabs { BrowserTab, css }
+import test_tabs { BrowserTab, css, open_tab }
 import ../drawing/pictures { Step, member_width }
 import ../rules/examples
 import ../rules/transmission { Link }
 import ../steps {
-  add_drum, draw, eight_speed, first_example, open_row, saved, shift, simpson, six_speed, start,
+  add_drum, draw, eight_speed, exact_ratios, first_example, open_row, saved, shift, simpson,
+  six_speed, start,
 }
 
 with test_tabs
@@ -134,4 +135,46 @@ test "the 4-speed's Reaction shaft holds from end to end where it could share th
   shift(tab, "1st")
   expect ratio(tab) == "52/17" and colors_along(tab, "Shaft 1") == [:held]
   expect colors_in_place(tab, "Reaction shaft") == [:gray]
+}
+
+test "the diagram colors what drives, what holds, and what's applied for nothing" {
+  tab = open_tab("/")
+  shift(tab, "4th")
+  expect tab.texts(css(".element.driving text")) == ["3-4 clutch"]
+  expect tab.texts(css(".element.holding text")) == ["2-4 band"]
+  expect tab.texts(css(".element.applied.idle text")) == ["Forward", "clutch"]
+  expect tab.texts(css(".point.holding text")) == ["Reverse drum", "Sun 34"]
+}
+
+test "wires are drawn as held only in a gear that holds something" {
+  tab = open_tab("/")
+
+  // There's one of these for each point that has a load on its wires.
+  (held, driven) = (css(".loaded.holding[d^=M]"), css(".loaded.driving[d^=M]"))
+  expect (tab.count(held), tab.count(driven)) == (2, 5)
+  shift(tab, "3rd")
+  expect (tab.count(held), tab.count(driven)) == (0, 6)
+}
+
+test "a clutch that bridges two balanced paths is drawn as carrying power" {
+  set_time_limit(2m)
+  tab = start("Blank drawing")
+  for _ in 0..2 { add_drum(tab) }
+  for drum in ["Drum 1", "Drum 2"] { draw(tab, "Clutch", "Input", drum) }
+  for drum in ["Drum 1", "Drum 2"] { draw(tab, "Clutch", drum, "Output") }
+  draw(tab, "Clutch", "Drum 1", "Drum 2")
+  clutches = List.filled_by(5, at => "Clutch {at + 1}")
+  for clutch in clutches { tab.click("{clutch} in Gear 1") }
+  expect exact_ratios(tab) == ["1"] and tab.texts(css(".element.driving text")) == clutches
+
+  // With one drum's two clutches off, the bridge leads nowhere.
+  for clutch in ["Clutch 2", "Clutch 4"] { tab.click("{clutch} in Gear 1") }
+  expect tab.texts(css(".element.applied.idle text")) == ["Clutch 5"]
+}
+
+test "the diagram is as wide as its stage" {
+  tab = open_tab("/")
+  tab.resize(each(390, 1440), 900)
+  expect (tab.bounding_box(css(".diagram")).width - tab.bounding_box(css(".stage")).width).abs()
+    < 1.0
 }

@@ -1,7 +1,5 @@
-import test_tabs { BrowserTab, css, open_tab }
-import ../steps {
-  add_job, delete_open, enter, exact_ratios, open_job, ratios, shift, simpson, start, title,
-}
+import test_tabs { css, open_tab }
+import ../steps { enter, ratios, shift }
 
 with test_tabs
 
@@ -54,42 +52,4 @@ test "the picture of a gearset turns at the solved speeds" {
   // In direct drive a gearset turns as one piece, so its planets stand still on their pins.
   shift(tab, "3rd")
   expect tab.count(css(".planet[style*=' 0s']")) == 8
-}
-
-// What the Front gearset's fields show, and whether that's refused.
-fn front_fields(tab: BrowserTab) -> (Text, Text, Bool) {
-  (
-    tab.value("Front sun teeth"),
-    tab.value("Front ring teeth"),
-    tab.count(css(".gearset .danger")) > 0,
-  )
-}
-
-// Adds two 3-speeds, has 70 refused for the first one's sun, and deletes that job.
-fn delete_after_refusal() -> BrowserTab {
-  tab = start(simpson)
-  add_job(tab, simpson)
-  open_job(tab, simpson)
-  enter(tab, "Front sun teeth", "70")
-  expect front_fields(tab) == ("70", "62", true)
-  delete_open(tab)
-  tab
-}
-
-test "a deleted job's refused count doesn't get into the next job" {
-  tab = delete_after_refusal()
-  expect title(tab) == "{simpson} 2" and front_fields(tab) == ("28", "62", false)
-  enter(tab, "Front ring teeth", "80")
-  expect exact_ratios(tab)[0] == "17/8"
-  tab.reload()
-  expect exact_ratios(tab)[0] == "17/8" and front_fields(tab) == ("28", "80", false)
-}
-
-test "nor does the next job's get into the one that Undo brings back" {
-  tab = delete_after_refusal()
-  enter(tab, "Front sun teeth", "75")
-  tab.click("Undo")
-  expect title(tab) == simpson and front_fields(tab) == ("28", "62", false)
-  open_job(tab, "{simpson} 2")
-  expect front_fields(tab) == ("28", "62", false)
 }

@@ -4,7 +4,7 @@ import test_tabs { BrowserTab, wait }
 import ../rules/drawings { scrambled }
 import ../rules/jobs { Jobs }
 import ../rules/transmission { Transmission }
-import ../steps { messages, saved, start_with }
+import ../steps { add_drum, exact_ratios, messages, open_row, saved, simpson, start, start_with }
 
 with test_tabs
 
@@ -76,4 +76,51 @@ test "an edit, or its Redo, names just what else it removed" {
   expect saved(tab).unit() == before and messages(tab).is_empty()
   tab.click("Redo")
   expect names_said(tab, before) == lost
+}
+
+const forward_ticks_went =
+  "Forward clutch is now a shaft, so it lost its ticks in 1st, 2nd, 3rd and Manual 1st. "
+    + "Undo brings them back."
+
+test "making a clutch a shaft names the gears that lost a tick" {
+  tab = start(simpson)
+  open_row(tab, "Forward clutch")
+  tab.type("Kind", "Shaft")
+  expect messages(tab) == [forward_ticks_went] and exact_ratios(tab)[4] == "Input locked"
+
+  tab.click("Undo")
+  for gear in ["1st", "2nd", "3rd", "Manual 1st"] {
+    expect tab.is_checked("Forward clutch in {gear}")
+  }
+
+  expect (exact_ratios(tab)[0], exact_ratios(tab)[4]) == ("76/31", "−31/14")
+
+  tab.click("Edit Kickdown band")
+  tab.type("Kind", "Brake")
+  expect tab.is_checked("Kickdown band in 2nd") and exact_ratios(tab)[1] == "45/31"
+  expect messages(tab) == [forward_ticks_went]
+}
+
+test "removing a gearset names the parts that went with it, and a bare drum says nothing" {
+  tab = start(simpson)
+  open_row(tab, "Rear")
+  tab.click("Remove")
+  said: List<Text> = [
+    "That also removed Low-reverse band, Low roller, Sun shaft and Rear ring spline, and so cleared "
+      + "ticks in Manual 1st and Reverse. Undo brings them back.",
+  ]
+  expect messages(tab) == said and exact_ratios(tab)[1] == "45/31"
+
+  add_drum(tab)
+  tab.click("Edit Drum 1")
+  tab.click("Remove")
+  expect not tab.is_visible("Edit Drum 1") and messages(tab) == said
+}
+
+test "a band that's made a shaft loses its one tick, and says so" {
+  tab = start(simpson)
+  open_row(tab, "Kickdown band")
+  tab.type("Kind", "Shaft")
+  expect messages(tab)
+    == ["Kickdown band is now a shaft, so it lost its tick in 2nd. Undo brings it back."]
 }

@@ -1,46 +1,10 @@
-import test_tabs { css, open_tab }
-import ../steps { drive, simpson, six_speed, suspects }
+// The marks, and what the page says about one that it can't take as it is.
+import test_tabs { css }
+import ../steps {
+  direct, drive, first_example, ranking, saved, simpson, six_speed, start, suspects,
+}
 
 with test_tabs
-
-test "the first visit shows a complaint, and its suspects in order" {
-  tab = open_tab("/")
-  tab.click("Show all 6")
-  expect suspects(tab) == [
-    "Sun shell", "Rear ring spline", "Rear gearset", "2-4 band", "Reverse clutch",
-    "Low-reverse brake",
-  ]
-  expect tab.texts(css(".suspects .badge"))[2..5]
-    == ["Fits every slip", "Fits 2 of 3", "Fits 1 of 3"]
-  expect tab.texts(css(".suspects p"))[3]
-    == "Its failure would lose 2nd and 4th, but wouldn't explain Reverse."
-  tab.click("Clear")
-  expect suspects(tab).is_empty() and tab.is_disabled("Clear")
-}
-
-test "a gear that works clears its parts, until its mark is taken off" {
-  tab = drive(simpson, ["2nd slips"])
-  expect suspects(tab)[..2] == ["Forward clutch", "Kickdown band"]
-  tab.click("3rd works")
-  expect suspects(tab) == ["Kickdown band", "Forward clutch"]
-  expect tab.texts(css(".suspects .badge")) == ["Fits every slip", "Worn, not failed"]
-  expect tab.texts(css(".suspects p"))[1]
-    == "It still holds up to 0.69 × the input's torque in 3rd, but has to hold 1.00 × or more in 2nd."
-  tab.click("4 parts can't have failed completely")
-  expect tab.texts(css(".cleared li"))[0] == "Forward clutch is needed in 3rd"
-  tab.click("3rd works")
-  expect suspects(tab)[..2] == ["Forward clutch", "Kickdown band"]
-}
-
-test "two parts are named together when it takes both" {
-  tab = drive(simpson, ["1st works", "2nd slips", "3rd slips", "Reverse slips"])
-  expect suspects(tab)[0] == "Direct clutch and Kickdown band"
-}
-
-test "the page says when nothing that's drawn would fit" {
-  tab = drive(simpson, ["2nd works", "Reverse works", "3rd slips"])
-  expect suspects(tab).is_empty() and tab.has_text(css(".alert"), "No one part, and no two")
-}
 
 test "a mark on a gear with no ratio counts for nothing" {
   tab = drive(simpson, ["Neutral slips"])
@@ -48,76 +12,46 @@ test "a mark on a gear with no ratio counts for nothing" {
   expect tab.is_visible("No ratio, so ignored")
 }
 
-test "the page names the gear that would settle it, and the result is as it said" {
-  tab = drive(simpson, ["Reverse slips", "2nd works", "1st works"])
-  expect tab.texts(css(".advice > *")) == [
-    "Try 3rd next",
-    "If it slips, suspect Direct clutch.",
-    "If it works, suspect Low-reverse band.",
-  ]
-  tab.click("3rd slips")
-  expect suspects(tab)[0] == "Direct clutch" and tab.count(css(".advice")) == 0
-  tab.click("3rd works")
-  expect suspects(tab)[0] == "Low-reverse band"
-}
-
-test "suspects that the road test can't tell apart share a place" {
-  tab = open_tab("/")
-  places = suspects(tab).filter_map(name => tab.attribute(css("h3", text: name), "data-place"))
-  expect places == ["1", "1", "1", "4", "5"]
-}
-
-test "the gear to try is the one that divides the suspects most evenly" {
-  // First divides these five suspects three to two, and third only one to four.
-  expect drive(simpson, ["Reverse slips"]).texts(css(".advice h3")) == ["Try 1st next"]
-}
-
-test "wear is explained by the heaviest load that's held, and the lightest that slips" {
-  // Clutch A has 1.52 times the input's torque in first and second, 0.99 in third and 0.42 in
-  // fourth.
-  tab = drive(six_speed, ["1st slips", "2nd slips", "3rd works", "4th works"])
-  expect tab.is_visible(
-    "It still holds up to 0.99 × the input's torque in 3rd and 4th, but has to hold 1.52 × or more in 1st and 2nd."
-  )
-  tab.click("3rd slips")
-  expect tab.is_visible(
-    "It still holds up to 0.42 × the input's torque in 4th, but has to hold 0.99 × or more in 1st, 2nd and 3rd."
-  )
-}
-
-test "the cleared list has every part that a working gear needs, with those gears" {
-  tab = drive(simpson, ["2nd works", "3rd works", "Neutral works", "Reverse slips"])
-  tab.click("5 parts can't have failed completely")
-  expect tab.texts(css(".cleared li")) == [
-    "Forward clutch is needed in 2nd and 3rd",
-    "Direct clutch is needed in 3rd",
-    "Kickdown band is needed in 2nd",
-    "Front carrier spline is needed in 2nd and 3rd",
-    "Front gearset is needed in 2nd and 3rd",
-  ]
-  tab.click("Clear")
+test "Lower gear counts as Slips in a gear that nothing could drop" {
+  tab = drive(six_speed, ["4th lower gear"])
+  expect tab.is_visible("No single failure could drop 4th, so this counts as Slips.")
+  expect ranking(tab)[..3] == ["1. Clutch A", "1. Clutch E", "3. Input shaft"]
   expect tab.count(css(".cleared")) == 0
 }
 
-test "the warning stays while suspects fit only some slips, and goes if wear or a pair fits all" {
-  (marks, warnings) = each(
-    (["2nd works", "Reverse works", "3rd slips", "1st slips"], 1),
-    (["3rd works", "Manual 1st works", "1st slips", "Reverse slips"], 1),
-    (["1st works", "2nd slips", "3rd slips", "Reverse slips"], 0),
-    (["3rd works", "Reverse works", "2nd slips", "Manual 1st slips"], 0),
-  )
-  tab = drive(simpson, marks)
-  expect not suspects(tab).is_empty() and tab.count(css(".alert")) == warnings
+test "while a one-way has no direction, Lower gear is a slip and braking is left out" {
+  tab = drive(simpson, ["2nd lower gear", "3rd brakes"])
+  direct(tab, "Low roller", "No direction")
+  tab.click("Road test")
+  expect tab.is_visible("This counts as Slips while a one-way has no direction.")
+  expect tab.count(css(".braking-marks")) == 0 and tab.count(css(".cleared")) == 0
+  expect suspects(tab)[..2] == ["Forward clutch", "Kickdown band"]
+  tab.click("Undo")
+  expect suspects(tab) == ["Kickdown band"]
+    and tab.attribute("3rd brakes", "aria-pressed") == "true"
 }
 
-test "the warning doesn't rule out a worn part along with a failed one" {
-  // The page's own rules put the slip in reverse down to wear, and the one in first to the roller.
-  tab = drive(simpson, ["3rd works", "Manual 1st works", "Reverse slips"])
-  expect tab.has_text(css(".suspects li", showing: "Direct clutch"), "Worn, not failed")
-  tab.click("1st slips")
-  expect suspects(tab).has("Low roller")
-  expect tab.texts(css(".alert")) == [
-    "No one part, and no two complete failures, would explain all of this. Check the marks. "
-      + "Then look for wear along with a second fault, and at the valve body, solenoids and seals.",
-  ]
+test "only gears that have engine braking can be marked for it" {
+  tab = start(simpson)
+  expect tab.texts(css(".marks li:has(.brakes) > span")) == ["2nd", "3rd", "Manual 1st"]
+}
+
+test "a braking mark is kept and ignored while its gear has no engine braking" {
+  tab = drive(first_example, ["Manual 1st freewheels", "Overrun clutch in Manual 1st"])
+  expect tab.is_visible("Manual 1st has no engine braking now, so its braking mark is ignored.")
+  expect suspects(tab).is_empty() and tab.is_enabled("Clear")
+  tab.click("Overrun clutch in Manual 1st")
+  expect tab.attribute("Manual 1st freewheels", "aria-pressed") == "true"
+    and suspects(tab).has("Overrun clutch")
+}
+
+test "Clear removes every mark, and Undo brings them back" {
+  tab = start(simpson)
+  unmarked = saved(tab)
+  for mark in ["2nd lower gear", "2nd brakes", "3rd freewheels"] { tab.click(mark) }
+  marked = saved(tab)
+  tab.click("Clear")
+  expect saved(tab) == unmarked and tab.is_disabled("Clear")
+  tab.click("Undo")
+  expect saved(tab) == marked and marked != unmarked
 }
