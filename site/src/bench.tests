@@ -2,7 +2,7 @@ import json
 import test_tabs { BrowserTab, css, open_tab }
 import ./steps {
   add_job, choose_delete, delete_open, first_example, job_names, open_job, ratios, saved, simpson,
-  start, start_with, title, truck, van,
+  start, start_with, taxi, title, truck, van,
 }
 
 with test_tabs
@@ -186,4 +186,15 @@ test "Cancel and Escape change nothing, and nor does Undo's key behind the quest
   tab.press("ctrl+z")
   tab.press(each("enter", "escape"))
   expect tab.count(css("dialog")) == 0 and saved(tab) == before and tab.is_enabled("Undo")
+}
+
+test "Undo keeps 200 steps, and opening a job is one" {
+  set_time_limit(8m)
+  (presses, left_open) = each((199, 0), (200, 1))
+  tab = start_with(json.encode(Jobs { units: [van, taxi], open: 0 }))
+  open_job(tab, "Taxi")
+  for _ in 0..presses { tab.click("1st works") }
+  for _ in 0..200 { tab.click("Undo") }
+  expect title(tab) == ["Van", "Taxi"][left_open] and tab.is_disabled("Undo")
+  expect saved(tab) == Jobs { units: [van, taxi], open: left_open }
 }

@@ -1,6 +1,6 @@
 // Steps that the page's tests share.
 import json
-import test_tabs { BrowserTab, css, open_blank_tab, open_tab }
+import test_tabs { BrowserTab, css, open_blank_tab, open_tab, role }
 import ./rules/examples
 import ./rules/jobs { Jobs }
 import ./rules/transmission { Transmission }
@@ -30,11 +30,11 @@ pub fn drive(example: Str, marks: [Str]) -> BrowserTab {
 }
 
 pub const van = Transmission { ..examples.simpson(), name: "Van" }
+pub const taxi = Transmission { ..van, name: "Taxi" }
 pub const truck = Transmission { ..examples.four_speed(), name: "Truck" }
 
 // Its Front ring has 5 teeth.
-pub const damaged_taxi =
-  json.encode(Transmission { ..van, name: "Taxi" }).replace_first(`"ring":62`, `"ring":5`)
+pub const damaged_taxi = json.encode(taxi).replace_first(`"ring":62`, `"ring":5`)
 
 // What the page saves for jobs that have these texts.
 pub fn jobs_text(jobs: [Text], open: Int) -> Text {
@@ -137,8 +137,17 @@ pub fn exact_ratios(tab: BrowserTab) -> List<Text> { tab.texts(css(".ratio stron
 
 pub fn suspects(tab: BrowserTab) -> List<Text> { tab.texts(css(".suspects h3")) }
 
-// Each suspect that shows, after its place.
+// The gears that have a dot in a one-way's column.
+pub fn dots(tab: BrowserTab, one_way: Str) -> List<Text> {
+  tab.texts(css(".shifter strong"))
+    .filter(gear => tab.is_visible(role(:img, "{one_way} is loaded in {gear}")))
+}
+
+// Each suspect that shows, after its place. Two may have the same name.
 pub fn ranking(tab: BrowserTab) -> List<Text> {
-  suspects(tab)
-    .map(name => "{tab.attribute(css(".suspects h3", text: name), "data-place") else ""}. {name}")
+  names = suspects(tab)
+  List.filled_by(names.size, at => {
+    place = tab.attribute(css(".suspects li:nth-child({at + 1}) h3"), "data-place")
+    "{place else ""}. {names[at]}"
+  })
 }

@@ -1,8 +1,8 @@
 // What's typed in one job's fields has to stay out of every other job.
 import json
-import test_tabs { BrowserTab, css }
+import test_tabs { BrowserTab, css, open_tab }
 import ./rules/jobs { Damage, Jobs }
-import ./rules/transmission { Transmission }
+import ./rules/transmission { Teeth, Transmission }
 import ./steps {
   add_job, delete_open, enter, exact_ratios, open_file, open_job, open_row, saved, simpson, start,
   start_with, title, van,
@@ -139,4 +139,15 @@ test "a refused count doesn't get into the deleted job that Undo brings back" {
   expect title(tab) == simpson and front_fields(tab) == ("28", "62", false)
   open_job(tab, "{simpson} 2")
   expect front_fields(tab) == ("28", "62", false)
+}
+
+test "another tab's save drops a refused count, though the same job is still open" {
+  tab = start_with(json.encode(Jobs { units: [van], open: 0 }))
+  enter(tab, "Front sun teeth", "70")
+  expect front_fields(tab) == ("70", "62", true)
+  open_tab("/").click("1st works")
+  expect front_fields(tab) == ("28", "62", false)
+  enter(tab, "Front ring teeth", "80")
+  expect saved(tab).unit().gearsets[0].teeth == Teeth { sun: 28, ring: 80 }
+  expect title(tab) == "Van" and exact_ratios(tab)[0] == "17/8"
 }

@@ -3,7 +3,7 @@ import test_tabs { BrowserTab, css, open_blank_tab, open_tab }
 import ./rules/jobs
 import ./rules/transmission { Transmission }
 import ./steps {
-  damaged_taxi, first_example, job_names, jobs_text, messages, start_with, title, truck, van,
+  damaged_taxi, first_example, job_names, jobs_text, messages, start_with, taxi, title, truck, van,
 }
 
 with test_tabs
@@ -47,6 +47,28 @@ test "text that's cut off in its first job is kept exactly, and the example show
   tab.click("Manual 1st works")
   tab.reload()
   expect notice(tab) == no_job and file_text(tab) == cut_off
+}
+
+test "text that's cut off in its last job opens the others, and is kept exactly" {
+  whole = jobs_text([json.encode(van), json.encode(taxi)], 1)
+  cut_off = whole.first_bytes(whole.size - 200)
+  tab = start_with(cut_off)
+  tab.click("1st works")
+  tab.reload()
+  expect job_names(tab) == ["Van"] and file_text(tab) == cut_off
+  expect notice(tab) == "{one_job} The saved text was broken, so other jobs may be missing."
+}
+
+test "unreadable text is read from the keys that it has always been saved under" {
+  tab = open_blank_tab()
+  tab.store(:local, "damaged", `[{"text":"Bus","extent":{"at_least":2}}]`)
+  carried = `"unread":[{"text":"Taxi","extent":"one_job"}]`
+  tab.store(:local, "jobs", "\{\"units\":[{json.encode(van)}],\"open\":0,{carried}}")
+  tab.visit("/")
+  expect notice(tab).starts_with("3 jobs couldn't be read.") and file_text(tab) == "Bus\nTaxi"
+  expect tab.stored(:local, "jobs")?.ends_with(`"open":0,"unread":[]}`) == true
+  expect tab.stored(:local, "damaged")
+    == `[{"text":"Bus","extent":{"at_least":2}},{"text":"Taxi","extent":"one_job"}]`
 }
 
 type Harm = no_harm | too_few_teeth | loose_tick | not_json

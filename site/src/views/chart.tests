@@ -1,5 +1,5 @@
-import test_tabs { BrowserTab, css, role }
-import ../steps { direct, enter, exact_ratios, first_example, shift, simpson, start }
+import test_tabs { BrowserTab, css }
+import ../steps { direct, dots, enter, exact_ratios, first_example, shift, simpson, start }
 
 with test_tabs
 
@@ -47,12 +47,6 @@ test "a name that's left blank comes back" {
   tab.type("Name of 2nd", " ")
   tab.click("Add gear")
   expect tab.is_visible("A name can't be blank.") and tab.value("Name of 2nd") == "2nd"
-}
-
-// The gears that have a dot in a one-way's column.
-fn dots(tab: BrowserTab, one_way: Str) -> List<Text> {
-  tab.texts(css(".shifter strong"))
-    .filter(gear => tab.is_visible(role(:img, "{one_way} is loaded in {gear}")))
 }
 
 test "the low roller's column has the gears that load it, and reverse isn't one" {

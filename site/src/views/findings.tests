@@ -1,6 +1,9 @@
 // The suspects, the cleared parts, the warning that nothing fits, and the test to try next.
 import test_tabs { BrowserTab, css, open_tab }
-import ../steps { carry_elsewhere, drive, first_example, ranking, simpson, six_speed, suspects }
+import ../steps {
+  carry_elsewhere, drive, eight_speed, enter, first_example, open_row, ranking, simpson, six_speed,
+  start, suspects,
+}
 
 with test_tabs
 
@@ -34,6 +37,17 @@ test "suspects that the road test can't tell apart share a place" {
   tab = open_tab("/")
   places = suspects(tab).filter_map(name => tab.attribute(css("h3", text: name), "data-place"))
   expect places == ["1", "1", "1", "4", "5"]
+}
+
+test "two parts that share a name have a card each, and are cleared apart" {
+  tab = start(simpson)
+  open_row(tab, "Direct clutch")
+  enter(tab, "Name", "Forward clutch")
+  for name in ["Road test", "3rd slips"] { tab.click(name) }
+  expect ranking(tab)
+    == ["1. Forward clutch", "1. Forward clutch", "3. Front carrier spline", "3. Front gearset"]
+  tab.click("2nd works")
+  expect ranking(tab) == ["1. Forward clutch"] and reasons(tab) == ["Its failure would lose 3rd."]
 }
 
 test "two parts are named together when it takes both" {
@@ -147,6 +161,21 @@ test "wear is explained by the heaviest load that's held, and the lightest that 
   )
 }
 
+test "worn parts that fit alike share first place, and no test is named to tell them apart" {
+  set_time_limit(2m)
+  tab = drive(eight_speed, ["1st slips", "2nd works", "3rd works", "5th works"])
+  expect ranking(tab) == ["1. Brake A", "1. Brake B", "1. Clutch C"]
+  expect tab.texts(css(".suspects .badge")) == List.filled(3, Text("Worn, not failed"))
+  expect reasons(tab) == [
+    "It still holds up to 0.49 × the input's torque in 2nd, but has to hold 1.23 × or more in 1st.",
+    "It still holds up to 1.64 × the input's torque in 2nd, 3rd and 5th, "
+      + "but has to hold 2.46 × or more in 1st.",
+    "It still holds up to 0.66 × the input's torque in 3rd and 5th, "
+      + "but has to hold 1.00 × or more in 1st.",
+  ]
+  expect tab.count(css(".advice")) == 0
+}
+
 test "the page says when nothing that's drawn would fit" {
   tab = drive(simpson, ["2nd works", "Reverse works", "3rd slips"])
   expect suspects(tab).is_empty() and tab.has_text(css(".alert"), "No one part, and no two")
@@ -191,4 +220,18 @@ test "the page names the gear that would settle it, and the result is as it said
 test "the gear to try is the one that divides the suspects most evenly" {
   // First divides these five suspects three to two, and third only one to four.
   expect drive(simpson, ["Reverse slips"]).texts(css(".advice h3")) == ["Try 1st next"]
+}
+
+test "where a result would leave many suspects, the first two are named and the rest counted" {
+  tab = drive(six_speed, ["1st slips"])
+  tab.click("Show all 8")
+  expect ranking(tab) == [
+    "1. Clutch A", "1. Brake D", "3. Input shaft", "3. Stator support", "3. Shared carrier",
+    "3. Output shaft", "3. Front gearset", "3. Small gearset",
+  ]
+  expect tab.texts(css(".advice > *")) == [
+    "Try 5th next",
+    "If it slips, suspect Input shaft or Stator support or 2 others.",
+    "If it works, suspect Clutch A or Brake D or 2 others.",
+  ]
 }

@@ -20,6 +20,17 @@ test "the table has every member's speed, exactly and in rpm" {
     == true
 }
 
+test "the input's speed can be from 0 to 99,999 rpm, and a higher one empties just that column" {
+  tab = start(simpson)
+  tab.type("Input rpm", "99999")
+  expect column(tab, 3) == "99,999; −90,319; 40,789; 99,999; −90,319; 0; 40,789; 40,789"
+  tab.type("Input rpm", "0")
+  expect column(tab, 3) == "0; 0; 0; 0; 0; 0; 0; 0"
+  tab.type("Input rpm", "100000")
+  expect column(tab, 3).replace("; ", "") == ""
+  expect column(tab, 2) == "1; −961/1064; 31/76; 1; −961/1064; held; 31/76; 31/76"
+}
+
 test "a member that nothing settles is given no speed" {
   tab = start(simpson)
   tab.click("Direct clutch in Neutral")

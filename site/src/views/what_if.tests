@@ -4,7 +4,7 @@ import ../drawing/paths { pitch }
 import ../drawing/pictures
 import ../rules/examples
 import ../rules/transmission { Link, Transmission }
-import ../steps { first_example, ratios, simpson, start, toggle_flag }
+import ../steps { dots, drive, first_example, ratios, simpson, start, toggle_flag }
 
 with test_tabs
 
@@ -24,6 +24,19 @@ test "a suspect can be shown failed, and loses just the gears that slipped" {
   expect tab.texts(css(".chart .ratio"))[1] == "13/8 1.625"
   tab.click("Repair")
   expect ratios(tab)[1] == "1.625 : 1" and tab.count(css(".failed")) == 0
+}
+
+test "a pair can be shown failed, which loads the roller in 2nd and leaves the chart alone" {
+  tab = drive(simpson, ["2nd lower gear", "3rd slips"])
+  tab.click("Show Direct clutch and Kickdown band failed")
+  expect tab.texts(css(".what-if p")) == [
+    "What if Direct clutch and Kickdown band failed? That would lose Reverse. "
+      + "2nd would drop to 76/31, which is 1st, and lose its engine braking. "
+      + "3rd would drop to 76/31, which is 1st, and lose its engine braking.",
+  ]
+  expect tab.texts(css(".shifter [aria-selected=true] strong, .readout strong")) == ["2nd", "76/31"]
+  expect tab.count(css(".element.holding[aria-label='Low roller']")) == 1
+  expect dots(tab, "Low roller") == ["1st", "Manual 1st"]
 }
 
 test "any part can be failed by a click or a key, and mended by another" {
