@@ -5,6 +5,7 @@ import widgets/tabs
 import widgets/toasts
 import widgets/tooltips
 import ./bench
+import ./hidden_jobs
 import ./rules/jobs { Jobs }
 import ./simulation
 import ./sketch { Mode }
@@ -24,6 +25,8 @@ import ./views/what_if { WhatIf }
 // No control, including one that's added later, deletes a job unless he has just agreed to it.
 claim before Jobs.without_open(_) { dialog.confirm returned true }
 
+task bring_back_hidden_jobs { hidden_jobs.bring_back() }
+
 type Shortcut = undo | redo | cancel
 
 // It isn't a const, since the proof of that claim gets stuck on a constant's `keys`.
@@ -35,8 +38,8 @@ live commands = [
 
 fn run(shortcut: Shortcut) {
   match shortcut {
-    :undo => bench.step_back()
-    :redo => bench.step_forward()
+    :undo => bench.undo()
+    :redo => bench.redo()
     :cancel => sketch.cancel()
   }
 }

@@ -151,3 +151,17 @@ pub fn ranking(tab: BrowserTab) -> List<Text> {
     "{place else ""}. {names[at]}"
   })
 }
+
+// Van, a damaged Taxi and Truck.
+pub fn three_jobs(open: Int) -> Text {
+  jobs_text([json.encode(van), damaged_taxi, json.encode(truck)], open)
+}
+
+pub fn unreadable_notice(tab: BrowserTab) -> Text {
+  tab.texts(css(".alert.unreadable p")).join(" ")
+}
+
+pub fn unreadable_text(tab: BrowserTab) -> Text {
+  tab.click("Save the unreadable text")
+  tab.downloads().last()?.text() else panic("no file was saved")
+}

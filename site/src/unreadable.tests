@@ -1,9 +1,10 @@
 import json
-import test_tabs { BrowserTab, css, open_blank_tab, open_tab }
+import test_tabs { css, open_blank_tab, open_tab }
 import ./rules/jobs
 import ./rules/transmission { Transmission }
 import ./steps {
-  damaged_taxi, first_example, job_names, jobs_text, messages, start_with, taxi, title, truck, van,
+  damaged_taxi, first_example, job_names, jobs_text, saved, start_with, taxi, three_jobs, title,
+  truck, unreadable_notice, unreadable_text, van,
 }
 
 with test_tabs
@@ -11,30 +12,23 @@ with test_tabs
 const one_job = "1 job couldn't be read."
 const no_job = "What was saved couldn't be read, so none of its jobs could be opened."
 
-fn three_jobs(open: Int) -> Text {
-  jobs_text([json.encode(van), damaged_taxi, json.encode(truck)], open)
-}
-
-fn notice(tab: BrowserTab) -> Text { tab.texts(css(".alert.unreadable p")).join(" ") }
-
-fn file_text(tab: BrowserTab) -> Text {
-  tab.click("Save the unreadable text")
-  tab.downloads().last()?.text() else panic("no file was saved")
-}
-
 test "the sound jobs open beside a damaged one, whose text outlasts a change and a reload" {
   tab = start_with(three_jobs(2))
-  expect job_names(tab) == ["Van", "Truck"] and title(tab) == "Truck" and notice(tab) == one_job
+  expect job_names(tab) == ["Van", "Truck"]
+    and title(tab) == "Truck"
+    and unreadable_notice(tab) == one_job
   tab.click("1st works")
   tab.reload()
-  expect job_names(tab) == ["Van", "Truck"] and title(tab) == "Truck" and notice(tab) == one_job
+  expect job_names(tab) == ["Van", "Truck"]
+    and title(tab) == "Truck"
+    and unreadable_notice(tab) == one_job
   expect tab.attribute("1st works", "aria-pressed") == "true"
-  expect file_text(tab) == damaged_taxi and damaged_taxi.contains(`"ring":5}`)
+  expect unreadable_text(tab) == damaged_taxi and damaged_taxi.contains(`"ring":5}`)
 }
 
 test "the first sound job opens in place of a damaged one, whose text can be discarded" {
   tab = start_with(three_jobs(1))
-  expect title(tab) == "Van" and notice(tab) == one_job
+  expect title(tab) == "Van" and unreadable_notice(tab) == one_job
   tab.click("Discard it")
   tab.reload()
   expect tab.count(css(".alert")) == 0 and job_names(tab) == ["Van", "Truck"]
@@ -43,10 +37,11 @@ test "the first sound job opens in place of a damaged one, whose text can be dis
 test "text that's cut off in its first job is kept exactly, and the example shows" {
   cut_off = three_jobs(0).first_bytes(300)
   tab = start_with(cut_off)
-  expect job_names(tab) == [first_example] and notice(tab) == "{no_job} This is an example."
+  expect job_names(tab) == [first_example]
+    and unreadable_notice(tab) == "{no_job} This is an example."
   tab.click("Manual 1st works")
   tab.reload()
-  expect notice(tab) == no_job and file_text(tab) == cut_off
+  expect unreadable_notice(tab) == no_job and unreadable_text(tab) == cut_off
 }
 
 test "text that's cut off in its last job opens the others, and is kept exactly" {
@@ -55,8 +50,9 @@ test "text that's cut off in its last job opens the others, and is kept exactly"
   tab = start_with(cut_off)
   tab.click("1st works")
   tab.reload()
-  expect job_names(tab) == ["Van"] and file_text(tab) == cut_off
-  expect notice(tab) == "{one_job} The saved text was broken, so other jobs may be missing."
+  expect job_names(tab) == ["Van"] and unreadable_text(tab) == cut_off
+  expect unreadable_notice(tab)
+    == "{one_job} The saved text was broken, so other jobs may be missing."
 }
 
 test "unreadable text is read from the keys that it has always been saved under" {
@@ -65,7 +61,8 @@ test "unreadable text is read from the keys that it has always been saved under"
   carried = `"unread":[{"text":"Taxi","extent":"one_job"}]`
   tab.store(:local, "jobs", "\{\"units\":[{json.encode(van)}],\"open\":0,{carried}}")
   tab.visit("/")
-  expect notice(tab).starts_with("3 jobs couldn't be read.") and file_text(tab) == "Bus\nTaxi"
+  expect unreadable_notice(tab).starts_with("3 jobs couldn't be read.")
+    and unreadable_text(tab) == "Bus\nTaxi"
   expect tab.stored(:local, "jobs")?.ends_with(`"open":0,"unread":[]}`) == true
   expect tab.stored(:local, "damaged")
     == `[{"text":"Bus","extent":{"at_least":2}},{"text":"Taxi","extent":"one_job"}]`
@@ -96,17 +93,18 @@ test "whichever jobs are harmed, the rest open, and no harmed text goes at later
   expect job_names(tab) == names
   expect title(tab) == if harms[open] == :no_harm { units[open].name } else { names[0] }
   if sound.size == 3 {
-    expect notice(tab) == ""
+    expect unreadable_notice(tab) == ""
   } else if sound.is_empty() and harms.has(:not_json) {
-    expect notice(tab).starts_with(no_job)
+    expect unreadable_notice(tab).starts_with(no_job)
   } else {
-    expect notice(tab).starts_with("{(3 - sound.size).with_noun("job", "jobs")} couldn't be read.")
+    expect unreadable_notice(tab)
+      .starts_with("{(3 - sound.size).with_noun("job", "jobs")} couldn't be read.")
   }
 
   // Nothing has been clicked, and now all that's saved is replaced.
   tab.store(:local, "jobs", "gibberish", is_heard: false)
   tab.reload()
-  kept = file_text(tab)
+  kept = unreadable_text(tab)
   expect kept.ends_with("gibberish")
   for at, text in texts { expect harms[at] == :no_harm or kept.count(text) == 1 }
 }
@@ -118,12 +116,12 @@ test "later damage adds to the count and the text, once, however many tabs find 
   tab.store(:local, "jobs", jobs_text([bus, json.encode(truck)], 0))
   other.reload()
   for each_tab in [tab, other] {
-    expect notice(each_tab) == "2 jobs couldn't be read." and title(each_tab) == "Truck"
-    expect file_text(each_tab) == "{damaged_taxi}\n{bus}"
+    expect unreadable_notice(each_tab) == "2 jobs couldn't be read." and title(each_tab) == "Truck"
+    expect unreadable_text(each_tab) == "{damaged_taxi}\n{bus}"
   }
 
   other.click("Discard it")
-  expect notice(tab) == ""
+  expect unreadable_notice(tab) == ""
 }
 
 test "a tab that hasn't heard of the damage doesn't save over it" {
@@ -131,7 +129,7 @@ test "a tab that hasn't heard of the damage doesn't save over it" {
   tab.store(:local, "jobs", three_jobs(each(0, 2)), is_heard: false)
   tab.click("1st works")
   tab.reload()
-  expect job_names(tab) == ["Van", "Truck"] and file_text(tab) == damaged_taxi
+  expect job_names(tab) == ["Van", "Truck"] and unreadable_text(tab) == damaged_taxi
 }
 
 test "Discard leaves the text that this tab hasn't shown" {
@@ -139,17 +137,17 @@ test "Discard leaves the text that this tab hasn't shown" {
   newer = [damaged_taxi, "newer"].map(text => Damage { text, extent: :one_job })
   tab.store(:local, "damaged", json.encode(newer), is_heard: false)
   tab.click("Discard it")
-  expect file_text(tab) == "newer"
+  expect unreadable_text(tab) == "newer"
 }
 
 test "Undo and Redo neither take the notice away nor bring it back" {
   tab = start_with(three_jobs(0))
   expect tab.is_disabled("Undo")
   for name in ["1st works", "Undo"] { tab.click(name) }
-  expect notice(tab) == one_job
+  expect unreadable_notice(tab) == one_job
   for name in ["Discard it", "Redo", "Undo"] { tab.click(name) }
   tab.reload()
-  expect notice(tab) == ""
+  expect unreadable_notice(tab) == ""
 }
 
 test "work goes on in a full storage, and the text is kept once there's room" {
@@ -158,12 +156,12 @@ test "work goes on in a full storage, and the text is kept once there's room" {
   tab.set_storage_full(true)
   tab.visit("/")
   tab.click("1st works")
-  expect notice(tab) == one_job and tab.stored(:local, "jobs") == three_jobs(0)
+  expect unreadable_notice(tab) == one_job and tab.stored(:local, "jobs") == three_jobs(0)
   tab.set_storage_full(false)
   tab.click("2nd works")
   expect tab.stored(:local, "damaged") is not none
   tab.reload()
-  expect notice(tab) == one_job and file_text(tab) == damaged_taxi
+  expect unreadable_notice(tab) == one_job and unreadable_text(tab) == damaged_taxi
   expect tab.attribute("1st works", "aria-pressed") == "true"
 
   tab.click("Discard it")
@@ -175,7 +173,7 @@ test "the kept text is still offered if it's damaged in its turn" {
   broken = (tab.stored(:local, "damaged") else "").first_bytes(200)
   tab.store(:local, "damaged", broken)
   tab.reload()
-  expect broken.contains("Taxi") and file_text(tab) == broken
+  expect broken.contains("Taxi") and unreadable_text(tab) == broken
 }
 
 test "Undo can't erase a save that this tab caught up with by discarding" {
@@ -189,27 +187,15 @@ test "Undo can't erase a save that this tab caught up with by discarding" {
   expect job_names(tab) == ["Van", "Truck", "My transmission"]
 }
 
-test "the jobs that an earlier version hid with a damaged one come back, once" {
-  tab = open_blank_tab()
-  bus = Transmission { ..van, name: "Bus" }
-  tab.store(:local, "jobs", jobs_text([json.encode(truck), json.encode(bus)], 1))
-  tab.store(:local, "jobs.unread", three_jobs(0))
-  tab.visit("/")
-  expect messages(tab) == ["Brought back 1 job that earlier damage had hidden."]
-  expect job_names(tab) == ["Truck", "Bus", "Van"] and title(tab) == "Bus"
-  expect notice(tab) == one_job and file_text(tab) == damaged_taxi
-
-  tab.click("Discard it")
+test "saved text that can't be read is reported" {
+  tab = open_tab("/")
+  tab.store(:local, "jobs", `{"units":[],"open":0}`)
   tab.reload()
-  expect job_names(tab) == ["Truck", "Bus", "Van"] and notice(tab) == "" and messages(tab) == []
-}
+  expect tab.has_text(css(".alert"), "couldn't be read") and title(tab) == first_example
 
-test "a full storage doesn't cost the jobs that an earlier version hid" {
-  tab = open_blank_tab()
-  tab.store(:local, "jobs.unread", three_jobs(0))
-  tab.set_storage_full(true)
-  tab.visit("/")
-  tab.set_storage_full(false)
-  tab.reload()
-  expect job_names(tab) == [first_example, "Van", "Truck"] and file_text(tab) == damaged_taxi
+  // Work can go on, and the old text is set aside.
+  tab.click("Manual 1st works")
+  expect saved(tab).unit().gears[4].mark == :works
+  tab.click("Save the unreadable text")
+  expect tab.downloads()[0].text() == `{"units":[],"open":0}`
 }

@@ -8,6 +8,7 @@ import ../rules/braking
 import ../rules/motion
 import ../rules/torque
 import ../rules/transmission { Gear, GearId, Link }
+import ../saved_jobs
 import ../simulation
 import ../wording
 
@@ -95,7 +96,7 @@ pub view Chart() {
 
 view GearName(gear: Gear) {
   <input
-    key={bench.opening}
+    key={saved_jobs.job_key}
     class="gear-name"
     class.shown={gear.id == simulation.gear.id}
     aria-label="Name of {gear.name}"

@@ -1,5 +1,5 @@
 // Says what couldn't be read, for as long as its text is kept.
-import ../bench
+import ../saved_jobs
 import ../unreadable
 import ../wording
 
@@ -9,7 +9,7 @@ pub view DamageNotice() {
   <div class="alert warning unreadable" role="alert">
     <p>
       {wording.damage(unreadable.all)}
-      if bench.is_example { " This is an example." }
+      if saved_jobs.is_example { " This is an example." }
     </p>
     <button class="small" on.click={unreadable.download()}>"Save the unreadable text"</button>
     <button class="small ghost danger" on.click={unreadable.discard()}>"Discard it"</button>

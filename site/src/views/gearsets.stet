@@ -1,10 +1,11 @@
 // A card for each gearset, where its teeth are entered.
 import ../bench
 import ../rules/transmission { Gearset, Teeth, ToothCount, max_teeth, min_teeth }
+import ../saved_jobs
 import ./turning_gears { TurningGears }
 
 pub view Gearsets() {
-  <div class="gearsets" key={bench.opening}>
+  <div class="gearsets" key={saved_jobs.job_key}>
     for gearset in bench.unit.gearsets {
       <div class="gearset">
         <TurningGears gearset={gearset}/>

@@ -4,6 +4,7 @@ import icons { Icon }
 import ../bench
 import ../rules/editing { Item }
 import ../rules/transmission { End, Kind, Link, Part, Point }
+import ../saved_jobs
 import ../sketch
 import ../wording
 
@@ -12,7 +13,7 @@ pub view Parts() {
 
   <label>
     "Transmission"
-    <input key={bench.opening} value={@unit.name} on.change={bench.make(:set_title(value))}/>
+    <input key={saved_jobs.job_key} value={@unit.name} on.change={bench.make(:set_title(value))}/>
   </label>
   if @unit.elements().is_empty() { <FirstSteps/> }
   <h2>"Parts"</h2>
@@ -69,7 +70,7 @@ view PartRow(item: Item, part: Part?, name: Str, detail: Str, children: view()) 
       <small class="muted">{detail}</small>
     </button>
     if @is_open {
-      <div class="part-fields" key={bench.opening}>
+      <div class="part-fields" key={saved_jobs.job_key}>
         <label>"Name"<input value={name} on.change={bench.make(:rename(item, value))}/></label>
         children()
         if part is some(it) {

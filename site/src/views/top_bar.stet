@@ -2,6 +2,8 @@ import icons { Icon }
 import uploads
 import widgets/menus
 import ../bench
+import ../deleting
+import ../history
 import ../job_files
 import ../rules/examples
 import ../rules/jobs
@@ -47,8 +49,8 @@ pub view TopBar() {
         class="ghost icon"
         aria-label="Undo"
         data-tip="Undo"
-        disabled={not bench.can_undo}
-        on.click={bench.step_back()}
+        disabled={not history.can_undo}
+        on.click={bench.undo()}
       >
         <Icon name={icons.undo_2}/>
       </button>
@@ -56,8 +58,8 @@ pub view TopBar() {
         class="ghost icon"
         aria-label="Redo"
         data-tip="Redo"
-        disabled={not bench.can_redo}
-        on.click={bench.step_forward()}
+        disabled={not history.can_redo}
+        on.click={bench.redo()}
       >
         <Icon name={icons.redo_2}/>
       </button>
@@ -76,7 +78,7 @@ view JobMenu() {
       </menus.RadioItem>
     }
     <hr/>
-    <menus.MenuItem class="danger" on.click={bench.delete()}>
+    <menus.MenuItem class="danger" on.click={deleting.ask_and_delete()}>
       <Icon name={icons.trash_2}/>"Delete this transmission"
     </menus.MenuItem>
   </menus.Menu>
