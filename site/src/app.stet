@@ -10,7 +10,6 @@ import ./rules/jobs { Jobs }
 import ./simulation
 import ./sketch { Mode }
 import ./views/chart { Chart }
-import ./views/damage_notice { DamageNotice }
 import ./views/diagram { Diagram, Legend }
 import ./views/direction_notice { DirectionNotice }
 import ./views/gearsets { Gearsets }
@@ -20,6 +19,7 @@ import ./views/shifter { Readout, Shifter }
 import ./views/speeds { Speeds }
 import ./views/toolbox { Toolbox }
 import ./views/top_bar { TopBar }
+import ./views/unreadable_notice { UnreadableNotice }
 import ./views/what_if { WhatIf }
 
 // No control, including one that's added later, deletes a job unless he has just agreed to it.
@@ -52,7 +52,7 @@ view Page() {
     on.keydown={if @listener.press(event, @commands) is some(shortcut) { run(shortcut) }}
   >
     <TopBar/>
-    <DamageNotice/>
+    <UnreadableNotice/>
     <main class.paused={simulation.is_paused}>
       <section id="stage" class="stage dark" aria-label="Power flow">
         <Shifter>

@@ -2,6 +2,7 @@
 import widgets/toasts
 import ./rules/salvage
 import ./saved_jobs
+import ./unreadable
 
 const storage_key = "jobs.unread"
 
@@ -10,7 +11,7 @@ pub fn bring_back() {
   count = saved_jobs.amend(newest => {
     hidden = found.units.filter(it => not newest.units.has(it))
     newest.units += hidden
-    newest.unread += found.unread.filter(it => not newest.unread.has(it))
+    unreadable.add_to(edit newest, found.unreadable)
     hidden.size
   })
 

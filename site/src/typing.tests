@@ -1,7 +1,7 @@
 // What's typed in one job's fields has to stay out of every other job.
 import json
 import test_tabs { BrowserTab, css, open_tab }
-import ./rules/jobs { Damage, Jobs }
+import ./rules/jobs { Jobs, Unreadable }
 import ./rules/transmission { Teeth, Transmission }
 import ./steps {
   add_job, delete_open, enter, exact_ratios, open_file, open_job, open_row, saved, simpson, start,
@@ -84,10 +84,11 @@ test "what's typed stays out of the blank drawing that replaces the last job" {
 }
 
 test "what's typed stays out of a job that turns out to be open when unreadable text is discarded" {
-  unread: List<Damage> = [Damage { text: "?", extent: :one_job }]
-  tab = start_with(json.encode(Jobs { units: [van, twin], open: 0, unread }))
+  unreadable: List<Unreadable> = [Unreadable { text: "?", extent: :one_job }]
+  tab = start_with(json.encode(Jobs { units: [van, twin], open: 0, unreadable }))
   enter(tab, "Front sun teeth", "70")
-  tab.store(:local, "jobs", json.encode(Jobs { units: [twin], open: 0, unread }), is_heard: false)
+  newer = json.encode(Jobs { units: [twin], open: 0, unreadable })
+  tab.store(:local, "jobs", newer, is_heard: false)
   tab.click("Discard it")
   expect tab.attribute("1st works", "aria-pressed") == "true"
   expect tab.value("Front sun teeth") == "28"

@@ -134,7 +134,7 @@ test "a tab that hasn't heard of the damage doesn't save over it" {
 
 test "Discard leaves the text that this tab hasn't shown" {
   tab = start_with(three_jobs(0))
-  newer = [damaged_taxi, "newer"].map(text => Damage { text, extent: :one_job })
+  newer = [damaged_taxi, "newer"].map(text => Unreadable { text, extent: :one_job })
   tab.store(:local, "damaged", json.encode(newer), is_heard: false)
   tab.click("Discard it")
   expect unreadable_text(tab) == "newer"

@@ -6,7 +6,7 @@ import ./rules/diagnosis { Suspect }
 import ./rules/editing { Change }
 import ./rules/effect
 import ./rules/fraction { Fraction }
-import ./rules/jobs { Damage }
+import ./rules/jobs { Unreadable }
 import ./rules/losses { Losses }
 import ./rules/motion { Verdict }
 import ./rules/torque
@@ -169,8 +169,8 @@ pub fn also_lost(lost: Losses, change: Change) -> Text? {
   "{link.name} {cause}, so it lost its {ticks} in {gears}. {remedy}"
 }
 
-pub fn damage(unread: [Damage]) -> Text {
-  count = unread.sum(it => match it.extent {
+pub fn unreadable(kept: [Unreadable]) -> Text {
+  count = kept.sum(it => match it.extent {
     :one_job => 1
     :at_least(jobs) => Int(jobs)
     :all => 0
@@ -181,11 +181,11 @@ pub fn damage(unread: [Damage]) -> Text {
     sentences.push("{count.with_noun("job", "jobs")} couldn't be read.")
   }
 
-  if unread.any(it => it.extent is :at_least(_)) {
+  if kept.any(it => it.extent is :at_least(_)) {
     sentences.push("The saved text was broken, so other jobs may be missing.")
   }
 
-  if unread.any(it => it.extent == :all) {
+  if kept.any(it => it.extent == :all) {
     sentences.push("What was saved couldn't be read, so none of its jobs could be opened.")
   }
 

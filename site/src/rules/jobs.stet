@@ -9,14 +9,15 @@ import ./well_formed { is_name, is_well_formed }
 pub type Extent = one_job | at_least(Size) | all
 
 // Saved text that couldn't be read, just as it was found.
-pub data Damage { text: Text, extent: Extent }
-pub Damage is Json
+pub data Unreadable { text: Text, extent: Extent }
+pub Unreadable is Json
 
-// `unread` is what was found among the jobs, and hasn't yet been saved anywhere else.
-pub data Jobs { units: List<Transmission>, open: Size, unread: List<Damage> = [] }
+// `unreadable` is what was found among the jobs, and hasn't yet been saved anywhere else.
+pub data Jobs { units: List<Transmission>, open: Size, unreadable: List<Unreadable> = [] }
   where open < units.size
 
-pub Jobs is Json
+// What's already saved has the shorter key.
+pub Jobs is Json { unreadable as "unread" }
 
 // One drawing that isn't well formed would be set aside, so whatever makes a Jobs has to keep
 // this. It isn't a claim on the type, since `stet accept` won't let a saved type be narrowed.

@@ -3,12 +3,12 @@ import ../saved_jobs
 import ../unreadable
 import ../wording
 
-pub view DamageNotice() {
+pub view UnreadableNotice() {
   if unreadable.all.is_empty() { return }
 
   <div class="alert warning unreadable" role="alert">
     <p>
-      {wording.damage(unreadable.all)}
+      {wording.unreadable(unreadable.all)}
       if saved_jobs.is_example { " This is an example." }
     </p>
     <button class="small" on.click={unreadable.download()}>"Save the unreadable text"</button>
