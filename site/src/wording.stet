@@ -9,8 +9,8 @@ import ./rules/fraction { Fraction }
 import ./rules/jobs { Unreadable }
 import ./rules/losses { Losses }
 import ./rules/motion { Verdict }
-import ./rules/torque
 import ./rules/transmission { End, Gear, Link, Part, Transmission }
+import ./rules/wear
 
 pub fn headline(verdict: Verdict) -> Text {
   match verdict {
@@ -124,10 +124,10 @@ fn phrases(found: [Clue], phrase: fn(Sign, Str) -> Text) -> Text {
 }
 
 fn reason_for_wear(unit: Transmission, part: Part, slipping: [Gear]) -> Text {
-  asked = torque.loads_on(unit, slipping, part).min_by(it => it.to_float())
+  asked = wear.least_load_by_gear(unit, slipping, part).min_by(it => it.to_float())
     else panic("a worn part slips in some gear")
   working = diagnosis.needing(unit, [part])
-  held = torque.loads_on(unit, working, part).max_by(it => it.to_float())
+  held = wear.least_load_by_gear(unit, working, part).max_by(it => it.to_float())
     else return "It still holds the light load of engine braking, "
       + "but has to hold {asked.to_fixed(2)} × the input's torque or more in {gear_names(slipping)}."
   "It still holds up to {held.to_fixed(2)} × the input's torque in {gear_names(working)}, "

@@ -1,7 +1,8 @@
 // Traces torque along the diagram's wires.
 import ../rules/fraction { Fraction }
 import ../rules/motion { Speed }
-import ../rules/torque { Load, least_torque }
+import ../rules/spread { least_torque }
+import ../rules/torque { Load }
 import ../rules/transmission { Part, Point }
 import ./layout { Net }
 import ./router { Cell }

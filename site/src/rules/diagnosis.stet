@@ -9,8 +9,8 @@ import ./evidence {
   outranks_on_evidence, rules_out, seen, shows_wear, spares_what_was_seen, takes_more_than_one,
   working_gears_lost,
 }
-import ./torque
 import ./transmission { Gear, Link, Part, Transmission }
+import ./wear
 
 part proofs/diagnosis
 
@@ -302,5 +302,5 @@ fn could_be_worn(unit: Transmission, all: [Clue], link: Link) -> Bool {
 
   // Braking is a light load, so only the gears that work are compared.
   is_cleared(unit, all, [part])
-    and torque.is_always_heavier(unit, part, wrong.map(clue => clue.gear), needing(unit, [part]))
+    and wear.is_always_heavier(unit, part, wrong.map(clue => clue.gear), needing(unit, [part]))
 }

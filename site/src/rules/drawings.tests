@@ -185,3 +185,10 @@ pub fn with_detours(seed: u64) -> Transmission {
 
   unit
 }
+
+// The 3-speed, with a one-way between the two members that the clutches drive in third.
+pub fn bridged(ahead: End) -> Transmission {
+  unit =
+    editing.changed(examples.simpson(), :add_link(:one_way, :member(0, :ring), :member(0, :sun)))
+  editing.changed(unit, :set_direction(8, ahead))
+}

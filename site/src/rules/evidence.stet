@@ -3,8 +3,8 @@
 import ./clues { Clue, Sign }
 import ./diagnosis { Suspect }
 import ./motion { can_coast, drives_forward, has_ratio, is_slowed }
-import ./torque
 import ./transmission { Gear, Link, Part, Transmission }
+import ./wear
 
 // Whether the gear would still pull, but with a slower output.
 pub spec fn drops_without(unit: Transmission, gear: Gear, parts: [Part]) -> Bool {
@@ -128,7 +128,7 @@ pub spec fn shows_wear(unit: Transmission, link: Link) -> Bool {
       slip.sign == :slips
         and explains(unit, slip, [part])
         and every held in working_gears_lost(unit, [part]) {
-          torque.loads_more(unit, part, slip.gear, held)
+          wear.is_heavier(unit, part, slip.gear, held)
         }
     }
 }

@@ -1,5 +1,7 @@
-import ./examples
+import ./drawings { bridged }
 import ./editing
+import ./examples
+import ./transmission { End, Point }
 
 fn link_loads(gear: Int, failed: [Part]) -> List<Text> {
   unit = examples.simpson()
@@ -39,23 +41,11 @@ test "when the band fails in second, the roller takes up the load" {
   expect link_loads(1, [:link(2)]) == link_loads(0, [])
 }
 
-// In third, this one-way joins the two members that the clutches drive.
-fn bridged(ahead: End) -> Transmission {
-  unit =
-    editing.changed(examples.simpson(), :add_link(:one_way, :member(0, :ring), :member(0, :sun)))
-  editing.changed(unit, :set_direction(8, ahead))
-}
-
 test "a one-way between two driven members could share the load, whichever way it faces" {
   ahead = each(End.from, :to)
   unit = bridged(ahead)
   bridge = loads(unit, unit.gears[2], []).first_where(it => it.part == :link(8))
   expect bridge is some(load) and load.share is none and (load.sample > 0.0) == (ahead == :to)
-}
-
-test "a needed clutch that a one-way could load further is judged by the least that it has to hold" {
-  unit = bridged(:to)
-  expect loads_on(unit, [unit.gears[2]], :link(0)) == [Fraction(31, 45)]
 }
 
 test "a mesh of clutches that leads nowhere is idle, and isn't searched loop by loop" {

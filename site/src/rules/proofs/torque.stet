@@ -1,17 +1,5 @@
-// Why comparing two fractions compares the torques that they stand for.
+// Why an exact share never loads a one-way the wrong way.
 part of torque
-
-proof fn loads_compare(
-  unit: Transmission,
-  part: Part,
-  heavy: Gear,
-  x: Fraction,
-  light: Gear,
-  y: Fraction,
-) {
-  require is_load(unit, heavy, part, x) and is_load(unit, light, part, y)
-  claim loads_more(unit, part, heavy, light) == x.exceeds(y)
-}
 
 spec fn is_settled(system: System, part: Part, share: Fraction) -> Bool {
   (any torques: Wide { system.drives(torques.values) }) and every torques: Wide {
