@@ -15,8 +15,8 @@ pub fn Clue.is_complaint(self) -> Bool { @sign is :slips | :lower_gear | :freewh
 pub fn of(unit: Transmission) -> List<Clue> {
   claim result == evidence.seen(unit)
 
-  all = unit.gears.flat_map(gear => Sign.all.map(sign => Clue { gear, sign }))
-  all.filter(clue => counts(unit, clue))
+  possible = unit.gears.flat_map(gear => Sign.all.map(sign => Clue { gear, sign }))
+  possible.filter(clue => counts(unit, clue))
 }
 
 fn counts(unit: Transmission, clue: Clue) -> Bool {

@@ -119,7 +119,7 @@ test "flags change no ratio, speed or mark, and nothing in the findings but thei
   }
 
   (before, after) = (report.of(plain), report.of(flagged))
-  expect report.Report { ..after, suspects: before.suspects } == before
+  expect report.Report { ..after, suspects: before.suspects, places: before.places } == before
   expect next_test.choose(flagged, after)?.sought == next_test.choose(plain, before)?.sought
 }
 
@@ -128,16 +128,18 @@ test "weak spots that fit move to the front, and the rest keep their order and t
   seed = u64(each(0..300))
   plain = with_one_ways(seed)
   flagged = with_flags(plain, seed)
-  (before, after) = (report.of(plain), diagnosis.suspects(flagged))
-  wrong = before.complaints
+  (before, after) = (report.of(plain), report.of(flagged))
+  complaints = before.complaints
   first = flagged.parts().filter(
     part => flagged.is_weak_spot(part)
-      and wrong.size > 0
-      and wrong.all(clue => clue.is_caused_by(plain, [part]))
+      and complaints.size > 0
+      and complaints.all(clue => clue.is_caused_by(plain, [part]))
       and before.cleared.all(alibi => alibi.part != part)
   )
   rest = before.suspects.filter(it => first.all(part => it.parts != [part]))
-  expect after[..first.size].flat_map(it => it.parts) == first and after[first.size..] == rest
-  expect after.map(it => diagnosis.place(flagged, wrong, after, it))
-    == first.map(_ => 1) + rest.map(it => first.size + diagnosis.place(plain, wrong, rest, it))
+  expect after.suspects[..first.size].flat_map(it => it.parts) == first
+  expect after.suspects[first.size..] == rest
+  expect after.places
+    == first.map(_ => 1)
+      + diagnosis.places(plain, complaints, rest).map(place => first.size + place)
 }

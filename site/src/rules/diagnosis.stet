@@ -3,11 +3,10 @@
 import ./clues { Clue }
 import ./effect
 import ./evidence {
-  causes_its_complaints, complaints, could_have_failed, explained, explains, fits,
-  has_fitting_weak_spots_first, has_every_fitting_pair, is_blamed, is_called_worn,
-  is_fairly_called_worn, is_fitting_pair, is_lost_without, is_one_part, is_uncleared, outranks,
-  outranks_on_evidence, rules_out, seen, shows_wear, spares_what_was_seen, takes_more_than_one,
-  working_gears_lost,
+  causes_its_complaints, could_have_failed, explained, explains, fits, has_fitting_weak_spots_first,
+  has_every_fitting_pair, is_blamed, is_called_worn, is_fairly_called_worn, is_fitting_pair,
+  is_lost_without, is_one_part, is_uncleared, outranks, outranks_on_evidence, rules_out, seen,
+  shows_wear, spares_what_was_seen, takes_more_than_one, working_gears_lost,
 }
 import ./transmission { Gear, Link, Part, Transmission }
 import ./wear
@@ -23,6 +22,19 @@ pub data Suspect { parts: List<Part>, fault: Fault, explains: List<Clue> }
 // A pair isn't a weak spot, even if both of its parts are.
 pub fn Suspect.is_weak_spot(self, unit: Transmission) -> Bool {
   @parts is [part] and unit.is_weak_spot(part)
+}
+
+// Whether its fault, be that a failure or wear, accounts for every one of the complaints.
+pub fn Suspect.fits_every(self, complaints: [Clue]) -> Bool { @explains == complaints }
+
+// The same, for a complete failure alone.
+pub fn Suspect.is_fitting_failure(self, complaints: [Clue]) -> Bool {
+  @fault == :failed and @fits_every(complaints)
+}
+
+// Whether there's no complaint, or one of these suspects fits them all.
+pub fn are_explained(complaints: [Clue], found: [Suspect]) -> Bool {
+  complaints.is_empty() or found.any(suspect => suspect.fits_every(complaints))
 }
 
 // Whether the gear has a ratio, and would drop or have none if all of these parts failed.
@@ -93,68 +105,86 @@ pub fn suspects(unit: Transmission) -> List<Suspect> {
   // He needn't look past anything else to find a weak spot whose failure fits.
   claim has_fitting_weak_spots_first(unit, result)
 
-  all = clues.of(unit)
-  singles = single_failures(unit, all)
-  wrong = complaints_in(all)
-  is_explained = wrong.is_empty() or singles.any(it => it.explains.size == wrong.size)
-  proof counting_finds_a_fit(unit, singles)
-  doubles = if is_explained { List<Suspect>() } else { double_failures(unit, all) }
+  observed = clues.of(unit)
+  singles = single_failures(unit, observed)
+  complaints = complaints_in(observed)
+  is_explained = are_explained(complaints, singles)
+  proof a_single_fit_is_found(unit, singles)
+  doubles = if is_explained { List<Suspect>() } else { double_failures(unit, observed) }
   spec fitting_pairs = doubles
-  found = in_order(unit, wrong, singles + worn_parts(unit, all) + doubles)
+  found = in_order(unit, complaints, singles + worn_parts(unit, observed) + doubles)
   proof blame_is_kept(unit, fitting_pairs, found)
   proof clues_cover_the_marks(unit, found)
   proof weak_spots_lead(unit, found)
   found
 }
 
-pub fn complaints_in(all: [Clue]) -> List<Clue> { all.filter(clue => clue.is_complaint()) }
+pub fn complaints_in(observed: [Clue]) -> List<Clue> {
+  observed.filter(clue => clue.is_complaint())
+}
 
-fn in_order(unit: Transmission, wrong: [Clue], found: [Suspect]) -> List<Suspect> {
-  proved require wrong == complaints(unit)
+fn in_order(unit: Transmission, complaints: [Clue], found: [Suspect]) -> List<Suspect> {
+  proved require complaints == evidence.complaints(unit)
   claim is_permutation(result, found)
   claim every suspect in found { result.has(suspect) }
   claim every later in 0..result.size {
     every earlier in 0..later { not outranks(unit, result[later], result[earlier]) }
   }
 
-  found.sorted_by(suspect => standing(unit, wrong, suspect))
+  var ranked: List<Suspect> = found
+  ranked.sort_with(
+    (a, b) => standing(unit, complaints, a).is_ahead_of(standing(unit, complaints, b))
+  )
+  ranked
 }
 
-// A suspect's place on the list, from 1, where `wrong` has the complaints. Those that nothing tells
-// apart share a place.
-pub fn place(unit: Transmission, wrong: [Clue], ranked: [Suspect], suspect: Suspect) -> Int {
-  claim if wrong == complaints(unit) {
-    result == 1 + ranked.count(other => outranks(unit, other, suspect))
-  }
+// Each suspect's place on the list, from 1. Those that nothing tells apart share a place.
+pub fn places(unit: Transmission, complaints: [Clue], ranked: [Suspect]) -> List<Int> {
+  proved require complaints == evidence.complaints(unit)
+  claim result == ranked.map(it => 1 + ranked.count(other => outranks(unit, other, it)))
 
-  // With nothing flagged, the places are what they were before there were flags.
+  // With nothing flagged, the places go by the evidence alone.
   claim if every part: Part { not unit.is_weak_spot(part) } {
-    result == 1 + ranked.count(other => outranks_on_evidence(unit, other, suspect))
+    result == ranked.map(it => 1 + ranked.count(other => outranks_on_evidence(unit, other, it)))
   }
 
-  own = standing(unit, wrong, suspect)
-  1 + ranked.count(other => standing(unit, wrong, other) < own)
+  standings = ranked.map(suspect => standing(unit, complaints, suspect))
+  standings.map(own => 1 + standings.count(other => other.is_ahead_of(own)))
 }
 
-// The lowest comes first. The weak spots whose failure fits all have the very same standing.
-fn standing(unit: Transmission, wrong: [Clue], suspect: Suspect) -> (Int, Int, (Int, Int, Int)) {
-  if suspect.is_weak_spot(unit) and suspect.fault == :failed and suspect.explains == wrong {
-    return (0, 0, (0, 0, 0))
+type Standing = fitting_weak_spot | on_evidence(Doubts)
+
+// What counts against a suspect. Each field only settles a tie in those above it.
+data Doubts { unexplained: Int, part_count: Int, is_only_worn: Bool, hard_parts: Int }
+Doubts is Ordered
+
+fn standing(unit: Transmission, complaints: [Clue], suspect: Suspect) -> Standing {
+  if suspect.is_weak_spot(unit) and suspect.is_fitting_failure(complaints) {
+    return :fitting_weak_spot
   }
 
-  (1, -suspect.explains.size, rarity(unit, suspect))
+  :on_evidence(Doubts {
+    unexplained: complaints.size - suspect.explains.size,
+    part_count: suspect.parts.size,
+    is_only_worn: suspect.fault == :worn,
+    hard_parts: suspect.parts.count(part => unit.is_hard_part(part)),
+  })
 }
 
-// Settles ties. One fault comes before two, a failure before wear, and hard parts last.
-fn rarity(unit: Transmission, suspect: Suspect) -> (Int, Int, Int) {
-  (suspect.parts.size, Int(suspect.fault), suspect.parts.count(part => unit.is_hard_part(part)))
+// The weak spots whose failure fits all tie for first place.
+fn Standing.is_ahead_of(self, other: Standing) -> Bool {
+  match (self, other) {
+    (_, :fitting_weak_spot) => false
+    (:fitting_weak_spot, _) => true
+    (:on_evidence(own), :on_evidence(others)) => own < others
+  }
 }
 
-fn is_cleared(unit: Transmission, all: [Clue], parts: [Part]) -> Bool {
-  proved require all == seen(unit)
+fn is_cleared(unit: Transmission, observed: [Clue], parts: [Part]) -> Bool {
+  proved require observed == seen(unit)
   claim result == not is_uncleared(unit, parts)
 
-  all.any(clue => clue.clears(unit, parts))
+  observed.any(clue => clue.clears(unit, parts))
 }
 
 spec fn is_sound_failure(unit: Transmission, suspect: Suspect) -> Bool {
@@ -168,25 +198,25 @@ spec fn is_fair(unit: Transmission, suspect: Suspect) -> Bool {
   is_sound_failure(unit, suspect) and every part in suspect.parts { is_uncleared(unit, [part]) }
 }
 
-fn caused_by(unit: Transmission, all: [Clue], parts: [Part]) -> List<Clue> {
-  proved require all == seen(unit)
+fn caused_by(unit: Transmission, observed: [Clue], parts: [Part]) -> List<Clue> {
+  proved require observed == seen(unit)
   claim result == explained(unit, parts)
 
-  complaints_in(all).filter(clue => clue.is_caused_by(unit, parts))
+  complaints_in(observed).filter(clue => clue.is_caused_by(unit, parts))
 }
 
-fn failure_of(unit: Transmission, all: [Clue], parts: [Part]) -> Suspect? {
-  proved require all == seen(unit)
+fn failure_of(unit: Transmission, observed: [Clue], parts: [Part]) -> Suspect? {
+  proved require observed == seen(unit)
   claim if result is some(suspect) { suspect.parts == parts and is_sound_failure(unit, suspect) }
   claim if is_uncleared(unit, parts) and explained(unit, parts).size > 0 { result is not none }
 
-  if is_cleared(unit, all, parts) { return none }
-  caused = caused_by(unit, all, parts)
+  if is_cleared(unit, observed, parts) { return none }
+  caused = caused_by(unit, observed, parts)
   if caused.is_empty() { none } else { Suspect { parts, fault: :failed, explains: caused } }
 }
 
-fn single_failures(unit: Transmission, all: [Clue]) -> List<Suspect> {
-  proved require all == seen(unit)
+fn single_failures(unit: Transmission, observed: [Clue]) -> List<Suspect> {
+  proved require observed == seen(unit)
   claim every suspect in result { is_fair(unit, suspect) and is_one_part(unit, suspect) }
   claim every part in unit.parts() {
     if could_have_failed(unit, part) { is_blamed([part], result) }
@@ -195,19 +225,19 @@ fn single_failures(unit: Transmission, all: [Clue]) -> List<Suspect> {
   parts = unit.parts()
   var found = List<Suspect>()
   for part in parts {
-    if failure_of(unit, all, [part]) is some(suspect) { found.push(suspect) }
+    if failure_of(unit, observed, [part]) is some(suspect) { found.push(suspect) }
   }
 
   found
 }
 
 // The pairs of parts that would explain every complaint between them.
-fn double_failures(unit: Transmission, all: [Clue]) -> List<Suspect> {
-  proved require all == seen(unit) and takes_more_than_one(unit)
+fn double_failures(unit: Transmission, observed: [Clue]) -> List<Suspect> {
+  proved require observed == seen(unit) and takes_more_than_one(unit)
   claim every suspect in result { is_fair(unit, suspect) and is_fitting_pair(unit, suspect) }
   claim has_every_fitting_pair(unit, result)
 
-  open = uncleared_parts(unit, all)
+  open = uncleared_parts(unit, observed)
 
   candidates = pairs(open)
   var found = List<Suspect>()
@@ -216,7 +246,7 @@ fn double_failures(unit: Transmission, all: [Clue]) -> List<Suspect> {
       if fits(unit, [pair.0, pair.1]) { is_blamed([pair.0, pair.1], found) }
     }
 
-    if fitting_failure(unit, all, [a, b]) is some(suspect) { found.push(suspect) }
+    if fitting_failure(unit, observed, [a, b]) is some(suspect) { found.push(suspect) }
   }
 
   prove every a in unit.parts() {
@@ -233,13 +263,13 @@ fn double_failures(unit: Transmission, all: [Clue]) -> List<Suspect> {
   found
 }
 
-fn uncleared_parts(unit: Transmission, all: [Clue]) -> List<Part> {
-  proved require all == seen(unit)
+fn uncleared_parts(unit: Transmission, observed: [Clue]) -> List<Part> {
+  proved require observed == seen(unit)
   claim every part: Part {
     result.has(part) == (unit.parts().has(part) and is_uncleared(unit, [part]))
   }
 
-  unit.parts().filter(part => not is_cleared(unit, all, [part]))
+  unit.parts().filter(part => not is_cleared(unit, observed, [part]))
 }
 
 fn pairs(parts: [Part]) -> List<(Part, Part)> {
@@ -253,18 +283,21 @@ fn pairs(parts: [Part]) -> List<(Part, Part)> {
 }
 
 // Most pairs don't fit, so this gives up at the first complaint that isn't explained.
-fn fitting_failure(unit: Transmission, all: [Clue], parts: [Part]) -> Suspect? {
-  proved require all == seen(unit) and complaints(unit).size > 0
+fn fitting_failure(unit: Transmission, observed: [Clue], parts: [Part]) -> Suspect? {
+  proved require observed == seen(unit) and evidence.complaints(unit).size > 0
   claim (result is not none) == fits(unit, parts)
   claim if result is some(suspect) { suspect.parts == parts and is_sound_failure(unit, suspect) }
 
-  if all.any(clue => clue.is_complaint() and not clue.is_caused_by(unit, parts)) { return none }
-  failure_of(unit, all, parts)
+  if observed.any(clue => clue.is_complaint() and not clue.is_caused_by(unit, parts)) {
+    return none
+  }
+
+  failure_of(unit, observed, parts)
 }
 
 // The friction parts that still hold somewhere, but carry more in every gear that slips.
-fn worn_parts(unit: Transmission, all: [Clue]) -> List<Suspect> {
-  proved require all == seen(unit)
+fn worn_parts(unit: Transmission, observed: [Clue]) -> List<Suspect> {
+  proved require observed == seen(unit)
   claim every suspect in result {
     is_one_part(unit, suspect) and is_fairly_called_worn(unit, suspect)
   }
@@ -281,26 +314,28 @@ fn worn_parts(unit: Transmission, all: [Clue]) -> List<Suspect> {
 
   var found = List<Suspect>()
   for link in unit.links {
-    if could_be_worn(unit, all, link) {
+    if could_be_worn(unit, observed, link) {
       parts = [Part.link(link.id)]
-      found.push(Suspect { parts, fault: :worn, explains: caused_by(unit, all, parts) })
+      found.push(Suspect { parts, fault: :worn, explains: caused_by(unit, observed, parts) })
     }
   }
 
   found
 }
 
-fn could_be_worn(unit: Transmission, all: [Clue], link: Link) -> Bool {
-  proved require all == seen(unit)
+fn could_be_worn(unit: Transmission, observed: [Clue], link: Link) -> Bool {
+  proved require observed == seen(unit)
   claim result == shows_wear(unit, link)
   claim if result { explained(unit, [:link(link.id)]).size > 0 }
 
   part = Part.link(link.id)
-  wrong = complaints_in(all)
-  if link.kind is not :clutch | :brake | :band or wrong.is_empty() { return false }
-  if not wrong.all(clue => clue.sign == :slips and clue.is_caused_by(unit, [part])) { return false }
+  complaints = complaints_in(observed)
+  if link.kind is not :clutch | :brake | :band or complaints.is_empty() { return false }
+  if not complaints.all(clue => clue.sign == :slips and clue.is_caused_by(unit, [part])) {
+    return false
+  }
 
   // Braking is a light load, so only the gears that work are compared.
-  is_cleared(unit, all, [part])
-    and wear.is_always_heavier(unit, part, wrong.map(clue => clue.gear), needing(unit, [part]))
+  is_cleared(unit, observed, [part])
+    and wear.is_always_heavier(unit, part, complaints.map(clue => clue.gear), needing(unit, [part]))
 }

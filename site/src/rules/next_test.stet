@@ -21,7 +21,7 @@ pub fn choose(unit: Transmission, found: Report) -> NextTest? {
   // Each result points to just those of the best suspects whose failure would give it.
   claim if result is some(next) { is_divided(unit, best_of(found), next) }
 
-  best = found.suspects.filter(it => it.fault == :failed and it.explains == found.complaints)
+  best = found.suspects.filter(it => it.is_fitting_failure(found.complaints))
   options = untried(unit).map(sought => divided(unit, best, sought))
   useful = options.filter(it => not it.if_found.is_empty() and not it.if_not.is_empty())
   useful.min_by(it => max(it.if_found.size, it.if_not.size))

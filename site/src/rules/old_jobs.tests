@@ -1,10 +1,10 @@
 // A drawing with no directions, or no flags, gets the answers that it did before there were any.
 import codec
 import sha256
-import ./clues
 import ./diagnosis
 import ./drawings { overapplied, scrambled, with_one_ways }
 import ./motion
+import ./report
 import ./torque
 import ./transmission { Transmission }
 
@@ -32,8 +32,10 @@ test "the ratios, speeds, loads and suspects of 340 random drawings haven't chan
 }
 
 fn places(unit: Transmission) -> Text {
-  (wrong, ranked) = (diagnosis.complaints_in(clues.of(unit)), diagnosis.suspects(unit))
-  ranked.map(it => "{diagnosis.place(unit, wrong, ranked, it)} {it.parts} {it.fault}").join(", ")
+  found = report.of(unit)
+  var lines = List<Text>()
+  for at, it in found.suspects { lines.push("{found.places[at]} {it.parts} {it.fault}") }
+  lines.join(", ")
 }
 
 // The digest was taken from the last version that had no weak spots.

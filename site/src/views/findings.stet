@@ -30,7 +30,9 @@ pub view Findings() {
   <ol class="suspects">
     // A card that's moved may not hear the pointer leave, so one that changes places is made anew.
     for at, suspect in @suspects key (at, suspect.parts) {
-      if @shows_all or at < short_list_size { <SuspectCard suspect={suspect}/> }
+      if @shows_all or at < short_list_size {
+        <SuspectCard suspect={suspect} place={@found.places[at]}/>
+      }
     }
   </ol>
   if @suspects.size > short_list_size {
@@ -59,7 +61,8 @@ view Advice() {
   </div>
 }
 
-view SuspectCard(suspect: Suspect) {
+view SuspectCard(suspect: Suspect, place: Int) {
+  live fits = suspect.fits_every(@complaints)
   live name = wording.part_names(bench.unit, suspect.parts)
 
   fn demonstrate() {
@@ -75,14 +78,14 @@ view SuspectCard(suspect: Suspect) {
   }
 
   <li
-    class.fits={suspect.explains == @complaints}
+    class.fits={@fits}
     on.pointerenter={simulation.spotlight(suspect.parts)}
     on.pointerleave={simulation.spotlight([])}
   >
-    <h3 data-place={diagnosis.place(bench.unit, @complaints, @suspects, suspect)}>{@name}</h3>
+    <h3 data-place={place}>{@name}</h3>
     if suspect.fault == :worn {
       <span class="badge warning">"Worn, not failed"</span>
-    } else if suspect.explains == @complaints {
+    } else if @fits {
       <span class="badge danger">
         if @complaints.all(it => it.sign == :slips) {
           "Fits every slip"

@@ -18,7 +18,7 @@ proof fn same_failures_fit(unit: Transmission, one: [Part], other: [Part]) {
   claim if fits(unit, one) { fits(unit, other) }
 
   more_failures_lose_more(unit, other, one)
-  prove every clue in complaints(unit) {
+  prove every clue in evidence.complaints(unit) {
     if explains(unit, clue, one) { explains(unit, clue, other) }
   } by {
     motion.survives_fewer_failures(unit, clue.gear, one, other)
@@ -39,15 +39,15 @@ proof fn about_a_fitting_pair(unit: Transmission, a: Part, b: Part) {
   if a == b { same_failures_fit(unit, [a, b], [a]) }
 }
 
-proof fn counting_finds_a_fit(unit: Transmission, singles: [Suspect]) {
+proof fn a_single_fit_is_found(unit: Transmission, singles: [Suspect]) {
   require every suspect in singles { is_fair(unit, suspect) and is_one_part(unit, suspect) }
   require every part in unit.parts() {
     if could_have_failed(unit, part) { is_blamed([part], singles) }
   }
 
-  spec count = complaints(unit).size
   claim takes_more_than_one(unit)
-    == (count > 0 and every suspect in singles { suspect.explains.size != count })
+    == (evidence.complaints(unit).size > 0
+      and every it in singles { it.explains != evidence.complaints(unit) })
 }
 
 proof fn every_mark_is_a_clue(unit: Transmission, parts: [Part]) {

@@ -25,24 +25,24 @@ spec fn is_diagnosis(unit: Transmission, suspects: [Suspect]) -> Bool {
 }
 
 proof fn explains_them_all(unit: Transmission, parts: [Part]) {
-  claim (explained(unit, parts) == complaints(unit))
-    == every clue in complaints(unit) { explains(unit, clue, parts) }
+  claim (explained(unit, parts) == evidence.complaints(unit))
+    == every clue in evidence.complaints(unit) { explains(unit, clue, parts) }
 }
 
 proof fn a_fit_would_be_listed(unit: Transmission, suspects: [Suspect]) {
   require is_diagnosis(unit, suspects)
 
-  spec is_listed = any it in suspects { it.explains == complaints(unit) }
-  claim nothing_fits(unit) == (complaints(unit).size > 0 and not is_listed)
+  spec is_listed = any it in suspects { it.explains == evidence.complaints(unit) }
+  claim nothing_fits(unit) == (evidence.complaints(unit).size > 0 and not is_listed)
 
   prove every it in suspects {
-    if it.explains == complaints(unit) { not nothing_fits(unit) }
+    if it.explains == evidence.complaints(unit) { not nothing_fits(unit) }
   } by {
     prove it.parts == [it.parts[0]] or it.parts == [it.parts[0], it.parts[1]]
   }
 
   prove every part in unit.parts() {
-    if complaints(unit).size > 0 and fits(unit, [part]) { is_listed }
+    if evidence.complaints(unit).size > 0 and fits(unit, [part]) { is_listed }
   }
 
   prove every a in unit.parts() {
