@@ -1,7 +1,7 @@
 // Finds tidy paths for wires on a grid. Wires of one net may run together. Those of different nets
 // should only ever cross at a right angle, since anything else would look like a joint.
 //
-// A wire that leads from one net to another does so in its *place*, which is a straight run that no
+// A wire that leads from one net to another does so in its *span*, which is a straight run that no
 // other wire may join or cross between its ends.
 
 pub data Cell { x: Int, y: Int }
@@ -11,12 +11,6 @@ pub data Pin { cell: Cell, reach: Int = 0 }
 
 // One end of a wire. `link_count` is how many links end at the same pin.
 pub data Terminal { net: Int, pin: Pin, link_count: Int = 0 }
-
-// Two steps would be too short, since a dot or a crossing can hide a third of one at each end.
-const place_steps = 3
-
-// What a place has for a net. It's foreign to every wire.
-const no_net = -1
 
 const quiet_side_cost = 1
 const shared_step_cost = 4
@@ -28,13 +22,37 @@ const clash_cost = 100_000
 
 type Axis = across | down
 
-// `right` and `below` are the nets on the edges to those neighbors.
-data Square { is_blocked: Bool = false, net: Int? = none, right: Int? = none, below: Int? = none }
+// Who has a cell, or the edge between two. A span is in no net, and is foreign to every wire.
+type Owner = nobody | net(Int) | span
 
-data Trip { from: Terminal, to: Terminal }
+// `right` and `below` are the edges to those neighbors.
+data Square {
+  is_blocked: Bool = false,
+  owner: Owner = :nobody,
+  right: Owner = :nobody,
+  below: Owner = :nobody,
+}
 
-// `stage` is how many steps of its place the wire has behind it. One that needs none has them all.
-data Step { cell: Cell, axis: Axis, stage: Int, cost: Int = 0, previous: Int? = none }
+// How far along its wire a cell is. A span is three steps long, and so has two cells inside it. Two
+// steps would be too short, since a dot or a crossing can hide a third of one at each end. A wire
+// that needs no span is on its last net all the way.
+type Progress = on_last_net | late_in_span | early_in_span | on_first_net
+
+table may_follow(progress: Progress) -> [Progress] {
+  :on_first_net  => [:on_first_net, :early_in_span]
+  :early_in_span => [:late_in_span]
+  :late_in_span  => [:on_last_net]
+  :on_last_net   => [:on_last_net]
+}
+
+// A wire to lay. If it has a span, that's best put near the end that's on `quiet_side`.
+data Trip { from: Terminal, to: Terminal, start: Progress, quiet_side: Owner }
+
+// `previous` is the state of the step before it.
+data Step { cell: Cell, axis: Axis, progress: Progress, cost: Int = 0, previous: Int? = none }
+
+// A step that clashes would look like a joint, so it's taken only if there's no other way.
+type Ruling = allowed | clashes | forbidden
 
 pub type Grid {
   width: Int,
@@ -54,22 +72,26 @@ pub fn Grid.block(edit self, pin: Pin) {
 }
 
 // Stops other nets from turning in this cell, which could wall in the pin beside it.
-pub fn Grid.reserve(edit self, cell: Cell, net: Int) { @squares[@index(cell)].net = net }
+pub fn Grid.reserve(edit self, cell: Cell, net: Int) { @squares[@index(cell)].owner = :net(net) }
 
 // Lays the cheapest wire between two pins of a net, and returns each cell on it.
 pub fn Grid.route(edit self, net: Int, from: Pin, to: Pin) -> List<Cell> {
-  trip = Trip { from: Terminal { net, pin: from }, to: Terminal { net, pin: to } }
-  @lay(trip).map(step => step.cell)
+  (first, last) = (Terminal { net, pin: from }, Terminal { net, pin: to })
+  steps = @lay(Trip { from: first, to: last, start: :on_last_net, quiet_side: :nobody })
+  steps.map(step => step.cell)
 }
 
 // Lays the cheapest wire from one net to another, and returns the cells on each one's side. The two
-// sides meet inside its place.
+// sides meet inside its span.
 pub fn Grid.connect(edit self, from: Terminal, to: Terminal) -> (List<Cell>, List<Cell>) {
   require from.net != to.net
 
-  steps = @lay(Trip { from, to })
+  // Other wires can join this one only on their own side of its span, so the side that has fewer of
+  // them should be the short one.
+  quiet_net = if from.link_count <= to.link_count { from.net } else { to.net }
+  steps = @lay(Trip { from, to, start: :on_first_net, quiet_side: :net(quiet_net) })
   cells = steps.map(step => step.cell)
-  meeting = steps.count(step => step.stage == 0)
+  meeting = steps.count(step => step.progress == :on_first_net)
   (cells[..meeting + 1], cells[meeting..])
 }
 
@@ -79,46 +101,21 @@ fn Grid.lay(edit self, trip: Trip) -> List<Step> {
     (step, next) = (steps[at - 1], steps[at])
 
     // This is asked again, since the search can't see whether a wire gets in its own way.
-    if @cost(trip, step, next) >= clash_cost { @has_clash = true }
-    @reserve(step.cell, trip.net_at(step))
+    if @ruling(trip, step, next) == :clashes { @has_clash = true }
+    @squares[@index(step.cell)].owner = trip.owner_at(step)
     edit square = @squares[min(@index(step.cell), @index(next.cell))]
-    net = trip.net_between(step, next)
-    if next.axis == :across { square.right = net } else { square.below = net }
+    owner = trip.owner_between(step, next)
+    if next.axis == :across { square.right = owner } else { square.below = owner }
   }
 
   steps
 }
 
-fn Step.is_in_place(self) -> Bool { 0 < @stage < place_steps }
-
-fn Trip.net_at(self, step: Step) -> Int {
-  if step.is_in_place() { return no_net }
-  if step.stage == 0 { @from.net } else { @to.net }
-}
-
-fn Trip.net_between(self, step: Step, next: Step) -> Int {
-  if next.stage == step.stage { @net_at(next) } else { no_net }
-}
-
-// Other wires can join this one only on their own side of its place. So that's best put near the
-// end that has fewer of them.
-fn Trip.is_quiet_side(self, net: Int) -> Bool {
-  @from.net != @to.net
-    and net == (if @from.link_count <= @to.link_count { @from.net } else { @to.net })
-}
-
-fn Grid.index(self, cell: Cell) -> Int { cell.y * @width + cell.x }
-
-fn Grid.state(self, step: Step) -> Int {
-  ((place_steps - step.stage) * @squares.size + @index(step.cell)) * 2 + Int(step.axis)
-}
-
-// Dijkstra's search, over each cell, the axis along which it's entered, and the stage.
+// Dijkstra's search, over each cell, the axis along which it's entered, and the wire's progress.
 fn Grid.search(self, trip: Trip) -> List<Step> {
-  needed = if trip.from.net == trip.to.net { 0 } else { place_steps }
-  var reached = List<Step?>.filled((needed + 1) * @squares.size * 2, none)
+  var reached = List<Step?>.filled(@state_count(trip), none)
   var open = Heap.of(
-    Axis.all.map(axis => Step { cell: trip.from.pin.cell, axis, stage: place_steps - needed }),
+    Axis.all.map(axis => Step { cell: trip.from.pin.cell, axis, progress: trip.start }),
     is_cheaper,
   )
   loop {
@@ -129,36 +126,100 @@ fn Grid.search(self, trip: Trip) -> List<Step> {
     if step.cell == trip.to.pin.cell { return trail(reached, step) }
     for (dx, dy) in [(1, 0), (-1, 0), (0, 1), (0, -1)] {
       cell = Cell { x: step.cell.x + dx, y: step.cell.y + dy }
+      if not @has(cell) { continue }
       axis = if dy == 0 { Axis.across } else { Axis.down }
+      for progress in may_follow(step.progress) {
+        var next = Step { cell, axis, progress, previous: state }
+        if reached[@state(next)] is not none { continue }
+        next.cost = step.cost + match @ruling(trip, step, next) {
+          :allowed => @cost(trip, step, next)
+          :clashes => clash_cost
+          :forbidden => continue
+        }
 
-      // Turning back would be a cheap way to fit a place in, and would cover it.
-      if step.previous is some(behind) and reached[behind]?.cell == cell { continue }
-      for stage in step.stage..=min(step.stage + 1, place_steps) {
-        var next = Step { cell, axis, stage, previous: state }
-        if not @allows(trip, step, next) or reached[@state(next)] is not none { continue }
-        next.cost = step.cost + @cost(trip, step, next)
         open.push(next, is_cheaper)
       }
     }
   }
 }
 
-// A place is straight and in the open. The rest of a wire may enter the pin that's on its side.
-fn Grid.allows(self, trip: Trip, step: Step, next: Step) -> Bool {
-  if step.is_in_place() and (next.stage == step.stage or next.axis != step.axis) { return false }
-  net = trip.net_between(step, next)
-  [step.cell, next.cell].all(
-    cell => @is_open(cell)
-      or (net == trip.from.net and trip.from.pin.admits(cell, next.axis))
-      or (net == trip.to.net and trip.to.pin.admits(cell, next.axis))
-  )
+// All that a wire mustn't do.
+fn Grid.ruling(self, trip: Trip, step: Step, next: Step) -> Ruling {
+  // Turning back would be a cheap way to fit a span in, and would cover it.
+  if step.previous is some(state) and @cell_index_in(state) == @index(next.cell) {
+    return :forbidden
+  }
+
+  // A span is straight and in the open. The rest of a wire may enter the pin that's on its side.
+  is_bend = next.axis != step.axis
+  if is_bend and step.is_in_span() { return :forbidden }
+  owner = trip.owner_between(step, next)
+  (here, there) = (@squares[@index(step.cell)], @squares[@index(next.cell)])
+  if here.is_blocked and not trip.may_enter(owner, step.cell, next.axis) { return :forbidden }
+  if there.is_blocked and not trip.may_enter(owner, next.cell, next.axis) { return :forbidden }
+
+  // A wire mustn't run along another net or turn on it, and nothing may cross in a span.
+  if @edge(step, next).is_foreign_to(owner) { return :clashes }
+  if is_bend and here.owner.is_foreign_to(trip.owner_at(step)) { return :clashes }
+  if there.owner == :span or (next.is_in_span() and there.owner != :nobody) { return :clashes }
+  :allowed
 }
 
-fn is_cheaper(a: Step, b: Step) -> Bool { a.cost < b.cost }
+// The matters of taste, for a step that's allowed.
+fn Grid.cost(self, trip: Trip, step: Step, next: Step) -> Int {
+  owner = trip.owner_between(step, next)
+  if @edge(step, next) == owner { return shared_step_cost }
+  var cost = step_cost
+  if next.axis != step.axis { cost += bend_cost }
+  if next.axis == :across and @is_crowded(next.cell, :across) { cost += crowding_cost }
+  if @squares[@index(next.cell)].owner.is_foreign_to(trip.owner_at(next)) {
+    cost += crossing_cost
+
+    // The gap at a crossing that's beside a symbol would hide where the other wire goes in.
+    if @is_crowded(next.cell, :down) { cost += crossing_cost }
+  }
+
+  if owner == trip.quiet_side { cost += quiet_side_cost }
+  cost
+}
+
+fn Step.is_in_span(self) -> Bool { @progress is :early_in_span | :late_in_span }
+
+fn Trip.owner_at(self, step: Step) -> Owner {
+  match step.progress {
+    :on_first_net => :net(@from.net)
+    :early_in_span | :late_in_span => :span
+    :on_last_net => :net(@to.net)
+  }
+}
+
+fn Trip.owner_between(self, step: Step, next: Step) -> Owner {
+  if step.is_in_span() { :span } else { @owner_at(next) }
+}
+
+// Whether a part of the wire that has this owner may be in a cell that's blocked.
+fn Trip.may_enter(self, owner: Owner, cell: Cell, axis: Axis) -> Bool {
+  :net(net) = owner else return false
+  (net == @from.net and @from.pin.admits(cell, axis))
+    or (net == @to.net and @to.pin.admits(cell, axis))
+}
 
 // A wire comes straight to the middle of a pin, from its side or from above or below.
 fn Pin.admits(self, cell: Cell, axis: Axis) -> Bool {
   cell.y == @cell.y and (cell.x - @cell.x).abs() <= (if axis == :across { @reach } else { 0 })
+}
+
+fn Owner.is_foreign_to(self, newcomer: Owner) -> Bool {
+  match self {
+    :nobody => false
+    :net(net) => not (newcomer is :net(other) and other == net)
+    :span => true
+  }
+}
+
+fn Grid.edge(self, step: Step, next: Step) -> Owner {
+  square = @squares[min(@index(step.cell), @index(next.cell))]
+  if next.axis == :across { square.right } else { square.below }
 }
 
 // Whether there's an obstacle right beside a wire that runs through the cell along this axis.
@@ -167,38 +228,21 @@ fn Grid.is_crowded(self, cell: Cell, axis: Axis) -> Bool {
   [-aside, aside].any(offset => @squares.get(@index(cell) + offset)?.is_blocked == true)
 }
 
-fn Grid.is_open(self, cell: Cell) -> Bool {
-  0 <= cell.x < @width and 0 <= cell.y < @height and not @squares[@index(cell)].is_blocked
+fn Grid.has(self, cell: Cell) -> Bool { 0 <= cell.x < @width and 0 <= cell.y < @height }
+
+fn Grid.index(self, cell: Cell) -> Int { cell.y * @width + cell.x }
+
+// A state is a number for a step's progress, cell and axis.
+fn Grid.state(self, step: Step) -> Int {
+  (Int(step.progress) * @squares.size + @index(step.cell)) * 2 + Int(step.axis)
 }
 
-fn Grid.cost(self, trip: Trip, step: Step, next: Step) -> Int {
-  (here, there) = (@index(step.cell), @index(next.cell))
-  owner = @squares[min(here, there)]
-  edge = if next.axis == :across { owner.right } else { owner.below }
-  net = trip.net_between(step, next)
-  is_bend = next.axis != step.axis
-  is_crossing = is_foreign(@squares[there].net, trip.net_at(next))
-  if is_foreign(edge, net)
-      or (is_bend and is_foreign(@squares[here].net, trip.net_at(step)))
-      or (is_crossing and (next.is_in_place() or @squares[there].net == no_net)) {
-    return clash_cost
-  }
+fn Grid.cell_index_in(self, state: Int) -> Int { state / 2 % @squares.size }
 
-  if edge == net { return shared_step_cost }
-  var cost = step_cost
-  if is_bend { cost += bend_cost }
-  if next.axis == :across and @is_crowded(next.cell, :across) { cost += crowding_cost }
-  if is_crossing { cost += crossing_cost }
+// Progress is listed from a wire's end back to its start, so one with no span needs few states.
+fn Grid.state_count(self, trip: Trip) -> Int { (Int(trip.start) + 1) * @squares.size * 2 }
 
-  // The gap at a crossing that's beside a symbol would hide where the other wire goes in.
-  if is_crossing and @is_crowded(next.cell, :down) { cost += crossing_cost }
-  if trip.is_quiet_side(net) { cost += quiet_side_cost }
-  cost
-}
-
-fn is_foreign(found: Int?, net: Int) -> Bool {
-  found is some(other) and (other != net or other == no_net)
-}
+fn is_cheaper(a: Step, b: Step) -> Bool { a.cost < b.cost }
 
 fn trail(reached: [Step?], last: Step) -> List<Step> {
   var steps: List<Step> = [last]

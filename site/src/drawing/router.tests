@@ -15,7 +15,7 @@ test "two nets that have to share a track are a clash" {
   expect grid.has_clash
 }
 
-test "a wire from one net to another has a place that a third goes round" {
+test "a wire from one net to another has a span that a third goes round" {
   var grid = Grid(6, 3)
   for x in [0, 5] { grid.block(pin(x, 1)) }
   (first, second) =
