@@ -126,11 +126,11 @@ fn drawing_with_shafts(number: Int) -> Transmission {
   }
 }
 
-test "a shaft's own place shows what it does, and all of a loaded one does, whatever has failed" {
+test "a shaft's own span shows what it does, and all of a loaded one does, whatever has failed" {
   unit = drawing_with_shafts(each(0..40))
   (plan, shafts) = (layout.of(unit), pictures.bare_shafts(unit))
-  places = shafts.map(shaft => pictures.own_place(plan, shaft))
-  expect places.all(place => place.length >= pictures.member_width / 2)
+  spans = shafts.map(shaft => pictures.own_span(plan, shaft))
+  expect spans.all(span => span.length >= pictures.member_width / 2)
   for gear in unit.gears {
     for broken in 0..=shafts.size {
       failed = shafts[broken..min(broken + 1, shafts.size)].map(it => Part.link(it.id))
@@ -138,7 +138,7 @@ test "a shaft's own place shows what it does, and all of a loaded one does, what
       stretches = plan.nets.flat_map(net => flow.along(net))
       for at, shaft in shafts {
         duty = if at == broken { Duty.idle } else { flow.duty(:link(shaft.id), shaft.from) }
-        expect is_drawn_as(duty, places[at].steps, stretches)
+        expect is_drawn_as(duty, spans[at].steps, stretches)
       }
 
       for shaft in unit.links.filter(link => link.kind == :shaft) {

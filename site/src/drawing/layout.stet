@@ -1,23 +1,29 @@
 // Lays a transmission out as a diagram, so that nobody has to arrange one by hand.
 import ../rules/transmission { Link, LinkId, Point, Transmission }
-import ./placement { Placement, leg_row, member_gap }
+import ./placement { Placement, has_symbol, leg_row, member_gap }
 import ./router { Cell, Grid, Pin, Terminal }
 
 // One leg of a link. It turns with `point`, and its cells run in the direction from its link's
 // first end to its second. A leg ends at its link's symbol. A shaft has none unless it goes to the
-// case, so its two legs meet, in a place that's the shaft's alone.
+// case, so its two legs meet, in a span that's the shaft's alone.
 pub data Wire { link: LinkId, is_shaft: Bool, point: Point, cells: List<Cell> }
 
 // The wires of one point. No others may run together, so the only way from one point to another is
-// through a link's symbol or its place. `crossings` are where they pass over an earlier net.
+// through a link's symbol or its span. `crossings` are where they pass over an earlier net.
 pub data Net { wires: List<Wire>, crossings: List<Cell> = [] }
 
 // `clash` is the first link that couldn't be kept apart from the other nets, if there is one.
 pub data Layout { placed: Placement, nets: List<Net>, clash: LinkId? }
 
+// The slack of each try, until no wires clash. Slack makes everything smaller on the screen, so the
+// tries start with none, and 1 gets a second try in case a new order is enough. Each try lays every
+// wire again, so the last ones take longer strides. The last resort is drawn even if it clashes.
+const slacks = [0, 1, 1, 2, 3, 4, 6]
+const last_resort_slack = 8
+
 pub fn of(unit: Transmission) -> Layout {
   var order = unit.links.sorted_by(link => link.kind != :shaft)
-  for slack in [0, 1, 1, 2, 3, 4, 6] {
+  for slack in slacks {
     layout = with_slack(unit, order, slack)
     clash = layout.clash else return layout
 
@@ -25,7 +31,7 @@ pub fn of(unit: Transmission) -> Layout {
     order.sort_by(link => link.id != clash)
   }
 
-  with_slack(unit, order, 8)
+  with_slack(unit, order, last_resort_slack)
 }
 
 pub fn Layout.legs(self, link: LinkId) -> List<Wire> {
@@ -47,7 +53,7 @@ pub fn Net.joints(self) -> List<Cell> {
 
 // `order` has the links in the order in which to lay their wires.
 fn with_slack(unit: Transmission, order: [Link], slack: Int) -> Layout {
-  placed = placement.place(unit, slack)
+  placed = placement.of(unit, slack)
   var ends = Map<Point, Terminal>()
   for net, point in unit.turning_points() {
     link_count = unit.links.count(link => link.touches(point))
@@ -55,16 +61,14 @@ fn with_slack(unit: Transmission, order: [Link], slack: Int) -> Layout {
   }
 
   var grid = obstacles(placed)
-  for leg in order.flat_map(link => legs_of(placed, link)) {
-    for pin in [leg.from, leg.to] {
-      for door in doors(pin) { grid.reserve(door, ends[leg.point].net) }
-    }
+  for (point, pin) in order.flat_map(link => pins_of(placed, link)) {
+    for door in doors(pin) { grid.reserve(door, ends[point].net) }
   }
 
   var wires = List<Wire>(), clash: LinkId? = none
   for link in order {
     is_shaft = link.kind == :shaft
-    if placed.link_columns.has(link.id) {
+    if has_symbol(link) {
       for leg in legs_of(placed, link) {
         cells = grid.route(ends[leg.point].net, leg.from, leg.to)
         wires.push(Wire { link: link.id, is_shaft, point: leg.point, cells })
@@ -126,16 +130,22 @@ fn doors(pin: Pin) -> List<Cell> {
   [Cell { x: x - pin.reach - 1, y }, Cell { x: x + pin.reach + 1, y }]
 }
 
+// Each pin at which a wire of the link ends, with the point that the wire turns with there.
+fn pins_of(placed: Placement, link: Link) -> List<(Point, Pin)> {
+  if not has_symbol(link) {
+    return [link.from, link.to].map(point => (point, placed.pins[point]))
+  }
+
+  legs_of(placed, link).flat_map(leg => [(leg.point, leg.from), (leg.point, leg.to)])
+}
+
 data Leg { point: Point, from: Pin, to: Pin }
 
-// Where a shaft's legs will meet isn't known yet, so each of those is given just its own pin.
+// The legs between a link's symbol and the points that it joins.
 fn legs_of(placed: Placement, link: Link) -> List<Leg> {
-  x = placed.link_columns.get(link.id) else return [link.from, link.to].map(point => Leg {
-    point,
-    from: placed.pins[point],
-    to: placed.pins[point],
-  })
+  require has_symbol(link)
 
+  x = placed.link_columns[link.id]
   start = placed.pins[link.from]
   if link.to == :case {
     return [Leg { point: link.from, from: start, to: leg_pin(x) }]

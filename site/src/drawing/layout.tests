@@ -37,14 +37,14 @@ fn expect_faithful(unit: Transmission) {
     }
   }
 
-  expect_own_places(unit, layout)
+  expect_own_spans(unit, layout)
 }
 
-// Each shaft has a place of its own, and no wire leads around it.
-fn expect_own_places(unit: Transmission, layout: Layout) {
-  places = pictures.bare_shafts(unit).map(shaft => pictures.own_place(layout, shaft))
-  expect places.all(place => place.length >= pictures.member_width / 2)
-  cut = Set.of(places.flat_map(place => place.steps))
+// Each shaft has a span of its own, and no wire leads around it.
+fn expect_own_spans(unit: Transmission, layout: Layout) {
+  spans = pictures.bare_shafts(unit).map(shaft => pictures.own_span(layout, shaft))
+  expect spans.all(span => span.length >= pictures.member_width / 2)
+  cut = Set.of(spans.flat_map(span => span.steps))
   for net in layout.nets {
     steps = net.wires.flat_map(wire => pictures.steps_of(wire.cells)).filter(it => not cut.has(it))
     pins = layout.placed.pins.values().map(pin => pin.cell)

@@ -13,7 +13,7 @@ const clearance = 7
 pub data Step { from: Cell, to: Cell }
 
 // `length` is how much of it can be seen, in the diagram's pixels.
-pub data Place { steps: List<Step> = [], length: Int = 0 }
+pub data Span { steps: List<Step> = [], length: Int = 0 }
 
 // The shafts that are only a wire. One that goes to the case has a symbol too.
 pub fn bare_shafts(unit: Transmission) -> List<Link> {
@@ -31,10 +31,10 @@ pub fn course(plan: Layout, link: Link) -> List<Step> {
 }
 
 // The longest piece of a shaft that no other wire touches, and that no symbol or edge cuts off.
-pub fn own_place(plan: Layout, shaft: Link) -> Place {
+pub fn own_span(plan: Layout, shaft: Link) -> Span {
   others = plan.nets.flat_map(net => net.wires).filter(wire => wire.link != shaft.id)
   touched = Set.of(others.flat_map(wire => wire.cells))
-  var longest = Place {}, piece = Place {}
+  var longest = Span {}, piece = Span {}
   for step in course(plan, shaft) {
     (starts_touched, ends_touched) = (touched.has(step.from), touched.has(step.to))
     for along in 0..pitch {
@@ -44,7 +44,7 @@ pub fn own_place(plan: Layout, shaft: Link) -> Place {
           or (ends_touched and pitch - along < clearance)
           or not (clearance <= x <= plan.placed.width * pitch - clearance)
           or plan.placed.pins.any((point, pin) => covers(point, pin.cell, x, y)) {
-        piece = Place {}
+        piece = Span {}
         continue
       }
 

@@ -15,6 +15,7 @@ const margin = 4
 
 type Column = gearset(GearsetId) | drum(DrumId) | link(LinkId)
 
+// `link_columns` has the middle of each link's symbol.
 pub data Placement {
   width: Int,
   axis_row: Int,
@@ -22,8 +23,11 @@ pub data Placement {
   link_columns: Map<LinkId, Int> = Map(),
 }
 
+// A shaft is only a wire, unless it has to reach up to the case.
+pub fn has_symbol(link: Link) -> Bool { link.kind != :shaft or link.to == :case }
+
 // `slack` is how many more tracks to leave for wires, around everything.
-pub fn place(unit: Transmission, slack: Int) -> Placement {
+pub fn of(unit: Transmission, slack: Int) -> Placement {
   order = columns(unit)
   needed = 2 * margin + order.sum(column => width_of(column) + slack)
   padding = max(min_width - needed, 0) / (order.size + 1)
@@ -60,19 +64,18 @@ pub fn place(unit: Transmission, slack: Int) -> Placement {
   placed
 }
 
-// Two gearsets leave room between them for a shaft's place, and for a wire that crosses the shaft.
+// Two gearsets leave room between them for a shaft's span, and for a wire that crosses the shaft.
 table width_of(column: Column) -> Int {
   :gearset(_) => 8
   :link(_)    => 4
   :drum(_)    => 2
 }
 
-// A shaft is only a wire, unless it has to reach up to the case.
 fn columns(unit: Transmission) -> List<Column> {
   var order = List<Column>()
   for bay in 0..=unit.gearsets.size {
     for link in unit.links {
-      if (link.kind == :shaft and link.to != :case) or bay_of(unit, link) != bay { continue }
+      if not has_symbol(link) or bay_of(unit, link) != bay { continue }
       order.push(:link(link.id))
       for end in [link.from, link.to] {
         if end is :drum(id) and not order.has(:drum(id)) { order.push(:drum(id)) }
@@ -92,7 +95,7 @@ fn bay_of(unit: Transmission, link: Link) -> Int {
   if link.to == :case and link.from is :member(_, :sun | :ring) { behind - 1 } else { behind }
 }
 
-// A drum has no place of its own, so it goes by the points that it's linked to.
+// A drum has no bay of its own, so it goes by the points that it's linked to.
 fn anchors(unit: Transmission, point: Point) -> List<Point> {
   if point is not :drum(_) { return [point] }
   unit.links.filter(link => link.touches(point)).flat_map(link => [link.from, link.to])

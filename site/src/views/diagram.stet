@@ -3,6 +3,7 @@ import ../bench
 import ../drawing/flow { Duty }
 import ../drawing/layout { Net }
 import ../drawing/paths { pitch }
+import ../drawing/placement
 import ../rules/transmission { Link }
 import ../simulation
 import ../sketch
@@ -48,10 +49,8 @@ pub view Diagram() {
     // The shafts go on top, since one has no symbol to click if its wire is covered.
     for link in bench.hardware.links.sorted_by(it => it.kind == :shaft) { <Halo link={link}/> }
     for number, net in @plan.nets key number { <Wires net={net}/> }
-    for link in bench.hardware.links {
-      if @plan.placed.link_columns.get(link.id) is some(x) {
-        <LinkSymbol link={link} x={x * pitch}/>
-      }
+    for link in bench.hardware.links.filter(placement.has_symbol) {
+      <LinkSymbol link={link} x={@plan.placed.link_columns[link.id] * pitch}/>
     }
     for point, pin in @plan.placed.pins key point {
       <Handle point={point}><PointSymbol point={point} cell={pin.cell}/></Handle>
@@ -107,7 +106,7 @@ view Wires(net: Net) {
 
 // What a link's wires are clicked by. If it has no symbol, the keyboard stops here instead.
 view Halo(link: Link) {
-  live has_symbol = @plan.placed.link_columns.has(link.id)
+  live has_symbol = placement.has_symbol(link)
 
   <path
     class="halo"

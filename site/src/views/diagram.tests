@@ -36,10 +36,10 @@ fn colors_along(tab: BrowserTab, name: Str) -> List<Color> {
   colors(tab, pictures.course(layout.of(saved(tab).unit()), link_named(tab, name)))
 }
 
-fn colors_in_place(tab: BrowserTab, name: Str) -> List<Color> {
-  place = pictures.own_place(layout.of(saved(tab).unit()), link_named(tab, name))
-  expect place.length >= member_width / 2
-  colors(tab, place.steps)
+fn colors_in_span(tab: BrowserTab, name: Str) -> List<Color> {
+  span = pictures.own_span(layout.of(saved(tab).unit()), link_named(tab, name))
+  expect span.length >= member_width / 2
+  colors(tab, span.steps)
 }
 
 fn toggle_failure(tab: BrowserTab, name: Str) {
@@ -53,19 +53,19 @@ test "the 8-speed's power doesn't pass through its P4 sun shaft in 1st or 3rd, f
   (gear, expected) = each(("1st", "108/23"), ("3rd", "162/77"))
   shift(tab, gear)
   toggle_failure(tab, "P4 sun shaft")
-  expect ratio(tab) == expected and colors_in_place(tab, "P4 sun shaft") == [:red]
+  expect ratio(tab) == expected and colors_in_span(tab, "P4 sun shaft") == [:red]
   expect colors_along(tab, "Clutch C") == [:power]
   tab.click("Repair")
-  expect colors_in_place(tab, "P4 sun shaft") == [:gray]
+  expect colors_in_span(tab, "P4 sun shaft") == [:gray]
   shift(tab, "4th")
-  expect colors_in_place(tab, "P4 sun shaft") == [:power]
+  expect colors_in_span(tab, "P4 sun shaft") == [:power]
 }
 
 test "the 3-speed's Reverse gets past a failed Front carrier spline" {
   tab = start(simpson)
   shift(tab, "Reverse")
   toggle_failure(tab, "Front carrier spline")
-  expect ratio(tab) == "−31/14" and colors_in_place(tab, "Front carrier spline") == [:red]
+  expect ratio(tab) == "−31/14" and colors_in_span(tab, "Front carrier spline") == [:red]
   expect colors_along(tab, "Rear ring spline") == [:power]
 }
 
@@ -73,29 +73,29 @@ test "the 4-speed's Reverse is held without its Reaction shaft" {
   tab = start(first_example)
   shift(tab, "Reverse")
   toggle_failure(tab, "Reaction shaft")
-  expect ratio(tab) == "−39/17" and colors_in_place(tab, "Reaction shaft") == [:red]
+  expect ratio(tab) == "−39/17" and colors_in_span(tab, "Reaction shaft") == [:red]
   expect colors_along(tab, "Low-reverse brake") == [:held]
 }
 
-test "every shaft of every example is red in its own place when it has failed, in every gear" {
+test "every shaft of every example is red in its own span when it has failed, in every gear" {
   set_time_limit(3m)
   unit = examples.all()[each(0..4)]
   drawn = layout.of(unit)
   tab = start(unit.name)
   for shaft in pictures.bare_shafts(unit) {
-    place = pictures.own_place(drawn, shaft)
-    expect place.length >= member_width / 2
+    span = pictures.own_span(drawn, shaft)
+    expect span.length >= member_width / 2
     toggle_failure(tab, shaft.name)
     for gear in unit.gears {
       shift(tab, gear.name)
-      expect colors(tab, place.steps) == [:red]
+      expect colors(tab, span.steps) == [:red]
     }
 
     tab.click("Repair")
   }
 }
 
-test "the place of a shaft to the case is its symbol, which has just a shaft's colors" {
+test "the span of a shaft to the case is its symbol, which has just a shaft's colors" {
   tab = start(six_speed)
   symbol = ".element[aria-label='Stator support']"
   expect tab.count(css("{symbol}.holding")) == 1
@@ -120,7 +120,7 @@ test "the 6-speed's Shared carrier holds from end to end, by way of a drum" {
   draw(tab, "Shaft", "Drum 1", "Small carrier")
   expect ratio(tab) == "9180/2201"
   for shaft in ["Shared carrier", "Shaft 1"] { expect colors_along(tab, shaft) == [:held] }
-  expect colors_in_place(tab, "Shared ring") == [:gray]
+  expect colors_in_span(tab, "Shared ring") == [:gray]
 }
 
 test "the 4-speed's Reaction shaft holds from end to end where it could share the load" {
@@ -134,7 +134,7 @@ test "the 4-speed's Reaction shaft holds from end to end where it could share th
   for shaft in ["Reaction shaft", "Shaft 1"] { expect colors_along(tab, shaft) == [:held] }
   shift(tab, "1st")
   expect ratio(tab) == "52/17" and colors_along(tab, "Shaft 1") == [:held]
-  expect colors_in_place(tab, "Reaction shaft") == [:gray]
+  expect colors_in_span(tab, "Reaction shaft") == [:gray]
 }
 
 test "the diagram colors what drives, what holds, and what's applied for nothing" {
