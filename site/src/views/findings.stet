@@ -80,7 +80,7 @@ view SuspectCard(suspect: Suspect, place: Int) {
   <li
     class.fits={@fits}
     on.pointerenter={simulation.spotlight(suspect.parts)}
-    on.pointerleave={simulation.spotlight([])}
+    on.pointerleave={simulation.dim(suspect.parts)}
   >
     <h3 data-place={place}>{@name}</h3>
     if suspect.fault == :worn {

@@ -26,9 +26,14 @@ pub view RoadTest() {
 
 view DriveMarks(gear: Gear) {
   <span>{gear.name}</span>
-  <MarkButton gear={gear} mark={:works} label="works"/>
-  <MarkButton gear={gear} mark={:lower_gear} label="lower gear"/>
-  <MarkButton gear={gear} mark={:slips} label="slips"/>
+  for mark in [Mark.works, :lower_gear, :slips] key mark {
+    <MarkButton
+      gear={gear}
+      name={mark.name}
+      is_on={gear.mark == mark}
+      on.toggle={bench.make(:mark(gear.id, if value { mark } else { :untested }))}
+    />
+  }
   if not motion.drives(bench.unit, gear, []) {
     <small class="muted">"No ratio, so ignored"</small>
   } else if gear.mark == :lower_gear
@@ -47,8 +52,14 @@ view BrakingMarks(gear: Gear) {
   if braking.is_present(bench.unit, gear) {
     <div class="braking-marks">
       <span class="muted">"Engine braking"</span>
-      <BrakingButton gear={gear} mark={:brakes}/>
-      <BrakingButton gear={gear} mark={:freewheels}/>
+      for mark in [BrakingMark.brakes, :freewheels] key mark {
+        <MarkButton
+          gear={gear}
+          name={mark.name}
+          is_on={gear.braking == mark}
+          on.toggle={bench.make(:mark_braking(gear.id, if value { mark } else { :untested }))}
+        />
+      }
     </div>
   } else if gear.braking != :untested and braking.is_known(bench.unit) {
     <small class="muted">
@@ -57,27 +68,16 @@ view BrakingMarks(gear: Gear) {
   }
 }
 
-// A second press takes the mark off again.
-view MarkButton(gear: Gear, mark: Mark, label: Str) {
+// A second press takes the mark off again. `on.toggle` hears whether it should now be on.
+view MarkButton(gear: Gear, name: Literal, is_on: Bool, on.toggle: Bool) {
+  label = name.replace("_", " ")
+
   <button
-    class="small {mark.name}"
+    class="small {name}"
     aria-label="{gear.name} {label}"
-    aria-pressed={gear.mark == mark}
-    on.click={bench.make(:mark(gear.id, if gear.mark == mark { :untested } else { mark }))}
+    aria-pressed={is_on}
+    on.click={on.toggle(not is_on)}
   >
     <span>{label}</span>
-  </button>
-}
-
-view BrakingButton(gear: Gear, mark: BrakingMark) {
-  <button
-    class="small {mark.name}"
-    aria-label="{gear.name} {mark.name}"
-    aria-pressed={gear.braking == mark}
-    on.click={bench.make(
-      :mark_braking(gear.id, if gear.braking == mark { :untested } else { mark })
-    )}
-  >
-    <span>{mark.name}</span>
   </button>
 }
