@@ -51,6 +51,44 @@
 
 .point .planet { fill: var(--steel); stroke: var(--idle); stroke-width: 1.5; }
 
+/* The diagram while it's being drawn on. */
+.handle { cursor: crosshair; outline: none; }
+.handle rect:not(.planet) { stroke: var(--pick); }
+
+.handle:is(:hover, :focus-visible, [aria-pressed=true]) rect:not(.planet) {
+  fill: #17594a;
+  stroke-width: 4;
+}
+
+.handle .planet { pointer-events: none; }
+
+.rubber-band {
+  stroke: var(--pick);
+  stroke-width: 2.5;
+  stroke-dasharray: 6 5;
+  pointer-events: none;
+}
+
+/* This is wider than its wire, to be easy to click, and glows when its part is marked. */
+.halo { stroke: transparent; stroke-width: 14; stroke-linecap: round; cursor: pointer; }
+.halo.marked { stroke: color-mix(in srgb, var(--pick) 45%, transparent); }
+.halo:focus { outline: none; }
+.halo:focus-visible { stroke: var(--pick); }
+
+.element { cursor: pointer; }
+.element:not(:focus-visible) { outline: none; }
+.element:hover rect { stroke: var(--idle); }
+.diagram .marked rect { stroke: var(--pick); stroke-width: 3; }
+
+/* A part that's supposed to have failed. */
+.diagram .failed:is(.element, .point) { --tone: var(--fault); }
+.element.failed text { fill: var(--fault); text-decoration: line-through; }
+.net .wire.failed, .element.shaft.failed path {
+  stroke: var(--fault);
+  stroke-width: 5;
+  stroke-dasharray: 9 6;
+}
+
 .legend {
   display: flex;
   gap: 14px;
@@ -80,3 +118,5 @@
 @media (prefers-reduced-motion: no-preference) {
   .net .current { animation: flow 0.7s linear infinite; }
 }
+
+.paused .net .current { animation-play-state: paused; }

@@ -1,4 +1,4 @@
-/* The tools, and the diagram while it's being drawn on. */
+/* The tools for drawing, and the list of parts. */
 .toolbox {
   display: flex;
   flex-wrap: wrap;
@@ -23,33 +23,6 @@
 
 .tools { display: flex; flex-wrap: wrap; gap: 4px; margin-inline-end: auto; }
 .tools svg { width: 22px; height: 22px; fill: none; stroke: currentColor; stroke-width: 3.5; }
-
-.handle { cursor: crosshair; outline: none; }
-.handle rect:not(.planet) { stroke: var(--pick); }
-
-.handle:is(:hover, :focus-visible, [aria-pressed=true]) rect:not(.planet) {
-  fill: #17594a;
-  stroke-width: 4;
-}
-
-.handle .planet { pointer-events: none; }
-
-.rubber-band {
-  stroke: var(--pick);
-  stroke-width: 2.5;
-  stroke-dasharray: 6 5;
-  pointer-events: none;
-}
-
-/* This is wider than its wire, to be easy to click, and glows when its part is marked. */
-.halo { stroke: transparent; stroke-width: 14; stroke-linecap: round; cursor: pointer; }
-.halo.marked { stroke: color-mix(in srgb, var(--pick) 45%, transparent); }
-.halo:focus { outline: none; }
-.halo:focus-visible { stroke: var(--pick); }
-.element { cursor: pointer; }
-.element:not(:focus-visible) { outline: none; }
-.element:hover rect { stroke: var(--idle); }
-.diagram .marked rect { stroke: var(--pick); stroke-width: 3; }
 
 .first-steps {
   display: grid;

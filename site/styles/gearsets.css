@@ -33,4 +33,4 @@
   .spin.backward { animation-direction: reverse; }
 }
 
-.paused :is(.spin, .net .current) { animation-play-state: paused; }
+.paused .spin { animation-play-state: paused; }

@@ -80,11 +80,3 @@
   background: color-mix(in srgb, var(--fault) 22%, var(--stage));
   color: var(--chalk);
 }
-
-.diagram .failed:is(.element, .point) { --tone: var(--fault); }
-.element.failed text { fill: var(--fault); text-decoration: line-through; }
-.net .wire.failed, .element.shaft.failed path {
-  stroke: var(--fault);
-  stroke-width: 5;
-  stroke-dasharray: 9 6;
-}
