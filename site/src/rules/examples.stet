@@ -1,4 +1,5 @@
-// Well-known layouts to start from. Their tooth counts give the published ratios.
+// Well-known layouts to start from. Their tooth counts and apply charts weren't checked against a
+// manual.
 import ./transmission {
   Drum, End, Gear, Gearset, Kind, Link, Planets, Point, Teeth, ToothCount, Transmission, GearsetId,
 }

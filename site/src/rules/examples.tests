@@ -8,7 +8,7 @@ fn ratios(unit: Transmission) -> Text {
     .join(" ")
 }
 
-test "the examples have their makers' ratios" {
+test "each example has the ratios that are listed here" {
   expect ratios(simpson()) == "2.452 1.452 1.000 2.452 −2.214 none"
   expect ratios(four_speed()) == "3.059 1.625 1.000 0.696 3.059 −2.294"
   expect ratios(lepelletier()) == "4.171 2.340 1.521 1.143 0.867 0.691 −3.403"
