@@ -20,6 +20,8 @@ const bend_cost = 25
 const crossing_cost = 60
 const clash_cost = 100_000
 
+const directions = [(1, 0), (-1, 0), (0, 1), (0, -1)]
+
 type Axis = across | down
 
 // Who has a cell, or the edge between two. A span is in no net, and is foreign to every wire.
@@ -45,8 +47,11 @@ table may_follow(progress: Progress) -> [Progress] {
   :on_last_net   => [:on_last_net]
 }
 
+// A pin, and who has the part of a wire that ends there.
+data End { owner: Owner, pin: Pin }
+
 // A wire to lay. If it has a span, that's best put near the end that's on `quiet_side`.
-data Trip { from: Terminal, to: Terminal, start: Progress, quiet_side: Owner }
+data Trip { from: End, to: End, start: Progress, quiet_side: Owner }
 
 // `previous` is the state of the step before it.
 data Step { cell: Cell, axis: Axis, progress: Progress, cost: Int = 0, previous: Int? = none }
@@ -76,7 +81,7 @@ pub fn Grid.reserve(edit self, cell: Cell, net: Int) { @squares[@index(cell)].ow
 
 // Lays the cheapest wire between two pins of a net, and returns each cell on it.
 pub fn Grid.route(edit self, net: Int, from: Pin, to: Pin) -> List<Cell> {
-  (first, last) = (Terminal { net, pin: from }, Terminal { net, pin: to })
+  (first, last) = (End { owner: :net(net), pin: from }, End { owner: :net(net), pin: to })
   steps = @lay(Trip { from: first, to: last, start: :on_last_net, quiet_side: :nobody })
   steps.map(step => step.cell)
 }
@@ -86,10 +91,13 @@ pub fn Grid.route(edit self, net: Int, from: Pin, to: Pin) -> List<Cell> {
 pub fn Grid.connect(edit self, from: Terminal, to: Terminal) -> (List<Cell>, List<Cell>) {
   require from.net != to.net
 
+  first = End { owner: :net(from.net), pin: from.pin }
+  last = End { owner: :net(to.net), pin: to.pin }
+
   // Other wires can join this one only on their own side of its span, so the side that has fewer of
   // them should be the short one.
-  quiet_net = if from.link_count <= to.link_count { from.net } else { to.net }
-  steps = @lay(Trip { from, to, start: :on_first_net, quiet_side: :net(quiet_net) })
+  quiet_side = if from.link_count <= to.link_count { first.owner } else { last.owner }
+  steps = @lay(Trip { from: first, to: last, start: :on_first_net, quiet_side })
   cells = steps.map(step => step.cell)
   meeting = steps.count(step => step.progress == :on_first_net)
   (cells[..meeting + 1], cells[meeting..])
@@ -124,7 +132,7 @@ fn Grid.search(self, trip: Trip) -> List<Step> {
     if reached[state] is not none { continue }
     reached[state] = step
     if step.cell == trip.to.pin.cell { return trail(reached, step) }
-    for (dx, dy) in [(1, 0), (-1, 0), (0, 1), (0, -1)] {
+    for (dx, dy) in directions {
       cell = Cell { x: step.cell.x + dx, y: step.cell.y + dy }
       if not @has(cell) { continue }
       axis = if dy == 0 { Axis.across } else { Axis.down }
@@ -187,9 +195,9 @@ fn Step.is_in_span(self) -> Bool { @progress is :early_in_span | :late_in_span }
 
 fn Trip.owner_at(self, step: Step) -> Owner {
   match step.progress {
-    :on_first_net => :net(@from.net)
+    :on_first_net => @from.owner
     :early_in_span | :late_in_span => :span
-    :on_last_net => :net(@to.net)
+    :on_last_net => @to.owner
   }
 }
 
@@ -199,9 +207,8 @@ fn Trip.owner_between(self, step: Step, next: Step) -> Owner {
 
 // Whether a part of the wire that has this owner may be in a cell that's blocked.
 fn Trip.may_enter(self, owner: Owner, cell: Cell, axis: Axis) -> Bool {
-  :net(net) = owner else return false
-  (net == @from.net and @from.pin.admits(cell, axis))
-    or (net == @to.net and @to.pin.admits(cell, axis))
+  (owner == @from.owner and @from.pin.admits(cell, axis))
+    or (owner == @to.owner and @to.pin.admits(cell, axis))
 }
 
 // A wire comes straight to the middle of a pin, from its side or from above or below.
@@ -212,7 +219,7 @@ fn Pin.admits(self, cell: Cell, axis: Axis) -> Bool {
 fn Owner.is_foreign_to(self, newcomer: Owner) -> Bool {
   match self {
     :nobody => false
-    :net(net) => not (newcomer is :net(other) and other == net)
+    :net(_) => self != newcomer
     :span => true
   }
 }
@@ -225,7 +232,8 @@ fn Grid.edge(self, step: Step, next: Step) -> Owner {
 // Whether there's an obstacle right beside a wire that runs through the cell along this axis.
 fn Grid.is_crowded(self, cell: Cell, axis: Axis) -> Bool {
   aside = if axis == :across { @width } else { 1 }
-  [-aside, aside].any(offset => @squares.get(@index(cell) + offset)?.is_blocked == true)
+  at = @index(cell)
+  @squares.get(at - aside)?.is_blocked == true or @squares.get(at + aside)?.is_blocked == true
 }
 
 fn Grid.has(self, cell: Cell) -> Bool { 0 <= cell.x < @width and 0 <= cell.y < @height }
